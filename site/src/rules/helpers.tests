@@ -1,6 +1,8 @@
 // Small designs, whose answers can be worked out by hand.
 import ./design { Band, Design, Leeway, Motif }
+import ./gauge { Gauge, Millimeters }
 import ./notation
+import ./rug { Order, Rug }
 import ./wool { Row }
 
 pub const width = 15
@@ -40,4 +42,12 @@ pub fn sampler() -> Design {
   ]
 
   Design(width, motifs, bands) catch flaw { panic("{flaw.message}") }
+}
+
+// The sampler on the loom, with rows that are planned to be 1 cm each.
+pub fn rug_with(woven: [Row], ordered: Millimeters = 450) -> Rug {
+  planned = Gauge { rows: 10, length: 100 }
+  var made = Rug(Order { name: "Sampler", length: ordered, planned }, sampler())
+  made.weave(woven) catch refusal { panic("{refusal.message}") }
+  made
 }

@@ -1,0 +1,64 @@
+// A rug on the loom: what was ordered, its design, and the rows that have been woven.
+import json { Json }
+import ./design { Design }
+import ./gauge { Gauge, Millimeters }
+import ./wool { Row }
+
+// This leaves room for a rug that overruns the longest design by half.
+pub const max_woven = 1500
+
+pub data Order { name: Text, length: Millimeters, planned: Gauge }
+
+pub type Rug {
+  pub order: Order,
+  pub readonly design: Design,
+  pub readonly woven: List<Row> = [],
+  pub readonly measured: Gauge? = none,
+}
+  // Every woven row has the design's number of knots.
+  claim wool.all_have_width(@woven, @design.width)
+  claim @woven.size <= max_woven
+  // Woven rows never change unless they're unpicked. This covers any method that's added later.
+  claim every method except [unpick] { @woven.starts_with(old @woven) }
+
+pub Rug is Json { is_saved = true }
+
+pub table Refusal | message: Str {
+  wrong_width     | "Every row has to have the same number of knots."
+  loom_is_full    | "A rug can have up to 1,500 rows."
+}
+
+pub fn Rug.new(take order: Order, take design: Design) -> Rug { Rug { order, design } }
+
+// Adds all of the rows or none of them.
+pub fn Rug.weave(edit self, rows: [Row]) {
+  spec do_fit = every row in rows { row.knots.size == old @design.width }
+  claim succeeds == (do_fit and old @woven.size + rows.size <= max_woven)
+  claim if succeeds { @woven == old @woven + rows } else { identical(self, old self) }
+
+  if not wool.all_have_width(rows, @design.width) { fail Refusal.wrong_width }
+  if @woven.size + rows.size > max_woven { fail Refusal.loom_is_full }
+  @woven.extend(rows)
+}
+
+// Takes rows off the top, and leaves the first `kept` as they were.
+pub fn Rug.unpick(edit self, kept: Size) {
+  claim @woven == (old @woven)[..min(kept, old @woven.size)]
+
+  @woven.truncate(kept)
+}
+
+// Records the length of all the rows that are woven now.
+pub fn Rug.measure(edit self, length: Millimeters) {
+  if @woven.size > 0 { @measured = Gauge { rows: @woven.size, length } }
+}
+
+// The rest of the rug is expected to grow as the measured part did.
+pub fn Rug.gauge(self) -> Gauge { @measured else @order.planned }
+
+pub fn Rug.redesign(edit self, take design: Design) {
+  claim succeeds == (design.width == old @design.width)
+
+  if design.width != @design.width { fail Refusal.wrong_width }
+  @design = design
+}
