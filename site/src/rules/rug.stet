@@ -1,5 +1,7 @@
-// A rug on the loom: what was ordered, its design, and the rows that have been woven.
+// A rug on the loom: what was ordered, its design, the rows that have been woven, and the
+// departures among them that the weaver has accepted.
 import json { Json }
+import ./amendments { Accepted }
 import ./design { Design }
 import ./gauge { Gauge, Millimeters }
 import ./wool { Row }
@@ -14,10 +16,14 @@ pub type Rug {
   pub readonly design: Design,
   pub readonly woven: List<Row> = [],
   pub readonly measured: Gauge? = none,
+  pub readonly accepted: List<Accepted> = [],
 }
   // Every woven row has the design's number of knots.
   claim wool.all_have_width(@woven, @design.width)
   claim @woven.size <= max_woven
+  claim every it in @accepted { it.has_width(@design.width) }
+  // A departure is never carried forward once its rows have been unpicked.
+  claim every it in @accepted { it.departure.end <= @woven.size }
   // Woven rows never change unless they're unpicked. This covers any method that's added later.
   claim every method except [unpick] { @woven.starts_with(old @woven) }
 
@@ -25,6 +31,7 @@ pub Rug is Json { is_saved = true }
 
 pub table Refusal | message: Str {
   wrong_width     | "Every row has to have the same number of knots."
+  not_woven       | "Those rows have been unpicked."
   loom_is_full    | "A rug can have up to 1,500 rows."
 }
 
@@ -46,6 +53,7 @@ pub fn Rug.unpick(edit self, kept: Size) {
   claim @woven == (old @woven)[..min(kept, old @woven.size)]
 
   @woven.truncate(kept)
+  @accepted.retain(it => it.departure.end <= kept)
 }
 
 // Records the length of all the rows that are woven now.
@@ -56,9 +64,27 @@ pub fn Rug.measure(edit self, length: Millimeters) {
 // The rest of the rug is expected to grow as the measured part did.
 pub fn Rug.gauge(self) -> Gauge { @measured else @order.planned }
 
+pub fn Rug.accept(edit self, take accepted: Accepted) {
+  if not accepted.has_width(@design.width) { fail Refusal.wrong_width }
+  if accepted.departure.end > @woven.size { fail Refusal.not_woven }
+  @accepted.push(accepted)
+}
+
+// Takes back a choice, so that its departure is found again.
+pub fn Rug.reconsider(edit self, accepted: Accepted) { @accepted.retain(it => it != accepted) }
+
+// A choice is taken back if it was made for bands that have since been moved or redrawn.
 pub fn Rug.redesign(edit self, take design: Design) {
   claim succeeds == (design.width == old @design.width)
 
   if design.width != @design.width { fail Refusal.wrong_width }
-  @design = design
+  before = replace(edit @design, copy design)
+  @accepted.retain(it => it.amendments.all(one => is_same_band(before, design, one.band)))
+}
+
+// A band's leeway may change, as long as it keeps room for as many repeats as it had.
+fn is_same_band(before: Design, after: Design, band: Size) -> Bool {
+  was = before.bands.get(band) else return false
+  now = after.bands.get(band) else return false
+  was.id == now.id and was.most() <= now.most() and before.rows_of(band) == after.rows_of(band)
 }

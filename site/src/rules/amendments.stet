@@ -1,0 +1,46 @@
+// Departures from the chart, and what becomes of those that the weaver accepts. Accepting one
+// amends the chart, so that the woven rows agree with it again.
+import ./wool { Row }
+
+// A shift is in knots, and is negative to the left.
+pub type Kind = repeated | added | omitted | shifted(by: Int) | varied
+
+// The rows that are woven in place of one row of a motif. There are none if it's left out, and
+// several if it's repeated.
+pub data Change { row: Size, rows: List<Row> }
+
+// A place where the woven rows leave the chart, within one repeat of a band. It covers the woven
+// rows from `first` up to but not including `end`. For an omission, that's the row after the gap.
+pub data Departure {
+  kind: Kind,
+  band: Size,
+  repeat: Size,
+  first: Size,
+  end: Size,
+  charted: List<Row>,
+  changes: List<Change>,
+}
+
+// Which repeats of a band an amendment is for. An echo at the far end is counted from the end of
+// its band, so that it stays in place when the band is made longer or shorter.
+pub type Reach = from_start(Size) | from_end(Size) | onward(Size)
+
+pub table Reach.covers(self, repeat: Int, repeats: Int) -> Bool {
+  :from_start(index) | _ | _ => repeat == index
+  :from_end(index)   | _ | _ => repeat == repeats - 1 - index
+  :onward(index)     | _ | _ => repeat >= index
+}
+
+pub data Amendment { band: Size, reach: Reach, changes: List<Change>, is_echo: Bool }
+
+pub type Choice = keep | close | mirror | always
+
+pub data Accepted { departure: Departure, choice: Choice, amendments: List<Amendment> }
+
+pub fn Accepted.has_width(self, width: Int) -> Bool {
+  wool.all_have_width(@departure.charted, width)
+    and @departure.changes.all(change => wool.all_have_width(change.rows, width))
+    and @amendments.all(amendment => {
+      amendment.changes.all(change => wool.all_have_width(change.rows, width))
+    })
+}

@@ -1,0 +1,124 @@
+// Lays out the working chart, which is the design with its accepted departures written in.
+import ./amendments { Accepted }
+import ./design { Design }
+import ./rug { Rug }
+import ./wool { Row }
+
+// A row of a motif, in one repeat of one band.
+pub data Place { band: Size, repeat: Size, row: Size }
+
+// Which accepted departure a part of the chart comes from, by its position among the rug's.
+pub data Cause { accepted: Size, is_echo: Bool }
+
+// What's woven at a place. That's the motif's own row, unless it has been amended.
+pub data Cell { place: Place, rows: List<Row>, cause: Cause? }
+
+// One row to weave.
+pub data Line { place: Place, row: Row, cause: Cause? }
+
+// The band, repeat and row that have to come after these cells. A repeat can only be left from its
+// last row, and a band from its last repeat.
+pub spec fn due_after(cells: [Cell], design: Design, counts: [Int]) -> (Int, Int, Int) {
+  last = cells.last() else return (0, 0, 0)
+  Place { band, repeat, row } = last.place
+  height = if band < design.bands.size {
+    design.motifs[design.bands[band].motif].rows.size
+  } else {
+    0
+  }
+
+  if row + 1 < height { return (band, repeat, row + 1) }
+  if repeat + 1 < (counts.get(band) else 0) { (band, repeat + 1, 0) } else { (band + 1, 0, 0) }
+}
+
+pub spec fn is_unbroken(cells: [Cell], design: Design, counts: [Int]) -> Bool {
+  every i, cell in cells {
+    due_after(cells[..i], design, counts) == (cell.place.band, cell.place.repeat, cell.place.row)
+  }
+}
+
+// Whether these cells go through every row of every repeat, from the first band to the last.
+pub spec fn is_whole(cells: [Cell], design: Design, counts: [Int]) -> Bool {
+  is_unbroken(cells, design, counts)
+    and due_after(cells, design, counts) == (design.bands.size, 0, 0)
+}
+
+// Whether a cell has the design's own row, or else what an accepted departure put at its place.
+pub spec fn is_faithful(cell: Cell, rug: Rug) -> Bool {
+  match cell.cause {
+    none => cell.rows == [rug.design.row_of(cell.place.band, cell.place.row)]
+    some(cause) => cause.accepted < rug.accepted.size
+      and any amendment in rug.accepted[cause.accepted].amendments {
+        amendment.band == cell.place.band and any change in amendment.changes {
+          change.row == cell.place.row and change.rows == cell.rows
+        }
+      }
+  }
+}
+
+// The whole chart, with each band repeated as often as `counts` says.
+pub fn lay_out(rug: Rug, counts: [Int]) -> List<Cell> {
+  require counts.size == rug.design.bands.size and counts.all(count => count > 0)
+  claim is_whole(result, rug.design, counts)
+  claim every cell in result { is_faithful(cell, rug) }
+  claim every cell in result { wool.all_have_width(cell.rows, rug.design.width) }
+
+  var cells = List<Cell>()
+  for band, repeats in counts {
+    invariant is_unbroken(cells, rug.design, counts)
+    invariant due_after(cells, rug.design, counts) == (band, 0, 0)
+
+    height = rug.design.height_of(band)
+    for repeat in 0..repeats {
+      invariant is_unbroken(cells, rug.design, counts)
+      invariant due_after(cells, rug.design, counts)
+        == if repeat < repeats { (band, repeat, 0) } else { (band + 1, 0, 0) }
+
+      for row in 0..height {
+        invariant is_unbroken(cells, rug.design, counts)
+        invariant if row < height { due_after(cells, rug.design, counts) == (band, repeat, row) }
+        invariant if row > 0 { cells.last()?.place == Place { band, repeat, row: row - 1 } }
+
+        cells.push(cell_at(rug, Place { band, repeat, row }, repeats))
+      }
+    }
+  }
+
+  cells
+}
+
+// The number of rows in a band that's repeated this often.
+pub fn band_height(rug: Rug, band: Size, repeats: Int) -> Int {
+  var rows = 0
+  for repeat in 0..repeats {
+    for row in 0..rug.design.height_of(band) {
+      rows += cell_at(rug, Place { band, repeat, row }, repeats).rows.size
+    }
+  }
+
+  rows
+}
+
+pub fn lines_of(cells: [Cell]) -> List<Line> {
+  cells.flat_map(cell => cell.rows.map(row => Line { place: cell.place, row, cause: cell.cause }))
+}
+
+// Where two departures amend one place, the one that was accepted later has the last word.
+fn cell_at(rug: Rug, place: Place, repeats: Int) -> Cell {
+  claim result.place == place and is_faithful(result, rug)
+  claim wool.all_have_width(result.rows, rug.design.width)
+
+  for index, accepted in reverse rug.accepted {
+    for amendment in accepted.amendments {
+      if amendment.band != place.band or not amendment.reach.covers(place.repeat, repeats) {
+        continue
+      }
+
+      change = amendment.changes.first_where(it => it.row == place.row) else continue
+      cause = Cause { accepted: index, is_echo: amendment.is_echo }
+      return Cell { place, rows: change.rows, cause }
+    }
+  }
+
+  Cell { place, rows: [rug.design.row_of(place.band, place.row)], cause: none }
+}
