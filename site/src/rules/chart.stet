@@ -7,6 +7,9 @@ import ./wool { Row }
 // A row of a motif, in one repeat of one band.
 pub data Place { band: Size, repeat: Size, row: Size }
 
+// Whether two places are in the same repeat.
+pub fn Place.is_with(self, other: Place) -> Bool { @band == other.band and @repeat == other.repeat }
+
 // Which accepted departure a part of the chart comes from, by its position among the rug's.
 pub data Cause { accepted: Size, is_echo: Bool }
 

@@ -29,7 +29,7 @@ pub fn Row.plain(wool: Wool, width: Size) -> Row { Row { knots: List.filled(widt
 pub fn Row.runs(self) -> List<Run> {
   var runs = List<Run>()
   for column, wool in @knots {
-    if column > 0 and @knots[column - 1] == wool {
+    if column > 0 and not @changes_wool_at(column) {
       runs[runs.size - 1].count += 1
     } else {
       runs.push(Run { wool, start: column, count: 1 })
@@ -38,6 +38,8 @@ pub fn Row.runs(self) -> List<Run> {
 
   runs
 }
+
+pub fn Row.changes_wool_at(self, column: Int) -> Bool { @knots[column] != @knots[column - 1] }
 
 // The columns in which two rows of one width have different wools.
 pub fn Row.differences(self, other: Row) -> List<Int> {

@@ -1,0 +1,147 @@
+// Finds which line of the chart each woven row stands for. Of all the paths along the track, it
+// takes those that explain the rows with the fewest and the smallest departures.
+import ./track { Track }
+import ./wool { Row }
+
+// What each kind of departure costs. A row that's exactly a nearby line of the chart is likelier to
+// be a repeat or to follow an omission than to be a variation, so those two are the cheapest.
+const going_back = 55
+const skipping = 60
+const each_line_jumped = 5
+const shifting = 75
+const varying = 80
+const varying_every_knot = 120
+const adding = 150
+const impossible = 1_000_000_000
+
+pub const widest_shift = 4
+
+// A long stretch of identical rows can be read in very many ways, which differ too little to
+// matter.
+const max_paths = 16
+
+// The cheapest way to come to a line, and the line that the row before stood for.
+data Lead { cost: Int = impossible, from: Int = -1 }
+
+fn Lead.plus(self, cost: Int) -> Lead { Lead { cost: @cost + cost, from: @from } }
+
+fn cheaper(first: Lead, second: Lead) -> Lead {
+  if second.cost < first.cost { second } else { first }
+}
+
+// Each path has a line of the track for each woven row. There are several if the rows fit equally
+// well in several ways, as when a plain band is followed by a motif that starts with a plain row.
+pub fn best_paths(track: Track, woven: [Row]) -> List<List<Int>> {
+  if woven.is_empty() or track.lines.is_empty() { return [[]] }
+
+  var mismatches = Mismatches(track)
+  var costs = List.filled(track.lines.size, impossible)
+  var sources = List<List<Int>>()
+  for index, row in woven {
+    var leads = leads_forward(track, costs, is_first: index == 0)
+    add_leads_back(track, costs, edit leads)
+    for line, mismatch in mismatches.of(row) {
+      as_added = Lead { cost: costs[line] + adding, from: line }
+      leads[line] = cheaper(leads[line].plus(mismatch), as_added)
+    }
+
+    costs = leads.map(lead => lead.cost)
+    sources.push(leads.map(lead => lead.from))
+  }
+
+  least = costs.min()
+  ends = List.filled_by(costs.size, line => line).filter(line => costs[line] == least)
+  ends.first_items(max_paths).map(end => trace_back(sources, end))
+}
+
+// Comes to each line from an earlier one: straight on, by a shortcut, or by leaving lines out.
+fn leads_forward(track: Track, costs: [Int], is_first: Bool) -> List<Lead> {
+  var direct = List.filled_by(costs.size + 1, line => {
+    if line == 0 { Lead {} } else { Lead { cost: costs[line - 1], from: line - 1 } }
+  })
+
+  if is_first { direct[0].cost = 0 }
+
+  var skipped = List.filled(costs.size + 1, Lead {})
+  for line, shortcut in track.shortcuts {
+    if shortcut is some(to) {
+      direct[to] = cheaper(direct[to], direct[line])
+      skipped[to] = cheaper(skipped[to], skipped[line])
+    }
+
+    past_line = cheaper(direct[line].plus(skipping), skipped[line]).plus(each_line_jumped)
+    skipped[line + 1] = cheaper(skipped[line + 1], past_line)
+  }
+
+  List.filled_by(costs.size, line => cheaper(direct[line], skipped[line]))
+}
+
+// Comes to each line from itself or a later one in the same repeat of its motif.
+fn add_leads_back(track: Track, costs: [Int], edit leads: List<Lead>) {
+  var back = Lead {}
+  for line in reverse 0..costs.size {
+    back = cheaper(Lead { cost: costs[line] + going_back, from: line }, back).plus(each_line_jumped)
+    leads[line] = cheaper(leads[line], back)
+    if line > 0 and not track.lines[line - 1].place.is_with(track.lines[line].place) {
+      back = Lead {}
+    }
+  }
+}
+
+fn trace_back(sources: [List<Int>], end: Int) -> List<Int> {
+  var path: List<Int> = [end]
+  for row in reverse 1..sources.size { path.push(sources[row][path[path.size - 1]]) }
+  path.reversed()
+}
+
+// A rug has few distinct rows, so each pair of them is only compared once.
+type Mismatches { distinct: List<Row>, of_line: List<Int>, known: Map<Row, List<Int>> = Map() }
+
+fn Mismatches.new(track: Track) -> Mismatches {
+  var numbers = Map<Row, Int>(), of_line = List<Int>()
+  for line in track.lines {
+    next = numbers.size
+    of_line.push(numbers.get_or_insert(line.row, next))
+  }
+
+  Mismatches { distinct: numbers.keys(), of_line }
+}
+
+// What it costs to take this row for each line of the track.
+fn Mismatches.of(edit self, row: Row) -> List<Int> {
+  if not @known.has(row) {
+    @known[row] = @distinct.map(charted => mismatch(row, charted))
+  }
+
+  costs = @known[row]
+  @of_line.map(number => costs[number])
+}
+
+// Both wools and outlines count, so a motif in new colors is still nearer to its own rows than to
+// plain ground.
+fn mismatch(woven: Row, charted: Row) -> Int {
+  columns = woven.differences(charted)
+  if columns.is_empty() { return 0 }
+  for by in -widest_shift..=widest_shift {
+    if looks_shifted(woven, charted, columns, by) { return shifting }
+  }
+
+  var unlike = columns.size
+  for column in 1..woven.knots.size {
+    if woven.changes_wool_at(column) != charted.changes_wool_at(column) { unlike += 1 }
+  }
+
+  varying + (varying_every_knot * unlike).ceil_div(2 * woven.knots.size)
+}
+
+// The knots that come in behind a shift could be of any wool, so those are left out.
+fn looks_shifted(woven: Row, charted: Row, columns: [Int], by: Int) -> Bool {
+  from = columns[0] + max(by, 0)
+  to = columns[columns.size - 1] + 1 + min(by, 0)
+  if by == 0 or columns.size < 2 or to - from < by.abs() { return false }
+  for column in from..to {
+    if woven.knots[column] != charted.knots[column - by] { return false }
+  }
+
+  true
+}

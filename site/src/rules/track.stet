@@ -1,0 +1,77 @@
+// The track is what woven rows are aligned with. It's the chart with every band at its longest, and
+// with shortcuts past the repeats that a flexible band can do without.
+import ./chart { Line }
+import ./rug { Rug }
+
+// How a band lies on the track. Its last `tail` repeats hold or follow an echo, and begin at the
+// line `tail_start`. So if the band is shortened, it's the repeats just before those that go.
+pub data Stretch { least: Int, most: Int, tail: Int, tail_start: Int }
+
+// For each line, `shortcuts` has the line that may be woven instead of it with nothing left out.
+pub data Track { lines: List<Line>, stretches: List<Stretch>, shortcuts: List<Int?> }
+
+// The numbers of repeats that a band may still end up with.
+pub data Span { least: Int, most: Int }
+
+pub fn Track.new(rug: Rug) -> Track {
+  lines = chart.lines_of(chart.lay_out(rug, rug.design.bands.map(band => band.most())))
+  stretches = List.filled_by(rug.design.bands.size, band => stretch_of(rug, band, lines))
+  var shortcuts = List<Int?>.filled(lines.size, none)
+  for band, stretch in stretches {
+    for repeats in stretch.least..stretch.most {
+      from = start_of(lines, band, repeats - stretch.tail)
+      if from < stretch.tail_start { shortcuts[from] = stretch.tail_start }
+    }
+  }
+
+  Track { lines, stretches, shortcuts }
+}
+
+// A band keeps enough repeats to hold all of its amendments.
+fn stretch_of(rug: Rug, band: Int, lines: [Line]) -> Stretch {
+  most = rug.design.bands[band].most()
+  var head = 0, tail = 0
+  for accepted in rug.accepted {
+    for amendment in accepted.amendments {
+      if amendment.band != band { continue }
+      match amendment.reach {
+        :from_start(index) => head = max(head, index + 1)
+        :onward(index) => head = max(head, index)
+        :from_end(index) => tail = min(max(tail, index + 1), most)
+      }
+    }
+  }
+
+  least = (head + tail).clamp(rug.design.bands[band].least(), most)
+  Stretch { least, most, tail, tail_start: start_of(lines, band, most - tail) }
+}
+
+fn start_of(lines: [Line], band: Int, repeat: Int) -> Int {
+  lines.partition_point(line => (line.place.band, line.place.repeat) < (band, repeat))
+}
+
+// What's left open for each band, once the woven rows have taken the lines in `path`.
+pub fn Track.spans(self, path: [Int]) -> List<Span> {
+  var begun = List.filled(@stretches.size, 0)
+  for step in path {
+    place = @lines[step].place
+    if step < @stretches[place.band].tail_start { begun[place.band] = place.repeat + 1 }
+  }
+
+  List.filled_by(@stretches.size, band => {
+    stretch = @stretches[band]
+    least = max(stretch.least, begun[band] + stretch.tail)
+    is_settled = path.last() is some(step) and step >= stretch.tail_start
+    Span { least, most: if is_settled { least } else { stretch.most } }
+  })
+}
+
+// Where a line of the track is in a chart whose bands have each had `dropped` lines taken out.
+pub fn Track.shorten(self, step: Int, dropped: [Int]) -> Int {
+  var line = step
+  for band, stretch in @stretches {
+    if step >= stretch.tail_start { line -= dropped[band] }
+  }
+
+  line
+}
