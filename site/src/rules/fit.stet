@@ -42,7 +42,7 @@ pub fn nearest(
   ways[rows].picks
 }
 
-fn distance_of(rows: Int, gauge: Gauge, ordered: Millimeters) -> Int {
+pub fn distance_of(rows: Int, gauge: Gauge, ordered: Millimeters) -> Int {
   (rows * gauge.length - ordered * gauge.rows).abs()
 }
 

@@ -1,0 +1,116 @@
+// Works out where the weaver has got to, and redraws the rest of the chart from there.
+import ./align
+import ./chart { Cell, Line, Place }
+import ./fit { Option }
+import ./rug { Rug }
+import ./track { Span, Track }
+import ./wool { Row }
+
+pub data Plan {
+  // For each band, how often it's repeated, how often it still could be, and how many of its last
+  // repeats are counted from its end.
+  counts: List<Int>,
+  spans: List<Span>,
+  tails: List<Int>,
+
+  // The whole chart, both woven and not.
+  cells: List<Cell>,
+  lines: List<Line>,
+
+  // The line that each woven row stands for.
+  steps: List<Int>,
+}
+
+// One of the ways to read the woven rows, with the best that can be made of the rest.
+data Candidate { path: List<Int>, spans: List<Span>, picks: List<Option>, extra_rows: Int }
+
+pub fn Plan.new(rug: Rug) -> Plan {
+  // Length is adjusted only in flexible bands, and only within their leeway.
+  claim result.counts.size == rug.design.bands.size
+  claim every index, band in rug.design.bands {
+    match band.leeway {
+      none => result.counts[index] == band.repeats
+      some(leeway) => leeway.least <= result.counts[index] <= leeway.most
+    }
+  }
+
+  // No motif is cut short, and no row of one is changed unless an accepted departure changes it.
+  claim chart.is_whole(result.cells, rug.design, result.counts)
+  claim every cell in result.cells { chart.is_faithful(cell, rug) }
+  claim result.lines == chart.lines_of(result.cells)
+
+  // Every row keeps the same number of knots.
+  claim every line in result.lines { line.row.knots.size == rug.design.width }
+
+  track = Track(rug)
+  options = List.filled_by(rug.design.bands.size, band => options_for(rug, band))
+  candidates = align.best_paths(track, rug.woven).map(path => finish(rug, track, options, path))
+  best = candidates.min_by(it => it.rank(rug)) else panic("the rows have no alignment")
+  counts = best.picks.map(pick => pick.repeats)
+  dropped = dropped_rows(options, best.picks)
+  cells = chart.lay_out(rug, counts)
+  Plan {
+    counts,
+    spans: best.spans,
+    tails: track.stretches.map(stretch => stretch.tail),
+    cells,
+    lines: chart.lines_of(cells),
+    steps: best.path.map(step => track.shorten(step, dropped)),
+  }
+}
+
+// The strain is squared, so that a change is shared out between the flexible bands.
+fn options_for(rug: Rug, index: Size) -> List<Option> {
+  band = rug.design.bands[index]
+  List.filled_by(band.most() - band.least() + 1, above_least => {
+    repeats = band.least() + above_least
+    change = repeats - band.repeats
+    strain = change * change * rug.design.height_of(index)
+    Option { repeats, rows: chart.band_height(rug, index, repeats), strain }
+  })
+}
+
+fn finish(rug: Rug, track: Track, options: [List<Option>], path: List<Int>) -> Candidate {
+  spans = track.spans(path)
+  open = List.filled_by(options.size, band => {
+    options[band].filter(option => spans[band].least <= option.repeats <= spans[band].most)
+  })
+
+  // The bands behind the weaver have only one option each, so any picks will do to find her line.
+  dropped = dropped_rows(options, open.map(choices => choices[0]))
+  lines_done = if path.last() is some(step) { track.shorten(step, dropped) + 1 } else { 0 }
+  extra_rows = rug.woven.size - lines_done
+  picks = fit.nearest(open, extra_rows, rug.gauge(), rug.order.length)
+  Candidate { path, spans, picks, extra_rows }
+}
+
+// How many rows shorter each band is than it is on the track.
+fn dropped_rows(options: [List<Option>], picks: [Option]) -> List<Int> {
+  List.filled_by(picks.size, band => options[band][options[band].size - 1].rows - picks[band].rows)
+}
+
+// Readings are ranked as `fit` ranks its choices. Otherwise a weaver who left a plain band when the
+// chart told her to could be taken to be still in it, and be asked for the same row again.
+fn Candidate.rank(self, rug: Rug) -> (Int, Int, List<Int>) {
+  rows = @extra_rows + @picks.sum(pick => pick.rows)
+  distance = fit.distance_of(rows, rug.gauge(), rug.order.length)
+  (distance, @picks.sum(pick => pick.strain), @picks.map(pick => pick.repeats))
+}
+
+// The position of the next line to weave.
+pub fn Plan.next(self) -> Int { (@steps.last() else -1) + 1 }
+
+pub fn Plan.remaining(self) -> [Line] { @lines[@next()..] }
+
+pub fn Plan.remaining_rows(self) -> List<Row> { @remaining().map(line => line.row) }
+
+pub fn Plan.total_rows(self) -> Int { @steps.size + @remaining().size }
+
+// The furthest place that has been woven. The weaver may since have gone back a few rows.
+pub fn Plan.reached(self) -> Place? { @lines[try @steps.max()].place }
+
+// The lines from the next one to the end of its repeat.
+pub fn Plan.rest_of_repeat(self) -> [Line] {
+  lines = @remaining()
+  lines[..lines.find_where(line => not line.place.is_with(lines[0].place)) else lines.size]
+}

@@ -1,0 +1,53 @@
+import ./gauge { Gauge }
+import ./helpers { diamond, ground, hem, rug_with, sampler, wave }
+import ./patterns { Pattern }
+import ./rug { Order }
+
+test "a rug that's on course goes on as it was designed" {
+  plan = Plan(rug_with(hem + diamond[..3]))
+  expect plan.remaining_rows() == sampler().rows()[6..]
+  expect plan.rest_of_repeat().map(line => line.row) == diamond[3..]
+}
+
+test "rows that run long are made up for in the flexible bands" {
+  var rug = rug_with(hem + diamond)
+
+  // At 11 mm a row, 450 mm is 40.9 rows. Four have to go.
+  rug.measure(110)
+  plan = Plan(rug)
+  expect plan.total_rows() == 41
+  expect plan.counts == [1, 2, 1, 3, 1, 2, 1]
+}
+
+test "a flexible band that's already woven is left alone" {
+  plan = Plan(rug_with(sampler().rows()[..22], ordered: 410))
+  expect plan.counts == [1, 2, 2, 1, 1, 2, 1]
+}
+
+test "a repeat that has been begun is finished, however long the rug is" {
+  plan = Plan(rug_with(hem + diamond + diamond + wave + wave + [wave[0]], ordered: 10))
+  expect plan.remaining_rows()
+    == [wave[1], ground] + wave.reversed() + diamond + diamond + hem.reversed()
+}
+
+test "a row that was woven twice counts toward the length" {
+  plan = Plan(rug_with([hem[0]] + hem))
+  expect plan.total_rows() == 45 and plan.counts == [1, 2, 2, 2, 2, 2, 1]
+}
+
+test "a finished rug has nothing remaining" {
+  plan = Plan(rug_with(sampler().rows()))
+  expect plan.remaining().is_empty() and plan.rest_of_repeat().is_empty()
+}
+
+// Its lozenges begin with a row of the ivory ground that comes before them.
+test "the Azilal chart holds still while it's followed" {
+  ordered = each(1500, 1700, 1860, 2100)
+  planned = Gauge { rows: 10, length: 120 }
+  var rug = Rug(Order { name: "", length: ordered, planned }, Pattern.azilal.design(21))
+  rows = Plan(rug).remaining_rows()
+  for index, row in rows {
+    rug.weave([row])
+    expect Plan(rug).remaining_rows() == rows[index + 1..]
+  }
+}
