@@ -1,5 +1,6 @@
 // Finds which line of the chart each woven row stands for. Of all the paths along the track, it
 // takes those that explain the rows with the fewest and the smallest departures.
+import ./slides { widest_shift }
 import ./track { Track }
 import ./wool { Row }
 
@@ -13,8 +14,6 @@ const varying = 80
 const varying_every_knot = 120
 const adding = 150
 const impossible = 1_000_000_000
-
-pub const widest_shift = 4
 
 // A long stretch of identical rows can be read in very many ways, which differ too little to
 // matter.

@@ -1,9 +1,9 @@
 // Departures from the chart, and what becomes of those that the weaver accepts. Accepting one
 // amends the chart, so that the woven rows agree with it again.
+import ./slides { Slide }
 import ./wool { Row }
 
-// A shift is in knots, and is negative to the left.
-pub type Kind = repeated | added | omitted | shifted(by: Int) | varied
+pub type Kind = repeated | added | omitted | shifted(Slide) | varied
 
 // The rows that are woven in place of one row of a motif. There are none if it's left out, and
 // several if it's repeated.
@@ -17,7 +17,9 @@ pub data Departure {
   repeat: Size,
   first: Size,
   end: Size,
-  charted: List<Row>,
+
+  // What the chart had for the rows of the motif that differ, and what was woven for them.
+  charted: List<Change>,
   changes: List<Change>,
 }
 
@@ -38,9 +40,11 @@ pub type Choice = keep | close | mirror | always
 pub data Accepted { departure: Departure, choice: Choice, amendments: List<Amendment> }
 
 pub fn Accepted.has_width(self, width: Int) -> Bool {
-  wool.all_have_width(@departure.charted, width)
-    and @departure.changes.all(change => wool.all_have_width(change.rows, width))
-    and @amendments.all(amendment => {
-      amendment.changes.all(change => wool.all_have_width(change.rows, width))
-    })
+  all_have_width(@departure.charted, width)
+    and all_have_width(@departure.changes, width)
+    and @amendments.all(amendment => all_have_width(amendment.changes, width))
+}
+
+fn all_have_width(changes: [Change], width: Int) -> Bool {
+  changes.all(change => wool.all_have_width(change.rows, width))
 }

@@ -1,0 +1,89 @@
+// Names the ways in which the woven rows differ from the lines that they were aligned with.
+import ./amendments { Change, Departure, Kind }
+import ./chart { Cell }
+import ./plan { Plan }
+import ./rug { Rug }
+import ./slides { Pair }
+import ./wool { Row }
+
+// A cell of the chart that the weaver has reached. `count` woven rows belong to it, from the one at
+// `start`. If she's partway through the cell, `rows` goes on with those that will finish it.
+data Worked { cell: Cell, start: Int, count: Int, rows: List<Row> }
+
+// The departures that haven't been accepted yet, from the bottom of the rug up.
+pub fn find(rug: Rug, plan: Plan) -> List<Departure> {
+  worked = worked_cells(rug, plan)
+  repeats = worked.chunks_by(it => (it.cell.place.band, it.cell.place.repeat))
+  repeats.flat_map(repeat => departures_in(rug, repeat)).sorted_by(it => it.first)
+}
+
+// A row that goes back over earlier lines belongs to the furthest cell that had been reached.
+fn worked_cells(rug: Rug, plan: Plan) -> List<Worked> {
+  furthest = plan.steps.max() else return []
+  var worked = List<Worked>(), taken = 0, end_line = 0
+  for cell in plan.cells {
+    if end_line > furthest { break }
+    end_line += cell.rows.size
+    count = plan.steps[taken..].find_where(step => step >= end_line) else plan.steps.size - taken
+    worked.push(Worked { cell, start: taken, count, rows: rug.woven[taken..taken + count] })
+    taken += count
+  }
+
+  worked[worked.size - 1].rows.append(plan.lines[plan.next()..end_line].map(line => line.row))
+  worked
+}
+
+fn departures_in(rug: Rug, repeat: [Worked]) -> List<Departure> {
+  motif = rug.design.rows_of(repeat[0].cell.place.band)
+  changed = repeat.filter(it => it.rows != it.cell.rows)
+  slide = slides.find(motif, changed.flat_map(it => it.changed_pairs()))
+  var found = List<Departure>()
+  for worked in changed {
+    departure = worked.departure(worked.kind(repeat, slide), rug.woven.size)
+    if edit found.last_where(earlier => goes_on(earlier, departure)) is some(earlier) {
+      earlier.end = departure.end
+      earlier.charted.extend(departure.charted)
+      earlier.changes.extend(departure.changes)
+    } else {
+      found.push(departure)
+    }
+  }
+
+  found
+}
+
+// A varied or shifted motif is one departure, even if some of its rows came out as charted.
+fn goes_on(earlier: Departure, later: Departure) -> Bool {
+  is_adjacent = earlier.changes.any(change => change.row + 1 == later.changes[0].row)
+  earlier.kind == later.kind and (is_adjacent or later.kind is :varied | :shifted(_))
+}
+
+fn Worked.changed_pairs(self) -> List<Pair> {
+  if @rows.size != @cell.rows.size { return [] }
+  pairs = List.filled_by(@rows.size, at => Pair { charted: @cell.rows[at], woven: @rows[at] })
+  pairs.filter(pair => pair.charted != pair.woven)
+}
+
+fn Worked.kind(self, repeat: [Worked], slide: slides.Slide?) -> Kind {
+  if @rows.size < @cell.rows.size { return :omitted }
+  if @rows.size > @cell.rows.size {
+    is_from_chart = @rows.all(row => repeat.any(other => other.cell.rows.has(row)))
+    return if is_from_chart { :repeated } else { :added }
+  }
+
+  found = slide else return :varied
+  if @changed_pairs().all(pair => found.explains(pair)) { :shifted(found) } else { :varied }
+}
+
+fn Worked.departure(self, kind: Kind, woven_rows: Int) -> Departure {
+  first = min(@start + @rows.common_prefix(@cell.rows).size, woven_rows - 1)
+  Departure {
+    kind,
+    band: @cell.place.band,
+    repeat: @cell.place.repeat,
+    first,
+    end: max(@start + @count, first + 1),
+    charted: [Change { row: @cell.place.row, rows: @cell.rows }],
+    changes: [Change { row: @cell.place.row, rows: @rows }],
+  }
+}
