@@ -1,0 +1,161 @@
+// What the weaver may do with a departure, and how each choice carries it into the remaining rows.
+import ./amendments { Accepted, Amendment, Change, Choice, Departure, Reach }
+import ./chart { Place }
+import ./design { Design }
+import ./plan { Plan }
+import ./rug { Rug }
+
+// A departure can always be kept. An echo is offered only if it has somewhere to go, in rows that
+// haven't been woven.
+pub fn offered(rug: Rug, plan: Plan, departure: Departure) -> List<Accepted> {
+  reached = plan.reached() else return []
+  own = Amendment {
+    band: departure.band,
+    reach: reach_of(plan, departure.band, departure.repeat),
+    changes: departure.changes,
+    is_echo: false,
+  }
+
+  carried = carried_shift(rug, plan, departure, reached)
+  closing = closing_rows(rug.design, departure, reached)
+  kept = [own] + within(own, carried)
+  closed = kept + within(own, closing)
+  motif = Amendment { ..own, changes: own.changes + carried + closing, is_echo: true }
+  echoes = [
+    (Choice.close, within(own, closing), kept),
+    (Choice.mirror, at_far_end(rug.design, plan, motif, departure.repeat, reached), closed),
+    (Choice.always, in_every_repeat(rug.design, plan, motif, departure.repeat, reached), closed),
+  ]
+
+  var choices: List<Accepted> = [Accepted { departure, choice: :keep, amendments: kept }]
+  for (choice, echo, base) in echoes {
+    if not echo.is_empty() {
+      choices.push(Accepted { departure, choice, amendments: base + echo })
+    }
+  }
+
+  choices
+}
+
+// An echo in the departure's own repeat, if there's anything to change.
+fn within(own: Amendment, changes: [Change]) -> List<Amendment> {
+  if changes.is_empty() { [] } else { [Amendment { ..own, changes, is_echo: true }] }
+}
+
+fn is_in_tail(plan: Plan, band: Int, repeat: Int) -> Bool {
+  repeat >= plan.counts[band] - plan.tails[band]
+}
+
+fn reach_of(plan: Plan, band: Int, repeat: Int) -> Reach {
+  if not is_in_tail(plan, band, repeat) { return :from_start(repeat) }
+  :from_end(plan.counts[band] - 1 - repeat)
+}
+
+fn is_on_loom(departure: Departure, reached: Place) -> Bool {
+  departure.band == reached.band and departure.repeat == reached.repeat
+}
+
+// A motif that's still shifted at the top row has to stay shifted, or its halves wouldn't meet.
+fn carried_shift(rug: Rug, plan: Plan, departure: Departure, reached: Place) -> List<Change> {
+  :shifted(slide) = departure.kind else return []
+  top_line = plan.lines[plan.next() - 1]
+  if not is_on_loom(departure, reached) or rug.woven.last() != slide.apply(top_line.row) {
+    return []
+  }
+
+  ahead = plan.cells.filter(cell => cell.place.is_with(reached) and cell.place.row > reached.row)
+  ahead.map(cell => Change { row: cell.place.row, rows: cell.rows.map(row => slide.apply(row)) })
+}
+
+// Reflects a departure into the unwoven half of its own motif, if that motif is symmetrical.
+fn closing_rows(design: Design, departure: Departure, reached: Place) -> List<Change> {
+  if not is_on_loom(departure, reached) or departure.kind is :shifted(_) { return [] }
+  axis = axis_of(design, departure.band) else return []
+  height = design.height_of(departure.band)
+  changes = departure.changes.filter(change => reached.row < axis - change.row < height)
+  reflected(changes, axis)
+}
+
+// If a motif is symmetrical, the positions of its matching rows add up to this. It may have an odd
+// row out at one end, to part it from the next repeat.
+fn axis_of(design: Design, band: Int) -> Int? {
+  rows = design.rows_of(band)
+  last = rows.size - 1
+  if rows == rows.reversed() { return last }
+  if rows[..last] == rows[..last].reversed() { return last - 1 }
+  if rows[1..] == rows[1..].reversed() { return last + 1 }
+  none
+}
+
+fn reflected(changes: [Change], axis: Int) -> List<Change> {
+  changes.map(change => Change { row: axis - change.row, rows: change.rows.reversed() })
+}
+
+// `motif` as it goes in another band, upside down if need be.
+fn moved(design: Design, motif: Amendment, band: Int, is_upside_down: Bool) -> Amendment {
+  last = design.height_of(band) - 1
+  changes = if is_upside_down { reflected(motif.changes, last) } else { motif.changes }
+  Amendment { ..motif, band, changes }
+}
+
+// The echo lies as far from the end of the twin band as the departure does from the start of its
+// own.
+fn at_far_end(
+  design: Design,
+  plan: Plan,
+  motif: Amendment,
+  repeat: Int,
+  reached: Place,
+) -> List<Amendment> {
+  twin = design.twin_of(motif.band)
+  is_upside_down = design.rows_of(twin) == design.rows_of(motif.band).reversed()
+  echo = Amendment { ..moved(design, motif, twin, is_upside_down), reach: :from_end(repeat) }
+  span = plan.spans[twin]
+  latest = span.most - 1 - repeat
+  is_ahead = latest >= 0 and (twin, latest) > (reached.band, reached.repeat)
+  is_just_ahead = (twin, latest) == (reached.band, reached.repeat)
+    and (twin, latest) != (motif.band, repeat)
+    and span.least == span.most
+    and is_above(echo, reached)
+
+  if is_ahead or is_just_ahead { [echo] } else { [] }
+}
+
+fn in_every_repeat(
+  design: Design,
+  plan: Plan,
+  motif: Amendment,
+  repeat: Int,
+  reached: Place,
+) -> List<Amendment> {
+  source = design.bands[motif.band]
+  var echoes = List<Amendment>()
+  for index, band in design.bands {
+    if index < reached.band or band.motif != source.motif { continue }
+    echo = moved(design, motif, index, band.is_flipped != source.is_flipped)
+    var first = 0
+    if index == reached.band {
+      can_join = (index, reached.repeat) != (motif.band, repeat) and is_above(echo, reached)
+      first = if can_join { reached.repeat } else { reached.repeat + 1 }
+    }
+
+    for reach in reaches_from(plan, index, first, reached) {
+      echoes.push(Amendment { ..echo, reach })
+    }
+  }
+
+  echoes
+}
+
+// Once the weaver is among the repeats that are counted from a band's end, the rest are named so
+// too.
+fn reaches_from(plan: Plan, band: Int, first: Int, reached: Place) -> List<Reach> {
+  if first >= plan.spans[band].most { return [] }
+  if band != reached.band or not is_in_tail(plan, band, reached.repeat) { return [:onward(first)] }
+  List.filled_by(plan.counts[band] - first, index => Reach.from_end(index))
+}
+
+// Whether an echo would change only rows of this repeat that the weaver hasn't come to.
+fn is_above(echo: Amendment, reached: Place) -> Bool {
+  echo.changes.all(change => change.row > reached.row)
+}
