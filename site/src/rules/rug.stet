@@ -5,11 +5,12 @@ import ./amendments { Accepted }
 import ./design { Design }
 import ./gauge { Gauge, Millimeters }
 import ./wool { Row }
+import ./yarn { Yarn }
 
 // This leaves room for a rug that overruns the longest design by half.
 pub const max_woven = 1500
 
-pub data Order { name: Text, length: Millimeters, planned: Gauge }
+pub data Order { name: Text, length: Millimeters, planned: Gauge, yarn: Yarn = Yarn {} }
 
 pub type Rug {
   pub order: Order,
