@@ -1,0 +1,93 @@
+// What a plan comes to, in the figures that the page shows.
+import ./amendments { Accepted, Departure }
+import ./chart
+import ./departures
+import ./plan { Plan }
+import ./rug { Rug }
+
+// In millimeters. `unadjusted` is what the rug would come to if its flexible bands went on as
+// designed.
+pub data Lengths { woven: Int, finished: Int, unadjusted: Int }
+
+pub fn lengths(rug: Rug, plan: Plan) -> Lengths {
+  var unadjusted = plan.total_rows()
+  for index, band in rug.design.bands {
+    as_designed = Int(band.repeats).clamp(plan.spans[index].least, plan.spans[index].most)
+    unadjusted += chart.band_height(rug, index, as_designed)
+    unadjusted -= chart.band_height(rug, index, plan.counts[index])
+  }
+
+  gauge = rug.gauge()
+  Lengths {
+    woven: gauge.length_of(rug.woven.size),
+    finished: gauge.length_of(plan.total_rows()),
+    unadjusted: gauge.length_of(unadjusted),
+  }
+}
+
+// The rows from `first` up to but not including `end`, counted from 0 at the bottom of a rug.
+pub data Rows { first: Int, end: Int }
+
+// Where a band lies in the design, and in the rug as it will be finished.
+pub data Extent { designed: Rows, finished: Rows }
+
+pub fn extents(rug: Rug, plan: Plan) -> List<Extent> {
+  bands = plan.steps.map(step => plan.lines[step].place.band)
+    + plan.remaining().map(line => line.place.band)
+  var found = List<Extent>(), first = 0
+  for index, band in rug.design.bands {
+    designed = Rows { first, end: first + band.repeats * rug.design.height_of(index) }
+    finished = Rows { first: bands.count(it => it < index), end: bands.count(it => it <= index) }
+    found.push(Extent { designed, finished })
+    first = designed.end
+  }
+
+  found
+}
+
+// A departure with its number, whether it's accepted or not. `echoes` has the rows of the finished
+// rug that it changes and that are still to be woven.
+pub data Finding { number: Int, departure: Departure, accepted: Accepted?, echoes: List<Rows> }
+
+// These are numbered from the bottom of the rug up.
+pub fn findings(rug: Rug, plan: Plan) -> List<Finding> {
+  var found = departures.find(rug, plan)
+    .map(departure => { Finding { number: 0, departure, accepted: none, echoes: [] } })
+
+  for index, accepted in rug.accepted {
+    echoes = echoes_of(index, plan)
+    found.push(Finding { number: 0, departure: accepted.departure, accepted, echoes })
+  }
+
+  found.sort_by(it => (it.departure.first, it.departure.band, it.departure.repeat))
+  for index, edit finding in found { finding.number = index + 1 }
+  found
+}
+
+// There's a range for each repeat. An echoed omission has no rows, so its range is empty.
+fn echoes_of(accepted: Int, plan: Plan) -> List<Rows> {
+  var echoes = List<Rows>(), line = 0
+  var last: chart.Place? = none
+  for cell in plan.cells {
+    start = line
+    line += cell.rows.size
+    is_ahead = line > plan.next() or start == plan.next()
+    if not (is_ahead
+        and cell.cause is some(cause)
+        and cause.accepted == accepted
+        and cause.is_echo) {
+      continue
+    }
+
+    offset = plan.steps.size - plan.next()
+    if last is some(place) and place.is_with(cell.place) {
+      echoes[echoes.size - 1].end = line + offset
+    } else {
+      echoes.push(Rows { first: max(start, plan.next()) + offset, end: line + offset })
+    }
+
+    last = cell.place
+  }
+
+  echoes
+}
