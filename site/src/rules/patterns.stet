@@ -100,11 +100,11 @@ const azilal_tiles: List<Tile> = [
   },
   Tile {
     name: "River",
-    ground: :ivory,
+    ground: :teal,
     drawing: """
-      .TN
-      TN.
-      N.T
+      ....II
+      ..II..
+      II....
       """,
   },
   Tile {
