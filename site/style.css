@@ -5,10 +5,14 @@
 :root {
   --font-heading: "Iowan Old Style", "Palatino Linotype", Palatino, Charter, Georgia, serif;
   --background: light-dark(#fdfaf4, #1c1714);
+  --card: light-dark(#fffefb, #241e1a);
+  --secondary: light-dark(#f2e8d8, #342b25);
   --wall: light-dark(#f0e2cb, #2c231d);
   --flexible: light-dark(#2f8580, #5cb8b2);
   --accepted: light-dark(#27427a, #9db6ee);
 }
+
+h2, h3 { font-family: var(--font-heading); }
 
 /* The rug hangs on the left, and stays in view while the bench scrolls. */
 .page {
@@ -36,3 +40,6 @@
   .wall { position: relative; height: min(70dvh, 150vw); margin-bottom: 1rem; }
   .masthead, .bench { padding-inline: 1rem; }
 }
+
+.lead { margin: 0; color: var(--muted-foreground); }
+.lead strong { color: var(--foreground); }

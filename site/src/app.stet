@@ -1,8 +1,15 @@
 // The page: a picture of the rug on one side, and the weaver's bench on the other.
+import widgets/dialog
+import widgets/toasts
+import ./rules/rug { Rug }
+import ./views/findings { Findings }
 import ./views/knots { PileTexture }
 import ./views/picture { Picture }
 import ./views/progress { Progress }
 import ./workshop
+
+// Rows are unpicked only after the weaver has said yes.
+claim before Rug.unpick(_, _) { dialog.confirm returned true }
 
 view Page() {
   <div class="page">
@@ -16,6 +23,9 @@ view Page() {
     <aside class="wall" aria-label="The rug"><Picture/></aside>
     <main class="bench">
       <Progress/>
+      <Findings/>
     </main>
+    <dialog.ConfirmDialog/>
+    <toasts.ToastList/>
   </div>
 }

@@ -1,0 +1,66 @@
+// Puts departures, and what has been chosen for them, into sentences.
+import ../rules/amendments { Change, Choice, Departure }
+import ../rules/design { Design }
+import ../rules/outlook { Finding }
+import ./words
+
+pub fn title(departure: Departure) -> Text {
+  extra = (height(departure.changes) - height(departure.charted)).abs()
+  rows = if extra == 1 { "A row" } else { "{extra} rows" }
+  match departure.kind {
+    :repeated => "{rows} repeated"
+    :added => "{rows} added"
+    :omitted => "{rows} left out"
+    :shifted(slide) => {
+      side = if slide.by > 0 { "right" } else { "left" }
+      "Motif shifted {slide.by.abs().with_noun("knot", "knots")} {side}"
+    }
+    :varied => "Motif varied in {changed_knots(departure).with_noun("knot", "knots")}"
+  }
+}
+
+fn height(changes: [Change]) -> Int { changes.sum(change => change.rows.size) }
+
+fn changed_knots(departure: Departure) -> Int {
+  charted = departure.charted.flat_map(change => change.rows)
+  var knots = 0
+  for index, row in departure.changes.flat_map(change => change.rows) {
+    knots += row.differences(charted[index]).size
+  }
+
+  knots
+}
+
+pub fn whereabouts(departure: Departure, design: Design) -> Text {
+  motif = design.motif_of(departure.band).name
+  if departure.kind == :omitted { return "{motif}, before row {departure.first + 1}" }
+  "{motif}, {words.row_range(departure.first, departure.end)}"
+}
+
+pub table offer(choice: Choice) -> Str {
+  :keep   => "Keep"
+  :close  => "Echo to close the motif"
+  :mirror => "Echo at the far end"
+  :always => "Echo in every repeat"
+}
+
+table verdict(choice: Choice) -> Str {
+  :keep   => "Kept"
+  :close  => "Echoed to close the motif"
+  :mirror => "Echoed at the far end"
+  :always => "Echoed in every repeat"
+}
+
+pub fn outcome(choice: Choice, finding: Finding) -> Text {
+  places = finding.echoes.map(rows => {
+    if rows.first == rows.end {
+      "before row {rows.first + 1}"
+    } else {
+      words.row_range(rows.first, rows.end)
+    }
+  })
+
+  if places.is_empty() { return "{verdict(choice)}. Nothing ahead changes." }
+  more = if places.size > 3 { " and {places.size - 3} more" } else { "" }
+  "{verdict(choice)}. Carried into the chart: {places.first_items(3).join(", ")}{more}."
+}
