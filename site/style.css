@@ -43,3 +43,11 @@ h2, h3 { font-family: var(--font-heading); }
 
 .lead { margin: 0; color: var(--muted-foreground); }
 .lead strong { color: var(--foreground); }
+
+[role="tabpanel"] { display: flex; flex-direction: column; gap: 1rem; }
+[role="tablist"] { overflow-x: auto; }
+
+/* Knots that are to be painted stay big enough to hit, so a wide rug scrolls sideways. */
+.easel { overflow-x: auto; padding: 3px; }
+.easel > * { min-width: calc(var(--knots) * 11px); max-width: calc(var(--knots) * 24px); }
+@media (pointer: coarse) { .easel > * { min-width: calc(var(--knots) * 22px); } }

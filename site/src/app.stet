@@ -1,8 +1,9 @@
 // The page: a picture of the rug on one side, and the weaver's bench on the other.
 import widgets/dialog
 import widgets/toasts
+import widgets/tooltips
 import ./rules/rug { Rug }
-import ./views/findings { Findings }
+import ./views/bench { Bench }
 import ./views/knots { PileTexture }
 import ./views/picture { Picture }
 import ./views/progress { Progress }
@@ -23,9 +24,10 @@ view Page() {
     <aside class="wall" aria-label="The rug"><Picture/></aside>
     <main class="bench">
       <Progress/>
-      <Findings/>
+      <Bench/>
     </main>
     <dialog.ConfirmDialog/>
     <toasts.ToastList/>
+    <tooltips.Tooltips/>
   </div>
 }

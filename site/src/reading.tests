@@ -30,3 +30,6 @@ pub fn drawn_rows(tab: BrowserTab, selector: Str) -> List<Row> {
 }
 
 fn number(text: Str) -> Int { text.to_int() else panic("that isn't a number") }
+
+// Goes to one of the bench's tabs, by the start of its label.
+pub fn go_to(tab: BrowserTab, label: Str) { tab.click(css("[role=tab]", showing: label)) }

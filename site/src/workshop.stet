@@ -20,6 +20,16 @@ pub live findings = outlook.findings(@rug, @plan)
 
 pub fn measure(length: Millimeters) { @store.change(it => it.measure(length)) }
 
+// Returns false, having said why, if the rows weren't added.
+pub fn weave(rows: List<Row>) -> Bool {
+  @store.change(it => it.weave(rows)) catch refusal {
+    toasts.show(refusal.message, kind: :error)
+    return false
+  }
+
+  true
+}
+
 pub fn accept(accepted: Accepted) {
   @store.change(it => it.accept(accepted)) catch refusal {
     toasts.show(refusal.message, kind: :error)

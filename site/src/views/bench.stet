@@ -1,0 +1,37 @@
+// The weaver's bench has a tab for each part of her work.
+import widgets/tabs
+import ../workshop
+import ./findings { Findings }
+import ./weave { Weave }
+
+pub table Tab | label: Str {
+  departures  | "Departures"
+  weave       | "Weave"
+}
+
+var shown = Tab.departures
+
+pub view Bench() {
+  live undecided = workshop.findings.count(finding => finding.accepted is none)
+
+  <tabs.Tabs
+    id="bench"
+    aria-label="The bench"
+    items={Tab.all}
+    selected={@shown}
+    on.select={@shown = value}
+  >
+    view label(tab) {
+      {tab.label}
+      if tab == :departures and @undecided > 0 {
+        " " <span class="badge primary">"{@undecided}"</span>
+      }
+    }
+  </tabs.Tabs>
+  <tabs.Panel id="bench">
+    match @shown {
+      :departures => <Findings/>
+      :weave => <Weave/>
+    }
+  </tabs.Panel>
+}

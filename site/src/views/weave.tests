@@ -1,0 +1,94 @@
+import test_tabs { BrowserTab, css, open_tab }
+import ../reading { drawn_rows, go_to, open_with }
+import ../rules/helpers { diamond, hem, row, rug_with, sampler }
+
+with test_tabs
+
+fn at_loom(woven: [Row]) -> BrowserTab {
+  tab = open_with(rug_with(woven))
+  go_to(tab, "Weave")
+  tab
+}
+
+fn reading_of(tab: BrowserTab) -> List<Text> { tab.texts(css(".reading > *")) }
+
+fn departures_of(tab: BrowserTab) -> List<Text> {
+  go_to(tab, "Departures")
+  tab.texts(css(".finding h2"))
+}
+
+test "the next row lies between the chart and what's woven" {
+  tab = at_loom(hem + diamond[..1])
+  expect tab.texts(css("[role=tabpanel] hgroup")) == ["Row 5 Diamond, row 2 of 7"]
+  expect drawn_rows(tab, "#chart-ahead") == diamond[1..] + diamond[..1]
+  expect drawn_rows(tab, "#woven-below") == hem + diamond[..1]
+  expect reading_of(tab) == ["As charted", "6I 1C 1M 1C 6I"]
+  tab.click("Add row 5")
+  expect drawn_rows(tab, "#woven-below") == hem + diamond[..2]
+  expect departures_of(tab).is_empty()
+}
+
+test "knots are painted by dragging, and the next row starts afresh" {
+  tab = at_loom(hem)
+  tab.click("Teal")
+  tab.point_at("Your row", 1.5, 0.5)
+  tab.pointer_down()
+  tab.point_at("Your row", 3.5, 0.5)
+  tab.pointer_up()
+  expect reading_of(tab) == ["3 knots changed", "1I 3T 3I 1C 7I"]
+  expect tab.is_disabled("Add 7 rows as charted")
+  tab.click("Add row 4")
+  expect reading_of(tab) == ["As charted", "6I 1C 1M 1C 6I"]
+  expect departures_of(tab) == ["Motif varied in 3 knots"]
+}
+
+test "a touch that's interrupted paints nothing" {
+  tab = at_loom(hem)
+  tab.finger_down("Your row", 1.5, 0.5)
+  tab.cancel_touch()
+  expect drawn_rows(tab, ".painter") == [diamond[0]]
+}
+
+test "knots can be typed, and a draft waits while another tab is looked at" {
+  tab = at_loom(hem)
+  for key in ["right", "s", "space", "x", "end", "r"] { tab.press_in("Your row", key) }
+  go_to(tab, "Departures")
+  go_to(tab, "Weave")
+  expect drawn_rows(tab, ".painter") == [row("I 2S 4I C 6I R")]
+  tab.click("Back to the chart")
+  expect reading_of(tab)[0] == "As charted"
+}
+
+test "each usual slip is entered at one press, and then found" {
+  (button, found) = each(
+    ("Shift left", "Motif shifted 1 knot left"),
+    ("Shift right", "Motif shifted 1 knot right"),
+    ("Repeat the last row", "A row repeated"),
+    ("Skip to the next", "A row left out"),
+  )
+
+  tab = at_loom(hem + diamond[..1])
+  tab.click(button)
+  tab.click("Add row 5")
+  expect departures_of(tab) == [found]
+}
+
+test "rows are added as charted to the end of the motif, or as many as are asked for" {
+  tab = at_loom(hem + diamond[..2])
+  tab.click("Add 5 rows as charted")
+  tab.type("Rows woven as charted", "36")
+  expect tab.is_disabled("Choose 1 to 35 rows")
+  tab.type("Rows woven as charted", "35")
+  tab.click("Add 35 rows as charted")
+  expect tab.is_visible("The last row is woven. The rug is ready to cut from the loom.")
+  expect drawn_rows(tab, "#loom-rug") == sampler().rows()
+
+  tab.click("Unpick the last row")
+  tab.click("Unpick")
+  expect tab.is_visible("Add row 45")
+}
+
+test "an empty loom has nothing to repeat or unpick" {
+  tab = at_loom([])
+  expect tab.is_disabled("Repeat the last row") and tab.is_disabled("Unpick the last row")
+}
