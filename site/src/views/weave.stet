@@ -8,6 +8,7 @@ import ../rules/wool { Row }
 import ../workshop
 import ./knots { Swatch }
 import ./painter { Painter, Palette }
+import ./typing { TypingDialog }
 import ./words
 
 const rows_in_view = 7
@@ -25,6 +26,8 @@ task forget_draft {
 }
 
 pub view Weave() {
+  var is_typing = false
+
   if workshop.plan.remaining().first() is some(line) {
     <NextRow line={line}/>
   } else {
@@ -35,6 +38,7 @@ pub view Weave() {
   }
   <div class="row more">
     <AsCharted/>
+    <button on.click={@is_typing = true}>"Type rows…"</button>
     <button
       class="ghost end"
       disabled={@rug.woven.is_empty()}
@@ -44,6 +48,7 @@ pub view Weave() {
       "Unpick the last row"
     </button>
   </div>
+  if @is_typing { <TypingDialog on.close={@is_typing = false}/> }
 }
 
 view NextRow(line: Line) {
