@@ -8,7 +8,7 @@ import ./wool { Row }
 
 // A cell of the chart that the weaver has reached. `count` woven rows belong to it, from the one at
 // `start`. If she's partway through the cell, `rows` goes on with those that will finish it.
-data Worked { cell: Cell, start: Int, count: Int, rows: List<Row> }
+pub data Worked { cell: Cell, start: Int, count: Int, rows: List<Row> }
 
 // The departures that haven't been accepted yet, from the bottom of the rug up.
 pub fn find(rug: Rug, plan: Plan) -> List<Departure> {
@@ -18,7 +18,7 @@ pub fn find(rug: Rug, plan: Plan) -> List<Departure> {
 }
 
 // A row that goes back over earlier lines belongs to the furthest cell that had been reached.
-fn worked_cells(rug: Rug, plan: Plan) -> List<Worked> {
+pub fn worked_cells(rug: Rug, plan: Plan) -> List<Worked> {
   furthest = plan.steps.max() else return []
   var worked = List<Worked>(), taken = 0, end_line = 0
   for cell in plan.cells {

@@ -1,12 +1,14 @@
 // The weaver's bench has a tab for each part of her work.
 import widgets/tabs
 import ../workshop
+import ./comparison { Comparison }
 import ./findings { Findings }
 import ./weave { Weave }
 
 pub table Tab | label: Str {
   departures  | "Departures"
   weave       | "Weave"
+  comparison  | "Side by side"
 }
 
 var shown = Tab.departures
@@ -32,6 +34,7 @@ pub view Bench() {
     match @shown {
       :departures => <Findings/>
       :weave => <Weave/>
+      :comparison => <Comparison/>
     }
   </tabs.Panel>
 }
