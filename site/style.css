@@ -51,3 +51,9 @@ h2, h3 { font-family: var(--font-heading); }
 .easel { overflow-x: auto; padding: 3px; }
 .easel > * { min-width: calc(var(--knots) * 11px); max-width: calc(var(--knots) * 24px); }
 @media (pointer: coarse) { .easel > * { min-width: calc(var(--knots) * 22px); } }
+
+@media print {
+  .page { display: block; }
+  .wall, .screen-only, .progress form, [role="tablist"] { display: none !important; }
+  .masthead, .bench { padding-inline: 0; }
+}

@@ -3,12 +3,14 @@ import widgets/tabs
 import ../workshop
 import ./comparison { Comparison }
 import ./findings { Findings }
+import ./remaining { Remaining }
 import ./weave { Weave }
 
 pub table Tab | label: Str {
   departures  | "Departures"
   weave       | "Weave"
   comparison  | "Side by side"
+  remaining   | "Chart"
 }
 
 var shown = Tab.departures
@@ -31,10 +33,17 @@ pub view Bench() {
     }
   </tabs.Tabs>
   <tabs.Panel id="bench">
+    if @undecided > 0 and @shown is :weave | :remaining {
+      <p class="undecided">
+        "{@undecided.with_noun("departure is", "departures are")} undecided, so the rows ahead may change. "
+        <button class="link screen-only" on.click={@shown = :departures}>"Decide now"</button>
+      </p>
+    }
     match @shown {
       :departures => <Findings/>
       :weave => <Weave/>
       :comparison => <Comparison/>
+      :remaining => <Remaining/>
     }
   </tabs.Panel>
 }

@@ -1,7 +1,7 @@
 // A dialog for typing or pasting many woven rows at once.
 import widgets/dialog
 import ../rules/notation { BadLine }
-import ../rules/wool { Row, Wool }
+import ../rules/wool { Row }
 import ../workshop
 import ./knots { Swatch }
 import ./words
@@ -50,7 +50,7 @@ pub view TypingDialog(on.close) {
       </label>
       <small class="muted">
         "Go from left to right. “3M 2I” and “MMMII” are both three knots of madder and two of ivory. "
-        {Wool.all.map(wool => "{wool.letter}\u{a0}{wool.label}").join(" · ")}
+        {words.wool_key()}
       </small>
       if @reading is :problem(message) {
         <p class="alert danger" role="alert">{message}</p>

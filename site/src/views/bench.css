@@ -1,0 +1,2 @@
+.undecided { margin: -.4rem 0; font-size: .8125rem; color: var(--muted-foreground); }
+.undecided button { font-size: inherit; }

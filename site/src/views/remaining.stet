@@ -1,0 +1,134 @@
+// The redrawn chart, band by band from the next row to the last, to read at the loom or to print.
+import fields
+import icons { Icon }
+import extra/data_table
+import ../rules/chart { Line }
+import ../rules/notation
+import ../workshop
+import ./knots { Knots }
+import ./words
+
+live design = workshop.rug.design
+
+pub view Remaining() {
+  live bands = remaining_bands()
+
+  if @bands.is_empty() {
+    <p class="empty">"No rows remain."</p>
+  } else {
+    <header class="row">
+      <p class="lead">
+        "{words.rows(workshop.plan.remaining().size)} to go. Only flexible bands are made longer or shorter, and only by whole motifs."
+      </p>
+      <button class="small screen-only" on.click={Window.print()}>
+        <Icon name={icons.printer}/>"Print"
+      </button>
+    </header>
+    <Adjustments/>
+    <small class="muted">"Rows are written from left to right. {words.wool_key()}"</small>
+    for band in @bands key band.index { <BandChart band={band}/> }
+  }
+}
+
+// `first` is the position of its first line in the finished rug.
+data BandAhead { index: Int, first: Int, lines: List<Line> }
+
+fn remaining_bands() -> List<BandAhead> {
+  var bands = List<BandAhead>(), first = workshop.rug.woven.size
+  for lines in workshop.plan.remaining().chunks_by(line => line.place.band) {
+    bands.push(BandAhead { index: lines[0].place.band, first, lines })
+    first += lines.size
+  }
+
+  bands
+}
+
+pub data Adjustment { band: Text, state: Text, designed: Int, redrawn: Int, rows: Int }
+pub Adjustment is fields.Fields
+
+const columns = [
+  data_table.column("band", "Flexible band", sortable: false),
+  data_table.column("state", "State", sortable: false),
+  data_table.column("designed", "Repeats designed", sortable: false, numeric: true),
+  data_table.column("redrawn", "Now", sortable: false, numeric: true),
+  data_table.column("rows", "Change in rows", sortable: false, numeric: true),
+]
+
+fn adjustments() -> List<Adjustment> {
+  var found = List<Adjustment>()
+  for index, band in @design.bands {
+    if band.leeway is none { continue }
+    redrawn = workshop.plan.counts[index]
+    is_ahead = workshop.plan.remaining().any(line => line.place.band == index)
+    found.push(Adjustment {
+      band: "{index + 1}. {@design.motif_of(index).name}",
+      state: if is_ahead { "To weave" } else { "Woven" },
+      designed: band.repeats,
+      redrawn,
+      rows: (redrawn - band.repeats) * @design.height_of(index),
+    })
+  }
+
+  found
+}
+
+view Adjustments() {
+  live table = data_table.table(adjustments(), it => it.band, columns)
+
+  <data_table.Table
+    table={@table}
+    label="Flexible bands"
+    cards={false}
+    empty="No band is marked flexible, so the length can't be adjusted."
+  >
+    view cell(it, field) {
+      if field == "rows" and it.rows != 0 {
+        <strong>
+          if it.rows > 0 { "+{it.rows}" } else { "−{-it.rows}" }
+        </strong>
+      } else {
+        "{@table.cell_text(it, field)}"
+      }
+    }
+  </data_table.Table>
+  if @table.page_count > 1 { <data_table.Footer table={@table}/> }
+}
+
+view BandChart(band: BandAhead) {
+  height = band.lines.size
+
+  <section id="band-{band.index + 1}">
+    <h2>
+      "{band.index + 1}. {@design.motif_of(band.index).name} "
+      <small>{words.row_range(band.first, band.first + height)}</small>
+    </h2>
+    <div class="easel">
+      <div style.--knots="{@design.width}">
+        <svg class="swatch" viewBox="-2.5 0 {@design.width + 3}.5 {height}" aria-hidden="true">
+          <Knots rows={band.lines.map(line => line.row)}/>
+          for offset in 0..height {
+            <text x="-.4" y="{height - 1 - offset}.78">"{band.first + offset + 1}"</text>
+          }
+        </svg>
+      </div>
+    </div>
+    <Instructions band={band}/>
+  </section>
+}
+
+// Rows that are the same share an instruction.
+view Instructions(band: BandAhead) {
+  <ol>
+    for offset, line in band.lines key offset {
+      if offset > 0 and band.lines[offset - 1].row == line.row { continue }
+      same = band.lines[offset..].find_where(other => other.row != line.row)
+        else band.lines.size - offset
+      first = band.first + offset
+      <li>
+        <span>{words.number_range(first, first + same)}</span>
+        <code>{notation.write(line.row)}</code>
+        if line.cause is not none { <span class="badge">"carried"</span> }
+      </li>
+    }
+  </ol>
+}

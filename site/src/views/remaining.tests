@@ -1,0 +1,53 @@
+import test_tabs { css, open_tab }
+import ../reading { drawn_rows, go_to, open_with }
+import ../rules/helpers { diamond, hem, row, rug_with, sampler, wave }
+
+with test_tabs
+
+test "the table says what each flexible band gives up" {
+  tab = open_with(rug_with(sampler().rows()[..22], ordered: 410))
+  go_to(tab, "Chart")
+  expect tab.texts(css("tbody tr"))
+    == ["3. Wave Woven 2 2 0", "4. Ground Woven 3 1 −2", "5. Wave To weave 2 1 −2"]
+}
+
+test "each band ahead is drawn and written out, with its rows numbered" {
+  tab = open_with(rug_with(hem + diamond + diamond + [wave[0]], ordered: 470))
+  go_to(tab, "Chart")
+  expect tab.texts(css("section h2")) == [
+    "3. Wave rows 19–21",
+    "4. Ground rows 22–24",
+    "5. Wave rows 25–30",
+    "6. Diamond rows 31–44",
+    "7. Hem rows 45–47",
+  ]
+  expect drawn_rows(tab, "#band-3") == [wave[1]] + wave
+  expect tab.texts(css("#band-3 text")) == ["19", "20", "21"]
+  expect tab.texts(css("#band-4 li")) == ["22–24 15R"]
+  expect tab.texts(css("#band-7 li")) == ["45 15M", "46 15S", "47 15C"]
+}
+
+test "an echo is written into the chart, which warns while it's undecided" {
+  tab = open_with(rug_with([row("7C N 7C")] + hem[1..]))
+  go_to(tab, "Chart")
+  tab.click("Decide now")
+  tab.click("Echo at the far end")
+  go_to(tab, "Chart")
+  expect not tab.is_visible("Decide now")
+  expect tab.texts(css("#band-7 li")) == ["43 15M", "44 15S", "45 7C 1N 7C carried"]
+}
+
+test "a finished rug has no chart" {
+  tab = open_with(rug_with(sampler().rows()))
+  go_to(tab, "Chart")
+  expect tab.is_visible("No rows remain.")
+}
+
+test "a printout has the chart without the controls" {
+  tab = open_tab("/")
+  go_to(tab, "Chart")
+  expect tab.is_visible("Print") and tab.is_visible(css(".wall"))
+  tab.set_printing(true)
+  expect tab.is_visible(css("#band-7"))
+  expect not tab.is_visible("Print") and not tab.is_visible(css(".wall"))
+}
