@@ -41,6 +41,7 @@ h2, h3 { font-family: var(--font-heading); }
   .masthead, .bench { padding-inline: 1rem; }
 }
 
+.fields { display: grid; grid-template-columns: repeat(auto-fit, minmax(10rem, 1fr)); gap: .75rem; }
 .lead { margin: 0; color: var(--muted-foreground); }
 .lead strong { color: var(--foreground); }
 

@@ -9,6 +9,7 @@ import ./rules/outlook
 import ./rules/plan { Plan }
 import ./rules/sample
 import ./rules/wool { Row }
+import ./rules/yarn { Yarn }
 
 // Weeks of weaving mustn't be lost to a crash, which is what this area guards against.
 live store = storage.slot("rug", sample.half_woven(), area: :unsent)
@@ -19,6 +20,8 @@ pub live lengths = outlook.lengths(@rug, @plan)
 pub live findings = outlook.findings(@rug, @plan)
 
 pub fn measure(length: Millimeters) { @store.change(it => it.measure(length)) }
+
+pub fn set_yarn(yarn: Yarn) { @store.change(it => it.order.yarn = yarn) }
 
 // Returns false, having said why, if the rows weren't added.
 pub fn weave(rows: List<Row>) -> Bool {

@@ -1,6 +1,7 @@
 // The weaver's bench has a tab for each part of her work.
 import widgets/tabs
 import ../workshop
+import ./basket { Basket }
 import ./comparison { Comparison }
 import ./findings { Findings }
 import ./remaining { Remaining }
@@ -11,6 +12,7 @@ pub table Tab | label: Str {
   weave       | "Weave"
   comparison  | "Side by side"
   remaining   | "Chart"
+  wool        | "Wool"
 }
 
 var shown = Tab.departures
@@ -33,7 +35,7 @@ pub view Bench() {
     }
   </tabs.Tabs>
   <tabs.Panel id="bench">
-    if @undecided > 0 and @shown is :weave | :remaining {
+    if @undecided > 0 and @shown is :weave | :remaining | :wool {
       <p class="undecided">
         "{@undecided.with_noun("departure is", "departures are")} undecided, so the rows ahead may change. "
         <button class="link screen-only" on.click={@shown = :departures}>"Decide now"</button>
@@ -44,6 +46,7 @@ pub view Bench() {
       :weave => <Weave/>
       :comparison => <Comparison/>
       :remaining => <Remaining/>
+      :wool => <Basket/>
     }
   </tabs.Panel>
 }
