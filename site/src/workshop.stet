@@ -1,32 +1,43 @@
 // The rug on the loom, which is saved in the browser, and all that follows from it. The views
 // change it only through the functions here.
 import storage
+import extra/undo
 import widgets/dialog
 import widgets/toasts
 import ./rules/amendments { Accepted }
+import ./rules/design { Design }
+import ./rules/editing { Edit }
 import ./rules/gauge { Millimeters }
 import ./rules/outlook
 import ./rules/plan { Plan }
+import ./rules/rug { Order }
 import ./rules/sample
 import ./rules/wool { Row }
-import ./rules/yarn { Yarn }
 
 // Weeks of weaving mustn't be lost to a crash, which is what this area guards against.
-live store = storage.slot("rug", sample.half_woven(), area: :unsent)
+live store =
+  storage.slot("rug", sample.half_woven(), area: :unsent, on.outside_change: @history.clear())
+
+// Undo is for the design alone, since woven rows may only be taken back by unpicking them.
+var history = undo.History<Design>.new(max_steps: 100)
 
 pub live rug = @store.value
 pub live plan = Plan(@rug)
 pub live lengths = outlook.lengths(@rug, @plan)
 pub live findings = outlook.findings(@rug, @plan)
+pub live can_undo = @history.can_undo()
+pub live can_redo = @history.can_redo()
+
+pub fn refuse(reason: Str) { toasts.show(reason, kind: :error) }
 
 pub fn measure(length: Millimeters) { @store.change(it => it.measure(length)) }
 
-pub fn set_yarn(yarn: Yarn) { @store.change(it => it.order.yarn = yarn) }
+pub fn set_order(order: Order) { @store.change(it => it.order = order) }
 
 // Returns false, having said why, if the rows weren't added.
 pub fn weave(rows: List<Row>) -> Bool {
   @store.change(it => it.weave(rows)) catch refusal {
-    toasts.show(refusal.message, kind: :error)
+    refuse(refusal.message)
     return false
   }
 
@@ -34,9 +45,7 @@ pub fn weave(rows: List<Row>) -> Bool {
 }
 
 pub fn accept(accepted: Accepted) {
-  @store.change(it => it.accept(accepted)) catch refusal {
-    toasts.show(refusal.message, kind: :error)
-  }
+  @store.change(it => it.accept(accepted)) catch refusal { refuse(refusal.message) }
 }
 
 pub fn reconsider(accepted: Accepted) { @store.change(it => it.reconsider(accepted)) }
@@ -70,5 +79,32 @@ fn take_out(seen: List<Row>, kept: Size) {
 
   if not was_unpicked {
     toasts.show("The rug has changed, so nothing was unpicked.", kind: :warning)
+  }
+}
+
+pub fn edit_design(change: Edit) {
+  design = editing.apply(@rug.design, change) catch flaw { return refuse(flaw.message) }
+  if design == @rug.design { return }
+  @history.record(@rug.design)
+  redesign(design)
+}
+
+pub fn undo_edit() {
+  var design = copy @rug.design
+  if @history.undo(edit design) { redesign(design) }
+}
+
+pub fn redo_edit() {
+  var design = copy @rug.design
+  if @history.redo(edit design) { redesign(design) }
+}
+
+fn redesign(design: Design) {
+  accepted = @rug.accepted.size
+  @store.change(it => it.redesign(design)) catch refusal { return refuse(refusal.message) }
+  if @rug.accepted.size < accepted {
+    reopened =
+      (accepted - @rug.accepted.size).with_noun("accepted departure", "accepted departures")
+    toasts.show("The design has changed under {reopened}, so decide again.", kind: :warning)
   }
 }

@@ -1,6 +1,7 @@
 // The wool that the remaining rows will take.
 import fields
 import extra/data_table
+import ../rules/rug { Order }
 import ../rules/yarn { Need, Yarn }
 import ../workshop
 import ./words
@@ -68,7 +69,9 @@ view Hank(need: Need) {
 }
 
 view Settings() {
-  fn set(changed: Yarn) { workshop.set_yarn(changed) }
+  fn set(changed: Yarn) {
+    workshop.set_order(Order { ..workshop.rug.order, yarn: changed })
+  }
 
   <div class="fields">
     <label>

@@ -3,6 +3,7 @@ import widgets/tabs
 import ../workshop
 import ./basket { Basket }
 import ./comparison { Comparison }
+import ./drafting { Drafting }
 import ./findings { Findings }
 import ./remaining { Remaining }
 import ./weave { Weave }
@@ -13,6 +14,7 @@ pub table Tab | label: Str {
   comparison  | "Side by side"
   remaining   | "Chart"
   wool        | "Wool"
+  design      | "Design"
 }
 
 var shown = Tab.departures
@@ -47,6 +49,7 @@ pub view Bench() {
       :comparison => <Comparison/>
       :remaining => <Remaining/>
       :wool => <Basket/>
+      :design => <Drafting/>
     }
   </tabs.Panel>
 }
