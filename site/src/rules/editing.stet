@@ -1,12 +1,23 @@
 // Changes to a design. Each one either gives a sound design or fails with its flaw.
 import ./design { Band, Design, Flaw, Leeway, Motif, Repeats, max_repeats }
+import ./painting
+import ./wool { Row }
 
-pub type Edit = set_band(Band) | add_band | remove_band(id: Int) | order_bands(ids: List<Int>)
+const new_motif_height = 7
+
+pub type Edit =
+  | set_band(Band)
+  | add_band
+  | remove_band(id: Int)
+  | order_bands(ids: List<Int>)
+  | set_motif(index: Size, motif: Motif)
+  | add_motif
+  | remove_motif(index: Size)
 
 pub fn apply(design: Design, change: Edit) -> Design {
   claim if succeeds { result.width == design.width }
 
-  var bands = design.bands
+  var bands = design.bands, motifs = design.motifs
   match change {
     :set_band(changed) => if edit bands.first_where(it => it.id == changed.id) is some(band) {
       band = changed
@@ -17,9 +28,29 @@ pub fn apply(design: Design, change: Edit) -> Design {
     }
     :remove_band(id) => bands.retain(it => it.id != id)
     :order_bands(ids) => bands.sort_by(it => ids.find(it.id) else ids.size)
+    :set_motif(index, motif) => motifs[index] = motif
+    :add_motif => motifs.push(Motif {
+      name: "Motif {motifs.size + 1}",
+      rows: List.filled(new_motif_height, bare_row(design)),
+    })
+    :remove_motif(index) => {
+      if bands.any(band => band.motif == index) { fail Flaw.missing_motif }
+      motifs.remove(index)
+      for edit band in bands {
+        if band.motif > index { band.motif -= 1 }
+      }
+    }
   }
 
-  Design(design.width, design.motifs, bands)
+  Design(design.width, motifs, bands)
+}
+
+// Ivory ground, inside the design's border.
+fn bare_row(design: Design) -> Row {
+  border = painting.border_of(design)
+  var row = design.motifs[0].rows[0]
+  row.knots[border..design.width - border].fill(:ivory)
+  row
 }
 
 // A flexible band's leeway is widened if the new number falls outside it.

@@ -5,15 +5,21 @@ import ../rules/gauge { Gauge, Millimeters }
 import ../rules/rug { Order }
 import ../workshop
 import ./bands { Bands }
+import ./motifs { Motifs }
 import ./words { Centimeters }
+
+var shows_motifs = false
 
 pub view Drafting() {
   <OrderFields/>
   <header class="row">
-    <h2>"Bands"</h2>
+    <div class="segmented" role="group" aria-label="Part of the design">
+      <button aria-pressed={not @shows_motifs} on.click={@shows_motifs = false}>"Bands"</button>
+      <button aria-pressed={@shows_motifs} on.click={@shows_motifs = true}>"Motifs"</button>
+    </div>
     <UndoButtons/>
   </header>
-  <Bands/>
+  if @shows_motifs { <Motifs/> } else { <Bands/> }
 }
 
 view UndoButtons() {
