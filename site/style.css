@@ -23,7 +23,7 @@ h2, h3 { font-family: var(--font-heading); }
 
 .wall { grid-area: wall; position: sticky; top: 0; height: 100dvh; background: var(--wall); }
 .masthead, .bench { width: 100%; max-width: 68rem; margin-inline: auto; padding-inline: 2rem; }
-.masthead { grid-area: masthead; display: flex; gap: 1rem; align-items: center; justify-content: space-between; padding-block: 1.25rem 1rem; }
+.masthead { grid-area: masthead; display: flex; flex-wrap: wrap; gap: .25rem 1rem; align-items: center; justify-content: space-between; padding-block: 1.25rem 1rem; }
 .masthead hgroup { display: flex; flex-wrap: wrap; gap: 0 .75rem; align-items: baseline; min-width: 0; }
 .masthead h1 { font-size: 1.5rem; color: var(--primary-text); }
 .masthead p { margin: 0; overflow-wrap: anywhere; }
@@ -42,6 +42,7 @@ h2, h3 { font-family: var(--font-heading); }
 }
 
 .fields { display: grid; grid-template-columns: repeat(auto-fit, minmax(10rem, 1fr)); gap: .75rem; }
+.roomy { width: min(44rem, 100vw - 2rem); max-width: none; }
 .lead { margin: 0; color: var(--muted-foreground); }
 .lead strong { color: var(--foreground); }
 

@@ -4,12 +4,14 @@ import widgets/toasts
 import widgets/tooltips
 import ./rules/rug { Rug }
 import ./views/bench { Bench }
+import ./views/filing { Filing }
 import ./views/knots { PileTexture }
 import ./views/picture { Picture }
 import ./views/progress { Progress }
 import ./workshop
 
-// Rows are unpicked only after the weaver has said yes.
+// Rows are unpicked, and a rug is taken off the loom, only after the weaver has said yes.
+claim before workshop.replace_rug(_) { dialog.confirm returned true }
 claim before Rug.unpick(_, _) { dialog.confirm returned true }
 
 view Page() {
@@ -20,9 +22,15 @@ view Page() {
         <h1>"The Rug So Far"</h1>
         <p>{workshop.rug.order.name}</p>
       </hgroup>
+      <Filing/>
     </header>
     <aside class="wall" aria-label="The rug"><Picture/></aside>
     <main class="bench">
+      if workshop.is_unreadable {
+        <p class="alert warning" role="alert">
+          "The rug that this browser saved couldn't be read, so this is the sample. If you saved a copy, open that."
+        </p>
+      }
       <Progress/>
       <Bench/>
     </main>

@@ -10,7 +10,7 @@ import ./rules/editing { Edit }
 import ./rules/gauge { Millimeters }
 import ./rules/outlook
 import ./rules/plan { Plan }
-import ./rules/rug { Order }
+import ./rules/rug { Order, Rug }
 import ./rules/sample
 import ./rules/wool { Row }
 
@@ -25,6 +25,7 @@ pub live rug = @store.value
 pub live plan = Plan(@rug)
 pub live lengths = outlook.lengths(@rug, @plan)
 pub live findings = outlook.findings(@rug, @plan)
+pub live is_unreadable = @store.is_unreadable
 pub live can_undo = @history.can_undo()
 pub live can_redo = @history.can_redo()
 
@@ -107,4 +108,22 @@ fn redesign(design: Design) {
       (accepted - @rug.accepted.size).with_noun("accepted departure", "accepted departures")
     toasts.show("The design has changed under {reopened}, so decide again.", kind: :warning)
   }
+}
+
+// Asks first, and returns whether the weaver agreed.
+pub fn put_on_loom(other: Rug) -> Bool {
+  is_agreed = await dialog.confirm(
+    "Take “{@rug.order.name}” off the loom?",
+    detail: "The page holds one rug at a time. To come back to this one, cancel and save a copy first.",
+    accept: "Replace it",
+    is_destructive: true,
+  )
+
+  if is_agreed { replace_rug(other) }
+  is_agreed
+}
+
+pub fn replace_rug(other: Rug) {
+  @store.set(other)
+  @history.clear()
 }

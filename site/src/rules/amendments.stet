@@ -1,5 +1,6 @@
 // Departures from the chart, and what becomes of those that the weaver accepts. Accepting one
 // amends the chart, so that the woven rows agree with it again.
+import ./design { Design }
 import ./slides { Slide }
 import ./wool { Row }
 
@@ -39,10 +40,24 @@ pub type Choice = keep | close | mirror | always
 
 pub data Accepted { departure: Departure, choice: Choice, amendments: List<Amendment> }
 
-pub fn Accepted.has_width(self, width: Int) -> Bool {
-  all_have_width(@departure.charted, width)
-    and all_have_width(@departure.changes, width)
-    and @amendments.all(amendment => all_have_width(amendment.changes, width))
+// Whether its rows have the design's width, and its departure is at a place that the design has. A
+// file could hold anything.
+pub fn Accepted.fits(self, design: Design) -> Bool {
+  @departure.fits(design)
+    and @amendments.all(amendment => all_have_width(amendment.changes, design.width))
+}
+
+fn Departure.fits(self, design: Design) -> Bool {
+  band = design.bands.get(@band) else return false
+  motif = design.motifs.get(band.motif) else return false
+  rows = @changes.map(change => change.row)
+  @first < @end
+    and not rows.is_empty()
+    and rows.is_sorted()
+    and rows.all(row => row < motif.rows.size)
+    and rows == @charted.map(change => change.row)
+    and all_have_width(@changes, design.width)
+    and all_have_width(@charted, design.width)
 }
 
 fn all_have_width(changes: [Change], width: Int) -> Bool {

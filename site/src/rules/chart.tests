@@ -9,8 +9,8 @@ fn amend_waves(edit rug: Rug, reach: Reach, rows: List<Row>) {
     repeat: 0,
     first: 0,
     end: 1,
-    charted: [],
-    changes: [],
+    charted: [Change { row: 0, rows: [ground] }],
+    changes: [Change { row: 0, rows: [hem[0]] }],
   }
 
   amendment = Amendment { band: 2, reach, changes: [Change { row: 0, rows }], is_echo: true }

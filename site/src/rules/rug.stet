@@ -22,7 +22,7 @@ pub type Rug {
   // Every woven row has the design's number of knots.
   claim wool.all_have_width(@woven, @design.width)
   claim @woven.size <= max_woven
-  claim every it in @accepted { it.has_width(@design.width) }
+  claim every it in @accepted { it.fits(@design) }
   // A departure is never carried forward once its rows have been unpicked.
   claim every it in @accepted { it.departure.end <= @woven.size }
   // Woven rows never change unless they're unpicked. This covers any method that's added later.
@@ -33,6 +33,7 @@ pub Rug is Json { is_saved = true }
 pub table Refusal | message: Str {
   wrong_width     | "Every row has to have the same number of knots."
   not_woven       | "Those rows have been unpicked."
+  not_in_design   | "That part of the design has changed."
   loom_is_full    | "A rug can have up to 1,500 rows."
 }
 
@@ -66,7 +67,7 @@ pub fn Rug.measure(edit self, length: Millimeters) {
 pub fn Rug.gauge(self) -> Gauge { @measured else @order.planned }
 
 pub fn Rug.accept(edit self, take accepted: Accepted) {
-  if not accepted.has_width(@design.width) { fail Refusal.wrong_width }
+  if not accepted.fits(@design) { fail Refusal.not_in_design }
   if accepted.departure.end > @woven.size { fail Refusal.not_woven }
   @accepted.push(accepted)
 }
@@ -80,7 +81,9 @@ pub fn Rug.redesign(edit self, take design: Design) {
 
   if design.width != @design.width { fail Refusal.wrong_width }
   before = replace(edit @design, copy design)
-  @accepted.retain(it => it.amendments.all(one => is_same_band(before, design, one.band)))
+  @accepted.retain(
+    it => it.fits(design) and it.amendments.all(one => is_same_band(before, design, one.band))
+  )
 }
 
 // A band's leeway may change, as long as it keeps room for as many repeats as it had.

@@ -19,6 +19,8 @@ pub table Tab | label: Str {
 
 var shown = Tab.departures
 
+pub fn show(tab: Tab) { @shown = tab }
+
 pub view Bench() {
   live undecided = workshop.findings.count(finding => finding.accepted is none)
 

@@ -25,7 +25,7 @@ fn changed_knots(departure: Departure) -> Int {
   charted = departure.charted.flat_map(change => change.rows)
   var knots = 0
   for index, row in departure.changes.flat_map(change => change.rows) {
-    knots += row.differences(charted[index]).size
+    if charted.get(index) is some(other) { knots += row.differences(other).size }
   }
 
   knots

@@ -1,3 +1,2 @@
-.roomy { width: min(44rem, 100vw - 2rem); max-width: none; }
 textarea { min-height: 7rem; max-height: 14rem; font: .8125rem / 1.6 ui-monospace, monospace; white-space: pre; }
 .preview { max-height: 10rem; }

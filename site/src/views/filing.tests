@@ -1,0 +1,96 @@
+import test_tabs { BrowserTab, css, open_tab }
+import ../reading { drawn_rows, open_with }
+import ../rules/helpers { hem, row, rug_with }
+import ../rules/patterns { Pattern }
+
+with test_tabs
+
+const replace_button = "Replace it"
+
+fn figures(tab: BrowserTab) -> List<Text> { tab.texts(css(".progress dd")) }
+
+fn open_file(tab: BrowserTab, text: Str) {
+  tab.add_file("rug.json", "application/json", text.bytes)
+  tab.type(css("input[type=file]"), "rug.json")
+}
+
+test "a new rug takes the loom only once the weaver agrees" {
+  tab = open_tab("/")
+  tab.click("New rug")
+  tab.click("Beni Ourain, a dark lattice")
+  tab.type("Knots in a row", "35")
+  tab.type("Length of ten rows (cm)", "10")
+  tab.click("Start weaving")
+  tab.click("Cancel")
+  expect figures(tab)[1] == "73 of 144 rows" and tab.value("Knots in a row") == "35"
+
+  // The lattice has seven repeats of 17 rows, with 10 rows at each end.
+  tab.click("Start weaving")
+  tab.click(replace_button)
+  expect figures(tab)
+    == ["0 cm", "0 of 139 rows", "10.0 mm", "not measured yet", "139 cm", "just as ordered"]
+  expect drawn_rows(tab, "#loom-rug") == Pattern.beni_ourain.design(35).rows()
+  expect tab.is_visible("Add row 1") and not tab.is_visible("Start weaving")
+
+  tab.click("New rug")
+  tab.click("Use the half-woven sample")
+  tab.click(replace_button)
+  expect figures(tab)[1] == "73 of 144 rows"
+}
+
+test "a new rug needs sensible numbers" {
+  (field, text, message) = each(
+    ("Knots in a row", "14", "A row can have from 15 to 160 knots."),
+    ("Knots in a row", "", "A row can have from 15 to 160 knots."),
+    ("Length of ten rows (cm)", "", "Give a length from 0.1 to 2,000 cm."),
+    ("Length to weave (cm)", "0", "Give a length from 0.1 to 2,000 cm."),
+  )
+
+  tab = open_tab("/")
+  tab.click("New rug")
+  tab.type(field, text)
+  tab.click("Start weaving")
+  expect tab.is_visible(message) and not tab.is_visible(replace_button)
+}
+
+// A rug with one echo, as it's saved.
+fn saved_copy() -> Text {
+  tab = open_with(rug_with([row("7C N 7C")] + hem[1..]))
+  tab.click("Echo at the far end")
+  tab.click("Save a copy")
+  [file] = tab.downloads() else panic("there should be one download")
+  expect file.name == "Sampler.json"
+  file.text()
+}
+
+test "a saved copy opens in another browser, with its choices" {
+  saved = saved_copy()
+  tab = open_tab("/", browser: "phone")
+  open_file(tab, saved)
+  tab.click(replace_button)
+  expect figures(tab)[1] == "3 of 45 rows"
+  expect drawn_rows(tab, "#loom-rug").last() == row("7C N 7C")
+}
+
+test "a damaged file is refused" {
+  (from, to) = each(
+    ("CCCCCCCNCCCCCCC", "CCCCCCCNCCCCCC"),
+    (`"band":0`, `"band":7`),
+    (`"row":0`, `"row":3`),
+    (`"motif":3`, `"motif":4`),
+    (`"woven"`, `woven`),
+  )
+
+  damaged = saved_copy().replace(from, to)
+  tab = open_tab("/", browser: "phone")
+  open_file(tab, damaged)
+  expect tab.is_visible("“rug.json” isn't a rug that was saved here, or it has been damaged.")
+  expect figures(tab)[1] == "73 of 144 rows"
+}
+
+test "the weaver is told if what the browser saved can't be read" {
+  tab = open_tab("/")
+  expect not tab.is_visible(css(".bench > .alert"))
+  tab.store(:unsent, "rug", "not a rug")
+  expect tab.has_text(css(".bench > .alert"), "couldn't be read")
+}
