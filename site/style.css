@@ -7,7 +7,7 @@
   --background: light-dark(#fdfaf4, #1c1714);
   --card: light-dark(#fffefb, #241e1a);
   --secondary: light-dark(#f2e8d8, #342b25);
-  --wall: light-dark(#f0e2cb, #2c231d);
+  --wall: light-dark(#f0e2cb, #43372e);
   --flexible: light-dark(#2f8580, #5cb8b2);
   --accepted: light-dark(#27427a, #9db6ee);
 }
@@ -53,6 +53,11 @@ h2, h3 { font-family: var(--font-heading); }
 .easel { overflow-x: auto; padding: 3px; }
 .easel > * { min-width: calc(var(--knots) * 11px); max-width: calc(var(--knots) * 24px); }
 @media (pointer: coarse) { .easel > * { min-width: calc(var(--knots) * 22px); } }
+
+@media (max-width: 30rem) {
+  [role="tablist"] { gap: 0; justify-content: space-between; }
+  [role="tab"] { padding-inline: .15rem; font-size: .8125rem; }
+}
 
 @media print {
   .page { display: block; }

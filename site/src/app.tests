@@ -1,5 +1,5 @@
 import test_tabs { BrowserTab, css, open_tab }
-import ./reading { drawn_rows, open_with }
+import ./reading { drawn_rows, go_to, open_with }
 import ./rules/helpers { diamond, ground, hem, rug_with, sampler, wave }
 
 with test_tabs
@@ -52,4 +52,20 @@ test "a length that's blank or impossible is refused" {
 
 test "an empty loom can't be measured" {
   expect open_with(rug_with([])).is_disabled("Measured length")
+}
+
+test "every tab fits a phone" {
+  tab = open_tab("/")
+  tab.resize(390, 800)
+  for label in ["Departures", "Weave", "Compare", "Chart", "Wool", "Design"] {
+    go_to(tab, label)
+    expect not tab.overflows_horizontally(css("html, [role=tablist]"))
+  }
+}
+
+test "random use never breaks the page" {
+  set_time_limit(3m)
+  tab = open_tab("/")
+  go_to(tab, each("Departures", "Weave", "Design"))
+  tab.run_random_steps(40)
 }

@@ -11,7 +11,7 @@ import ./weave { Weave }
 pub table Tab | label: Str {
   departures  | "Departures"
   weave       | "Weave"
-  comparison  | "Side by side"
+  comparison  | "Compare"
   remaining   | "Chart"
   wool        | "Wool"
   design      | "Design"

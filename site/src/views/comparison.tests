@@ -11,7 +11,7 @@ test "rows are aligned across a repeat, an omission and a variation, accepted or
     for number in 1..=3 { tab.click(css("#finding-{number} button", text: "Keep")) }
   }
 
-  go_to(tab, "Side by side")
+  go_to(tab, "Compare")
   expect tab.texts(css("li.pair"))
     == ["Diamond 8", "7", "left out", "6 differs", "5", "Hem 4", "3", "2 extra", "1"]
   expect drawn_rows(tab, "li:has(.dots) .designed") == [diamond[1]]
@@ -21,6 +21,6 @@ test "rows are aligned across a repeat, an omission and a variation, accepted or
 
 test "an empty loom has nothing to compare" {
   tab = open_with(rug_with([]))
-  go_to(tab, "Side by side")
+  go_to(tab, "Compare")
   expect tab.count(css(".empty")) == 1 and tab.count(css(".pair")) == 0
 }

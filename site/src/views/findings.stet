@@ -43,8 +43,10 @@ view Card(finding: Finding) {
   >
     <header>
       <span class="number">"{finding.number}"</span>
-      <h2>{telling.title(departure)}</h2>
-      <small>{telling.whereabouts(departure, workshop.rug.design)}</small>
+      <hgroup>
+        <h2>{telling.title(departure)}</h2>
+        <small>{telling.whereabouts(departure, workshop.rug.design)}</small>
+      </hgroup>
       <button class="ghost small end" on.click={workshop.unpick(departure.first)}>
         "Unpick to here"
       </button>

@@ -9,3 +9,5 @@
 .painter.one-row { height: 2.25rem; }
 .cursor { display: none; fill: none; stroke: #fff; stroke-width: 2px; vector-effect: non-scaling-stroke; mix-blend-mode: difference; }
 .painter:hover .cursor, .painter:focus .cursor { display: block; }
+
+@media (max-width: 30rem) { .wools { gap: .2rem; } }

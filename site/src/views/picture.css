@@ -17,7 +17,7 @@ text { font-size: 12px; fill: var(--muted-foreground); }
 .ribbon.flexible { fill: var(--flexible); fill-opacity: .45; }
 
 .marks { --mark: var(--accepted); }
-.marks.open { --mark: var(--primary); }
+.marks.open { --mark: var(--primary-text); }
 .bracket { fill: none; stroke: var(--mark); stroke-width: 1.25; }
 .marks circle { fill: var(--mark); stroke: var(--mark); stroke-width: 1.25; }
 .marks text { font-size: 11px; font-weight: 700; fill: var(--background); text-anchor: middle; }

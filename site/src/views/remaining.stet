@@ -43,15 +43,14 @@ fn remaining_bands() -> List<BandAhead> {
   bands
 }
 
-pub data Adjustment { band: Text, state: Text, designed: Int, redrawn: Int, rows: Int }
+pub data Adjustment { band: Text, designed: Int, redrawn: Int, rows: Int }
 pub Adjustment is fields.Fields
 
 const columns = [
   data_table.column("band", "Flexible band", sortable: false),
-  data_table.column("state", "State", sortable: false),
-  data_table.column("designed", "Repeats designed", sortable: false, numeric: true),
-  data_table.column("redrawn", "Now", sortable: false, numeric: true),
-  data_table.column("rows", "Change in rows", sortable: false, numeric: true),
+  data_table.column("designed", "Repeats", sortable: false, numeric: true),
+  data_table.column("redrawn", "Redrawn", sortable: false, numeric: true),
+  data_table.column("rows", "Rows", sortable: false, numeric: true),
 ]
 
 fn adjustments() -> List<Adjustment> {
@@ -61,8 +60,7 @@ fn adjustments() -> List<Adjustment> {
     redrawn = workshop.plan.counts[index]
     is_ahead = workshop.plan.remaining().any(line => line.place.band == index)
     found.push(Adjustment {
-      band: "{index + 1}. {@design.motif_of(index).name}",
-      state: if is_ahead { "To weave" } else { "Woven" },
+      band: "{index + 1}. {@design.motif_of(index).name}{if is_ahead { "" } else { " (woven)" }}",
       designed: band.repeats,
       redrawn,
       rows: (redrawn - band.repeats) * @design.height_of(index),

@@ -8,7 +8,7 @@ test "the table says what each flexible band gives up" {
   tab = open_with(rug_with(sampler().rows()[..22], ordered: 410))
   go_to(tab, "Chart")
   expect tab.texts(css("tbody tr"))
-    == ["3. Wave Woven 2 2 0", "4. Ground Woven 3 1 −2", "5. Wave To weave 2 1 −2"]
+    == ["3. Wave (woven) 2 2 0", "4. Ground (woven) 3 1 −2", "5. Wave 2 1 −2"]
 }
 
 test "each band ahead is drawn and written out, with its rows numbered" {

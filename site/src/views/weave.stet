@@ -11,7 +11,7 @@ import ./painter { Painter, Palette }
 import ./typing { TypingDialog }
 import ./words
 
-const rows_in_view = 7
+const rows_in_view = 6
 
 var edited: Row? = none
 
@@ -70,14 +70,14 @@ view NextRow(line: Line) {
     </hgroup>
     <div class="end"><Palette/></div>
   </header>
+  <small class="muted">
+    "In your row, click or drag over the knots that you tied differently, or type their letters."
+  </small>
   <div class="easel">
     <div class="loom" style.--knots="{@rug.design.width}">
       <small>"The chart, from row {@number} up"</small>
       <Swatch id="chart-ahead" rows={@ahead.first_items(rows_in_view)} aria-hidden="true"/>
-      <small>
-        <strong>"Your row {@number}."</strong>
-        " Click or drag over the knots that you tied differently, or type their letters."
-      </small>
+      <small><strong>"Your row {@number}"</strong></small>
       <Painter label="Your row" rows={[@draft]} on.paint={@edited = value[0]}/>
       if @number > 1 {
         <small>"Woven, up to row {@number - 1}"</small>

@@ -20,7 +20,7 @@ fn departures_of(tab: BrowserTab) -> List<Text> {
 test "the next row lies between the chart and what's woven" {
   tab = at_loom(hem + diamond[..1])
   expect tab.texts(css("[role=tabpanel] hgroup")) == ["Row 5 Diamond, row 2 of 7"]
-  expect drawn_rows(tab, "#chart-ahead") == diamond[1..] + diamond[..1]
+  expect drawn_rows(tab, "#chart-ahead") == diamond[1..]
   expect drawn_rows(tab, "#woven-below") == hem + diamond[..1]
   expect reading_of(tab) == ["As charted", "6I 1C 1M 1C 6I"]
   tab.click("Add row 5")
