@@ -1,4 +1,9 @@
+import random
 import test_tabs { BrowserTab, css, open_tab }
+import ./rules/design { Band, Design, Leeway, Motif }
+import ./rules/gauge { Gauge }
+import ./rules/rug { Order, Rug }
+import ./rules/wool { Row, Wool }
 import ./reading { drawn_rows, go_to, open_with }
 import ./rules/helpers { diamond, ground, hem, rug_with, sampler, wave }
 
@@ -68,4 +73,34 @@ test "random use never breaks the page" {
   tab = open_tab("/")
   go_to(tab, each("Departures", "Weave", "Design"))
   tab.run_random_steps(40)
+}
+
+// The widest and longest design, with 250 distinct rows, woven nearly to its end with many slips.
+fn largest_rug() -> Rug {
+  var rng = random.new(1)
+  motifs = List.filled_by(25, index => Motif {
+    name: "Motif {index}",
+    rows: List.filled_by(10, _ => Row { knots: List.filled_by(160, _ => Wool.all[rng.below(3)]) }),
+  })
+
+  leeway = Leeway { least: 1, most: 4 }
+  bands = List.filled_by(25, id => Band { id, motif: id, repeats: 3, leeway })
+  design = Design(160, motifs, bands) catch flaw { panic("{flaw.message}") }
+  var rug =
+    Rug(Order { name: "Large", length: 7500, planned: Gauge { rows: 1, length: 10 } }, design)
+  var rows = design.rows()[..700].list()
+  for index in 0..700 by 14 { rows[index].knots[rng.below(160)] = :teal }
+  rug.weave(rows) catch refusal { panic("{refusal.message}") }
+  rug
+}
+
+test "the largest rug can be worked on" {
+  set_time_limit(3m)
+  tab = open_with(largest_rug())
+  expect tab.count(css(".finding")) == 50
+  go_to(tab, "Weave")
+  tab.click("Add row 701")
+  tab.click("Add row 702")
+  tab.click("Add row 703")
+  expect figures(tab)[1] == "703 of 750 rows"
 }
