@@ -1,4 +1,6 @@
 import ./helpers { diamond, ground, hem, row, rows, rug_with, sampler, wave }
+import ./patterns { Pattern }
+import ./rug { Order }
 
 fn found_in(woven: [Row]) -> List<Departure> {
   rug = rug_with(woven)
@@ -56,4 +58,43 @@ test "a shift is told from a variation in the same motif" {
 
 test "a row that's nowhere in the motif is an addition" {
   expect summary_of(hem + [row("15O")] + diamond) == [(:added, 3, 4)]
+}
+
+fn azilal_with(woven: [Row]) -> Rug {
+  var rug = Rug(Order { ..rug_with([]).order, length: 1550 }, Pattern.azilal.design(51))
+  rug.weave(woven) catch refusal { panic("{refusal.message}") }
+  rug
+}
+
+fn kinds_in_azilal(woven: [Row]) -> List<Kind> {
+  rug = azilal_with(woven)
+  find(rug, Plan(rug)).map(it => it.kind)
+}
+
+test "a wrong knot is found in any row of the Azilal pattern" {
+  at = each(0..150)
+  var woven = Pattern.azilal.design(51).rows()[..at + 5].list()
+  woven[at].knots[20] = :olive
+  expect kinds_in_azilal(woven) == [:varied]
+}
+
+// A slip in or beside a flexible band may only make that band longer or shorter.
+test "a row that's repeated or left out is found anywhere inside the Azilal's fixed bands" {
+  at = each(
+    [1, 2, 3, 4, 5] + List.filled_by(25, row => 13 + row) + List.filled_by(27, row => 64 + row)
+  )
+  rows = Pattern.azilal.design(51).rows()[..at + 5].list()
+  expect kinds_in_azilal(rows[..=at] + rows[at..]) == [:repeated]
+  expect kinds_in_azilal(rows[..at] + rows[at + 1..]) == [:omitted]
+}
+
+test "a shift is found wherever in the Azilal's lozenges it begins" {
+  at = each(13..33)
+  var woven = Pattern.azilal.design(51).rows()[..at + 4].list()
+  for edit shifted in woven[at..] {
+    shifted = slides.Slide { from: 3, to: 48, by: -2 }.apply(shifted)
+  }
+
+  kinds = kinds_in_azilal(woven)
+  expect not kinds.is_empty() and kinds.all(kind => kind is :shifted(slide) and slide.by == -2)
 }
