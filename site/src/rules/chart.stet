@@ -1,5 +1,5 @@
 // Lays out the working chart, which is the design with its accepted departures written in.
-import ./amendments { Accepted }
+import ./amendments { Amendment, Change }
 import ./design { Design }
 import ./rug { Rug }
 import ./wool { Row }
@@ -46,16 +46,31 @@ pub spec fn is_whole(cells: [Cell], design: Design, counts: [Int]) -> Bool {
     and due_after(cells, design, counts) == (design.bands.size, 0, 0)
 }
 
-// Whether a cell has the design's own row, or else what an accepted departure put at its place.
-pub spec fn is_faithful(cell: Cell, rug: Rug) -> Bool {
+// Whether a cell has what an accepted departure puts at its place, or the design's own row if none
+// of them reaches it. `repeats` is how often the cell's band is repeated.
+pub spec fn is_faithful(cell: Cell, rug: Rug, repeats: Int) -> Bool {
+  place = cell.place
   match cell.cause {
-    none => cell.rows == [rug.design.row_of(cell.place.band, cell.place.row)]
-    some(cause) => cause.accepted < rug.accepted.size
-      and any amendment in rug.accepted[cause.accepted].amendments {
-        amendment.band == cell.place.band and any change in amendment.changes {
-          change.row == cell.place.row and change.rows == cell.rows
+    none => cell.rows == [rug.design.row_of(place.band, place.row)]
+      and every accepted in rug.accepted {
+        every amendment in accepted.amendments {
+          every change in amendment.changes { not is_for(amendment, change, place, repeats) }
         }
       }
+    some(cause) => cause.accepted < rug.accepted.size
+      and any amendment in rug.accepted[cause.accepted].amendments {
+        any change in amendment.changes {
+          is_for(amendment, change, place, repeats) and change.rows == cell.rows
+        }
+      }
+  }
+}
+
+spec fn is_for(amendment: Amendment, change: Change, place: Place, repeats: Int) -> Bool {
+  amendment.band == place.band and change.row == place.row and match amendment.reach {
+    :from_start(index) => place.repeat == index
+    :from_end(index) => place.repeat + index + 1 == repeats
+    :onward(index) => index <= place.repeat
   }
 }
 
@@ -63,7 +78,10 @@ pub spec fn is_faithful(cell: Cell, rug: Rug) -> Bool {
 pub fn lay_out(rug: Rug, counts: [Int]) -> List<Cell> {
   require counts.size == rug.design.bands.size and counts.all(count => count > 0)
   claim is_whole(result, rug.design, counts)
-  claim every cell in result { is_faithful(cell, rug) }
+  claim every cell in result {
+    cell.place.band < counts.size and is_faithful(cell, rug, counts[cell.place.band])
+  }
+
   claim every cell in result { wool.all_have_width(cell.rows, rug.design.width) }
 
   var cells = List<Cell>()
@@ -108,7 +126,7 @@ pub fn lines_of(cells: [Cell]) -> List<Line> {
 
 // Where two departures amend one place, the one that was accepted later has the last word.
 fn cell_at(rug: Rug, place: Place, repeats: Int) -> Cell {
-  claim result.place == place and is_faithful(result, rug)
+  claim result.place == place and is_faithful(result, rug, repeats)
   claim wool.all_have_width(result.rows, rug.design.width)
 
   for index, accepted in reverse rug.accepted {

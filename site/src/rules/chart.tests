@@ -1,4 +1,4 @@
-import ./amendments { Amendment, Change, Departure, Reach }
+import ./amendments { Accepted, Departure, Reach }
 import ./helpers { diamond, ground, hem, rug_with, sampler, wave }
 
 // Accepts a departure in the first row, which puts `rows` in place of the first wave's first row.

@@ -34,9 +34,13 @@ pub fn Plan.new(rug: Rug) -> Plan {
     }
   }
 
-  // No motif is cut short, and no row of one is changed unless an accepted departure changes it.
+  // No motif is cut short, and its rows are changed just where accepted departures say.
   claim chart.is_whole(result.cells, rug.design, result.counts)
-  claim every cell in result.cells { chart.is_faithful(cell, rug) }
+  claim every cell in result.cells {
+    cell.place.band < result.counts.size
+      and chart.is_faithful(cell, rug, result.counts[cell.place.band])
+  }
+
   claim result.lines == chart.lines_of(result.cells)
 
   // Every row keeps the same number of knots.
