@@ -44,7 +44,9 @@ test "a measurement redraws the rug, and is still there after a reload" {
 
 test "a rug that can't be brought to its length says how far off it will be" {
   tab = open_with(rug_with(hem + diamond))
+  expect not tab.is_visible(css(".progress .alert"))
   measure(tab, "20")
+  expect tab.has_text(css(".progress .alert"), "can't bring the rug any nearer")
   expect tab.texts(css(".progress dd.danger")) == ["33 cm over the order"]
 }
 

@@ -7,3 +7,5 @@ select { width: 8.75rem; }
 .end { margin-inline-start: auto; }
 label { font-size: inherit; }
 .flexible label { color: var(--flexible); font-weight: 600; }
+
+@media (max-width: 30rem) { .group { order: 1; } }

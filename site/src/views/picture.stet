@@ -36,7 +36,7 @@ pub view Picture() {
       role="img"
       aria-label="The design, beside the rug as it will be finished"
     >
-      <Ruler/>
+      <g class="ruler"><Ruler/></g>
       for index, extent in outlook.extents(@rug, workshop.plan) key index {
         <Ribbon extent={extent} is_flexible={@rug.design.bands[index].leeway is not none}/>
       }

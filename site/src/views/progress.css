@@ -8,3 +8,4 @@ form { flex: 1 1 10.5rem; display: grid; gap: .2rem; align-content: start; max-w
 input { width: 4rem; }
 small { font-size: .8125rem; }
 small:not(.danger) { color: var(--muted-foreground); }
+.alert { flex: 1 1 100%; margin: 0; }

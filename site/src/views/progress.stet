@@ -31,6 +31,11 @@ pub view Progress() {
       </div>
     </dl>
     <Tape/>
+    if is_off_course() and not workshop.plan.remaining().is_empty() {
+      <p class="alert warning">
+        "The flexible bands can't bring the rug any nearer to its order. Under Design, you can give them more leeway or mark another band flexible."
+      </p>
+    }
   </section>
 }
 

@@ -49,7 +49,7 @@ pub Adjustment is fields.Fields
 const columns = [
   data_table.column("band", "Flexible band", sortable: false),
   data_table.column("designed", "Repeats", sortable: false, numeric: true),
-  data_table.column("redrawn", "Redrawn", sortable: false, numeric: true),
+  data_table.column("redrawn", "Now", sortable: false, numeric: true),
   data_table.column("rows", "Rows", sortable: false, numeric: true),
 ]
 

@@ -1,0 +1,39 @@
+import test_tabs { BrowserTab, css }
+import ../reading { open_with }
+import ../rules/helpers { diamond, hem, row, rug_with }
+
+with test_tabs
+
+// The length in millimeters that an attribute stands for, going by the ruler's marks.
+fn length_at(tab: BrowserTab, selector: Str, attribute: Str) -> Int {
+  (zero, ten_cm) = (
+    number(tab, ".ruler line:nth-of-type(1)", "y1"),
+    number(tab, ".ruler line:nth-of-type(2)", "y1"),
+  )
+  ((zero - number(tab, selector, attribute)) * 100.0 / (zero - ten_cm)).round()
+    .to_int_clamped(-1, 9999)
+}
+
+fn number(tab: BrowserTab, selector: Str, attribute: Str) -> F64 {
+  tab.attribute(css(selector), attribute)?.to_float() else panic("that isn't a number")
+}
+
+// At 12 mm a row, 45 rows would be 540 mm. The order of 480 takes 40.
+test "everything in the picture is at its true length" {
+  var measured = rug_with(hem + [row("7I N 7I")] + diamond[1..], ordered: 480)
+  measured.measure(120)
+  tab = open_with(measured)
+  tab.click("Echo at the far end")
+  expect tab.texts(css(".ruler text")) == ["0", "10", "20", "30", "40", "50"]
+  expect length_at(tab, "#design-rug > svg", "y") == 450
+  expect length_at(tab, "#loom-rug > svg", "y") == 480
+  expect length_at(tab, ".ordered", "y1") == 480
+  expect length_at(tab, ".overrun", "y") == 540
+  expect number(tab, ".unwoven", "height") / number(tab, "#loom-rug > svg", "height") > 0.749
+  expect number(tab, ".unwoven", "height") / number(tab, "#loom-rug > svg", "height") < 0.751
+
+  // The departure is in the middle of the fourth row, and its echo in the fourth from the top.
+  expect length_at(tab, ".marks > circle", "cy") == 42
+  expect length_at(tab, ".echo circle", "cy") == 438
+  expect tab.count(css("path.ribbon")) == 7 and tab.count(css("path.ribbon.flexible")) == 3
+}
