@@ -113,8 +113,14 @@ pub fn Plan.total_rows(self) -> Int { @steps.size + @remaining().size }
 // The furthest place that has been woven. The weaver may since have gone back a few rows.
 pub fn Plan.reached(self) -> Place? { @lines[try @steps.max()].place }
 
-// The lines from the next one to the end of its repeat.
-pub fn Plan.rest_of_repeat(self) -> [Line] {
+// The lines from the next one to the end of its motif, or to the end of its band if that's plain.
+pub fn Plan.next_stint(self) -> [Line] {
   lines = @remaining()
-  lines[..lines.find_where(line => not line.place.is_with(lines[0].place)) else lines.size]
+  first = lines.first()?.place else return lines
+  is_plain = @cells.all(cell => cell.place.band != first.band or cell.place.row == 0)
+  end = lines.find_where(line => {
+    if is_plain { line.place.band != first.band } else { not line.place.is_with(first) }
+  })
+
+  lines[..end else lines.size]
 }

@@ -6,7 +6,7 @@ import ./rug { Order }
 test "a rug that's on course goes on as it was designed" {
   plan = Plan(rug_with(hem + diamond[..3]))
   expect plan.remaining_rows() == sampler().rows()[6..]
-  expect plan.rest_of_repeat().map(line => line.row) == diamond[3..]
+  expect plan.next_stint().map(line => line.row) == diamond[3..]
 }
 
 test "rows that run long are made up for in the flexible bands" {
@@ -37,7 +37,7 @@ test "a row that was woven twice counts toward the length" {
 
 test "a finished rug has nothing remaining" {
   plan = Plan(rug_with(sampler().rows()))
-  expect plan.remaining().is_empty() and plan.rest_of_repeat().is_empty()
+  expect plan.remaining().is_empty() and plan.next_stint().is_empty()
 }
 
 // Its lozenges begin with a row of the ivory ground that comes before them.

@@ -23,6 +23,8 @@ pub fn show(tab: Tab) { @shown = tab }
 
 pub view Bench() {
   live undecided = workshop.findings.count(finding => finding.accepted is none)
+  live looks_ahead =
+    @shown is :weave | :remaining | :wool and not workshop.plan.remaining().is_empty()
 
   <tabs.Tabs
     id="bench"
@@ -39,7 +41,7 @@ pub view Bench() {
     }
   </tabs.Tabs>
   <tabs.Panel id="bench">
-    if @undecided > 0 and @shown is :weave | :remaining | :wool {
+    if @undecided > 0 and @looks_ahead {
       <p class="undecided">
         "{@undecided.with_noun("departure is", "departures are")} undecided, so the rows ahead may change. "
         <button class="link screen-only" on.click={@shown = :departures}>"Decide now"</button>

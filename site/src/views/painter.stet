@@ -73,6 +73,7 @@ pub view Painter(label: Str, rows: List<Row>, spread: Spread = Spread {}, on.pai
     }
 
     event.prevent_default()
+    Window.scroll_into_view("cursor")
   }
 
   <svg
@@ -90,7 +91,14 @@ pub view Painter(label: Str, rows: List<Row>, spread: Spread = Spread {}, on.pai
     on.keydown={press(event)}
   >
     <Knots rows={painting.paint(rows, @stroke, @brush, spread)}/>
-    <rect class="cursor" x={@cursor.column} y={rows.size - 1 - @cursor.row} width="1" height="1"/>
+    <rect
+      id="cursor"
+      class="cursor"
+      x={@cursor.column}
+      y={rows.size - 1 - @cursor.row}
+      width="1"
+      height="1"
+    />
   </svg>
   <span class="sr-only" aria-live="polite">
     "Knot {@cursor.column + 1}: {rows[@cursor.row].knots[@cursor.column].label}"

@@ -9,6 +9,7 @@ text { font-size: 12px; fill: var(--muted-foreground); }
 .overrun { fill: var(--foreground); fill-opacity: .04; stroke: var(--muted-foreground); stroke-dasharray: 1 3; }
 
 .fringe { stroke: #c9b68e; stroke-width: 20; stroke-dasharray: 1.6 2.28; }
+.selvedge { fill: none; stroke: var(--foreground); stroke-opacity: .4; stroke-width: .75; }
 .unwoven { fill: var(--wall); opacity: .25; }
 .warp { stroke: var(--wall); stroke-dasharray: .8 3.08; opacity: .55; }
 .comb { fill: #8a5a2b; stroke: var(--wall); stroke-width: .75; }

@@ -70,6 +70,7 @@ view Cloth(rows: [Row], left: F64, top: F64) {
   >
     <Knots rows={rows}/>
   </svg>
+  <rect class="selvedge" x={left} y={top} width={rug_width} height={floor - top}/>
 }
 
 // Bare warp threads lie over the rows that are still to be woven, above the weaver's comb.

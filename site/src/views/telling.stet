@@ -1,8 +1,17 @@
-// Puts departures, and what has been chosen for them, into sentences.
+// Puts places, departures and what has been chosen for them into sentences.
 import ../rules/amendments { Change, Choice, Departure }
+import ../rules/chart { Place }
 import ../rules/design { Design }
 import ../rules/outlook { Finding }
 import ./words
+
+// `repeats` is how often the band is repeated.
+pub fn place(at: Place, design: Design, repeats: Int) -> Text {
+  (name, rows) = (design.motif_of(at.band).name, design.height_of(at.band))
+  if rows == 1 { return "{name}, row {at.repeat + 1} of {repeats}" }
+  repeat = if repeats > 1 { " in repeat {at.repeat + 1} of {repeats}" } else { "" }
+  "{name}, row {at.row + 1} of {rows}{repeat}"
+}
 
 pub fn title(departure: Departure) -> Text {
   extra = (height(departure.changes) - height(departure.charted)).abs()

@@ -8,6 +8,7 @@ import ../rules/wool { Row }
 import ../workshop
 import ./knots { Swatch }
 import ./painter { Painter, Palette }
+import ./telling
 import ./typing { TypingDialog }
 import ./words
 
@@ -64,9 +65,7 @@ view NextRow(line: Line) {
   <header class="row">
     <hgroup>
       <h2>"Row {@number}"</h2>
-      <p>
-        "{@rug.design.motif_of(line.place.band).name}, row {line.place.row + 1} of {@rug.design.height_of(line.place.band)}"
-      </p>
+      <p>{telling.place(line.place, @rug.design, workshop.plan.counts[line.place.band])}</p>
     </hgroup>
     <div class="end"><Palette/></div>
   </header>
@@ -122,10 +121,10 @@ view Shortcuts(draft: Row, is_changed: Bool) {
   </div>
 }
 
-// Several rows at once. Left blank, it goes to the end of the motif.
+// Several rows at once. Left blank, it goes to the next natural place to stop.
 view AsCharted() {
   var count: Int? = none
-  live usual = workshop.plan.rest_of_repeat().size
+  live usual = workshop.plan.next_stint().size
   live wanted = @count else @usual
   live has_draft = @edited is not none and @edited != @ahead.first()
 

@@ -1,6 +1,8 @@
 import test_tabs { BrowserTab, css, open_tab }
 import ../reading { drawn_rows, go_to, open_with }
 import ../rules/helpers { diamond, hem, row, rug_with, sampler }
+import ../rules/patterns { Pattern }
+import ../rules/rug { Rug }
 
 with test_tabs
 
@@ -19,7 +21,7 @@ fn departures_of(tab: BrowserTab) -> List<Text> {
 
 test "the next row lies between the chart and what's woven" {
   tab = at_loom(hem + diamond[..1])
-  expect tab.texts(css("[role=tabpanel] hgroup")) == ["Row 5 Diamond, row 2 of 7"]
+  expect tab.texts(css("[role=tabpanel] hgroup")) == ["Row 5 Diamond, row 2 of 7 in repeat 1 of 2"]
   expect drawn_rows(tab, "#chart-ahead") == diamond[1..]
   expect drawn_rows(tab, "#woven-below") == hem + diamond[..1]
   expect reading_of(tab) == ["As charted", "6I 1C 1M 1C 6I"]
@@ -91,4 +93,16 @@ test "rows are added as charted to the end of the motif, or as many as are asked
 test "an empty loom has nothing to repeat or unpick" {
   tab = at_loom([])
   expect tab.is_disabled("Repeat the last row") and tab.is_disabled("Unpick the last row")
+}
+
+test "a plain band is counted, and added, as a whole" {
+  tab = at_loom(sampler().rows()[..22])
+  expect tab.is_visible("Ground, row 2 of 3") and tab.is_enabled("Add 2 rows as charted")
+}
+
+test "the keyboard's cursor stays in view on a rug that's wider than the screen" {
+  tab = open_with(Rug(rug_with([]).order, Pattern.azilal.design(160)))
+  go_to(tab, "Weave")
+  tab.press_in("Your row", "end")
+  expect tab.bounding_box(css(".cursor")).overlaps(tab.bounding_box(css(".easel")))
 }
