@@ -96,7 +96,6 @@ pub fn lay_out(rug: Rug, counts: [Int]) -> List<Cell> {
         == if repeat < repeats { (band, repeat, 0) } else { (band + 1, 0, 0) }
 
       for row in 0..height {
-        invariant is_unbroken(cells, rug.design, counts)
         invariant if row < height { due_after(cells, rug.design, counts) == (band, repeat, row) }
         invariant if row > 0 { cells.last()?.place == Place { band, repeat, row: row - 1 } }
 

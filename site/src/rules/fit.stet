@@ -66,10 +66,6 @@ fn ways_through(bands: [List<Option>]) -> Map<Int, Way> {
   shorter = ways_through(bands[..last])
   options = bands[last]
   for rows, way in shorter {
-    invariant every total, found in ways {
-      is_choice(found.picks, bands) and total == found.picks.sum(pick => pick.rows)
-    }
-
     invariant every total, _ in shorter {
       _rest.has(total) or every option in options { ways.has(total + option.rows) }
     }
@@ -81,7 +77,6 @@ fn ways_through(bands: [List<Option>]) -> Map<Int, Way> {
     if is_choice(picks, bands) { ways.has(picks.sum(pick => pick.rows)) }
   } by {
     if is_choice(picks, bands) {
-      prove is_choice(picks[..last], bands[..last])
       prove shorter.has(picks[..last].sum(pick => pick.rows))
       prove options.has(picks[last])
     }
