@@ -62,3 +62,14 @@ test "an amendment outlasts a new design, unless its own band has been redrawn" 
   rug.redesign(Design(15, motifs, sampler().bands))
   expect rug.accepted.is_empty()
 }
+
+test "an amendment goes if its band loses room for repeats, but not if it gains some" {
+  var rug = rug_with(hem)
+  amend_waves(edit rug, :from_start(3), [])
+  for (most, kept) in [(5, 1), (3, 0)] {
+    var bands = sampler().bands
+    bands[2].leeway = design.Leeway { least: 1, most }
+    rug.redesign(Design(15, sampler().motifs, bands))
+    expect rug.accepted.size == kept
+  }
+}

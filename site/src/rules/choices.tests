@@ -77,6 +77,33 @@ test "an echo is offered only where it has somewhere to go" {
   expect choices_for(sampler().rows()[..35] + blue_tip) == [:keep]
 }
 
+test "an echo at the far end can land in the motif that's on the loom" {
+  woven = hem + diamond + blue_tip + middle + diamond[..6]
+  expect remaining_after(:mirror, rug_with(woven)) == [blue_tip[0]] + diamond + hem.reversed()
+  expect not choices_for(woven + [diamond[6]]).has(:mirror)
+}
+
+test "a motif with a spare row at one end still closes about its own middle" {
+  (below, above) = each((0, 1), (1, 0))
+  var motifs = sampler().motifs
+  motifs[1].rows = List.filled(below, row("15I")) + diamond + List.filled(above, row("15I"))
+  var rug = rug_with(hem + List.filled(below, row("15I")) + blue_tip[..3])
+  rug.redesign(Design(15, motifs, sampler().bands))
+  expect remaining_after(:close, rug).starts_with(blue_top[3..])
+}
+
+test "a departure within an echo's own band doesn't make that band longer" {
+  (gold, olive) = (row("5N 5S 5N"), row("5T 5O 5T"))
+  var rug = rug_with(hem + diamond + diamond + wave + [gold, wave[1], ground, ground, ground])
+  rug.accept(offered_for(rug)[1])
+
+  // The echo is in the first of the last two waves, and she varies that one again.
+  rug.weave([olive, gold])
+  rest = [wave[0]] + sampler().rows()[28..]
+  expect remaining_after(:keep, rug) == [wave[1]] + rest
+  expect remaining_after(:always, rug) == [olive] + rest
+}
+
 type Small = Int where 0 <= it <= 7
 
 type Move =

@@ -1,5 +1,5 @@
 import test_tabs { BrowserTab, css, open_tab }
-import ../reading { drawn_rows, open_with }
+import ../reading { drawn_rows, go_to, open_with }
 import ../rules/helpers { hem, row, rug_with }
 import ../rules/patterns { Pattern }
 
@@ -36,6 +36,14 @@ test "a new rug takes the loom only once the weaver agrees" {
   tab.click("Use the half-woven sample")
   tab.click(replace_button)
   expect figures(tab)[1] == "73 of 144 rows"
+}
+
+test "Undo doesn't bring the last rug's design to a new one" {
+  tab = open_tab("/")
+  go_to(tab, "Design")
+  for label in ["Add a band", "New rug", "Start weaving", replace_button] { tab.click(label) }
+  go_to(tab, "Design")
+  expect tab.is_disabled("Undo")
 }
 
 test "a new rug needs sensible numbers" {

@@ -4,14 +4,15 @@ import ../rules/helpers { diamond, hem, row, rug_with }
 
 with test_tabs
 
-// The length in millimeters that an attribute stands for, going by the ruler's marks.
+// The length that a height in the picture stands for, going by the ruler's marks.
+fn millimeters_at(tab: BrowserTab, y: F64) -> Int {
+  zero = number(tab, ".ruler line:nth-of-type(1)", "y1")
+  ten_cm = number(tab, ".ruler line:nth-of-type(2)", "y1")
+  ((zero - y) * 100.0 / (zero - ten_cm)).round().to_int_clamped(-1, 9999)
+}
+
 fn length_at(tab: BrowserTab, selector: Str, attribute: Str) -> Int {
-  (zero, ten_cm) = (
-    number(tab, ".ruler line:nth-of-type(1)", "y1"),
-    number(tab, ".ruler line:nth-of-type(2)", "y1"),
-  )
-  ((zero - number(tab, selector, attribute)) * 100.0 / (zero - ten_cm)).round()
-    .to_int_clamped(-1, 9999)
+  millimeters_at(tab, number(tab, selector, attribute))
 }
 
 fn number(tab: BrowserTab, selector: Str, attribute: Str) -> F64 {
@@ -36,4 +37,15 @@ test "everything in the picture is at its true length" {
   expect length_at(tab, ".marks > circle", "cy") == 42
   expect length_at(tab, ".echo circle", "cy") == 438
   expect tab.count(css("path.ribbon")) == 7 and tab.count(css("path.ribbon.flexible")) == 3
+}
+
+test "a band's ribbon runs from its place in the design to its place in the rug" {
+  var measured = rug_with(hem)
+  measured.measure(36)
+  tab = open_with(measured)
+  path = tab.attribute(css("svg[role=img] > path:first-of-type"), "d") else ""
+  heights = path.replace("C", " ").replace("V", " V").replace("Z", "").words().list()
+  on_rug = heights.first_where(word => word.starts_with("V"))?.strip_prefix("V")?.to_float()
+  expect millimeters_at(tab, heights.last()?.to_float() else 0.0) == 30
+  expect millimeters_at(tab, on_rug else 0.0) == 36
 }
