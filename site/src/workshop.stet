@@ -51,23 +51,16 @@ pub fn accept(accepted: Accepted) {
 
 pub fn reconsider(accepted: Accepted) { @store.change(it => it.reconsider(accepted)) }
 
-// Asks first, since this is the only way that a woven row can be lost.
+// Asks first, since unpicking can't be undone.
 pub action unpick(kept: Size) {
   skip if running
 
   seen = copy @rug.woven
   count = (seen.size - kept).with_noun("row", "rows")
   detail = if kept == 0 { "The loom will be empty." } else { "The rug goes back to row {kept}." }
-  if not await dialog.confirm(
-    "Unpick {count}?",
-    detail: detail,
-    accept: "Unpick",
-    is_destructive: true,
-  ) {
-    return
-  }
-
-  take_out(seen, kept)
+  is_agreed =
+    await dialog.confirm("Unpick {count}?", detail: detail, accept: "Unpick", is_destructive: true)
+  if is_agreed { take_out(seen, kept) }
 }
 
 // Another tab may have woven more since the rows were `seen`, while the question was open.
@@ -123,6 +116,7 @@ pub fn put_on_loom(other: Rug) -> Bool {
   is_agreed
 }
 
+// This is public only so that app.stet can claim when it's called.
 pub fn replace_rug(other: Rug) {
   @store.set(other)
   @history.clear()
