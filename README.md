@@ -56,7 +56,9 @@ These are proved, for every rug:
 These are only tested:
 
 - Aligning the rows, and so knowing where in the chart the remaining rows begin.
-- Naming each departure, where its echoes go, and which way up a flipped band is woven.
+- Naming each departure, and where its echoes go.
+- Two small helpers that the claims share with the code: `Design.row_of`, which turns a flipped band
+  upside down, and `lines_of`, which lists the chart's rows in order.
 - That following the chart raises no new departure and doesn't move the chart. This is tried after
   random sessions of weaving, slipping, choosing, measuring and unpicking.
 - All that the page draws, saves and loads. Its tests read the drawings back knot by knot.
