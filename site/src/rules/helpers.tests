@@ -2,8 +2,9 @@
 import ./design { Band, Design, Leeway, Motif }
 import ./gauge { Gauge, Millimeters }
 import ./notation
+import ./patterns { Pattern }
 import ./rug { Order, Rug }
-import ./wool { Row }
+import ./wool { Row, Wool }
 
 pub const width = 15
 
@@ -50,4 +51,24 @@ pub fn rug_with(woven: [Row], ordered: Millimeters = 450) -> Rug {
   var made = Rug(Order { name: "Sampler", length: ordered, planned }, sampler())
   made.weave(woven) catch refusal { panic("{refusal.message}") }
   made
+}
+
+// A new Azilal rug with the usual settings. Its River is rows 38..50 of these, and its first two
+// repeats of the lozenges are 12..25 and 25..38.
+pub const azilal = Pattern.azilal.design(51).rows()
+
+pub fn azilal_rug(woven: [Row]) -> Rug {
+  order = Order { name: "Azilal", length: 1860, planned: Gauge { rows: 10, length: 120 } }
+  var made = Rug(order, Pattern.azilal.design(51))
+  made.weave(woven) catch refusal { panic("{refusal.message}") }
+  made
+}
+
+// Puts one wool for another, in the columns from `from` up to but not including `to`.
+pub fn recolored(rows: [Row], was: Wool, now: Wool, from: Int = 0, to: Int = 51) -> List<Row> {
+  rows.map(it => Row {
+    knots: List.filled_by(it.knots.size, column => {
+      if from <= column < to and it.knots[column] == was { now } else { it.knots[column] }
+    }),
+  })
 }
