@@ -1,3 +1,5 @@
+import random
+import ./amendments { Kind }
 import ./departures
 import ./helpers { diamond, ground, hem, row, rows, rug_with, sampler, wave }
 import ./slides
@@ -111,6 +113,7 @@ type Move =
   | repeat_rows(rows: Small)
   | skip_rows(rows: Small)
   | vary(column: Small, wool: wool.Wool)
+  | recolor(rows: Small, wool: wool.Wool)
   | shift(rows: Small)
   | choose(departure: Small, choice: Small)
   | reconsider(Small)
@@ -128,6 +131,10 @@ fn make_move(edit rug: Rug, move: Move) {
       var varied = ahead.first() else return
       varied.knots[column] = new_wool
       rug.weave([varied])
+    }
+    :recolor(count, new_wool) => {
+      was = ahead.first()?.knots[0] else return
+      rug.weave(helpers.recolored(ahead.first_items(count), was, new_wool))
     }
     :shift(count) => {
       slide = slides.Slide { from: 0, to: helpers.width, by: 1 }
@@ -179,4 +186,190 @@ test "once its departures are accepted, the chart begins with just the woven row
   rug = settled_rug(start * 4, moves, choice)
   plan = Plan(rug)
   expect plan.lines.map(line => line.row) == rug.woven + plan.remaining_rows()
+}
+
+// Generated lists of moves are mostly short, so these are drawn to keep many departures open.
+fn random_session(seed: Int) -> List<Move> {
+  var rng = random.new(seed)
+  List.filled_by(40, _ => {
+    (first, second) = (rng.below(8), rng.below(8))
+    new_wool = [wool.Wool.olive, :walnut][rng.below(2)]
+    match rng.below(20) {
+      0..=3 => :follow(first)
+      4 => :repeat_rows(first)
+      5 => :skip_rows(first / 2)
+      6..=7 => :vary(first, new_wool)
+      8..=10 => :recolor(first, new_wool)
+      11 => :shift(first / 2)
+      12..=15 => :choose(first / 2, second)
+      16..=17 => :reconsider(first / 2)
+      18 => :unpick(first / 2)
+      else => :measure(first)
+    }
+  })
+}
+
+// What the weaver sees of a departure: its kind and its rows.
+fn card_of(departure: Departure) -> (Kind, Int, Int) {
+  (departure.kind, Int(departure.first), Int(departure.end))
+}
+
+fn cards_of(rug: Rug) -> List<(Kind, Int, Int)> { departures.find(rug, Plan(rug)).map(card_of) }
+
+test "any choice for a departure takes away its card, and changes no other" (seed: Int) {
+  set_time_limit(3m)
+  var rug = rug_with([])
+  for index, move in random_session(seed) {
+    make_move(edit rug, move)
+    if index % 8 != 7 { continue }
+    plan = Plan(rug)
+    found = departures.find(rug, plan)
+    for departure in found {
+      for offer in offered(rug, plan, departure) {
+        var decided = copy rug
+        decided.accept(offer)
+        expect cards_of(decided) == found.filter(it => it != departure).map(card_of)
+      }
+    }
+  }
+}
+
+// Whether a departure was woven in a row that this choice had changed, or after one that it had
+// left out. It departs from that choice, so it may go when the choice does.
+fn may_depart_from(departure: Departure, accepted: Accepted, plan: Plan) -> Bool {
+  accepted.amendments.any(amendment => amendment.changes.any(change => {
+    covered = plan.cells.map(cell => cell.place).filter(place => {
+      (place.band, place.row) == (amendment.band, change.row)
+        and amendment.reach.covers(place.repeat, plan.counts[place.band])
+    })
+
+    covered.any(place => {
+      is_in_row = (place.band, place.repeat) == (departure.band, departure.repeat)
+        and departure.changes.any(it => it.row == place.row)
+      is_in_row or (amendment.is_echo and change.rows.is_empty() and is_behind(place, plan))
+    })
+  }))
+}
+
+fn is_behind(place: Place, plan: Plan) -> Bool {
+  reached = plan.reached() else return false
+  (place.band, place.repeat, place.row) < (reached.band, reached.repeat, reached.row)
+}
+
+test "reconsidering a choice leaves every undecided card as it was" (seed: Int) {
+  set_time_limit(3m)
+  var rug = rug_with([])
+  for index, move in random_session(seed) {
+    make_move(edit rug, move)
+    if index % 4 != 3 { continue }
+    plan = Plan(rug)
+    found = departures.find(rug, plan)
+    for accepted in rug.accepted {
+      var reopened = copy rug
+      reopened.reconsider(accepted)
+      cards = cards_of(reopened)
+      others = found.filter(it => not may_depart_from(it, accepted, plan))
+      expect others.all(it => cards.has(card_of(it)))
+    }
+  }
+}
+
+test "rows that an echo left out and that were woven all the same go back to their places" {
+  var rug = rug_with(hem + diamond[..1] + diamond[4..])
+  rug.accept(offered_for(rug).first_where(it => it.choice == :always) else panic("not offered"))
+  rug.weave(diamond + wave)
+  expect not cards_of(rug).is_empty()
+  rug.reconsider(copy rug.accepted[0])
+  expect cards_of(rug) == [(:omitted, 4, 5)]
+}
+
+test "rows that follow the chart aren't drawn into a departure below them" {
+  olive = helpers.recolored(diamond, :ivory, :olive)
+  woven = hem + [row("I O 5I C 7I")] + olive[1..] + [diamond[6]] + olive[5..] + diamond[..6]
+  var rug = rug_with(woven)
+  before = cards_of(rug)
+  rug.accept(offered_for(rug).first_where(it => it.choice == :always) else panic("not offered"))
+  expect cards_of(rug) == before[1..]
+}
+
+test "two halves of a variation stay apart when the first is reconsidered" {
+  blue = helpers.recolored(diamond, :madder, :nila)
+  var rug = rug_with(hem + blue[..3])
+  rug.accept(offered_for(rug)[0])
+  rug.weave(blue[3..])
+  rug.reconsider(copy rug.accepted[0])
+  expect cards_of(rug) == [(:varied, 4, 6), (:varied, 6, 9)]
+}
+
+test "a slip in the top row is still settled by the next rows, after a choice for another" {
+  var rug = rug_with([hem[0], hem[0], hem[1], hem[2]] + diamond[..3] + [diamond[5]])
+  rug.accept(offered_for(rug)[0])
+  expect cards_of(rug) == [(:repeated, 7, 8)]
+  rug.weave([diamond[6]] + diamond)
+  expect cards_of(rug) == [(:omitted, 7, 8)]
+}
+
+test "a choice that's taken back at once leaves just the cards that there were" (seed: Int) {
+  set_time_limit(3m)
+  var rug = rug_with([])
+  for move in random_session(seed) {
+    before = cards_of(rug)
+    accepted = rug.accepted.size
+    make_move(edit rug, move)
+    if rug.accepted.size <= accepted { continue }
+    var reopened = copy rug
+    reopened.reconsider(rug.accepted[accepted])
+    expect cards_of(reopened) == before
+  }
+}
+
+type Slip = recolored | shifted | doubled | left_out | added
+
+// One repeat of a motif, with a slip in it.
+fn with_slip(motif: [Row], slip: Slip) -> List<Row> {
+  at = motif.size / 2
+  match slip {
+    :recolored => helpers.recolored(motif, motif[at].knots[25], :olive)
+    :shifted => motif.map(it => slides.Slide { from: 3, to: 48, by: 1 }.apply(it))
+    :doubled => motif[..=at] + motif[at..]
+    :left_out => motif[..at] + motif[at + 1..]
+    :added => motif[..=at] + [Row.plain(:walnut, 51)] + motif[at + 1..]
+  }
+}
+
+test "a slip that's made again in the next repeat is the same slip, whatever was chosen for it" {
+  (start, height) = each((6, 1), (12, 13), (38, 3))
+  slip = each(Slip.all)
+  slipped = with_slip(helpers.azilal[start..start + height], slip)
+  later = slipped + helpers.azilal[start + 2 * height..][..6]
+  once = helpers.azilal_rug(helpers.azilal[..start] + slipped)
+  var undecided = copy once
+  undecided.weave(later)
+  if cards_of(once).is_empty() { return }
+
+  for offer in offered_for(once).filter(it => it.choice != :always) {
+    var decided = copy once
+    decided.accept(offer)
+    decided.weave(later)
+    expect cards_of(decided) == cards_of(undecided)[1..]
+  }
+}
+
+test "a variation that's woven beside its echo is a variation too" {
+  olive = helpers.recolored(helpers.azilal[38..41], :teal, :olive)
+  var rug = helpers.azilal_rug(helpers.azilal[..38] + olive + helpers.azilal[41..105])
+  rug.accept(offered_for(rug).first_where(it => it.choice == :mirror) else panic("not offered"))
+  rug.weave(
+    helpers.azilal[105..111] + olive.reversed() + olive.reversed() + helpers.azilal[117..121]
+  )
+  expect cards_of(rug) == [(:varied, 111, 114)]
+}
+
+test "the design's own rows are a variation where the chart has an echo" {
+  olive = helpers.recolored(helpers.azilal[38..41], :teal, :olive)
+  between = each(0, 3)
+  var rug = helpers.azilal_rug(helpers.azilal[..38] + olive + helpers.azilal[41..41 + between])
+  rug.accept(offered_for(rug).first_where(it => it.choice == :always) else panic("not offered"))
+  rug.weave(helpers.azilal[41..44] + olive)
+  expect cards_of(rug) == [(:varied, 41 + between, 44 + between)]
 }
