@@ -15,6 +15,11 @@ const varying_every_knot = 120
 const adding = 150
 const impossible = 1_000_000_000
 
+// A row that the chart has at the same place in another repeat of the band costs next to nothing.
+// Otherwise it would be cheaper to go back to that repeat than to go on, once a choice has made the
+// repeats differ.
+const borrowing = 1
+
 // A long stretch of identical rows can be read in very many ways, which differ too little to
 // matter.
 const max_paths = 16
@@ -34,11 +39,12 @@ pub fn best_paths(track: Track, woven: [Row]) -> List<List<Int>> {
   if woven.is_empty() or track.lines.is_empty() { return [[]] }
 
   var mismatches = Mismatches(track)
+  barred = barred_restarts(track)
   var costs = List.filled(track.lines.size, impossible)
   var sources = List<List<Int>>()
   for index, row in woven {
     var leads = leads_forward(track, costs, is_first: index == 0)
-    add_leads_back(track, costs, edit leads)
+    add_leads_back(track, costs, barred, edit leads)
     for line, mismatch in mismatches.of(row) {
       as_added = Lead { cost: costs[line] + adding, from: line }
       leads[line] = cheaper(leads[line].plus(mismatch), as_added)
@@ -76,15 +82,33 @@ fn leads_forward(track: Track, costs: [Int], is_first: Bool) -> List<Lead> {
 }
 
 // Comes to each line from itself or a later one in the same repeat of its motif.
-fn add_leads_back(track: Track, costs: [Int], edit leads: List<Lead>) {
+fn add_leads_back(track: Track, costs: [Int], barred: [Int?], edit leads: List<Lead>) {
   var back = Lead {}
   for line in reverse 0..costs.size {
     back = cheaper(Lead { cost: costs[line] + going_back, from: line }, back).plus(each_line_jumped)
-    leads[line] = cheaper(leads[line], back)
+    if barred[line] != back.from { leads[line] = cheaper(leads[line], back) }
     if line > 0 and not track.lines[line - 1].place.is_with(track.lines[line].place) {
       back = Lead {}
     }
   }
+}
+
+// For each line, the one from which there's no going back to it. A weaver who finishes a repeat and
+// weaves the same again is in the next one, even if a choice has given that one other rows.
+fn barred_restarts(track: Track) -> List<Int?> {
+  var barred = List<Int?>.filled(track.lines.size, none), first = 0
+  repeats = track.lines.chunks_by(line => (line.place.band, line.place.repeat))
+  for index, repeat in repeats {
+    if repeats.get(index + 1) is some(next)
+        and next[0].place.band == repeat[0].place.band
+        and next.map(line => line.row) != repeat.map(line => line.row) {
+      barred[first] = first + repeat.size - 1
+    }
+
+    first += repeat.size
+  }
+
+  barred
 }
 
 fn trace_back(sources: [List<Int>], end: Int) -> List<Int> {
@@ -94,7 +118,14 @@ fn trace_back(sources: [List<Int>], end: Int) -> List<Int> {
 }
 
 // A rug has few distinct rows, so each pair of them is only compared once.
-type Mismatches { distinct: List<Row>, of_line: List<Int>, known: Map<Row, List<Int>> = Map() }
+type Mismatches {
+  distinct: List<Row>,
+  of_line: List<Int>,
+
+  // For each line, the other rows that its band has at the same place in some repeat.
+  borrowed: List<List<Int>>,
+  known: Map<Row, List<Int>> = Map(),
+}
 
 fn Mismatches.new(track: Track) -> Mismatches {
   var numbers = Map<Row, Int>(), of_line = List<Int>()
@@ -103,7 +134,18 @@ fn Mismatches.new(track: Track) -> Mismatches {
     of_line.push(numbers.get_or_insert(line.row, next))
   }
 
-  Mismatches { distinct: numbers.keys(), of_line }
+  var versions = Map<(Size, Size), List<Int>>()
+  for cell in track.lines.chunks_by(line => line.place) {
+    [only] = cell else continue
+    versions.get_or_insert((only.place.band, only.place.row), []).push_unique(numbers[only.row])
+  }
+
+  borrowed = track.lines.map(line => {
+    others = versions.get((line.place.band, line.place.row)) else []
+    others.filter(number => number != numbers[line.row])
+  })
+
+  Mismatches { distinct: numbers.keys(), of_line, borrowed }
 }
 
 // What it costs to take this row for each line of the track.
@@ -113,7 +155,11 @@ fn Mismatches.of(edit self, row: Row) -> List<Int> {
   }
 
   costs = @known[row]
-  @of_line.map(number => costs[number])
+  List.filled_by(@of_line.size, line => {
+    var cost = costs[@of_line[line]]
+    for number in @borrowed[line] { cost = min(cost, costs[number] + borrowing) }
+    cost
+  })
 }
 
 // Both wools and outlines count, so a motif in new colors is still nearer to its own rows than to
