@@ -57,6 +57,8 @@ These are only tested:
 
 - Aligning the rows, and so knowing where in the chart the remaining rows begin.
 - Naming each departure, and where its echoes go.
+- That deciding one departure changes no other. Every choice for every card is tried during random
+  sessions, and so is reconsidering each one.
 - Two small helpers that the claims share with the code: `Design.row_of`, which turns a flipped band
   upside down, and `lines_of`, which lists the chart's rows in order.
 - That following the chart raises no new departure and doesn't move the chart. This is tried after
@@ -70,6 +72,12 @@ These are only tested:
   can give, the change is shared out. The two ends of a rug may then differ in length.
 - The alignment is the simplest reading of the rows. A slip in the very last row can have two
   readings, and the next row or two usually settle it.
+- Keeping, echoing or reconsidering a departure leaves every other undecided one with its kind and
+  its rows. The rows up to the last departure keep the places that they had then, until they're
+  unpicked or the design is changed. A variation that's woven again in its band's next repeat is a
+  variation of that repeat.
+- Reconsidering an echo takes it out of the chart, so any of its rows that are already woven get
+  cards of their own. A departure from that very echo is read afresh, and may go with it.
 - A shift is of up to four knots. A larger one is reported as a variation.
 - Redrawing or moving a band reopens the choices that touch it. Undo is for the design alone.
 - A row has 15 to 160 knots, from a shelf of ten wools. A design has up to 1,000 rows with its
@@ -80,7 +88,8 @@ These are only tested:
 `site/src/rules/` has the rules, with no page in them. A `Plan` is worked out afresh from the `Rug`
 after each change: `chart` lays out the design with its `amendments`, `align` finds the woven rows on
 that `track`, and `fit` chooses the repeats. Then `departures` names what differs, and `choices` turns
-a departure into amendments. `site/src/workshop.stet` holds the state, and `site/src/views/` draws it.
+a departure into amendments. Each choice saves the rows' `readings`, which `align` and `departures`
+then keep to. `site/src/workshop.stet` holds the state, and `site/src/views/` draws it.
 
 The page uses Stet's look, tabs, dialogs, toasts, tooltips, icons, file button, data tables, sortable
 list, zoomable picture and undo. It leaves out diff_view, which compares text and not knots, and

@@ -13,6 +13,7 @@ const shifting = 75
 const varying = 80
 const varying_every_knot = 120
 const adding = 150
+const unpinning = 100_000
 const impossible = 1_000_000_000
 
 // A row that the chart has at the same place in another repeat of the band costs next to nothing.
@@ -51,6 +52,12 @@ pub fn best_paths(track: Track, woven: [Row]) -> List<List<Int>> {
     }
 
     costs = leads.map(lead => lead.cost)
+    if track.windows.get(index) is some(window) {
+      for line, edit cost in costs {
+        if not (window.first <= line < window.end) { cost += unpinning }
+      }
+    }
+
     sources.push(leads.map(lead => lead.from))
   }
 

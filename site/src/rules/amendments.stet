@@ -24,6 +24,11 @@ pub data Departure {
   changes: List<Change>,
 }
 
+// Orders departures from the bottom of the rug up. An omission may share its row with another.
+pub fn Departure.position(self) -> (Size, Size, Size, Size) {
+  (@first, @band, @repeat, @changes[0].row)
+}
+
 // Which repeats of a band an amendment is for. An echo at the far end is counted from the end of
 // its band, so that it stays in place when the band is made longer or shorter.
 pub type Reach = from_start(Size) | from_end(Size) | onward(Size)
@@ -47,7 +52,7 @@ pub fn Accepted.fits(self, design: Design) -> Bool {
     and @amendments.all(amendment => all_have_width(amendment.changes, design.width))
 }
 
-fn Departure.fits(self, design: Design) -> Bool {
+pub fn Departure.fits(self, design: Design) -> Bool {
   band = design.bands.get(@band) else return false
   motif = design.motifs.get(band.motif) else return false
   rows = @changes.map(change => change.row)

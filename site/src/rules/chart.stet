@@ -6,6 +6,7 @@ import ./wool { Row }
 
 // A row of a motif, in one repeat of one band.
 pub data Place { band: Size, repeat: Size, row: Size }
+pub Place is Ordered
 
 // Whether two places are in the same repeat.
 pub fn Place.is_with(self, other: Place) -> Bool { @band == other.band and @repeat == other.repeat }

@@ -42,13 +42,8 @@ fn within(own: Amendment, changes: [Change]) -> List<Amendment> {
   if changes.is_empty() { [] } else { [Amendment { ..own, changes, is_echo: true }] }
 }
 
-fn is_in_tail(plan: Plan, band: Int, repeat: Int) -> Bool {
-  repeat >= plan.counts[band] - plan.tails[band]
-}
-
 fn reach_of(plan: Plan, band: Int, repeat: Int) -> Reach {
-  if not is_in_tail(plan, band, repeat) { return :from_start(repeat) }
-  :from_end(plan.counts[band] - 1 - repeat)
+  if plan.from_end(band, repeat) is some(after) { :from_end(after) } else { :from_start(repeat) }
 }
 
 fn is_on_loom(departure: Departure, reached: Place) -> Bool {
@@ -151,7 +146,7 @@ fn in_every_repeat(
 // too.
 fn reaches_from(plan: Plan, band: Int, first: Int, reached: Place) -> List<Reach> {
   if first >= plan.spans[band].most { return [] }
-  if band != reached.band or not is_in_tail(plan, band, reached.repeat) { return [:onward(first)] }
+  if band != reached.band or plan.from_end(band, reached.repeat) is none { return [:onward(first)] }
   List.filled_by(plan.counts[band] - first, index => Reach.from_end(index))
 }
 

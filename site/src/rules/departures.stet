@@ -1,6 +1,6 @@
 // Names the ways in which the woven rows differ from the lines that they were aligned with.
 import ./amendments { Change, Departure, Kind }
-import ./chart { Cell }
+import ./chart { Cell, Place }
 import ./plan { Plan }
 import ./rug { Rug }
 import ./slides { Pair }
@@ -14,7 +14,7 @@ pub data Worked { cell: Cell, start: Int, count: Int, rows: List<Row> }
 pub fn find(rug: Rug, plan: Plan) -> List<Departure> {
   worked = worked_cells(rug, plan)
   repeats = worked.chunks_by(it => (it.cell.place.band, it.cell.place.repeat))
-  repeats.flat_map(repeat => departures_in(rug, repeat)).sorted_by(it => it.first)
+  repeats.flat_map(repeat => departures_in(rug, repeat)).sorted_by(it => it.position())
 }
 
 // A row that goes back over earlier lines belongs to the furthest cell that had been reached.
@@ -33,9 +33,41 @@ pub fn worked_cells(rug: Rug, plan: Plan) -> List<Worked> {
   worked
 }
 
+// The cards that were open at the last choice stay as they were, until more is woven that departs
+// from their repeat.
 fn departures_in(rug: Rug, repeat: [Worked]) -> List<Departure> {
-  motif = rug.design.rows_of(repeat[0].cell.place.band)
   changed = repeat.filter(it => it.rows != it.cell.rows)
+  standing = rug.reading.undecided.filter(departure => still_stands(departure, rug, changed))
+  rest = changed.filter(it => not standing.any(departure => it.is_in(departure, rug.woven.size)))
+  if rest.any(it => it.start + it.count > rug.reading.woven) { return named(rug, repeat, changed) }
+  standing + named(rug, repeat, rest)
+}
+
+// A card that comes from a file could hold anything.
+fn still_stands(departure: Departure, rug: Rug, changed: [Worked]) -> Bool {
+  cells = changed.filter(it => it.is_in(departure, rug.woven.size))
+  last = cells.last() else return false
+  if departure.kind is :shifted(slide) and not slide.fits(rug.design.width) { return false }
+  departure.fits(rug.design)
+    and cells.size == departure.changes.size
+    and last.departure(departure.kind, rug.woven.size).end == departure.end
+}
+
+// Whether the departure has these woven rows here, in place of as many rows as the chart now has.
+// At the top of the loom, the rows that would finish the cell don't count.
+fn Worked.is_in(self, departure: Departure, woven_rows: Int) -> Bool {
+  Place { band, repeat, row } = @cell.place
+  is_at_top = @start + @count == woven_rows
+  (departure.band, departure.repeat) == (band, repeat)
+    and departure.changes.any(it => {
+      it.row == row
+        and if is_at_top { it.rows.starts_with(@rows[..@count]) } else { it.rows == @rows }
+    })
+    and departure.charted.any(it => it.row == row and it.rows.size == @cell.rows.size)
+}
+
+fn named(rug: Rug, repeat: [Worked], changed: [Worked]) -> List<Departure> {
+  motif = rug.design.rows_of(repeat[0].cell.place.band)
   slide = slides.find(motif, changed.flat_map(it => it.changed_pairs()))
   var found = List<Departure>()
   for worked in changed {

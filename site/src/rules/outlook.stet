@@ -59,7 +59,7 @@ pub fn findings(rug: Rug, plan: Plan) -> List<Finding> {
     found.push(Finding { number: 0, departure: accepted.departure, accepted, echoes })
   }
 
-  found.sort_by(it => (it.departure.first, it.departure.band, it.departure.repeat))
+  found.sort_by(it => it.departure.position())
   for index, edit finding in found { finding.number = index + 1 }
   found
 }

@@ -101,6 +101,13 @@ fn Candidate.rank(self, rug: Rug) -> (Int, Int, List<Int>) {
   (distance, @picks.sum(pick => pick.strain), @picks.map(pick => pick.repeats))
 }
 
+// How many repeats follow this one, if it's among those that are counted from the end of their
+// band.
+pub fn Plan.from_end(self, band: Int, repeat: Int) -> Size? {
+  after = @counts[band] - 1 - repeat
+  if after < @tails[band] { after } else { none }
+}
+
 // The position of the next line to weave.
 pub fn Plan.next(self) -> Int { (@steps.last() else -1) + 1 }
 

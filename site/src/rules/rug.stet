@@ -4,6 +4,7 @@ import json { Json }
 import ./amendments { Accepted }
 import ./design { Design }
 import ./gauge { Gauge, Millimeters }
+import ./readings { Reading }
 import ./wool { Row }
 import ./yarn { Yarn }
 
@@ -18,6 +19,7 @@ pub type Rug {
   pub readonly woven: List<Row> = [],
   pub readonly measured: Gauge? = none,
   pub readonly accepted: List<Accepted> = [],
+  pub readonly reading: Reading = Reading {},
 }
   // Every woven row has the design's number of knots.
   claim wool.all_have_width(@woven, @design.width)
@@ -47,6 +49,7 @@ pub fn Rug.weave(edit self, rows: [Row]) {
 
   if not wool.all_have_width(rows, @design.width) { fail Refusal.wrong_width }
   if @woven.size + rows.size > max_woven { fail Refusal.loom_is_full }
+  @reading.free_top_row()
   @woven.extend(rows)
 }
 
@@ -56,6 +59,7 @@ pub fn Rug.unpick(edit self, kept: Size) {
 
   @woven.truncate(kept)
   @accepted.retain(it => it.departure.end <= kept)
+  @reading.truncate(kept)
 }
 
 // Records the length of all the rows that are woven now.
@@ -69,17 +73,23 @@ pub fn Rug.gauge(self) -> Gauge { @measured else @order.planned }
 pub fn Rug.accept(edit self, take accepted: Accepted) {
   if not accepted.fits(@design) { fail Refusal.not_in_design }
   if accepted.departure.end > @woven.size { fail Refusal.not_woven }
+  @reading = readings.before_accepting(self, accepted)
   @accepted.push(accepted)
 }
 
 // Takes back a choice, so that its departure is found again.
-pub fn Rug.reconsider(edit self, accepted: Accepted) { @accepted.retain(it => it != accepted) }
+pub fn Rug.reconsider(edit self, accepted: Accepted) {
+  @reading = readings.before_reconsidering(self, accepted)
+  @accepted.retain(it => it != accepted)
+}
 
-// A choice is taken back if it was made for bands that have since been moved or redrawn.
+// A choice is taken back if it was made for bands that have since been moved or redrawn. The woven
+// rows are read afresh, since the new design may have been drawn to suit them.
 pub fn Rug.redesign(edit self, take design: Design) {
   claim succeeds == (design.width == old @design.width)
 
   if design.width != @design.width { fail Refusal.wrong_width }
+  @reading = Reading {}
   before = replace(edit @design, copy design)
   @accepted.retain(
     it => it.fits(design) and it.amendments.all(one => is_same_band(before, design, one.band))

@@ -7,6 +7,10 @@ pub const widest_shift = 4
 // left. Knots that leave one side of that window come back in at the other.
 pub data Slide { from: Size, to: Size, by: Int }
 
+pub fn Slide.fits(self, width: Int) -> Bool {
+  @to <= width and -widest_shift <= @by <= widest_shift
+}
+
 pub fn Slide.apply(self, row: Row) -> Row {
   claim result.knots.size == row.knots.size
 

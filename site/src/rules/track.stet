@@ -1,14 +1,24 @@
 // The track is what woven rows are aligned with. It's the chart with every band at its longest, and
 // with shortcuts past the repeats that a flexible band can do without.
-import ./chart { Line }
+import ./chart { Line, Place }
+import ./readings { Pin }
 import ./rug { Rug }
 
 // How a band lies on the track. Its last `tail` repeats hold or follow an echo, and begin at the
 // line `tail_start`. So if the band is shortened, it's the repeats just before those that go.
 pub data Stretch { least: Int, most: Int, tail: Int, tail_start: Int }
 
+// The lines from `first` up to but not including `end`.
+pub data Window { first: Int, end: Int }
+
 // For each line, `shortcuts` has the line that may be woven instead of it with nothing left out.
-pub data Track { lines: List<Line>, stretches: List<Stretch>, shortcuts: List<Int?> }
+// For each woven row that's pinned, `windows` has the lines that it may stand for.
+pub data Track {
+  lines: List<Line>,
+  stretches: List<Stretch>,
+  shortcuts: List<Int?>,
+  windows: List<Window>,
+}
 
 // The numbers of repeats that a band may still end up with.
 pub data Span { least: Int, most: Int }
@@ -24,7 +34,28 @@ pub fn Track.new(rug: Rug) -> Track {
     }
   }
 
-  Track { lines, stretches, shortcuts }
+  pins = rug.reading.pins
+  windows = List.filled_by(pins.size, row => {
+    window_of(pins[row], lines, stretches, may_go_back: row > 0 and pins[row - 1] == pins[row])
+  })
+
+  Track { lines, stretches, shortcuts, windows }
+}
+
+// Once one row has reached a place, the others that belong to it may go back over its repeat.
+fn window_of(pin: Pin, lines: [Line], stretches: [Stretch], may_go_back: Bool) -> Window {
+  Place { band, repeat, row } = pin.place
+  on_track = match (pin.from_end, stretches.get(band)) {
+    (some(after), some(stretch)) if after < stretch.tail => stretch.most - 1 - after
+    else => repeat
+  }
+
+  start = start_of(lines, band, on_track)
+  within = lines[start..start_of(lines, band, on_track + 1)]
+  Window {
+    first: if may_go_back { start } else { start + within.count(line => line.place.row < row) },
+    end: start + within.count(line => line.place.row <= row),
+  }
 }
 
 // A band keeps enough repeats to hold all of its amendments.

@@ -1,0 +1,76 @@
+// How the woven rows were read when the weaver last made or took back a choice. A choice changes
+// the chart that they're aligned with, so without this it could change what they're taken to be.
+import ./amendments { Accepted, Departure }
+import ./chart { Cell, Place }
+import ./departures
+import ./plan { Plan }
+import ./rug { Rug }
+
+// The place that a woven row belongs to. `from_end` is there if its repeat was one of those that
+// are counted from the end of their band.
+pub data Pin { place: Place, from_end: Size? }
+
+pub data Reading {
+  // One for each row, up to the last that departs from the design. Those above it may yet turn out
+  // to be the end of one band or the start of the next.
+  pins: List<Pin> = [],
+
+  // The cards that were open, and how many rows there were.
+  undecided: List<Departure> = [],
+  woven: Size = 0,
+}
+
+pub fn before_accepting(rug: Rug, accepted: Accepted) -> Reading {
+  var reading = reading_of(rug, Plan(rug))
+  reading.undecided.retain(it => it != accepted.departure)
+  reading
+}
+
+pub fn before_reconsidering(rug: Rug, accepted: Accepted) -> Reading {
+  plan = Plan(rug)
+  var reading = reading_of(rug, plan)
+  echoed = departures.worked_cells(rug, plan).map(it => it.cell).filter(cell => {
+    cell.cause is some(cause) and cause.is_echo and rug.accepted[cause.accepted] == accepted
+  })
+
+  // Its card comes back as it was, unless she has since carried it further up its own motif.
+  departure = accepted.departure
+  own = Place { band: departure.band, repeat: departure.repeat, row: 0 }
+  if not echoed.any(cell => cell.place.is_with(own)) { reading.undecided.push(departure) }
+
+  // Rows that its echo left out come back too, and she may have woven them after all. So the rows
+  // are aligned afresh from the repeat before those.
+  if echoed.first_where(cell => cell.rows.is_empty()) is some(gap) {
+    before = reading.pins.last_where(pin => pin.place < gap.place)?.place else gap.place
+    reading.pins.retain(pin => pin.place < Place { ..before, row: 0 })
+  }
+
+  reading
+}
+
+fn reading_of(rug: Rug, plan: Plan) -> Reading {
+  var pins = List<Pin>(), end = 0
+  for worked in departures.worked_cells(rug, plan) {
+    Cell { place, rows, cause } = worked.cell
+    pins.grow_by(worked.count, Pin { place, from_end: plan.from_end(place.band, place.repeat) })
+    if cause is none and worked.rows == rows { continue }
+
+    // Where rows are extra or missing, the next one is pinned too, so that it isn't drawn in.
+    end = if worked.count == 1 and rows.size == 1 { pins.size } else { pins.size + 1 }
+  }
+
+  pins.truncate(end)
+  Reading { pins, undecided: departures.find(rug, plan), woven: rug.woven.size }
+}
+
+// The next rows may show that an undecided slip in the top row was something else.
+pub fn Reading.free_top_row(edit self) {
+  if @undecided.any(it => it.end == @woven) { @pins.truncate(max(@woven - 1, 0)) }
+}
+
+// Forgets all but the first `kept` rows.
+pub fn Reading.truncate(edit self, kept: Size) {
+  @pins.truncate(kept)
+  @undecided.retain(it => it.end <= kept)
+  @woven = min(@woven, kept)
+}
