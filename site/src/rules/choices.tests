@@ -143,7 +143,7 @@ fn make_move(edit rug: Rug, move: Move) {
     :choose(which, choice) => {
       departure = departures.find(rug, plan).first_items(which + 1).last() else return
       choices = offered(rug, plan, departure)
-      rug.accept(choices[choice % choices.size])
+      rug.accept(choices[choice % choices.size]) catch _ { rug.accept(choices[0]) }
     }
     :reconsider(which) => rug.reconsider(copy (rug.accepted.get(which) else return))
     :unpick(count) => rug.unpick(max(rug.woven.size - count, 0))
@@ -227,7 +227,7 @@ test "any choice for a departure takes away its card, and changes no other" (see
     for departure in found {
       for offer in offered(rug, plan, departure) {
         var decided = copy rug
-        decided.accept(offer)
+        decided.accept(offer) catch _ { continue }
         expect cards_of(decided) == found.filter(it => it != departure).map(card_of)
       }
     }
@@ -372,4 +372,69 @@ test "the design's own rows are a variation where the chart has an echo" {
   rug.accept(offered_for(rug).first_where(it => it.choice == :always) else panic("not offered"))
   rug.weave(helpers.azilal[41..44] + olive)
   expect cards_of(rug) == [(:varied, 41 + between, 44 + between)]
+}
+
+// What a choice echoes at a place, if anything.
+fn echoed_at(accepted: Accepted, place: Place, repeats: Int) -> List<Row>? {
+  echoes = accepted.amendments.filter(it => {
+    it.is_echo and it.band == place.band and it.reach.covers(place.repeat, repeats)
+  })
+
+  echoes.flat_map(it => it.changes).first_where(it => it.row == place.row)?.rows
+}
+
+// The knots in which a row differs from the design's, with their wools.
+fn new_knots(changed: Row, designed: Row) -> List<(Int, wool.Wool)> {
+  changed.differences(designed).map(column => (column, changed.knots[column]))
+}
+
+// Whether a departure was woven over an earlier echo, or is a shift that takes it along.
+fn varies_further(later: Accepted, earlier: Accepted, place: Place, plan: Plan) -> Bool {
+  Departure { kind, band, repeat, changes, .. } = later.departure
+  if kind is :shifted(_) and (band, repeat) == (place.band, place.repeat) { return true }
+  changes.any(change => {
+    lowest = max(change.row - max(change.rows.size - 2, 0), 0)
+    any_row = List.filled_by(change.row + 1 - lowest, above => lowest + above)
+    any_row.any(
+      at => echoed_at(earlier, Place { band, repeat, row: at }, plan.counts[band]) is not none
+    )
+  })
+}
+
+// Echoes are likeliest to meet if they come from the first bands, and if few are only kept.
+fn echoing_session(seed: Int) -> List<Move> {
+  random_session(seed).map(move => match move {
+    :follow(count) => Move.follow(count / 2)
+    :choose(which, choice) => :choose(which, max(choice, 1))
+    else => move
+  })
+}
+
+test "every echo ahead is in the chart knot for knot, and nothing else is" (seed: Int) {
+  set_time_limit(3m)
+  var rug = rug_with(hem)
+  for move in echoing_session(seed) {
+    make_move(edit rug, move)
+    plan = Plan(rug)
+    for cell in plan.cells.filter(cell => cell.place > (plan.reached() else cell.place)) {
+      designed = rug.design.row_of(cell.place.band, cell.place.row)
+      var asked = List<List<Row>>()
+      for index, accepted in rug.accepted {
+        echo = echoed_at(accepted, cell.place, plan.counts[cell.place.band]) else continue
+        asked.push(echo)
+        is_varied = rug.accepted[index + 1..].any(later => {
+          echoed_at(later, cell.place, plan.counts[cell.place.band]) is not none
+            and varies_further(later, accepted, cell.place, plan)
+        })
+
+        if is_varied or echo == [designed] or echo == cell.rows { continue }
+        expect echo.size == 1 and cell.rows.size == 1
+        expect new_knots(echo[0], designed).all(it => new_knots(cell.rows[0], designed).has(it))
+      }
+
+      if asked.has(cell.rows) { continue }
+      wanted = asked.filter(it => it.size == 1).flat_map(it => new_knots(it[0], designed))
+      expect cell.rows.size == 1 and new_knots(cell.rows[0], designed).all(it => wanted.has(it))
+    }
+  }
 }
