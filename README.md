@@ -29,6 +29,19 @@ running long. The picture shows the design beside the rug as it will be finished
 - **Wool** totals what those rows will take, by color.
 - **Design** has the order, the bands and their motifs. Mark there which bands are flexible.
 
+Where echoes meet in a row that's still to be woven:
+
+- If they change different knots, or give a knot the same wool, the row has all of their changes. Two
+  that repeat, add or leave out the very same rows count as one.
+- If they would give one knot two wools, or one repeats, adds to or leaves out a row that the other
+  changes in another way, the later echo is refused whole. The page names the departure that's in the
+  way, and you can keep yours or reconsider that one.
+- A departure that was woven on rows that already had an echo is your newer word on those rows. Its
+  echo isn't refused because of that one, and has the last word.
+
+*Keep* is never refused. Each card lists the rows ahead that its echo reaches, even if another reaches
+them too, and reconsidering one echo leaves the other whole.
+
 The rug is saved in the browser as you go. The page holds one at a time, and **Save a copy** and
 **Open** move it to and from a file.
 
@@ -45,9 +58,14 @@ These are proved, for every rug:
 - **Length is adjusted only in flexible bands,** within their limits. Every other band is charted as
   often as it was designed. (`rules/plan.stet`)
 - **A motif is never cut partway through.** The chart goes through every row of every repeat. Each is
-  the design's own row unless an accepted departure reaches it, and then it's that departure's. So a
+  the design's own row, with no change but those of the accepted departures that reach it. So a
   motif gains or loses rows only where the weaver has kept or echoed a departure that does.
   (`rules/chart.stet`, `rules/plan.stet`)
+- **Every echo that reaches a row is in it, knot for knot,** unless a later departure overrules it or
+  disagrees with it there. Telling which overrules which is only tested. (`rules/layers.stet`,
+  `rules/chart.stet`, `rules/plan.stet`)
+- **An echo that's found to clash is refused, and changes nothing.** Keep is never refused for a
+  clash. Finding the clashes is only tested. (`rules/rug.stet`)
 - **No other choice of repeats comes nearer to the ordered length,** among those that are still open.
   Working out which are open, and how many rows each takes, is only tested. (`rules/fit.stet`)
 - **The wool for a list of rows is counted exactly,** and rounding never leaves it short. That the
@@ -59,6 +77,8 @@ These are only tested:
 - Naming each departure, and where its echoes go.
 - That deciding one departure changes no other. Every choice for every card is tried during random
   sessions, and so is reconsidering each one.
+- Which echoes clash, and which is the newer word. After each move of random sessions, every echo
+  ahead has to be in the chart unless it was varied further.
 - Two small helpers that the claims share with the code: `Design.row_of`, which turns a flipped band
   upside down, and `lines_of`, which lists the chart's rows in order.
 - That following the chart raises no new departure and doesn't move the chart. This is tried after
@@ -78,6 +98,9 @@ These are only tested:
   variation of that repeat.
 - Reconsidering an echo takes it out of the chart, so any of its rows that are already woven get
   cards of their own. A departure from that very echo is read afresh, and may go with it.
+- A shift that's carried to the top of its motif takes along any echo that was in those rows. It
+  keeps that until the shift itself is reconsidered.
+- A rug from the first release may have two echoes that clash. The later one then has those rows.
 - A shift is of up to four knots. A larger one is reported as a variation.
 - Redrawing or moving a band reopens the choices that touch it. Undo is for the design alone.
 - A row has 15 to 160 knots, from a shelf of ten wools. A design has up to 1,000 rows with its
@@ -89,7 +112,8 @@ These are only tested:
 after each change: `chart` lays out the design with its `amendments`, `align` finds the woven rows on
 that `track`, and `fit` chooses the repeats. Then `departures` names what differs, and `choices` turns
 a departure into amendments. Each choice saves the rows' `readings`, which `align` and `departures`
-then keep to. `site/src/workshop.stet` holds the state, and `site/src/views/` draws it.
+then keep to. `meetings` says whether two echoes clash, and `layers` blends those that don't.
+`site/src/workshop.stet` holds the state, and `site/src/views/` draws it.
 
 The page uses Stet's look, tabs, dialogs, toasts, tooltips, icons, file button, data tables, sortable
 list, zoomable picture and undo. It leaves out diff_view, which compares text and not knots, and

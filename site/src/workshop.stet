@@ -10,7 +10,7 @@ import ./rules/editing { Edit }
 import ./rules/gauge { Millimeters }
 import ./rules/outlook
 import ./rules/plan { Plan }
-import ./rules/rug { Order, Rug }
+import ./rules/rug { Clash, Order, Refusal, Rug }
 import ./rules/sample
 import ./rules/wool { Row }
 
@@ -46,7 +46,19 @@ pub fn weave(rows: List<Row>) -> Bool {
 }
 
 pub fn accept(accepted: Accepted) {
-  @store.change(it => it.accept(accepted)) catch refusal { refuse(refusal.message) }
+  @store.change(it => it.accept(accepted)) catch problem {
+    match problem {
+      Refusal(refusal) => refuse(refusal.message)
+      Clash(clash) => refuse(clash_message(clash))
+    }
+  }
+}
+
+// The other departure has no card yet if another tab has only just accepted it.
+fn clash_message(clash: Clash) -> Text {
+  number = @findings.first_where(it => it.accepted == clash.in_the_way)?.number
+  name = number.map(it => "departure {it}") else "another departure"
+  "That echo clashes with {name}, so nothing was changed. Keep this one, or reconsider that one."
 }
 
 pub fn reconsider(accepted: Accepted) { @store.change(it => it.reconsider(accepted)) }

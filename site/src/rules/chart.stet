@@ -1,6 +1,8 @@
 // Lays out the working chart, which is the design with its accepted departures written in.
-import ./amendments { Amendment, Change }
+import ./amendments { Accepted, Amendment, Change }
 import ./design { Design }
+import ./layers { Layer }
+import ./meetings
 import ./rug { Rug }
 import ./wool { Row }
 
@@ -11,14 +13,17 @@ pub Place is Ordered
 // Whether two places are in the same repeat.
 pub fn Place.is_with(self, other: Place) -> Bool { @band == other.band and @repeat == other.repeat }
 
-// Which accepted departure a part of the chart comes from, by its position among the rug's.
-pub data Cause { accepted: Size, is_echo: Bool }
+// What's woven at a place. That's the motif's own row, blended with the layers that amend it. The
+// latest of those comes first.
+pub data Cell { place: Place, rows: List<Row>, layers: List<Layer> }
 
-// What's woven at a place. That's the motif's own row, unless it has been amended.
-pub data Cell { place: Place, rows: List<Row>, cause: Cause? }
+// Whether the rug's accepted departure at this position is echoed here.
+pub fn Cell.echoes(self, accepted: Int) -> Bool {
+  @layers.any(layer => layer.source != :woven and layer.accepted == accepted)
+}
 
 // One row to weave.
-pub data Line { place: Place, row: Row, cause: Cause? }
+pub data Line { place: Place, row: Row, is_amended: Bool }
 
 // The band, repeat and row that have to come after these cells. A repeat can only be left from its
 // last row, and a band from its last repeat.
@@ -47,23 +52,33 @@ pub spec fn is_whole(cells: [Cell], design: Design, counts: [Int]) -> Bool {
     and due_after(cells, design, counts) == (design.bands.size, 0, 0)
 }
 
-// Whether a cell has what an accepted departure puts at its place, or the design's own row if none
-// of them reaches it. `repeats` is how often the cell's band is repeated.
+// Whether a cell has what every accepted departure puts at its place, and is otherwise the design's
+// own row. `repeats` is how often the cell's band is repeated.
 pub spec fn is_faithful(cell: Cell, rug: Rug, repeats: Int) -> Bool {
-  place = cell.place
-  match cell.cause {
-    none => cell.rows == [rug.design.row_of(place.band, place.row)]
-      and every accepted in rug.accepted {
-        every amendment in accepted.amendments {
-          every change in amendment.changes { not is_for(amendment, change, place, repeats) }
-        }
-      }
-    some(cause) => cause.accepted < rug.accepted.size
-      and any amendment in rug.accepted[cause.accepted].amendments {
+  are_layers_at(cell.layers, rug, cell.place, repeats)
+    and layers.is_blend(cell.rows, cell.layers, rug.design.row_of(cell.place.band, cell.place.row))
+}
+
+// Whether there's a layer for just those accepted departures that reach a place, latest first.
+spec fn are_layers_at(found: [Layer], rug: Rug, place: Place, repeats: Int) -> Bool {
+  is_complete = every index, accepted in rug.accepted {
+    (any layer in found { layer.accepted == index }) or is_clear_of(accepted, place, repeats)
+  }
+
+  is_ordered = every index in 1..found.size { found[index].accepted < found[index - 1].accepted }
+  is_complete and is_ordered and found.first()?.is_overruled != true and every layer in found {
+    layer.accepted < rug.accepted.size
+      and any amendment in rug.accepted[layer.accepted].amendments {
         any change in amendment.changes {
-          is_for(amendment, change, place, repeats) and change.rows == cell.rows
+          is_for(amendment, change, place, repeats) and change.rows == layer.rows
         }
       }
+  }
+}
+
+spec fn is_clear_of(accepted: Accepted, place: Place, repeats: Int) -> Bool {
+  every amendment in accepted.amendments {
+    every change in amendment.changes { not is_for(amendment, change, place, repeats) }
   }
 }
 
@@ -121,25 +136,48 @@ pub fn band_height(rug: Rug, band: Size, repeats: Int) -> Int {
 }
 
 pub fn lines_of(cells: [Cell]) -> List<Line> {
-  cells.flat_map(cell => cell.rows.map(row => Line { place: cell.place, row, cause: cell.cause }))
+  cells.flat_map(cell => {
+    cell.rows.map(row => Line { place: cell.place, row, is_amended: not cell.layers.is_empty() })
+  })
 }
 
-// Where two departures amend one place, the one that was accepted later has the last word.
 fn cell_at(rug: Rug, place: Place, repeats: Int) -> Cell {
   claim result.place == place and is_faithful(result, rug, repeats)
   claim wool.all_have_width(result.rows, rug.design.width)
 
+  found = layers_at(rug, place, repeats)
+  Cell { place, rows: layers.blend(found, rug.design.row_of(place.band, place.row)), layers: found }
+}
+
+fn layers_at(rug: Rug, place: Place, repeats: Int) -> List<Layer> {
+  claim are_layers_at(result, rug, place, repeats)
+  claim every layer in result { wool.all_have_width(layer.rows, rug.design.width) }
+
+  var found = List<Layer>()
   for index, accepted in reverse rug.accepted {
+    invariant every layer in found { layer.accepted >= index }
+    invariant every other in index..rug.accepted.size {
+      (any layer in found { layer.accepted == other })
+        or is_clear_of(rug.accepted[other], place, repeats)
+    }
+
     for amendment in accepted.amendments {
       if amendment.band != place.band or not amendment.reach.covers(place.repeat, repeats) {
         continue
       }
 
       change = amendment.changes.first_where(it => it.row == place.row) else continue
-      cause = Cause { accepted: index, is_echo: amendment.is_echo }
-      return Cell { place, rows: change.rows, cause }
+      is_overruled = found.any(later => meetings.overrules(rug, later, accepted))
+      found.push(Layer {
+        accepted: index,
+        source: meetings.source_of(accepted, amendment),
+        rows: change.rows,
+        is_overruled,
+      })
+
+      break
     }
   }
 
-  Cell { place, rows: [rug.design.row_of(place.band, place.row)], cause: none }
+  found
 }

@@ -1,5 +1,7 @@
+import json
 import ./amendments { Accepted, Departure, Reach }
 import ./helpers { diamond, ground, hem, rug_with, sampler, wave }
+import ./rug { Clash }
 
 // Accepts a departure in the first row, which puts `rows` in place of the first wave's first row.
 fn amend_waves(edit rug: Rug, reach: Reach, rows: List<Row>) {
@@ -35,11 +37,23 @@ test "an amendment that's counted from the end stays there as its band grows" {
   expect band_height(rug, 2, 3) == 7
 }
 
-test "a later amendment overrides an earlier one" {
+test "an amendment that clashes with an earlier one is refused, if they share a repeat" {
   var rug = rug_with(hem)
   amend_waves(edit rug, :onward(1), [])
-  amend_waves(edit rug, :from_start(2), [ground])
-  expect waves_of(rug, 4) == wave + [wave[1], ground, wave[1], wave[1]]
+  expect amend_waves(edit rug, each(Reach.from_start(2), :from_end(0), :onward(0)), [
+    ground,
+  ]) fails Clash { .. }
+  amend_waves(edit rug, :from_start(0), [ground])
+  expect waves_of(rug, 3) == [ground, wave[1], wave[1], wave[1]]
+}
+
+test "of two amendments that were saved although they clash, the later has the last word" {
+  var rug = rug_with(hem)
+  amend_waves(edit rug, :onward(1), [])
+  amend_waves(edit rug, :from_start(0), [ground])
+  saved = json.encode(rug).replace(`{"from_start":0}`, `{"from_start":2}`)
+  opened = json.try_decode<Rug>(saved) else panic("it should open")
+  expect waves_of(opened, 4) == wave + [wave[1], ground, wave[1], wave[1]]
 }
 
 test "an amendment goes when its departure is unpicked" {

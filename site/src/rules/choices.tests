@@ -2,6 +2,7 @@ import random
 import ./amendments { Kind }
 import ./departures
 import ./helpers { diamond, ground, hem, row, rows, rug_with, sampler, wave }
+import ./rug { Clash }
 import ./slides
 import ./wool { Row }
 
@@ -143,7 +144,7 @@ fn make_move(edit rug: Rug, move: Move) {
     :choose(which, choice) => {
       departure = departures.find(rug, plan).first_items(which + 1).last() else return
       choices = offered(rug, plan, departure)
-      rug.accept(choices[choice % choices.size]) catch _ { rug.accept(choices[0]) }
+      rug.accept(choices[choice % choices.size]) catch Clash(_) { rug.accept(choices[0]) }
     }
     :reconsider(which) => rug.reconsider(copy (rug.accepted.get(which) else return))
     :unpick(count) => rug.unpick(max(rug.woven.size - count, 0))
@@ -227,7 +228,7 @@ test "any choice for a departure takes away its card, and changes no other" (see
     for departure in found {
       for offer in offered(rug, plan, departure) {
         var decided = copy rug
-        decided.accept(offer) catch _ { continue }
+        decided.accept(offer) catch Clash(_) { continue }
         expect cards_of(decided) == found.filter(it => it != departure).map(card_of)
       }
     }

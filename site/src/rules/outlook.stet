@@ -72,12 +72,7 @@ fn echoes_of(accepted: Int, plan: Plan) -> List<Rows> {
     start = line
     line += cell.rows.size
     is_ahead = line > plan.next() or start == plan.next()
-    if not (is_ahead
-        and cell.cause is some(cause)
-        and cause.accepted == accepted
-        and cause.is_echo) {
-      continue
-    }
+    if not (is_ahead and cell.echoes(accepted)) { continue }
 
     offset = plan.steps.size - plan.next()
     if last is some(place) and place.is_with(cell.place) {

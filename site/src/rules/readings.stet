@@ -29,9 +29,8 @@ pub fn before_accepting(rug: Rug, accepted: Accepted) -> Reading {
 pub fn before_reconsidering(rug: Rug, accepted: Accepted) -> Reading {
   plan = Plan(rug)
   var reading = reading_of(rug, plan)
-  echoed = departures.worked_cells(rug, plan).map(it => it.cell).filter(cell => {
-    cell.cause is some(cause) and cause.is_echo and rug.accepted[cause.accepted] == accepted
-  })
+  position = rug.accepted.find(accepted) else return reading
+  echoed = departures.worked_cells(rug, plan).map(it => it.cell).filter(it => it.echoes(position))
 
   // Its card comes back as it was, unless she has since carried it further up its own motif.
   departure = accepted.departure
@@ -40,7 +39,8 @@ pub fn before_reconsidering(rug: Rug, accepted: Accepted) -> Reading {
 
   // Rows that its echo left out come back too, and she may have woven them after all. So the rows
   // are aligned afresh from the repeat before those.
-  if echoed.first_where(cell => cell.rows.is_empty()) is some(gap) {
+  gaps = echoed.filter(cell => cell.layers.all(layer => layer.rows.is_empty()))
+  if gaps.first() is some(gap) {
     before = reading.pins.last_where(pin => pin.place < gap.place)?.place else gap.place
     reading.pins.retain(pin => pin.place < Place { ..before, row: 0 })
   }
@@ -51,9 +51,9 @@ pub fn before_reconsidering(rug: Rug, accepted: Accepted) -> Reading {
 fn reading_of(rug: Rug, plan: Plan) -> Reading {
   var pins = List<Pin>(), end = 0
   for worked in departures.worked_cells(rug, plan) {
-    Cell { place, rows, cause } = worked.cell
+    Cell { place, rows, layers } = worked.cell
     pins.grow_by(worked.count, Pin { place, from_end: plan.from_end(place.band, place.repeat) })
-    if cause is none and worked.rows == rows { continue }
+    if layers.is_empty() and worked.rows == rows { continue }
 
     // Where rows are extra or missing, the next one is pinned too, so that it isn't drawn in.
     end = if worked.count == 1 and rows.size == 1 { pins.size } else { pins.size + 1 }

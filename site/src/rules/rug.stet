@@ -4,6 +4,7 @@ import json { Json }
 import ./amendments { Accepted }
 import ./design { Design }
 import ./gauge { Gauge, Millimeters }
+import ./meetings
 import ./readings { Reading }
 import ./wool { Row }
 import ./yarn { Yarn }
@@ -39,6 +40,9 @@ pub table Refusal | message: Str {
   loom_is_full    | "A rug can have up to 1,500 rows."
 }
 
+// An echo is refused because it would spoil that of a departure which has been accepted.
+pub data Clash { in_the_way: Accepted }
+
 pub fn Rug.new(take order: Order, take design: Design) -> Rug { Rug { order, design } }
 
 // Adds all of the rows or none of them.
@@ -70,9 +74,23 @@ pub fn Rug.measure(edit self, length: Millimeters) {
 // The rest of the rug is expected to grow as the measured part did.
 pub fn Rug.gauge(self) -> Gauge { @measured else @order.planned }
 
-pub fn Rug.accept(edit self, take accepted: Accepted) {
+pub fn Rug.accept(edit self, accepted: Accepted) {
+  spec is_valid = accepted.fits(old @design) and accepted.departure.end <= old @woven.size
+  spec is_clear = every earlier in old @accepted {
+    not meetings.clash(old @design, earlier, accepted)
+  }
+
+  claim succeeds == (is_valid and (accepted.choice == :keep or is_clear))
+  claim if succeeds { @accepted == old @accepted + [accepted] } else { identical(self, old self) }
+
   if not accepted.fits(@design) { fail Refusal.not_in_design }
   if accepted.departure.end > @woven.size { fail Refusal.not_woven }
+  if accepted.choice != :keep
+      and @accepted.first_where(earlier => meetings.clash(@design, earlier, accepted))
+        is some(earlier) {
+    fail Clash { in_the_way: earlier }
+  }
+
   @reading = readings.before_accepting(self, accepted)
   @accepted.push(accepted)
 }

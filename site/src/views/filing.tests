@@ -1,6 +1,6 @@
 import test_tabs { BrowserTab, css, open_tab }
 import ../reading { drawn_rows, go_to, open_with }
-import ../rules/helpers { hem, row, rug_with }
+import ../rules/helpers { diamond, hem, row, rug_with }
 import ../rules/patterns { Pattern }
 
 with test_tabs
@@ -78,6 +78,18 @@ test "a saved copy opens in another browser, with its choices" {
   tab.click(replace_button)
   expect figures(tab)[1] == "3 of 45 rows"
   expect drawn_rows(tab, "#loom-rug").last() == row("7C N 7C")
+}
+
+// The first release saved this, with two echoes in every repeat that meet in the diamond's tip.
+const rug_without_reading: [u8] = embed "rug_without_reading.json"
+
+test "a rug from the first release opens with its woven rows, and with both of its echoes" {
+  tab = open_tab("/")
+  tab.store(:unsent, "rug", rug_without_reading.utf8_lossy())
+  rows = drawn_rows(tab, "#loom-rug")
+  expect rows[..17] == hem + [row("7I N 7I")] + diamond[1..] + [row("2I O 4I C 7I")] + diamond[1..]
+  expect rows[34] == row("2I O 4I N 7I") and rows[41] == rows[34]
+  expect tab.count(css(".finding")) == 2 and tab.count(css(".finding.open")) == 0
 }
 
 test "a damaged file is refused" {

@@ -125,7 +125,7 @@ view Instructions(band: BandAhead) {
       <li>
         <span>{words.number_range(first, first + same)}</span>
         <code>{notation.write(line.row)}</code>
-        if line.cause is not none { <span class="badge">"carried"</span> }
+        if line.is_amended { <span class="badge">"carried"</span> }
       </li>
     }
   </ol>
