@@ -185,3 +185,9 @@ test "a departure that was woven on an echo has the last word" {
   choose(tab, 2, "Reconsider")
   expect far_lozenges(tab) == middle_in(:nila).repeat(2)
 }
+
+test "a card names a place once, however many repeats its echo leaves out there" {
+  tab = open_with(azilal_rug(azilal[..59] + azilal[64..68]))
+  choose(tab, 1, always)
+  expect outcomes(tab) == ["Echoed in every repeat. Carried into the chart: before row 87."]
+}
