@@ -2,6 +2,7 @@ import random
 import ./amendments { Kind }
 import ./departures
 import ./helpers { diamond, ground, hem, row, rows, rug_with, sampler, wave }
+import ./outlook
 import ./rug { Clash }
 import ./slides
 import ./wool { Row }
@@ -436,6 +437,35 @@ test "every echo ahead is in the chart knot for knot, and nothing else is" (seed
       if asked.has(cell.rows) { continue }
       wanted = asked.filter(it => it.size == 1).flat_map(it => new_knots(it[0], designed))
       expect cell.rows.size == 1 and new_knots(cell.rows[0], designed).all(it => wanted.has(it))
+    }
+  }
+}
+
+test "each card lists every row ahead that its echo reaches, and no place twice" (seed: Int) {
+  set_time_limit(3m)
+  var rug = rug_with(hem)
+  for move in echoing_session(seed) { make_move(edit rug, move) }
+  plan = Plan(rug)
+  for finding in outlook.findings(rug, plan) {
+    accepted = finding.accepted else continue
+    expect Set.of(finding.echoes).size == finding.echoes.size
+    for ahead, line in plan.remaining() {
+      if echoed_at(accepted, line.place, plan.counts[line.place.band]) is none { continue }
+      expect finding.echoes.any(it => it.first <= rug.woven.size + ahead < it.end)
+    }
+  }
+}
+
+test "whatever rows are left out and echoed, no card names a place twice" {
+  (start, count) = (each(0..24), each(1..=4))
+  rows = sampler().rows()
+  rug = rug_with(rows[..start] + rows[start + count..][..3])
+  plan = Plan(rug)
+  for offer in departures.find(rug, plan).flat_map(it => offered(rug, plan, it)) {
+    var decided = copy rug
+    decided.accept(offer)
+    for finding in outlook.findings(decided, Plan(decided)) {
+      expect Set.of(finding.echoes).size == finding.echoes.size
     }
   }
 }
