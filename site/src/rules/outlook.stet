@@ -64,7 +64,8 @@ pub fn findings(rug: Rug, plan: Plan) -> List<Finding> {
   found
 }
 
-// There's a range for each repeat. An echoed omission has no rows, so its range is empty.
+// There's a range for each repeat. An echoed omission has no rows, so its range is empty, and
+// several of those in a row are one place.
 fn echoes_of(accepted: Int, plan: Plan) -> List<Rows> {
   var echoes = List<Rows>(), line = 0
   var last: chart.Place? = none
@@ -84,5 +85,6 @@ fn echoes_of(accepted: Int, plan: Plan) -> List<Rows> {
     last = cell.place
   }
 
+  echoes.dedup()
   echoes
 }
