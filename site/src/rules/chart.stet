@@ -125,10 +125,22 @@ pub fn lay_out(rug: Rug, counts: [Int]) -> List<Cell> {
 
 // The number of rows in a band that's repeated this often.
 pub fn band_height(rug: Rug, band: Size, repeats: Int) -> Int {
+  // Blending is slow, and only a row that's repeated, added to or left out somewhere needs it.
+  var reshaped = Set<Size>()
+  for accepted in rug.accepted {
+    for amendment in accepted.amendments {
+      if amendment.band != band { continue }
+      for change in amendment.changes {
+        if change.rows.size != 1 { reshaped.add(change.row) }
+      }
+    }
+  }
+
   var rows = 0
   for repeat in 0..repeats {
     for row in 0..rug.design.height_of(band) {
-      rows += cell_at(rug, Place { band, repeat, row }, repeats).rows.size
+      place = Place { band, repeat, row }
+      rows += if reshaped.has(row) { cell_at(rug, place, repeats).rows.size } else { 1 }
     }
   }
 
