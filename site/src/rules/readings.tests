@@ -1,0 +1,45 @@
+import json
+import ./choices
+import ./design { Design }
+import ./helpers { diamond, hem, rug_with, sampler }
+import ./slides { Slide }
+
+// The hem's first row is doubled and kept, and the diamond is shifted and undecided.
+fn half_decided() -> Rug {
+  shifted = diamond.map(it => Slide { from: 0, to: 15, by: 1 }.apply(it))
+  var rug = rug_with([hem[0]] + hem + shifted + diamond[..2])
+  plan = Plan(rug)
+  rug.accept(choices.offered(rug, plan, departures.find(rug, plan)[0])[0])
+  rug
+}
+
+test "a reading is saved with its rug" {
+  rug = half_decided()
+  expect rug.reading.pins.size == 11 and rug.reading.undecided.size == 1
+  expect json.try_decode<Rug>(json.encode(rug)) == rug
+}
+
+test "a reading forgets the rows that are unpicked, and all of them for a new design" {
+  var rug = half_decided()
+  rug.unpick(6)
+  expect rug.reading.pins.size == 6 and rug.reading.undecided.is_empty() and rug.reading.woven == 6
+  rug.redesign(Design(15, sampler().motifs, sampler().bands[1..].list()))
+  expect rug.reading == Reading {}
+}
+
+test "a damaged reading does no harm to the cards" {
+  (from, to) = each(
+    (`"place":{"band":1`, `"place":{"band":70`),
+    (`"place":{"band":1,"repeat":0`, `"place":{"band":1,"repeat":70`),
+    (`"to":`, `"to":70`),
+    (`"by":1`, `"by":9007199254740991`),
+  )
+
+  saved = json.encode(half_decided())
+  expect saved.contains(from)
+  rug = json.try_decode<Rug>(saved.replace(from, to)) else panic("it should open")
+  plan = Plan(rug)
+  [departure] = departures.find(rug, plan) else panic("there should be one")
+  expect departure.kind is :shifted(slide) and slide.fits(15)
+  expect (departure.first, departure.end) == (4, 11)
+}
