@@ -403,6 +403,20 @@ fn varies_further(later: Accepted, earlier: Accepted, place: Place, plan: Plan) 
   })
 }
 
+// In this session an omission is kept, beside others that are undecided, just below the top row.
+test "the top row isn't read again once a kept omission leads up to it" {
+  var rug = rug_with(hem)
+  for move in echoing_session(16711697) {
+    make_move(edit rug, move)
+    plan = Plan(rug)
+    reached = plan.reached() else continue
+    expect rug.accepted.all(it => {
+      Departure { band, repeat, changes, .. } = it.departure
+      changes.all(change => Place { band, repeat, row: change.row } <= reached)
+    })
+  }
+}
+
 // Echoes are likeliest to meet if they come from the first bands, and if few are only kept.
 fn echoing_session(seed: Int) -> List<Move> {
   random_session(seed).map(move => match move {

@@ -63,8 +63,10 @@ fn reading_of(rug: Rug, plan: Plan) -> Reading {
   Reading { pins, undecided: departures.find(rug, plan), woven: rug.woven.size }
 }
 
-// The next rows may show that an undecided slip in the top row was something else.
-pub fn Reading.free_top_row(edit self) {
+// The next rows may show that an undecided slip in the top row was something else, unless a
+// departure that has been accepted rests on that row too.
+pub fn Reading.free_top_row(edit self, accepted: [Accepted]) {
+  if accepted.any(it => it.departure.end == @woven) { return }
   if @undecided.any(it => it.end == @woven) { @pins.truncate(max(@woven - 1, 0)) }
 }
 
