@@ -49,7 +49,11 @@ pub view Picture() {
       </g>
       <Unwoven/>
       <OrderedLine/>
-      for finding in workshop.findings key finding.number { <Marks finding={finding}/> }
+
+      // The outer marks come first, so that their lines pass behind an echo in the same rows.
+      for finding in workshop.findings.sorted_by(it => it.number % 2) key finding.number {
+        <Marks finding={finding}/>
+      }
       <text class="caption" x={design_left} y="758">"As designed"</text>
       <text class="caption" x={loom_left} y="758">"On the loom"</text>
       <rect class="ribbon flexible" x={design_left} y="768" width="18" height="10"/>
