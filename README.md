@@ -94,13 +94,16 @@ These are only tested:
   readings, and the next row or two usually settle it.
 - Keeping, echoing or reconsidering a departure leaves every other undecided one with its kind and
   its rows. The rows up to the last departure keep the places that they had then, until they're
-  unpicked or the design is changed. A variation that's woven again in its band's next repeat is a
-  variation of that repeat.
+  unpicked or the design is changed, though an undecided slip in the very last row can still be
+  settled by the next. A variation that's woven again in its band's next repeat is a variation of
+  that repeat.
 - Reconsidering an echo takes it out of the chart, so any of its rows that are already woven get
-  cards of their own. A departure from that very echo is read afresh, and may go with it.
+  cards of their own. A departure from that very echo is read afresh, and may go with it. If the
+  echo left out rows that the weaver has passed, the rows from that repeat up are aligned afresh.
 - A shift that's carried to the top of its motif takes along any echo that was in those rows. It
   keeps that until the shift itself is reconsidered.
 - A rug from the first release may have two echoes that clash. The later one then has those rows.
+  Its other echoes are blended, so rows that were woven without one of them show as a departure.
 - A shift is of up to four knots. A larger one is reported as a variation.
 - Redrawing or moving a band reopens the choices that touch it. Undo is for the design alone.
 - A row has 15 to 160 knots, from a shelf of ten wools. A design has up to 1,000 rows with its
