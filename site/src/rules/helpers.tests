@@ -1,8 +1,11 @@
 // Small designs, whose answers can be worked out by hand.
+import ./amendments { Departure, Kind }
+import ./departures
 import ./design { Band, Design, Leeway, Motif }
 import ./gauge { Gauge, Millimeters }
 import ./notation
 import ./patterns { Pattern }
+import ./plan { Plan }
 import ./rug { Order, Rug }
 import ./wool { Row, Wool }
 
@@ -72,3 +75,10 @@ pub fn recolored(rows: [Row], was: Wool, now: Wool, from: Int = 0, to: Int = 51)
     }),
   })
 }
+
+// What the weaver sees of a departure: its kind and its rows.
+pub fn card_of(departure: Departure) -> (Kind, Int, Int) {
+  (departure.kind, Int(departure.first), Int(departure.end))
+}
+
+pub fn cards_of(rug: Rug) -> List<(Kind, Int, Int)> { departures.find(rug, Plan(rug)).map(card_of) }

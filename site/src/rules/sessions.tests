@@ -1,0 +1,281 @@
+// Random sessions at the loom: weaving, slipping, choosing, measuring and unpicking.
+import random
+import ./amendments { Accepted, Departure }
+import ./chart { Place }
+import ./choices { offered }
+import ./departures
+import ./helpers { card_of, cards_of, hem, rug_with, sampler }
+import ./outlook
+import ./plan { Plan }
+import ./rug { Clash, Rug }
+import ./slides
+import ./wool { Row }
+
+type Small = Int where 0 <= it <= 7
+
+type Move =
+  | follow(rows: Small)
+  | repeat_rows(rows: Small)
+  | skip_rows(rows: Small)
+  | vary(column: Small, wool: wool.Wool)
+  | recolor(rows: Small, wool: wool.Wool)
+  | shift(rows: Small)
+  | choose(departure: Small, choice: Small)
+  | reconsider(Small)
+  | unpick(rows: Small)
+  | measure(row_height: Small)
+
+fn make_move(edit rug: Rug, move: Move) {
+  plan = Plan(rug)
+  ahead = plan.remaining_rows()
+  match move {
+    :follow(count) => rug.weave(ahead.first_items(count))
+    :repeat_rows(count) => rug.weave(rug.woven.last_items(count / 2).list())
+    :skip_rows(count) => rug.weave(ahead.first_items(count).last_items(1))
+    :vary(column, new_wool) => {
+      var varied = ahead.first() else return
+      varied.knots[column] = new_wool
+      rug.weave([varied])
+    }
+    :recolor(count, new_wool) => {
+      was = ahead.first()?.knots[0] else return
+      rug.weave(helpers.recolored(ahead.first_items(count), was, new_wool))
+    }
+    :shift(count) => {
+      slide = slides.Slide { from: 0, to: helpers.width, by: 1 }
+      rug.weave(ahead.first_items(count).map(it => slide.apply(it)))
+    }
+    :choose(which, choice) => {
+      departure = departures.find(rug, plan).first_items(which + 1).last() else return
+      choices = offered(rug, plan, departure)
+      rug.accept(choices[choice % choices.size]) catch Clash(_) { rug.accept(choices[0]) }
+    }
+    :reconsider(which) => rug.reconsider(copy (rug.accepted.get(which) else return))
+    :unpick(count) => rug.unpick(max(rug.woven.size - count, 0))
+    :measure(height) => rug.measure(max(rug.woven.size, 1) * (7 + height))
+  }
+}
+
+// Plays the moves, and then accepts whatever departures are left.
+fn settled_rug(start: Int, moves: [Move], choice: Int) -> Rug {
+  var rug = rug_with(sampler().rows()[..start])
+  for move in moves.first_items(20) { make_move(edit rug, move) }
+  for _ in 0..=rug.woven.size + 45 {
+    if departures.find(rug, Plan(rug)).is_empty() { return rug }
+    make_move(edit rug, :choose(0, choice))
+  }
+
+  panic("accepting the departures never settles them")
+}
+
+test "whatever has been done, following the chart finishes the rug as it says" (
+  start: Small,
+  moves: List<Move>,
+  choice: Small,
+) {
+  var rug = settled_rug(start * 4, moves, choice)
+  remaining = Plan(rug).remaining_rows()
+  for index, next in remaining {
+    rug.weave([next])
+    plan = Plan(rug)
+    expect departures.find(rug, plan).is_empty()
+    expect plan.remaining_rows() == remaining[index + 1..]
+  }
+}
+
+test "once its departures are accepted, the chart begins with just the woven rows" (
+  start: Small,
+  moves: List<Move>,
+  choice: Small,
+) {
+  rug = settled_rug(start * 4, moves, choice)
+  plan = Plan(rug)
+  expect plan.lines.map(line => line.row) == rug.woven + plan.remaining_rows()
+}
+
+// Generated lists of moves are mostly short, so these are drawn to keep many departures open.
+fn random_session(seed: Int) -> List<Move> {
+  var rng = random.new(seed)
+  List.filled_by(40, _ => {
+    (first, second) = (rng.below(8), rng.below(8))
+    new_wool = [wool.Wool.olive, :walnut][rng.below(2)]
+    match rng.below(20) {
+      0..=3 => :follow(first)
+      4 => :repeat_rows(first)
+      5 => :skip_rows(first / 2)
+      6..=7 => :vary(first, new_wool)
+      8..=10 => :recolor(first, new_wool)
+      11 => :shift(first / 2)
+      12..=15 => :choose(first / 2, second)
+      16..=17 => :reconsider(first / 2)
+      18 => :unpick(first / 2)
+      else => :measure(first)
+    }
+  })
+}
+
+test "any choice for a departure takes away its card, and changes no other" (seed: Int) {
+  set_time_limit(3m)
+  var rug = rug_with([])
+  for index, move in random_session(seed) {
+    make_move(edit rug, move)
+    if index % 8 != 7 { continue }
+    plan = Plan(rug)
+    found = departures.find(rug, plan)
+    for departure in found {
+      for offer in offered(rug, plan, departure) {
+        var decided = copy rug
+        decided.accept(offer) catch Clash(_) { continue }
+        expect cards_of(decided) == found.filter(it => it != departure).map(card_of)
+      }
+    }
+  }
+}
+
+// Whether a departure was woven in a row that this choice had changed, or after one that it had
+// left out. It departs from that choice, so it may go when the choice does.
+fn may_depart_from(departure: Departure, accepted: Accepted, plan: Plan) -> Bool {
+  accepted.amendments.any(amendment => amendment.changes.any(change => {
+    covered = plan.cells.map(cell => cell.place).filter(place => {
+      (place.band, place.row) == (amendment.band, change.row)
+        and amendment.reach.covers(place.repeat, plan.counts[place.band])
+    })
+
+    covered.any(place => {
+      is_in_row = (place.band, place.repeat) == (departure.band, departure.repeat)
+        and departure.changes.any(it => it.row == place.row)
+      is_in_row or (amendment.is_echo and change.rows.is_empty() and is_behind(place, plan))
+    })
+  }))
+}
+
+fn is_behind(place: Place, plan: Plan) -> Bool {
+  reached = plan.reached() else return false
+  (place.band, place.repeat, place.row) < (reached.band, reached.repeat, reached.row)
+}
+
+test "reconsidering a choice leaves every undecided card as it was" (seed: Int) {
+  set_time_limit(3m)
+  var rug = rug_with([])
+  for index, move in random_session(seed) {
+    make_move(edit rug, move)
+    if index % 4 != 3 { continue }
+    plan = Plan(rug)
+    found = departures.find(rug, plan)
+    for accepted in rug.accepted {
+      var reopened = copy rug
+      reopened.reconsider(accepted)
+      cards = cards_of(reopened)
+      others = found.filter(it => not may_depart_from(it, accepted, plan))
+      expect others.all(it => cards.has(card_of(it)))
+    }
+  }
+}
+
+test "a choice that's taken back at once leaves just the cards that there were" (seed: Int) {
+  set_time_limit(3m)
+  var rug = rug_with([])
+  for move in random_session(seed) {
+    before = cards_of(rug)
+    accepted = rug.accepted.size
+    make_move(edit rug, move)
+    if rug.accepted.size <= accepted { continue }
+    var reopened = copy rug
+    reopened.reconsider(rug.accepted[accepted])
+    expect cards_of(reopened) == before
+  }
+}
+
+// What a choice echoes at a place, if anything.
+fn echoed_at(accepted: Accepted, place: Place, repeats: Int) -> List<Row>? {
+  echoes = accepted.amendments.filter(it => {
+    it.is_echo and it.band == place.band and it.reach.covers(place.repeat, repeats)
+  })
+
+  echoes.flat_map(it => it.changes).first_where(it => it.row == place.row)?.rows
+}
+
+// The knots in which a row differs from the design's, with their wools.
+fn new_knots(changed: Row, designed: Row) -> List<(Int, wool.Wool)> {
+  changed.differences(designed).map(column => (column, changed.knots[column]))
+}
+
+// Whether a departure was woven over an earlier echo, or is a shift that takes it along.
+fn varies_further(later: Accepted, earlier: Accepted, place: Place, plan: Plan) -> Bool {
+  Departure { kind, band, repeat, changes, .. } = later.departure
+  if kind is :shifted(_) and (band, repeat) == (place.band, place.repeat) { return true }
+  changes.any(change => {
+    lowest = max(change.row - max(change.rows.size - 2, 0), 0)
+    any_row = List.filled_by(change.row + 1 - lowest, above => lowest + above)
+    any_row.any(
+      at => echoed_at(earlier, Place { band, repeat, row: at }, plan.counts[band]) is not none
+    )
+  })
+}
+
+// In this session an omission is kept, beside others that are undecided, just below the top row.
+test "the top row isn't read again once a kept omission leads up to it" {
+  var rug = rug_with(hem)
+  for move in echoing_session(16711697) {
+    make_move(edit rug, move)
+    plan = Plan(rug)
+    reached = plan.reached() else continue
+    expect rug.accepted.all(it => {
+      Departure { band, repeat, changes, .. } = it.departure
+      changes.all(change => Place { band, repeat, row: change.row } <= reached)
+    })
+  }
+}
+
+// Echoes are likeliest to meet if they come from the first bands, and if few are only kept.
+fn echoing_session(seed: Int) -> List<Move> {
+  random_session(seed).map(move => match move {
+    :follow(count) => Move.follow(count / 2)
+    :choose(which, choice) => :choose(which, max(choice, 1))
+    else => move
+  })
+}
+
+test "every echo ahead is in the chart knot for knot, and nothing else is" (seed: Int) {
+  set_time_limit(3m)
+  var rug = rug_with(hem)
+  for move in echoing_session(seed) {
+    make_move(edit rug, move)
+    plan = Plan(rug)
+    for cell in plan.cells.filter(cell => cell.place > (plan.reached() else cell.place)) {
+      designed = rug.design.row_of(cell.place.band, cell.place.row)
+      var asked = List<List<Row>>()
+      for index, accepted in rug.accepted {
+        echo = echoed_at(accepted, cell.place, plan.counts[cell.place.band]) else continue
+        asked.push(echo)
+        is_varied = rug.accepted[index + 1..].any(later => {
+          echoed_at(later, cell.place, plan.counts[cell.place.band]) is not none
+            and varies_further(later, accepted, cell.place, plan)
+        })
+
+        if is_varied or echo == [designed] or echo == cell.rows { continue }
+        expect echo.size == 1 and cell.rows.size == 1
+        expect new_knots(echo[0], designed).all(it => new_knots(cell.rows[0], designed).has(it))
+      }
+
+      if asked.has(cell.rows) { continue }
+      wanted = asked.filter(it => it.size == 1).flat_map(it => new_knots(it[0], designed))
+      expect cell.rows.size == 1 and new_knots(cell.rows[0], designed).all(it => wanted.has(it))
+    }
+  }
+}
+
+test "each card lists every row ahead that its echo reaches, and no place twice" (seed: Int) {
+  set_time_limit(3m)
+  var rug = rug_with(hem)
+  for move in echoing_session(seed) { make_move(edit rug, move) }
+  plan = Plan(rug)
+  for finding in outlook.findings(rug, plan) {
+    accepted = finding.accepted else continue
+    expect Set.of(finding.echoes).size == finding.echoes.size
+    for ahead, line in plan.remaining() {
+      if echoed_at(accepted, line.place, plan.counts[line.place.band]) is none { continue }
+      expect finding.echoes.any(it => it.first <= rug.woven.size + ahead < it.end)
+    }
+  }
+}
