@@ -1,7 +1,7 @@
 // Finds which line of the chart each woven row stands for. Of all the paths along the track, it
 // takes those that explain the rows with the fewest and the smallest departures.
 import ./slides { widest_shift }
-import ./track { Track }
+import ./track { Shortcut, Track, Window }
 import ./wool { Row }
 
 // What each kind of departure costs. A row that's exactly a nearby line of the chart is likelier to
@@ -25,13 +25,17 @@ const borrowing = 1
 // matter.
 const max_paths = 16
 
-// The cheapest way to come to a line, and the line that the row before stood for.
-data Lead { cost: Int = impossible, from: Int = -1 }
+// The cheapest way to come to a line, and the line that the row before stood for. Where neighboring
+// bands share rows, several ways cost the same. The one that strains the bands least is kept, as in
+// `fit`, or else the chart could move while the weaver follows it.
+data Lead { cost: Int = impossible, strain: Int = 0, from: Int = -1 }
 
-fn Lead.plus(self, cost: Int) -> Lead { Lead { cost: @cost + cost, from: @from } }
+fn Lead.plus(self, cost: Int) -> Lead { Lead { ..self, cost: @cost + cost } }
+fn Lead.strained(self, strain: Int) -> Lead { Lead { ..self, strain: @strain + strain } }
 
 fn cheaper(first: Lead, second: Lead) -> Lead {
-  if second.cost < first.cost { second } else { first }
+  is_gentler = second.cost == first.cost and second.strain < first.strain
+  if second.cost < first.cost or is_gentler { second } else { first }
 }
 
 // Each path has a line of the track for each woven row. There are several if the rows fit equally
@@ -41,58 +45,63 @@ pub fn best_paths(track: Track, woven: [Row]) -> List<List<Int>> {
 
   var mismatches = Mismatches(track)
   barred = barred_restarts(track)
-  var costs = List.filled(track.lines.size, impossible)
+  var onward = List.filled_by(track.lines.size, line => Lead { from: line })
   var sources = List<List<Int>>()
   for index, row in woven {
-    var leads = leads_forward(track, costs, is_first: index == 0)
-    add_leads_back(track, costs, barred, edit leads)
+    var leads = leads_forward(track, onward, is_first: index == 0)
+    add_leads_back(track, onward, barred, edit leads)
     for line, mismatch in mismatches.of(row) {
-      as_added = Lead { cost: costs[line] + adding, from: line }
-      leads[line] = cheaper(leads[line].plus(mismatch), as_added)
+      leads[line] = cheaper(leads[line].plus(mismatch), onward[line].plus(adding))
     }
 
-    costs = leads.map(lead => lead.cost)
-    if track.windows.get(index) is some(window) {
-      for line, edit cost in costs {
-        if not (window.first <= line < window.end) { cost += unpinning }
-      }
+    window = track.windows.get(index) else Window { first: 0, end: leads.size }
+    for line, lead in leads {
+      cost = if window.first <= line < window.end { lead.cost } else { lead.cost + unpinning }
+      onward[line] = Lead { cost, strain: lead.strain, from: line }
     }
 
     sources.push(leads.map(lead => lead.from))
   }
 
-  least = costs.min()
-  ends = List.filled_by(costs.size, line => line).filter(line => costs[line] == least)
+  least = onward.map(lead => lead.cost).min()
+  ends = onward.filter(lead => lead.cost == least).map(lead => lead.from)
   ends.first_items(max_paths).map(end => trace_back(sources, end))
 }
 
 // Comes to each line from an earlier one: straight on, by a shortcut, or by leaving lines out.
-fn leads_forward(track: Track, costs: [Int], is_first: Bool) -> List<Lead> {
-  var direct = List.filled_by(costs.size + 1, line => {
-    if line == 0 { Lead {} } else { Lead { cost: costs[line - 1], from: line - 1 } }
-  })
+// `onward` has the lead that goes on from each line, if the row before stood for that.
+fn leads_forward(track: Track, onward: [Lead], is_first: Bool) -> List<Lead> {
+  var leads = List.filled(onward.size, Lead {})
+  var direct = if is_first { Lead { cost: 0 } } else { Lead {} }, skipped = Lead {}
 
-  if is_first { direct[0].cost = 0 }
-
-  var skipped = List.filled(costs.size + 1, Lead {})
+  // The best leads that have taken a shortcut to the line `exit`. Of two that tie, the later is
+  // kept. That leaves the bands before it shorter, which is how `fit` breaks a tie.
+  var exit = 0, direct_exit = Lead {}, skipped_exit = Lead {}
   for line, shortcut in track.shortcuts {
-    if shortcut is some(to) {
-      direct[to] = cheaper(direct[to], direct[line])
-      skipped[to] = cheaper(skipped[to], skipped[line])
+    if line == exit {
+      direct = cheaper(direct, replace(edit direct_exit, Lead {}))
+      skipped = cheaper(skipped, replace(edit skipped_exit, Lead {}))
     }
 
-    past_line = cheaper(direct[line].plus(skipping), skipped[line]).plus(each_line_jumped)
-    skipped[line + 1] = cheaper(skipped[line + 1], past_line)
+    if shortcut is some(Shortcut { to, strain }) {
+      exit = to
+      direct_exit = cheaper(direct.strained(strain), direct_exit)
+      skipped_exit = cheaper(skipped.strained(strain), skipped_exit)
+    }
+
+    leads[line] = cheaper(direct, skipped)
+    skipped = cheaper(direct.plus(skipping), skipped).plus(each_line_jumped)
+    direct = onward[line]
   }
 
-  List.filled_by(costs.size, line => cheaper(direct[line], skipped[line]))
+  leads
 }
 
 // Comes to each line from itself or a later one in the same repeat of its motif.
-fn add_leads_back(track: Track, costs: [Int], barred: [Int?], edit leads: List<Lead>) {
+fn add_leads_back(track: Track, onward: [Lead], barred: [Int?], edit leads: List<Lead>) {
   var back = Lead {}
-  for line in reverse 0..costs.size {
-    back = cheaper(Lead { cost: costs[line] + going_back, from: line }, back).plus(each_line_jumped)
+  for line in reverse 0..onward.size {
+    back = cheaper(onward[line].plus(going_back), back).plus(each_line_jumped)
     if barred[line] != back.from { leads[line] = cheaper(leads[line], back) }
     if line > 0 and not track.lines[line - 1].place.is_with(track.lines[line].place) {
       back = Lead {}

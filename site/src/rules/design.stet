@@ -73,6 +73,13 @@ pub fn Design.motif_of(self, band: Int) -> read Motif { @motifs[@bands[band].mot
 // The number of rows in one repeat of a band.
 pub fn Design.height_of(self, band: Int) -> Size { @motif_of(band).rows.size }
 
+// How far a band is from the design if it's repeated this often. It's squared, so that a change is
+// shared out between the flexible bands.
+pub fn Design.strain_of(self, band: Int, repeats: Int) -> Int {
+  change = repeats - @bands[band].repeats
+  change * change * @height_of(band)
+}
+
 // A row of a band's motif, counted in the order that the band weaves them.
 pub fn Design.row_of(self, band: Int, row: Int) -> read Row {
   @motif_of(band).rows[if @bands[band].is_flipped { @height_of(band) - 1 - row } else { row }]

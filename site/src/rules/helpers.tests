@@ -1,7 +1,7 @@
 // Small designs, whose answers can be worked out by hand.
 import ./amendments { Departure, Kind }
 import ./departures
-import ./design { Band, Design, Leeway, Motif }
+import ./design { Band, Design, Leeway, Motif, Repeats }
 import ./gauge { Gauge, Millimeters }
 import ./notation
 import ./patterns { Pattern }
@@ -82,3 +82,18 @@ pub fn card_of(departure: Departure) -> (Kind, Int, Int) {
 }
 
 pub fn cards_of(rug: Rug) -> List<(Kind, Int, Int)> { departures.find(rug, Plan(rug)).map(card_of) }
+
+// A rug with one band for each of these, on a loom of 1 cm rows. It's ordered as long as designed.
+pub fn rug_of(bands: [(List<Row>, Repeats, Leeway?)]) -> Rug {
+  var motifs = List<Motif>(), drawn = List<Band>()
+  for id, (motif, repeats, leeway) in bands {
+    motifs.push_unique(Motif { name: "Motif", rows: motif })
+    index = motifs.find_where(it => it.rows == motif) else panic("it was just added")
+    drawn.push(Band { id, motif: index, repeats, leeway })
+  }
+
+  design = Design(width, motifs, drawn) catch flaw { panic("{flaw.message}") }
+  Rug(Order { ..rug_with([]).order, length: 10 * design.rows().size }, design)
+}
+
+pub fn from_to(least: Repeats, most: Repeats) -> Leeway? { Leeway { least, most } }

@@ -63,13 +63,11 @@ pub fn Plan.new(rug: Rug) -> Plan {
   }
 }
 
-// The strain is squared, so that a change is shared out between the flexible bands.
 fn options_for(rug: Rug, index: Size) -> List<Option> {
   band = rug.design.bands[index]
   List.filled_by(band.most() - band.least() + 1, above_least => {
     repeats = band.least() + above_least
-    change = repeats - band.repeats
-    strain = change * change * rug.design.height_of(index)
+    strain = rug.design.strain_of(index, repeats)
     Option { repeats, rows: chart.band_height(rug, index, repeats), strain }
   })
 }

@@ -1,5 +1,5 @@
 import ./gauge { Gauge }
-import ./helpers { diamond, ground, hem, rug_with, sampler, wave }
+import ./helpers { diamond, from_to, ground, hem, rug_of, rug_with, sampler, wave }
 import ./patterns { Pattern }
 import ./rug { Order }
 
@@ -40,14 +40,26 @@ test "a finished rug has nothing remaining" {
   expect plan.remaining().is_empty() and plan.next_stint().is_empty()
 }
 
-// Its lozenges begin with a row of the ivory ground that comes before them.
-test "the Azilal chart holds still while it's followed" {
-  ordered = each(1500, 1700, 1860, 2100)
-  planned = Gauge { rows: 10, length: 120 }
-  var rug = Rug(Order { name: "", length: ordered, planned }, Pattern.azilal.design(21))
+fn expect_to_hold_still(take rug: Rug) {
   rows = Plan(rug).remaining_rows()
   for index, row in rows {
     rug.weave([row])
     expect Plan(rug).remaining_rows() == rows[index + 1..]
   }
+}
+
+// Its lozenges begin with a row of the ivory ground that comes before them.
+test "the Azilal chart holds still while it's followed" {
+  ordered = each(1500, 1700, 1860, 2100)
+  planned = Gauge { rows: 10, length: 120 }
+  expect_to_hold_still(Rug(Order { name: "", length: ordered, planned }, Pattern.azilal.design(21)))
+}
+
+test "the chart holds still through flexible neighbors that have the same motif" {
+  expect_to_hold_still(rug_of([
+    (wave, 3, from_to(1, 5)),
+    (wave, 3, from_to(2, 5)),
+    (wave, 1, none),
+    (hem[..2].list(), 2, from_to(1, 4)),
+  ]))
 }

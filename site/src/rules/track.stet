@@ -11,12 +11,16 @@ pub data Stretch { least: Int, most: Int, tail: Int, tail_start: Int }
 // The lines from `first` up to but not including `end`.
 pub data Window { first: Int, end: Int }
 
+// A way to end a band early. `strain` is how much further that leaves it from the design than it
+// would be at its longest.
+pub data Shortcut { to: Int, strain: Int }
+
 // For each line, `shortcuts` has the line that may be woven instead of it with nothing left out.
 // For each woven row that's pinned, `windows` has the lines that it may stand for.
 pub data Track {
   lines: List<Line>,
   stretches: List<Stretch>,
-  shortcuts: List<Int?>,
+  shortcuts: List<Shortcut?>,
   windows: List<Window>,
 }
 
@@ -26,11 +30,14 @@ pub data Span { least: Int, most: Int }
 pub fn Track.new(rug: Rug) -> Track {
   lines = chart.lines_of(chart.lay_out(rug, rug.design.bands.map(band => band.most())))
   stretches = List.filled_by(rug.design.bands.size, band => stretch_of(rug, band, lines))
-  var shortcuts = List<Int?>.filled(lines.size, none)
+  var shortcuts = List<Shortcut?>.filled(lines.size, none)
   for band, stretch in stretches {
     for repeats in stretch.least..stretch.most {
       from = start_of(lines, band, repeats - stretch.tail)
-      if from < stretch.tail_start { shortcuts[from] = stretch.tail_start }
+      strain = rug.design.strain_of(band, repeats) - rug.design.strain_of(band, stretch.most)
+      if from < stretch.tail_start {
+        shortcuts[from] = Shortcut { to: stretch.tail_start, strain }
+      }
     }
   }
 
