@@ -21,10 +21,6 @@ const impossible = 1_000_000_000
 // repeats differ.
 const borrowing = 1
 
-// A long stretch of identical rows can be read in very many ways, which differ too little to
-// matter.
-const max_paths = 16
-
 // The cheapest way to come to a line, and the line that the row before stood for. Where neighboring
 // bands share rows, several ways cost the same. The one that strains the bands least is kept, as in
 // `fit`, or else the chart could move while the weaver follows it.
@@ -64,8 +60,7 @@ pub fn best_paths(track: Track, woven: [Row]) -> List<List<Int>> {
   }
 
   least = onward.map(lead => lead.cost).min()
-  ends = onward.filter(lead => lead.cost == least).map(lead => lead.from)
-  ends.first_items(max_paths).map(end => trace_back(sources, end))
+  onward.filter(lead => lead.cost == least).map(end => trace_back(sources, end.from))
 }
 
 // Comes to each line from an earlier one: straight on, by a shortcut, or by leaving lines out.

@@ -21,8 +21,11 @@ pub data Plan {
   steps: List<Int>,
 }
 
-// One of the ways to read the woven rows, with the best that can be made of the rest.
-data Candidate { path: List<Int>, spans: List<Span>, picks: List<Option>, extra_rows: Int }
+// One of the ways to read the woven rows, and the options that it leaves open for each band.
+data Opening { path: List<Int>, spans: List<Span>, open: List<List<Option>>, extra_rows: Int }
+
+// An opening, with the best that can be made of the rest.
+data Candidate { opening: Opening, picks: List<Option>, distance: Int, strain: Int }
 
 pub fn Plan.new(rug: Rug) -> Plan {
   // Length is adjusted only in flexible bands, and only within their leeway.
@@ -48,18 +51,18 @@ pub fn Plan.new(rug: Rug) -> Plan {
 
   track = Track(rug)
   options = List.filled_by(rug.design.bands.size, band => options_for(rug, band))
-  candidates = align.best_paths(track, rug.woven).map(path => finish(rug, track, options, path))
-  best = candidates.min_by(it => it.rank(rug)) else panic("the rows have no alignment")
+  paths = align.best_paths(track, rug.woven)
+  best = best_of(rug, paths.map(path => opening_after(rug, track, options, path)))
   counts = best.picks.map(pick => pick.repeats)
   dropped = dropped_rows(options, best.picks)
   cells = chart.lay_out(rug, counts)
   Plan {
     counts,
-    spans: best.spans,
+    spans: best.opening.spans,
     tails: track.stretches.map(stretch => stretch.tail),
     cells,
     lines: chart.lines_of(cells),
-    steps: best.path.map(step => track.shorten(step, dropped)),
+    steps: best.opening.path.map(step => track.shorten(step, dropped)),
   }
 }
 
@@ -72,7 +75,7 @@ fn options_for(rug: Rug, index: Size) -> List<Option> {
   })
 }
 
-fn finish(rug: Rug, track: Track, options: [List<Option>], path: List<Int>) -> Candidate {
+fn opening_after(rug: Rug, track: Track, options: [List<Option>], path: List<Int>) -> Opening {
   spans = track.spans(path)
   open = List.filled_by(options.size, band => {
     options[band].filter(option => spans[band].least <= option.repeats <= spans[band].most)
@@ -81,9 +84,37 @@ fn finish(rug: Rug, track: Track, options: [List<Option>], path: List<Int>) -> C
   // The bands behind the weaver have only one option each, so any picks will do to find her line.
   dropped = dropped_rows(options, open.map(choices => choices[0]))
   lines_done = if path.last() is some(step) { track.shorten(step, dropped) + 1 } else { 0 }
-  extra_rows = rug.woven.size - lines_done
-  picks = fit.nearest(open, extra_rows, rug.gauge(), rug.order.length)
-  Candidate { path, spans, picks, extra_rows }
+  Opening { path, spans, open, extra_rows: rug.woven.size - lines_done }
+}
+
+// A long stretch of identical rows can be read in hundreds of ways. So the gentlest are tried
+// first, and once one is within half a row of the order, those that must strain more are skipped.
+fn best_of(rug: Rug, openings: [Opening]) -> Candidate {
+  var best: Candidate? = none
+  for opening in openings.sorted_by(it => it.least_strain()) {
+    if best is some(known)
+        and 2 * known.distance <= rug.gauge().length
+        and known.strain < opening.least_strain() {
+      continue
+    }
+
+    candidate = finish(rug, opening)
+    if best is some(known) and known.rank() <= candidate.rank() { continue }
+    best = candidate
+  }
+
+  best else panic("the rows have no alignment")
+}
+
+fn Opening.least_strain(self) -> Int {
+  @open.sum(options => options.map(option => option.strain).min() else 0)
+}
+
+fn finish(rug: Rug, opening: Opening) -> Candidate {
+  picks = fit.nearest(opening.open, opening.extra_rows, rug.gauge(), rug.order.length)
+  rows = opening.extra_rows + picks.sum(pick => pick.rows)
+  distance = fit.distance_of(rows, rug.gauge(), rug.order.length)
+  Candidate { opening, picks, distance, strain: picks.sum(pick => pick.strain) }
 }
 
 // How many rows shorter each band is than it is on the track.
@@ -93,10 +124,8 @@ fn dropped_rows(options: [List<Option>], picks: [Option]) -> List<Int> {
 
 // Readings are ranked as `fit` ranks its choices. Otherwise a weaver who left a plain band when the
 // chart told her to could be taken to be still in it, and be asked for the same row again.
-fn Candidate.rank(self, rug: Rug) -> (Int, Int, List<Int>) {
-  rows = @extra_rows + @picks.sum(pick => pick.rows)
-  distance = fit.distance_of(rows, rug.gauge(), rug.order.length)
-  (distance, @picks.sum(pick => pick.strain), @picks.map(pick => pick.repeats))
+fn Candidate.rank(self) -> (Int, Int, List<Int>, Int) {
+  (@distance, @strain, @picks.map(pick => pick.repeats), @opening.path.last() else 0)
 }
 
 // How many repeats follow this one, if it's among those that are counted from the end of their

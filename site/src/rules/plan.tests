@@ -63,3 +63,9 @@ test "the chart holds still through flexible neighbors that have the same motif"
     (hem[..2].list(), 2, from_to(1, 4)),
   ]))
 }
+
+test "a long plain stretch comes to its ordered length, whichever band its rows are taken for" {
+  var rug = rug_of([([ground], 5, from_to(1, 40)), ([ground], 30, none), (hem, 1, none)])
+  rug.weave(List.filled(30, ground))
+  expect Plan(rug).remaining_rows() == List.filled(5, ground) + hem
+}
