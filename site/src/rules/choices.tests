@@ -1,5 +1,7 @@
 import ./departures
-import ./helpers { cards_of, diamond, ground, hem, row, rows, rug_with, sampler, wave }
+import ./helpers {
+  cards_of, diamond, from_to, ground, hem, row, rows, rug_of, rug_with, sampler, wave,
+}
 import ./outlook
 import ./slides
 import ./wool { Row }
@@ -82,6 +84,16 @@ test "an echo at the far end can land in the motif that's on the loom" {
   woven = hem + diamond + blue_tip + middle + diamond[..6]
   expect remaining_after(:mirror, rug_with(woven)) == [blue_tip[0]] + diamond + hem.reversed()
   expect not choices_for(woven + [diamond[6]]).has(:mirror)
+}
+
+test "an echo at the far end isn't taken to be rows that are already woven" {
+  var rug = rug_of([([ground], 1, none), (hem, 1, none), ([ground], 3, from_to(1, 4))])
+  rug.weave([ground, ground] + hem + [ground, ground])
+  before = cards_of(rug)
+  expect remaining_after(:mirror, copy rug) == [ground, ground]
+  rug.accept(offered_for(rug)[1])
+  rug.reconsider(copy rug.accepted[0])
+  expect cards_of(rug) == before
 }
 
 test "a motif with a spare row at one end still closes about its own middle" {

@@ -2,7 +2,7 @@
 // the chart that they're aligned with, so without this it could change what they're taken to be.
 import ./amendments { Accepted, Departure }
 import ./chart { Cell, Place }
-import ./departures
+import ./departures { Worked }
 import ./plan { Plan }
 import ./rug { Rug }
 
@@ -20,10 +20,25 @@ pub data Reading {
   woven: Size = 0,
 }
 
-pub fn before_accepting(rug: Rug, accepted: Accepted) -> Reading {
-  var reading = reading_of(rug, Plan(rug))
+// The reading to keep, and one that pins every row, in case that lets the echo take in woven ones.
+pub fn before_accepting(rug: Rug, accepted: Accepted) -> (Reading, Reading) {
+  plan = Plan(rug)
+  var reading = reading_of(rug, plan)
   reading.undecided.retain(it => it != accepted.departure)
-  reading
+  pins = departures.worked_cells(rug, plan).flat_map(it => List.filled(it.count, pin_of(it, plan)))
+  (reading, Reading { ..reading, pins })
+}
+
+// Whether rows that were woven before the latest choice are read as its echo. That can happen where
+// the echo looks like the rows that follow the design, as a doubled row does in a plain band.
+pub fn has_woven_echo(rug: Rug) -> Bool {
+  latest = rug.accepted.last() else return false
+  unpinned = rug.woven[rug.reading.pins.size..]
+  echoed = latest.amendments.filter(it => it.is_echo).flat_map(it => it.changes)
+
+  // A plan is slow to work out, and most echoes are like none of those rows.
+  echoed.any(change => change.rows.size != 1 or unpinned.has(change.rows[0]))
+    and departures.worked_cells(rug, Plan(rug)).any(it => it.cell.echoes(rug.accepted.size - 1))
 }
 
 pub fn before_reconsidering(rug: Rug, accepted: Accepted) -> Reading {
@@ -51,8 +66,8 @@ pub fn before_reconsidering(rug: Rug, accepted: Accepted) -> Reading {
 fn reading_of(rug: Rug, plan: Plan) -> Reading {
   var pins = List<Pin>(), end = 0
   for worked in departures.worked_cells(rug, plan) {
-    Cell { place, rows, layers } = worked.cell
-    pins.grow_by(worked.count, Pin { place, from_end: plan.from_end(place.band, place.repeat) })
+    Cell { rows, layers, .. } = worked.cell
+    pins.grow_by(worked.count, pin_of(worked, plan))
     if layers.is_empty() and worked.rows == rows { continue }
 
     // Where rows are extra or missing, the next one is pinned too, so that it isn't drawn in.
@@ -61,6 +76,11 @@ fn reading_of(rug: Rug, plan: Plan) -> Reading {
 
   pins.truncate(end)
   Reading { pins, undecided: departures.find(rug, plan), woven: rug.woven.size }
+}
+
+fn pin_of(worked: Worked, plan: Plan) -> Pin {
+  place = worked.cell.place
+  Pin { place, from_end: plan.from_end(place.band, place.repeat) }
 }
 
 // The next rows may show that an undecided slip in the top row was something else, unless a

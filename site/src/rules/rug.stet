@@ -91,8 +91,10 @@ pub fn Rug.accept(edit self, accepted: Accepted) {
     fail Clash { in_the_way: earlier }
   }
 
-  @reading = readings.before_accepting(self, accepted)
+  (reading, fully_pinned) = readings.before_accepting(self, accepted)
+  @reading = reading
   @accepted.push(accepted)
+  if readings.has_woven_echo(self) { @reading = fully_pinned }
 }
 
 // Takes back a choice, so that its departure is found again.
