@@ -1,3 +1,4 @@
+import ./amendments { Kind }
 import ./departures
 import ./helpers {
   cards_of, diamond, from_to, ground, hem, row, rows, rug_of, rug_with, sampler, wave,
@@ -124,6 +125,18 @@ test "rows that an echo left out and that were woven all the same go back to the
   expect not cards_of(rug).is_empty()
   rug.reconsider(copy rug.accepted[0])
   expect cards_of(rug) == [(:omitted, 4, 5)]
+}
+
+test "a kept variation stays behind the weaver when an echoed omission below it is reconsidered" {
+  (ivory, olive) = (row("15I"), row("15O"))
+  var rug = rug_of([([ivory, ivory, ground], 8, none)])
+  rug.weave([ground])
+  rug.accept(offered_for(rug).first_where(it => it.choice == :always) else panic("not offered"))
+  rug.weave(List.filled(5, ground) + [olive])
+  rug.accept(offered_for(rug)[0])
+  rug.reconsider(copy rug.accepted[0])
+  expect not Plan(rug).remaining_rows().has(olive)
+  expect cards_of(rug).map(it => it.0) == List.filled(7, Kind.omitted)
 }
 
 test "rows that follow the chart aren't drawn into a departure below them" {

@@ -53,11 +53,14 @@ pub fn before_reconsidering(rug: Rug, accepted: Accepted) -> Reading {
   if not echoed.any(cell => cell.place.is_with(own)) { reading.undecided.push(departure) }
 
   // Rows that its echo left out come back too, and she may have woven them after all. So the rows
-  // are aligned afresh from the repeat before those.
+  // are aligned afresh from the repeat before those. But the rows up to another accepted departure
+  // stay where they are, or its place could end up ahead of her, to be woven again.
   gaps = echoed.filter(cell => cell.layers.all(layer => layer.rows.is_empty()))
   if gaps.first() is some(gap) {
     before = reading.pins.last_where(pin => pin.place < gap.place)?.place else gap.place
-    reading.pins.retain(pin => pin.place < Place { ..before, row: 0 })
+    below = reading.pins.count(pin => pin.place < Place { ..before, row: 0 })
+    decided = rug.accepted.filter(it => it != accepted).map(it => Int(it.departure.end)).max()
+    reading.pins.truncate(max(below, decided else 0))
   }
 
   reading
