@@ -10,9 +10,10 @@ import ./wool { Row }
 pub fn clash(design: Design, earlier: Accepted, later: Accepted) -> Bool {
   echoes = later.amendments.filter(it => source_of(later, it) == :echoed)
   echoes.any(echo => {
-    met_by(design, echo, earlier).any(theirs => {
-      echo.changes.any(ours => are_at_odds(design.rows_of(echo.band), ours, theirs))
-    })
+    met = met_by(design, echo, earlier)
+    if met.is_empty() { return false }
+    motif = design.rows_of(echo.band)
+    met.any(theirs => echo.changes.any(ours => are_at_odds(motif, ours, theirs)))
   }) and woven_on(design, earlier, later).is_empty()
 }
 

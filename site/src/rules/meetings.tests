@@ -1,7 +1,7 @@
 import ./amendments { Choice }
 import ./choices
 import ./departures
-import ./helpers { diamond, ground, hem, recolored, row, rug_with, wave }
+import ./helpers { diamond, ground, hem, recolored, row, rug_with, sampler, wave }
 import ./plan { Plan }
 import ./rug { Clash }
 import ./slides
@@ -93,4 +93,18 @@ test "an echo that's accepted again after one that was woven on it is the later 
   decide(edit rug, :always)
   rug.reconsider(copy rug.accepted[0])
   expect decide(edit rug, :always) fails Clash { .. }
+}
+
+test "an echo is reopened if a longer band would bring it into a clash" {
+  blue_tips = [row("7I N 7I")] + diamond[1..6] + [row("7I N 7I")]
+  var rug = rug_with(hem + blue_tips + with_rows(0, [row("7I O 7I")]) + sampler().rows()[17..29])
+  decide(edit rug, :always)
+  decide(edit rug, :mirror)
+
+  // The olive tip is in the last diamond but one, and the blue ones begin in the next.
+  var bands = sampler().bands
+  bands[5].repeats = 3
+  rug.redesign(Design(15, sampler().motifs, bands))
+  expect rug.accepted.map(it => it.choice) == [:always]
+  expect Plan(rug).remaining_rows().ends_with(blue_tips + blue_tips + hem.reversed())
 }

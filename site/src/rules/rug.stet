@@ -103,17 +103,27 @@ pub fn Rug.reconsider(edit self, accepted: Accepted) {
   @accepted.retain(it => it != accepted)
 }
 
-// A choice is taken back if it was made for bands that have since been moved or redrawn. The woven
-// rows are read afresh, since the new design may have been drawn to suit them.
+// A choice is taken back if it was made for bands that have since been moved or redrawn, or if a
+// longer band brings its echo into a clash. The woven rows are read afresh, since the new design
+// may have been drawn to suit them.
 pub fn Rug.redesign(edit self, take design: Design) {
   claim succeeds == (design.width == old @design.width)
 
   if design.width != @design.width { fail Refusal.wrong_width }
   @reading = Reading {}
   before = replace(edit @design, copy design)
-  @accepted.retain(
-    it => it.fits(design) and it.amendments.all(one => is_same_band(before, design, one.band))
-  )
+  var kept = List<Accepted>()
+  for it in @accepted {
+    if not it.fits(design) { continue }
+    if not it.amendments.all(one => is_same_band(before, design, one.band)) { continue }
+    has_new_clash = kept.any(earlier => {
+      meetings.clash(design, earlier, it) and not meetings.clash(before, earlier, it)
+    })
+
+    if not has_new_clash { kept.push(it) }
+  }
+
+  @accepted = kept
 }
 
 // A band's leeway may change, as long as it keeps room for as many repeats as it had.
