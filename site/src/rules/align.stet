@@ -96,7 +96,9 @@ fn leads_forward(track: Track, onward: [Lead], is_first: Bool) -> List<Lead> {
 fn add_leads_back(track: Track, onward: [Lead], barred: [Int?], edit leads: List<Lead>) {
   var back = Lead {}
   for line in reverse 0..onward.size {
-    back = cheaper(onward[line].plus(going_back), back).plus(each_line_jumped)
+    // To go back over an added row is to add it again, which is no likelier for its being accepted.
+    jump = if track.is_added[line] { adding } else { each_line_jumped }
+    back = cheaper(onward[line].plus(going_back), back).plus(jump)
     if barred[line] != back.from { leads[line] = cheaper(leads[line], back) }
     if line > 0 and not track.lines[line - 1].place.is_with(track.lines[line].place) {
       back = Lead {}

@@ -197,6 +197,39 @@ test "a slip that's made again in the next repeat is the same slip, whatever was
   }
 }
 
+// Weaves `slipped` for two repeats of an Azilal band, and decides the first before the second.
+fn expect_same_slip_again(start: Int, height: Int, slipped: [Row], kind: Kind) {
+  once = helpers.azilal_rug(helpers.azilal[..start] + slipped)
+  [(found, first, end)] = cards_of(once) else panic("there should be one")
+  expect found == kind
+  for offer in offered_for(once).filter(it => it.choice != :always) {
+    var decided = copy once
+    decided.accept(offer)
+    decided.weave(slipped + helpers.azilal[start + 2 * height..][..9])
+    expect cards_of(decided) == [(kind, first + slipped.size, end + slipped.size)]
+  }
+}
+
+const foreign_rows = [wool.Wool.walnut, :olive, :rose, :walnut].map(it => Row.plain(it, 51))
+
+test "several rows that are repeated, left out or added again in the next lozenges are the same slip" {
+  set_time_limit(2m)
+
+  // The first row is ivory, so a slip just after it could as well be in the ground below.
+  (at, count) = (each(2, 5, 8), each(2..=4))
+  motif = helpers.azilal[12..25]
+  expect_same_slip_again(12, 13, motif[..at + count] + motif[at..], :repeated)
+  expect_same_slip_again(12, 13, motif[..at] + motif[at + count..], :omitted)
+  expect_same_slip_again(12, 13, motif[..at] + foreign_rows[..count] + motif[at..], :added)
+}
+
+// The River is so short that going back over all of it costs less than adding one row.
+test "rows that are added again in the River's next repeat aren't taken for a repeat of the first" {
+  (at, count) = (each(1..=3), each(1..=4))
+  motif = helpers.azilal[38..41]
+  expect_same_slip_again(38, 3, motif[..at] + foreign_rows[..count] + motif[at..], :added)
+}
+
 test "a variation that's woven beside its echo is a variation too" {
   olive = helpers.recolored(helpers.azilal[38..41], :teal, :olive)
   var rug = helpers.azilal_rug(helpers.azilal[..38] + olive + helpers.azilal[41..105])

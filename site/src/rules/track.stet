@@ -16,11 +16,13 @@ pub data Window { first: Int, end: Int }
 pub data Shortcut { to: Int, strain: Int }
 
 // For each line, `shortcuts` has the line that may be woven instead of it with nothing left out.
+// `is_added` says whether it's an extra row that the motif doesn't have.
 // For each woven row that's pinned, `windows` has the lines that it may stand for.
 pub data Track {
   lines: List<Line>,
   stretches: List<Stretch>,
   shortcuts: List<Shortcut?>,
+  is_added: List<Bool>,
   windows: List<Window>,
 }
 
@@ -28,7 +30,8 @@ pub data Track {
 pub data Span { least: Int, most: Int }
 
 pub fn Track.new(rug: Rug) -> Track {
-  lines = chart.lines_of(chart.lay_out(rug, rug.design.bands.map(band => band.most())))
+  cells = chart.lay_out(rug, rug.design.bands.map(band => band.most()))
+  lines = chart.lines_of(cells)
   stretches = List.filled_by(rug.design.bands.size, band => stretch_of(rug, band, lines))
   var shortcuts = List<Shortcut?>.filled(lines.size, none)
   for band, stretch in stretches {
@@ -41,12 +44,16 @@ pub fn Track.new(rug: Rug) -> Track {
     }
   }
 
+  is_added = cells.flat_map(cell => cell.rows.map(row => {
+    cell.rows.size > 1 and not rug.design.motif_of(cell.place.band).rows.has(row)
+  }))
+
   pins = rug.reading.pins
   windows = List.filled_by(pins.size, row => {
     window_of(pins[row], lines, stretches, may_go_back: row > 0 and pins[row - 1] == pins[row])
   })
 
-  Track { lines, stretches, shortcuts, windows }
+  Track { lines, stretches, shortcuts, is_added, windows }
 }
 
 // Once one row has reached a place, the others that belong to it may go back over its repeat.
