@@ -97,3 +97,12 @@ pub fn rug_of(bands: [(List<Row>, Repeats, Leeway?)]) -> Rug {
 }
 
 pub fn from_to(least: Repeats, most: Repeats) -> Leeway? { Leeway { least, most } }
+
+// Follows the chart to its end, a row at a time.
+pub fn expect_to_hold_still(take rug: Rug) {
+  rows = Plan(rug).remaining_rows()
+  for index, row in rows {
+    rug.weave([row])
+    expect Plan(rug).remaining_rows() == rows[index + 1..]
+  }
+}

@@ -1,5 +1,7 @@
 import ./gauge { Gauge }
-import ./helpers { diamond, from_to, ground, hem, rug_of, rug_with, sampler, wave }
+import ./helpers {
+  diamond, expect_to_hold_still, from_to, ground, hem, rug_of, rug_with, sampler, wave,
+}
 import ./patterns { Pattern }
 import ./rug { Order }
 
@@ -38,14 +40,6 @@ test "a row that was woven twice counts toward the length" {
 test "a finished rug has nothing remaining" {
   plan = Plan(rug_with(sampler().rows()))
   expect plan.remaining().is_empty() and plan.next_stint().is_empty()
-}
-
-fn expect_to_hold_still(take rug: Rug) {
-  rows = Plan(rug).remaining_rows()
-  for index, row in rows {
-    rug.weave([row])
-    expect Plan(rug).remaining_rows() == rows[index + 1..]
-  }
 }
 
 // Its lozenges begin with a row of the ivory ground that comes before them.

@@ -4,12 +4,55 @@ import ./amendments { Accepted, Departure }
 import ./chart { Place }
 import ./choices { offered }
 import ./departures
-import ./helpers { card_of, cards_of, hem, rug_with, sampler }
+import ./design { Band, Design, Leeway, Motif }
+import ./helpers { card_of, cards_of, expect_to_hold_still, hem, rug_with, sampler }
 import ./outlook
+import ./patterns { Pattern }
 import ./plan { Plan }
-import ./rug { Clash, Rug }
+import ./rug { Clash, Order, Rug }
 import ./slides
 import ./wool { Row }
+
+// A drawn design takes all of its rows from a few, so its neighboring bands often share some.
+type Loom = sampler | azilal | beni_ourain | drawn
+
+const shared_rows = helpers.rows("15I / 15R / 7I C 7I / 6I CMC 6I / 5N 5T 5N / 2I 3M 5I 3M 2I")
+
+fn drawn_design(seed: Int) -> Design {
+  var rng = random.new(seed)
+  motifs = List.filled_by(1 + rng.below(4), index => Motif {
+    name: "Motif {index}",
+    rows: List.filled_by(1 + rng.below(5), _ => shared_rows[rng.below(shared_rows.size)]),
+  })
+
+  bands = List.filled_by(1 + rng.below(7), id => {
+    repeats = 1 + rng.below(4)
+    leeway = Leeway { least: 1 + rng.below(repeats), most: repeats + rng.below(4) }
+    Band {
+      id,
+      motif: rng.below(motifs.size),
+      repeats,
+      is_flipped: rng.below(2) == 0,
+      leeway: if rng.below(2) == 0 { leeway } else { none },
+    }
+  })
+
+  Design(helpers.width, motifs, bands) catch flaw { panic("{flaw.message}") }
+}
+
+// A rug that's ordered as long as its design, with its first rows woven as they were designed.
+fn Loom.rug(self, seed: Int, woven: Int = 0) -> Rug {
+  design = match self {
+    :sampler => sampler()
+    :azilal => Pattern.azilal.design(helpers.width)
+    :beni_ourain => Pattern.beni_ourain.design(helpers.width)
+    :drawn => drawn_design(seed)
+  }
+
+  var rug = Rug(Order { ..rug_with([]).order, length: 10 * design.rows().size }, design)
+  rug.weave(design.rows().first_items(woven)) catch refusal { panic("{refusal.message}") }
+  rug
+}
 
 type Small = Int where 0 <= it <= 7
 
@@ -57,10 +100,9 @@ fn make_move(edit rug: Rug, move: Move) {
 }
 
 // Plays the moves, and then accepts whatever departures are left.
-fn settled_rug(start: Int, moves: [Move], choice: Int) -> Rug {
-  var rug = rug_with(sampler().rows()[..start])
+fn settled_rug(take rug: Rug, moves: [Move], choice: Int) -> Rug {
   for move in moves.first_items(20) { make_move(edit rug, move) }
-  for _ in 0..=rug.woven.size + 45 {
+  for _ in 0..=rug.woven.size + rug.design.rows().size {
     if departures.find(rug, Plan(rug)).is_empty() { return rug }
     make_move(edit rug, :choose(0, choice))
   }
@@ -69,11 +111,13 @@ fn settled_rug(start: Int, moves: [Move], choice: Int) -> Rug {
 }
 
 test "whatever has been done, following the chart finishes the rug as it says" (
+  seed: Int,
   start: Small,
   moves: List<Move>,
   choice: Small,
 ) {
-  var rug = settled_rug(start * 4, moves, choice)
+  set_time_limit(3m)
+  var rug = settled_rug(each(Loom.all).rug(seed, woven: start * 4), moves, choice)
   remaining = Plan(rug).remaining_rows()
   for index, next in remaining {
     rug.weave([next])
@@ -84,13 +128,21 @@ test "whatever has been done, following the chart finishes the rug as it says" (
 }
 
 test "once its departures are accepted, the chart begins with just the woven rows" (
+  seed: Int,
   start: Small,
   moves: List<Move>,
   choice: Small,
 ) {
-  rug = settled_rug(start * 4, moves, choice)
+  set_time_limit(3m)
+  rug = settled_rug(each(Loom.all).rug(seed, woven: start * 4), moves, choice)
   plan = Plan(rug)
   expect plan.lines.map(line => line.row) == rug.woven + plan.remaining_rows()
+}
+
+// Each of these is quick, and it takes hundreds to come upon neighbors that are hard to tell apart.
+test "the chart of a drawn design holds still while it's followed" {
+  set_time_limit(3m)
+  expect_to_hold_still(Loom.drawn.rug(each(0..1300)))
 }
 
 // Generated lists of moves are mostly short, so these are drawn to keep many departures open.
@@ -116,7 +168,7 @@ fn random_session(seed: Int) -> List<Move> {
 
 test "any choice for a departure takes away its card, and changes no other" (seed: Int) {
   set_time_limit(3m)
-  var rug = rug_with([])
+  var rug = each(Loom.all).rug(seed)
   for index, move in random_session(seed) {
     make_move(edit rug, move)
     if index % 8 != 7 { continue }
@@ -156,7 +208,7 @@ fn is_behind(place: Place, plan: Plan) -> Bool {
 
 test "reconsidering a choice leaves every undecided card as it was" (seed: Int) {
   set_time_limit(3m)
-  var rug = rug_with([])
+  var rug = each(Loom.all).rug(seed)
   for index, move in random_session(seed) {
     make_move(edit rug, move)
     if index % 4 != 3 { continue }
@@ -174,7 +226,7 @@ test "reconsidering a choice leaves every undecided card as it was" (seed: Int) 
 
 test "a choice that's taken back at once leaves just the cards that there were" (seed: Int) {
   set_time_limit(3m)
-  var rug = rug_with([])
+  var rug = each(Loom.all).rug(seed)
   for move in random_session(seed) {
     before = cards_of(rug)
     accepted = rug.accepted.size
@@ -213,10 +265,8 @@ fn varies_further(later: Accepted, earlier: Accepted, place: Place, plan: Plan) 
   })
 }
 
-// In this session an omission is kept, beside others that are undecided, just below the top row.
-test "the top row isn't read again once a kept omission leads up to it" {
-  var rug = rug_with(hem)
-  for move in echoing_session(16711697) {
+fn expect_accepted_to_stay_behind(take rug: Rug, moves: [Move]) {
+  for move in moves {
     make_move(edit rug, move)
     plan = Plan(rug)
     reached = plan.reached() else continue
@@ -224,6 +274,46 @@ test "the top row isn't read again once a kept omission leads up to it" {
       Departure { band, repeat, changes, .. } = it.departure
       changes.all(change => Place { band, repeat, row: change.row } <= reached)
     })
+  }
+}
+
+// In this session an omission is kept, beside others that are undecided, just below the top row.
+test "the top row isn't read again once a kept omission leads up to it" {
+  expect_accepted_to_stay_behind(rug_with(hem), echoing_session(16711697))
+}
+
+test "an accepted departure's own place is never ahead of the weaver" (seed: Int) {
+  set_time_limit(3m)
+  expect_accepted_to_stay_behind(each(Loom.all).rug(seed, woven: 3), echoing_session(seed))
+}
+
+test "a new echo is in none of the woven rows, however they're then read" (seed: Int) {
+  set_time_limit(3m)
+  var rug = each(Loom.all).rug(seed, woven: 3)
+  for move in echoing_session(seed) {
+    position = rug.accepted.size
+    make_move(edit rug, move)
+    if rug.accepted.size <= position { continue }
+    expect not departures.worked_cells(rug, Plan(rug)).any(it => it.cell.echoes(position))
+  }
+}
+
+// The chart takes one change from each choice for a row, so a second would be lost.
+test "no choice has two changes for one row of the chart" (seed: Int) {
+  set_time_limit(3m)
+  var rug = each(Loom.all).rug(seed, woven: 3)
+  for move in echoing_session(seed) {
+    make_move(edit rug, move)
+    plan = Plan(rug)
+    for accepted in rug.accepted {
+      places = accepted.amendments.flat_map(it => {
+        repeats = plan.counts[it.band]
+        covered = List.filled_by(repeats, at => at).filter(at => it.reach.covers(at, repeats))
+        covered.flat_map(repeat => it.changes.map(change => (it.band, repeat, change.row)))
+      })
+
+      expect Set.of(places).size == places.size
+    }
   }
 }
 
@@ -238,7 +328,7 @@ fn echoing_session(seed: Int) -> List<Move> {
 
 test "every echo ahead is in the chart knot for knot, and nothing else is" (seed: Int) {
   set_time_limit(3m)
-  var rug = rug_with(hem)
+  var rug = each(Loom.all).rug(seed, woven: 3)
   for move in echoing_session(seed) {
     make_move(edit rug, move)
     plan = Plan(rug)
@@ -267,7 +357,7 @@ test "every echo ahead is in the chart knot for knot, and nothing else is" (seed
 
 test "each card lists every row ahead that its echo reaches, and no place twice" (seed: Int) {
   set_time_limit(3m)
-  var rug = rug_with(hem)
+  var rug = each(Loom.all).rug(seed, woven: 3)
   for move in echoing_session(seed) { make_move(edit rug, move) }
   plan = Plan(rug)
   for finding in outlook.findings(rug, plan) {
