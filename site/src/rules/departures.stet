@@ -12,9 +12,16 @@ pub data Worked { cell: Cell, start: Int, count: Int, rows: List<Row> }
 
 // The departures that haven't been accepted yet, from the bottom of the rug up.
 pub fn find(rug: Rug, plan: Plan) -> List<Departure> {
+  // A shift stays in the rug's own columns, even if its card comes from a file.
+  claim every departure in result { is_within(departure.kind, rug.design.width) }
+
   worked = worked_cells(rug, plan)
   repeats = worked.chunks_by(it => (it.cell.place.band, it.cell.place.repeat))
   repeats.flat_map(repeat => departures_in(rug, repeat)).sorted_by(it => it.position())
+}
+
+spec fn is_within(kind: Kind, width: Int) -> Bool {
+  if kind is :shifted(slide) { slide.is_within(width) } else { true }
 }
 
 // A row that goes back over earlier lines belongs to the furthest cell that had been reached.
@@ -36,6 +43,8 @@ pub fn worked_cells(rug: Rug, plan: Plan) -> List<Worked> {
 // The cards that were open at the last choice stay as they were, until more is woven that departs
 // from their repeat.
 fn departures_in(rug: Rug, repeat: [Worked]) -> List<Departure> {
+  claim every departure in result { is_within(departure.kind, rug.design.width) }
+
   changed = repeat.filter(it => it.rows != it.cell.rows)
   standing = rug.reading.undecided.filter(departure => still_stands(departure, rug, changed))
   rest = changed.filter(it => not standing.any(departure => it.is_in(departure, rug.woven.size)))
@@ -45,6 +54,8 @@ fn departures_in(rug: Rug, repeat: [Worked]) -> List<Departure> {
 
 // A card that comes from a file could hold anything.
 fn still_stands(departure: Departure, rug: Rug, changed: [Worked]) -> Bool {
+  claim if result { is_within(departure.kind, rug.design.width) }
+
   cells = changed.filter(it => it.is_in(departure, rug.woven.size))
   last = cells.last() else return false
   if departure.kind is :shifted(slide) and not slide.fits(rug.design.width) { return false }
@@ -67,6 +78,8 @@ fn Worked.is_in(self, departure: Departure, woven_rows: Int) -> Bool {
 }
 
 fn named(rug: Rug, repeat: [Worked], changed: [Worked]) -> List<Departure> {
+  claim every departure in result { is_within(departure.kind, rug.design.width) }
+
   motif = rug.design.rows_of(repeat[0].cell.place.band)
   slide = slides.find(motif, changed.flat_map(it => it.changed_pairs()))
   var found = List<Departure>()

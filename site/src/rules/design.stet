@@ -80,13 +80,23 @@ pub fn Design.strain_of(self, band: Int, repeats: Int) -> Int {
   change * change * @height_of(band)
 }
 
+// One repeat of a band, as the weaver sees it on the drawing.
+pub spec fn Design.drawing_of(self, band: Int) -> [Row] {
+  Band { motif, is_flipped, .. } = @bands.get(band) else return []
+  if is_flipped { @motifs[motif].rows.reversed() } else { @motifs[motif].rows }
+}
+
 // A row of a band's motif, counted in the order that the band weaves them.
 pub fn Design.row_of(self, band: Int, row: Int) -> read Row {
+  claim @drawing_of(band).get(row) == result
+
   @motif_of(band).rows[if @bands[band].is_flipped { @height_of(band) - 1 - row } else { row }]
 }
 
 // One repeat of a band.
 pub fn Design.rows_of(self, band: Int) -> List<Row> {
+  claim result == @drawing_of(band)
+
   List.filled_by(@height_of(band), row => @row_of(band, row))
 }
 

@@ -67,6 +67,10 @@ pub fn Plan.new(rug: Rug) -> Plan {
 }
 
 fn options_for(rug: Rug, index: Size) -> List<Option> {
+  claim every option in result {
+    rug.design.bands[index].least() <= option.repeats <= rug.design.bands[index].most()
+  }
+
   band = rug.design.bands[index]
   List.filled_by(band.most() - band.least() + 1, above_least => {
     repeats = band.least() + above_least
@@ -76,6 +80,11 @@ fn options_for(rug: Rug, index: Size) -> List<Option> {
 }
 
 fn opening_after(rug: Rug, track: Track, options: [List<Option>], path: List<Int>) -> Opening {
+  claim result.open.size == options.size
+  claim every band, choices in result.open {
+    every option in choices { options[band].has(option) }
+  }
+
   spans = track.spans(path)
   open = List.filled_by(options.size, band => {
     options[band].filter(option => spans[band].least <= option.repeats <= spans[band].most)
@@ -90,6 +99,8 @@ fn opening_after(rug: Rug, track: Track, options: [List<Option>], path: List<Int
 // A long stretch of identical rows can be read in hundreds of ways. So the gentlest are tried
 // first, and once one is within half a row of the order, those that must strain more are skipped.
 fn best_of(rug: Rug, openings: [Opening]) -> Candidate {
+  claim openings.has(result.opening) and fit.is_choice(result.picks, result.opening.open)
+
   var best: Candidate? = none
   for opening in openings.sorted_by(it => it.least_strain()) {
     if best is some(known)

@@ -11,13 +11,45 @@ pub fn Slide.fits(self, width: Int) -> Bool {
   @to <= width and -widest_shift <= @by <= widest_shift
 }
 
+// Whether it's a shift of at most four knots, in columns that the rug has.
+pub spec fn Slide.is_within(self, width: Int) -> Bool { @to <= width and @by.abs() <= 4 }
+
 pub fn Slide.apply(self, row: Row) -> Row {
   claim result.knots.size == row.knots.size
+
+  // Each knot in the window lands `by` columns along, or as far in from its other side. No knot
+  // enters or leaves the window.
+  claim every column, wool in row.knots {
+    if not (@from <= column < @to) { result.knots[column] == wool }
+  }
+
+  claim if @to <= row.knots.size {
+    every column in @from..@to {
+      any source in @from..@to { result.knots[column] == row.knots[source] }
+    }
+  }
+
+  claim if @to <= row.knots.size and @by.abs() <= @to - @from {
+    every column in @from..@to {
+      moved = column + @by
+      landing = if moved >= @to {
+        moved - (@to - @from)
+      } else if moved < @from {
+        moved + (@to - @from)
+      } else {
+        moved
+      }
+
+      result.knots[landing] == row.knots[column]
+    }
+  }
 
   Row { knots: List.filled_by(row.knots.size, column => row.knots[@source_of(column)]) }
 }
 
 fn Slide.source_of(self, column: Int) -> Int {
+  claim if @from <= column < @to { @from <= result < @to } else { result == column }
+
   if not (@from <= column < @to) { return column }
   @from + (column - @from - @by).floor_mod(@to - @from)
 }
@@ -36,6 +68,8 @@ pub fn Slide.explains(self, pair: Pair) -> Bool {
 // Finds a slide that explains most of the pairs, if there is one. The weaver may have woven only
 // the tip of a motif, so the window is made wide enough to carry the whole of it.
 pub fn find(motif: [Row], pairs: [Pair]) -> Slide? {
+  claim if result is some(slide) { slide.is_within(motif[0].knots.size) }
+
   still = still_columns(motif)
   var found = List<Slide>()
   for pair in pairs {
@@ -67,6 +101,8 @@ fn bare_columns(motif: [Row], still: [Bool]) -> List<Bool> {
 
 // The slides whose windows take in all of a pair's differences, and end beside still columns.
 fn slides_around(pair: Pair, still: [Bool]) -> List<Slide> {
+  claim every slide in result { slide.is_within(still.size) }
+
   changed = pair.woven.differences(pair.charted)
   edges = List.filled_by(still.size + 1, edge => edge).filter(edge => {
     edge == 0 or edge == still.size or still[edge - 1] or still[edge]
