@@ -41,6 +41,15 @@ pub table Reach.covers(self, repeat: Int, repeats: Int) -> Bool {
 
 pub data Amendment { band: Size, reach: Reach, changes: List<Change>, is_echo: Bool }
 
+// Whether it's for this repeat of this band, which has `repeats` in all.
+pub spec fn Amendment.is_for(self, band: Int, repeat: Int, repeats: Int) -> Bool {
+  @band == band and match @reach {
+    :from_start(index) => repeat == index
+    :from_end(index) => repeat + index + 1 == repeats
+    :onward(index) => index <= repeat
+  }
+}
+
 pub type Choice = keep | close | mirror | always
 
 pub data Accepted { departure: Departure, choice: Choice, amendments: List<Amendment> }

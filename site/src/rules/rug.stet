@@ -2,6 +2,7 @@
 // departures among them that the weaver has accepted.
 import json { Json }
 import ./amendments { Accepted }
+import ./clashes
 import ./design { Design }
 import ./gauge { Gauge, Millimeters }
 import ./meetings
@@ -30,6 +31,12 @@ pub type Rug {
   claim every it in @accepted { it.departure.end <= @woven.size }
   // Woven rows never change unless they're unpicked. This covers any method that's added later.
   claim every method except [unpick] { @woven.starts_with(old @woven) }
+  // Nothing that's done to a rug brings two of its echoes into a clash.
+  claim every method {
+    if clashes.are_compatible(old @design, old @accepted) {
+      clashes.are_compatible(@design, @accepted)
+    }
+  }
 
 pub Rug is Json { is_saved = true }
 
@@ -43,7 +50,11 @@ pub table Refusal | message: Str {
 // An echo is refused because it would spoil that of a departure which has been accepted.
 pub data Clash { in_the_way: Accepted }
 
-pub fn Rug.new(take order: Order, take design: Design) -> Rug { Rug { order, design } }
+pub fn Rug.new(take order: Order, take design: Design) -> Rug {
+  claim result.woven.is_empty() and result.accepted.is_empty()
+
+  Rug { order, design }
+}
 
 // Adds all of the rows or none of them.
 pub fn Rug.weave(edit self, rows: [Row]) {
@@ -77,7 +88,7 @@ pub fn Rug.gauge(self) -> Gauge { @measured else @order.planned }
 pub fn Rug.accept(edit self, accepted: Accepted) {
   spec is_valid = accepted.fits(old @design) and accepted.departure.end <= old @woven.size
   spec is_clear = every earlier in old @accepted {
-    not meetings.clash(old @design, earlier, accepted)
+    not clashes.must_refuse(old @design, earlier, accepted)
   }
 
   claim succeeds == (is_valid and (accepted.choice == :keep or is_clear))
@@ -113,7 +124,10 @@ pub fn Rug.redesign(edit self, take design: Design) {
   @reading = Reading {}
   before = replace(edit @design, copy design)
   var kept = List<Accepted>()
-  for it in @accepted {
+  for index, it in @accepted {
+    invariant every earlier in kept { @accepted[..index].has(earlier) }
+    invariant if clashes.are_compatible(before, @accepted) { clashes.are_compatible(design, kept) }
+
     if not it.fits(design) { continue }
     if not it.amendments.all(one => is_same_band(before, design, one.band)) { continue }
     has_new_clash = kept.any(earlier => {
