@@ -54,6 +54,21 @@ pub type Choice = keep | close | mirror | always
 
 pub data Accepted { departure: Departure, choice: Choice, amendments: List<Amendment> }
 
+// The amendment that it has for a row of the chart, and the change that this makes there.
+pub spec fn Accepted.at(
+  self,
+  band: Int,
+  repeat: Int,
+  row: Int,
+  repeats: Int,
+) -> (Amendment, Change)? {
+  amendment = try @amendments.first_where(it => {
+    it.is_for(band, repeat, repeats) and it.changes.any(change => change.row == row)
+  })
+
+  (amendment, try amendment.changes.first_where(change => change.row == row))
+}
+
 // Whether its rows have the design's width, and its departure is at a place that the design has. A
 // file could hold anything.
 pub fn Accepted.fits(self, design: Design) -> Bool {

@@ -1,5 +1,6 @@
 // Lays out the working chart, which is the design with its accepted departures written in.
-import ./amendments { Accepted, Amendment, Change }
+import ./amendments { Accepted }
+import ./clashes
 import ./design { Design }
 import ./layers { Layer }
 import ./meetings
@@ -55,38 +56,46 @@ pub spec fn is_whole(cells: [Cell], design: Design, counts: [Int]) -> Bool {
 // Whether a cell has what every accepted departure puts at its place, and is otherwise the design's
 // own row. `repeats` is how often the cell's band is repeated.
 pub spec fn is_faithful(cell: Cell, rug: Rug, repeats: Int) -> Bool {
+  designed = rug.design.drawing_of(cell.place.band).get(cell.place.row) else return false
   are_layers_at(cell.layers, rug, cell.place, repeats)
-    and layers.is_blend(cell.rows, cell.layers, rug.design.row_of(cell.place.band, cell.place.row))
+    and layers.is_blend(cell.rows, cell.layers, designed)
 }
 
-// Whether there's a layer for just those accepted departures that reach a place, latest first.
+// Whether there's a layer for just those accepted departures that reach a place, latest first. One
+// is overruled just if a later one is the weaver's newer word.
 spec fn are_layers_at(found: [Layer], rug: Rug, place: Place, repeats: Int) -> Bool {
   is_complete = every index, accepted in rug.accepted {
-    (any layer in found { layer.accepted == index }) or is_clear_of(accepted, place, repeats)
+    (any layer in found { layer.accepted == index })
+      or accepted.at(place.band, place.repeat, place.row, repeats) is none
   }
 
-  is_ordered = every index in 1..found.size { found[index].accepted < found[index - 1].accepted }
-  is_complete and is_ordered and found.first()?.is_overruled != true and every layer in found {
+  is_complete and are_in_order(found) and every index, layer in found {
+    is_layer_at(layer, rug, place, repeats)
+      and layer.is_overruled == has_newer_word(rug, found[..index], layer.accepted)
+  }
+}
+
+spec fn are_in_order(found: [Layer]) -> Bool {
+  every index, layer in found {
+    every later in 0..index { layer.accepted < found[later].accepted }
+  }
+}
+
+spec fn is_layer_at(layer: Layer, rug: Rug, place: Place, repeats: Int) -> Bool {
+  accepted = rug.accepted.get(layer.accepted) else return false
+  (amendment, change) = accepted.at(place.band, place.repeat, place.row, repeats) else return false
+  layer.rows == change.rows and layer.source == clashes.source(accepted, amendment)
+}
+
+spec fn has_newer_word(rug: Rug, later: [Layer], earlier: Int) -> Bool {
+  0 <= earlier < rug.accepted.size and any layer in later {
     layer.accepted < rug.accepted.size
-      and any amendment in rug.accepted[layer.accepted].amendments {
-        any change in amendment.changes {
-          is_for(amendment, change, place, repeats) and change.rows == layer.rows
-        }
-      }
-  }
-}
-
-spec fn is_clear_of(accepted: Accepted, place: Place, repeats: Int) -> Bool {
-  every amendment in accepted.amendments {
-    every change in amendment.changes { not is_for(amendment, change, place, repeats) }
-  }
-}
-
-spec fn is_for(amendment: Amendment, change: Change, place: Place, repeats: Int) -> Bool {
-  amendment.band == place.band and change.row == place.row and match amendment.reach {
-    :from_start(index) => place.repeat == index
-    :from_end(index) => place.repeat + index + 1 == repeats
-    :onward(index) => index <= place.repeat
+      and clashes.is_newer_word(
+        rug.design,
+        rug.accepted[earlier],
+        rug.accepted[layer.accepted],
+        layer,
+      )
   }
 }
 
@@ -168,27 +177,32 @@ fn layers_at(rug: Rug, place: Place, repeats: Int) -> List<Layer> {
   var found = List<Layer>()
   for index, accepted in reverse rug.accepted {
     invariant every layer in found { layer.accepted >= index }
+    invariant are_in_order(found)
     invariant every other in index..rug.accepted.size {
       (any layer in found { layer.accepted == other })
-        or is_clear_of(rug.accepted[other], place, repeats)
+        or rug.accepted[other].at(place.band, place.repeat, place.row, repeats) is none
     }
 
-    for amendment in accepted.amendments {
-      if amendment.band != place.band or not amendment.reach.covers(place.repeat, repeats) {
-        continue
-      }
-
-      change = amendment.changes.first_where(it => it.row == place.row) else continue
-      is_overruled = found.any(later => meetings.overrules(rug, later, accepted))
-      found.push(Layer {
-        accepted: index,
-        source: meetings.source_of(accepted, amendment),
-        rows: change.rows,
-        is_overruled,
-      })
-
-      break
+    invariant every at, layer in found {
+      is_layer_at(layer, rug, place, repeats)
+        and layer.is_overruled == has_newer_word(rug, found[..at], layer.accepted)
     }
+
+    amendment = accepted.amendments.first_where(it => {
+      it.band == place.band
+        and it.reach.covers(place.repeat, repeats)
+        and it.changes.any(change => change.row == place.row)
+    }) else continue
+
+    change = amendment.changes.first_where(it => it.row == place.row) else continue
+    prove accepted.at(place.band, place.repeat, place.row, repeats) == some((amendment, change))
+    is_overruled = found.any(later => meetings.overrules(rug, later, accepted))
+    found.push(Layer {
+      accepted: index,
+      source: meetings.source_of(accepted, amendment),
+      rows: change.rows,
+      is_overruled,
+    })
   }
 
   found

@@ -1,5 +1,5 @@
 import json
-import ./amendments { Accepted, Departure, Reach }
+import ./amendments { Accepted, Amendment, Change, Departure, Reach }
 import ./helpers { diamond, ground, hem, rug_with, sampler, wave }
 import ./rug { Clash }
 

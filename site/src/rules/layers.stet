@@ -48,12 +48,12 @@ pub spec fn adds_nothing(rows: [Row], layers: [Layer], designed: Row) -> Bool {
 }
 
 // Whether `rows` has the changes of all the layers and no others. The latest layer comes first, and
-// one may only be left out if it's overruled or disagrees with a later one.
+// one may only be left out if it's overruled or disagrees with a later one that isn't.
 pub spec fn is_blend(rows: [Row], layers: [Layer], designed: Row) -> Bool {
   adds_nothing(rows, layers, designed) and every index, layer in layers {
-    layer.is_overruled
-      or holds(rows, layer.rows, designed)
-      or any later in layers[..index] { not agree(later.rows, layer.rows, designed) }
+    layer.is_overruled or holds(rows, layer.rows, designed) or any later in layers[..index] {
+      not later.is_overruled and not agree(later.rows, layer.rows, designed)
+    }
   }
 }
 
