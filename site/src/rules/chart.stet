@@ -104,7 +104,9 @@ pub fn lay_out(rug: Rug, counts: [Int]) -> List<Cell> {
   require counts.size == rug.design.bands.size and counts.all(count => count > 0)
   claim is_whole(result, rug.design, counts)
   claim every cell in result {
-    cell.place.band < counts.size and is_faithful(cell, rug, counts[cell.place.band])
+    cell.place.band < counts.size
+      and cell.place.repeat < counts[cell.place.band]
+      and is_faithful(cell, rug, counts[cell.place.band])
   }
 
   claim every cell in result { wool.all_have_width(cell.rows, rug.design.width) }

@@ -1,7 +1,10 @@
 // Works out where the weaver has got to, and redraws the rest of the chart from there.
 import ./align
 import ./chart { Cell, Line, Place }
+import ./clashes
+import ./echoes
 import ./fit { Option }
+import ./room
 import ./rug { Rug }
 import ./track { Span, Track }
 import ./wool { Row }
@@ -44,6 +47,11 @@ pub fn Plan.new(rug: Rug) -> Plan {
       and chart.is_faithful(cell, rug, result.counts[cell.place.band])
   }
 
+  // No accepted echo is lost, unless the rug was saved with two that clash.
+  claim if clashes.are_compatible(rug.design, rug.accepted) {
+    every cell in result.cells { echoes.are_all_in(cell, rug, result.counts[cell.place.band]) }
+  }
+
   claim result.lines == chart.lines_of(result.cells)
 
   // Every row keeps the same number of knots.
@@ -56,6 +64,19 @@ pub fn Plan.new(rug: Rug) -> Plan {
   counts = best.picks.map(pick => pick.repeats)
   dropped = dropped_rows(options, best.picks)
   cells = chart.lay_out(rug, counts)
+  prove every band, count in counts {
+    track.stretches[band].least <= count <= track.stretches[band].most
+  }
+
+  prove every band, count in counts { room.has_room(rug, band, count, track.stretches[band].tail) }
+  prove if clashes.are_compatible(rug.design, rug.accepted) {
+    every cell in cells { echoes.are_all_in(cell, rug, counts[cell.place.band]) }
+  } by {
+    prove every cell in cells { echoes.are_all_in(cell, rug, counts[cell.place.band]) } by {
+      echoes.none_is_lost(cell, rug, counts[cell.place.band], track.stretches[cell.place.band].tail)
+    }
+  }
+
   Plan {
     counts,
     spans: best.opening.spans,
@@ -82,7 +103,9 @@ fn options_for(rug: Rug, index: Size) -> List<Option> {
 fn opening_after(rug: Rug, track: Track, options: [List<Option>], path: List<Int>) -> Opening {
   claim result.open.size == options.size
   claim every band, choices in result.open {
-    every option in choices { options[band].has(option) }
+    every option in choices {
+      options[band].has(option) and option.repeats >= track.stretches[band].least
+    }
   }
 
   spans = track.spans(path)

@@ -2,6 +2,7 @@
 // with shortcuts past the repeats that a flexible band can do without.
 import ./chart { Line, Place }
 import ./readings { Pin }
+import ./room
 import ./rug { Rug }
 
 // How a band lies on the track. Its last `tail` repeats hold or follow an echo, and begin at the
@@ -29,7 +30,22 @@ pub data Track {
 // The numbers of repeats that a band may still end up with.
 pub data Span { least: Int, most: Int }
 
+// Whether a band's stretch has just the lengths that its leeway and its amendments allow.
+pub spec fn Stretch.is_for(self, rug: Rug, index: Int) -> Bool {
+  band = rug.design.bands.get(index) else return false
+  room.is_tail(rug, index, @tail)
+    and band.least() <= @least <= @most
+    and @most == band.most()
+    and @tail <= @least
+    and every repeats in band.least()..=band.most() {
+      (repeats >= @least) == room.has_room(rug, index, repeats, @tail)
+    }
+}
+
 pub fn Track.new(rug: Rug) -> Track {
+  claim result.stretches.size == rug.design.bands.size
+  claim every band, stretch in result.stretches { stretch.is_for(rug, band) }
+
   cells = chart.lay_out(rug, rug.design.bands.map(band => band.most()))
   lines = chart.lines_of(cells)
   stretches = List.filled_by(rug.design.bands.size, band => stretch_of(rug, band, lines))
@@ -74,10 +90,27 @@ fn window_of(pin: Pin, lines: [Line], stretches: [Stretch], may_go_back: Bool) -
 
 // A band keeps enough repeats to hold all of its amendments.
 fn stretch_of(rug: Rug, band: Int, lines: [Line]) -> Stretch {
+  claim result.is_for(rug, band)
+
   most = rug.design.bands[band].most()
   var head = 0, tail = 0
-  for accepted in rug.accepted {
-    for amendment in accepted.amendments {
+  for position, accepted in rug.accepted {
+    invariant 0 <= tail <= most and (tail == 0 or room.needs_tail(rug, band, tail))
+    invariant head >= 0 and (head == 0 or room.needs_head(rug, band, head))
+    invariant every done in rug.accepted[..position] {
+      every it in done.amendments {
+        room.head_for(it, band) <= head and min(room.tail_for(it, band), most) <= tail
+      }
+    }
+
+    spec before = (head, tail)
+    for at, amendment in accepted.amendments {
+      invariant before.1 <= tail <= most and (tail == 0 or room.needs_tail(rug, band, tail))
+      invariant before.0 <= head and (head == 0 or room.needs_head(rug, band, head))
+      invariant every it in accepted.amendments[..at] {
+        room.head_for(it, band) <= head and min(room.tail_for(it, band), most) <= tail
+      }
+
       if amendment.band != band { continue }
       match amendment.reach {
         :from_start(index) => head = max(head, index + 1)
@@ -97,6 +130,9 @@ fn start_of(lines: [Line], band: Int, repeat: Int) -> Int {
 
 // What's left open for each band, once the woven rows have taken the lines in `path`.
 pub fn Track.spans(self, path: [Int]) -> List<Span> {
+  claim result.size == @stretches.size
+  claim every band, span in result { span.least >= @stretches[band].least }
+
   var begun = List.filled(@stretches.size, 0)
   for step in path {
     place = @lines[step].place
