@@ -2,6 +2,7 @@
 import ./amendments { Accepted }
 import ./clashes
 import ./design { Design }
+import ./heights
 import ./layers { Layer }
 import ./meetings
 import ./rug { Rug }
@@ -87,7 +88,7 @@ spec fn is_layer_at(layer: Layer, rug: Rug, place: Place, repeats: Int) -> Bool 
   layer.rows == change.rows and layer.source == clashes.source(accepted, amendment)
 }
 
-spec fn has_newer_word(rug: Rug, later: [Layer], earlier: Int) -> Bool {
+pub spec fn has_newer_word(rug: Rug, later: [Layer], earlier: Int) -> Bool {
   0 <= earlier < rug.accepted.size and any layer in later {
     layer.accepted < rug.accepted.size
       and clashes.is_newer_word(
@@ -109,6 +110,7 @@ pub fn lay_out(rug: Rug, counts: [Int]) -> List<Cell> {
       and is_faithful(cell, rug, counts[cell.place.band])
   }
 
+  claim every cell in result { heights.is_sized(cell, rug, counts) }
   claim every cell in result { wool.all_have_width(cell.rows, rug.design.width) }
 
   var cells = List<Cell>()
@@ -136,7 +138,41 @@ pub fn lay_out(rug: Rug, counts: [Int]) -> List<Cell> {
 
 // The number of rows in a band that's repeated this often.
 pub fn band_height(rug: Rug, band: Size, repeats: Int) -> Int {
-  // Blending is slow, and only a row that's repeated, added to or left out somewhere needs it.
+  claim result == heights.of_repeats(rug, band, repeats, repeats)
+
+  // Blending is slow, and only a row that changes in number somewhere needs it.
+  reshaped = reshaped_rows(rug, band)
+  var rows = 0
+  for repeat in 0..repeats {
+    invariant rows == heights.of_repeats(rug, band, repeat, repeats)
+
+    for row in 0..rug.design.height_of(band) {
+      invariant rows
+        == heights.of_repeats(rug, band, repeat, repeats)
+          + heights.of_rows(rug, band, repeat, row, repeats)
+
+      prove if not reshaped.has(row) { heights.of_cell(rug, band, repeat, row, repeats) == 1 } by {
+        heights.is_single(rug, 0, band, repeat, row, repeats)
+      }
+
+      place = Place { band, repeat, row }
+      rows += if reshaped.has(row) { cell_at(rug, place, repeats).rows.size } else { 1 }
+    }
+  }
+
+  rows
+}
+
+// The rows of a band's motif that some amendment repeats, adds to or leaves out.
+fn reshaped_rows(rug: Rug, band: Size) -> Set<Size> {
+  claim every accepted in rug.accepted {
+    every amendment in accepted.amendments {
+      every change in amendment.changes {
+        amendment.band != band or change.rows.size == 1 or result.has(change.row)
+      }
+    }
+  }
+
   var reshaped = Set<Size>()
   for accepted in rug.accepted {
     for amendment in accepted.amendments {
@@ -147,18 +183,19 @@ pub fn band_height(rug: Rug, band: Size, repeats: Int) -> Int {
     }
   }
 
-  var rows = 0
-  for repeat in 0..repeats {
-    for row in 0..rug.design.height_of(band) {
-      place = Place { band, repeat, row }
-      rows += if reshaped.has(row) { cell_at(rug, place, repeats).rows.size } else { 1 }
-    }
-  }
+  reshaped
+}
 
-  rows
+// Every row of every cell, in order.
+pub spec fn lines_in(cells: [Cell]) -> [Line] {
+  cells.flat_map(cell => {
+    cell.rows.map(row => Line { place: cell.place, row, is_amended: cell.layers.size > 0 })
+  })
 }
 
 pub fn lines_of(cells: [Cell]) -> List<Line> {
+  claim result == lines_in(cells)
+
   cells.flat_map(cell => {
     cell.rows.map(row => Line { place: cell.place, row, is_amended: not cell.layers.is_empty() })
   })
@@ -166,6 +203,7 @@ pub fn lines_of(cells: [Cell]) -> List<Line> {
 
 fn cell_at(rug: Rug, place: Place, repeats: Int) -> Cell {
   claim result.place == place and is_faithful(result, rug, repeats)
+  claim result.rows.size == heights.of_cell(rug, place.band, place.repeat, place.row, repeats)
   claim wool.all_have_width(result.rows, rug.design.width)
 
   found = layers_at(rug, place, repeats)
@@ -174,11 +212,13 @@ fn cell_at(rug: Rug, place: Place, repeats: Int) -> Cell {
 
 fn layers_at(rug: Rug, place: Place, repeats: Int) -> List<Layer> {
   claim are_layers_at(result, rug, place, repeats)
+  claim result == heights.layers_from(rug, 0, place.band, place.repeat, place.row, repeats)
   claim every layer in result { wool.all_have_width(layer.rows, rug.design.width) }
 
   var found = List<Layer>()
   for index, accepted in reverse rug.accepted {
     invariant every layer in found { layer.accepted >= index }
+    invariant found == heights.layers_from(rug, index, place.band, place.repeat, place.row, repeats)
     invariant are_in_order(found)
     invariant every other in index..rug.accepted.size {
       (any layer in found { layer.accepted == other })

@@ -57,15 +57,25 @@ pub spec fn is_blend(rows: [Row], layers: [Layer], designed: Row) -> Bool {
   }
 }
 
+// How many rows a blend has. That's up to the latest layer that changes anything.
+pub spec fn height(layers: [Layer], designed: Row) -> Int {
+  claim result >= 0
+
+  layers.first_where(it => not it.is_overruled and it.rows != [designed])?.rows.size else 1
+}
+
 pub fn blend(layers: [Layer], designed: Row) -> List<Row> {
   proved require every layer in layers { wool.all_have_width(layer.rows, designed.knots.size) }
-  claim is_blend(result, layers, designed)
+  claim is_blend(result, layers, designed) and result.size == height(layers, designed)
   claim wool.all_have_width(result, designed.knots.size)
 
   var rows: List<Row> = [designed]
   for index, layer in layers {
     invariant wool.all_have_width(rows, designed.knots.size)
     invariant is_blend(rows, layers[..index], designed)
+    invariant rows.size == height(layers[..index], designed)
+    invariant (rows == [designed])
+      == every it in layers[..index] { it.is_overruled or it.rows == [designed] }
 
     if layer.is_overruled { continue }
     if joined(rows, layer.rows, designed) is some(both) { rows = both }
@@ -83,6 +93,14 @@ pub fn joined(first: [Row], second: [Row], designed: Row) -> List<Row>? {
     wool.all_have_width(rows, designed.knots.size)
       and holds(rows, first, designed)
       and holds(rows, second, designed)
+  }
+
+  claim if result is some(rows) {
+    if first == [designed] {
+      rows == second
+    } else {
+      rows.size == first.size and rows != [designed]
+    }
   }
 
   claim if result is some(rows) {

@@ -4,6 +4,7 @@ import ./chart { Cell, Line, Place }
 import ./clashes
 import ./echoes
 import ./fit { Option }
+import ./heights
 import ./room
 import ./rug { Rug }
 import ./track { Span, Track }
@@ -52,7 +53,9 @@ pub fn Plan.new(rug: Rug) -> Plan {
     every cell in result.cells { echoes.are_all_in(cell, rug, result.counts[cell.place.band]) }
   }
 
-  claim result.lines == chart.lines_of(result.cells)
+  claim result.lines == chart.lines_in(result.cells)
+  claim heights.are_placed(result.lines, rug, result.counts)
+  claim result.lines.size == heights.of_bands(rug, result.counts, result.counts.size)
 
   // Every row keeps the same number of knots.
   claim every line in result.lines { line.row.knots.size == rug.design.width }
@@ -77,6 +80,7 @@ pub fn Plan.new(rug: Rug) -> Plan {
     }
   }
 
+  proof heights.lines_are_placed(cells, rug, counts)
   Plan {
     counts,
     spans: best.opening.spans,
