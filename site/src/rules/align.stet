@@ -37,6 +37,10 @@ fn cheaper(first: Lead, second: Lead) -> Lead {
 // Each path has a line of the track for each woven row. There are several if the rows fit equally
 // well in several ways, as when a plain band is followed by a motif that starts with a plain row.
 pub fn best_paths(track: Track, woven: [Row]) -> List<List<Int>> {
+  claim every path in result {
+    path.size == if track.lines.is_empty() { 0 } else { woven.size }
+  }
+
   if woven.is_empty() or track.lines.is_empty() { return [[]] }
 
   var mismatches = Mismatches(track)
@@ -125,6 +129,8 @@ fn barred_restarts(track: Track) -> List<Int?> {
 }
 
 fn trace_back(sources: [List<Int>], end: Int) -> List<Int> {
+  claim result.size == max(sources.size, 1)
+
   var path: List<Int> = [end]
   for row in reverse 1..sources.size { path.push(sources[row][path[path.size - 1]]) }
   path.reversed()

@@ -12,6 +12,8 @@ import ./wool { Row }
 pub data Place { band: Size, repeat: Size, row: Size }
 pub Place is Ordered
 
+pub spec fn Place.parts(self) -> (Int, Int, Int) { (@band, @repeat, @row) }
+
 // Whether two places are in the same repeat.
 pub fn Place.is_with(self, other: Place) -> Bool { @band == other.band and @repeat == other.repeat }
 
@@ -26,6 +28,12 @@ pub fn Cell.echoes(self, accepted: Int) -> Bool {
 
 // One row to weave.
 pub data Line { place: Place, row: Row, is_amended: Bool }
+
+pub spec fn is_ascending(lines: [Line]) -> Bool {
+  every later in 0..lines.size {
+    every earlier in 0..later { lines[earlier].place <= lines[later].place }
+  }
+}
 
 // The band, repeat and row that have to come after these cells. A repeat can only be left from its
 // last row, and a band from its last repeat.

@@ -197,3 +197,36 @@ pub proof fn is_single(rug: Rug, from: Int, band: Int, repeat: Int, row: Int, re
 
   if from < rug.accepted.size { is_single(rug, from + 1, band, repeat, row, repeats) }
 }
+
+// The lines of a chart are in the order of their places.
+pub proof fn are_in_order(lines: [Line], rug: Rug, counts: [Int]) {
+  require are_placed(lines, rug, counts)
+  claim chart.is_ascending(lines)
+
+  prove every later in 0..lines.size {
+    every earlier in 0..later { lines[earlier].place <= lines[later].place }
+  } by {
+    (low, high) = (lines[later].place, lines[earlier].place)
+    if low < high {
+      keeps_order(rug, counts, later, earlier, low.parts(), high.parts())
+    }
+  }
+}
+
+// A line can only be at one place.
+pub proof fn has_place(
+  lines: [Line],
+  rug: Rug,
+  counts: [Int],
+  position: Int,
+  place: (Int, Int, Int),
+) {
+  require are_placed(lines, rug, counts) and lines.size == of_bands(rug, counts, counts.size)
+  require is_at(rug, counts, position, place.0, place.1, place.2)
+  claim 0 <= position < lines.size and lines[position].place.parts() == place
+
+  is_in_chart(rug, counts, position, place.0, place.1, place.2)
+  found = lines[position].place.parts()
+  if found < place { keeps_order(rug, counts, position, position, found, place) }
+  if place < found { keeps_order(rug, counts, position, position, place, found) }
+}

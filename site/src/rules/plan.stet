@@ -5,10 +5,12 @@ import ./clashes
 import ./echoes
 import ./fit { Option }
 import ./heights
-import ./room
 import ./rug { Rug }
+import ./shortening
 import ./track { Span, Track }
 import ./wool { Row }
+
+part proofs/plan
 
 pub data Plan {
   // For each band, how often it's repeated, how often it still could be, and how many of its last
@@ -60,41 +62,94 @@ pub fn Plan.new(rug: Rug) -> Plan {
   // Every row keeps the same number of knots.
   claim every line in result.lines { line.row.knots.size == rug.design.width }
 
+  // Each woven row keeps the very line that the alignment gave it, though the bands have been
+  // shortened since. So the remaining rows begin just after the top one's.
+  spec on_track = Track(rug)
+  spec readings = align.best_paths(on_track, rug.woven)
+  claim any path in readings { result.follows(rug, on_track, path) }
+
   track = Track(rug)
   options = List.filled_by(rug.design.bands.size, band => options_for(rug, band))
   paths = align.best_paths(track, rug.woven)
   best = best_of(rug, paths.map(path => opening_after(rug, track, options, path)))
   counts = best.picks.map(pick => pick.repeats)
   dropped = dropped_rows(options, best.picks)
+  proof picks_are_open(rug, track, options, best.opening, best.picks, dropped)
   cells = chart.lay_out(rug, counts)
-  prove every band, count in counts {
-    track.stretches[band].least <= count <= track.stretches[band].most
-  }
-
-  prove every band, count in counts { room.has_room(rug, band, count, track.stretches[band].tail) }
   prove if clashes.are_compatible(rug.design, rug.accepted) {
     every cell in cells { echoes.are_all_in(cell, rug, counts[cell.place.band]) }
   } by {
     prove every cell in cells { echoes.are_all_in(cell, rug, counts[cell.place.band]) } by {
-      echoes.none_is_lost(cell, rug, counts[cell.place.band], track.stretches[cell.place.band].tail)
+      band = cell.place.band
+      prove shortening.is_open(rug, track, best.opening.path, band, counts[band])
+      echoes.none_is_lost(cell, rug, counts[band], track.stretches[band].tail)
     }
   }
 
   proof heights.lines_are_placed(cells, rug, counts)
+  lines = chart.lines_of(cells)
   Plan {
     counts,
     spans: best.opening.spans,
     tails: track.stretches.map(stretch => stretch.tail),
     cells,
-    lines: chart.lines_of(cells),
-    steps: best.opening.path.map(step => track.shorten(step, dropped)),
+    lines,
+    steps: steps_in(rug, track, best.opening.path, counts, dropped, lines),
   }
 }
 
-fn options_for(rug: Rug, index: Size) -> List<Option> {
-  claim every option in result {
-    rug.design.bands[index].least() <= option.repeats <= rug.design.bands[index].most()
+// Whether its counts are among those that this reading of the woven rows leaves open, and each of
+// those rows stands for the line that it did on the track.
+pub spec fn Plan.follows(self, rug: Rug, track: Track, path: [Int]) -> Bool {
+  shortening.are_open(rug, track, path, @counts)
+    and are_steps_for(@steps, @lines, rug, track, path, @counts)
+}
+
+spec fn are_steps_for(
+  steps: [Int],
+  lines: [Line],
+  rug: Rug,
+  track: Track,
+  path: [Int],
+  counts: [Int],
+) -> Bool {
+  steps.size == path.size and every row, step in steps {
+    0 <= step < lines.size
+      and step == shortening.line_of(rug, track, counts, path[row])
+      and lines[step].place.parts() == shortening.place_of(track, counts, path[row])
   }
+}
+
+fn steps_in(
+  rug: Rug,
+  track: Track,
+  path: [Int],
+  counts: [Int],
+  dropped: [Int],
+  lines: [Line],
+) -> List<Int> {
+  proved require track.is_for(rug) and every step in path { 0 <= step < track.lines.size }
+  proved require shortening.are_open(rug, track, path, counts)
+    and shortening.are_dropped(dropped, rug, counts)
+  proved require heights.are_placed(lines, rug, counts)
+    and lines.size == heights.of_bands(rug, counts, counts.size)
+  claim are_steps_for(result, lines, rug, track, path, counts)
+
+  steps = path.map(step => track.shorten(step, dropped))
+  prove every row, step in steps {
+    0 <= step < lines.size
+      and step == shortening.line_of(rug, track, counts, path[row])
+      and lines[step].place.parts() == shortening.place_of(track, counts, path[row])
+  } by {
+    shortening.keeps_its_line(rug, track, path, counts, dropped, path[row])
+    heights.has_place(lines, rug, counts, step, shortening.place_of(track, counts, path[row]))
+  }
+
+  steps
+}
+
+fn options_for(rug: Rug, index: Size) -> List<Option> {
+  claim are_options(result, rug, index)
 
   band = rug.design.bands[index]
   List.filled_by(band.most() - band.least() + 1, above_least => {
@@ -105,17 +160,22 @@ fn options_for(rug: Rug, index: Size) -> List<Option> {
 }
 
 fn opening_after(rug: Rug, track: Track, options: [List<Option>], path: List<Int>) -> Opening {
-  claim result.open.size == options.size
-  claim every band, choices in result.open {
-    every option in choices {
-      options[band].has(option) and option.repeats >= track.stretches[band].least
-    }
-  }
+  proved require track.is_for(rug) and are_all_options(options, rug)
+  claim result.path == path and result.is_for(rug, track)
 
   spans = track.spans(path)
   open = List.filled_by(options.size, band => {
     options[band].filter(option => spans[band].least <= option.repeats <= spans[band].most)
   })
+
+  prove every band, span in spans { span.is_open(rug, track, path, band) }
+  prove every band, choices in open {
+    every repeats: Int {
+      if shortening.is_open(rug, track, path, band, repeats) {
+        choices.has(options[band][repeats - rug.design.bands[band].least()])
+      }
+    }
+  }
 
   // The bands behind the weaver have only one option each, so any picks will do to find her line.
   dropped = dropped_rows(options, open.map(choices => choices[0]))

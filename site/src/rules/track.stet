@@ -1,9 +1,13 @@
 // The track is what woven rows are aligned with. It's the chart with every band at its longest, and
 // with shortcuts past the repeats that a flexible band can do without.
 import ./chart { Line, Place }
+import ./heights
 import ./readings { Pin }
 import ./room
 import ./rug { Rug }
+import ./shortening
+
+part proofs/track
 
 // How a band lies on the track. Its last `tail` repeats hold or follow an echo, and begin at the
 // line `tail_start`. So if the band is shortened, it's the repeats just before those that go.
@@ -42,12 +46,34 @@ pub spec fn Stretch.is_for(self, rug: Rug, index: Int) -> Bool {
     }
 }
 
-pub fn Track.new(rug: Rug) -> Track {
-  claim result.stretches.size == rug.design.bands.size
-  claim every band, stretch in result.stretches { stretch.is_for(rug, band) }
+// Whether a line comes after the repeats that a band can do without.
+pub spec fn Track.is_past(self, step: Int, band: Int) -> Bool {
+  place = @lines.get(step)?.place else return false
+  stretch = @stretches.get(band) else return false
+  place.band > band or (place.band == band and place.repeat >= stretch.most - stretch.tail)
+}
 
-  cells = chart.lay_out(rug, rug.design.bands.map(band => band.most()))
+pub spec fn Track.is_for(self, rug: Rug) -> Bool {
+  heights.are_placed(@lines, rug, shortening.longest(rug))
+    and @stretches.size == rug.design.bands.size
+    and @has_true_tails()
+    and every band, stretch in @stretches { stretch.is_for(rug, band) }
+}
+
+pub spec fn Track.has_true_tails(self) -> Bool {
+  every band, stretch in @stretches {
+    every step in 0..@lines.size { (step >= stretch.tail_start) == @is_past(step, band) }
+  }
+}
+
+pub fn Track.new(rug: Rug) -> Track {
+  claim result.is_for(rug)
+
+  longest = rug.design.bands.map(band => Int(band.most()))
+  cells = chart.lay_out(rug, longest)
   lines = chart.lines_of(cells)
+  proof heights.lines_are_placed(cells, rug, longest)
+  proof heights.are_in_order(lines, rug, longest)
   stretches = List.filled_by(rug.design.bands.size, band => stretch_of(rug, band, lines))
   var shortcuts = List<Shortcut?>.filled(lines.size, none)
   for band, stretch in stretches {
@@ -91,6 +117,9 @@ fn window_of(pin: Pin, lines: [Line], stretches: [Stretch], may_go_back: Bool) -
 // A band keeps enough repeats to hold all of its amendments.
 fn stretch_of(rug: Rug, band: Int, lines: [Line]) -> Stretch {
   claim result.is_for(rug, band)
+  claim if chart.is_ascending(lines) {
+    is_start(result.tail_start, lines, band, result.most - result.tail)
+  }
 
   most = rug.design.bands[band].most()
   var head = 0, tail = 0
@@ -124,33 +153,79 @@ fn stretch_of(rug: Rug, band: Int, lines: [Line]) -> Stretch {
   Stretch { least, most, tail, tail_start: start_of(lines, band, most - tail) }
 }
 
+spec fn is_start(start: Int, lines: [Line], band: Int, repeat: Int) -> Bool {
+  every step, line in lines {
+    (step >= start)
+      == (line.place.band > band or (line.place.band == band and line.place.repeat >= repeat))
+  }
+}
+
 fn start_of(lines: [Line], band: Int, repeat: Int) -> Int {
+  claim if chart.is_ascending(lines) { is_start(result, lines, band, repeat) }
+
   lines.partition_point(line => (line.place.band, line.place.repeat) < (band, repeat))
 }
 
 // What's left open for each band, once the woven rows have taken the lines in `path`.
 pub fn Track.spans(self, path: [Int]) -> List<Span> {
-  claim result.size == @stretches.size
-  claim every band, span in result { span.least >= @stretches[band].least }
-
-  var begun = List.filled(@stretches.size, 0)
-  for step in path {
-    place = @lines[step].place
-    if step < @stretches[place.band].tail_start { begun[place.band] = place.repeat + 1 }
+  claim result.size == @stretches.size and every step in path { 0 <= step < @lines.size }
+  claim every rug: Rug {
+    if @is_for(rug) {
+      every band, span in result { span.is_open(rug, self, path, band) }
+    }
   }
 
-  List.filled_by(@stretches.size, band => {
+  var begun = List.filled(@stretches.size, 0)
+  for index, step in path {
+    invariant begun.size == @stretches.size
+    invariant every done in path[..index] { 0 <= done < @lines.size }
+    invariant every band, count in begun { @has_begun(path[..index], band, count) }
+
+    Place { band, repeat, .. } = @lines[step].place
+    if step < @stretches[band].tail_start { begun[band] = max(begun[band], repeat + 1) }
+  }
+
+  spans = List.filled_by(@stretches.size, band => {
     stretch = @stretches[band]
     least = max(stretch.least, begun[band] + stretch.tail)
     is_settled = path.last() is some(step) and step >= stretch.tail_start
     Span { least, most: if is_settled { least } else { stretch.most } }
   })
+
+  prove every rug: Rug {
+    if @is_for(rug) {
+      every band, span in spans { span.is_open(rug, self, path, band) }
+    }
+  } by {
+    if @is_for(rug) {
+      prove every band, span in spans { span.is_open(rug, self, path, band) } by {
+        span_is_open(rug, self, path, band, begun[band], span)
+      }
+    }
+  }
+
+  spans
+}
+
+// Whether a span has just the numbers of repeats that are open.
+pub spec fn Span.is_open(self, rug: Rug, track: Track, path: [Int], band: Int) -> Bool {
+  every repeats: Int {
+    (@least <= repeats <= @most) == shortening.is_open(rug, track, path, band, repeats)
+  }
 }
 
 // Where a line of the track is in a chart whose bands have each had `dropped` lines taken out.
 pub fn Track.shorten(self, step: Int, dropped: [Int]) -> Int {
+  claim if @has_true_tails() and 0 <= step < @lines.size {
+    result == step - shortening.lost_below(self, step, dropped, @stretches.size)
+  }
+
   var line = step
   for band, stretch in @stretches {
+    invariant if @has_true_tails() and 0 <= step < @lines.size {
+      line == step - shortening.lost_below(self, step, dropped, band)
+    }
+
     if step >= stretch.tail_start { line -= dropped[band] }
   }
 
