@@ -68,10 +68,16 @@ pub fn Plan.new(rug: Rug) -> Plan {
   spec readings = align.best_paths(on_track, rug.woven)
   claim any path in readings { result.follows(rug, on_track, path) }
 
+  // However the woven rows are read, no repeats that are still open bring the rug nearer to its
+  // ordered length.
+  claim every path in readings { is_nearest(result.total_rows(), rug, on_track, path) }
+  claim result.steps.size == rug.woven.size or on_track.lines.is_empty()
+
   track = Track(rug)
   options = List.filled_by(rug.design.bands.size, band => options_for(rug, band))
   paths = align.best_paths(track, rug.woven)
-  best = best_of(rug, paths.map(path => opening_after(rug, track, options, path)))
+  openings = paths.map(path => opening_after(rug, track, options, path))
+  best = best_of(rug, openings)
   counts = best.picks.map(pick => pick.repeats)
   dropped = dropped_rows(options, best.picks)
   proof picks_are_open(rug, track, options, best.opening, best.picks, dropped)
@@ -88,14 +94,17 @@ pub fn Plan.new(rug: Rug) -> Plan {
 
   proof heights.lines_are_placed(cells, rug, counts)
   lines = chart.lines_of(cells)
-  Plan {
-    counts,
-    spans: best.opening.spans,
-    tails: track.stretches.map(stretch => stretch.tail),
-    cells,
-    lines,
-    steps: steps_in(rug, track, best.opening.path, counts, dropped, lines),
+  steps = steps_in(rug, track, best.opening.path, counts, dropped, lines)
+
+  spec total = steps.size + lines.size - ((steps.last() else -1) + 1)
+  proof picks_add_up(rug, best.picks, counts, counts.size)
+  prove total == best.opening.extra_rows + best.picks.sum(pick => pick.rows)
+  prove every at, path in paths { is_nearest(total, rug, track, path) } by {
+    all_were_tried(rug, track, openings[at], total)
   }
+
+  tails = track.stretches.map(stretch => stretch.tail)
+  Plan { counts, spans: best.opening.spans, tails, cells, lines, steps }
 }
 
 // Whether its counts are among those that this reading of the woven rows leaves open, and each of
@@ -103,6 +112,19 @@ pub fn Plan.new(rug: Rug) -> Plan {
 pub spec fn Plan.follows(self, rug: Rug, track: Track, path: [Int]) -> Bool {
   shortening.are_open(rug, track, path, @counts)
     and are_steps_for(@steps, @lines, rug, track, path, @counts)
+}
+
+// Whether no counts that this reading leaves open come nearer to the order than `rows` rows do.
+spec fn is_nearest(rows: Int, rug: Rug, track: Track, path: [Int]) -> Bool {
+  every counts: List<Int> {
+    if shortening.are_open(rug, track, path, counts) {
+      fit.miss(rows, rug.gauge(), rug.order.length) <= fit.miss(
+        shortening.finished_rows(rug, track, path, counts),
+        rug.gauge(),
+        rug.order.length,
+      )
+    }
+  }
 }
 
 spec fn are_steps_for(
@@ -178,21 +200,49 @@ fn opening_after(rug: Rug, track: Track, options: [List<Option>], path: List<Int
   }
 
   // The bands behind the weaver have only one option each, so any picks will do to find her line.
-  dropped = dropped_rows(options, open.map(choices => choices[0]))
+  picks = open.map(choices => choices[0])
+  dropped = dropped_rows(options, picks)
   lines_done = if path.last() is some(step) { track.shorten(step, dropped) + 1 } else { 0 }
-  Opening { path, spans, open, extra_rows: rug.woven.size - lines_done }
+  opening = Opening { path, spans, open, extra_rows: path.size - lines_done }
+  spec shortest = picks.map(pick => pick.repeats)
+  proof picks_are_open(rug, track, options, opening, picks, dropped)
+  prove lines_done == shortening.lines_done(rug, track, path, shortest) by {
+    if path.last() is some(top) {
+      shortening.keeps_its_line(rug, track, path, shortest, dropped, top)
+    }
+  }
+
+  prove every counts: List<Int> {
+    if shortening.are_open(rug, track, path, counts) {
+      lines_done == shortening.lines_done(rug, track, path, counts)
+    }
+  } by {
+    shortening.leaves_the_past(rug, track, path, shortest, counts)
+  }
+
+  opening
 }
 
 // A long stretch of identical rows can be read in hundreds of ways. So the gentlest are tried
 // first, and once one is within half a row of the order, those that must strain more are skipped.
 fn best_of(rug: Rug, openings: [Opening]) -> Candidate {
-  claim openings.has(result.opening) and fit.is_choice(result.picks, result.opening.open)
+  claim openings.has(result.opening) and result.is_sound(rug)
+  claim every opening in openings { opening.is_no_nearer(rug, result.distance) }
 
   var best: Candidate? = none
-  for opening in openings.sorted_by(it => it.least_strain()) {
+  gentlest_first = openings.sorted_by(it => it.least_strain())
+  for index, opening in gentlest_first {
+    invariant (best is none) == (index == 0)
+    invariant if best is some(so_far) {
+      openings.has(so_far.opening)
+        and so_far.is_sound(rug)
+        and every tried in gentlest_first[..index] { tried.is_no_nearer(rug, so_far.distance) }
+    }
+
     if best is some(known)
         and 2 * known.distance <= rug.gauge().length
         and known.strain < opening.least_strain() {
+      proof half_a_row_is_nearest(rug, known, opening)
       continue
     }
 
@@ -209,6 +259,10 @@ fn Opening.least_strain(self) -> Int {
 }
 
 fn finish(rug: Rug, opening: Opening) -> Candidate {
+  claim result.opening == opening
+    and result.is_sound(rug)
+    and opening.is_no_nearer(rug, result.distance)
+
   picks = fit.nearest(opening.open, opening.extra_rows, rug.gauge(), rug.order.length)
   rows = opening.extra_rows + picks.sum(pick => pick.rows)
   distance = fit.distance_of(rows, rug.gauge(), rug.order.length)

@@ -49,6 +49,17 @@ pub spec fn line_of(rug: Rug, track: Track, counts: [Int], step: Int) -> Int {
   heights.before(rug, counts, band, place_of(track, counts, step).1, row) + within
 }
 
+// How many rows the rug would end up with: those that are woven, and the chart's from the line
+// after the top one's.
+pub spec fn finished_rows(rug: Rug, track: Track, path: [Int], counts: [Int]) -> Int {
+  path.size + heights.of_bands(rug, counts, counts.size) - lines_done(rug, track, path, counts)
+}
+
+pub spec fn lines_done(rug: Rug, track: Track, path: [Int], counts: [Int]) -> Int {
+  top = path.last() else return 0
+  line_of(rug, track, counts, top) + 1
+}
+
 // How many lines the bands before `bands` have lost below a step.
 pub spec fn lost_below(track: Track, step: Int, dropped: [Int], bands: Int) -> Int {
   if bands <= 0 { return 0 }
@@ -97,6 +108,44 @@ pub proof fn keeps_its_line(
   } else {
     same_head(rug, band, repeat, repeats, tail)
   }
+}
+
+// No choice that's still open changes the chart below the top row.
+pub proof fn leaves_the_past(rug: Rug, track: Track, path: [Int], first: [Int], second: [Int]) {
+  require track.is_for(rug) and every step in path { 0 <= step < track.lines.size }
+  require are_open(rug, track, path, first) and are_open(rug, track, path, second)
+  claim lines_done(rug, track, path, first) == lines_done(rug, track, path, second)
+
+  if path.last() is some(top) {
+    Place { band, repeat, row } = track.lines[top].place
+    prove heights.is_at(rug, longest(rug), top, band, repeat, row)
+    prove every settled in 0..first.size {
+      if track.is_past(top, settled) { first[settled] == second[settled] }
+    } by {
+      prove is_open(rug, track, path, settled, first[settled])
+        and is_open(rug, track, path, settled, second[settled])
+    }
+
+    same_bands(rug, first, second, band)
+    if not track.is_past(top, band) {
+      tail = track.stretches[band].tail
+      prove is_possible(rug, track, path, band, first[band])
+        and is_possible(rug, track, path, band, second[band])
+      prove track.stretches[band].is_for(rug, band)
+      same_head(rug, band, repeat, first[band], tail)
+      same_head(rug, band, repeat, second[band], tail)
+      same_rows(rug, band, repeat, row, first[band], tail)
+      same_rows(rug, band, repeat, row, second[band], tail)
+    }
+  }
+}
+
+proof fn same_bands(rug: Rug, first: [Int], second: [Int], bands: Int) {
+  require 0 <= bands <= first.size == second.size
+  require every band in 0..bands { first[band] == second[band] }
+  claim heights.of_bands(rug, first, bands) == heights.of_bands(rug, second, bands)
+
+  if bands > 0 { same_bands(rug, first, second, bands - 1) }
 }
 
 proof fn loses_whole_bands(

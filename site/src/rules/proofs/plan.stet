@@ -34,7 +34,31 @@ spec fn are_open_options(open: [List<Option>], rug: Rug, track: Track, path: [In
 
 spec fn Opening.is_for(self, rug: Rug, track: Track) -> Bool {
   are_open_options(@open, rug, track, @path)
-    and every step in @path { 0 <= step < track.lines.size }
+    and (every step in @path { 0 <= step < track.lines.size })
+    and every counts: List<Int> {
+      if shortening.are_open(rug, track, @path, counts) {
+        @extra_rows == @path.size - shortening.lines_done(rug, track, @path, counts)
+      }
+    }
+}
+
+// Whether no picks from this opening come nearer to the order than `distance`.
+spec fn Opening.is_no_nearer(self, rug: Rug, distance: Int) -> Bool {
+  every picks: List<Option> {
+    if fit.is_choice(picks, @open) {
+      distance
+        <= fit.miss(@extra_rows + picks.sum(pick => pick.rows), rug.gauge(), rug.order.length)
+    }
+  }
+}
+
+spec fn Candidate.is_sound(self, rug: Rug) -> Bool {
+  fit.is_choice(@picks, @opening.open)
+    and @distance == fit.miss(
+      @opening.extra_rows + @picks.sum(pick => pick.rows),
+      rug.gauge(),
+      rug.order.length,
+    )
 }
 
 proof fn picks_are_open(
@@ -53,4 +77,80 @@ proof fn picks_are_open(
 
   claim shortening.are_open(rug, track, opening.path, picks.map(pick => pick.repeats))
   claim shortening.are_dropped(dropped, rug, picks.map(pick => pick.repeats))
+}
+
+// The rows of some picks are those of the chart that has their repeats.
+proof fn picks_add_up(rug: Rug, picks: [Option], counts: [Int], bands: Int) {
+  require 0 <= bands <= picks.size == counts.size
+  require every band, pick in picks { pick.repeats == counts[band] and is_true(pick, rug, band) }
+  claim picks[..bands].sum(pick => pick.rows) == heights.of_bands(rug, counts, bands)
+
+  if bands > 0 { picks_add_up(rug, picks, counts, bands - 1) }
+}
+
+// Any counts that are open are some picks, which the search has tried.
+proof fn counts_were_tried(
+  rug: Rug,
+  track: Track,
+  opening: Opening,
+  distance: Int,
+  counts: List<Int>,
+) {
+  require opening.is_for(rug, track) and opening.is_no_nearer(rug, distance)
+  require shortening.are_open(rug, track, opening.path, counts)
+  claim distance <= fit.miss(
+    shortening.finished_rows(rug, track, opening.path, counts),
+    rug.gauge(),
+    rug.order.length,
+  )
+
+  picks = range_list(0, counts.size).map(band => {
+    opening.open[band].first_where(it => it.repeats == counts[band])
+      else Option { repeats: 0, rows: 0, strain: 0 }
+  })
+
+  prove every band, pick in picks {
+    opening.open[band].has(pick) and pick.repeats == counts[band]
+  } by {
+    prove shortening.is_open(rug, track, opening.path, band, counts[band])
+  }
+
+  prove fit.is_choice(picks, opening.open)
+  picks_add_up(rug, picks, counts, counts.size)
+}
+
+// No whole number of rows comes nearer than half a row.
+proof fn half_a_row_is_nearest(rug: Rug, known: Candidate, opening: Opening) {
+  require known.is_sound(rug) and 2 * known.distance <= rug.gauge().length
+  claim opening.is_no_nearer(rug, known.distance)
+
+  prove every picks: List<Option> {
+    known.distance
+      <= fit.miss(opening.extra_rows + picks.sum(pick => pick.rows), rug.gauge(), rug.order.length)
+  } by {
+    ours = known.opening.extra_rows + known.picks.sum(pick => pick.rows)
+    theirs = opening.extra_rows + picks.sum(pick => pick.rows)
+    prove ours == theirs
+      or (ours * rug.gauge().length - theirs * rug.gauge().length).abs() >= rug.gauge().length
+  }
+}
+
+proof fn all_were_tried(rug: Rug, track: Track, opening: Opening, rows: Int) {
+  spec distance = fit.miss(rows, rug.gauge(), rug.order.length)
+
+  require opening.is_for(rug, track) and opening.is_no_nearer(rug, distance)
+
+  claim is_nearest(rows, rug, track, opening.path)
+
+  prove every counts: List<Int> {
+    if shortening.are_open(rug, track, opening.path, counts) {
+      distance <= fit.miss(
+        shortening.finished_rows(rug, track, opening.path, counts),
+        rug.gauge(),
+        rug.order.length,
+      )
+    }
+  } by {
+    counts_were_tried(rug, track, opening, distance, counts)
+  }
 }
