@@ -201,6 +201,8 @@ pub spec fn lines_in(cells: [Cell]) -> [Line] {
   })
 }
 
+pub spec fn rows_in(cells: [Cell]) -> [Row] { cells.flat_map(cell => cell.rows) }
+
 pub fn lines_of(cells: [Cell]) -> List<Line> {
   claim result == lines_in(cells)
 

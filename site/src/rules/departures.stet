@@ -12,12 +12,46 @@ pub data Worked { cell: Cell, start: Int, count: Int, rows: List<Row> }
 
 // The departures that haven't been accepted yet, from the bottom of the rug up.
 pub fn find(rug: Rug, plan: Plan) -> List<Departure> {
+  // Wherever the rug as it will be finished isn't the whole chart, there's a card for that row of
+  // that repeat. This holds however the rows were aligned.
+  claim every worked in worked_cells(rug, plan) { worked.is_told(result) }
+  claim if result.is_empty() and plan.steps.size == rug.woven.size {
+    rug.woven + plan.remaining_rows() == chart.rows_in(plan.cells)
+  }
+
   // A shift stays in the rug's own columns, even if its card comes from a file.
   claim every departure in result { is_within(departure.kind, rug.design.width) }
 
   worked = worked_cells(rug, plan)
   repeats = worked.chunks_by(it => (it.cell.place.band, it.cell.place.repeat))
-  repeats.flat_map(repeat => departures_in(rug, repeat)).sorted_by(it => it.position())
+  found = repeats.flat_map(repeat => departures_in(rug, repeat))
+  prove every repeat in repeats {
+    every it in repeat { it.is_told(found) }
+  }
+
+  prove every it in worked {
+    any repeat in repeats { repeat.has(it) }
+  }
+
+  prove every it in worked { it.is_told(found) }
+  prove if found.is_empty() {
+    worked.flat_map(it => it.rows) == chart.rows_in(plan.cells[..worked.size])
+  } by {
+    flat_map_same(worked, it => it.rows, plan.cells[..worked.size], cell => cell.rows)
+  }
+
+  found.sorted_by(it => it.position())
+}
+
+// Whether it has the chart's rows, or else is on one of these cards.
+spec fn Worked.is_told(self, cards: [Departure]) -> Bool {
+  @rows == @cell.rows or any card in cards { is_on(card, @cell.place) }
+}
+
+spec fn is_on(card: Departure, place: Place) -> Bool {
+  card.band == place.band
+    and card.repeat == place.repeat
+    and any change in card.changes { change.row == place.row }
 }
 
 spec fn is_within(kind: Kind, width: Int) -> Bool {
@@ -26,9 +60,25 @@ spec fn is_within(kind: Kind, width: Int) -> Bool {
 
 // A row that goes back over earlier lines belongs to the furthest cell that had been reached.
 pub fn worked_cells(rug: Rug, plan: Plan) -> List<Worked> {
+  claim result.size <= plan.cells.size and every at, it in result { it.cell == plan.cells[at] }
+
+  // With the cells that she hasn't reached, these are the woven rows and then the remaining ones.
+  claim if plan.steps.size == rug.woven.size {
+    result.flat_map(it => it.rows) + chart.rows_in(plan.cells[result.size..])
+      == rug.woven + plan.remaining_rows()
+  }
+
+  proof rows_of_lines(plan.cells)
   furthest = plan.steps.max() else return []
   var worked = List<Worked>(), taken = 0, end_line = 0
-  for cell in plan.cells {
+  for index, cell in plan.cells {
+    invariant worked.size == index and every at, it in worked { it.cell == plan.cells[at] }
+    invariant end_line == chart.rows_in(plan.cells[..index]).size
+    invariant 0 <= taken <= plan.steps.size
+      and taken <= rug.woven.size
+      and (end_line <= furthest or taken == plan.steps.size)
+    invariant worked.flat_map(it => it.rows) == rug.woven[..taken]
+
     if end_line > furthest { break }
     end_line += cell.rows.size
     count = plan.steps[taken..].find_where(step => step >= end_line) else plan.steps.size - taken
@@ -36,13 +86,31 @@ pub fn worked_cells(rug: Rug, plan: Plan) -> List<Worked> {
     taken += count
   }
 
+  prove chart.rows_in(plan.cells)
+    == chart.rows_in(plan.cells[..worked.size]) + chart.rows_in(plan.cells[worked.size..])
+  prove end_line > furthest and taken == plan.steps.size
+  prove chart.rows_in(plan.cells[worked.size..]) == plan.lines[end_line..].map(line => line.row)
+  spec before = worked
+  spec finishing = plan.lines[plan.next()..end_line].map(line => line.row)
+  prove plan.lines[plan.next()..].map(line => line.row)
+    == finishing + plan.lines[end_line..].map(line => line.row)
   worked[worked.size - 1].rows.append(plan.lines[plan.next()..end_line].map(line => line.row))
+  prove worked[..worked.size - 1] == before[..worked.size - 1]
+  prove worked.flat_map(it => it.rows) == before.flat_map(it => it.rows) + finishing
   worked
+}
+
+proof fn rows_of_lines(cells: [Cell]) {
+  claim chart.lines_in(cells).map(line => line.row) == chart.rows_in(cells)
+
+  if cells.size > 0 { rows_of_lines(cells[..cells.size - 1]) }
 }
 
 // The cards that were open at the last choice stay as they were, until more is woven that departs
 // from their repeat.
 fn departures_in(rug: Rug, repeat: [Worked]) -> List<Departure> {
+  proved require every it in repeat { it.cell.place.is_with(repeat[0].cell.place) }
+  claim every worked in repeat { worked.is_told(result) }
   claim every departure in result { is_within(departure.kind, rug.design.width) }
 
   changed = repeat.filter(it => it.rows != it.cell.rows)
@@ -78,12 +146,27 @@ fn Worked.is_in(self, departure: Departure, woven_rows: Int) -> Bool {
 }
 
 fn named(rug: Rug, repeat: [Worked], changed: [Worked]) -> List<Departure> {
+  proved require every it in changed { it.cell.place.is_with(changed[0].cell.place) }
+  claim every worked in changed {
+    any card in result { is_on(card, worked.cell.place) }
+  }
+
   claim every departure in result { is_within(departure.kind, rug.design.width) }
 
   motif = rug.design.rows_of(repeat[0].cell.place.band)
   slide = slides.find(motif, changed.flat_map(it => it.changed_pairs()))
   var found = List<Departure>()
-  for worked in changed {
+  for index, worked in changed {
+    invariant every card in found {
+      index > 0
+        and card.band == changed[0].cell.place.band
+        and card.repeat == changed[0].cell.place.repeat
+    }
+
+    invariant every done in changed[..index] {
+      any card in found { is_on(card, done.cell.place) }
+    }
+
     departure = worked.departure(worked.kind(repeat, slide), rug.woven.size)
     if edit found.last_where(earlier => goes_on(earlier, departure)) is some(earlier) {
       earlier.end = departure.end

@@ -12,20 +12,24 @@ import ./wool { Row }
 
 part proofs/plan
 
-pub data Plan {
+pub type Plan {
   // For each band, how often it's repeated, how often it still could be, and how many of its last
   // repeats are counted from its end.
-  counts: List<Int>,
-  spans: List<Span>,
-  tails: List<Int>,
+  pub readonly counts: List<Int>,
+  pub readonly spans: List<Span>,
+  pub readonly tails: List<Int>,
 
   // The whole chart, both woven and not.
-  cells: List<Cell>,
-  lines: List<Line>,
+  pub readonly cells: List<Cell>,
+  pub readonly lines: List<Line>,
 
   // The line that each woven row stands for.
-  steps: List<Int>,
+  pub readonly steps: List<Int>,
 }
+  claim @lines == chart.lines_in(@cells) and chart.is_ascending(@lines)
+  claim every step in @steps { 0 <= step < @lines.size }
+  claim @spans.size == @counts.size
+    and every band, span in @spans { span.least <= @counts[band] <= span.most }
 
 // One of the ways to read the woven rows, and the options that it leaves open for each band.
 data Opening { path: List<Int>, spans: List<Span>, open: List<List<Option>>, extra_rows: Int }
@@ -55,7 +59,6 @@ pub fn Plan.new(rug: Rug) -> Plan {
     every cell in result.cells { echoes.are_all_in(cell, rug, result.counts[cell.place.band]) }
   }
 
-  claim result.lines == chart.lines_in(result.cells)
   claim heights.are_placed(result.lines, rug, result.counts)
   claim result.lines.size == heights.of_bands(rug, result.counts, result.counts.size)
 
@@ -94,10 +97,15 @@ pub fn Plan.new(rug: Rug) -> Plan {
 
   proof heights.lines_are_placed(cells, rug, counts)
   lines = chart.lines_of(cells)
+  proof heights.are_in_order(lines, rug, counts)
   steps = steps_in(rug, track, best.opening.path, counts, dropped, lines)
 
   spec total = steps.size + lines.size - ((steps.last() else -1) + 1)
   proof picks_add_up(rug, best.picks, counts, counts.size)
+  prove best.opening.is_for(rug, track) and lines.size == best.picks.sum(pick => pick.rows)
+  prove (steps.last() else -1) + 1 == shortening.lines_done(rug, track, best.opening.path, counts)
+  prove best.opening.extra_rows
+    == steps.size - shortening.lines_done(rug, track, best.opening.path, counts)
   prove total == best.opening.extra_rows + best.picks.sum(pick => pick.rows)
   prove every at, path in paths { is_nearest(total, rug, track, path) } by {
     all_were_tried(rug, track, openings[at], total)
@@ -292,12 +300,24 @@ pub fn Plan.next(self) -> Int { (@steps.last() else -1) + 1 }
 
 pub fn Plan.remaining(self) -> [Line] { @lines[@next()..] }
 
-pub fn Plan.remaining_rows(self) -> List<Row> { @remaining().map(line => line.row) }
+// These are the rows that the weaver is told to weave, and that the wool is totaled for.
+pub fn Plan.remaining_rows(self) -> List<Row> {
+  claim result == @lines[(@steps.last() else -1) + 1..].map(line => line.row)
+
+  @remaining().map(line => line.row)
+}
 
 pub fn Plan.total_rows(self) -> Int { @steps.size + @remaining().size }
 
 // The furthest place that has been woven. The weaver may since have gone back a few rows.
-pub fn Plan.reached(self) -> Place? { @lines[try @steps.max()].place }
+pub fn Plan.reached(self) -> Place? {
+  claim (result is none) == @steps.is_empty()
+  claim if result is some(place) {
+    every step in @steps { @lines[step].place <= place }
+  }
+
+  @lines[try @steps.max()].place
+}
 
 // The lines from the next one to the end of its motif, or to the end of its band if that's plain.
 pub fn Plan.next_stint(self) -> [Line] {

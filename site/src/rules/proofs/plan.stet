@@ -34,6 +34,10 @@ spec fn are_open_options(open: [List<Option>], rug: Rug, track: Track, path: [In
 
 spec fn Opening.is_for(self, rug: Rug, track: Track) -> Bool {
   are_open_options(@open, rug, track, @path)
+    and @spans.size == @open.size
+    and (every band, choices in @open {
+      every option in choices { @spans[band].least <= option.repeats <= @spans[band].most }
+    })
     and (every step in @path { 0 <= step < track.lines.size })
     and every counts: List<Int> {
       if shortening.are_open(rug, track, @path, counts) {
