@@ -1,6 +1,7 @@
 // What the weaver may do with a departure, and how each choice carries it into the remaining rows.
 import ./amendments { Accepted, Amendment, Change, Choice, Departure, Reach }
 import ./chart { Place }
+import ./clashes
 import ./design { Design }
 import ./plan { Plan }
 import ./rug { Rug }
@@ -8,6 +9,22 @@ import ./rug { Rug }
 // A departure can always be kept. An echo is offered only if it has somewhere to go, in rows that
 // haven't been woven.
 pub fn offered(rug: Rug, plan: Plan, departure: Departure) -> List<Accepted> {
+  claim plan.steps.is_empty() or result.first()?.choice == :keep
+  claim every offer in result { offer.departure == departure }
+
+  // Keep changes nothing outside the departure's own repeat, and has no echo that could clash.
+  claim every offer in result {
+    offer.choice != :keep or every it in offer.amendments {
+      clashes.source(offer, it) != :echoed and is_in_own_repeat(it, departure, plan)
+    }
+  }
+
+  // Apart from the departure's own rows, a choice reaches only rows that lie above every woven one.
+  // An echo at the far end may need the band that's on the loom to be as long as it still can be.
+  claim every offer in result {
+    stays_off_the_woven(offer.amendments, departure, plan, offer.choice)
+  }
+
   reached = plan.reached() else return []
   own = Amendment {
     band: departure.band,
@@ -37,6 +54,46 @@ pub fn offered(rug: Rug, plan: Plan, departure: Departure) -> List<Accepted> {
   choices
 }
 
+spec fn stays_off_the_woven(
+  amendments: [Amendment],
+  departure: Departure,
+  plan: Plan,
+  choice: Choice,
+) -> Bool {
+  every it in amendments {
+    if it.is_echo {
+      is_ahead(it, plan, may_lengthen: choice == :mirror)
+    } else {
+      is_in_own_repeat(it, departure, plan) and it.changes == departure.changes
+    }
+  }
+}
+
+spec fn is_in_own_repeat(amendment: Amendment, departure: Departure, plan: Plan) -> Bool {
+  repeats = plan.counts.get(departure.band) else return false
+  amendment.band == departure.band and every repeat: Int {
+    amendment.is_for(departure.band, repeat, repeats) == (repeat == departure.repeat)
+  }
+}
+
+// Whether it's clear of the woven rows with its band as it's charted now, or any longer.
+spec fn is_ahead(echo: Amendment, plan: Plan, may_lengthen: Bool) -> Bool {
+  (charted, longest) = (plan.counts.get(echo.band) else 0, plan.spans.get(echo.band)?.most else 0)
+  every step in plan.steps {
+    woven = plan.lines[step].place
+    shortest = if may_lengthen and woven.band == echo.band { longest } else { charted }
+    every repeats in shortest..=longest { lies_above(echo, woven, repeats) }
+  }
+}
+
+spec fn lies_above(echo: Amendment, place: Place, repeats: Int) -> Bool {
+  every repeat in 0..repeats {
+    if echo.is_for(echo.band, repeat, repeats) {
+      every change in echo.changes { place.parts() < (echo.band, repeat, change.row) }
+    }
+  }
+}
+
 // An echo in the departure's own repeat, if there's anything to change.
 fn within(own: Amendment, changes: [Change]) -> List<Amendment> {
   if changes.is_empty() { [] } else { [Amendment { ..own, changes, is_echo: true }] }
@@ -52,6 +109,9 @@ fn is_on_loom(departure: Departure, reached: Place) -> Bool {
 
 // A motif that's still shifted at the top row has to stay shifted, or its halves wouldn't meet.
 fn carried_shift(rug: Rug, plan: Plan, departure: Departure, reached: Place) -> List<Change> {
+  claim result.is_empty() or (is_on_loom(departure, reached) and departure.kind is :shifted(_))
+  claim every change in result { change.row > reached.row }
+
   :shifted(slide) = departure.kind else return []
   top_line = plan.lines[plan.next() - 1]
   if not is_on_loom(departure, reached) or rug.woven.last() != slide.apply(top_line.row) {
@@ -64,6 +124,9 @@ fn carried_shift(rug: Rug, plan: Plan, departure: Departure, reached: Place) -> 
 
 // Reflects a departure into the unwoven half of its own motif, if that motif is symmetrical.
 fn closing_rows(design: Design, departure: Departure, reached: Place) -> List<Change> {
+  claim result.is_empty() or is_on_loom(departure, reached)
+  claim every change in result { change.row > reached.row }
+
   if not is_on_loom(departure, reached) or departure.kind is :shifted(_) { return [] }
   axis = axis_of(design, departure.band) else return []
   height = design.height_of(departure.band)
@@ -102,6 +165,11 @@ fn at_far_end(
   repeat: Int,
   reached: Place,
 ) -> List<Amendment> {
+  proved require every step in plan.steps { plan.lines[step].place <= reached }
+  claim every it in result {
+    it.is_echo == motif.is_echo and is_ahead(it, plan, may_lengthen: true)
+  }
+
   twin = design.twin_of(motif.band)
   is_upside_down = design.rows_of(twin) == design.rows_of(motif.band).reversed()
   echo = Amendment { ..moved(design, motif, twin, is_upside_down), reach: :from_end(repeat) }
@@ -123,6 +191,11 @@ fn in_every_repeat(
   repeat: Int,
   reached: Place,
 ) -> List<Amendment> {
+  proved require every step in plan.steps { plan.lines[step].place <= reached }
+  claim every it in result {
+    it.is_echo == motif.is_echo and is_ahead(it, plan, may_lengthen: false)
+  }
+
   source = design.bands[motif.band]
   var echoes = List<Amendment>()
   for index, band in design.bands {
