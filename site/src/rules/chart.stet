@@ -152,8 +152,6 @@ pub fn band_height(rug: Rug, band: Size, repeats: Int) -> Int {
   reshaped = reshaped_rows(rug, band)
   var rows = 0
   for repeat in 0..repeats {
-    invariant rows == heights.of_repeats(rug, band, repeat, repeats)
-
     for row in 0..rug.design.height_of(band) {
       invariant rows
         == heights.of_repeats(rug, band, repeat, repeats)

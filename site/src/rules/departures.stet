@@ -33,7 +33,6 @@ pub fn find(rug: Rug, plan: Plan) -> List<Departure> {
     any repeat in repeats { repeat.has(it) }
   }
 
-  prove every it in worked { it.is_told(found) }
   prove if found.is_empty() {
     worked.flat_map(it => it.rows) == chart.rows_in(plan.cells[..worked.size])
   } by {

@@ -88,14 +88,6 @@ proof fn agree_or_vary(place: Place, rug: Rug, repeats: Int, tail: Int, earlier:
       and rug.accepted[later].at(place.band, place.repeat, place.row, repeats)
         is some((amendment, ours))
       and echo.is_echo {
-    most = rug.design.bands[place.band].most()
-    repeat = room.lengthened(place.repeat, repeats, most, tail)
-    prove 0 <= repeat < most
-      and echo.is_for(place.band, repeat, most)
-      and amendment.is_for(place.band, repeat, most)
     prove clashes.meets(rug.design, amendment, echo)
-    prove if clashes.conflict(rug.design.drawing_of(place.band), ours, theirs) {
-      clashes.would_spoil(rug.design, rug.accepted[earlier], amendment)
-    }
   }
 }

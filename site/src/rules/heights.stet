@@ -148,6 +148,7 @@ pub proof fn keeps_order(
   } else if low.1 < high.1 {
     repeats_grow(rug, low.0, low.1 + 1, high.1, repeats)
   } else {
+    // They're in the same repeat.
     rows_grow(rug, low.0, low.1, low.2 + 1, high.2, repeats)
   }
 }
@@ -158,6 +159,8 @@ pub proof fn is_in_chart(rug: Rug, counts: [Int], position: Int, band: Int, repe
 
   rows_grow(rug, band, repeat, row + 1, rug.design.drawing_of(band).size, counts[band])
   repeats_grow(rug, band, repeat + 1, counts[band], counts[band])
+
+  // Its band ends no later than the chart does.
   bands_grow(rug, counts, band + 1, counts.size)
 }
 

@@ -198,7 +198,6 @@ fn opening_after(rug: Rug, track: Track, options: [List<Option>], path: List<Int
     options[band].filter(option => spans[band].least <= option.repeats <= spans[band].most)
   })
 
-  prove every band, span in spans { span.is_open(rug, track, path, band) }
   prove every band, choices in open {
     every repeats: Int {
       if shortening.is_open(rug, track, path, band, repeats) {

@@ -126,6 +126,8 @@ pub fn Rug.redesign(edit self, take design: Design) {
   var kept = List<Accepted>()
   for index, it in @accepted {
     invariant every earlier in kept { @accepted[..index].has(earlier) }
+
+    // Those that are kept clash under the new design only if they did under the old.
     invariant if clashes.are_compatible(before, @accepted) { clashes.are_compatible(design, kept) }
 
     if not it.fits(design) { continue }

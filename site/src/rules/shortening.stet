@@ -95,11 +95,7 @@ pub proof fn keeps_its_line(
   claim heights.is_at(rug, counts, line_of(rug, track, counts, step), place.0, place.1, place.2)
 
   Place { band, repeat, row } = track.lines[step].place
-  prove heights.is_at(rug, longest(rug), step, band, repeat, row)
   (repeats, most, tail) = (counts[band], rug.design.bands[band].most(), track.stretches[band].tail)
-  prove is_possible(rug, track, path, band, repeats) and track.stretches[band].is_for(rug, band)
-  prove longest(rug)[band] == most and 0 <= tail <= repeats <= most
-  prove 0 <= place.1 < repeats and room.lengthened(place.1, repeats, most, tail) == repeat
   loses_whole_bands(rug, track, counts, dropped, step, counts.size)
   same_rows(rug, band, place.1, row, repeats, tail)
   same_rows(rug, band, place.1, row + 1, repeats, tail)
@@ -118,34 +114,18 @@ pub proof fn leaves_the_past(rug: Rug, track: Track, path: [Int], first: [Int], 
 
   if path.last() is some(top) {
     Place { band, repeat, row } = track.lines[top].place
-    prove heights.is_at(rug, longest(rug), top, band, repeat, row)
     prove every settled in 0..first.size {
       if track.is_past(top, settled) { first[settled] == second[settled] }
-    } by {
-      prove is_open(rug, track, path, settled, first[settled])
-        and is_open(rug, track, path, settled, second[settled])
     }
 
-    same_bands(rug, first, second, band)
     if not track.is_past(top, band) {
       tail = track.stretches[band].tail
-      prove is_possible(rug, track, path, band, first[band])
-        and is_possible(rug, track, path, band, second[band])
-      prove track.stretches[band].is_for(rug, band)
       same_head(rug, band, repeat, first[band], tail)
       same_head(rug, band, repeat, second[band], tail)
       same_rows(rug, band, repeat, row, first[band], tail)
       same_rows(rug, band, repeat, row, second[band], tail)
     }
   }
-}
-
-proof fn same_bands(rug: Rug, first: [Int], second: [Int], bands: Int) {
-  require 0 <= bands <= first.size == second.size
-  require every band in 0..bands { first[band] == second[band] }
-  claim heights.of_bands(rug, first, bands) == heights.of_bands(rug, second, bands)
-
-  if bands > 0 { same_bands(rug, first, second, bands - 1) }
 }
 
 proof fn loses_whole_bands(
@@ -168,7 +148,6 @@ proof fn loses_whole_bands(
 
   if bands > 0 {
     loses_whole_bands(rug, track, counts, dropped, step, bands - 1)
-    prove longest(rug)[bands - 1] == rug.design.bands[bands - 1].most()
   }
 }
 
@@ -234,10 +213,7 @@ proof fn same_layers(
   claim heights.layers_from(rug, from, band, repeat, row, repeats)
     == heights.layers_from(rug, from, band, on_track, row, most)
 
-  if from < rug.accepted.size {
-    same_layers(rug, from + 1, band, repeat, row, repeats, tail)
-    room.keeps_its_amendments(rug, band, repeat, repeats, tail)
-    prove rug.accepted[from].at(band, repeat, row, repeats)
-      == rug.accepted[from].at(band, on_track, row, most)
-  }
+  // The same amendments reach both places.
+  room.keeps_its_amendments(rug, band, repeat, repeats, tail)
+  if from < rug.accepted.size { same_layers(rug, from + 1, band, repeat, row, repeats, tail) }
 }

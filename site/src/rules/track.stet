@@ -132,10 +132,7 @@ fn stretch_of(rug: Rug, band: Int, lines: [Line]) -> Stretch {
       }
     }
 
-    spec before = (head, tail)
     for at, amendment in accepted.amendments {
-      invariant before.1 <= tail <= most and (tail == 0 or room.needs_tail(rug, band, tail))
-      invariant before.0 <= head and (head == 0 or room.needs_head(rug, band, head))
       invariant every it in accepted.amendments[..at] {
         room.head_for(it, band) <= head and min(room.tail_for(it, band), most) <= tail
       }
@@ -177,8 +174,6 @@ pub fn Track.spans(self, path: [Int]) -> List<Span> {
 
   var begun = List.filled(@stretches.size, 0)
   for index, step in path {
-    invariant begun.size == @stretches.size
-    invariant every done in path[..index] { 0 <= done < @lines.size }
     invariant every band, count in begun { @has_begun(path[..index], band, count) }
 
     Place { band, repeat, .. } = @lines[step].place
@@ -222,10 +217,6 @@ pub fn Track.shorten(self, step: Int, dropped: [Int]) -> Int {
 
   var line = step
   for band, stretch in @stretches {
-    invariant if @has_true_tails() and 0 <= step < @lines.size {
-      line == step - shortening.lost_below(self, step, dropped, band)
-    }
-
     if step >= stretch.tail_start { line -= dropped[band] }
   }
 

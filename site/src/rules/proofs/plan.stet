@@ -115,11 +115,8 @@ proof fn counts_were_tried(
 
   prove every band, pick in picks {
     opening.open[band].has(pick) and pick.repeats == counts[band]
-  } by {
-    prove shortening.is_open(rug, track, opening.path, band, counts[band])
   }
 
-  prove fit.is_choice(picks, opening.open)
   picks_add_up(rug, picks, counts, counts.size)
 }
 
@@ -127,16 +124,6 @@ proof fn counts_were_tried(
 proof fn half_a_row_is_nearest(rug: Rug, known: Candidate, opening: Opening) {
   require known.is_sound(rug) and 2 * known.distance <= rug.gauge().length
   claim opening.is_no_nearer(rug, known.distance)
-
-  prove every picks: List<Option> {
-    known.distance
-      <= fit.miss(opening.extra_rows + picks.sum(pick => pick.rows), rug.gauge(), rug.order.length)
-  } by {
-    ours = known.opening.extra_rows + known.picks.sum(pick => pick.rows)
-    theirs = opening.extra_rows + picks.sum(pick => pick.rows)
-    prove ours == theirs
-      or (ours * rug.gauge().length - theirs * rug.gauge().length).abs() >= rug.gauge().length
-  }
 }
 
 proof fn all_were_tried(rug: Rug, track: Track, opening: Opening, rows: Int) {

@@ -27,14 +27,4 @@ proof fn span_is_open(rug: Rug, track: Track, path: [Int], band: Int, begun: Int
   require span.most == if is_settled { span.least } else { stretch.most }
 
   claim span.is_open(rug, track, path, band)
-
-  prove stretch.is_for(rug, band)
-  prove every step in path { (step >= stretch.tail_start) == track.is_past(step, band) }
-  prove span.least <= stretch.most
-  prove every repeats: Int {
-    (span.least <= repeats <= stretch.most)
-      == shortening.is_possible(rug, track, path, band, repeats)
-  }
-
-  prove shortening.is_possible(rug, track, path, band, span.least)
 }
