@@ -212,7 +212,7 @@ fn expect_same_slip_again(start: Int, height: Int, slipped: [Row], kind: Kind) {
 
 const foreign_rows = [wool.Wool.walnut, :olive, :rose, :walnut].map(it => Row.plain(it, 51))
 
-test "several rows that are repeated, left out or added again in the next lozenges are the same slip" {
+test "several rows that are repeated, left out or added again in the next repeat are the same slip" {
   set_time_limit(2m)
 
   // The first row is ivory, so a slip just after it could as well be in the ground below.

@@ -85,28 +85,14 @@ pub fn Plan.new(rug: Rug) -> Plan {
   dropped = dropped_rows(options, best.picks)
   proof picks_are_open(rug, track, options, best.opening, best.picks, dropped)
   cells = chart.lay_out(rug, counts)
-  prove if clashes.are_compatible(rug.design, rug.accepted) {
-    every cell in cells { echoes.are_all_in(cell, rug, counts[cell.place.band]) }
-  } by {
-    prove every cell in cells { echoes.are_all_in(cell, rug, counts[cell.place.band]) } by {
-      band = cell.place.band
-      prove shortening.is_open(rug, track, best.opening.path, band, counts[band])
-      echoes.none_is_lost(cell, rug, counts[band], track.stretches[band].tail)
-    }
-  }
-
+  proof keeps_every_echo(rug, track, best.opening.path, counts, cells)
   proof heights.lines_are_placed(cells, rug, counts)
   lines = chart.lines_of(cells)
   proof heights.are_in_order(lines, rug, counts)
   steps = steps_in(rug, track, best.opening.path, counts, dropped, lines)
 
   spec total = steps.size + lines.size - ((steps.last() else -1) + 1)
-  proof picks_add_up(rug, best.picks, counts, counts.size)
-  prove best.opening.is_for(rug, track) and lines.size == best.picks.sum(pick => pick.rows)
-  prove (steps.last() else -1) + 1 == shortening.lines_done(rug, track, best.opening.path, counts)
-  prove best.opening.extra_rows
-    == steps.size - shortening.lines_done(rug, track, best.opening.path, counts)
-  prove total == best.opening.extra_rows + best.picks.sum(pick => pick.rows)
+  proof comes_to_its_picks(rug, track, best, counts, lines, steps)
   prove every at, path in paths { is_nearest(total, rug, track, path) } by {
     all_were_tried(rug, track, openings[at], total)
   }

@@ -5,11 +5,11 @@ part of plan
 spec fn are_options(options: [Option], rug: Rug, index: Int) -> Bool {
   band = rug.design.bands.get(index) else return false
   options.size == band.most() - band.least() + 1 and every at, option in options {
-    option.repeats == band.least() + at and is_true(option, rug, index)
+    option.repeats == band.least() + at and has_true_rows(option, rug, index)
   }
 }
 
-spec fn is_true(option: Option, rug: Rug, band: Int) -> Bool {
+spec fn has_true_rows(option: Option, rug: Rug, band: Int) -> Bool {
   option.rows == heights.of_repeats(rug, band, option.repeats, option.repeats)
 }
 
@@ -22,7 +22,8 @@ spec fn are_all_options(options: [List<Option>], rug: Rug) -> Bool {
 spec fn are_open_options(open: [List<Option>], rug: Rug, track: Track, path: [Int]) -> Bool {
   open.size == rug.design.bands.size and every band, choices in open {
     (every option in choices {
-      is_true(option, rug, band) and shortening.is_open(rug, track, path, band, option.repeats)
+      has_true_rows(option, rug, band)
+        and shortening.is_open(rug, track, path, band, option.repeats)
     })
       and every repeats: Int {
         if shortening.is_open(rug, track, path, band, repeats) {
@@ -86,7 +87,10 @@ proof fn picks_are_open(
 // The rows of some picks are those of the chart that has their repeats.
 proof fn picks_add_up(rug: Rug, picks: [Option], counts: [Int], bands: Int) {
   require 0 <= bands <= picks.size == counts.size
-  require every band, pick in picks { pick.repeats == counts[band] and is_true(pick, rug, band) }
+  require every band, pick in picks {
+    pick.repeats == counts[band] and has_true_rows(pick, rug, band)
+  }
+
   claim picks[..bands].sum(pick => pick.rows) == heights.of_bands(rug, counts, bands)
 
   if bands > 0 { picks_add_up(rug, picks, counts, bands - 1) }
@@ -143,5 +147,50 @@ proof fn all_were_tried(rug: Rug, track: Track, opening: Opening, rows: Int) {
     }
   } by {
     counts_were_tried(rug, track, opening, distance, counts)
+  }
+}
+
+// The length that the search judged is that of the rug that's charted.
+proof fn comes_to_its_picks(
+  rug: Rug,
+  track: Track,
+  best: Candidate,
+  counts: List<Int>,
+  lines: [Line],
+  steps: [Int],
+) {
+  spec path = best.opening.path
+
+  require best.opening.is_for(rug, track) and best.is_sound(rug)
+  require counts == best.picks.map(pick => pick.repeats)
+    and shortening.are_open(rug, track, path, counts)
+  require lines.size == heights.of_bands(rug, counts, counts.size)
+  require are_steps_for(steps, lines, rug, track, path, counts)
+
+  claim steps.size + lines.size - ((steps.last() else -1) + 1)
+    == best.opening.extra_rows + best.picks.sum(pick => pick.rows)
+
+  picks_add_up(rug, best.picks, counts, counts.size)
+  prove (steps.last() else -1) + 1 == shortening.lines_done(rug, track, path, counts)
+  prove best.opening.extra_rows == steps.size - shortening.lines_done(rug, track, path, counts)
+}
+
+// Counts that are open leave room for the amendments, so no echoes meet that weren't compared.
+proof fn keeps_every_echo(rug: Rug, track: Track, path: [Int], counts: [Int], cells: [Cell]) {
+  require track.is_for(rug) and shortening.are_open(rug, track, path, counts)
+  require every cell in cells {
+    heights.is_sized(cell, rug, counts) and chart.is_faithful(cell, rug, counts[cell.place.band])
+  }
+
+  claim if clashes.are_compatible(rug.design, rug.accepted) {
+    every cell in cells { echoes.are_all_in(cell, rug, counts[cell.place.band]) }
+  }
+
+  if clashes.are_compatible(rug.design, rug.accepted) {
+    prove every cell in cells { echoes.are_all_in(cell, rug, counts[cell.place.band]) } by {
+      band = cell.place.band
+      prove shortening.is_open(rug, track, path, band, counts[band])
+      echoes.none_is_lost(cell, rug, counts[band], track.stretches[band].tail)
+    }
   }
 }
