@@ -4,6 +4,7 @@ import ./chart { Cell, Line, Place }
 import ./clashes
 import ./echoes
 import ./fit { Option }
+import ./gauge { Gauge }
 import ./heights
 import ./rug { Rug }
 import ./shortening
@@ -216,22 +217,24 @@ fn opening_after(rug: Rug, track: Track, options: [List<Option>], path: List<Int
   opening
 }
 
-// A long stretch of identical rows can be read in hundreds of ways. So the gentlest are tried
-// first, and once one is within half a row of the order, those that must strain more are skipped.
+// A long stretch of identical rows can be read in hundreds of ways. So the likeliest are tried
+// first, and those that can't come as near are skipped. Once one is within half a row of the order,
+// so are those that must strain more.
 fn best_of(rug: Rug, openings: [Opening]) -> Candidate {
   claim openings.has(result.opening) and result.is_sound(rug)
   claim every opening in openings { opening.is_no_nearer(rug, result.distance) }
 
   var best: Candidate? = none
-  gentlest_first = openings.sorted_by(it => it.least_strain())
-  for index, opening in gentlest_first {
+  likeliest_first = openings.sorted_by(it => (it.least_distance(rug), it.least_strain()))
+  for index, opening in likeliest_first {
     invariant (best is none) == (index == 0)
     invariant if best is some(so_far) {
       openings.has(so_far.opening)
         and so_far.is_sound(rug)
-        and every tried in gentlest_first[..index] { tried.is_no_nearer(rug, so_far.distance) }
+        and every tried in likeliest_first[..index] { tried.is_no_nearer(rug, so_far.distance) }
     }
 
+    if best is some(known) and known.distance < opening.least_distance(rug) { continue }
     if best is some(known)
         and 2 * known.distance <= rug.gauge().length
         and known.strain < opening.least_strain() {
@@ -245,6 +248,25 @@ fn best_of(rug: Rug, openings: [Opening]) -> Candidate {
   }
 
   best else panic("the rows have no alignment")
+}
+
+// How far the order is beyond the shortest or the longest that the rug could be.
+fn Opening.least_distance(self, rug: Rug) -> Int {
+  claim @is_no_nearer(rug, result)
+
+  fewest = @open.map(options => options.map(option => option.rows).min() else 0)
+  most = @open.map(options => options.map(option => option.rows).max() else 0)
+  prove every picks: List<Option> {
+    if fit.is_choice(picks, @open) { fewest.sum() <= picks.sum(pick => pick.rows) <= most.sum() }
+  } by {
+    lies_between(picks, fewest, most, picks.size)
+  }
+
+  Gauge { rows, length } = rug.gauge()
+  ordered = rug.order.length * rows
+  over = (@extra_rows + fewest.sum()) * length - ordered
+  under = ordered - (@extra_rows + most.sum()) * length
+  max(max(over, under), 0)
 }
 
 fn Opening.least_strain(self) -> Int {

@@ -194,3 +194,11 @@ proof fn keeps_every_echo(rug: Rug, track: Track, path: [Int], counts: [Int], ce
     }
   }
 }
+
+proof fn lies_between(picks: [Option], fewest: [Int], most: [Int], bands: Int) {
+  require 0 <= bands <= picks.size and picks.size == fewest.size == most.size
+  require every band, pick in picks { fewest[band] <= pick.rows <= most[band] }
+  claim fewest[..bands].sum() <= picks[..bands].sum(pick => pick.rows) <= most[..bands].sum()
+
+  if bands > 0 { lies_between(picks, fewest, most, bands - 1) }
+}
