@@ -47,43 +47,68 @@ The rug is saved in the browser as you go. The page holds one at a time, and **S
 
 ## The rules that it keeps
 
-These are proved, for every rug:
+These are proved, for every rug. A proof says nothing of a call that panics. The files are in
+`site/src/rules/`, except for `app.stet`.
 
 - **Woven rows never change unless they're unpicked.** Each of a rug's other operations leaves them
   in place, and unpicking only takes rows off the top. The page unpicks only after the weaver has said
-  yes, and the same goes for the one function that puts another rug on the loom. (`rules/rug.stet`,
+  yes, and the same goes for the one function that puts another rug on the loom. (`rug.stet`,
   `app.stet`)
 - **Every row has the same number of knots,** whether it's designed, woven, echoed or redrawn.
-  (`rules/design.stet`, `rules/rug.stet`, `rules/plan.stet`)
+  (`design.stet`, `rug.stet`, `plan.stet`)
 - **Length is adjusted only in flexible bands,** within their limits. Every other band is charted as
-  often as it was designed. (`rules/plan.stet`)
+  often as it was designed. (`plan.stet`)
 - **A motif is never cut partway through.** The chart goes through every row of every repeat. Each is
   the design's own row, with no change but those of the accepted departures that reach it. So a
   motif gains or loses rows only where the weaver has kept or echoed a departure that does.
-  (`rules/chart.stet`, `rules/plan.stet`)
-- **Every echo that reaches a row is in it, knot for knot,** unless a later departure overrules it or
-  disagrees with it there. Telling which overrules which is only tested. (`rules/layers.stet`,
-  `rules/chart.stet`, `rules/plan.stet`)
-- **An echo that's found to clash is refused, and changes nothing.** Keep is never refused for a
-  clash. Finding the clashes is only tested. (`rules/rug.stet`)
-- **No other choice of repeats comes nearer to the ordered length,** among those that are still open.
-  Working out which are open, and how many rows each takes, is only tested. (`rules/fit.stet`)
+  (`chart.stet`, `plan.stet`)
+- **Nor is it cut in the rows that she's told to weave.** They're all the rest of that chart, from
+  just after the row where the alignment put her top one, however the bands have been shortened.
+  With no card open, the woven rows and the remaining ones are exactly the whole chart. Otherwise,
+  each row of the chart that they depart from is on a card. Those two hold even if the alignment is
+  wrong. They leave out a rug whose chart has no rows at all. (`plan.stet`, `departures.stet`)
+- **No other choice of repeats brings the rug nearer to its ordered length.** That's said of the
+  plan that the page shows, against every reading that the alignment gives and every choice that's
+  still open. A choice is open if it keeps each band within its limits, with room for its echoes and
+  the repeats that are begun, and doesn't lengthen a band that she has left or whose far-end echo she
+  has come to. (`plan.stet`, `shortening.stet`, `fit.stet`)
+- **An echo is refused just if it clashes, by the rule above, and then nothing changes.** The claim
+  states that rule afresh, and doesn't use the code's test. Keep is never refused for a clash, and
+  changes only its own repeat. (`clashes.stet`, `meetings.stet`, `rug.stet`, `choices.stet`)
+- **No accepted echo is lost.** It's in each row that it reaches, knot for knot, unless a later
+  departure reaches that row too and was woven on that echo, or was itself woven or kept in that
+  repeat. Nothing that's done to a rug can spoil this. It leaves out a rug that's opened with two
+  echoes that already clash, where the later has the rows. It also takes one change from each choice
+  for a row, and that none has two is only tested. (`echoes.stet`, `rug.stet`, `plan.stet`)
+- **An echo is offered only for rows above every woven one,** as those are read when it's offered,
+  with its band as long as it's charted or longer. For an echo at the far end of the band that's on
+  the loom, that's proved only with the band as long as it still can be. That the woven rows aren't
+  then read into the echo is only tested. (`choices.stet`)
+- **A shift stays in the rug's own columns.** The one on an undecided card is of at most four knots,
+  within the rug's width, even if it comes from a file. Carrying it moves no knot into or out of its
+  columns. (`slides.stet`, `departures.stet`)
 - **The wool for a list of rows is counted exactly,** and rounding never leaves it short. That the
-  page counts the right rows is only tested. (`rules/yarn.stet`)
+  page passes it the remaining rows is only tested. (`yarn.stet`)
+
+A rug that's loaded or opened is checked at run time, and refused if its rows or its choices don't
+fit its design. So is each change to a design.
 
 These are only tested:
 
-- Aligning the rows, and so knowing where in the chart the remaining rows begin.
-- Naming each departure, and where its echoes go.
+- That the alignment is the simplest reading of the rows, and finds all the readings that tie.
+- Naming each departure, which rows its card shows, and what its echoes are and where they go.
 - That deciding one departure changes no other. Every choice for every card is tried during random
-  sessions, and so is reconsidering each one.
-- Which echoes clash, and which is the newer word. After each move of random sessions, every echo
-  ahead has to be in the chart unless it was varied further.
-- Two small helpers that the claims share with the code: `Design.row_of`, which turns a flipped band
-  upside down, and `lines_of`, which lists the chart's rows in order.
+  sessions, and so is reconsidering each one. A slip that's made again in the next repeat is tried
+  with up to four rows repeated, added or left out.
+- That an accepted departure's own rows stay behind the weaver.
 - That following the chart raises no new departure and doesn't move the chart. This is tried after
   random sessions of weaving, slipping, choosing, measuring and unpicking.
+- That among the choices which come equally near, the one that's most like the design is taken.
 - All that the page draws, saves and loads. Its tests read the drawings back knot by knot.
+
+The random sessions are played on a small sampler, on the Azilal and Beni Ourain patterns, and on
+designs that are drawn from six rows, so that neighboring bands often share some. They're all 15
+knots wide, and none changes the design.
 
 ## Decisions where the brief is silent
 
@@ -99,13 +124,17 @@ These are only tested:
   that repeat.
 - Reconsidering an echo takes it out of the chart, so any of its rows that are already woven get
   cards of their own. A departure from that very echo is read afresh, and may go with it. If the
-  echo left out rows that the weaver has passed, the rows from that repeat up are aligned afresh.
+  echo left out rows that the weaver has passed, the rows from that repeat up are aligned afresh,
+  though not those up to another accepted departure.
+- If rows that follow the design could be read as a new echo, as in a plain band, they keep their
+  places and the echo comes after them.
 - A shift that's carried to the top of its motif takes along any echo that was in those rows. It
   keeps that until the shift itself is reconsidered.
 - A rug from the first release may have two echoes that clash. The later one then has those rows.
   Its other echoes are blended, so rows that were woven without one of them show as a departure.
 - A shift is of up to four knots. A larger one is reported as a variation.
-- Redrawing or moving a band reopens the choices that touch it. Undo is for the design alone.
+- Redrawing or moving a band reopens the choices that touch it. Lengthening one can move an echo at
+  its far end into a clash, and the later of the two is then reopened. Undo is for the design alone.
 - A row has 15 to 160 knots, from a shelf of ten wools. A design has up to 1,000 rows with its
   flexible bands at their longest, and a loom holds up to 1,500.
 
@@ -116,7 +145,8 @@ after each change: `chart` lays out the design with its `amendments`, `align` fi
 that `track`, and `fit` chooses the repeats. Then `departures` names what differs, and `choices` turns
 a departure into amendments. Each choice saves the rows' `readings`, which `align` and `departures`
 then keep to. `meetings` says whether two echoes clash, and `layers` blends those that don't.
-`site/src/workshop.stet` holds the state, and `site/src/views/` draws it.
+`clashes`, `echoes`, `room`, `heights`, `shortening` and `proofs/` are only for claims, and aren't
+built. `site/src/workshop.stet` holds the state, and `site/src/views/` draws it.
 
 The page uses Stet's look, tabs, dialogs, toasts, tooltips, icons, file button, data tables, sortable
 list, zoomable picture and undo. It leaves out diff_view, which compares text and not knots, and
