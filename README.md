@@ -72,7 +72,7 @@ These are proved, for every rug. A proof says nothing of a call that panics. The
   still open. A choice is open if it keeps each band within its limits, with room for its echoes and
   the repeats that are begun, and doesn't lengthen a band that she has left or whose far-end echo she
   has come to. (`plan.stet`, `shortening.stet`, `fit.stet`)
-- **An echo is refused just if it clashes, by the rule above, and then nothing changes.** The claim
+- **An echo is refused for a clash just if the rule above says so, and nothing changes.** The claim
   states that rule afresh, and doesn't use the code's test. Keep is never refused for a clash, and
   changes only its own repeat. (`clashes.stet`, `meetings.stet`, `rug.stet`, `choices.stet`)
 - **No accepted echo is lost.** It's in each row that it reaches, knot for knot, unless a later
@@ -103,6 +103,8 @@ These are only tested:
 - That an accepted departure's own rows stay behind the weaver.
 - That following the chart raises no new departure and doesn't move the chart. This is tried after
   random sessions of weaving, slipping, choosing, measuring and unpicking.
+- Three one-line helpers that the claims share with the code: `Rug.gauge`, which takes the last
+  measurement, and `Band.least` and `Band.most`.
 - That among the choices which come equally near, the one that's most like the design is taken.
 - All that the page draws, saves and loads. Its tests read the drawings back knot by knot.
 

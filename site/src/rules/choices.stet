@@ -5,6 +5,8 @@ import ./clashes
 import ./design { Design }
 import ./plan { Plan }
 import ./rug { Rug }
+import ./slides { Slide }
+import ./wool { Row }
 
 // A departure can always be kept. An echo is offered only if it has somewhere to go, in rows that
 // haven't been woven.
@@ -112,6 +114,16 @@ fn carried_shift(rug: Rug, plan: Plan, departure: Departure, reached: Place) -> 
   claim result.is_empty() or (is_on_loom(departure, reached) and departure.kind is :shifted(_))
   claim every change in result { change.row > reached.row }
 
+  // Outside the shift's own columns, each row stays as it was charted.
+  claim if departure.kind is :shifted(moved) {
+    every change in result {
+      any cell in plan.cells {
+        cell.place == Place { ..reached, row: change.row }
+          and differ_only_within(change.rows, cell.rows, moved)
+      }
+    }
+  }
+
   :shifted(slide) = departure.kind else return []
   top_line = plan.lines[plan.next() - 1]
   if not is_on_loom(departure, reached) or rug.woven.last() != slide.apply(top_line.row) {
@@ -120,6 +132,14 @@ fn carried_shift(rug: Rug, plan: Plan, departure: Departure, reached: Place) -> 
 
   ahead = plan.cells.filter(cell => cell.place.is_with(reached) and cell.place.row > reached.row)
   ahead.map(cell => Change { row: cell.place.row, rows: cell.rows.map(row => slide.apply(row)) })
+}
+
+spec fn differ_only_within(rows: [Row], charted: [Row], slide: Slide) -> Bool {
+  rows.size == charted.size and every at, row in charted {
+    rows[at].knots.size == row.knots.size and every column, wool in row.knots {
+      slide.from <= column < slide.to or rows[at].knots[column] == wool
+    }
+  }
 }
 
 // Reflects a departure into the unwoven half of its own motif, if that motif is symmetrical.

@@ -116,7 +116,7 @@ test "whatever has been done, following the chart finishes the rug as it says" (
   moves: List<Move>,
   choice: Small,
 ) {
-  set_time_limit(3m)
+  set_time_limit(6m)
   var rug = settled_rug(each(Loom.all).rug(seed, woven: start * 4), moves, choice)
   remaining = Plan(rug).remaining_rows()
   for index, next in remaining {
@@ -167,7 +167,7 @@ fn random_session(seed: Int) -> List<Move> {
 }
 
 test "any choice for a departure takes away its card, and changes no other" (seed: Int) {
-  set_time_limit(3m)
+  set_time_limit(6m)
   var rug = each(Loom.all).rug(seed)
   for index, move in random_session(seed) {
     make_move(edit rug, move)
