@@ -60,6 +60,21 @@ test "a shift that the weaver has come back from isn't carried" {
   expect remaining_after(:keep, rug_with(woven)) == sampler().rows()[6..]
 }
 
+test "a shift is carried although its top row has a wrong knot too" {
+  shifted = rows("9I C 5I / 8I CMC 4I / 7I CMSMC 3I / 6I CMSSSMC 2I")
+  var rug = rug_with(hem + shifted[..2] + [row("O 6I CMSMC 3I")])
+  for _ in 0..2 { rug.accept(offered_for(rug)[0]) }
+  expect Plan(rug).remaining_rows()[..4] == shifted.reversed()
+}
+
+test "a shift that she has come back from isn't carried over bare ground" {
+  var woven = helpers.azilal[..70].list()
+
+  // This is the foot of the small cross that's left of the eye.
+  woven[66] = Slide { from: 4, to: 12, by: 1 }.apply(woven[66])
+  expect remaining_after(:keep, helpers.azilal_rug(woven)) == helpers.azilal[70..]
+}
+
 test "an echoed repeat lengthens the far end, and the flexible bands make room" {
   remaining = remaining_after(:mirror, rug_with([hem[0], hem[1], hem[1], hem[2]]))
   expect remaining.ends_with(diamond + [hem[2], hem[1], hem[1], hem[0]])
