@@ -1,6 +1,6 @@
 // What the weaver may do with a departure, and how each choice carries it into the remaining rows.
 import ./amendments { Accepted, Amendment, Change, Choice, Departure, Reach }
-import ./chart { Place }
+import ./chart { Line, Place }
 import ./clashes
 import ./design { Design }
 import ./plan { Plan }
@@ -125,13 +125,33 @@ fn carried_shift(rug: Rug, plan: Plan, departure: Departure, reached: Place) -> 
   }
 
   :shifted(slide) = departure.kind else return []
-  top_line = plan.lines[plan.next() - 1]
-  if not is_on_loom(departure, reached) or rug.woven.last() != slide.apply(top_line.row) {
+  if not is_on_loom(departure, reached) or not is_still_shifted(rug, plan, departure, slide) {
     return []
   }
 
   ahead = plan.cells.filter(cell => cell.place.is_with(reached) and cell.place.row > reached.row)
   ahead.map(cell => Change { row: cell.place.row, rows: cell.rows.map(row => slide.apply(row)) })
+}
+
+// A row may be bare where the shift is, or have a slip of its own. So the highest row that's nearer
+// to one position than to the other decides, unless it's a later shift that has been kept.
+fn is_still_shifted(rug: Rug, plan: Plan, shift: Departure, slide: Slide) -> Bool {
+  for index in reverse shift.end..rug.woven.size {
+    kept = rug.accepted.filter(it => it.departure.first <= index < it.departure.end)
+    if kept.any(it => it.departure.kind is :shifted(_)) { return false }
+
+    (woven, charted) = (rug.woven[index], before_keeping(plan.lines[plan.steps[index]], kept))
+    (shifted, unshifted) = (woven.differences(slide.apply(charted)), woven.differences(charted))
+    if shifted.size != unshifted.size { return shifted.size < unshifted.size }
+  }
+
+  true
+}
+
+// What the chart had for a woven line, before the departures in that row were written into it.
+fn before_keeping(line: Line, kept: [Accepted]) -> Row {
+  charted = kept.flat_map(it => it.departure.charted).filter(it => it.row == line.place.row)
+  charted.flat_map(it => it.rows).first() else line.row
 }
 
 spec fn differ_only_within(rows: [Row], charted: [Row], slide: Slide) -> Bool {
