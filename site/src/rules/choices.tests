@@ -110,6 +110,14 @@ test "an echo at the far end isn't taken to be rows that are already woven" {
   expect cards_of(rug) == before
 }
 
+test "an echo at the far end stays ahead when another departure is decided" {
+  var rug = rug_of([([ground], 1, none), (hem, 1, none), ([ground], 3, from_to(1, 4))])
+  rug.weave([ground, ground, hem[0], row("7S N 7S"), hem[2], ground, ground])
+  rug.accept(offered_for(rug)[1])
+  expect Plan(rug).remaining_rows() == [ground, ground]
+  expect remaining_after(:keep, rug) == [ground, ground]
+}
+
 test "a motif with a spare row at one end still closes about its own middle" {
   (below, above) = each((0, 1), (1, 0))
   var motifs = sampler().motifs
