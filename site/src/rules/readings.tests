@@ -1,7 +1,7 @@
 import json
 import ./choices
 import ./design { Design }
-import ./helpers { diamond, hem, rug_with, sampler }
+import ./helpers { diamond, from_to, ground, hem, row, rug_of, rug_with, sampler }
 import ./slides { Slide }
 
 // The hem's first row is doubled and kept, and the diamond is shifted and undecided.
@@ -42,4 +42,33 @@ test "a damaged reading does no harm to the cards" {
   [departure] = departures.find(rug, plan) else panic("there should be one")
   expect departure.kind is :shifted(slide) and slide.fits(15)
   expect (departure.first, departure.end) == (4, 11)
+}
+
+// Makes the choice at this position for the lowest undecided departure, or else the last on offer.
+fn decide(edit rug: Rug, choice: Int) {
+  plan = Plan(rug)
+  offers = choices.offered(rug, plan, departures.find(rug, plan)[0])
+  rug.accept(offers[min(choice, offers.size - 1)])
+}
+
+type Step = decide | reconsider | measure_short | measure_long
+
+// In a plain band, an echo that repeats or leaves out a row looks just like the design's own rows.
+test "rows that were woven before an echo are never read as it, whatever is done next" {
+  set_time_limit(2m)
+  (near, far, choice) = (each(1, 3, 4), each(1..=4), each(1, 2))
+  var rug = rug_of([([ground], 2, none), (hem, 1, none), ([ground], 5, from_to(1, 7))])
+  varied_hem = [hem[0], row("7S N 7S"), hem[2]]
+  rug.weave(List.filled(near, ground) + varied_hem + List.filled(far, ground))
+  decide(edit rug, choice)
+  for step in [each(Step.all), each(Step.all), each(Step.all)] {
+    match step {
+      :decide => if rug.accepted.size == 1 { decide(edit rug, 0) }
+      :reconsider => if rug.accepted.size == 2 { rug.reconsider(copy rug.accepted[1]) }
+      :measure_short => rug.measure(6 * rug.woven.size)
+      :measure_long => rug.measure(16 * rug.woven.size)
+    }
+
+    expect not departures.worked_cells(rug, Plan(rug)).any(it => it.cell.echoes(0))
+  }
 }
