@@ -1,10 +1,12 @@
 // How the woven rows were read when the weaver last made or took back a choice. A choice changes
 // the chart that they're aligned with, so without this it could change what they're taken to be.
+import ./align
 import ./amendments { Accepted, Departure }
 import ./chart { Cell, Place }
 import ./departures { Worked }
 import ./plan { Plan }
 import ./rug { Rug }
+import ./track { Track }
 
 // The place that a woven row belongs to. `from_end` is there if its repeat was one of those that
 // are counted from the end of their band.
@@ -29,16 +31,24 @@ pub fn before_accepting(rug: Rug, accepted: Accepted) -> (Reading, Reading) {
   (reading, Reading { ..reading, pins })
 }
 
-// Whether rows that were woven before the latest choice are read as its echo. That can happen where
-// the echo looks like the rows that follow the design, as a doubled row does in a plain band.
+// Whether rows that were woven before the latest choice could be read as its echo. That can happen
+// where the echo looks like the rows that follow the design, as a doubled row does in a plain band.
+// Every reading counts, since the next measurement may favor another.
 pub fn has_woven_echo(rug: Rug) -> Bool {
   latest = rug.accepted.last() else return false
   unpinned = rug.woven[rug.reading.pins.size..]
   echoed = latest.amendments.filter(it => it.is_echo).flat_map(it => it.changes)
 
-  // A plan is slow to work out, and most echoes are like none of those rows.
-  echoed.any(change => change.rows.size != 1 or unpinned.has(change.rows[0]))
-    and departures.worked_cells(rug, Plan(rug)).any(it => it.cell.echoes(rug.accepted.size - 1))
+  // The rows are slow to align, and most echoes are like none of them.
+  if not echoed.any(change => change.rows.size != 1 or unpinned.has(change.rows[0])) {
+    return false
+  }
+
+  cells = chart.lay_out(rug, rug.design.bands.map(band => Int(band.most())))
+  lowest = cells.first_where(cell => cell.echoes(rug.accepted.size - 1))?.place else return false
+  track = Track(rug)
+  align.best_paths(track, rug.woven)
+    .any(path => path.any(step => track.lines[step].place >= lowest))
 }
 
 pub fn before_reconsidering(rug: Rug, accepted: Accepted) -> Reading {
@@ -77,7 +87,8 @@ fn reading_of(rug: Rug, plan: Plan) -> Reading {
     end = if worked.count == 1 and rows.size == 1 { pins.size } else { pins.size + 1 }
   }
 
-  pins.truncate(end)
+  // Any that were pinned to keep them out of an echo stay so.
+  pins.truncate(max(end, rug.reading.pins.size))
   Reading { pins, undecided: departures.find(rug, plan), woven: rug.woven.size }
 }
 
