@@ -186,6 +186,18 @@ test "a slip in the top row is still settled by the next rows, after a choice fo
   expect cards_of(rug) == [(:omitted, 7, 8)]
 }
 
+test "a slip in the top row isn't read again while she follows the chart" {
+  motif = rows("15I / 7I C 7I / 7I C 7I / 15I")
+  olive = helpers.recolored(motif, :ivory, :olive)
+  var rug = rug_of([(motif, 2, none), (hem, 1, none)])
+  rug.weave(motif[..2] + olive[2..] + olive[..2])
+  rug.accept(offered_for(rug).first_where(it => it.choice == :always) else panic("not offered"))
+  expect cards_of(rug) == [(:varied, 4, 6)]
+  helpers.expect_to_hold_still(copy rug)
+  rug.weave(olive[2..] + hem)
+  expect cards_of(rug) == [(:varied, 4, 6)]
+}
+
 type Slip = recolored | shifted | doubled | left_out | added
 
 // One repeat of a motif, with a slip in it.
