@@ -238,6 +238,23 @@ test "a choice that's taken back at once leaves just the cards that there were" 
   }
 }
 
+test "the chart holds still while it's followed with cards open, and no card is added" (seed: Int) {
+  set_time_limit(6m)
+  var rug = each(Loom.all).rug(seed, woven: 3)
+  for move in echoing_session(seed) {
+    make_move(edit rug, move)
+    if not (move is :choose(_, _) | :reconsider(_)) { continue }
+    (remaining, cards) = (Plan(rug).remaining_rows(), cards_of(rug).size)
+    var followed = copy rug
+    for index, next in remaining.first_items(2) {
+      followed.weave([next])
+      plan = Plan(followed)
+      expect plan.remaining_rows() == remaining[index + 1..]
+      expect departures.find(followed, plan).size <= cards
+    }
+  }
+}
+
 // What a choice echoes at a place, if anything.
 fn echoed_at(accepted: Accepted, place: Place, repeats: Int) -> List<Row>? {
   echoes = accepted.amendments.filter(it => {
