@@ -7,6 +7,7 @@ import ./departures { Worked }
 import ./plan { Plan }
 import ./rug { Rug }
 import ./track { Track }
+import ./wool { Row }
 
 // The place that a woven row belongs to. `from_end` is there if its repeat was one of those that
 // are counted from the end of their band.
@@ -97,12 +98,17 @@ fn pin_of(worked: Worked, plan: Plan) -> Pin {
   Pin { place, from_end: plan.from_end(place.band, place.repeat) }
 }
 
-// The next rows may show that an undecided slip in the top row was something else, unless a
-// departure that has been accepted rests on that row too.
-pub fn Reading.free_top_row(edit self, accepted: [Accepted]) {
-  if accepted.any(it => it.departure.end == @woven) { return }
-  if @undecided.any(it => it.end == @woven) { @pins.truncate(max(@woven - 1, 0)) }
+// Rows that leave the chart may show that an undecided slip in what was the top row was something
+// else, unless a departure that has been accepted rests on that row too.
+pub fn may_reread_top_row(rug: Rug, next_rows: [Row]) -> Bool {
+  Reading { pins, undecided, woven } = rug.reading
+  pins.size >= woven
+    and undecided.any(it => it.end == woven)
+    and not rug.accepted.any(it => it.departure.end == woven)
+    and not Plan(rug).remaining_rows().starts_with(next_rows)
 }
+
+pub fn Reading.free_top_row(edit self) { @pins.truncate(max(@woven - 1, 0)) }
 
 // Forgets all but the first `kept` rows.
 pub fn Reading.truncate(edit self, kept: Size) {

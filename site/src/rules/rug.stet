@@ -64,7 +64,7 @@ pub fn Rug.weave(edit self, rows: [Row]) {
 
   if not wool.all_have_width(rows, @design.width) { fail Refusal.wrong_width }
   if @woven.size + rows.size > max_woven { fail Refusal.loom_is_full }
-  @reading.free_top_row(@accepted)
+  if readings.may_reread_top_row(self, rows) { @reading.free_top_row() }
   @woven.extend(rows)
 }
 
