@@ -97,6 +97,9 @@ test "a damaged file is refused" {
     ("CCCCCCCNCCCCCCC", "CCCCCCCNCCCCCC"),
     (`"band":0`, `"band":7`),
     (`"row":0`, `"row":3`),
+    (`"band":6,"reach"`, `"band":7,"reach"`),
+    (`"from_end":0`, `"from_end":1`),
+    (`"row":2`, `"row":3`),
     (`"motif":3`, `"motif":4`),
     (`"woven"`, `woven`),
   )
