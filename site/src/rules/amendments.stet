@@ -50,6 +50,13 @@ pub spec fn Amendment.is_for(self, band: Int, repeat: Int, repeats: Int) -> Bool
   }
 }
 
+// Whether each of its changes is for a row of the chart, when its band is at its longest.
+spec fn Amendment.has_a_place(self, design: Design) -> Bool {
+  most = design.bands.get(@band)?.most() else return false
+  (any repeat in 0..most { @is_for(@band, repeat, most) })
+    and every change in @changes { change.row < design.drawing_of(@band).size }
+}
+
 pub type Choice = keep | close | mirror | always
 
 pub data Accepted { departure: Departure, choice: Choice, amendments: List<Amendment> }
@@ -72,6 +79,10 @@ pub spec fn Accepted.at(
 // Whether its rows have the design's width, and its departure is at a place that the design has. A
 // file could hold anything.
 pub fn Accepted.fits(self, design: Design) -> Bool {
+  claim if result {
+    every amendment in @amendments { amendment.has_a_place(design) }
+  }
+
   @departure.fits(design)
     and @amendments.all(amendment => all_have_width(amendment.changes, design.width))
 }
