@@ -76,15 +76,29 @@ pub spec fn Accepted.at(
   (amendment, try amendment.changes.first_where(change => change.row == row))
 }
 
-// Whether its rows have the design's width, and its departure is at a place that the design has. A
-// file could hold anything.
+// Whether its rows have the design's width, and are for places that the design has. A file could
+// hold anything.
 pub fn Accepted.fits(self, design: Design) -> Bool {
   claim if result {
     every amendment in @amendments { amendment.has_a_place(design) }
   }
 
-  @departure.fits(design)
-    and @amendments.all(amendment => all_have_width(amendment.changes, design.width))
+  @departure.fits(design) and @amendments.all(amendment => amendment.fits(design))
+}
+
+fn Amendment.fits(self, design: Design) -> Bool {
+  claim if result { @has_a_place(design) }
+
+  band = design.bands.get(@band) else return false
+  motif = design.motifs.get(band.motif) else return false
+  index = match @reach {
+    :from_start(index) | :from_end(index) | :onward(index) => index
+  }
+
+  prove @is_for(@band, index, band.most()) or @is_for(@band, band.most() - 1 - index, band.most())
+  index < band.most()
+    and @changes.all(change => change.row < motif.rows.size)
+    and all_have_width(@changes, design.width)
 }
 
 pub fn Departure.fits(self, design: Design) -> Bool {
