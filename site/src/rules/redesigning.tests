@@ -1,0 +1,46 @@
+// What becomes of the weaver's place, cards and choices when the design is changed under them.
+import ./amendments { Choice }
+import ./choices { offered }
+import ./departures
+import ./design { Band, Motif }
+import ./editing { Edit }
+import ./helpers { cards_of, diamond, from_to, ground, hem, row, rug_of, rug_with, sampler, wave }
+import ./plan { Plan }
+import ./rug { Rug }
+
+// Makes a choice for the lowest undecided departure.
+fn decide(edit rug: Rug, choice: Choice) {
+  plan = Plan(rug)
+  offers = offered(rug, plan, departures.find(rug, plan)[0])
+  rug.accept(offers.first_where(it => it.choice == choice) else panic("not offered"))
+}
+
+fn edit_design(edit rug: Rug, change: Edit) { rug.redesign(editing.apply(rug.design, change)) }
+
+test "renaming a motif loses no echo" {
+  var rug = rug_of([([ground], 1, none), (hem, 1, none), ([ground], 3, from_to(1, 4))])
+  rug.weave([ground, ground] + hem + [ground, ground])
+  decide(edit rug, :mirror)
+  edit_design(edit rug, :set_motif(1, Motif { name: "Selvedge", rows: hem }))
+  expect Plan(rug).remaining_rows() == [ground, ground]
+}
+
+test "a kept variation isn't charted again when the last band is made flexible" {
+  (ivory, olive) = (row("15I"), row("15O"))
+  var rug = rug_of([([ivory, ivory, ground], 8, none), (wave, 1, none), (hem, 1, none)])
+  rug.weave([ground])
+  decide(edit rug, :always)
+  rug.weave(List.filled(5, ground) + [olive])
+  decide(edit rug, :keep)
+  rug.reconsider(copy rug.accepted[0])
+  edit_design(edit rug, :set_band(editing.with_flexibility(rug.design.bands[2], true)))
+  expect not Plan(rug).remaining_rows().has(olive) and rug.accepted.size == 1
+}
+
+test "a band that was left out comes back if it's the only one that's left" {
+  var rug = rug_of([(hem, 1, none), (diamond, 1, none)])
+  rug.weave(diamond)
+  decide(edit rug, :keep)
+  edit_design(edit rug, :remove_band(1))
+  expect rug.accepted.is_empty() and Plan(rug).total_rows() >= diamond.size
+}
