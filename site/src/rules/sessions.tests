@@ -5,8 +5,10 @@ import ./chart { Place }
 import ./choices { offered }
 import ./departures
 import ./design { Band, Design, Leeway, Motif }
+import ./editing { Edit }
 import ./helpers { card_of, cards_of, expect_to_hold_still, hem, rug_with, sampler }
 import ./outlook
+import ./pairing
 import ./patterns { Pattern }
 import ./plan { Plan }
 import ./rug { Clash, Order, Rug }
@@ -383,6 +385,82 @@ test "each card lists every row ahead that its echo reaches, and no place twice"
     for ahead, line in plan.remaining() {
       if echoed_at(accepted, line.place, plan.counts[line.place.band]) is none { continue }
       expect finding.echoes.any(it => it.first <= rug.woven.size + ahead < it.end)
+    }
+  }
+}
+
+// One of the changes that the Design tab can make.
+fn random_edit(design: Design, seed: Int) -> Edit {
+  var rng = random.new(seed)
+  band = design.bands[rng.below(design.bands.size)]
+  var motif = design.motifs[band.motif]
+  match rng.below(12) {
+    0..=1 => return :set_band(editing.with_repeats(band, 1 + rng.below(band.repeats + 2)))
+    2..=3 => return :set_band(editing.with_flexibility(band, band.leeway is none))
+    4 => return :set_band(Band { ..band, is_flipped: not band.is_flipped })
+    5 => return :set_band(Band { ..band, motif: rng.below(design.motifs.size) })
+    6 => return :add_band
+    7 => return :remove_band(band.id)
+    8 => return :order_bands(design.bands.map(it => it.id).filter(id => id != band.id))
+    9 => motif.rows[0].knots[rng.below(design.width)] = :olive
+    10 => motif.rows.push(copy motif.rows[0])
+    else => motif.rows.truncate(max(motif.rows.size - 1, 1))
+  }
+
+  :set_motif(band.motif, motif)
+}
+
+fn edit_at_random(edit rug: Rug, seed: Int) {
+  rug.redesign(editing.apply(rug.design, random_edit(rug.design, seed)) catch _ { return })
+}
+
+test "renaming a motif changes no card and no row ahead" (seed: Int) {
+  set_time_limit(3m)
+  var rug = each(Loom.all).rug(seed, woven: 3)
+  for index, move in echoing_session(seed) {
+    make_move(edit rug, move)
+    if index % 4 != 3 { continue }
+    var renamed = copy rug
+    motif = Motif { ..rug.design.motifs[0], name: "Renamed" }
+    renamed.redesign(editing.apply(rug.design, :set_motif(0, motif)))
+    expect Plan(renamed).remaining_rows() == Plan(rug).remaining_rows()
+    expect outlook.findings(renamed, Plan(renamed)) == outlook.findings(rug, Plan(rug))
+  }
+}
+
+test "a change beyond the next band leaves the cards as the last choice did" (seed: Int) {
+  set_time_limit(3m)
+  var rug = each(Loom.all).rug(seed, woven: 3)
+  for index, move in echoing_session(seed) {
+    accepted = rug.accepted.size
+    make_move(edit rug, move)
+    if rug.accepted.size <= accepted { continue }
+    var edited = copy rug
+    edit_at_random(edit edited, seed +% index)
+    near = rug.design.bands.slice(0, (Plan(rug).reached()?.band else 0) + 2) else continue
+    is_beyond = edited.design.bands.starts_with(near)
+      and near.all(band => edited.design.motifs[band.motif] == rug.design.motifs[band.motif])
+    if is_beyond and edited.accepted == rug.accepted { expect cards_of(edited) == cards_of(rug) }
+  }
+}
+
+test "however the design is changed, a choice that stands is for the rows it was" (seed: Int) {
+  set_time_limit(6m)
+  var rug = each(Loom.all).rug(seed, woven: 3)
+  for index, move in echoing_session(seed) {
+    make_move(edit rug, move)
+    if index % 4 == 3 { edit_at_random(edit rug, seed +% index) }
+    plan = Plan(rug)
+    expect plan.steps.size == rug.woven.size
+
+    // Compare sets its first row, or the gap before it, beside one of the rows that it changes.
+    pairs = pairing.pairings(rug, plan)
+    for accepted in rug.accepted {
+      Departure { kind, band, first, changes, .. } = accepted.departure
+      expect pairs.any(pair => {
+        (pair.index == first or (kind == :omitted and pair.index + 1 == first))
+          and (pair.place.band, pair.place.row) == (band, changes[0].row)
+      })
     }
   }
 }
