@@ -121,9 +121,12 @@ knots wide, and none changes the design.
   readings, and the next row or two usually settle it.
 - Keeping, echoing or reconsidering a departure leaves every other undecided one with its kind and
   its rows. The rows up to the last departure keep the places that they had then, until they're
-  unpicked or the design is changed, though an undecided slip in the very last row can still be
-  settled by the next. A variation that's woven again in its band's next repeat is a variation of
-  that repeat.
+  unpicked, though an undecided slip in the very last row can still be settled by later rows that
+  leave the chart. A variation that's woven again in its band's next repeat is a variation of that
+  repeat.
+- Changing a band reads the woven rows afresh from the band before it, since it may have been
+  changed to suit them. The rows of accepted departures keep their places, and a choice is reopened
+  if they can't. Renaming a motif changes nothing else.
 - Reconsidering an echo takes it out of the chart, so any of its rows that are already woven get
   cards of their own. A departure from that very echo is read afresh, and may go with it. If the
   echo left out rows that the weaver has passed, the rows from that repeat up are aligned afresh,

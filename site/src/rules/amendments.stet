@@ -29,6 +29,11 @@ pub fn Departure.position(self) -> (Size, Size, Size, Size) {
   (@first, @band, @repeat, @changes[0].row)
 }
 
+// The first woven row that's among its changes. Those below `first` were woven as charted.
+pub fn Departure.start(self) -> Int {
+  @first - @changes[0].rows.common_prefix(@charted[0].rows).size
+}
+
 // Which repeats of a band an amendment is for. An echo at the far end is counted from the end of
 // its band, so that it stays in place when the band is made longer or shorter.
 pub type Reach = from_start(Size) | from_end(Size) | onward(Size)

@@ -26,6 +26,11 @@ pub fn Cell.echoes(self, accepted: Int) -> Bool {
   @layers.any(layer => layer.source != :woven and layer.accepted == accepted)
 }
 
+// Whether some of that departure's own rows were woven here.
+pub fn Cell.has_rows_of(self, accepted: Int) -> Bool {
+  @layers.any(layer => layer.source == :woven and layer.accepted == accepted)
+}
+
 // One row to weave.
 pub data Line { place: Place, row: Row, is_amended: Bool }
 

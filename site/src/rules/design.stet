@@ -115,6 +115,19 @@ pub fn Design.twin_of(self, band: Int) -> Int {
   sharing[sharing.size - 1 - sharing.count(other => other < band)]
 }
 
+// The position of the first band that isn't as it was in another design, if there is one. A motif's
+// name and its place among the motifs don't count.
+pub fn Design.first_change_from(self, before: Design) -> Size? {
+  for index, band in @bands {
+    was = before.bands.get(index) else return index
+    is_same = (band.id, band.repeats, band.leeway) == (was.id, was.repeats, was.leeway)
+      and @rows_of(index) == before.rows_of(index)
+    if not is_same { return index }
+  }
+
+  if @bands.size < before.bands.size { @bands.size } else { none }
+}
+
 pub data SavedDesign { width: Width, motifs: List<Motif>, bands: List<Band> }
 
 pub Design is StandIn {

@@ -10,8 +10,8 @@ import ./track { Track }
 import ./wool { Row }
 
 // The place that a woven row belongs to. `from_end` is there if its repeat was one of those that
-// are counted from the end of their band.
-pub data Pin { place: Place, from_end: Size? }
+// are counted from the end of their band. A loose pin holds nothing, so its row is read afresh.
+pub data Pin { place: Place, from_end: Size?, is_loose: Bool = false }
 
 pub data Reading {
   // One for each row, up to the last that departs from the design. Those above it may yet turn out
@@ -109,6 +109,41 @@ pub fn may_reread_top_row(rug: Rug, next_rows: [Row]) -> Bool {
 }
 
 pub fn Reading.free_top_row(edit self) { @pins.truncate(max(@woven - 1, 0)) }
+
+// A new design may have been drawn to suit the woven rows. So they're read afresh from the band
+// before the first that has changed, apart from those of the choices that stand. Even those are if
+// they're counted from the end of that band, which may have moved.
+pub fn Reading.loosen(edit self, first_changed: Size, accepted: [Accepted]) {
+  @undecided.retain(it => it.band + 1 < first_changed)
+  held = accepted.map(it => (it.departure.start(), it.departure.end))
+  for row, edit pin in @pins {
+    if pin.place.band + 1 < first_changed { continue }
+    has_moved = pin.place.band == first_changed and pin.from_end is not none
+    if has_moved or not held.any(((start, end)) => start <= row < end) { pin.is_loose = true }
+  }
+}
+
+// The choices whose own rows of the chart aren't the ones that their woven rows are read as.
+pub fn misplaced(rug: Rug) -> List<Accepted> {
+  if rug.accepted.is_empty() { return [] }
+  plan = Plan(rug)
+  worked = departures.worked_cells(rug, plan)
+  var found = List<Accepted>()
+  for index, accepted in rug.accepted {
+    lowest = plan.cells.find_where(cell => cell.has_rows_of(index)) else continue
+    highest = plan.cells.find_last_where(cell => cell.has_rows_of(index)) else lowest
+    Departure { kind, first, end, .. } = accepted.departure
+
+    // An omission ends with the row after its gap.
+    own_end = if kind == :omitted { end - 1 } else { end }
+    is_in_place = highest < worked.size
+      and accepted.departure.start() <= worked[lowest].start <= first
+      and own_end <= worked[highest].start + worked[highest].count
+    if not is_in_place { found.push(accepted) }
+  }
+
+  found
+}
 
 // Forgets all but the first `kept` rows.
 pub fn Reading.truncate(edit self, kept: Size) {

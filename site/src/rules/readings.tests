@@ -19,12 +19,12 @@ test "a reading is saved with its rug" {
   expect json.try_decode<Rug>(json.encode(rug)) == rug
 }
 
-test "a reading forgets the rows that are unpicked, and all of them for a new design" {
+test "a reading forgets the rows that are unpicked, and holds none for a design that's all new" {
   var rug = half_decided()
   rug.unpick(6)
   expect rug.reading.pins.size == 6 and rug.reading.undecided.is_empty() and rug.reading.woven == 6
   rug.redesign(Design(15, sampler().motifs, sampler().bands[1..].list()))
-  expect rug.reading == Reading {}
+  expect rug.reading.pins.all(pin => pin.is_loose) and rug.reading.undecided.is_empty()
 }
 
 test "a damaged reading does no harm to the cards" {

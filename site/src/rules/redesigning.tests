@@ -44,3 +44,24 @@ test "a band that was left out comes back if it's the only one that's left" {
   edit_design(edit rug, :remove_band(1))
   expect rug.accepted.is_empty() and Plan(rug).total_rows() >= diamond.size
 }
+
+test "a design that's changed to suit the rows takes their card away, and leaves the choices" {
+  var rug = rug_with([hem[0]] + hem + diamond.repeat(3) + [row("5N 5S 5N"), wave[1]])
+  decide(edit rug, :mirror)
+  plan = Plan(rug)
+  rug.accept(offered(rug, plan, departures.find(rug, plan)[1])[0])
+  expect cards_of(rug) == [(:repeated, 11, 18)]
+  edit_design(edit rug, :set_band(editing.with_repeats(rug.design.bands[1], 3)))
+  expect cards_of(rug).is_empty() and rug.accepted.size == 2
+}
+
+test "a choice in the last repeat of a band is reopened if another repeat is put after it" {
+  blue_tip = [row("7I N 7I")] + diamond[1..]
+  var rug = rug_with(hem + blue_tip + sampler().rows()[10..35])
+  decide(edit rug, :mirror)
+  rug.weave([diamond[0], row("O 5I CMC 6I")])
+  decide(edit rug, :keep)
+  edit_design(edit rug, :set_band(editing.with_repeats(rug.design.bands[5], 3)))
+  expect cards_of(rug) == [(:varied, 36, 37)]
+  expect Plan(rug).remaining_rows() == diamond[2..] + blue_tip.reversed() + hem.reversed()
+}

@@ -115,13 +115,11 @@ pub fn Rug.reconsider(edit self, accepted: Accepted) {
 }
 
 // A choice is taken back if it was made for bands that have since been moved or redrawn, or if a
-// longer band brings its echo into a clash. The woven rows are read afresh, since the new design
-// may have been drawn to suit them.
+// longer band brings its echo into a clash, or if its rows can no longer be read as they were.
 pub fn Rug.redesign(edit self, take design: Design) {
   claim succeeds == (design.width == old @design.width)
 
   if design.width != @design.width { fail Refusal.wrong_width }
-  @reading = Reading {}
   before = replace(edit @design, copy design)
   var kept = List<Accepted>()
   for index, it in @accepted {
@@ -140,6 +138,13 @@ pub fn Rug.redesign(edit self, take design: Design) {
   }
 
   @accepted = kept
+  changed = design.first_change_from(before) else return
+  loop {
+    @reading.loosen(changed, @accepted)
+    misplaced = readings.misplaced(self)
+    if misplaced.is_empty() { return }
+    @accepted.retain(it => not misplaced.has(it))
+  }
 }
 
 // A band's leeway may change, as long as it keeps room for as many repeats as it had.

@@ -90,12 +90,25 @@ pub fn Track.new(rug: Rug) -> Track {
     cell.rows.size > 1 and not rug.design.motif_of(cell.place.band).rows.has(row)
   }))
 
-  pins = rug.reading.pins
-  windows = List.filled_by(pins.size, row => {
-    window_of(pins[row], lines, stretches, may_go_back: row > 0 and pins[row - 1] == pins[row])
-  })
-
+  windows = windows_of(rug.reading.pins, lines, stretches)
   Track { lines, stretches, shortcuts, is_added, windows }
+}
+
+// A row whose pin is loose only has to stay below the next that's held.
+fn windows_of(pins: [Pin], lines: [Line], stretches: [Stretch]) -> List<Window> {
+  var windows = List<Window>(), ceiling = lines.size
+  for row, pin in reverse pins {
+    if pin.is_loose {
+      windows.push(Window { first: 0, end: ceiling })
+      continue
+    }
+
+    window = window_of(pin, lines, stretches, may_go_back: row > 0 and pins[row - 1] == pin)
+    ceiling = window.first
+    windows.push(window)
+  }
+
+  windows.reversed()
 }
 
 // Once one row has reached a place, the others that belong to it may go back over its repeat.
