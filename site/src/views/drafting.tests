@@ -84,6 +84,16 @@ test "the weaver is told when a change to the design reopens her choices" {
   expect tab.is_visible("The design has changed under 1 accepted departure, so decide again.")
 }
 
+test "trying a band as flexible and undoing that leaves its echo in the chart" {
+  tab = open_tab("/")
+  tab.click(css("#finding-2 button", text: "Echo at the far end"))
+  before = drawn_rows(tab, "#loom-rug")
+  go_to(tab, "Design")
+  tab.click("Band 11 is flexible")
+  tab.click("Undo")
+  expect drawn_rows(tab, "#loom-rug") == before
+}
+
 test "Undo doesn't take back another tab's changes" {
   first = drafting([])
   first.click("Add a band")
