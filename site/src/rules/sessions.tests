@@ -464,3 +464,28 @@ test "however the design is changed, a choice that stands is for the rows it was
     }
   }
 }
+
+test "a band ahead that's lengthened and put back keeps its echoes" (seed: Int) {
+  set_time_limit(3m)
+  var rug = each(Loom.all).rug(seed, woven: 3)
+  for move in echoing_session(seed)[..20] { make_move(edit rug, move) }
+  plan = Plan(rug)
+  for band in rug.design.bands.slice((plan.reached()?.band else 0) + 2, rug.design.bands.size)
+      else [] {
+    longer = [
+      editing.with_repeats(band, band.most() + 1),
+      Band { ..band, leeway: Leeway { least: 1, most: band.most() + 2 } },
+    ]
+
+    for changed in longer {
+      var tried = copy rug
+      tried.redesign(editing.apply(rug.design, :set_band(changed)))
+
+      // The longer band may itself have brought two echoes into a clash.
+      if tried.accepted != rug.accepted { continue }
+      tried.redesign(copy rug.design)
+      expect Plan(tried).remaining_rows() == plan.remaining_rows()
+      expect tried.accepted == rug.accepted
+    }
+  }
+}
