@@ -138,8 +138,10 @@ knots wide, and none changes the design.
 - A rug from the first release may have two echoes that clash. The later one then has those rows.
   Its other echoes are blended, so rows that were woven without one of them show as a departure.
 - A shift is of up to four knots. A larger one is reported as a variation.
-- Redrawing or moving a band reopens the choices that touch it. Lengthening one can move an echo at
-  its far end into a clash, and the later of the two is then reopened. Undo is for the design alone.
+- Redrawing or moving a band reopens the choices that touch it, and so does taking away repeats that
+  are woven or that its echoes need. Changing its length can move an echo at its far end into a
+  clash, and the later of the two is then reopened. Undo is for the design alone, and doesn't bring
+  back a choice that was reopened.
 - A row has 15 to 160 knots, from a shelf of ten wools. A design has up to 1,000 rows with its
   flexible bands at their longest, and a loom holds up to 1,500.
 

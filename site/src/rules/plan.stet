@@ -302,6 +302,26 @@ pub fn Plan.from_end(self, band: Int, repeat: Int) -> Size? {
   if after < @tails[band] { after } else { none }
 }
 
+// The repeats of a band that are begun or amended from its start, and those counted from its end.
+pub fn Plan.repeats_in_use(self, rug: Rug, band: Int) -> Int {
+  var head = 0
+  for place in @steps.map(step => @lines[step].place) {
+    if place.band == band and @from_end(band, place.repeat) is none {
+      head = max(head, place.repeat + 1)
+    }
+  }
+
+  for accepted in rug.accepted {
+    for amendment in accepted.amendments {
+      if amendment.band == band and amendment.reach is :from_start(index) {
+        head = max(head, index + 1)
+      }
+    }
+  }
+
+  head + @tails[band]
+}
+
 // The position of the next line to weave.
 pub fn Plan.next(self) -> Int { (@steps.last() else -1) + 1 }
 

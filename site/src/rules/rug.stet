@@ -6,6 +6,7 @@ import ./clashes
 import ./design { Design }
 import ./gauge { Gauge, Millimeters }
 import ./meetings
+import ./plan { Plan }
 import ./readings { Reading }
 import ./wool { Row }
 import ./yarn { Yarn }
@@ -114,12 +115,13 @@ pub fn Rug.reconsider(edit self, accepted: Accepted) {
   @accepted.retain(it => it != accepted)
 }
 
-// A choice is taken back if it was made for bands that have since been moved or redrawn, or if a
-// longer band brings its echo into a clash, or if its rows can no longer be read as they were.
+// A choice is taken back if it was made for bands that have since been moved, redrawn or cut too
+// short, if its echo has moved into a clash, or if its rows can no longer be read as they were.
 pub fn Rug.redesign(edit self, take design: Design) {
   claim succeeds == (design.width == old @design.width)
 
   if design.width != @design.width { fail Refusal.wrong_width }
+  intact = List.filled_by(@design.bands.size, band => is_intact(self, design, band))
   before = replace(edit @design, copy design)
   var kept = List<Accepted>()
   for index, it in @accepted {
@@ -129,7 +131,7 @@ pub fn Rug.redesign(edit self, take design: Design) {
     invariant if clashes.are_compatible(before, @accepted) { clashes.are_compatible(design, kept) }
 
     if not it.fits(design) { continue }
-    if not it.amendments.all(one => is_same_band(before, design, one.band)) { continue }
+    if not it.amendments.all(one => intact[one.band]) { continue }
     has_new_clash = kept.any(earlier => {
       meetings.clash(design, earlier, it) and not meetings.clash(before, earlier, it)
     })
@@ -147,9 +149,11 @@ pub fn Rug.redesign(edit self, take design: Design) {
   }
 }
 
-// A band's leeway may change, as long as it keeps room for as many repeats as it had.
-fn is_same_band(before: Design, after: Design, band: Size) -> Bool {
-  was = before.bands.get(band) else return false
+// A band may lose repeats, as long as it keeps room for those that are in use.
+fn is_intact(rug: Rug, after: Design, band: Size) -> Bool {
+  was = rug.design.bands[band]
   now = after.bands.get(band) else return false
-  was.id == now.id and was.most() <= now.most() and before.rows_of(band) == after.rows_of(band)
+  was.id == now.id
+    and rug.design.rows_of(band) == after.rows_of(band)
+    and (was.most() <= now.most() or Plan(rug).repeats_in_use(rug, band) <= now.most())
 }
