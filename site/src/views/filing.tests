@@ -38,6 +38,22 @@ test "a new rug takes the loom only once the weaver agrees" {
   expect figures(tab)[1] == "73 of 144 rows"
 }
 
+test "a rug isn't replaced if another tab weaves on while the question is open" {
+  first = open_with(rug_with(hem))
+  first.click("New rug")
+  first.click("Start weaving")
+  second = open_tab("/")
+  go_to(second, "Weave")
+  second.click("Add row 4")
+  first.click(replace_button)
+  expect figures(second)[1] == "4 of 45 rows"
+  expect first.is_visible("The rug has changed, so it wasn't replaced.")
+
+  first.click("Start weaving")
+  first.click(replace_button)
+  expect figures(second)[1] == "0 of 155 rows"
+}
+
 test "Undo doesn't bring the last rug's design to a new one" {
   tab = open_tab("/")
   go_to(tab, "Design")
