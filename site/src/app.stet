@@ -11,7 +11,7 @@ import ./views/progress { Progress }
 import ./workshop
 
 // Rows are unpicked, and a rug is taken off the loom, only after the weaver has said yes.
-claim before workshop.replace_rug(_) { dialog.confirm returned true }
+claim before workshop.replace_rug(_, _) { dialog.confirm returned true }
 claim before Rug.unpick(_, _) { dialog.confirm returned true }
 
 view Page() {

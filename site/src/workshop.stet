@@ -67,18 +67,18 @@ pub fn reconsider(accepted: Accepted) { @store.change(it => it.reconsider(accept
 pub action unpick(kept: Size) {
   skip if running
 
-  seen = copy @rug.woven
-  count = (seen.size - kept).with_noun("row", "rows")
+  seen = copy @rug
+  count = (seen.woven.size - kept).with_noun("row", "rows")
   detail = if kept == 0 { "The loom will be empty." } else { "The rug goes back to row {kept}." }
   is_agreed =
     await dialog.confirm("Unpick {count}?", detail: detail, accept: "Unpick", is_destructive: true)
   if is_agreed { take_out(seen, kept) }
 }
 
-// Another tab may have woven more since the rows were `seen`, while the question was open.
-fn take_out(seen: List<Row>, kept: Size) {
+// Another tab may have changed the rug since it was `seen`, while the question was open.
+fn take_out(seen: Rug, kept: Size) {
   was_unpicked = @store.change(it => {
-    if it.woven != seen { return false }
+    if it != seen { return false }
     it.unpick(kept)
     true
   })
@@ -115,21 +115,32 @@ fn redesign(design: Design) {
   }
 }
 
-// Asks first, and returns whether the weaver agreed.
+// Asks first, and returns whether the rug was replaced.
 pub fn put_on_loom(other: Rug) -> Bool {
+  seen = copy @rug
   is_agreed = await dialog.confirm(
-    "Take “{@rug.order.name}” off the loom?",
+    "Take “{seen.order.name}” off the loom?",
     detail: "The page holds one rug at a time. To come back to this one, cancel and save a copy first.",
     accept: "Replace it",
     is_destructive: true,
   )
 
-  if is_agreed { replace_rug(other) }
-  is_agreed
+  is_agreed and replace_rug(seen, other)
 }
 
 // This is public only so that app.stet can claim when it's called.
-pub fn replace_rug(other: Rug) {
-  @store.set(other)
-  @history.clear()
+pub fn replace_rug(seen: Rug, other: Rug) -> Bool {
+  was_replaced = @store.change(it => {
+    if it != seen { return false }
+    it = copy other
+    true
+  })
+
+  if was_replaced {
+    @history.clear()
+  } else {
+    toasts.show("The rug has changed, so it wasn't replaced.", kind: :warning)
+  }
+
+  was_replaced
 }

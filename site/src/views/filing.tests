@@ -1,3 +1,4 @@
+import json
 import test_tabs { BrowserTab, css, open_tab }
 import ../reading { drawn_rows, go_to, open_with }
 import ../rules/helpers { diamond, hem, row, rug_with }
@@ -132,4 +133,19 @@ test "the weaver is told if what the browser saved can't be read" {
   expect not tab.is_visible(css(".bench > .alert"))
   tab.store(:unsent, "rug", "not a rug")
   expect tab.has_text(css(".bench > .alert"), "couldn't be read")
+
+  // She can then open her copy, as it says.
+  open_file(tab, json.encode(rug_with(hem)))
+  tab.click(replace_button)
+  expect figures(tab)[1] == "3 of 45 rows" and not tab.is_visible(css(".bench > .alert"))
+}
+
+test "the rug can be woven and replaced while the browser can't save it" {
+  tab = open_with(rug_with(hem))
+  tab.set_storage_full(true)
+  go_to(tab, "Weave")
+  for label in ["Add row 4", "Add row 5"] { tab.click(label) }
+  expect figures(tab)[1] == "5 of 45 rows"
+  for label in ["New rug", "Start weaving", replace_button] { tab.click(label) }
+  expect figures(tab)[1] == "0 of 155 rows"
 }
