@@ -41,3 +41,11 @@ test "what was typed is still there after the dialog is closed" {
   tab.click("Type rows…")
   expect tab.value(field) == "15I"
 }
+
+test "what was typed is still there after a reload" {
+  tab = typing("15I\n15M")
+  tab.reload()
+  go_to(tab, "Weave")
+  tab.click("Type rows…")
+  expect tab.value(field) == "15I\n15M"
+}

@@ -61,6 +61,15 @@ test "knots can be typed, and a draft waits while another tab is looked at" {
   expect reading_of(tab)[0] == "As charted"
 }
 
+test "a draft for one rug isn't the first row of the next" {
+  tab = at_loom([])
+  tab.press_in("Your row", "t")
+  tab.click("New rug")
+  tab.type("Knots in a row", "15")
+  for label in ["Start weaving", "Replace it"] { tab.click(label) }
+  expect reading_of(tab)[0] == "As charted"
+}
+
 test "each usual slip is entered at one press, and then found" {
   (button, found) = each(
     ("Shift left", "Motif shifted 1 knot left"),
