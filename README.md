@@ -42,8 +42,9 @@ Where echoes meet in a row that's still to be woven:
 *Keep* is never refused. Each card lists the rows ahead that its echo reaches, even if another reaches
 them too, and reconsidering one echo leaves the other whole.
 
-The rug is saved in the browser as you go. The page holds one at a time, and **Save a copy** and
-**Open** move it to and from a file.
+The rug is saved in the browser as you go, and so are rows that you've typed or painted and not yet
+added. The page holds one rug at a time, and **Save a copy** and **Open** move it to and from a file.
+A yes to unpicking or replacing it does nothing if another tab has changed it meanwhile.
 
 ## The rules that it keeps
 

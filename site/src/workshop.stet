@@ -1,5 +1,6 @@
 // The rug on the loom, which is saved in the browser, and all that follows from it. The views
 // change it only through the functions here.
+import json { Json }
 import storage
 import extra/undo
 import widgets/dialog
@@ -18,6 +19,12 @@ import ./rules/wool { Row }
 live store =
   storage.slot("rug", sample.half_woven(), area: :unsent, on.outside_change: @history.clear())
 
+// What the weaver has begun to enter: the next row as she has painted it, and a list of typed rows.
+pub data Entry { painted: Row? = none, typed: Text = "" }
+pub Entry is Json
+
+live entry = storage.slot("entry", Entry {}, area: :unsent)
+
 // Undo is for the design alone, since woven rows may only be taken back by unpicking them.
 var history = undo.History<Design>.new(max_steps: 100)
 
@@ -28,6 +35,17 @@ pub live findings = outlook.findings(@rug, @plan)
 pub live is_unreadable = @store.is_unreadable
 pub live can_undo = @history.can_undo()
 pub live can_redo = @history.can_redo()
+
+pub live typed = @entry.value.typed
+
+// It's saved apart from the rug, so it may be left from one that can't be read.
+pub live painted: Row? =
+  if @entry.value.painted is some(row) and row.knots.size == @rug.design.width { row } else { none }
+
+// A painted row is for one place in one rug, so whatever moves the weaver from there clears it.
+pub fn set_painted(row: Row?) { @entry.change(it => it.painted = copy row) }
+
+pub fn set_typed(text: Text) { @entry.change(it => it.typed = copy text) }
 
 pub fn refuse(reason: Str) { toasts.show(reason, kind: :error) }
 
@@ -42,6 +60,7 @@ pub fn weave(rows: List<Row>) -> Bool {
     return false
   }
 
+  set_painted(none)
   true
 }
 
@@ -83,7 +102,9 @@ fn take_out(seen: Rug, kept: Size) {
     true
   })
 
-  if not was_unpicked {
+  if was_unpicked {
+    set_painted(none)
+  } else {
     toasts.show("The rug has changed, so nothing was unpicked.", kind: :warning)
   }
 }
@@ -137,6 +158,7 @@ pub fn replace_rug(seen: Rug, other: Rug) -> Bool {
   })
 
   if was_replaced {
+    set_painted(none)
     @history.clear()
   } else {
     toasts.show("The rug has changed, so it wasn't replaced.", kind: :warning)

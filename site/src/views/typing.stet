@@ -6,9 +6,6 @@ import ../workshop
 import ./knots { Swatch }
 import ./words
 
-// This outlives the dialog, so that a stray click outside it doesn't lose a long list.
-var typed = ""
-
 type Reading = rows(List<Row>) | problem(Text)
 
 fn read(text: Str, width: Size) -> Reading {
@@ -25,13 +22,13 @@ fn explain(bad: BadLine, width: Int) -> Text {
 }
 
 pub view TypingDialog(on.close) {
-  live reading = read(@typed, workshop.rug.design.width)
+  live reading = read(workshop.typed, workshop.rug.design.width)
   live rows = if @reading is :rows(found) { found } else { List<Row>() }
   live example = workshop.plan.remaining().first_items(3).map(line => notation.write(line.row))
 
   fn add() {
     if not workshop.weave(@rows) { return }
-    @typed = ""
+    workshop.set_typed("")
     on.close()
   }
 
@@ -45,7 +42,8 @@ pub view TypingDialog(on.close) {
           autofocus
           spellcheck="false"
           placeholder={@example.join("\n")}
-          value={edit @typed}
+          value={workshop.typed}
+          on.input={workshop.set_typed(value)}
         ></textarea>
       </label>
       <small class="muted">

@@ -14,17 +14,8 @@ import ./words
 
 const rows_in_view = 6
 
-var edited: Row? = none
-
 live rug = workshop.rug
 live ahead = workshop.plan.remaining_rows()
-
-// A draft is for one place in one rug.
-task forget_draft {
-  restart on workshop.rug.woven, workshop.rug.design.width
-
-  @edited = none
-}
 
 pub view Weave() {
   var is_typing = false
@@ -54,12 +45,7 @@ pub view Weave() {
 
 view NextRow(line: Line) {
   live number = @rug.woven.size + 1
-  live draft = if @edited is some(row) and row.knots.size == @rug.design.width {
-    row
-  } else {
-    line.row
-  }
-
+  live draft = workshop.painted else line.row
   live changed = @draft.differences(line.row).size
 
   <header class="row">
@@ -77,7 +63,7 @@ view NextRow(line: Line) {
       <small>"The chart, from row {@number} up"</small>
       <Swatch id="chart-ahead" rows={@ahead.first_items(rows_in_view)} aria-hidden="true"/>
       <small><strong>"Your row {@number}"</strong></small>
-      <Painter label="Your row" rows={[@draft]} on.paint={@edited = value[0]}/>
+      <Painter label="Your row" rows={[@draft]} on.paint={workshop.set_painted(value.first())}/>
       if @number > 1 {
         <small>"Woven, up to row {@number - 1}"</small>
         <Swatch id="woven-below" rows={@rug.woven.last_items(rows_in_view)} aria-hidden="true"/>
@@ -101,21 +87,25 @@ view Shortcuts(draft: Row, is_changed: Bool) {
   live border = painting.border_of(@rug.design)
 
   <div class="row tools">
-    <button class="small" on.click={@edited = painting.nudge(draft, -1, @border)}>
+    <button class="small" on.click={workshop.set_painted(painting.nudge(draft, -1, @border))}>
       <Icon name={icons.arrow_left}/>
       "Shift left"
     </button>
-    <button class="small" on.click={@edited = painting.nudge(draft, 1, @border)}>
+    <button class="small" on.click={workshop.set_painted(painting.nudge(draft, 1, @border))}>
       <Icon name={icons.arrow_right}/>
       "Shift right"
     </button>
-    <button class="small" disabled={@rug.woven.is_empty()} on.click={@edited = @rug.woven.last()}>
+    <button
+      class="small"
+      disabled={@rug.woven.is_empty()}
+      on.click={workshop.set_painted(@rug.woven.last())}
+    >
       "Repeat the last row"
     </button>
-    <button class="small" disabled={@ahead.size < 2} on.click={@edited = @ahead.get(1)}>
+    <button class="small" disabled={@ahead.size < 2} on.click={workshop.set_painted(@ahead.get(1))}>
       "Skip to the next"
     </button>
-    <button class="ghost small" disabled={not is_changed} on.click={@edited = none}>
+    <button class="ghost small" disabled={not is_changed} on.click={workshop.set_painted(none)}>
       "Back to the chart"
     </button>
   </div>
@@ -126,7 +116,7 @@ view AsCharted() {
   var count: Int? = none
   live usual = workshop.plan.next_stint().size
   live wanted = @count else @usual
-  live has_draft = @edited is not none and @edited != @ahead.first()
+  live has_draft = workshop.painted is not none and workshop.painted != @ahead.first()
 
   fn add() {
     if workshop.weave(@ahead.first_items(@wanted).list()) { @count = none }
