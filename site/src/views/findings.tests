@@ -35,6 +35,13 @@ test "a card shows what was charted beside what was woven" {
   expect drawn_rows(tab, "#finding-1 figure:last-child") == blue_tip[..3]
 }
 
+test "a shift's card shows its rows as they were woven, though one has a wrong knot too" {
+  shifted = helpers.rows("9I C 5I / O 7I CMC 4I / 7I CMSMC 3I / 6I CMSSSMC 2I")
+  tab = open_with(rug_with(hem + shifted))
+  expect tab.texts(css("#finding-1 h2")) == ["Motif shifted 2 knots right"]
+  expect drawn_rows(tab, "#finding-1 figure:last-child") == shifted
+}
+
 test "an echo is drawn into the rug, and goes when it's reconsidered" {
   tab = open_with(rug_with(hem + blue_tip))
   before = drawn_rows(tab, "#loom-rug")
