@@ -1,6 +1,7 @@
 import test_tabs { BrowserTab, css, open_tab, role }
 import ../reading { drawn_rows, open_with }
 import ../rules/helpers { diamond, hem, row, rug_with, sampler }
+import ../rules/wool { Row }
 
 with test_tabs
 
@@ -40,6 +41,24 @@ test "a shift's card shows its rows as they were woven, though one has a wrong k
   tab = open_with(rug_with(hem + shifted))
   expect tab.texts(css("#finding-1 h2")) == ["Motif shifted 2 knots right"]
   expect drawn_rows(tab, "#finding-1 figure:last-child") == shifted
+}
+
+test "whatever else is in its motif, a card's woven rows are a piece of the rug" {
+  blue = helpers.recolored(diamond, :madder, :nila)
+  at = each(0, 2, 3, 4, 6)
+  in_its_place = each(List<Row>(), [diamond[at], diamond[at]], [diamond[at], row("15O")])
+  varied = [diamond[0], blue[1]] + diamond[2..5] + [blue[5], diamond[6]]
+  woven = hem + varied[..at] + in_its_place + varied[at + 1..] + diamond[..3]
+  tab = open_with(rug_with(woven))
+  for is_kept in [false, true] {
+    for number in 1..=tab.count(css(".finding")) {
+      if is_kept { choose(tab, number, "Keep") }
+      shown = drawn_rows(tab, "#finding-{number} figure:last-child")
+      from_each_row =
+        List.filled_by(woven.size, start => woven[start..].first_items(shown.size).list())
+      expect from_each_row.has(shown)
+    }
+  }
 }
 
 test "an echo is drawn into the rug, and goes when it's reconsidered" {
