@@ -1,12 +1,21 @@
 // A card for each departure, on which the weaver keeps it, echoes it or unpicks it.
 import icons { Icon }
-import ../rules/amendments { Accepted, Change, Departure }
+import ../rules/amendments { Departure }
+import ../rules/chart { Place }
 import ../rules/choices
+import ../rules/departures
 import ../rules/outlook { Finding }
 import ../rules/wool { Row }
 import ../workshop
 import ./knots { Knots }
 import ./telling
+
+table Side | caption: Str {
+  charted  | "Charted"
+  woven    | "Woven"
+}
+
+live worked = departures.worked_cells(workshop.rug, workshop.plan)
 
 pub view Findings() {
   if workshop.findings.is_empty() {
@@ -52,8 +61,8 @@ view Card(finding: Finding) {
       </button>
     </header>
     <div class="closeups">
-      <CloseUp caption="Charted" departure={departure} changes={departure.charted}/>
-      <CloseUp caption="Woven" departure={departure} changes={departure.changes}/>
+      <CloseUp side={:charted} departure={departure}/>
+      <CloseUp side={:woven} departure={departure}/>
     </div>
     <footer>
       if finding.accepted is some(accepted) {
@@ -71,8 +80,8 @@ view Card(finding: Finding) {
 }
 
 // The rows that differ, between a little of the motif on either side, which is drawn faintly.
-view CloseUp(caption: Str, departure: Departure, changes: [Change]) {
-  (below, changed, above) = excerpt(departure, changes)
+view CloseUp(side: Side, departure: Departure) {
+  (below, changed, above) = excerpt(side, departure)
   width = workshop.rug.design.width
   height = below.size + changed.size + above.size
 
@@ -83,20 +92,23 @@ view CloseUp(caption: Str, departure: Departure, changes: [Change]) {
       <rect class="veil" y={height - below.size} width={width} height={below.size}/>
       if changed.is_empty() { <path class="gap" d="M0 {above.size}h{width}"/> }
     </svg>
-    <figcaption>{caption}</figcaption>
+    <figcaption>{side.caption}</figcaption>
   </figure>
 }
 
-fn excerpt(departure: Departure, changes: [Change]) -> (List<Row>, List<Row>, List<Row>) {
-  motif = workshop.rug.design.rows_of(departure.band)
-  (first, end) = (changes[0].row, changes[changes.size - 1].row + 1)
-  var changed = List<Row>()
-  for row in first..end {
-    changed.extend(changes.first_where(change => change.row == row)?.rows else [motif[row]])
+// The motif's other rows may have echoes or departures of their own. Those above the top of the
+// loom haven't been woven, so they aren't shown.
+fn excerpt(side: Side, departure: Departure) -> (List<Row>, List<Row>, List<Row>) {
+  var motif = List.filled(workshop.rug.design.height_of(departure.band), List<Row>())
+  for it in @worked {
+    Place { band, repeat, row } = it.cell.place
+    if (band, repeat) != (departure.band, departure.repeat) { continue }
+    motif[row] = if side == :woven { it.rows[..it.count].list() } else { it.cell.rows }
   }
 
-  // What's above the top of the loom hasn't been woven, so it isn't shown as if it had.
-  is_at_top = departure.end == workshop.rug.woven.size and departure.kind != :omitted
-  above = motif[end..].first_items(if is_at_top { 0 } else { 2 })
-  (motif[..first].last_items(2).list(), changed, above.list())
+  changes = if side == :woven { departure.changes } else { departure.charted }
+  for change in changes { motif[change.row] = change.rows }
+  (first, end) = (changes[0].row, changes[changes.size - 1].row + 1)
+  (below, above) = (motif[..first].flatten(), motif[end..].flatten())
+  (below.last_items(2).list(), motif[first..end].flatten(), above.first_items(2).list())
 }
