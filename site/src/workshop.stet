@@ -43,7 +43,7 @@ pub live painted: Row? =
   if @entry.value.painted is some(row) and row.knots.size == @rug.design.width { row } else { none }
 
 // A painted row is for one place in one rug, so whatever moves the weaver from there clears it.
-pub fn set_painted(row: Row?) { @entry.change(it => it.painted = copy row) }
+pub fn set_painted(row: read Row?) { @entry.change(it => it.painted = copy row) }
 
 pub fn set_typed(text: Text) { @entry.change(it => it.typed = copy text) }
 
