@@ -11,6 +11,13 @@ test "the table says what each flexible band gives up" {
     == ["3. Wave (woven) 2 2 0", "4. Ground (woven) 3 1 −2", "5. Wave 2 1 −2"]
 }
 
+test "a repeat that's given up counts with the row that an echo added to it" {
+  tab = open_with(rug_with(hem + diamond + diamond + wave + [row("15O")] + wave, ordered: 410))
+  tab.click("Echo in every repeat")
+  go_to(tab, "Chart")
+  expect tab.texts(css("tbody tr"))[2] == "5. Wave 2 1 −3"
+}
+
 test "each band ahead is drawn and written out, with its rows numbered" {
   tab = open_with(rug_with(hem + diamond + diamond + [wave[0]], ordered: 470))
   go_to(tab, "Chart")
