@@ -1,6 +1,6 @@
-import test_tabs { css, open_tab }
+import test_tabs { BrowserTab, css, open_tab }
 import ../reading { drawn_rows, go_to, open_with }
-import ../rules/helpers { diamond, hem, row, rug_with, sampler, wave }
+import ../rules/helpers { diamond, ground, hem, row, rug_with, sampler, wave }
 
 with test_tabs
 
@@ -16,6 +16,28 @@ test "a repeat that's given up counts with the row that an echo added to it" {
   tab.click("Echo in every repeat")
   go_to(tab, "Chart")
   expect tab.texts(css("tbody tr"))[2] == "5. Wave 2 1 −3"
+}
+
+fn rows_to_go(tab: BrowserTab) -> Int {
+  tab.texts(css(".lead"))[0].cut(' ').0.to_int() else panic("it should begin with a number")
+}
+
+test "the table's rows are what the chart has gained over bands that aren't flexible" {
+  slipped = each(wave + [row("15O")], wave + [row("15O"), row("15W")], [row("5N 5S 5N"), wave[1]])
+  woven = hem + diamond + diamond + wave + slipped + wave + [ground]
+  tab = open_with(rug_with(woven, ordered: each(400, 480, 600)))
+  tab.click(each("Keep", "Echo in every repeat"))
+  go_to(tab, "Chart")
+  redrawn = rows_to_go(tab)
+  var gained = 0
+  for text in tab.texts(css("tbody tr:not(:first-child) td:last-child")) {
+    gained += text.replace("−", "-").to_int() else panic("that isn't a number")
+  }
+
+  go_to(tab, "Design")
+  for band in [4, 5] { tab.click("Band {band} is flexible") }
+  go_to(tab, "Chart")
+  expect redrawn - rows_to_go(tab) == gained
 }
 
 test "each band ahead is drawn and written out, with its rows numbered" {
