@@ -63,7 +63,8 @@ fn adjustments() -> List<Adjustment> {
       band: "{index + 1}. {@design.motif_of(index).name}{if is_ahead { "" } else { " (woven)" }}",
       designed: band.repeats,
       redrawn,
-      rows: (redrawn - band.repeats) * @design.height_of(index),
+      rows: chart.band_height(workshop.rug, index, redrawn)
+        - chart.band_height(workshop.rug, index, band.repeats),
     })
   }
 
