@@ -67,6 +67,13 @@ test "a shift is carried although its top row has a wrong knot too" {
   expect Plan(rug).remaining_rows()[..4] == shifted.reversed()
 }
 
+test "an echoed shift is whole although one of its rows has a wrong knot too" {
+  shifted = diamond.map(it => Slide { from: 0, to: 15, by: 2 }.apply(it))
+  var rug = rug_with(hem + [shifted[0], row("O 7I CMC 4I")] + shifted[2..] + diamond[..2])
+  rug.accept(offered_for(rug).first_where(it => it.choice == :mirror) else panic("not offered"))
+  expect remaining_after(:keep, rug).ends_with(shifted + hem.reversed())
+}
+
 test "a shift that she has come back from isn't carried over bare ground" {
   var woven = helpers.azilal[..70].list()
 
