@@ -1,8 +1,10 @@
-// Whether a shift is carried to the top of its motif, whatever else happened in its rows.
+// A shift is carried to the top of its motif, and echoed whole, whatever else happened in its rows.
+import ./amendments { Choice }
 import ./choices { offered }
 import ./departures
 import ./helpers { azilal, azilal_rug }
 import ./plan { Plan }
+import ./rug { Rug }
 import ./slides { Slide }
 import ./wool { Row }
 
@@ -17,7 +19,7 @@ table Figure | slide: Slide                      | first: Int {
 
 type Slip = nothing | wrong_knot | other_wool | added
 
-// What's woven for the top row.
+// What's woven in place of a row.
 fn with_slip(take row: Row, slip: Slip) -> List<Row> {
   match slip {
     :nothing => [row]
@@ -57,4 +59,35 @@ test "a figure is finished where its last woven part lies, in whatever order its
     designed = eye[line.place.row]
     expect line.row == if is_still_shifted { figure.slide.apply(designed) } else { designed }
   }
+}
+
+// Makes a choice for the shift, or for whatever other departure there is.
+fn decide(edit rug: Rug, choice: Choice, is_shift: Bool) {
+  plan = Plan(rug)
+  for departure in departures.find(rug, plan) {
+    if (departure.kind is :shifted(_)) != is_shift { continue }
+    offers = offered(rug, plan, departure)
+    rug.accept(offers.first_where(it => it.choice == choice) else panic("not offered"))
+  }
+}
+
+test "an echoed shift is the whole figure shifted, with another slip only if that's echoed too" {
+  set_time_limit(2m)
+  shifted = azilal[12..25].map(it => Slide { from: 3, to: 48, by: 1 }.apply(it))
+  at = each(2, 4, 6, 9)
+  in_its_place = each(Slip.all.map(slip => with_slip(shifted[at], slip)) + [List<Row>()])
+  woven = shifted[..at] + in_its_place + shifted[at + 1..]
+  var rug = azilal_rug(azilal[..12] + woven + azilal[25..28])
+
+  (echo, is_slip_echoed) = (each(Choice.mirror, :always), each(false, true))
+  is_slip_first = is_slip_echoed or each(false, true)
+  if is_slip_first {
+    decide(edit rug, if is_slip_echoed { echo } else { :keep }, is_shift: false)
+  }
+
+  decide(edit rug, echo, is_shift: true)
+  decide(edit rug, :keep, is_shift: false)
+
+  far = Plan(rug).remaining().filter(it => (it.place.band, it.place.repeat) == (10, 1))
+  expect far.map(it => it.row).reversed() == if is_slip_echoed { woven } else { shifted }
 }
