@@ -2,6 +2,7 @@
 import ./amendments { Accepted, Amendment, Change, Choice, Departure, Reach }
 import ./chart { Line, Place }
 import ./clashes
+import ./departures
 import ./design { Design }
 import ./plan { Plan }
 import ./rug { Rug }
@@ -39,7 +40,8 @@ pub fn offered(rug: Rug, plan: Plan, departure: Departure) -> List<Accepted> {
   closing = closing_rows(rug.design, departure, reached)
   kept = [own] + within(own, carried)
   closed = kept + within(own, closing)
-  motif = Amendment { ..own, changes: own.changes + carried + closing, is_echo: true }
+  whole = own.changes + shifted_with_slips(rug, plan, departure) + carried + closing
+  motif = Amendment { ..own, changes: whole, is_echo: true }
   echoes = [
     (Choice.close, within(own, closing), kept),
     (Choice.mirror, at_far_end(rug.design, plan, motif, departure.repeat, reached), closed),
@@ -140,9 +142,8 @@ fn is_still_shifted(rug: Rug, plan: Plan, shift: Departure, slide: Slide) -> Boo
     kept = rug.accepted.filter(it => it.departure.first <= index < it.departure.end)
     if kept.any(it => it.departure.kind is :shifted(_)) { return false }
 
-    (woven, charted) = (rug.woven[index], before_keeping(plan.lines[plan.steps[index]], kept))
-    (shifted, unshifted) = (woven.differences(slide.apply(charted)), woven.differences(charted))
-    if shifted.size != unshifted.size { return shifted.size < unshifted.size }
+    gain = slide.gain(rug.woven[index], before_keeping(plan.lines[plan.steps[index]], kept))
+    if gain != 0 { return gain > 0 }
   }
 
   true
@@ -152,6 +153,29 @@ fn is_still_shifted(rug: Rug, plan: Plan, shift: Departure, slide: Slide) -> Boo
 fn before_keeping(line: Line, kept: [Accepted]) -> Row {
   charted = kept.flat_map(it => it.departure.charted).filter(it => it.row == line.place.row)
   charted.flat_map(it => it.rows).first() else line.row
+}
+
+// A shifted row that has another slip too is on that one's card. The shift's echo needs it, or it
+// would stand out of line, unless that slip has been echoed and brings the row along.
+fn shifted_with_slips(rug: Rug, plan: Plan, shift: Departure) -> List<Change> {
+  :shifted(slide) = shift.kind else return []
+  var changes = List<Change>()
+  for worked in departures.worked_cells(rug, plan) {
+    Place { band, repeat, row } = worked.cell.place
+    if (band, repeat) != (shift.band, shift.repeat) { continue }
+    if shift.changes.any(it => it.row == row) { continue }
+    kept = worked.cell.layers.filter(it => it.source == :woven)
+    if kept.is_empty() and worked.rows == worked.cell.rows { continue }
+    if kept.any(it => rug.accepted[it.accepted].choice is :mirror | :always) { continue }
+
+    designed = rug.design.row_of(band, row)
+    is_in_gap = worked.count == 0 and shift.first < worked.start < shift.end
+    if is_in_gap or worked.rows[..worked.count].any(it => slide.gain(it, designed) > 0) {
+      changes.push(Change { row, rows: [slide.apply(designed)] })
+    }
+  }
+
+  changes
 }
 
 spec fn differ_only_within(rows: [Row], charted: [Row], slide: Slide) -> Bool {

@@ -65,6 +65,11 @@ pub fn Slide.explains(self, pair: Pair) -> Bool {
   true
 }
 
+// How many more knots of a woven row match the chart's once that has slid.
+pub fn Slide.gain(self, woven: Row, charted: Row) -> Int {
+  woven.differences(charted).size - woven.differences(@apply(charted)).size
+}
+
 // Finds a slide that explains most of the pairs, if there is one. The weaver may have woven only
 // the tip of a motif, so the window is made wide enough to carry the whole of it.
 pub fn find(motif: [Row], pairs: [Pair]) -> Slide? {
