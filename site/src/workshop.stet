@@ -39,8 +39,12 @@ pub live can_redo = @history.can_redo()
 pub live typed = @entry.value.typed
 
 // It's saved apart from the rug, so it may be left from one that can't be read.
-pub live painted: Row? =
-  if @entry.value.painted is some(row) and row.knots.size == @rug.design.width { row } else { none }
+pub live painted: Row? = if @entry.value.painted is some(row)
+    and row.knots.size == @rug.design.width {
+  row
+} else {
+  none
+}
 
 // A painted row is for one place in one rug, so whatever moves the weaver from there clears it.
 pub fn set_painted(row: read Row?) { @entry.change(it => it.painted = copy row) }
