@@ -32,6 +32,8 @@ pub type Rug {
   claim every it in @accepted { it.departure.end <= @woven.size }
   // Woven rows never change unless they're unpicked. This covers any method that's added later.
   claim every method except [unpick] { @woven.starts_with(old @woven) }
+  // Nor is a choice ever dropped, but by one of the three ways that she can take it back.
+  claim every method except [unpick, reconsider, redesign] { @accepted.starts_with(old @accepted) }
   // Nothing that's done to a rug brings two of its echoes into a clash.
   claim every method {
     if clashes.are_compatible(old @design, old @accepted) {
@@ -72,6 +74,7 @@ pub fn Rug.weave(edit self, rows: [Row]) {
 // Takes rows off the top, and leaves the first `kept` as they were.
 pub fn Rug.unpick(edit self, kept: Size) {
   claim @woven == (old @woven)[..min(kept, old @woven.size)]
+  claim every it in old @accepted { @accepted.has(it) == (it.departure.end <= kept) }
 
   @woven.truncate(kept)
   @accepted.retain(it => it.departure.end <= kept)
@@ -80,6 +83,8 @@ pub fn Rug.unpick(edit self, kept: Size) {
 
 // Records the length of all the rows that are woven now.
 pub fn Rug.measure(edit self, length: Millimeters) {
+  claim if @woven.size > 0 { @gauge().rows == @woven.size and @gauge().length == length }
+
   if @woven.size > 0 { @measured = Gauge { rows: @woven.size, length } }
 }
 
@@ -111,6 +116,8 @@ pub fn Rug.accept(edit self, accepted: Accepted) {
 
 // Takes back a choice, so that its departure is found again.
 pub fn Rug.reconsider(edit self, accepted: Accepted) {
+  claim every it in old @accepted { @accepted.has(it) == (it != accepted) }
+
   @reading = readings.before_reconsidering(self, accepted)
   @accepted.retain(it => it != accepted)
 }
@@ -119,6 +126,7 @@ pub fn Rug.reconsider(edit self, accepted: Accepted) {
 // short, if its echo has moved into a clash, or if its rows can no longer be read as they were.
 pub fn Rug.redesign(edit self, take design: Design) {
   claim succeeds == (design.width == old @design.width)
+  claim if succeeds { @design == design }
 
   if design.width != @design.width { fail Refusal.wrong_width }
   intact = List.filled_by(@design.bands.size, band => is_intact(self, design, band))
