@@ -2,7 +2,7 @@
 // it was, so it mustn't cost her what she has done since.
 import json
 import test_tabs { BrowserTab, css, open_tab }
-import ./reading { go_to, open_with }
+import ./reading { go_to, open_file, open_with }
 import ./rules/helpers { diamond, hem, row, rug_with }
 
 with test_tabs
@@ -12,11 +12,6 @@ table Question | yes: Str {
   new_rug      | "Replace it"
   sample       | "Replace it"
   open_file    | "Replace it"
-}
-
-fn open_file(tab: BrowserTab, text: Str) {
-  tab.add_file("rug.json", "application/json", text.bytes)
-  tab.type(css("input[type=file]"), "rug.json")
 }
 
 fn Question.ask(self, tab: BrowserTab) {

@@ -11,6 +11,12 @@ pub fn open_with(rug: Rug) -> BrowserTab {
   tab
 }
 
+// Chooses a file with this text under Open.
+pub fn open_file(tab: BrowserTab, text: Str) {
+  tab.add_file("rug.json", "application/json", text.bytes)
+  tab.type(css("input[type=file]"), "rug.json")
+}
+
 // The rows that are drawn inside the element that `selector` matches, from the bottom up.
 pub fn drawn_rows(tab: BrowserTab, selector: Str) -> List<Row> {
   var knots = Map<(Int, Int), Wool>()

@@ -23,6 +23,11 @@ live store =
 pub data Entry { painted: Row? = none, typed: Text = "" }
 pub Entry is Json
 
+// It's saved apart from the rug, so it may be left from one that can't be read.
+fn Entry.painted_of(self, width: Int) -> Row? {
+  if @painted?.knots.size == width { @painted } else { none }
+}
+
 live entry = storage.slot("entry", Entry {}, area: :unsent)
 
 // Undo is for the design alone, since woven rows may only be taken back by unpicking them.
@@ -35,16 +40,8 @@ pub live findings = outlook.findings(@rug, @plan)
 pub live is_unreadable = @store.is_unreadable
 pub live can_undo = @history.can_undo()
 pub live can_redo = @history.can_redo()
-
 pub live typed = @entry.value.typed
-
-// It's saved apart from the rug, so it may be left from one that can't be read.
-pub live painted: Row? = if @entry.value.painted is some(row)
-    and row.knots.size == @rug.design.width {
-  row
-} else {
-  none
-}
+pub live painted = @entry.value.painted_of(@rug.design.width)
 
 // A painted row is for one place in one rug, so whatever moves the weaver from there clears it.
 pub fn set_painted(row: read Row?) { @entry.change(it => it.painted = copy row) }

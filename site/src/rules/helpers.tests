@@ -1,5 +1,6 @@
 // Small designs, whose answers can be worked out by hand.
-import ./amendments { Departure, Kind }
+import ./amendments { Choice, Departure, Kind }
+import ./choices
 import ./departures
 import ./design { Band, Design, Leeway, Motif, Repeats }
 import ./gauge { Gauge, Millimeters }
@@ -82,6 +83,13 @@ pub fn card_of(departure: Departure) -> (Kind, Int, Int) {
 }
 
 pub fn cards_of(rug: Rug) -> List<(Kind, Int, Int)> { departures.find(rug, Plan(rug)).map(card_of) }
+
+// Makes a choice for the lowest undecided departure.
+pub fn decide(edit rug: Rug, choice: Choice) {
+  plan = Plan(rug)
+  offers = choices.offered(rug, plan, departures.find(rug, plan)[0])
+  rug.accept(offers.first_where(it => it.choice == choice) else panic("not offered"))
+}
 
 // A rug with one band for each of these, on a loom of 1 cm rows. It's ordered as long as designed.
 pub fn rug_of(bands: [(List<Row>, Repeats, Leeway?)]) -> Rug {

@@ -1,19 +1,9 @@
-import ./amendments { Choice }
-import ./choices
-import ./departures
-import ./helpers { diamond, ground, hem, recolored, row, rug_with, sampler, wave }
+import ./helpers { decide, diamond, ground, hem, recolored, row, rug_with, sampler, wave }
 import ./plan { Plan }
 import ./rug { Clash }
 import ./slides
 
 const blue = recolored(diamond, :madder, :nila)
-
-// Makes a choice for the lowest undecided departure.
-fn decide(edit rug: Rug, choice: Choice) {
-  plan = Plan(rug)
-  offers = choices.offered(rug, plan, departures.find(rug, plan)[0])
-  rug.accept(offers.first_where(it => it.choice == choice) else panic("not offered"))
-}
 
 // Both departures of the first two diamonds are echoed in every repeat. This gives the last diamond
 // the same way up as those, or none if the second echo is refused.

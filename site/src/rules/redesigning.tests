@@ -4,16 +4,11 @@ import ./choices { offered }
 import ./departures
 import ./design { Band, Motif }
 import ./editing { Edit }
-import ./helpers { cards_of, diamond, from_to, ground, hem, row, rug_of, rug_with, sampler, wave }
+import ./helpers {
+  cards_of, decide, diamond, from_to, ground, hem, row, rug_of, rug_with, sampler, wave,
+}
 import ./plan { Plan }
 import ./rug { Rug }
-
-// Makes a choice for the lowest undecided departure.
-fn decide(edit rug: Rug, choice: Choice) {
-  plan = Plan(rug)
-  offers = offered(rug, plan, departures.find(rug, plan)[0])
-  rug.accept(offers.first_where(it => it.choice == choice) else panic("not offered"))
-}
 
 fn edit_design(edit rug: Rug, change: Edit) { rug.redesign(editing.apply(rug.design, change)) }
 

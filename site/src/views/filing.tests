@@ -1,6 +1,6 @@
 import json
 import test_tabs { BrowserTab, css, open_tab }
-import ../reading { drawn_rows, go_to, open_with }
+import ../reading { drawn_rows, go_to, open_file, open_with }
 import ../rules/helpers { diamond, hem, row, rug_with }
 import ../rules/patterns { Pattern }
 
@@ -9,11 +9,6 @@ with test_tabs
 const replace_button = "Replace it"
 
 fn figures(tab: BrowserTab) -> List<Text> { tab.texts(css(".progress dd")) }
-
-fn open_file(tab: BrowserTab, text: Str) {
-  tab.add_file("rug.json", "application/json", text.bytes)
-  tab.type(css("input[type=file]"), "rug.json")
-}
 
 test "a new rug takes the loom only once the weaver agrees" {
   tab = open_tab("/")
