@@ -12,6 +12,24 @@ been tried only in Chromium.
     stet test           # runs its tests
     stet release        # writes the site to site/dist
 
+## Open questions for the owner
+
+1. **Should Undo bring back the choices that a change to the design reopened?** It doesn't. One stray
+   stroke in a motif reopens every choice that touches it, and so does removing or moving a band
+   below an echo. The page says so, but an echo that's half woven can't be chosen again.
+2. **Should an echo at the far end be allowed to lengthen the rug?** Its band keeps room for it. A slip
+   in the middle one of the Beni Ourain's seven repeats, echoed so, needs an eighth, and the rug ends
+   13 cm over its order. The page shows that only once it's chosen. It could warn, or not offer it.
+3. **Should the weaver be asked where two readings of her rows are equally simple?** The one that
+   comes nearer to the order is taken, so a new measurement can change a card that's undecided.
+4. **Is a row that's added just after a motif's plain first row an addition?** Where the flexible
+   ground below has that same row, it's read as one more row of ground and a variation. Keep gives
+   the same rug either way, but an echo puts the new row in place of the plain one.
+5. **Should a measurement be forgotten when its rows are unpicked?** It's kept until the next, even
+   on an empty loom, where it can't be replaced.
+6. **Should a rug from the first release have its clashing echoes reopened?** The later has the rows,
+   and the earlier one's card still lists them.
+
 ## Using it
 
 A first visit finds a half-woven Azilal runner on the loom, with four departures and rows that are
@@ -21,7 +39,8 @@ running long. The picture shows the design beside the rug as it will be finished
 - **Departures** lists rows that were repeated, added or left out, and motifs that were shifted or
   varied. *Keep* one as it is, or *echo* it: in the unwoven half of its own motif, at the far end of
   the rug, or in every later repeat. With any of those, a shift that's still going on is carried to
-  the top of its motif. Any choice can be reconsidered.
+  the top of its motif, and the last two also close a motif that's half woven. Any choice can be
+  reconsidered.
 - **Weave** takes the next row. It starts as charted, and you paint the knots that you tied
   differently. You can also add many rows as charted, type or paste them as `3M 2I`, or unpick.
 - **Compare** aligns each woven row with its row of the design.
@@ -53,8 +72,11 @@ These are proved, for every rug. A proof says nothing of a call that panics. The
 
 - **Woven rows never change unless they're unpicked.** Each of a rug's other operations leaves them
   in place, and unpicking only takes rows off the top. The page unpicks only after the weaver has said
-  yes, and the same goes for the one function that puts another rug on the loom. (`rug.stet`,
-  `app.stet`)
+  yes, and the same goes for the one function that puts another rug on the loom. No claim stops new
+  code in `workshop.stet` from saving another rug without that function. (`rug.stet`, `app.stet`)
+- **A choice goes only if it's reconsidered, its rows are unpicked or the design is changed.** The
+  first two take no other choice with them. Which ones a new design reopens is only tested.
+  (`rug.stet`)
 - **Every row has the same number of knots,** whether it's designed, woven, echoed or redrawn.
   (`design.stet`, `rug.stet`, `plan.stet`)
 - **Length is adjusted only in flexible bands,** within their limits. Every other band is charted as
@@ -67,7 +89,8 @@ These are proved, for every rug. A proof says nothing of a call that panics. The
   just after the row where the alignment put her top one, however the bands have been shortened.
   With no card open, the woven rows and the remaining ones are exactly the whole chart. Otherwise,
   each row of the chart that they depart from is on a card. Those two hold even if the alignment is
-  wrong. They leave out a rug whose chart has no rows at all. (`plan.stet`, `departures.stet`)
+  wrong. They leave out a rug whose chart has no rows at all, and that the page makes none is only
+  tested. (`plan.stet`, `departures.stet`)
 - **No other choice of repeats brings the rug nearer to its ordered length.** That's said of the
   plan that the page shows, against every reading that the alignment gives and every choice that's
   still open. A choice is open if it keeps each band within its limits, with room for its echoes and
@@ -92,26 +115,31 @@ These are proved, for every rug. A proof says nothing of a call that panics. The
   page passes it the remaining rows is only tested. (`yarn.stet`)
 
 A rug that's loaded or opened is checked at run time, and refused if its rows or its choices don't
-fit its design. So is each change to a design.
+fit its design. It's proved that a choice which passes has a row of the chart for each of its changes
+(`amendments.stet`). Each change to a design is checked too, and so is whether every choice that it
+leaves still has its woven rows.
 
 These are only tested:
 
 - That the alignment is the simplest reading of the rows, and finds all the readings that tie.
-- Naming each departure, which rows its card shows, and what its echoes are and where they go.
+- Naming each departure, which rows its card shows, and what its echoes are and where they go. That
+  includes whether a shift is carried, which is tried with each kind of slip among its rows.
 - That deciding one departure changes no other. Every choice for every card is tried during random
   sessions, and so is reconsidering each one. A slip that's made again in the next repeat is tried
   with up to four rows repeated, added or left out.
 - That an accepted departure's own rows stay behind the weaver.
 - That following the chart raises no new departure and doesn't move the chart. This is tried after
-  random sessions of weaving, slipping, choosing, measuring and unpicking.
-- Three one-line helpers that the claims share with the code: `Rug.gauge`, which takes the last
-  measurement, and `Band.least` and `Band.most`.
+  random sessions of weaving, slipping, choosing, measuring and unpicking, and for two rows after
+  each choice while other cards are open.
+- That a change to the design leaves the weaver's place and cards alone where it doesn't reach them.
+- Three one-line helpers that the claims share with the code: `Rug.gauge`, for a rug that hasn't just
+  been measured, and `Band.least` and `Band.most`.
 - That among the choices which come equally near, the one that's most like the design is taken.
 - All that the page draws, saves and loads. Its tests read the drawings back knot by knot.
 
 The random sessions are played on a small sampler, on the Azilal and Beni Ourain patterns, and on
 designs that are drawn from six rows, so that neighboring bands often share some. They're all 15
-knots wide, and none changes the design.
+knots wide, and some change the design as they go.
 
 ## Decisions where the brief is silent
 
@@ -134,6 +162,9 @@ knots wide, and none changes the design.
   though not those up to another accepted departure.
 - If rows that follow the design could be read as a new echo, as in a plain band, they keep their
   places and the echo comes after them.
+- A shift is still going on if the highest row that shows its figure is nearer to it than to the
+  chart. Its echo takes in shifted rows that had another slip too, without that slip. To echo both,
+  choose the slip's echo first, since chosen second it may clash.
 - A shift that's carried to the top of its motif takes along any echo that was in those rows. It
   keeps that until the shift itself is reconsidered.
 - A rug from the first release may have two echoes that clash. The later one then has those rows.
@@ -152,9 +183,10 @@ knots wide, and none changes the design.
 after each change: `chart` lays out the design with its `amendments`, `align` finds the woven rows on
 that `track`, and `fit` chooses the repeats. Then `departures` names what differs, and `choices` turns
 a departure into amendments. Each choice saves the rows' `readings`, which `align` and `departures`
-then keep to. `meetings` says whether two echoes clash, and `layers` blends those that don't.
-`clashes`, `echoes`, `room`, `heights`, `shortening` and `proofs/` are only for claims, and aren't
-built. `site/src/workshop.stet` holds the state, and `site/src/views/` draws it.
+then keep to, and which a new design loosens. `meetings` says whether two echoes clash, and `layers`
+blends those that don't. `clashes`, `echoes`, `room`, `heights`, `shortening` and `proofs/` are only
+for claims, and aren't built. `site/src/workshop.stet` holds the state, and `site/src/views/` draws
+it.
 
 The page uses Stet's look, tabs, dialogs, toasts, tooltips, icons, file button, data tables, sortable
 list, zoomable picture and undo. It leaves out diff_view, which compares text and not knots, and
