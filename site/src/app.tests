@@ -4,17 +4,10 @@ import ./rules/design { Band, Design, Leeway, Motif }
 import ./rules/gauge { Gauge }
 import ./rules/rug { Order, Rug }
 import ./rules/wool { Row, Wool }
-import ./reading { drawn_rows, go_to, open_with }
+import ./reading { drawn_rows, figures, go_to, measure, open_with }
 import ./rules/helpers { diamond, ground, hem, rug_with, sampler, wave }
 
 with test_tabs
-
-fn figures(tab: BrowserTab) -> List<Text> { tab.texts(css(".progress dd")) }
-
-fn measure(tab: BrowserTab, length: Str) {
-  tab.type("Measured length", length)
-  tab.click("Record the length")
-}
 
 test "a first visit shows the sample rug, which is running long" {
   tab = open_tab("/")

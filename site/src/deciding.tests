@@ -1,16 +1,12 @@
 // Several departures on one Azilal rug, decided through the page.
 import test_tabs { BrowserTab, css }
-import ./reading { drawn_rows, go_to, open_with }
+import ./reading { choose, drawn_rows, go_to, knots_of, open_with, outcomes, wool_for }
 import ./rules/helpers { azilal, azilal_rug, recolored }
 import ./rules/notation
 import ./rules/slides { Slide }
 import ./rules/wool { Row, Wool }
 
 with test_tabs
-
-fn choose(tab: BrowserTab, number: Int, label: Str) {
-  tab.click(css("#finding-{number} button", text: label))
-}
 
 fn weave(tab: BrowserTab, rows: [Row]) {
   go_to(tab, "Weave")
@@ -23,14 +19,6 @@ fn weave(tab: BrowserTab, rows: [Row]) {
 fn undecided(tab: BrowserTab) -> List<Text> {
   (titles, places) = (tab.texts(css(".finding.open h2")), tab.texts(css(".finding.open small")))
   List.filled_by(titles.size, card => "{titles[card]}: {places[card]}")
-}
-
-// The Wool tab's line for one wool, without its name.
-fn wool_for(tab: BrowserTab, label: Str) -> Text? {
-  go_to(tab, "Wool")
-  lines = tab.texts(css("tbody tr"))
-  go_to(tab, "Departures")
-  lines.filter_map(line => line.strip_prefix("{label} ").map(rest => Text(rest))).first()
 }
 
 const olive_river = recolored(azilal[38..50], :teal, :olive)
@@ -82,12 +70,6 @@ test "keeping one row of rose ground leaves the other five as they were" {
 }
 
 const always = "Echo in every repeat"
-
-fn outcomes(tab: BrowserTab) -> List<Text> { tab.texts(css(".finding footer p")) }
-
-fn knots_of(tab: BrowserTab, label: Str) -> Text? {
-  wool_for(tab, label).map(line => Text(line.cut(' ').0))
-}
 
 // One repeat of the lozenges, with another wool for the madder of the left or the middle one.
 fn left_in(wool: Wool) -> List<Row> { recolored(azilal[12..25], :madder, wool, from: 3, to: 18) }

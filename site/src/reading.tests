@@ -39,3 +39,36 @@ fn number(text: Str) -> Int { text.to_int() else panic("that isn't a number") }
 
 // Goes to one of the bench's tabs, by the start of its label.
 pub fn go_to(tab: BrowserTab, label: Str) { tab.click(css("[role=tab]", showing: label)) }
+
+// Presses a button on a departure's card.
+pub fn choose(tab: BrowserTab, number: Int, label: Str) {
+  tab.click(css("#finding-{number} button", text: label))
+}
+
+pub fn enter(tab: BrowserTab, field: Str, text: Str) {
+  tab.type(field, text)
+  tab.press("enter")
+}
+
+pub fn measure(tab: BrowserTab, length: Str) {
+  tab.type("Measured length", length)
+  tab.click("Record the length")
+}
+
+// What's woven, how high a row is and where the rug finishes, each with the line under it.
+pub fn figures(tab: BrowserTab) -> List<Text> { tab.texts(css(".progress dd")) }
+
+// What each decided card says of its choice.
+pub fn outcomes(tab: BrowserTab) -> List<Text> { tab.texts(css(".finding footer p")) }
+
+// The Wool tab's line for one wool, without its name.
+pub fn wool_for(tab: BrowserTab, label: Str) -> Text? {
+  go_to(tab, "Wool")
+  lines = tab.texts(css("tbody tr"))
+  go_to(tab, "Departures")
+  lines.filter_map(line => line.strip_prefix("{label} ").map(rest => Text(rest))).first()
+}
+
+pub fn knots_of(tab: BrowserTab, label: Str) -> Text? {
+  wool_for(tab, label).map(line => Text(line.cut(' ').0))
+}

@@ -1,5 +1,5 @@
 import test_tabs { BrowserTab, css, open_tab }
-import ../reading { drawn_rows, go_to, open_with }
+import ../reading { drawn_rows, enter, go_to, open_with }
 import ../rules/helpers { diamond, ground, hem, rug_with, sampler, wave }
 import ../rules/wool { Row }
 
@@ -9,11 +9,6 @@ fn drafting(woven: [Row]) -> BrowserTab {
   tab = open_with(rug_with(woven))
   go_to(tab, "Design")
   tab
-}
-
-fn enter(tab: BrowserTab, field: Str, text: Str) {
-  tab.type(field, text)
-  tab.press("enter")
 }
 
 fn finish_of(tab: BrowserTab) -> Text { tab.texts(css(".progress dd"))[4] }

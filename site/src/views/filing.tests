@@ -1,14 +1,12 @@
 import json
 import test_tabs { BrowserTab, css, open_tab }
-import ../reading { drawn_rows, go_to, open_file, open_with }
+import ../reading { drawn_rows, figures, go_to, open_file, open_with }
 import ../rules/helpers { diamond, hem, row, rug_with }
 import ../rules/patterns { Pattern }
 
 with test_tabs
 
 const replace_button = "Replace it"
-
-fn figures(tab: BrowserTab) -> List<Text> { tab.texts(css(".progress dd")) }
 
 test "a new rug takes the loom only once the weaver agrees" {
   tab = open_tab("/")

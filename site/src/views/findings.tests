@@ -1,15 +1,11 @@
 import test_tabs { BrowserTab, css, open_tab, role }
-import ../reading { drawn_rows, open_with }
+import ../reading { choose, drawn_rows, open_with }
 import ../rules/helpers { diamond, hem, row, rug_with, sampler }
 import ../rules/wool { Row }
 
 with test_tabs
 
 const blue_tip = [row("7I N 7I")] + diamond[1..]
-
-fn choose(tab: BrowserTab, number: Int, label: Str) {
-  tab.click(css("#finding-{number} button", text: label))
-}
 
 test "the sample's departures are named, placed and offered what suits them" {
   tab = open_tab("/")
