@@ -1,0 +1,85 @@
+// Undo and Redo, and the choices that a change to the design reopens.
+import test_tabs { BrowserTab, css, open_tab }
+import ./reading { choose, drawn_rows, enter, figures, go_to, knots_of, measure, open_with }
+import ./rules/helpers { azilal, azilal_rug, decide, recolored }
+import ./rules/plan { Plan }
+import ./rules/sample
+
+with test_tabs
+
+fn press(tab: BrowserTab, labels: [Str]) {
+  go_to(tab, "Design")
+  for label in labels { tab.click(label) }
+}
+
+fn outcomes(tab: BrowserTab) -> List<Text> {
+  go_to(tab, "Departures")
+  reading.outcomes(tab)
+}
+
+test "Undo brings back an echo that's half woven" {
+  blue = recolored(azilal[12..25], :madder, :nila, from: 18, to: 33)
+  var rug = azilal_rug(azilal[..12] + blue + azilal[25..44])
+  decide(edit rug, :mirror)
+  rug.weave(Plan(rug).remaining_rows()[..136 - 44])
+  tab = open_with(rug)
+  press(tab, ["Motifs"])
+  tab.type("Motif", "Lozenges")
+  tab.press_in("The motif's knots", "r")
+  expect outcomes(tab).is_empty() and knots_of(tab, "Nila blue") is none
+
+  press(tab, ["Undo"])
+  expect outcomes(tab) == ["Echoed at the far end. Carried into the chart: rows 137–141."]
+  expect tab.count(css(".finding")) == 1
+  expect knots_of(tab, "Nila blue") == "16" and knots_of(tab, "Madder") == "115"
+}
+
+const both: List<Text> = [
+  "Echoed at the far end. Carried into the chart: rows 124–132.",
+  "Kept. Carried into the chart: rows 74–91.",
+]
+
+const not_back =
+  "The woven rows or the choices have changed since, so the reopened choices didn't come back."
+
+// The sample with two choices, both of which are reopened by removing its first band.
+fn without_first_band() -> BrowserTab {
+  tab = open_tab("/")
+  choose(tab, 2, "Echo at the far end")
+  choose(tab, 4, "Keep")
+  expect outcomes(tab) == both
+  press(tab, ["Remove band 1"])
+  expect outcomes(tab).is_empty()
+  tab
+}
+
+test "Undo brings choices back through several steps, and Redo reopens them" {
+  tab = without_first_band()
+  press(tab, ["Add a band", "Undo", "Undo"])
+  expect outcomes(tab) == both
+  press(tab, ["Redo"])
+  expect outcomes(tab).is_empty()
+  press(tab, ["Undo"])
+  expect outcomes(tab) == both and not tab.is_visible(not_back)
+}
+
+test "once another row is woven, Undo takes back the design alone, and says so" {
+  tab = without_first_band()
+  go_to(tab, "Weave")
+  tab.click("Add row 74")
+  woven = drawn_rows(tab, "#loom-rug")[..74]
+  press(tab, ["Undo"])
+  expect tab.is_visible(not_back) and outcomes(tab).is_empty()
+  expect drawn_rows(tab, "#design-rug") == sample.half_woven().design.rows()
+  expect drawn_rows(tab, "#loom-rug").starts_with(woven) and figures(tab)[1].starts_with("74 of")
+}
+
+test "a measurement and a new order stay, and don't stop the choices from coming back" {
+  tab = without_first_band()
+  measure(tab, "95")
+  go_to(tab, "Design")
+  enter(tab, "Ordered length (cm)", "187")
+  tab.click("Undo")
+  expect tab.value("Ordered length (cm)") == "187" and tab.is_visible("Last: 95 cm at row 73")
+  expect outcomes(tab) == both
+}
