@@ -1,9 +1,11 @@
 // Undo and Redo, and the choices that a change to the design reopens.
 import test_tabs { BrowserTab, css, open_tab }
+import ./controls { Drafting, busy_rug }
 import ./reading { choose, drawn_rows, enter, figures, go_to, knots_of, measure, open_with }
 import ./rules/helpers { azilal, azilal_rug, decide, recolored }
 import ./rules/plan { Plan }
 import ./rules/sample
+import ./rules/wool { Row }
 
 with test_tabs
 
@@ -82,4 +84,28 @@ test "a measurement and a new order stay, and don't stop the choices from coming
   tab.click("Undo")
   expect tab.value("Ordered length (cm)") == "187" and tab.is_visible("Last: 95 cm at row 73")
   expect outcomes(tab) == both
+}
+
+// The cards, the rug as it will be finished, and the wool.
+fn sight(tab: BrowserTab) -> (List<Text>, List<Row>, List<Text>) {
+  go_to(tab, "Departures")
+  cards = tab.texts(css(".finding"))
+  go_to(tab, "Wool")
+  (cards, drawn_rows(tab, "#loom-rug"), tab.texts(css("tbody tr")))
+}
+
+test "whatever the changes, Undo and Redo each show just what she saw at that step" {
+  set_time_limit(3m)
+  first = each(0..Drafting.all.size)
+  tab = open_with(busy_rug())
+  var seen = [sight(tab)].list()
+  for change in [first, first + 1].map(at => Drafting.all[at % Drafting.all.size]) {
+    change.carry_out(tab)
+    seen.push(sight(tab))
+  }
+
+  for (label, step) in [("Undo", 1), ("Undo", 0), ("Redo", 1), ("Redo", 2), ("Undo", 1)] {
+    press(tab, [label])
+    expect sight(tab) == seen[step]
+  }
 }
