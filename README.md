@@ -14,9 +14,6 @@ been tried only in Chromium.
 
 ## Open questions for the owner
 
-1. **Should Undo bring back the choices that a change to the design reopened?** It doesn't. One stray
-   stroke in a motif reopens every choice that touches it, and so does removing or moving a band
-   below an echo. The page says so, but an echo that's half woven can't be chosen again.
 2. **Should an echo at the far end be allowed to lengthen the rug?** Its band keeps room for it. A slip
    in the middle one of the Beni Ourain's seven repeats, echoed so, needs an eighth, and the rug ends
    13 cm over its order. The page shows that only once it's chosen. It could warn, or not offer it.
@@ -48,6 +45,11 @@ running long. The picture shows the design beside the rug as it will be finished
 - **Wool** totals what those rows will take, by color.
 - **Design** has the order, the bands and their motifs. Mark there which bands are flexible.
 
+**Undo** takes back a change to the design, and puts back the choices that it reopened, even an echo
+that's half woven. **Redo** reopens them. Neither touches the woven rows, the measurement or the order.
+If the woven rows or the choices have changed since, they change the design alone, and the page says
+that the reopened choices didn't come back.
+
 Where echoes meet in a row that's still to be woven:
 
 - If they change different knots, or give a knot the same wool, the row has all of their changes. Two
@@ -77,6 +79,9 @@ These are proved, for every rug. A proof says nothing of a call that panics. The
 - **A choice goes only if it's reconsidered, its rows are unpicked or the design is changed.** The
   first two take no other choice with them. Which ones a new design reopens is only tested.
   (`rug.stet`)
+- **Undo and Redo put the rug back just as it was,** but for its order and its measurement, if the
+  woven rows and the choices are what the step left. Otherwise too, they change no woven row. That the
+  page hands them the right step is only tested. (`rug.stet`)
 - **Every row has the same number of knots,** whether it's designed, woven, echoed or redrawn.
   (`design.stet`, `rug.stet`, `plan.stet`)
 - **Length is adjusted only in flexible bands,** within their limits. Every other band is charted as
@@ -102,7 +107,7 @@ These are proved, for every rug. A proof says nothing of a call that panics. The
 - **No accepted echo is lost.** It's in each row that it reaches, knot for knot, unless a later
   departure reaches that row too and was woven on that echo, or was itself woven or kept in that
   repeat. Nothing that's done to a rug can spoil this. It leaves out a rug that's opened with two
-  echoes that already clash, where the later has the rows. It also takes one change from each choice
+  echoes that already clash, or is taken back to those by Undo, where the later has the rows. It also takes one change from each choice
   for a row, and that none has two is only tested. (`echoes.stet`, `rug.stet`, `plan.stet`)
 - **An echo is offered only for rows above every woven one,** as those are read when it's offered,
   with its band as long as it's charted or longer. For an echo at the far end of the band that's on
@@ -172,8 +177,11 @@ knots wide, and some change the design as they go.
 - A shift is of up to four knots. A larger one is reported as a variation.
 - Redrawing or moving a band reopens the choices that touch it, and so does taking away repeats that
   are woven or that its echoes need. Changing its length can move an echo at its far end into a
-  clash, and the later of the two is then reopened. Undo is for the design alone, and doesn't bring
-  back a choice that was reopened.
+  clash, and the later of the two is then reopened.
+- Undo asks whether the woven rows and the choices are now what the change left, so a row that was
+  woven and unpicked again doesn't count. If it takes back the design alone and so reopens a later
+  choice, Redo brings that one back. It goes back 100 steps, and is emptied by a reload or by a change
+  in another tab.
 - A row has 15 to 160 knots, from a shelf of ten wools. A design has up to 1,000 rows with its
   flexible bands at their longest, and a loom holds up to 1,500.
 
@@ -189,6 +197,7 @@ for claims, and aren't built. `site/src/workshop.stet` holds the state, and `sit
 it.
 
 The page uses Stet's look, tabs, dialogs, toasts, tooltips, icons, file button, data tables, sortable
-list, zoomable picture and undo. It leaves out diff_view, which compares text and not knots, and
+list and zoomable picture. It leaves out extra/undo, which wants what Redo will need before it gives
+the step to undo, while here that depends on how the step turns out. It also leaves out diff_view, which compares text and not knots, and
 data_table's grid, which edits typed cells where this needs painting. Panes would add little, since
 the picture is sized by the window's height. There are too few commands for menus or shortcuts.

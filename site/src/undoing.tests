@@ -51,6 +51,9 @@ fn without_first_band() -> BrowserTab {
   choose(tab, 4, "Keep")
   expect outcomes(tab) == both
   press(tab, ["Remove band 1"])
+  expect tab.is_visible(
+    "The design has changed under 2 accepted departures, so decide again. Undo brings them back."
+  )
   expect outcomes(tab).is_empty()
   tab
 }
@@ -108,4 +111,33 @@ test "whatever the changes, Undo and Redo each show just what she saw at that st
     press(tab, [label])
     expect sight(tab) == seen[step]
   }
+}
+
+test "a choice that's made since stays if Undo doesn't touch it, and Redo brings it back if it does" {
+  tab = open_with(busy_rug())
+  Drafting.change_motif.carry_out(tab)
+  go_to(tab, "Departures")
+  choose(tab, 2, "Keep")
+  choose(tab, 4, "Echo in every repeat")
+  before = outcomes(tab)
+  press(tab, ["Undo"])
+  expect tab.is_visible(not_back)
+  expect outcomes(tab) == before[..2] + ["Echoed at the far end. Carried into the chart: row 27."]
+  expect tab.is_visible(
+    "The design has changed under 1 accepted departure, so decide again. Redo brings it back."
+  )
+  press(tab, ["Redo"])
+  expect outcomes(tab) == before
+}
+
+test "choices that Redo reopens come back, though a row was woven before it" {
+  tab = without_first_band()
+  press(tab, ["Undo"])
+  go_to(tab, "Weave")
+  tab.click("Add row 74")
+  before = sight(tab)
+  press(tab, ["Redo"])
+  expect outcomes(tab).is_empty()
+  press(tab, ["Undo"])
+  expect sight(tab) == before and not tab.is_visible(not_back)
 }

@@ -2,22 +2,20 @@
 // change it only through the functions here.
 import json { Json }
 import storage
-import extra/undo
 import widgets/dialog
 import widgets/toasts
 import ./rules/amendments { Accepted }
-import ./rules/design { Design }
 import ./rules/editing { Edit }
 import ./rules/gauge { Millimeters }
 import ./rules/outlook
 import ./rules/plan { Plan }
-import ./rules/rug { Clash, Order, Refusal, Rug }
+import ./rules/rug { Clash, Order, Refusal, Rug, Step }
 import ./rules/sample
 import ./rules/wool { Row }
 
 // Weeks of weaving mustn't be lost to a crash, which is what this area guards against.
 live store =
-  storage.slot("rug", sample.half_woven(), area: :unsent, on.outside_change: @history.clear())
+  storage.slot("rug", sample.half_woven(), area: :unsent, on.outside_change: forget_steps())
 
 // What the weaver has begun to enter: the next row as she has painted it, and a list of typed rows.
 pub data Entry { painted: Row? = none, typed: Text = "" }
@@ -30,16 +28,18 @@ fn Entry.painted_of(self, width: Int) -> Row? {
 
 live entry = storage.slot("entry", Entry {}, area: :unsent)
 
-// Undo is for the design alone, since woven rows may only be taken back by unpicking them.
-var history = undo.History<Design>.new(max_steps: 100)
+// Undo and Redo each take back a step, and doing so is a step for the other to take back.
+const max_steps = 100
+var to_undo = List<Step>()
+var to_redo = List<Step>()
 
 pub live rug = @store.value
 pub live plan = Plan(@rug)
 pub live lengths = outlook.lengths(@rug, @plan)
 pub live findings = outlook.findings(@rug, @plan)
 pub live is_unreadable = @store.is_unreadable
-pub live can_undo = @history.can_undo()
-pub live can_redo = @history.can_redo()
+pub live can_undo = not @to_undo.is_empty()
+pub live can_redo = not @to_redo.is_empty()
 pub live typed = @entry.value.typed
 pub live painted = @entry.value.painted_of(@rug.design.width)
 
@@ -113,28 +113,55 @@ fn take_out(seen: Rug, kept: Size) {
 pub fn edit_design(change: Edit) {
   design = editing.apply(@rug.design, change) catch flaw { return refuse(flaw.message) }
   if design == @rug.design { return }
-  @history.record(@rug.design)
-  redesign(design)
+  @to_undo.push(make_step(it => it.redesign(design), way_back: "Undo") else return)
+  if @to_undo.size > max_steps { @to_undo.remove(0) }
+  @to_redo.clear()
 }
 
 pub fn undo_edit() {
-  var design = copy @rug.design
-  if @history.undo(edit design) { redesign(design) }
+  step = @to_undo.pop() else return
+  @to_redo.push(take_back(step, way_back: "Redo") else return)
 }
 
 pub fn redo_edit() {
-  var design = copy @rug.design
-  if @history.redo(edit design) { redesign(design) }
+  step = @to_redo.pop() else return
+  @to_undo.push(take_back(step, way_back: "Undo") else return)
 }
 
-fn redesign(design: Design) {
-  accepted = @rug.accepted.size
-  @store.change(it => it.redesign(design)) catch refusal { return refuse(refusal.message) }
-  if @rug.accepted.size < accepted {
-    reopened =
-      (accepted - @rug.accepted.size).with_noun("accepted departure", "accepted departures")
-    toasts.show("The design has changed under {reopened}, so decide again.", kind: :warning)
+fn forget_steps() { (@to_undo, @to_redo) = ([], []) }
+
+fn take_back(step: Step, way_back: Str) -> Step? {
+  made = try make_step(it => it.take_back(step), way_back)
+  if step.reopened().any(it => not made.left.has(it)) {
+    toasts.show(
+      "The woven rows or the choices have changed since, so the reopened choices didn't come back.",
+      kind: :warning,
+    )
   }
+
+  made
+}
+
+// Returns none, having said why, if the change is refused. `way_back` names the button that will
+// take it back.
+fn make_step(change: pure fn(edit Rug) fails Refusal, way_back: Str) -> Step? {
+  step = @store.change(it => {
+    before = copy it
+    change(edit it)
+    Step { before, left: it.accepted }
+  }) catch refusal {
+    refuse(refusal.message)
+    return none
+  }
+
+  count = step.reopened().size
+  if count > 0 {
+    reopened = count.with_noun("accepted departure", "accepted departures")
+    remedy = "{way_back} brings {if count == 1 { "it" } else { "them" }} back."
+    toasts.show("The design has changed under {reopened}, so decide again. {remedy}", kind: :warning)
+  }
+
+  step
 }
 
 // Asks first, and returns whether the rug was replaced.
@@ -160,7 +187,7 @@ pub fn replace_rug(seen: Rug, other: Rug) -> Bool {
 
   if was_replaced {
     set_painted(none)
-    @history.clear()
+    forget_steps()
   } else {
     toasts.show("The rug has changed, so it wasn't replaced.", kind: :warning)
   }

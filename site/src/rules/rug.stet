@@ -32,10 +32,12 @@ pub type Rug {
   claim every it in @accepted { it.departure.end <= @woven.size }
   // Woven rows never change unless they're unpicked. This covers any method that's added later.
   claim every method except [unpick] { @woven.starts_with(old @woven) }
-  // Nor is a choice ever dropped, but by one of the three ways that she can take it back.
-  claim every method except [unpick, reconsider, redesign] { @accepted.starts_with(old @accepted) }
-  // Nothing that's done to a rug brings two of its echoes into a clash.
-  claim every method {
+  // Nor is a choice ever dropped, but by one of the ways that she can take it back.
+  claim every method except [unpick, reconsider, redesign, take_back] {
+    @accepted.starts_with(old @accepted)
+  }
+  // Nothing that's done to a rug brings two of its echoes into a clash. Undo has its own claim.
+  claim every method except [take_back] {
     if clashes.are_compatible(old @design, old @accepted) {
       clashes.are_compatible(@design, @accepted)
     }
@@ -52,6 +54,11 @@ pub table Refusal | message: Str {
 
 // An echo is refused because it would spoil that of a departure which has been accepted.
 pub data Clash { in_the_way: Accepted }
+
+// A change to the design, or an Undo or a Redo: the rug as it was, and the choices that it left.
+pub data Step { before: Rug, left: List<Accepted> }
+
+pub fn Step.reopened(self) -> List<Accepted> { @before.accepted.filter(it => not @left.has(it)) }
 
 pub fn Rug.new(take order: Order, take design: Design) -> Rug {
   claim result.woven.is_empty() and result.accepted.is_empty()
@@ -155,6 +162,30 @@ pub fn Rug.redesign(edit self, take design: Design) {
     if misplaced.is_empty() { return }
     @accepted.retain(it => not misplaced.has(it))
   }
+}
+
+// Goes back to the design that there was before a step. The choices and the reading go back with
+// it, unless the woven rows or the choices have changed since, when they might no longer fit.
+pub fn Rug.take_back(edit self, step: Step) {
+  claim @woven == old @woven and @order == old @order and @measured == old @measured
+  claim if succeeds { @design == step.before.design }
+
+  // The cards, the chart and the wool follow from the rug, so they're as they were too.
+  claim if old @woven == step.before.woven and old @accepted == step.left {
+    succeeds and self == Rug { ..step.before, order: @order, measured: @measured }
+  }
+
+  // It brings back no clash but one that was there, as in a rug from the first release.
+  claim if clashes.are_compatible(old @design, old @accepted)
+      and clashes.are_compatible(step.before.design, step.before.accepted) {
+    clashes.are_compatible(@design, @accepted)
+  }
+
+  if @woven != step.before.woven or @accepted != step.left {
+    return @redesign(copy step.before.design)
+  }
+
+  (@design, @accepted, @reading) = (step.before.design, step.before.accepted, step.before.reading)
 }
 
 // A band may lose repeats, as long as it keeps room for those that are in use.

@@ -11,7 +11,7 @@ import ./outlook
 import ./pairing
 import ./patterns { Pattern }
 import ./plan { Plan }
-import ./rug { Clash, Order, Rug }
+import ./rug { Clash, Order, Refusal, Rug, Step }
 import ./slides
 import ./wool { Row }
 
@@ -487,5 +487,30 @@ test "a band ahead that's lengthened and put back keeps its echoes" (seed: Int) 
       expect Plan(tried).remaining_rows() == plan.remaining_rows()
       expect tried.accepted == rug.accepted
     }
+  }
+}
+
+// Makes a change as the workshop does.
+fn step_of(edit rug: Rug, change: fn(edit Rug) fails Refusal) -> Step {
+  before = copy rug
+  change(edit rug)
+  Step { before, left: rug.accepted }
+}
+
+test "whatever is done before Undo, it keeps the rows, and Redo brings back all the rest" (
+  seed: Int,
+) {
+  set_time_limit(6m)
+  var rug = each(Loom.all).rug(seed, woven: 3)
+  for index, moves in echoing_session(seed).chunks(5) {
+    design = editing.apply(rug.design, random_edit(rug.design, seed +% index)) catch _ { continue }
+    step = step_of(edit rug, (edit it) => it.redesign(design))
+    for move in moves { make_move(edit rug, move) }
+    undone = step_of(edit rug, (edit it) => it.take_back(step))
+    expect rug.woven == undone.before.woven
+
+    var redone = copy rug
+    redone.take_back(undone)
+    expect redone == undone.before
   }
 }

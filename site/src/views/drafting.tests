@@ -76,7 +76,9 @@ test "the weaver is told when a change to the design reopens her choices" {
   tab.click(css("#finding-4 button", text: "Keep"))
   go_to(tab, "Design")
   tab.click("Remove band 1")
-  expect tab.is_visible("The design has changed under 1 accepted departure, so decide again.")
+  expect tab.is_visible(
+    "The design has changed under 1 accepted departure, so decide again. Undo brings it back."
+  )
 }
 
 test "trying a band as flexible and undoing that leaves its echo in the chart" {
