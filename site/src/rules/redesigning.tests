@@ -8,7 +8,7 @@ import ./helpers {
   cards_of, decide, diamond, from_to, ground, hem, row, rug_of, rug_with, sampler, wave,
 }
 import ./plan { Plan }
-import ./rug { Rug }
+import ./rug { Rug, Step }
 
 fn edit_design(edit rug: Rug, change: Edit) { rug.redesign(editing.apply(rug.design, change)) }
 
@@ -59,4 +59,15 @@ test "a choice in the last repeat of a band is reopened if another repeat is put
   edit_design(edit rug, :set_band(editing.with_repeats(rug.design.bands[5], 3)))
   expect cards_of(rug) == [(:varied, 36, 37)]
   expect Plan(rug).remaining_rows() == diamond[2..] + blue_tip.reversed() + hem.reversed()
+}
+
+test "a kept omission stands when a change below it is undone" {
+  spotted = row("7R N 7R")
+  var rug = rug_of([(wave, 1, none), ([row("15I")], 1, none), ([ground], 1, none), (hem, 1, none)])
+  before = copy rug
+  edit_design(edit rug, :set_motif(0, Motif { name: "Wave", rows: wave + [spotted] }))
+  rug.weave(wave + [spotted] + hem)
+  decide(edit rug, :keep)
+  rug.take_back(Step { before, left: [] })
+  expect rug.accepted.size == 1 and cards_of(rug) == [(:added, 2, 3), (:omitted, 3, 4)]
 }
