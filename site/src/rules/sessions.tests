@@ -497,7 +497,18 @@ fn step_of(edit rug: Rug, change: fn(edit Rug) fails Refusal) -> Step {
   Step { before, left: rug.accepted }
 }
 
-test "whatever is done before Undo, it keeps the rows, and Redo brings back all the rest" (
+// Whether a choice's bands are just as they were, and so is that of its last row, which for an
+// omission is the one after the gap.
+fn is_untouched(accepted: Accepted, before: Rug, after: Design) -> Bool {
+  plan = Plan(before)
+  last = plan.lines[plan.steps[accepted.departure.end - 1]].place.band
+  (accepted.amendments.map(it => it.band) + [last]).all(band => {
+    after.bands.get(band) == before.design.bands[band]
+      and after.rows_of(band) == before.design.rows_of(band)
+  })
+}
+
+test "whatever is done before Undo, it keeps the rows and each choice that it doesn't touch" (
   seed: Int,
 ) {
   set_time_limit(6m)
@@ -508,6 +519,8 @@ test "whatever is done before Undo, it keeps the rows, and Redo brings back all 
     for move in moves { make_move(edit rug, move) }
     undone = step_of(edit rug, (edit it) => it.take_back(step))
     expect rug.woven == undone.before.woven
+    expect not step.reopened().any(it => is_untouched(it, step.before, design))
+    expect not undone.reopened().any(it => is_untouched(it, undone.before, rug.design))
 
     var redone = copy rug
     redone.take_back(undone)
