@@ -136,7 +136,8 @@ These are only tested:
 - That following the chart raises no new departure and doesn't move the chart. This is tried after
   random sessions of weaving, slipping, choosing, measuring and unpicking, and for two rows after
   each choice while other cards are open.
-- That a change to the design leaves the weaver's place and cards alone where it doesn't reach them.
+- That a change to the design leaves the weaver's place and cards alone where it doesn't reach them,
+  and that neither it nor its Undo reopens a choice whose bands it leaves alone.
 - Three one-line helpers that the claims share with the code: `Rug.gauge`, for a rug that hasn't just
   been measured, and `Band.least` and `Band.most`.
 - That among the choices which come equally near, the one that's most like the design is taken.

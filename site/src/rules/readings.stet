@@ -98,6 +98,15 @@ fn pin_of(worked: Worked, plan: Plan) -> Pin {
   Pin { place, from_end: plan.from_end(place.band, place.repeat) }
 }
 
+// For an omission, the woven row at which it begins and the first place that it leaves out.
+pub fn gap_of(accepted: Accepted) -> (Int, Pin)? {
+  Departure { kind, band, repeat, changes, .. } = accepted.departure
+  if kind != :omitted { return none }
+  own = try accepted.amendments.first_where(it => not it.is_echo)
+  from_end: Size? = if own.reach is :from_end(after) { after } else { none }
+  (accepted.departure.start(), Pin { place: Place { band, repeat, row: changes[0].row }, from_end })
+}
+
 // Rows that leave the chart may show that an undecided slip in what was the top row was something
 // else, unless a departure that has been accepted rests on that row too.
 pub fn may_reread_top_row(rug: Rug, next_rows: [Row]) -> Bool {

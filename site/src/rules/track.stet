@@ -90,14 +90,21 @@ pub fn Track.new(rug: Rug) -> Track {
     cell.rows.size > 1 and not rug.design.motif_of(cell.place.band).rows.has(row)
   }))
 
-  windows = windows_of(rug.reading.pins, lines, stretches)
+  windows = windows_of(rug, lines, stretches)
   Track { lines, stretches, shortcuts, is_added, windows }
 }
 
-// A row whose pin is loose only has to stay below the next that's held.
-fn windows_of(pins: [Pin], lines: [Line], stretches: [Stretch]) -> List<Window> {
+// A row whose pin is loose only has to stay below the next that's held, and below the next gap
+// that the weaver has accepted.
+fn windows_of(rug: Rug, lines: [Line], stretches: [Stretch]) -> List<Window> {
+  (pins, gaps) = (rug.reading.pins, rug.accepted.filter_map(it => readings.gap_of(it)))
   var windows = List<Window>(), ceiling = lines.size
   for row, pin in reverse pins {
+    for (next_row, gap) in gaps {
+      if next_row != row + 1 { continue }
+      ceiling = min(ceiling, window_of(gap, lines, stretches, may_go_back: false).first)
+    }
+
     if pin.is_loose {
       windows.push(Window { first: 0, end: ceiling })
       continue
