@@ -69,6 +69,8 @@ type Move =
   | reconsider(Small)
   | unpick(rows: Small)
   | measure(row_height: Small)
+  | go_back(rows: Small, again: Small)
+  | add_row(Small)
 
 fn make_move(edit rug: Rug, move: Move) {
   plan = Plan(rug)
@@ -76,6 +78,9 @@ fn make_move(edit rug: Rug, move: Move) {
   match move {
     :follow(count) => rug.weave(ahead.first_items(count))
     :repeat_rows(count) => rug.weave(rug.woven.last_items(count / 2).list())
+    :go_back(count, again) =>
+      rug.weave(rug.woven.last_items(count).first_items(1 + again / 3).list())
+    :add_row(which) => rug.weave([shared_rows[which % shared_rows.size]])
     :skip_rows(count) => rug.weave(ahead.first_items(count).last_items(1))
     :vary(column, new_wool) => {
       var varied = ahead.first() else return
@@ -183,6 +188,49 @@ test "any choice for a departure takes away its card, and changes no other" (see
         expect cards_of(decided) == found.filter(it => it != departure).map(card_of)
       }
     }
+  }
+}
+
+// In these the weaver often goes back over rows, and stops partway through weaving them again.
+fn backtracking_session(seed: Int) -> List<Move> {
+  var rng = random.new(seed)
+  random_session(seed)
+    .flat_map(move => match rng.below(8) {
+      0 => [move, Move.go_back(rows: rng.below(8), again: rng.below(8))].list()
+      1 => [move, Move.repeat_rows(rng.below(8))].list()
+      2 => [move, Move.add_row(rng.below(8))].list()
+      else => [move].list()
+    })
+    .first_items(40)
+    .list()
+}
+
+// Keeps a card at a time, in an order that the seed gives, and tries each card at each turn.
+fn expect_keep_to_change_nothing_ahead(take rug: Rug, seed: Int) {
+  var rng = random.new(seed)
+  ahead = Plan(rug).remaining_rows()
+  loop {
+    plan = Plan(rug)
+    cards = departures.find(rug, plan).filter(it => it.kind is not :shifted(_))
+    var kept = List<Rug>()
+    for departure in cards.last_items(3) {
+      var decided = copy rug
+      decided.accept(offered(rug, plan, departure)[0])
+      expect Plan(decided).remaining_rows() == ahead
+      kept.push(decided)
+    }
+
+    if kept.is_empty() { return }
+    rug = kept[rng.below(kept.size)]
+  }
+}
+
+test "keeping anything but a shift changes no row ahead, whichever cards are open" (seed: Int) {
+  set_time_limit(6m)
+  var rug = each(Loom.all).rug(seed, woven: 3)
+  for index, move in backtracking_session(seed) {
+    make_move(edit rug, move)
+    if index % 5 == 4 { expect_keep_to_change_nothing_ahead(copy rug, seed +% index) }
   }
 }
 
