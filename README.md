@@ -60,8 +60,9 @@ Where echoes meet in a row that's still to be woven:
 - A departure that was woven on rows that already had an echo is your newer word on those rows. Its
   echo isn't refused because of that one, and has the last word.
 
-*Keep* is never refused. Each card lists the rows ahead that its echo reaches, even if another reaches
-them too, and reconsidering one echo leaves the other whole.
+*Keep* is never refused, and unless it's for a shift, it changes no row ahead. Each card lists the
+rows ahead that its echo reaches, even if another reaches them too, and reconsidering one echo leaves
+the other whole.
 
 The rug is saved in the browser as you go, and so are rows that you've typed or painted and not yet
 added. The page holds one rug at a time, and **Save a copy** and **Open** move it to and from a file.
@@ -91,7 +92,8 @@ These are proved, for every rug. A proof says nothing of a call that panics. The
   motif gains or loses rows only where the weaver has kept or echoed a departure that does.
   (`chart.stet`, `plan.stet`)
 - **Nor is it cut in the rows that she's told to weave.** They're all the rest of that chart, from
-  just after the row where the alignment put her top one, however the bands have been shortened.
+  just after the row where the alignment put her top one, however the bands have been shortened. If
+  she made a choice while weaving some rows again, what's left of those comes first.
   With no card open, the woven rows and the remaining ones are exactly the whole chart. Otherwise,
   each row of the chart that they depart from is on a card. Those two hold even if the alignment is
   wrong. They leave out a rug whose chart has no rows at all, and that the page makes none is only
@@ -132,6 +134,8 @@ These are only tested:
 - That deciding one departure changes no other. Every choice for every card is tried during random
   sessions, and so is reconsidering each one. A slip that's made again in the next repeat is tried
   with up to four rows repeated, added or left out.
+- That keeping anything but a shift changes no row ahead. It's tried on the top cards, in any order,
+  in sessions that often go back over rows.
 - That an accepted departure's own rows stay behind the weaver.
 - That following the chart raises no new departure and doesn't move the chart. This is tried after
   random sessions of weaving, slipping, choosing, measuring and unpicking, and for two rows after
@@ -159,6 +163,9 @@ knots wide, and some change the design as they go.
   unpicked, though an undecided slip in the very last row can still be settled by later rows that
   leave the chart. A variation that's woven again in its band's next repeat is a variation of that
   repeat.
+- If she makes a choice partway through weaving some rows again, the rest of them stay as she was
+  told to weave them. They follow the chart again if she leaves them, accepts a shift in that repeat,
+  reconsiders a choice that reaches it, or changes the design there or in the next band.
 - Changing a band reads the woven rows afresh from the band before it, since it may have been
   changed to suit them. The rows of accepted departures keep their places, and a choice is reopened
   if they can't. Renaming a motif changes nothing else.

@@ -1,7 +1,9 @@
 // Keep changes no row ahead, though the weaver has gone back over some rows at the top of the loom.
-import test_tabs { BrowserTab, css }
+import json
+import test_tabs { BrowserTab, css, open_tab }
 import ./reading { choose, drawn_rows, go_to, open_with }
-import ./rules/helpers { azilal, azilal_rug }
+import ./rules/helpers { azilal, azilal_rug, decide }
+import ./rules/rug { Rug }
 import ./rules/wool { Row }
 
 with test_tabs
@@ -11,6 +13,11 @@ fn blue_rows(first: Int, end: Int) -> List<Row> {
   var rows = azilal[first..end].list()
   for edit row in rows { row.knots[25] = :nila }
   rows
+}
+
+// Row 28 has a blue knot. After row 29 she has gone back to row 27.
+fn gone_back() -> Rug {
+  azilal_rug(azilal[..27] + blue_rows(27, 28) + [azilal[28], azilal[26]])
 }
 
 // The next row's place and its knots.
@@ -36,10 +43,20 @@ test "keeping a variation that was woven twice leaves the next row and all the r
 }
 
 test "a wrong knot that's kept isn't charted for the rows that she's weaving again" {
-  tab = open_with(azilal_rug(azilal[..27] + blue_rows(27, 28) + [azilal[28], azilal[26]]))
+  tab = open_with(gone_back())
   (before, next) = (drawn_rows(tab, "#loom-rug"), next_row(tab))
   expect before[30..].starts_with(azilal[27..38])
   choose(tab, 1, "Keep")
   tab.reload()
   expect drawn_rows(tab, "#loom-rug") == before and next_row(tab) == next
+}
+
+test "rows that a file says are left to weave again are ignored if they don't fit" {
+  var rug = gone_back()
+  decide(edit rug, :keep)
+  (sound, finishing) = json.encode(rug).cut_text(`"finishing"`)
+  spoiled = (finishing else "").replace(`"band":`, `"band":9`)
+  tab = open_tab("/")
+  tab.store(:unsent, "rug", sound + `"finishing"` + spoiled)
+  expect tab.count(css(".finding")) == 2 and next_row(tab)[0].starts_with("Lozenges")
 }

@@ -158,7 +158,10 @@ fn make_step(change: pure fn(edit Rug) fails Refusal, way_back: Str) -> Step? {
   if count > 0 {
     reopened = count.with_noun("accepted departure", "accepted departures")
     remedy = "{way_back} brings {if count == 1 { "it" } else { "them" }} back."
-    toasts.show("The design has changed under {reopened}, so decide again. {remedy}", kind: :warning)
+    toasts.show(
+      "The design has changed under {reopened}, so decide again. {remedy}",
+      kind: :warning,
+    )
   }
 
   step

@@ -138,7 +138,9 @@ fn carried_shift(rug: Rug, plan: Plan, departure: Departure, reached: Place) -> 
 // A row may be bare where the shift is, or have a slip of its own. So the highest row that's nearer
 // to one position than to the other decides, unless it's a later shift that has been kept.
 fn is_still_shifted(rug: Rug, plan: Plan, shift: Departure, slide: Slide) -> Bool {
-  for index in reverse shift.end..rug.woven.size {
+  // While lines are owed, the top row stands in for the last of them.
+  end = if plan.owed.is_empty() { rug.woven.size } else { rug.woven.size - 1 }
+  for index in reverse shift.end..end {
     kept = rug.accepted.filter(it => it.departure.first <= index < it.departure.end)
     if kept.any(it => it.departure.kind is :shifted(_)) { return false }
 

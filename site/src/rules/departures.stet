@@ -90,10 +90,9 @@ pub fn worked_cells(rug: Rug, plan: Plan) -> List<Worked> {
   prove end_line > furthest and taken == plan.steps.size
   prove chart.rows_in(plan.cells[worked.size..]) == plan.lines[end_line..].map(line => line.row)
   spec before = worked
-  spec finishing = plan.lines[plan.next()..end_line].map(line => line.row)
-  prove plan.lines[plan.next()..].map(line => line.row)
-    == finishing + plan.lines[end_line..].map(line => line.row)
-  worked[worked.size - 1].rows.append(plan.lines[plan.next()..end_line].map(line => line.row))
+  finishing = (plan.owed + plan.lines[plan.next()..end_line]).map(line => line.row)
+  prove plan.remaining_rows() == finishing + plan.lines[end_line..].map(line => line.row)
+  worked[worked.size - 1].rows.extend(finishing)
   prove worked[..worked.size - 1] == before[..worked.size - 1]
   prove worked.flat_map(it => it.rows) == before.flat_map(it => it.rows) + finishing
   worked
@@ -116,7 +115,30 @@ fn departures_in(rug: Rug, repeat: [Worked]) -> List<Departure> {
   standing = rug.reading.undecided.filter(departure => still_stands(departure, rug, changed))
   rest = changed.filter(it => not standing.any(departure => it.is_in(departure, rug.woven.size)))
   if rest.any(it => it.start + it.count > rug.reading.woven) { return named(rug, repeat, changed) }
-  standing + named(rug, repeat, rest)
+  cards = standing.map(departure => up_to_date(departure, rug, changed))
+  prove every worked in changed {
+    every at, departure in standing {
+      if worked.is_in(departure, rug.woven.size) { is_on(cards[at], worked.cell.place) }
+    }
+  }
+
+  cards + named(rug, repeat, rest)
+}
+
+// A card at the top of the loom may end with rows that were still to be woven. She may since have
+// woven them, or a choice may have changed them.
+fn up_to_date(card: Departure, rug: Rug, changed: [Worked]) -> Departure {
+  claim result.kind == card.kind
+  claim every worked in changed {
+    if is_on(card, worked.cell.place) { is_on(result, worked.cell.place) }
+  }
+
+  last = changed.last_where(it => it.is_in(card, rug.woven.size)) else return card
+  changes = card.changes.map(change => {
+    if change.row == last.cell.place.row { Change { ..change, rows: last.rows } } else { change }
+  })
+
+  Departure { ..card, changes, end: last.departure(card.kind, rug.woven.size).end }
 }
 
 // A card that comes from a file could hold anything.
@@ -126,9 +148,10 @@ fn still_stands(departure: Departure, rug: Rug, changed: [Worked]) -> Bool {
   cells = changed.filter(it => it.is_in(departure, rug.woven.size))
   last = cells.last() else return false
   if departure.kind is :shifted(slide) and not slide.fits(rug.design.width) { return false }
+  end = last.departure(departure.kind, rug.woven.size).end
   departure.fits(rug.design)
     and cells.size == departure.changes.size
-    and last.departure(departure.kind, rug.woven.size).end == departure.end
+    and (end == departure.end or departure.end == rug.reading.woven < end)
 }
 
 // Whether the departure has these woven rows here, in place of as many rows as the chart now has.

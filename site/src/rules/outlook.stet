@@ -69,13 +69,19 @@ pub fn findings(rug: Rug, plan: Plan) -> List<Finding> {
 fn echoes_of(accepted: Int, plan: Plan) -> List<Rows> {
   var echoes = List<Rows>(), line = 0
   var last: chart.Place? = none
+  for at, owed in plan.owed {
+    if not plan.cells.any(cell => cell.place == owed.place and cell.echoes(accepted)) { continue }
+    row = plan.steps.size + at
+    (echoes, last) = ([Rows { first: echoes.first()?.first else row, end: row + 1 }], owed.place)
+  }
+
   for cell in plan.cells {
     start = line
     line += cell.rows.size
     is_ahead = line > plan.next() or start == plan.next()
     if not (is_ahead and cell.echoes(accepted)) { continue }
 
-    offset = plan.steps.size - plan.next()
+    offset = plan.steps.size + plan.owed.size - plan.next()
     if last is some(place) and place.is_with(cell.place) {
       echoes[echoes.size - 1].end = line + offset
     } else {

@@ -26,9 +26,14 @@ pub type Plan {
 
   // The line that each woven row stands for.
   pub readonly steps: List<Int>,
+
+  // What's left of the rows that she went back to weave again, as it was charted before her latest
+  // choice. These come before the next line.
+  pub readonly owed: List<Line>,
 }
   claim @lines == chart.lines_in(@cells) and chart.is_ascending(@lines)
   claim every step in @steps { 0 <= step < @lines.size }
+  claim @owed.is_empty() or not @steps.is_empty()
   claim @spans.size == @counts.size
     and every band, span in @spans { span.least <= @counts[band] <= span.most }
 
@@ -65,6 +70,7 @@ pub fn Plan.new(rug: Rug) -> Plan {
 
   // Every row keeps the same number of knots.
   claim every line in result.lines { line.row.knots.size == rug.design.width }
+  claim every line in result.owed { line.row.knots.size == rug.design.width }
 
   // Each woven row keeps the very line that the alignment gave it, though the bands have been
   // shortened since. So the remaining rows begin just after the top one's.
@@ -92,14 +98,14 @@ pub fn Plan.new(rug: Rug) -> Plan {
   proof heights.are_in_order(lines, rug, counts)
   steps = steps_in(rug, track, best.opening.path, counts, dropped, lines)
 
-  spec total = steps.size + lines.size - ((steps.last() else -1) + 1)
+  spec total = steps.size + track.owed.size + lines.size - ((steps.last() else -1) + 1)
   proof comes_to_its_picks(rug, track, best, counts, lines, steps)
   prove every at, path in paths { is_nearest(total, rug, track, path) } by {
     all_were_tried(rug, track, openings[at], total)
   }
 
   tails = track.stretches.map(stretch => stretch.tail)
-  Plan { counts, spans: best.opening.spans, tails, cells, lines, steps }
+  Plan { counts, spans: best.opening.spans, tails, cells, lines, steps, owed: track.owed }
 }
 
 // Whether its counts are among those that this reading of the woven rows leaves open, and each of
@@ -197,7 +203,7 @@ fn opening_after(rug: Rug, track: Track, options: [List<Option>], path: List<Int
   picks = open.map(choices => choices[0])
   dropped = dropped_rows(options, picks)
   lines_done = if path.last() is some(step) { track.shorten(step, dropped) + 1 } else { 0 }
-  opening = Opening { path, spans, open, extra_rows: path.size - lines_done }
+  opening = Opening { path, spans, open, extra_rows: path.size + track.owed.size - lines_done }
   spec shortest = picks.map(pick => pick.repeats)
   proof picks_are_open(rug, track, options, opening, picks, dropped)
   prove lines_done == shortening.lines_done(rug, track, path, shortest) by {
@@ -325,16 +331,16 @@ pub fn Plan.repeats_in_use(self, rug: Rug, band: Int) -> Int {
 // The position of the next line to weave.
 pub fn Plan.next(self) -> Int { (@steps.last() else -1) + 1 }
 
-pub fn Plan.remaining(self) -> [Line] { @lines[@next()..] }
+pub fn Plan.remaining(self) -> List<Line> { @owed + @lines[@next()..] }
 
 // These are the rows that the weaver is told to weave, and that the wool is totaled for.
 pub fn Plan.remaining_rows(self) -> List<Row> {
-  claim result == @lines[(@steps.last() else -1) + 1..].map(line => line.row)
+  claim result == (@owed + @lines[(@steps.last() else -1) + 1..]).map(line => line.row)
 
   @remaining().map(line => line.row)
 }
 
-pub fn Plan.total_rows(self) -> Int { @steps.size + @remaining().size }
+pub fn Plan.total_rows(self) -> Int { @steps.size + @owed.size + @lines.size - @next() }
 
 // The furthest place that has been woven. The weaver may since have gone back a few rows.
 pub fn Plan.reached(self) -> Place? {
@@ -347,7 +353,7 @@ pub fn Plan.reached(self) -> Place? {
 }
 
 // The lines from the next one to the end of its motif, or to the end of its band if that's plain.
-pub fn Plan.next_stint(self) -> [Line] {
+pub fn Plan.next_stint(self) -> List<Line> {
   lines = @remaining()
   first = lines.first()?.place else return lines
   is_plain = @cells.all(cell => cell.place.band != first.band or cell.place.row == 0)

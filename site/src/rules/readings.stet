@@ -2,7 +2,7 @@
 // the chart that they're aligned with, so without this it could change what they're taken to be.
 import ./align
 import ./amendments { Accepted, Departure }
-import ./chart { Cell, Place }
+import ./chart { Cell, Line, Place }
 import ./departures { Worked }
 import ./plan { Plan }
 import ./rug { Rug }
@@ -21,6 +21,38 @@ pub data Reading {
   // The cards that were open, and how many rows there were.
   undecided: List<Departure> = [],
   woven: Size = 0,
+
+  // The lines that were left to weave before she got past the top row's place. There are some if
+  // she had gone back over rows, and was partway through weaving them again.
+  finishing: List<Line>? = none,
+}
+
+// While the top row's card is open, the chart goes on from the end of its place. The woven rows
+// from `first` up to but not including `end` belong there, and the `owed` lines are still to come.
+pub data Hold { first: Int, end: Int, owed: List<Line> }
+
+// It lasts for as long as she weaves the lines that were left. Those could come from a file.
+pub fn hold_of(rug: Rug) -> Hold? {
+  claim if result is some(hold) {
+    not rug.woven.is_empty() and every line in hold.owed { line.row.knots.size == rug.design.width }
+  }
+
+  Reading { pins, undecided, woven, .. } = rug.reading
+  finishing = try rug.reading.finishing
+  top = try pins.get(woven - 1)
+  if top.is_loose or woven > rug.woven.size or not undecided.any(it => it.end == woven) {
+    return none
+  }
+
+  do_fit = finishing.all(line => {
+    line.row.knots.size == rug.design.width
+      and line.place.is_with(top.place)
+      and line.place <= top.place
+  })
+
+  since = rug.woven[woven..].first_items(finishing.size)
+  if not do_fit or not finishing.map(line => line.row).starts_with(since) { return none }
+  Hold { first: woven - 1, end: woven + since.size, owed: finishing[since.size..] }
 }
 
 // The reading to keep, and one that pins every row, in case that lets the echo take in woven ones.
@@ -28,6 +60,8 @@ pub fn before_accepting(rug: Rug, accepted: Accepted) -> (Reading, Reading) {
   plan = Plan(rug)
   var reading = reading_of(rug, plan)
   reading.undecided.retain(it => it != accepted.departure)
+  Departure { kind, band, repeat, .. } = accepted.departure
+  if kind is :shifted(_) { reading.let_chart_finish(Place { band, repeat, row: 0 }) }
   pins = departures.worked_cells(rug, plan).flat_map(it => List.filled(it.count, pin_of(it, plan)))
   (reading, Reading { ..reading, pins })
 }
@@ -62,6 +96,8 @@ pub fn before_reconsidering(rug: Rug, accepted: Accepted) -> Reading {
   departure = accepted.departure
   own = Place { band: departure.band, repeat: departure.repeat, row: 0 }
   if not echoed.any(cell => cell.place.is_with(own)) { reading.undecided.push(departure) }
+  for cell in echoed { reading.let_chart_finish(cell.place) }
+  if departure.end < rug.woven.size { reading.let_chart_finish(own) }
 
   // Rows that its echo left out come back too, and she may have woven them after all. So the rows
   // are aligned afresh from the repeat before those. But the rows up to another accepted departure
@@ -77,11 +113,17 @@ pub fn before_reconsidering(rug: Rug, accepted: Accepted) -> Reading {
   reading
 }
 
+// The lines that were left are out of date once their repeat is meant to be woven differently.
+fn Reading.let_chart_finish(edit self, changed: Place) {
+  if @finishing?.any(line => line.place.is_with(changed)) == true { @finishing = none }
+}
+
 fn reading_of(rug: Rug, plan: Plan) -> Reading {
-  var pins = List<Pin>(), end = 0
+  var pins = List<Pin>(), end = 0, left = 0
   for worked in departures.worked_cells(rug, plan) {
     Cell { rows, layers, .. } = worked.cell
     pins.grow_by(worked.count, pin_of(worked, plan))
+    left = worked.rows.size - worked.count
     if layers.is_empty() and worked.rows == rows { continue }
 
     // Where rows are extra or missing, the next one is pinned too, so that it isn't drawn in.
@@ -90,7 +132,8 @@ fn reading_of(rug: Rug, plan: Plan) -> Reading {
 
   // Any that were pinned to keep them out of an echo stay so.
   pins.truncate(max(end, rug.reading.pins.size))
-  Reading { pins, undecided: departures.find(rug, plan), woven: rug.woven.size }
+  finishing = plan.remaining()[..left].list()
+  Reading { pins, undecided: departures.find(rug, plan), woven: rug.woven.size, finishing }
 }
 
 fn pin_of(worked: Worked, plan: Plan) -> Pin {
@@ -108,10 +151,11 @@ pub fn gap_of(accepted: Accepted) -> (Int, Pin)? {
 }
 
 // Rows that leave the chart may show that an undecided slip in what was the top row was something
-// else, unless a departure that has been accepted rests on that row too.
+// else, unless a departure that has been accepted rests on that row too, or she has finished it.
 pub fn may_reread_top_row(rug: Rug, next_rows: [Row]) -> Bool {
-  Reading { pins, undecided, woven } = rug.reading
+  Reading { pins, undecided, woven, .. } = rug.reading
   pins.size >= woven
+    and not (hold_of(rug) is some(hold) and hold.end > woven and hold.owed.is_empty())
     and undecided.any(it => it.end == woven)
     and not rug.accepted.any(it => it.departure.end == woven)
     and not Plan(rug).remaining_rows().starts_with(next_rows)
@@ -124,6 +168,7 @@ pub fn Reading.free_top_row(edit self) { @pins.truncate(max(@woven - 1, 0)) }
 // they're counted from the end of that band, which may have moved.
 pub fn Reading.loosen(edit self, first_changed: Size, accepted: [Accepted]) {
   @undecided.retain(it => it.band + 1 < first_changed)
+  if @pins.any(pin => pin.place.band + 1 >= first_changed) { @finishing = none }
   held = accepted.map(it => (it.departure.start(), it.departure.end))
   for row, edit pin in @pins {
     if pin.place.band + 1 < first_changed { continue }
@@ -158,5 +203,5 @@ pub fn misplaced(rug: Rug) -> List<Accepted> {
 pub fn Reading.truncate(edit self, kept: Size) {
   @pins.truncate(kept)
   @undecided.retain(it => it.end <= kept)
-  @woven = min(@woven, kept)
+  if kept < @woven { (@woven, @finishing) = (kept, none) }
 }

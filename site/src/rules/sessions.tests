@@ -225,6 +225,20 @@ fn expect_keep_to_change_nothing_ahead(take rug: Rug, seed: Int) {
   }
 }
 
+test "rows that she was to weave again can be followed after any choice" (seed: Int) {
+  set_time_limit(6m)
+  var rug = each(Loom.all).rug(seed, woven: 3)
+  for move in backtracking_session(seed) {
+    make_move(edit rug, move)
+    plan = Plan(rug)
+    if plan.owed.is_empty() { continue }
+    var followed = copy rug
+    followed.weave(plan.remaining_rows().first_items(plan.owed.size + 1))
+    expect followed.woven + Plan(followed).remaining_rows() == rug.woven + plan.remaining_rows()
+    expect cards_of(followed).map(it => it.0) == cards_of(rug).map(it => it.0)
+  }
+}
+
 test "keeping anything but a shift changes no row ahead, whichever cards are open" (seed: Int) {
   set_time_limit(6m)
   var rug = each(Loom.all).rug(seed, woven: 3)

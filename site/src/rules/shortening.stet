@@ -49,10 +49,13 @@ pub spec fn line_of(rug: Rug, track: Track, counts: [Int], step: Int) -> Int {
   heights.before(rug, counts, band, place_of(track, counts, step).1, row) + within
 }
 
-// How many rows the rug would end up with: those that are woven, and the chart's from the line
-// after the top one's.
+// How many rows the rug would end up with: those that are woven or owed, and the chart's from the
+// line after the top one's.
 pub spec fn finished_rows(rug: Rug, track: Track, path: [Int], counts: [Int]) -> Int {
-  path.size + heights.of_bands(rug, counts, counts.size) - lines_done(rug, track, path, counts)
+  path.size
+    + track.owed.size
+    + heights.of_bands(rug, counts, counts.size)
+    - lines_done(rug, track, path, counts)
 }
 
 pub spec fn lines_done(rug: Rug, track: Track, path: [Int], counts: [Int]) -> Int {

@@ -2,7 +2,7 @@
 // with shortcuts past the repeats that a flexible band can do without.
 import ./chart { Line, Place }
 import ./heights
-import ./readings { Pin }
+import ./readings { Hold, Pin }
 import ./room
 import ./rug { Rug }
 import ./shortening
@@ -22,13 +22,15 @@ pub data Shortcut { to: Int, strain: Int }
 
 // For each line, `shortcuts` has the line that may be woven instead of it with nothing left out.
 // `is_added` says whether it's an extra row that the motif doesn't have.
-// For each woven row that's pinned, `windows` has the lines that it may stand for.
+// For each woven row that's pinned, `windows` has the lines that it may stand for. The `owed` lines
+// come between the top row and the line after the one that it stands for.
 pub data Track {
   lines: List<Line>,
   stretches: List<Stretch>,
   shortcuts: List<Shortcut?>,
   is_added: List<Bool>,
   windows: List<Window>,
+  owed: List<Line>,
 }
 
 // The numbers of repeats that a band may still end up with.
@@ -68,6 +70,8 @@ pub spec fn Track.has_true_tails(self) -> Bool {
 
 pub fn Track.new(rug: Rug) -> Track {
   claim result.is_for(rug)
+  claim every line in result.owed { line.row.knots.size == rug.design.width }
+  claim if rug.woven.is_empty() or result.lines.is_empty() { result.owed.is_empty() }
 
   longest = rug.design.bands.map(band => Int(band.most()))
   cells = chart.lay_out(rug, longest)
@@ -90,8 +94,21 @@ pub fn Track.new(rug: Rug) -> Track {
     cell.rows.size > 1 and not rug.design.motif_of(cell.place.band).rows.has(row)
   }))
 
-  windows = windows_of(rug, lines, stretches)
-  Track { lines, stretches, shortcuts, is_added, windows }
+  var windows = windows_of(rug, lines, stretches)
+  hold = if lines.is_empty() { none } else { readings.hold_of(rug) }
+  if hold is some(it) {
+    keep_to(it, edit windows, rug.reading.pins[it.first], lines, stretches)
+  }
+
+  Track { lines, stretches, shortcuts, is_added, windows, owed: hold?.owed else [] }
+}
+
+// The last of the held rows stands for the last line of their place.
+fn keep_to(hold: Hold, edit windows: List<Window>, pin: Pin, lines: [Line], stretches: [Stretch]) {
+  windows.truncate(hold.first + 1)
+  windows.grow_by(hold.end - windows.size, window_of(pin, lines, stretches, may_go_back: true))
+  edit last = windows[hold.end - 1]
+  last.first = max(last.first, last.end - 1)
 }
 
 // A row whose pin is loose only has to stay below the next that's held, and below the next gap

@@ -42,7 +42,8 @@ spec fn Opening.is_for(self, rug: Rug, track: Track) -> Bool {
     and (every step in @path { 0 <= step < track.lines.size })
     and every counts: List<Int> {
       if shortening.are_open(rug, track, @path, counts) {
-        @extra_rows == @path.size - shortening.lines_done(rug, track, @path, counts)
+        @extra_rows
+          == @path.size + track.owed.size - shortening.lines_done(rug, track, @path, counts)
       }
     }
 }
@@ -167,12 +168,13 @@ proof fn comes_to_its_picks(
   require lines.size == heights.of_bands(rug, counts, counts.size)
   require are_steps_for(steps, lines, rug, track, path, counts)
 
-  claim steps.size + lines.size - ((steps.last() else -1) + 1)
+  claim steps.size + track.owed.size + lines.size - ((steps.last() else -1) + 1)
     == best.opening.extra_rows + best.picks.sum(pick => pick.rows)
 
   picks_add_up(rug, best.picks, counts, counts.size)
   prove (steps.last() else -1) + 1 == shortening.lines_done(rug, track, path, counts)
-  prove best.opening.extra_rows == steps.size - shortening.lines_done(rug, track, path, counts)
+  prove best.opening.extra_rows
+    == steps.size + track.owed.size - shortening.lines_done(rug, track, path, counts)
 }
 
 // Counts that are open leave room for the amendments, so no echoes meet that weren't compared.
