@@ -14,9 +14,6 @@ been tried only in Chromium.
 
 ## Open questions for the owner
 
-2. **Should an echo at the far end be allowed to lengthen the rug?** Its band keeps room for it. A slip
-   in the middle one of the Beni Ourain's seven repeats, echoed so, needs an eighth, and the rug ends
-   13 cm over its order. The page shows that only once it's chosen. It could warn, or not offer it.
 3. **Should the weaver be asked where two readings of her rows are equally simple?** The one that
    comes nearer to the order is taken, so a new measurement can change a card that's undecided.
 4. **Is a row that's added just after a motif's plain first row an addition?** Where the flexible
@@ -45,6 +42,10 @@ running long. The picture shows the design beside the rug as it will be finished
 - **Wool** totals what those rows will take, by color.
 - **Design** has the order, the bands and their motifs. Mark there which bands are flexible.
 
+If an echo would leave the rug further from its order than Keep would, by more than one row's height,
+the page gives the length that it would finish at, and asks first. An echo that clashes is refused
+without that question.
+
 **Undo** takes back a change to the design, and puts back the choices that it reopened, even an echo
 that's half woven. **Redo** reopens them. Neither touches the woven rows, the measurement or the order.
 If the woven rows or the choices have changed since, they change the design alone, and the page says
@@ -66,7 +67,8 @@ the other whole.
 
 The rug is saved in the browser as you go, and so are rows that you've typed or painted and not yet
 added. The page holds one rug at a time, and **Save a copy** and **Open** move it to and from a file.
-A yes to unpicking or replacing it does nothing if another tab has changed it meanwhile.
+A yes to unpicking, to replacing it or to an echo does nothing if another tab has changed it
+meanwhile.
 
 ## The rules that it keeps
 
@@ -136,6 +138,7 @@ These are only tested:
   with up to four rows repeated, added or left out.
 - That keeping anything but a shift changes no row ahead. It's tried on the top cards, in any order,
   in sessions that often go back over rows.
+- Which echoes the page asks about. That it never asks about Keep is proved (`outlook.stet`).
 - That an accepted departure's own rows stay behind the weaver.
 - That following the chart raises no new departure and doesn't move the chart. This is tried after
   random sessions of weaving, slipping, choosing, measuring and unpicking, and for two rows after

@@ -3,7 +3,7 @@
 import json
 import test_tabs { BrowserTab, css, open_tab }
 import ./reading { go_to, open_file, open_with }
-import ./rules/helpers { diamond, hem, row, rug_with }
+import ./rules/helpers { diamond, hem, row, rug_with, slipped_beni_ourain }
 
 with test_tabs
 
@@ -12,6 +12,7 @@ table Question | yes: Str {
   new_rug      | "Replace it"
   sample       | "Replace it"
   open_file    | "Replace it"
+  echo         | "Echo it"
 }
 
 fn Question.ask(self, tab: BrowserTab) {
@@ -20,6 +21,7 @@ fn Question.ask(self, tab: BrowserTab) {
     :new_rug => for label in ["New rug", "Start weaving"] { tab.click(label) }
     :sample => for label in ["New rug", "Use the half-woven sample"] { tab.click(label) }
     :open_file => open_file(tab, json.encode(rug_with(hem)))
+    :echo => tab.click("Echo at the far end")
   }
 }
 
@@ -29,9 +31,9 @@ fn Work.carry_out(self, tab: BrowserTab) {
   match self {
     :weave => {
       go_to(tab, "Weave")
-      tab.click("Add row 4")
+      tab.click(css("button", showing: "Add row "))
     }
-    :choose => tab.click("Echo at the far end")
+    :choose => tab.click("Echo in every repeat")
     :measure => {
       tab.type("Measured length", "4")
       tab.click("Record the length")
@@ -49,7 +51,8 @@ fn Work.carry_out(self, tab: BrowserTab) {
 
 test "a yes changes nothing once the rug has changed in another tab" {
   (question, work) = (each(Question.all), each(Work.all))
-  first = open_with(rug_with([row("7C N 7C")] + hem[1..]))
+  slipped = rug_with([row("7C N 7C")] + hem[1..])
+  first = open_with(if question == :echo { slipped_beni_ourain() } else { slipped })
   question.ask(first)
   second = open_tab("/")
   work.carry_out(second)

@@ -5,6 +5,7 @@ import storage
 import widgets/dialog
 import widgets/toasts
 import ./rules/amendments { Accepted }
+import ./rules/choices
 import ./rules/editing { Edit }
 import ./rules/gauge { Millimeters }
 import ./rules/outlook
@@ -12,6 +13,7 @@ import ./rules/plan { Plan }
 import ./rules/rug { Clash, Order, Refusal, Rug, Step }
 import ./rules/sample
 import ./rules/wool { Row }
+import ./views/words
 
 // Weeks of weaving mustn't be lost to a crash, which is what this area guards against.
 live store =
@@ -65,12 +67,53 @@ pub fn weave(rows: List<Row>) -> Bool {
   true
 }
 
-pub fn accept(accepted: Accepted) {
-  @store.change(it => it.accept(accepted)) catch problem {
+// An echo would bring the rug, as it was `seen`, to this length.
+data Warning { seen: Rug, finished: Int }
+
+// Asks first if an echo would spoil the length.
+pub action accept(offer: Accepted) {
+  skip if running
+
+  keep = choices.offered(@rug, @plan, offer.departure)[0]
+  warning = make_choice(it => {
+    if outlook.spoiled_length(it, offer, keep) is some(finished) {
+      return some(Warning { seen: it, finished })
+    }
+
+    it.accept(offer)
+    none
+  }) else return
+
+  Warning { seen, finished } = warning else return
+  overshoot = words.against_order(finished - seen.order.length)
+  is_agreed = await dialog.confirm(
+    "Echo it, and finish at {words.cm(finished)}?",
+    detail: "That's {overshoot}. With Keep, the rug would come nearer to it.",
+    accept: "Echo it",
+  )
+
+  if is_agreed { echo_anyway(seen, offer) }
+}
+
+fn echo_anyway(seen: Rug, echo: Accepted) {
+  was_echoed = make_choice(it => {
+    if it != seen { return false }
+    it.accept(echo)
+    true
+  }) else return
+
+  if not was_echoed { toasts.show("The rug has changed, so nothing was echoed.", kind: :warning) }
+}
+
+// Returns none, having said why, if the choice is refused.
+fn make_choice<R: Owned>(change: pure fn(edit Rug) -> R fails Refusal | Clash) -> R? {
+  @store.change(change) catch problem {
     match problem {
       Refusal(refusal) => refuse(refusal.message)
       Clash(clash) => refuse(clash_message(clash))
     }
+
+    return none
   }
 }
 

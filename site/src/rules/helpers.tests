@@ -114,3 +114,13 @@ pub fn expect_to_hold_still(take rug: Rug) {
     expect Plan(rug).remaining_rows() == rows[index + 1..]
   }
 }
+
+// A new Beni Ourain with a wrong knot in its middle repeat, whose echo at the far end needs another.
+pub fn slipped_beni_ourain() -> Rug {
+  order = Order { name: "Beni Ourain", length: 1668, planned: Gauge { rows: 10, length: 120 } }
+  var made = Rug(order, Pattern.beni_ourain.design(51))
+  var woven = made.design.rows()[..72].list()
+  woven[69].knots[20] = :madder
+  made.weave(woven) catch refusal { panic("{refusal.message}") }
+  made
+}

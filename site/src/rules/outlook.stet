@@ -2,6 +2,7 @@
 import ./amendments { Accepted, Departure }
 import ./chart
 import ./departures
+import ./fit
 import ./plan { Plan }
 import ./rug { Rug }
 
@@ -23,6 +24,27 @@ pub fn lengths(rug: Rug, plan: Plan) -> Lengths {
     finished: gauge.length_of(plan.total_rows()),
     unadjusted: gauge.length_of(unadjusted),
   }
+}
+
+// The length that the rug would finish at with a choice, if that's further from its order than
+// `keep` would leave it, by more than one row's height. It fails if the choice would be refused.
+pub fn spoiled_length(rug: Rug, choice: Accepted, keep: Accepted) -> Int? {
+  claim if choice == keep { succeeds and result is none }
+
+  if choice == keep { return none }
+  gauge = rug.gauge()
+  rows = total_rows_with(rug, choice)
+
+  // In these units, a row is `gauge.length` high. Planning is slow, and most echoes are within one.
+  distance = fit.distance_of(rows, gauge, rug.order.length)
+  if distance <= gauge.length { return none }
+  if_kept = fit.distance_of(total_rows_with(rug, keep), gauge, rug.order.length)
+  if distance - if_kept > gauge.length { gauge.length_of(rows) } else { none }
+}
+
+fn total_rows_with(take rug: Rug, choice: Accepted) -> Int {
+  rug.accept(choice)
+  Plan(rug).total_rows()
 }
 
 // The rows from `first` up to but not including `end`, counted from 0 at the bottom of a rug.

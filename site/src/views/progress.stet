@@ -27,7 +27,7 @@ pub view Progress() {
       <div>
         <dt>"Finishes at"</dt>
         <dd>{words.cm(workshop.lengths.finished)}</dd>
-        <dd class.danger={is_off_course()}>{against_order()}</dd>
+        <dd class.danger={is_off_course()}>{words.against_order(overshoot())}</dd>
       </div>
     </dl>
     <Tape/>
@@ -43,11 +43,6 @@ fn overshoot() -> Int { workshop.lengths.finished - workshop.rug.order.length }
 
 // Nothing can be done about less than a row.
 fn is_off_course() -> Bool { overshoot().abs() > workshop.rug.gauge().length_of(1) }
-
-fn against_order() -> Text {
-  if overshoot() == 0 { return "just as ordered" }
-  "{words.cm(overshoot().abs())} {if overshoot() > 0 { "over" } else { "under" }} the order"
-}
 
 view Tape() {
   var length: Centimeters? = none

@@ -11,6 +11,11 @@ pub fn to_millimeters(typed: Centimeters?) -> Millimeters? { Millimeters.of((try
 
 pub fn cm(millimeters: Int) -> Text { "{Centimeters.units(millimeters)}".replace(".0", "") + " cm" }
 
+pub fn against_order(overshoot: Int) -> Text {
+  if overshoot == 0 { return "just as ordered" }
+  "{cm(overshoot.abs())} {if overshoot > 0 { "over" } else { "under" }} the order"
+}
+
 // What each letter stands for. A line never breaks between a letter and its wool.
 pub fn wool_key() -> Text {
   Wool.all.map(wool => "{wool.letter}\u{a0}{wool.label}").join(" · ")
