@@ -12,18 +12,6 @@ been tried only in Chromium.
     stet test           # runs its tests
     stet release        # writes the site to site/dist
 
-## Open questions for the owner
-
-3. **Should the weaver be asked where two readings of her rows are equally simple?** The one that
-   comes nearer to the order is taken, so a new measurement can change a card that's undecided.
-4. **Is a row that's added just after a motif's plain first row an addition?** Where the flexible
-   ground below has that same row, it's read as one more row of ground and a variation. Keep gives
-   the same rug either way, but an echo puts the new row in place of the plain one.
-5. **Should a measurement be forgotten when its rows are unpicked?** It's kept until the next, even
-   on an empty loom, where it can't be replaced.
-6. **Should a rug from the first release have its clashing echoes reopened?** The later has the rows,
-   and the earlier one's card still lists them.
-
 ## Using it
 
 A first visit finds a half-woven Azilal runner on the loom, with four departures and rows that are
@@ -85,6 +73,9 @@ These are proved, for every rug. A proof says nothing of a call that panics. The
 - **Undo and Redo put the rug back just as it was,** but for its order and its measurement, if the
   woven rows and the choices are what the step left. Otherwise too, they change no woven row. That the
   page hands them the right step is only tested. (`rug.stet`)
+- **A measurement stays until the next, or until the loom is empty,** when the planned height counts
+  again. It's marked as unpicked from the moment that its row is, and weaving doesn't clear that.
+  (`rug.stet`)
 - **Every row has the same number of knots,** whether it's designed, woven, echoed or redrawn.
   (`design.stet`, `rug.stet`, `plan.stet`)
 - **Length is adjusted only in flexible bands,** within their limits. Every other band is charted as
@@ -146,7 +137,7 @@ These are only tested:
 - That a change to the design leaves the weaver's place and cards alone where it doesn't reach them,
   and that neither it nor its Undo reopens a choice whose bands it leaves alone.
 - Three one-line helpers that the claims share with the code: `Rug.gauge`, for a rug that hasn't just
-  been measured, and `Band.least` and `Band.most`.
+  been measured or emptied, and `Band.least` and `Band.most`.
 - That among the choices which come equally near, the one that's most like the design is taken.
 - All that the page draws, saves and loads. Its tests read the drawings back knot by knot.
 
@@ -156,11 +147,18 @@ knots wide, and some change the design as they go.
 
 ## Decisions where the brief is silent
 
-- The remaining rows are expected to be as high as the average row at the last measurement.
+- The remaining rows are expected to be as high as the average row at the last measurement. That's
+  kept while any row is on the loom. If its own row has been unpicked, the line under the tape says
+  so until the next one. Unpicking every row forgets it, and the planned height counts again.
 - A flexible band that's woven longer or shorter, within its limits, isn't a departure. When several
   can give, the change is shared out. The two ends of a rug may then differ in length.
 - The alignment is the simplest reading of the rows. A slip in the very last row can have two
   readings, and the next row or two usually settle it.
+- Where two readings are equally simple, the weaver isn't asked. The one that comes nearer to the
+  order is taken, so a new measurement can change a card that's undecided.
+- A row that's added just after a motif's plain first row, where the flexible ground below has that
+  same row, is read as one more row of ground and a variation. Keep gives the same rug either way,
+  but an echo puts the new row in place of the plain one.
 - Keeping, echoing or reconsidering a departure leaves every other undecided one with its kind and
   its rows. The rows up to the last departure keep the places that they had then, until they're
   unpicked, though an undecided slip in the very last row can still be settled by later rows that
@@ -183,8 +181,9 @@ knots wide, and some change the design as they go.
   choose the slip's echo first, since chosen second it may clash.
 - A shift that's carried to the top of its motif takes along any echo that was in those rows. It
   keeps that until the shift itself is reconsidered.
-- A rug from the first release may have two echoes that clash. The later one then has those rows.
-  Its other echoes are blended, so rows that were woven without one of them show as a departure.
+- A rug from the first release may have two echoes that clash. Neither is reopened. The later one has
+  those rows, and the earlier one's card still lists them. The rug's other echoes are blended, so
+  rows that were woven without one of them show as a departure.
 - A shift is of up to four knots. A larger one is reported as a variation.
 - Redrawing or moving a band reopens the choices that touch it, and so does taking away repeats that
   are woven or that its echoes need. Changing its length can move an echo at its far end into a

@@ -16,11 +16,19 @@ pub const max_woven = 1500
 
 pub data Order { name: Text, length: Millimeters, planned: Gauge, yarn: Yarn = Yarn {} }
 
+// `is_unpicked` says that the row which it was taken at has come out, even if she has woven that
+// far again.
+pub data Measurement { gauge: Gauge, is_unpicked: Bool }
+
 pub type Rug {
   pub order: Order,
   pub readonly design: Design,
   pub readonly woven: List<Row> = [],
-  pub readonly measured: Gauge? = none,
+
+  // These two are brought up to date only when rows are added, so read them through `measurement`.
+  measured: Gauge? = none,
+  is_rewoven: Bool = false,
+
   pub readonly accepted: List<Accepted> = [],
   pub readonly reading: Reading = Reading {},
 }
@@ -35,6 +43,11 @@ pub type Rug {
   // Nor is a choice ever dropped, but by one of the ways that she can take it back.
   claim every method except [unpick, reconsider, redesign, take_back] {
     @accepted.starts_with(old @accepted)
+  }
+  // Only the tape and unpicking change the measurement, or what's said of its row.
+  claim every method except [measure, unpick] {
+    measurement_of(@measured, @is_rewoven, @woven.size)
+      == measurement_of(old @measured, old @is_rewoven, old @woven.size)
   }
   // Nothing that's done to a rug brings two of its echoes into a clash. Undo has its own claim.
   claim every method except [take_back] {
@@ -75,6 +88,8 @@ pub fn Rug.weave(edit self, rows: [Row]) {
   if not wool.all_have_width(rows, @design.width) { fail Refusal.wrong_width }
   if @woven.size + rows.size > max_woven { fail Refusal.loom_is_full }
   if readings.may_reread_top_row(self, rows) { @reading.free_top_row() }
+  last = @measurement()
+  (@measured, @is_rewoven) = (last?.gauge, last?.is_unpicked else false)
   @woven.extend(rows)
 }
 
@@ -82,6 +97,14 @@ pub fn Rug.weave(edit self, rows: [Row]) {
 pub fn Rug.unpick(edit self, kept: Size) {
   claim @woven == (old @woven)[..min(kept, old @woven.size)]
   claim every it in old @accepted { @accepted.has(it) == (it.departure.end <= kept) }
+
+  // A measurement stays while any row does.
+  claim match old @measurement() {
+    some(was) if kept > 0 => {
+      @measurement() == Measurement { ..was, is_unpicked: was.is_unpicked or kept < was.gauge.rows }
+    }
+    else => @measurement() is none and @gauge() == @order.planned
+  }
 
   @woven.truncate(kept)
   @accepted.retain(it => it.departure.end <= kept)
@@ -91,12 +114,27 @@ pub fn Rug.unpick(edit self, kept: Size) {
 // Records the length of all the rows that are woven now.
 pub fn Rug.measure(edit self, length: Millimeters) {
   claim if @woven.size > 0 { @gauge().rows == @woven.size and @gauge().length == length }
+  claim @measurement()?.is_unpicked != true
 
-  if @woven.size > 0 { @measured = Gauge { rows: @woven.size, length } }
+  if @woven.size > 0 {
+    (@measured, @is_rewoven) = (Gauge { rows: @woven.size, length }, false)
+  }
+}
+
+// The last one, unless the loom has been emptied since.
+pub fn Rug.measurement(self) -> Measurement? { measurement_of(@measured, @is_rewoven, @woven.size) }
+
+fn measurement_of(measured: Gauge?, is_rewoven: Bool, woven: Int) -> Measurement? {
+  gauge = try measured
+  if woven == 0 {
+    none
+  } else {
+    Measurement { gauge, is_unpicked: is_rewoven or gauge.rows > woven }
+  }
 }
 
 // The rest of the rug is expected to grow as the measured part did.
-pub fn Rug.gauge(self) -> Gauge { @measured else @order.planned }
+pub fn Rug.gauge(self) -> Gauge { @measurement()?.gauge else @order.planned }
 
 pub fn Rug.accept(edit self, accepted: Accepted) {
   spec is_valid = accepted.fits(old @design) and accepted.departure.end <= old @woven.size
@@ -167,12 +205,13 @@ pub fn Rug.redesign(edit self, take design: Design) {
 // Goes back to the design that there was before a step. The choices and the reading go back with
 // it, unless the woven rows or the choices have changed since, when they might no longer fit.
 pub fn Rug.take_back(edit self, step: Step) {
-  claim @woven == old @woven and @order == old @order and @measured == old @measured
+  claim @woven == old @woven and @order == old @order
   claim if succeeds { @design == step.before.design }
 
   // The cards, the chart and the wool follow from the rug, so they're as they were too.
   claim if old @woven == step.before.woven and old @accepted == step.left {
-    succeeds and self == Rug { ..step.before, order: @order, measured: @measured }
+    succeeds
+      and self == Rug { ..step.before, order: @order, measured: @measured, is_rewoven: @is_rewoven }
   }
 
   // It brings back no clash but one that was there, as in a rug from the first release.

@@ -23,7 +23,7 @@ test "a measurement still sets the gauge after rows are added or unpicked" {
 test "an empty loom can't be measured" {
   var rug = rug_with([])
   rug.measure(125)
-  expect rug.measured is none
+  expect rug.measurement() is none
 }
 
 test "a design of another width is refused" {

@@ -17,7 +17,7 @@ pub view Progress() {
         <dt>"Each row"</dt>
         <dd>"{@rug.gauge().row_height().to_fixed(1)} mm"</dd>
         <dd>
-          if @rug.measured is none {
+          if @rug.measurement() is none {
             "not measured yet"
           } else {
             "{@rug.order.planned.row_height().to_fixed(1)} mm planned"
@@ -69,8 +69,11 @@ view Tape() {
       <small class="danger" role="alert">{words.length_problem}</small>
     } else if @woven == 0 {
       <small>"Weave some rows first."</small>
-    } else if workshop.rug.measured is some(last) {
-      <small>"Last: {words.cm(last.length)} at row {last.rows}"</small>
+    } else if workshop.rug.measurement() is some(last) {
+      <small>
+        "Last: {words.cm(last.gauge.length)} at row {last.gauge.rows}"
+        if last.is_unpicked { ", which has been unpicked" }
+      </small>
     } else {
       <small>"From the first row to row {@woven}"</small>
     }
