@@ -63,10 +63,12 @@ meanwhile.
 These are proved, for every rug. A proof says nothing of a call that panics. The files are in
 `site/src/rules/`, except for `app.stet`.
 
-- **Woven rows never change unless they're unpicked.** Each of a rug's other operations leaves them
-  in place, and unpicking only takes rows off the top. The page unpicks only after the weaver has said
-  yes, and the same goes for the one function that puts another rug on the loom. No claim stops new
-  code in `workshop.stet` from saving another rug without that function. (`rug.stet`, `app.stet`)
+- **Woven rows never change unless the weaver unpicks them or agrees to replace the rug.** Each of a
+  rug's other operations leaves them in place, and unpicking only takes rows off the top. The page
+  unpicks or replaces a rug only after a yes to that very question. Every other control, Undo and Redo
+  included, goes through `Work`, which keeps the rows, and the compiler refuses any other way to save.
+  That leaves four short functions in `workshop.stet` that may save, whose own lines are only tested:
+  `save`, `take_out`, `replace_rug` and `set_entry`. (`rug.stet`, `work.stet`, `app.stet`)
 - **A choice goes only if it's reconsidered, its rows are unpicked or the design is changed.** The
   first two take no other choice with them. Which ones a new design reopens is only tested.
   (`rug.stet`)
@@ -204,7 +206,7 @@ a departure into amendments. Each choice saves the rows' `readings`, which `alig
 then keep to, and which a new design loosens. `meetings` says whether two echoes clash, and `layers`
 blends those that don't. `clashes`, `echoes`, `room`, `heights`, `shortening` and `proofs/` are only
 for claims, and aren't built. `site/src/workshop.stet` holds the state, and `site/src/views/` draws
-it.
+it. A new way to change the rug is a new case of `Work`.
 
 The page uses Stet's look, tabs, dialogs, toasts, tooltips, icons, file button, data tables, sortable
 list and zoomable picture. It leaves out extra/undo, which wants what Redo will need before it gives

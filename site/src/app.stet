@@ -11,8 +11,17 @@ import ./views/progress { Progress }
 import ./workshop
 
 // Rows are unpicked, and a rug is taken off the loom, only after the weaver has said yes.
-claim before workshop.replace_rug(_, _) { dialog.confirm returned true }
-claim before Rug.unpick(_, _) { dialog.confirm returned true }
+claim before workshop.replace_rug(_, _) { dialog.confirm(accept: "Replace it") returned true }
+claim before workshop.take_out(_, _) { dialog.confirm(accept: "Unpick") returned true }
+claim before Rug.unpick(_, _) { dialog.confirm(accept: "Unpick") returned true }
+
+// There's no way around those. Whatever else saves the rug is `Work`, which keeps its rows.
+claim never uses Storage.set except [
+  workshop.save,
+  workshop.take_out,
+  workshop.replace_rug,
+  workshop.set_entry,
+]
 
 view Page() {
   <div class="page">

@@ -13,6 +13,7 @@ import ./rules/plan { Plan }
 import ./rules/rug { Clash, Order, Refusal, Rug, Step }
 import ./rules/sample
 import ./rules/wool { Row }
+import ./rules/work { HasChanged, Work }
 import ./views/words
 
 // Weeks of weaving mustn't be lost to a crash, which is what this area guards against.
@@ -46,85 +47,69 @@ pub live typed = @entry.value.typed
 pub live painted = @entry.value.painted_of(@rug.design.width)
 
 // A painted row is for one place in one rug, so whatever moves the weaver from there clears it.
-pub fn set_painted(row: read Row?) { @entry.change(it => it.painted = copy row) }
+pub fn set_painted(row: read Row?) { set_entry(it => it.painted = copy row) }
 
-pub fn set_typed(text: Text) { @entry.change(it => it.typed = copy text) }
+pub fn set_typed(text: Text) { set_entry(it => it.typed = copy text) }
+
+fn set_entry(change: pure fn(edit Entry)) { @entry.change(change) }
 
 pub fn refuse(reason: Str) { toasts.show(reason, kind: :error) }
 
-pub fn measure(length: Millimeters) { @store.change(it => it.measure(length)) }
+// This is the only way to save the rug without a yes to unpicking or replacing it. The claims in
+// app.stet trust it and `set_entry`, so nothing else belongs in either.
+fn save(work: Work) -> Step { @store.change(it => work.carry_out(edit it)) }
 
-pub fn set_order(order: Order) { @store.change(it => it.order = order) }
-
-// Returns false, having said why, if the rows weren't added.
-pub fn weave(rows: List<Row>) -> Bool {
-  @store.change(it => it.weave(rows)) catch refusal {
-    refuse(refusal.message)
-    return false
-  }
-
-  set_painted(none)
-  true
-}
-
-// An echo would bring the rug, as it was `seen`, to this length.
-data Warning { seen: Rug, finished: Int }
-
-// Asks first if an echo would spoil the length.
-pub action accept(offer: Accepted) {
-  skip if running
-
-  keep = choices.offered(@rug, @plan, offer.departure)[0]
-  warning = make_choice(it => {
-    if outlook.spoiled_length(it, offer, keep) is some(finished) {
-      return some(Warning { seen: it, finished })
-    }
-
-    it.accept(offer)
-    none
-  }) else return
-
-  Warning { seen, finished } = warning else return
-  overshoot = words.against_order(finished - seen.order.length)
-  is_agreed = await dialog.confirm(
-    "Echo it, and finish at {words.cm(finished)}?",
-    detail: "That's {overshoot}. With Keep, the rug would come nearer to it.",
-    accept: "Echo it",
-  )
-
-  if is_agreed { echo_anyway(seen, offer) }
-}
-
-fn echo_anyway(seen: Rug, echo: Accepted) {
-  was_echoed = make_choice(it => {
-    if it != seen { return false }
-    it.accept(echo)
-    true
-  }) else return
-
-  if not was_echoed { toasts.show("The rug has changed, so nothing was echoed.", kind: :warning) }
-}
-
-// Returns none, having said why, if the choice is refused.
-fn make_choice<R: Owned>(change: pure fn(edit Rug) -> R fails Refusal | Clash) -> R? {
-  @store.change(change) catch problem {
+// Returns none, having said why, if the work is refused.
+fn carry_out(work: Work) -> Step? {
+  save(work) catch problem {
     match problem {
       Refusal(refusal) => refuse(refusal.message)
       Clash(clash) => refuse(clash_message(clash))
+      HasChanged(_) => toasts.show("The rug has changed, so nothing was echoed.", kind: :warning)
     }
 
     return none
   }
 }
 
-// The other departure has no card yet if another tab has only just accepted it.
+pub fn measure(length: Millimeters) { _ = carry_out(:measure(length)) }
+
+pub fn set_order(order: Order) { _ = carry_out(:set_order(order)) }
+
+// Returns false, having said why, if the rows weren't added.
+pub fn weave(rows: List<Row>) -> Bool {
+  _ = carry_out(:weave(rows)) else return false
+  set_painted(none)
+  true
+}
+
+// Asks first about an echo that would spoil the length, unless it's going to be refused.
+pub action accept(offer: Accepted) {
+  skip if running
+
+  seen = copy @rug
+  keep = choices.offered(seen, @plan, offer.departure)[0]
+  if (outlook.spoiled_length(seen, offer, keep) catch _ { none }) is some(finished) {
+    overshoot = words.against_order(finished - seen.order.length)
+    is_agreed = await dialog.confirm(
+      "Echo it, and finish at {words.cm(finished)}?",
+      detail: "That's {overshoot}. With Keep, the rug would come nearer to it.",
+      accept: "Echo it",
+    )
+
+    if not is_agreed { return }
+  }
+
+  _ = carry_out(if offer == keep { :keep(offer) } else { :echo(offer, seen) })
+}
+
 fn clash_message(clash: Clash) -> Text {
   number = @findings.first_where(it => it.accepted == clash.in_the_way)?.number
   name = number.map(it => "departure {it}") else "another departure"
   "That echo clashes with {name}, so nothing was changed. Keep this one, or reconsider that one."
 }
 
-pub fn reconsider(accepted: Accepted) { @store.change(it => it.reconsider(accepted)) }
+pub fn reconsider(accepted: Accepted) { _ = carry_out(:reconsider(accepted)) }
 
 // Asks first, since unpicking can't be undone.
 pub action unpick(kept: Size) {
@@ -156,7 +141,7 @@ fn take_out(seen: Rug, kept: Size) {
 pub fn edit_design(change: Edit) {
   design = editing.apply(@rug.design, change) catch flaw { return refuse(flaw.message) }
   if design == @rug.design { return }
-  @to_undo.push(make_step(it => it.redesign(design), way_back: "Undo") else return)
+  @to_undo.push(make_step(:redesign(design), way_back: "Undo") else return)
   if @to_undo.size > max_steps { @to_undo.remove(0) }
   @to_redo.clear()
 }
@@ -174,7 +159,7 @@ pub fn redo_edit() {
 fn forget_steps() { (@to_undo, @to_redo) = ([], []) }
 
 fn take_back(step: Step, way_back: Str) -> Step? {
-  made = try make_step(it => it.take_back(step), way_back)
+  made = try make_step(:take_back(step), way_back)
   if step.reopened().any(it => not made.left.has(it)) {
     toasts.show(
       "The woven rows or the choices have changed since, so the reopened choices didn't come back.",
@@ -187,16 +172,8 @@ fn take_back(step: Step, way_back: Str) -> Step? {
 
 // Returns none, having said why, if the change is refused. `way_back` names the button that will
 // take it back.
-fn make_step(change: pure fn(edit Rug) fails Refusal, way_back: Str) -> Step? {
-  step = @store.change(it => {
-    before = copy it
-    change(edit it)
-    Step { before, left: it.accepted }
-  }) catch refusal {
-    refuse(refusal.message)
-    return none
-  }
-
+fn make_step(work: Work, way_back: Str) -> Step? {
+  step = try carry_out(work)
   count = step.reopened().size
   if count > 0 {
     reopened = count.with_noun("accepted departure", "accepted departures")
@@ -223,8 +200,7 @@ pub fn put_on_loom(other: Rug) -> Bool {
   is_agreed and replace_rug(seen, other)
 }
 
-// This is public only so that app.stet can claim when it's called.
-pub fn replace_rug(seen: Rug, other: Rug) -> Bool {
+fn replace_rug(seen: Rug, other: Rug) -> Bool {
   was_replaced = @store.change(it => {
     if it != seen { return false }
     it = copy other

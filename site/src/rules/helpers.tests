@@ -115,7 +115,8 @@ pub fn expect_to_hold_still(take rug: Rug) {
   }
 }
 
-// A new Beni Ourain with a wrong knot in its middle repeat, whose echo at the far end needs another.
+// A new Beni Ourain with a wrong knot in its middle repeat, whose echo at the far end needs
+// another.
 pub fn slipped_beni_ourain() -> Rug {
   order = Order { name: "Beni Ourain", length: 1668, planned: Gauge { rows: 10, length: 120 } }
   var made = Rug(order, Pattern.beni_ourain.design(51))

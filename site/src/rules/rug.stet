@@ -68,7 +68,7 @@ pub table Refusal | message: Str {
 // An echo is refused because it would spoil that of a departure which has been accepted.
 pub data Clash { in_the_way: Accepted }
 
-// A change to the design, or an Undo or a Redo: the rug as it was, and the choices that it left.
+// A change, such as one to the design or its Undo: the rug as it was, and the choices that it left.
 pub data Step { before: Rug, left: List<Accepted> }
 
 pub fn Step.reopened(self) -> List<Accepted> { @before.accepted.filter(it => not @left.has(it)) }

@@ -14,6 +14,7 @@ import ./plan { Plan }
 import ./rug { Clash, Order, Refusal, Rug, Step }
 import ./slides
 import ./wool { Row }
+import ./work { Work }
 
 // A drawn design takes all of its rows from a few, so its neighboring bands often share some.
 type Loom = sampler | azilal | beni_ourain | drawn
@@ -552,13 +553,6 @@ test "a band ahead that's lengthened and put back keeps its echoes" (seed: Int) 
   }
 }
 
-// Makes a change as the workshop does.
-fn step_of(edit rug: Rug, change: fn(edit Rug) fails Refusal) -> Step {
-  before = copy rug
-  change(edit rug)
-  Step { before, left: rug.accepted }
-}
-
 // Whether a choice's bands are just as they were, and so is that of its last row, which for an
 // omission is the one after the gap.
 fn is_untouched(accepted: Accepted, before: Rug, after: Design) -> Bool {
@@ -577,9 +571,9 @@ test "whatever is done before Undo, it keeps the rows and each choice that it do
   var rug = each(Loom.all).rug(seed, woven: 3)
   for index, moves in echoing_session(seed).chunks(5) {
     design = editing.apply(rug.design, random_edit(rug.design, seed +% index)) catch _ { continue }
-    step = step_of(edit rug, (edit it) => it.redesign(design))
+    step = Work.redesign(design).carry_out(edit rug)
     for move in moves { make_move(edit rug, move) }
-    undone = step_of(edit rug, (edit it) => it.take_back(step))
+    undone = Work.take_back(step).carry_out(edit rug)
     expect rug.woven == undone.before.woven
     expect not step.reopened().any(it => is_untouched(it, step.before, design))
     expect not undone.reopened().any(it => is_untouched(it, undone.before, rug.design))

@@ -1,0 +1,38 @@
+// All that the weaver can do to a rug, but for unpicking it or putting another in its place. The
+// page changes the rug only through these, so that none of its controls can lose a woven row.
+import ./amendments { Accepted }
+import ./design { Design }
+import ./gauge { Millimeters }
+import ./rug { Order, Rug, Step }
+import ./wool { Row }
+
+pub type Work =
+  | weave(List<Row>)
+  | measure(Millimeters)
+  | set_order(Order)
+  | keep(Accepted)
+  | echo(Accepted, seen: Rug)
+  | reconsider(Accepted)
+  | redesign(Design)
+  | take_back(Step)
+
+// An echo is for the rug as it was `seen`, since that's the one whose length was judged.
+pub data HasChanged {}
+
+pub fn Work.carry_out(self, edit rug: Rug) -> Step {
+  claim rug.woven.starts_with(old rug.woven)
+
+  before = copy rug
+  match self {
+    :weave(rows) => rug.weave(rows)
+    :measure(length) => rug.measure(length)
+    :set_order(order) => rug.order = order
+    :keep(accepted) => rug.accept(accepted)
+    :echo(accepted, seen) => if rug == seen { rug.accept(accepted) } else { fail HasChanged {} }
+    :reconsider(accepted) => rug.reconsider(accepted)
+    :redesign(design) => rug.redesign(copy design)
+    :take_back(step) => rug.take_back(step)
+  }
+
+  Step { before, left: rug.accepted }
+}
