@@ -54,9 +54,9 @@ test "a wrong knot that's kept isn't charted for the rows that she's weaving aga
 test "rows that a file says are left to weave again are ignored if they don't fit" {
   var rug = gone_back()
   decide(edit rug, :keep)
-  (sound, finishing) = json.encode(rug).cut_text(`"finishing"`)
-  spoiled = (finishing else "").replace(`"band":`, `"band":9`)
+  field = each(`"finishing"`, `"reading"`)
+  (sound, rest) = json.encode(rug).cut_text(field)
   tab = open_tab("/")
-  tab.store(:unsent, "rug", sound + `"finishing"` + spoiled)
+  tab.store(:unsent, "rug", sound + field + (rest else "").replace(`"band":`, `"band":9`))
   expect tab.count(css(".finding")) == 2 and next_row(tab)[0].starts_with("Lozenges")
 }

@@ -46,6 +46,7 @@ pub fn hold_of(rug: Rug) -> Hold? {
 
   do_fit = finishing.all(line => {
     line.row.knots.size == rug.design.width
+      and line.place.band < rug.design.bands.size
       and line.place.is_with(top.place)
       and line.place <= top.place
   })
