@@ -30,14 +30,14 @@ running long. The picture shows the design beside the rug as it will be finished
 - **Wool** totals what those rows will take, by color.
 - **Design** has the order, the bands and their motifs. Mark there which bands are flexible.
 
-If an echo would leave the rug further from its order than Keep would, by more than one row's height,
-the page gives the length that it would finish at, and asks first. An echo that clashes is refused
-without that question.
+If an echo would leave the rug further from its order than Keep would, by more than one row's
+height, the page gives the length that it would finish at, and asks first. An echo that clashes is
+refused without that question.
 
 **Undo** takes back a change to the design, and puts back the choices that it reopened, even an echo
-that's half woven. **Redo** reopens them. Neither touches the woven rows, the measurement or the order.
-If the woven rows or the choices have changed since, they change the design alone, and the page says
-that the reopened choices didn't come back.
+that's half woven. **Redo** reopens them. Neither touches the woven rows, the measurement or the
+order. If the woven rows or the choices have changed since, they change the design alone, and the
+page says that the reopened choices didn't come back.
 
 Where echoes meet in a row that's still to be woven:
 
@@ -65,10 +65,11 @@ These are proved, for every rug. A proof says nothing of a call that panics. The
 
 - **Woven rows never change unless the weaver unpicks them or agrees to replace the rug.** Each of a
   rug's other operations leaves them in place, and unpicking only takes rows off the top. The page
-  unpicks or replaces a rug only after a yes to that very question. Every other control, Undo and Redo
-  included, goes through `Work`, which keeps the rows, and the compiler refuses any other way to save.
-  That leaves four short functions in `workshop.stet` that may save, whose own lines are only tested:
-  `save`, `take_out`, `replace_rug` and `set_entry`. (`rug.stet`, `work.stet`, `app.stet`)
+  unpicks or replaces a rug only after a yes to that very question. Every other control, Undo and
+  Redo included, goes through `Work`, which keeps the rows, and the compiler refuses any other way
+  to save. That leaves four short functions in `workshop.stet` that may save, whose own lines are
+  only tested: `save`, `take_out`, `replace_rug` and `set_entry`. (`rug.stet`, `work.stet`,
+  `app.stet`)
 - **A choice goes only if it's reconsidered, its rows are unpicked or the design is changed.** The
   first two take no other choice with them. Which ones a new design reopens is only tested.
   (`rug.stet`)
@@ -88,11 +89,11 @@ These are proved, for every rug. A proof says nothing of a call that panics. The
   (`chart.stet`, `plan.stet`)
 - **Nor is it cut in the rows that she's told to weave.** They're all the rest of that chart, from
   just after the row where the alignment put her top one, however the bands have been shortened. If
-  she made a choice while weaving some rows again, what's left of those comes first.
-  With no card open, the woven rows and the remaining ones are exactly the whole chart. Otherwise,
-  each row of the chart that they depart from is on a card. Those two hold even if the alignment is
-  wrong. They leave out a rug whose chart has no rows at all, and that the page makes none is only
-  tested. (`plan.stet`, `departures.stet`)
+  she made a choice while weaving some rows again, what's left of those comes first, and that
+  they're the right ones is only tested. With no card open, the woven rows and the remaining ones
+  are exactly the whole chart. Otherwise, each row of the chart that they depart from is on a card.
+  Those two hold even if the alignment is wrong. They leave out a rug whose chart has no rows at
+  all, and that the page makes none is only tested. (`plan.stet`, `departures.stet`)
 - **No other choice of repeats brings the rug nearer to its ordered length.** That's said of the
   plan that the page shows, against every reading that the alignment gives and every choice that's
   still open. A choice is open if it keeps each band within its limits, with room for its echoes and
@@ -104,8 +105,9 @@ These are proved, for every rug. A proof says nothing of a call that panics. The
 - **No accepted echo is lost.** It's in each row that it reaches, knot for knot, unless a later
   departure reaches that row too and was woven on that echo, or was itself woven or kept in that
   repeat. Nothing that's done to a rug can spoil this. It leaves out a rug that's opened with two
-  echoes that already clash, or is taken back to those by Undo, where the later has the rows. It also takes one change from each choice
-  for a row, and that none has two is only tested. (`echoes.stet`, `rug.stet`, `plan.stet`)
+  echoes that already clash, or is taken back to those by Undo, where the later has the rows. It
+  also takes one change from each choice for a row, and that none has two is only tested.
+  (`echoes.stet`, `rug.stet`, `plan.stet`)
 - **An echo is offered only for rows above every woven one,** as those are read when it's offered,
   with its band as long as it's charted or longer. For an echo at the far end of the band that's on
   the loom, that's proved only with the band as long as it still can be. That the woven rows aren't
@@ -131,7 +133,7 @@ These are only tested:
   with up to four rows repeated, added or left out.
 - That keeping anything but a shift changes no row ahead. It's tried on the top cards, in any order,
   in sessions that often go back over rows.
-- Which echoes the page asks about. That it never asks about Keep is proved (`outlook.stet`).
+- Which echoes the page asks about. That the rule never picks Keep is proved (`outlook.stet`).
 - That an accepted departure's own rows stay behind the weaver.
 - That following the chart raises no new departure and doesn't move the chart. This is tried after
   random sessions of weaving, slipping, choosing, measuring and unpicking, and for two rows after
@@ -208,8 +210,9 @@ blends those that don't. `clashes`, `echoes`, `room`, `heights`, `shortening` an
 for claims, and aren't built. `site/src/workshop.stet` holds the state, and `site/src/views/` draws
 it. A new way to change the rug is a new case of `Work`.
 
-The page uses Stet's look, tabs, dialogs, toasts, tooltips, icons, file button, data tables, sortable
-list and zoomable picture. It leaves out extra/undo, which wants what Redo will need before it gives
-the step to undo, while here that depends on how the step turns out. It also leaves out diff_view, which compares text and not knots, and
-data_table's grid, which edits typed cells where this needs painting. Panes would add little, since
-the picture is sized by the window's height. There are too few commands for menus or shortcuts.
+The page uses Stet's look, tabs, dialogs, toasts, tooltips, icons, file button, data tables,
+sortable list and zoomable picture. It leaves out extra/undo, which wants what Redo will need before
+it gives the step to undo, while here that depends on how the step turns out. It also leaves out
+diff_view, which compares text and not knots, and data_table's grid, which edits typed cells where
+this needs painting. Panes would add little, since the picture is sized by the window's height.
+There are too few commands for menus or shortcuts.
