@@ -27,7 +27,8 @@ running long. The picture shows the design beside the rug as it will be finished
   differently. You can also add many rows as charted, type or paste them as `3M 2I`, or unpick.
 - **Compare** aligns each woven row with its row of the design.
 - **Chart** has the remaining rows, drawn and written out, to read or to print.
-- **Wool** totals what those rows will take, by color.
+- **Wool** totals what those rows will take, by color. Weigh a wool there to learn whether it will
+  last, and swap it for another if it won't.
 - **Design** has the order, the bands and their motifs. Mark there which bands are flexible.
 
 If an echo would leave the rug further from its order than Keep would, by more than one row's
@@ -52,6 +53,26 @@ Where echoes meet in a row that's still to be woven:
 *Keep* is never refused, and unless it's for a shift, it changes no row ahead. Each card lists the
 rows ahead that its echo reaches, even if another reaches them too, and reconsidering one echo leaves
 the other whole.
+
+**Wool in hand.** Enter what you have of a wool, from 0 to 99,999 g, or leave it blank to forget it.
+Every knot that you tie in it afterward counts, even if it's unpicked, until you weigh it again. If
+those knots and the ones still to tie come to more than you weighed, Wool and Weave say how much is
+short and in which row it runs out. A weighing never changes the chart.
+
+**Swapping a wool.** From the row that you choose to the end, every charted knot of a wool becomes
+its stand-in, in borders, echoes and carried shifts too. The design stays as drawn, and Chart marks
+the start. For a short wool, the page suggests the first row of the repeat where it runs out, or
+that very row if you've begun the repeat. For any other, it suggests your next row.
+
+- A swap can start at a woven row, but only above every accepted departure.
+- It stays with its row of the pattern. If that row goes, it starts with what followed, and if
+  nothing did, it has no rows.
+- Swaps apply in the order of their starts, each to what the earlier ones left. At the same row, the
+  one that was made first goes first.
+- A departure under a swap is only what differs from the swapped chart, and its echo doesn't keep the
+  stand-in if the swap is removed.
+- Removing a swap leaves your choices, and rows that were woven in the stand-in get cards.
+- Undo and Redo lose no weighing and no swap, and put back a start that the change moved.
 
 The rug is saved in the browser as you go, and so are rows that you've typed or painted and not yet
 added. The page holds one rug at a time, and **Save a copy** and **Open** move it to and from a file.
