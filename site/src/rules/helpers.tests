@@ -85,9 +85,12 @@ pub fn card_of(departure: Departure) -> (Kind, Int, Int) {
 pub fn cards_of(rug: Rug) -> List<(Kind, Int, Int)> { departures.find(rug, Plan(rug)).map(card_of) }
 
 // Makes a choice for the lowest undecided departure.
-pub fn decide(edit rug: Rug, choice: Choice) {
+pub fn decide(edit rug: Rug, choice: Choice) { decide_card(edit rug, 0, choice) }
+
+// `index` counts the undecided cards from 0.
+pub fn decide_card(edit rug: Rug, index: Int, choice: Choice) {
   plan = Plan(rug)
-  offers = choices.offered(rug, plan, departures.find(rug, plan)[0])
+  offers = choices.offered(rug, plan, departures.find(rug, plan)[index])
   rug.accept(offers.first_where(it => it.choice == choice) else panic("not offered"))
 }
 

@@ -8,7 +8,8 @@ import ./gauge { Gauge, Millimeters }
 import ./meetings
 import ./plan { Plan }
 import ./readings { Reading }
-import ./wool { Row }
+import ./weighings { Grams, Weighing }
+import ./wool { Row, Wool }
 import ./yarn { Yarn }
 
 // This leaves room for a rug that overruns the longest design by half.
@@ -31,6 +32,7 @@ pub type Rug {
 
   pub readonly accepted: List<Accepted> = [],
   pub readonly reading: Reading = Reading {},
+  pub readonly weighings: List<Weighing> = [],
 }
   // Every woven row has the design's number of knots.
   claim wool.all_have_width(@woven, @design.width)
@@ -49,6 +51,8 @@ pub type Rug {
     measurement_of(@measured, @is_rewoven, @woven.size)
       == measurement_of(old @measured, old @is_rewoven, old @woven.size)
   }
+  // Only the scales and the knots that she ties change a weighing, so unpicking gives none back.
+  claim every method except [weigh, weave] { @weighings == old @weighings }
   // Nothing that's done to a rug brings two of its echoes into a clash. Undo has its own claim.
   claim every method except [take_back] {
     if clashes.are_compatible(old @design, old @accepted) {
@@ -84,6 +88,9 @@ pub fn Rug.weave(edit self, rows: [Row]) {
   spec do_fit = every row in rows { row.knots.size == old @design.width }
   claim succeeds == (do_fit and old @woven.size + rows.size <= max_woven)
   claim if succeeds { @woven == old @woven + rows } else { identical(self, old self) }
+  claim if succeeds {
+    @weighings == (old @weighings).map(it => it.after_tying(rows))
+  }
 
   if not wool.all_have_width(rows, @design.width) { fail Refusal.wrong_width }
   if @woven.size + rows.size > max_woven { fail Refusal.loom_is_full }
@@ -91,6 +98,7 @@ pub fn Rug.weave(edit self, rows: [Row]) {
   last = @measurement()
   (@measured, @is_rewoven) = (last?.gauge, last?.is_unpicked else false)
   @woven.extend(rows)
+  @weighings = @weighings.map(it => it.after_tying(rows))
 }
 
 // Takes rows off the top, and leaves the first `kept` as they were.
@@ -135,6 +143,23 @@ fn measurement_of(measured: Gauge?, is_rewoven: Bool, woven: Int) -> Measurement
 
 // The rest of the rug is expected to grow as the measured part did.
 pub fn Rug.gauge(self) -> Gauge { @measurement()?.gauge else @order.planned }
+
+// Starts afresh with what she has of a wool now, or forgets it if that's none.
+pub fn Rug.weigh(edit self, weighed: Wool, grams: Grams?) {
+  claim identical(self, Rug { ..old self, weighings: @weighings })
+  claim @weighing_of(weighed)
+    == grams.map(it => Weighing { wool: weighed, grams: it, woven: @woven.size })
+  claim every it in old @weighings { it.wool == weighed or @weighings.has(it) }
+
+  @weighings.retain(it => it.wool != weighed)
+  if grams is some(it) {
+    @weighings.push(Weighing { wool: weighed, grams: it, woven: @woven.size })
+  }
+}
+
+pub fn Rug.weighing_of(self, weighed: Wool) -> Weighing? {
+  @weighings.first_where(it => it.wool == weighed)
+}
 
 pub fn Rug.accept(edit self, accepted: Accepted) {
   spec is_valid = accepted.fits(old @design) and accepted.departure.end <= old @woven.size
@@ -211,7 +236,13 @@ pub fn Rug.take_back(edit self, step: Step) {
   // The cards, the chart and the wool follow from the rug, so they're as they were too.
   claim if old @woven == step.before.woven and old @accepted == step.left {
     succeeds
-      and self == Rug { ..step.before, order: @order, measured: @measured, is_rewoven: @is_rewoven }
+      and self == Rug {
+        ..step.before,
+        order: @order,
+        measured: @measured,
+        is_rewoven: @is_rewoven,
+        weighings: @weighings,
+      }
   }
 
   // It brings back no clash but one that was there, as in a rug from the first release.

@@ -4,12 +4,14 @@ import ./amendments { Accepted }
 import ./design { Design }
 import ./gauge { Millimeters }
 import ./rug { Order, Rug, Step }
-import ./wool { Row }
+import ./weighings { Grams }
+import ./wool { Row, Wool }
 
 pub type Work =
   | weave(List<Row>)
   | measure(Millimeters)
   | set_order(Order)
+  | weigh(Wool, Grams?)
   | keep(Accepted)
   | echo(Accepted, seen: Rug)
   | reconsider(Accepted)
@@ -27,6 +29,7 @@ pub fn Work.carry_out(self, edit rug: Rug) -> Step {
     :weave(rows) => rug.weave(rows)
     :measure(length) => rug.measure(length)
     :set_order(order) => rug.order = order
+    :weigh(wool, grams) => rug.weigh(wool, grams)
     :keep(accepted) => rug.accept(accepted)
     :echo(accepted, seen) => if rug == seen { rug.accept(accepted) } else { fail HasChanged {} }
     :reconsider(accepted) => rug.reconsider(accepted)

@@ -25,12 +25,20 @@ pub fn needs(rows: [Row], yarn: Yarn) -> List<Need> {
   used.map(wool => need_for(wool, count_knots(rows, wool), yarn))
 }
 
-fn need_for(wool: Wool, knots: Int, yarn: Yarn) -> Need {
+pub fn need_for(wool: Wool, knots: Int, yarn: Yarn) -> Need {
+  claim if knots >= 0 { result.grams == grams_of(knots, yarn) }
+
   meters = (knots * yarn.knot_length * (100 + yarn.spare)).ceil_div(100_000)
   Need { wool, knots, meters, grams: (meters * yarn.weight).ceil_div(100) }
 }
 
-fn count_knots(rows: [Row], wool: Wool) -> Int {
+// The yarn is rounded up to a whole meter, and then its weight to a whole gram.
+pub spec fn grams_of(knots: Int, yarn: Yarn) -> Int {
+  meters = (knots * yarn.knot_length * (100 + yarn.spare) + 99_999) / 100_000
+  (meters * yarn.weight + 99) / 100
+}
+
+pub fn count_knots(rows: [Row], wool: Wool) -> Int {
   claim result == knots_of(rows, wool)
 
   var knots = 0
@@ -38,7 +46,7 @@ fn count_knots(rows: [Row], wool: Wool) -> Int {
   knots
 }
 
-spec fn knots_of(rows: [Row], wool: Wool) -> Int {
+pub spec fn knots_of(rows: [Row], wool: Wool) -> Int {
   rows.sum(row => row.knots.count(knot => knot == wool))
 }
 
