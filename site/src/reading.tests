@@ -72,3 +72,15 @@ pub fn wool_for(tab: BrowserTab, label: Str) -> Text? {
 pub fn knots_of(tab: BrowserTab, label: Str) -> Text? {
   wool_for(tab, label).map(line => Text(line.cut(' ').0))
 }
+
+pub fn weigh(tab: BrowserTab, label: Str, grams: Str) {
+  go_to(tab, "Wool")
+  tab.type("Wool to weigh", label)
+  enter(tab, "What you have now (g)", grams)
+}
+
+// What the Wool tab says of each wool that has been weighed.
+pub fn stocks(tab: BrowserTab) -> List<Text> {
+  go_to(tab, "Wool")
+  tab.texts(css(".stocks li"))
+}

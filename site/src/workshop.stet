@@ -12,7 +12,8 @@ import ./rules/outlook
 import ./rules/plan { Plan }
 import ./rules/rug { Clash, Order, Refusal, Rug, Step }
 import ./rules/sample
-import ./rules/wool { Row }
+import ./rules/weighings { Grams }
+import ./rules/wool { Row, Wool }
 import ./rules/work { HasChanged, Work }
 import ./views/words
 
@@ -40,6 +41,7 @@ pub live rug = @store.value
 pub live plan = Plan(@rug)
 pub live lengths = outlook.lengths(@rug, @plan)
 pub live findings = outlook.findings(@rug, @plan)
+pub live stocks = outlook.stocks(@rug, @plan)
 pub live is_unreadable = @store.is_unreadable
 pub live can_undo = not @to_undo.is_empty()
 pub live can_redo = not @to_redo.is_empty()
@@ -75,6 +77,8 @@ fn carry_out(work: Work) -> Step? {
 pub fn measure(length: Millimeters) { _ = carry_out(:measure(length)) }
 
 pub fn set_order(order: Order) { _ = carry_out(:set_order(order)) }
+
+pub fn weigh(wool: Wool, grams: Grams?) { _ = carry_out(:weigh(wool, grams)) }
 
 // Returns false, having said why, if the rows weren't added.
 pub fn weave(rows: List<Row>) -> Bool {

@@ -5,6 +5,7 @@ import ./departures
 import ./fit
 import ./plan { Plan }
 import ./rug { Rug }
+import ./weighings { Shortage, Weighing }
 
 // In millimeters. `unadjusted` is what the rug would come to if its flexible bands went on as
 // designed.
@@ -45,6 +46,18 @@ pub fn spoiled_length(rug: Rug, choice: Accepted, keep: Accepted) -> Int? {
 fn total_rows_with(take rug: Rug, choice: Accepted) -> Int {
   rug.accept(choice)
   Plan(rug).total_rows()
+}
+
+// A wool that has been weighed. It has no shortage if it will last.
+pub data Stock { weighing: Weighing, shortage: Shortage? }
+
+// These are in the order of the shelf.
+pub fn stocks(rug: Rug, plan: Plan) -> List<Stock> {
+  if rug.weighings.is_empty() { return [] }
+  remaining = plan.remaining_rows()
+  rug.weighings
+    .sorted_by(it => Int(it.wool))
+    .map(weighing => Stock { weighing, shortage: weighing.shortage(remaining, rug.order.yarn) })
 }
 
 // The rows from `first` up to but not including `end`, counted from 0 at the bottom of a rug.

@@ -13,6 +13,9 @@ pub table Wool | label: Str  | letter: Char | color: Literal {
   charcoal     | "Charcoal"  | 'C'          | "#2b2421"
 }
 
+// Its name in the middle of a sentence.
+pub fn Wool.noun(self) -> Str { if self == :nila { @label } else { @name } }
+
 // Finds a wool by its letter, in either case.
 pub fn with_letter(letter: Char) -> Wool? {
   Wool.all.first_where(wool => "{wool.letter}".equals_no_case_ascii("{letter}"))

@@ -4,6 +4,7 @@ import extra/data_table
 import ../rules/rug { Order }
 import ../rules/yarn { Need, Yarn }
 import ../workshop
+import ./scales { Scales }
 import ./words
 
 pub data Skein { wool: Text, knots: Int, meters: Int, grams: Int }
@@ -54,6 +55,7 @@ pub view Basket() {
     }
   </data_table.Table>
   <Settings/>
+  <Scales/>
 }
 
 // A wool's name, and a length of it that's in proportion to how much is needed.

@@ -1,8 +1,10 @@
-// Puts places, departures and what has been chosen for them into sentences.
+// Puts places, departures, what has been chosen for them and the state of the wool into sentences.
 import ../rules/amendments { Change, Choice, Departure }
 import ../rules/chart { Place }
 import ../rules/design { Design }
 import ../rules/outlook { Finding }
+import ../rules/weighings { Shortage }
+import ../rules/wool { Wool }
 import ./words
 
 // `repeats` is how often the band is repeated.
@@ -72,4 +74,8 @@ pub fn outcome(choice: Choice, finding: Finding) -> Text {
   if places.is_empty() { return "{verdict(choice)}. Nothing ahead changes." }
   more = if places.size > 3 { " and {places.size - 3} more" } else { "" }
   "{verdict(choice)}. Carried into the chart: {places.first_items(3).join(", ")}{more}."
+}
+
+pub fn shortage(wool: Wool, short: Shortage, woven: Int) -> Text {
+  "{wool.label} is {short.grams.with_commas()} g short, and runs out in row {woven + short.ahead + 1}."
 }

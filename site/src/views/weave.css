@@ -9,3 +9,5 @@ hgroup p { margin: 0; }
 .more { padding-top: 1rem; border-top: 1px solid var(--border); }
 form { --gap: .4rem; }
 input { width: 4rem; }
+.shortages { display: block; }
+.shortages p { margin: 0; }

@@ -20,6 +20,7 @@ live ahead = workshop.plan.remaining_rows()
 pub view Weave() {
   var is_typing = false
 
+  <Shortages/>
   if workshop.plan.remaining().first() is some(line) {
     <NextRow line={line}/>
   } else {
@@ -41,6 +42,17 @@ pub view Weave() {
     </button>
   </div>
   if @is_typing { <TypingDialog on.close={@is_typing = false}/> }
+}
+
+view Shortages() {
+  if workshop.stocks.any(it => it.shortage is not none) {
+    <div class="alert warning shortages" role="status">
+      for index, stock in workshop.stocks key index {
+        short = stock.shortage else continue
+        <p>{telling.shortage(stock.weighing.wool, short, @rug.woven.size)}</p>
+      }
+    </div>
+  }
 }
 
 view NextRow(line: Line) {
