@@ -1,6 +1,7 @@
 // Finds which line of the chart each woven row stands for. Of all the paths along the track, it
 // takes those that explain the rows with the fewest and the smallest departures.
 import ./slides { widest_shift }
+import ./swaps { Known }
 import ./track { Shortcut, Track, Window }
 import ./wool { Row }
 
@@ -43,11 +44,15 @@ pub fn best_paths(track: Track, woven: [Row]) -> List<List<Int>> {
 
   if woven.is_empty() or track.lines.is_empty() { return [[]] }
 
-  var mismatches = Mismatches(track)
+  var mismatches = Mismatches(track, 0)
   barred = barred_restarts(track)
   var onward = List.filled_by(track.lines.size, line => Lead { from: line })
   var sources = List<List<Int>>()
   for index, row in woven {
+    if index > 0 and track.swaps.any(it => it.woven == index) {
+      mismatches = Mismatches(track, index)
+    }
+
     var leads = leads_forward(track, onward, is_first: index == 0)
     add_leads_back(track, onward, barred, edit leads)
     for line, mismatch in mismatches.of(row) {
@@ -136,35 +141,58 @@ fn trace_back(sources: [List<Int>], end: Int) -> List<Int> {
   path.reversed()
 }
 
+// A row that a line could be taken for, by its number among the distinct ones, and what that costs.
+data Version { number: Int, cost: Int }
+
 // A rug has few distinct rows, so each pair of them is only compared once.
 type Mismatches {
   distinct: List<Row>,
-  of_line: List<Int>,
 
-  // For each line, the other rows that its band has at the same place in some repeat.
-  borrowed: List<List<Int>>,
+  // For each line: its own row under the swaps, the rows that are near to that, and those that its
+  // band has at the same place in some repeat.
+  versions: List<List<Version>>,
   known: Map<Row, List<Int>> = Map(),
 }
 
-fn Mismatches.new(track: Track) -> Mismatches {
-  var numbers = Map<Row, Int>(), of_line = List<Int>()
-  for line in track.lines {
-    next = numbers.size
-    of_line.push(numbers.get_or_insert(line.row, next))
+// These are for the woven row at `position`, and for those above it until another swap was made.
+fn Mismatches.new(track: Track, position: Int) -> Mismatches {
+  swaps = Known(track.swaps, position)
+  var numbers = Map<Row, Int>(), own = List<List<Int>>(), near = List<List<Int>>()
+  for step, line in track.lines {
+    own.push(numbered(edit numbers, swaps.versions(line.row, track.lowest_place(step), line.place)))
+    near.push(numbered(edit numbers, swaps.near_versions(line.row, line.place)))
   }
 
-  var versions = Map<(Size, Size), List<Int>>()
+  var in_any_repeat = Map<(Size, Size), List<Int>>(), first = 0
   for cell in track.lines.chunks_by(line => line.place) {
-    [only] = cell else continue
-    versions.get_or_insert((only.place.band, only.place.row), []).push_unique(numbers[only.row])
+    if cell is [only] {
+      edit found = in_any_repeat.get_or_insert((only.place.band, only.place.row), [])
+      for number in own[first] { found.push_unique(number) }
+    }
+
+    first += cell.size
   }
 
-  borrowed = track.lines.map(line => {
-    others = versions.get((line.place.band, line.place.row)) else []
-    others.filter(number => number != numbers[line.row])
+  versions = List.filled_by(track.lines.size, step => {
+    place = track.lines[step].place
+    borrowed = near[step] + (in_any_repeat.get((place.band, place.row)) else [])
+
+    // Of two readings that would tie, one mustn't put a swap under a row that was woven before it.
+    cost = if swaps.is_too_far(track.lowest_place(step)) { borrowing } else { 0 }
+    own[step].map(number => Version { number, cost })
+      + borrowed
+        .filter(it => not own[step].has(it))
+        .map(number => Version { number, cost: cost + borrowing })
   })
 
-  Mismatches { distinct: numbers.keys(), of_line, borrowed }
+  Mismatches { distinct: numbers.keys(), versions }
+}
+
+fn numbered(edit numbers: Map<Row, Int>, rows: [Row]) -> List<Int> {
+  rows.map(row => {
+    next = numbers.size
+    numbers.get_or_insert(row, next)
+  })
 }
 
 // What it costs to take this row for each line of the track.
@@ -174,10 +202,10 @@ fn Mismatches.of(edit self, row: Row) -> List<Int> {
   }
 
   costs = @known[row]
-  List.filled_by(@of_line.size, line => {
-    var cost = costs[@of_line[line]]
-    for number in @borrowed[line] { cost = min(cost, costs[number] + borrowing) }
-    cost
+  @versions.map(versions => {
+    var least = impossible
+    for it in versions { least = min(least, costs[it.number] + it.cost) }
+    least
   })
 }
 

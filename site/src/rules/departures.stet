@@ -4,11 +4,13 @@ import ./chart { Cell, Place }
 import ./plan { Plan }
 import ./rug { Rug }
 import ./slides { Pair }
+import ./swaps
 import ./wool { Row }
 
 // A cell of the chart that the weaver has reached. `count` woven rows belong to it, from the one at
 // `start`. If she's partway through the cell, `rows` goes on with those that will finish it.
-pub data Worked { cell: Cell, start: Int, count: Int, rows: List<Row> }
+// They're compared with `charted`, which is the cell's rows once their wools are swapped.
+pub data Worked { cell: Cell, start: Int, count: Int, rows: List<Row>, charted: List<Row> }
 
 // The departures that haven't been accepted yet, from the bottom of the rug up.
 pub fn find(rug: Rug, plan: Plan) -> List<Departure> {
@@ -24,7 +26,7 @@ pub fn find(rug: Rug, plan: Plan) -> List<Departure> {
 
   worked = worked_cells(rug, plan)
   repeats = worked.chunks_by(it => (it.cell.place.band, it.cell.place.repeat))
-  found = repeats.flat_map(repeat => departures_in(rug, repeat))
+  found = repeats.flat_map(repeat => departures_in(rug, plan, repeat))
   prove every repeat in repeats {
     every it in repeat { it.is_told(found) }
   }
@@ -44,7 +46,7 @@ pub fn find(rug: Rug, plan: Plan) -> List<Departure> {
 
 // Whether it has the chart's rows, or else is on one of these cards.
 spec fn Worked.is_told(self, cards: [Departure]) -> Bool {
-  @rows == @cell.rows or any card in cards { is_on(card, @cell.place) }
+  @rows == @charted or any card in cards { is_on(card, @cell.place) }
 }
 
 spec fn is_on(card: Departure, place: Place) -> Bool {
@@ -81,7 +83,15 @@ pub fn worked_cells(rug: Rug, plan: Plan) -> List<Worked> {
     if end_line > furthest { break }
     end_line += cell.rows.size
     count = plan.steps[taken..].find_where(step => step >= end_line) else plan.steps.size - taken
-    worked.push(Worked { cell, start: taken, count, rows: rug.woven[taken..taken + count] })
+    charted = charted_rows(plan, cell, taken)
+    worked.push(Worked {
+      cell,
+      start: taken,
+      count,
+      rows: rug.woven[taken..taken + count],
+      charted,
+    })
+
     taken += count
   }
 
@@ -90,12 +100,16 @@ pub fn worked_cells(rug: Rug, plan: Plan) -> List<Worked> {
   prove end_line > furthest and taken == plan.steps.size
   prove chart.rows_in(plan.cells[worked.size..]) == plan.lines[end_line..].map(line => line.row)
   spec before = worked
-  finishing = (plan.owed + plan.lines[plan.next()..end_line]).map(line => line.row)
+  finishing = plan.remaining_rows()[..plan.owed.size + end_line - plan.next()]
   prove plan.remaining_rows() == finishing + plan.lines[end_line..].map(line => line.row)
   worked[worked.size - 1].rows.extend(finishing)
   prove worked[..worked.size - 1] == before[..worked.size - 1]
   prove worked.flat_map(it => it.rows) == before.flat_map(it => it.rows) + finishing
   worked
+}
+
+fn charted_rows(plan: Plan, cell: Cell, start: Int) -> List<Row> {
+  List.filled_by(cell.rows.size, line => swaps.row_at(plan.swaps, start + line, cell.rows[line]))
 }
 
 proof fn rows_of_lines(cells: [Cell]) {
@@ -106,15 +120,18 @@ proof fn rows_of_lines(cells: [Cell]) {
 
 // The cards that were open at the last choice stay as they were, until more is woven that departs
 // from their repeat.
-fn departures_in(rug: Rug, repeat: [Worked]) -> List<Departure> {
+fn departures_in(rug: Rug, plan: Plan, repeat: [Worked]) -> List<Departure> {
   proved require every it in repeat { it.cell.place.is_with(repeat[0].cell.place) }
   claim every worked in repeat { worked.is_told(result) }
   claim every departure in result { is_within(departure.kind, rug.design.width) }
 
-  changed = repeat.filter(it => it.rows != it.cell.rows)
+  changed = repeat.filter(it => it.rows != it.charted)
   standing = rug.reading.undecided.filter(departure => still_stands(departure, rug, changed))
   rest = changed.filter(it => not standing.any(departure => it.is_in(departure, rug.woven.size)))
-  if rest.any(it => it.start + it.count > rug.reading.woven) { return named(rug, repeat, changed) }
+  if rest.any(it => it.start + it.count > rug.reading.woven) {
+    return named(rug, plan, repeat, changed)
+  }
+
   cards = standing.map(departure => up_to_date(departure, rug, changed))
   prove every worked in changed {
     every at, departure in standing {
@@ -122,7 +139,7 @@ fn departures_in(rug: Rug, repeat: [Worked]) -> List<Departure> {
     }
   }
 
-  cards + named(rug, repeat, rest)
+  cards + named(rug, plan, repeat, rest)
 }
 
 // A card at the top of the loom may end with rows that were still to be woven. She may since have
@@ -167,7 +184,7 @@ fn Worked.is_in(self, departure: Departure, woven_rows: Int) -> Bool {
     and departure.charted.any(it => it.row == row and it.rows.size == @cell.rows.size)
 }
 
-fn named(rug: Rug, repeat: [Worked], changed: [Worked]) -> List<Departure> {
+fn named(rug: Rug, plan: Plan, repeat: [Worked], changed: [Worked]) -> List<Departure> {
   proved require every it in changed { it.cell.place.is_with(changed[0].cell.place) }
   claim every worked in changed {
     any card in result { is_on(card, worked.cell.place) }
@@ -189,7 +206,7 @@ fn named(rug: Rug, repeat: [Worked], changed: [Worked]) -> List<Departure> {
       any card in found { is_on(card, done.cell.place) }
     }
 
-    departure = worked.departure(worked.kind(repeat, slide), rug.woven.size)
+    departure = worked.departure(worked.kind(plan, repeat, slide), rug.woven.size)
     if edit found.last_where(earlier => goes_on(earlier, departure)) is some(earlier) {
       earlier.end = departure.end
       earlier.charted.extend(departure.charted)
@@ -210,15 +227,23 @@ fn goes_on(earlier: Departure, later: Departure) -> Bool {
 
 fn Worked.changed_pairs(self) -> List<Pair> {
   if @rows.size != @cell.rows.size { return [] }
-  pairs = List.filled_by(@rows.size, at => Pair { charted: @cell.rows[at], woven: @rows[at] })
+  pairs = List.filled_by(@rows.size, at => Pair { charted: @charted[at], woven: @rows[at] })
   pairs.filter(pair => pair.charted != pair.woven)
 }
 
-fn Worked.kind(self, repeat: [Worked], slide: slides.Slide?) -> Kind {
+fn Worked.kind(self, plan: Plan, repeat: [Worked], slide: slides.Slide?) -> Kind {
   if @rows.size < @cell.rows.size { return :omitted }
   if @rows.size > @cell.rows.size {
-    is_from_chart = @rows.all(row => repeat.any(other => other.cell.rows.has(row)))
-    return if is_from_chart { :repeated } else { :added }
+    for line, row in @rows {
+      is_from_chart = repeat.any(other => {
+        other.charted.has(row)
+          or other.cell.rows.any(it => swaps.row_at(plan.swaps, @start + line, it) == row)
+      })
+
+      if not is_from_chart { return :added }
+    }
+
+    return :repeated
   }
 
   found = slide else return :varied
@@ -226,14 +251,14 @@ fn Worked.kind(self, repeat: [Worked], slide: slides.Slide?) -> Kind {
 }
 
 fn Worked.departure(self, kind: Kind, woven_rows: Int) -> Departure {
-  first = min(@start + @rows.common_prefix(@cell.rows).size, woven_rows - 1)
+  first = min(@start + @rows.common_prefix(@charted).size, woven_rows - 1)
   Departure {
     kind,
     band: @cell.place.band,
     repeat: @cell.place.repeat,
     first,
     end: max(@start + @count, first + 1),
-    charted: [Change { row: @cell.place.row, rows: @cell.rows }],
+    charted: [Change { row: @cell.place.row, rows: @charted }],
     changes: [Change { row: @cell.place.row, rows: @rows }],
   }
 }

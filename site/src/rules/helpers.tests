@@ -121,10 +121,35 @@ pub fn expect_to_hold_still(take rug: Rug) {
 // A new Beni Ourain with a wrong knot in its middle repeat, whose echo at the far end needs
 // another.
 pub fn slipped_beni_ourain() -> Rug {
-  order = Order { name: "Beni Ourain", length: 1668, planned: Gauge { rows: 10, length: 120 } }
-  var made = Rug(order, Pattern.beni_ourain.design(51))
+  var made = beni_ourain_rug(0)
   var woven = made.design.rows()[..72].list()
   woven[69].knots[20] = :madder
   made.weave(woven) catch refusal { panic("{refusal.message}") }
+  made
+}
+
+// Swaps a wool from a row, which is counted from 1 as on the page.
+pub fn swap_from(edit rug: Rug, number: Int, was: Wool, now: Wool) {
+  rug.swap(was, now, number - 1)
+}
+
+// The number of the row where each swap starts, in the order that they apply.
+pub fn starts_of(rug: Rug) -> List<Int> { Plan(rug).swaps.map(it => it.first + 1) }
+
+// How many knots of each of these wools are still to be tied.
+pub fn knots_left(rug: Rug, wools: [Wool]) -> List<Int> {
+  remaining = Plan(rug).remaining_rows()
+  wools.map(wool => remaining.sum(it => it.knots.count(knot => knot == wool)))
+}
+
+pub fn follow(edit rug: Rug, count: Size) {
+  rug.weave(Plan(rug).remaining_rows().first_items(count))
+}
+
+// A new Beni Ourain with the usual settings, and its first rows woven as charted.
+pub fn beni_ourain_rug(woven: Size) -> Rug {
+  order = Order { name: "Beni Ourain", length: 1668, planned: Gauge { rows: 10, length: 120 } }
+  var made = Rug(order, Pattern.beni_ourain.design(51))
+  made.weave(made.design.rows()[..woven]) catch refusal { panic("{refusal.message}") }
   made
 }

@@ -8,6 +8,7 @@ import ./gauge { Gauge }
 import ./heights
 import ./rug { Rug }
 import ./shortening
+import ./swaps { Placed, Spot }
 import ./track { Span, Track }
 import ./wool { Row }
 
@@ -20,7 +21,7 @@ pub type Plan {
   pub readonly spans: List<Span>,
   pub readonly tails: List<Int>,
 
-  // The whole chart, both woven and not.
+  // The whole chart, both woven and not, before any wool is swapped.
   pub readonly cells: List<Cell>,
   pub readonly lines: List<Line>,
 
@@ -30,6 +31,9 @@ pub type Plan {
   // What's left of the rows that she went back to weave again, as it was charted before her latest
   // choice. These come before the next line.
   pub readonly owed: List<Line>,
+
+  // The rug's swaps, in the order that they apply.
+  pub readonly swaps: List<Placed>,
 }
   claim @lines == chart.lines_in(@cells) and chart.is_ascending(@lines)
   claim every step in @steps { 0 <= step < @lines.size }
@@ -105,8 +109,37 @@ pub fn Plan.new(rug: Rug) -> Plan {
   }
 
   tails = track.stretches.map(stretch => stretch.tail)
-  Plan { counts, spans: best.opening.spans, tails, cells, lines, steps, owed: track.owed }
+  placed = swaps.placed(rug.swaps, spots_of(lines, steps, track.owed.size))
+  Plan {
+    counts,
+    spans: best.opening.spans,
+    tails,
+    cells,
+    lines,
+    steps,
+    owed: track.owed,
+    swaps: placed,
+  }
 }
+
+// A row that goes back over earlier lines belongs to the furthest place that had been reached.
+fn spots_of(lines: [Line], steps: [Int], owed: Size) -> List<Spot> {
+  next = (steps.last() else -1) + 1
+  ahead = List.filled(owed, next - 1) + List.filled_by(lines.size - next, it => next + it)
+  var spots = List<Spot>()
+  for step in steps + ahead {
+    place = lines[step].place
+    spots.push(match spots.last() {
+      some(below) if place <= below.place => Spot { ..below, line: below.line + 1 }
+      else => Spot { place, line: 0 }
+    })
+  }
+
+  spots
+}
+
+// Where each row of the finished rug is in the pattern.
+pub fn Plan.spots(self) -> List<Spot> { spots_of(@lines, @steps, @owed.size) }
 
 // Whether its counts are among those that this reading of the woven rows leaves open, and each of
 // those rows stands for the line that it did on the track.
@@ -331,11 +364,25 @@ pub fn Plan.repeats_in_use(self, rug: Rug, band: Int) -> Int {
 // The position of the next line to weave.
 pub fn Plan.next(self) -> Int { (@steps.last() else -1) + 1 }
 
-pub fn Plan.remaining(self) -> List<Line> { @owed + @lines[@next()..] }
+// The remaining lines, before any wool is swapped.
+pub fn Plan.unswapped(self) -> List<Line> { @owed + @lines[@next()..] }
+
+pub fn Plan.remaining(self) -> List<Line> {
+  var lines = @unswapped()
+  if @swaps.is_empty() { return lines }
+  for ahead, edit line in lines {
+    line.row = swaps.row_at(@swaps, @steps.size + ahead, line.row)
+  }
+
+  lines
+}
 
 // These are the rows that the weaver is told to weave, and that the wool is totaled for.
 pub fn Plan.remaining_rows(self) -> List<Row> {
-  claim result == (@owed + @lines[(@steps.last() else -1) + 1..]).map(line => line.row)
+  spec rest = @owed + @lines[(@steps.last() else -1) + 1..]
+  claim result.size == rest.size and every ahead, line in rest {
+    swaps.is_swapped(result[ahead], line.row, @swaps, @steps.size + ahead)
+  }
 
   @remaining().map(line => line.row)
 }

@@ -2,10 +2,11 @@
 // the chart that they're aligned with, so without this it could change what they're taken to be.
 import ./align
 import ./amendments { Accepted, Departure }
-import ./chart { Cell, Line, Place }
+import ./chart { Line, Place }
 import ./departures { Worked }
 import ./plan { Plan }
 import ./rug { Rug }
+import ./swaps { Known }
 import ./track { Track }
 import ./wool { Row }
 
@@ -52,7 +53,12 @@ pub fn hold_of(rug: Rug) -> Hold? {
   })
 
   since = rug.woven[woven..].first_items(finishing.size)
-  if not do_fit or not finishing.map(line => line.row).starts_with(since) { return none }
+  if not do_fit { return none }
+  for offset, row in since {
+    charted = Known(rug.swaps, woven + offset).versions(finishing[offset].row, top.place, top.place)
+    if not charted.has(row) { return none }
+  }
+
   Hold { first: woven - 1, end: woven + since.size, owed: finishing[since.size..] }
 }
 
@@ -76,7 +82,8 @@ pub fn has_woven_echo(rug: Rug) -> Bool {
   echoed = latest.amendments.filter(it => it.is_echo).flat_map(it => it.changes)
 
   // The rows are slow to align, and most echoes are like none of them.
-  if not echoed.any(change => change.rows.size != 1 or unpinned.has(change.rows[0])) {
+  if rug.swaps.all(it => it.woven >= rug.woven.size)
+      and not echoed.any(change => change.rows.size != 1 or unpinned.has(change.rows[0])) {
     return false
   }
 
@@ -122,7 +129,7 @@ fn Reading.let_chart_finish(edit self, changed: Place) {
 fn reading_of(rug: Rug, plan: Plan) -> Reading {
   var pins = List<Pin>(), end = 0, left = 0
   for worked in departures.worked_cells(rug, plan) {
-    Cell { rows, layers, .. } = worked.cell
+    (rows, layers) = (worked.charted, worked.cell.layers)
     pins.grow_by(worked.count, pin_of(worked, plan))
     left = worked.rows.size - worked.count
     if layers.is_empty() and worked.rows == rows { continue }
@@ -133,7 +140,7 @@ fn reading_of(rug: Rug, plan: Plan) -> Reading {
 
   // Any that were pinned to keep them out of an echo stay so.
   pins.truncate(max(end, rug.reading.pins.size))
-  finishing = plan.remaining()[..left].list()
+  finishing = plan.unswapped()[..left].list()
   Reading { pins, undecided: departures.find(rug, plan), woven: rug.woven.size, finishing }
 }
 

@@ -8,6 +8,7 @@ import ./gauge { Gauge, Millimeters }
 import ./meetings
 import ./plan { Plan }
 import ./readings { Reading }
+import ./swaps { Swap }
 import ./weighings { Grams, Weighing }
 import ./wool { Row, Wool }
 import ./yarn { Yarn }
@@ -33,6 +34,10 @@ pub type Rug {
   pub readonly accepted: List<Accepted> = [],
   pub readonly reading: Reading = Reading {},
   pub readonly weighings: List<Weighing> = [],
+  pub readonly swaps: List<Swap> = [],
+
+  // No id is used twice, so that Undo can't take a new swap for one that has been removed.
+  swaps_made: Size = 0,
 }
   // Every woven row has the design's number of knots.
   claim wool.all_have_width(@woven, @design.width)
@@ -67,6 +72,9 @@ pub table Refusal | message: Str {
   not_woven       | "Those rows have been unpicked."
   not_in_design   | "That part of the design has changed."
   loom_is_full    | "A rug can have up to 1,500 rows."
+  same_wool       | "A wool can't stand in for itself."
+  no_such_row     | "The rug doesn't have that row."
+  under_a_choice  | "A swap has to start above every departure that you've accepted."
 }
 
 // An echo is refused because it would spoil that of a departure which has been accepted.
@@ -117,6 +125,7 @@ pub fn Rug.unpick(edit self, kept: Size) {
   @woven.truncate(kept)
   @accepted.retain(it => it.departure.end <= kept)
   @reading.truncate(kept)
+  @swaps = @swaps.map(it => Swap { ..it, woven: min(it.woven, kept) })
 }
 
 // Records the length of all the rows that are woven now.
@@ -159,6 +168,28 @@ pub fn Rug.weigh(edit self, weighed: Wool, grams: Grams?) {
 
 pub fn Rug.weighing_of(self, weighed: Wool) -> Weighing? {
   @weighings.first_where(it => it.wool == weighed)
+}
+
+// Puts a stand-in for a wool, from the row at position `first` of the finished rug.
+pub fn Rug.swap(edit self, replaced: Wool, stand_in: Wool, first: Int) {
+  claim @accepted == old @accepted
+  claim if fails { identical(self, old self) }
+  claim if succeeds {
+    replaced != stand_in and every it in @accepted { it.departure.end <= first }
+  }
+
+  if replaced == stand_in { fail Refusal.same_wool }
+  start = Plan(self).spots().get(first) else fail Refusal.no_such_row
+  if @accepted.any(it => first < it.departure.end) { fail Refusal.under_a_choice }
+  @swaps.push(Swap {
+    id: @swaps_made,
+    wool: replaced,
+    stand_in,
+    start,
+    woven: min(first, @woven.size),
+  })
+
+  @swaps_made += 1
 }
 
 pub fn Rug.accept(edit self, accepted: Accepted) {
@@ -242,6 +273,8 @@ pub fn Rug.take_back(edit self, step: Step) {
         measured: @measured,
         is_rewoven: @is_rewoven,
         weighings: @weighings,
+        swaps: @swaps,
+        swaps_made: @swaps_made,
       }
   }
 

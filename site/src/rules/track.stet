@@ -6,6 +6,7 @@ import ./readings { Hold, Pin }
 import ./room
 import ./rug { Rug }
 import ./shortening
+import ./swaps { Swap }
 
 part proofs/track
 
@@ -31,6 +32,7 @@ pub data Track {
   is_added: List<Bool>,
   windows: List<Window>,
   owed: List<Line>,
+  swaps: List<Swap>,
 }
 
 // The numbers of repeats that a band may still end up with.
@@ -100,7 +102,15 @@ pub fn Track.new(rug: Rug) -> Track {
     keep_to(it, edit windows, rug.reading.pins[it.first], lines, stretches)
   }
 
-  Track { lines, stretches, shortcuts, is_added, windows, owed: hold?.owed else [] }
+  Track {
+    lines,
+    stretches,
+    shortcuts,
+    is_added,
+    windows,
+    owed: hold?.owed else [],
+    swaps: rug.swaps,
+  }
 }
 
 // The last of the held rows stands for the last line of their place.
@@ -244,6 +254,13 @@ pub spec fn Span.is_open(self, rug: Rug, track: Track, path: [Int], band: Int) -
   every repeats: Int {
     (@least <= repeats <= @most) == shortening.is_open(rug, track, path, band, repeats)
   }
+}
+
+// The place that a line has if its band is as short as it can be.
+pub fn Track.lowest_place(self, step: Int) -> Place {
+  place = @lines[step].place
+  Stretch { least, most, tail_start, .. } = @stretches[place.band]
+  if step < tail_start { place } else { Place { ..place, repeat: place.repeat - (most - least) } }
 }
 
 // Where a line of the track is in a chart whose bands have each had `dropped` lines taken out.

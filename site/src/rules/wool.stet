@@ -14,7 +14,9 @@ pub table Wool | label: Str  | letter: Char | color: Literal {
 }
 
 // Its name in the middle of a sentence.
-pub fn Wool.noun(self) -> Str { if self == :nila { @label } else { @name } }
+pub fn Wool.noun(self) -> Str {
+  if self == :nila { @label } else { @name }
+}
 
 // Finds a wool by its letter, in either case.
 pub fn with_letter(letter: Char) -> Wool? {

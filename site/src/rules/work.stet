@@ -12,6 +12,7 @@ pub type Work =
   | measure(Millimeters)
   | set_order(Order)
   | weigh(Wool, Grams?)
+  | swap(Wool, stand_in: Wool, first: Int)
   | keep(Accepted)
   | echo(Accepted, seen: Rug)
   | reconsider(Accepted)
@@ -30,6 +31,7 @@ pub fn Work.carry_out(self, edit rug: Rug) -> Step {
     :measure(length) => rug.measure(length)
     :set_order(order) => rug.order = order
     :weigh(wool, grams) => rug.weigh(wool, grams)
+    :swap(wool, stand_in, first) => rug.swap(wool, stand_in, first)
     :keep(accepted) => rug.accept(accepted)
     :echo(accepted, seen) => if rug == seen { rug.accept(accepted) } else { fail HasChanged {} }
     :reconsider(accepted) => rug.reconsider(accepted)

@@ -103,7 +103,7 @@ fn excerpt(side: Side, departure: Departure) -> (List<Row>, List<Row>, List<Row>
   for it in @worked {
     Place { band, repeat, row } = it.cell.place
     if (band, repeat) != (departure.band, departure.repeat) { continue }
-    motif[row] = if side == :woven { it.rows[..it.count].list() } else { it.cell.rows }
+    motif[row] = if side == :woven { it.rows[..it.count].list() } else { it.charted }
   }
 
   changes = if side == :woven { departure.changes } else { departure.charted }

@@ -1,0 +1,125 @@
+// A swap puts one wool for another, from a row of the pattern to the end of the rug. The chart and
+// its amendments stay in the design's wools, and each row is swapped as it's read from them.
+import ./chart { Place }
+import ./wool { Row, Wool }
+
+// A row of the finished rug, by its place in the pattern and how many rows come before it there.
+pub data Spot { place: Place, line: Size }
+pub Spot is Ordered
+
+// Swaps are numbered by `id` in the order that they were made. One has no `start` if its row has
+// gone and nothing followed. The first `woven` rows were woven without it, so it can't explain
+// them.
+pub data Swap { id: Size, wool: Wool, stand_in: Wool, start: Spot?, woven: Size }
+
+// `first` is the position of its first row in the finished rug, or the number of rows if it has
+// none.
+pub data Placed { swap: Swap, first: Size }
+
+// Finds each start among the rows of a rug, and puts the swaps in the order that they apply.
+pub fn placed(swaps: [Swap], spots: [Spot]) -> List<Placed> {
+  claim is_permutation(result, swaps.map(swap => Placed { swap, first: rows_below(swap, spots) }))
+  claim every later in 0..result.size {
+    every earlier in 0..later {
+      result[earlier].first < result[later].first
+        or (result[earlier].first == result[later].first
+          and result[earlier].swap.id <= result[later].swap.id)
+    }
+  }
+
+  found = swaps.map(swap => Placed { swap, first: rows_below(swap, spots) })
+  found.sorted_by(it => (it.first, it.swap.id))
+}
+
+fn rows_below(swap: Swap, spots: [Spot]) -> Size {
+  start = swap.start else return spots.size
+  spots.count(spot => spot < start)
+}
+
+// What a wool becomes in the row at `position`, with each swap applied to what the earlier ones
+// left.
+pub spec fn charted_as(swaps: [Placed], position: Int, wool: Wool) -> Wool {
+  // A swap changes no other wool, and nothing below its start.
+  claim result == wool or any it in swaps { it.swap.wool == wool and it.first <= position }
+
+  last = swaps.last() else return wool
+  left = charted_as(swaps[..swaps.size - 1], position, wool)
+  if last.first <= position and left == last.swap.wool { last.swap.stand_in } else { left }
+}
+
+pub spec fn is_swapped(row: Row, charted: Row, swaps: [Placed], position: Int) -> Bool {
+  row.knots.size == charted.knots.size and every column, wool in charted.knots {
+    row.knots[column] == charted_as(swaps, position, wool)
+  }
+}
+
+pub fn wool_at(swaps: [Placed], position: Int, wool: Wool) -> Wool {
+  claim result == charted_as(swaps, position, wool)
+
+  var left = wool
+  for index, it in swaps {
+    invariant left == charted_as(swaps[..index], position, wool)
+
+    if it.first <= position and left == it.swap.wool { left = it.swap.stand_in }
+  }
+
+  left
+}
+
+pub fn row_at(swaps: [Placed], position: Int, row: Row) -> Row {
+  claim is_swapped(result, row, swaps, position)
+
+  if swaps.all(it => it.first > position) { return row }
+  shelf = Wool.all.map(wool => wool_at(swaps, position, wool))
+  Row { knots: row.knots.map(wool => shelf[Int(wool)]) }
+}
+
+// The rows are aligned before the bands' lengths are known, and so before the swaps are placed. So
+// these are the swaps that bear on one woven row, in the order of their spots.
+pub type Known { made: List<Swap>, unmade: List<Spot> }
+
+pub fn Known.new(swaps: [Swap], position: Int) -> Known {
+  made = swaps.filter(it => it.woven <= position and it.start is not none)
+  unmade = swaps.filter(it => it.woven > position).filter_map(it => it.start)
+  Known { made: made.sorted_by(it => it.start else panic("it has a start")), unmade }
+}
+
+// The ways that a row could be charted, if it ends up somewhere from `lowest` to `highest`. A swap
+// later in the same repeat may reach it too, since the weaver could go back over it.
+pub fn Known.versions(self, row: Row, lowest: Place, highest: Place) -> List<Row> {
+  surely = @made.count(it => it.start is some(start) and start <= Spot { place: lowest, line: 0 })
+  var version = applied(@made[..surely], row)
+  var versions: List<Row> = [version]
+  for swap in @reaching(highest)[surely..] {
+    version = applied([swap], version)
+    versions.push_unique(copy version)
+  }
+
+  versions
+}
+
+// Two more that are worth knowing it by. She may not have changed to the latest stand-in yet, and
+// swaps whose rows have gone can come to share a start, when they apply as they were made.
+pub fn Known.near_versions(self, row: Row, place: Place) -> List<Row> {
+  swaps = @reaching(place)
+  latest = swaps.map(it => it.id).max() else return []
+  [applied(swaps.filter(it => it.id != latest), row), applied(swaps.sorted_by(it => it.id), row)]
+}
+
+// Whether a place is under a swap that was made after the row was woven, to start above it.
+pub fn Known.is_too_far(self, place: Place) -> Bool {
+  @unmade.any(start => start <= Spot { place, line: 0 })
+}
+
+// Those that start in this repeat or before it.
+fn Known.reaching(self, place: Place) -> [Swap] {
+  @made[
+    ..@made.count(
+      it => it.start is some(start) and (start.place < place or start.place.is_with(place))
+    )
+  ]
+}
+
+fn applied(swaps: [Swap], row: Row) -> Row {
+  row_at(swaps.map(swap => Placed { swap, first: 0 }), 0, row)
+}
