@@ -69,8 +69,7 @@ pub fn before_accepting(rug: Rug, accepted: Accepted) -> (Reading, Reading) {
   reading.undecided.retain(it => it != accepted.departure)
   Departure { kind, band, repeat, .. } = accepted.departure
   if kind is :shifted(_) { reading.let_chart_finish(Place { band, repeat, row: 0 }) }
-  pins = departures.worked_cells(rug, plan).flat_map(it => List.filled(it.count, pin_of(it, plan)))
-  (reading, Reading { ..reading, pins })
+  (reading, Reading { ..reading, pins: pins_of(rug, plan) })
 }
 
 // Whether rows that were woven before the latest choice could be read as its echo. That can happen
@@ -121,6 +120,17 @@ pub fn before_reconsidering(rug: Rug, accepted: Accepted) -> Reading {
   reading
 }
 
+// Rows that were woven in the stand-in keep their places, though they'll no longer match them. A
+// variation or a shift among them is named afresh, since it will differ in more knots.
+pub fn before_unswapping(rug: Rug, id: Size) -> Reading {
+  plan = Plan(rug)
+  first = plan.swaps.first_where(it => it.swap.id == id)?.first else return rug.reading
+  if first >= rug.woven.size { return rug.reading }
+  var reading = Reading { ..reading_of(rug, plan), pins: pins_of(rug, plan) }
+  reading.undecided.retain(it => it.end <= first or it.kind is :repeated | :added | :omitted)
+  reading
+}
+
 // The lines that were left are out of date once their repeat is meant to be woven differently.
 fn Reading.let_chart_finish(edit self, changed: Place) {
   if @finishing?.any(line => line.place.is_with(changed)) == true { @finishing = none }
@@ -142,6 +152,11 @@ fn reading_of(rug: Rug, plan: Plan) -> Reading {
   pins.truncate(max(end, rug.reading.pins.size))
   finishing = plan.unswapped()[..left].list()
   Reading { pins, undecided: departures.find(rug, plan), woven: rug.woven.size, finishing }
+}
+
+// One for every woven row.
+pub fn pins_of(rug: Rug, plan: Plan) -> List<Pin> {
+  departures.worked_cells(rug, plan).flat_map(it => List.filled(it.count, pin_of(it, plan)))
 }
 
 fn pin_of(worked: Worked, plan: Plan) -> Pin {

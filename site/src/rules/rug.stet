@@ -179,17 +179,30 @@ pub fn Rug.swap(edit self, replaced: Wool, stand_in: Wool, first: Int) {
   }
 
   if replaced == stand_in { fail Refusal.same_wool }
-  start = Plan(self).spots().get(first) else fail Refusal.no_such_row
+  spots = Plan(self).spots()
+  start = spots.get(first) else fail Refusal.no_such_row
   if @accepted.any(it => first < it.departure.end) { fail Refusal.under_a_choice }
-  @swaps.push(Swap {
-    id: @swaps_made,
-    wool: replaced,
-    stand_in,
-    start,
-    woven: min(first, @woven.size),
-  })
-
+  woven = min(first, @woven.size)
+  @swaps.push(Swap { id: @swaps_made, wool: replaced, stand_in, start, woven })
   @swaps_made += 1
+  if first >= @woven.size { return }
+
+  // The rows from there up may have been misread for being in the stand-in. So they're read afresh
+  // with the swap just above the row below, and that says which row of the pattern it starts at.
+  last = @swaps.size - 1
+  @swaps[last].start = swaps.just_above(spots[..first])
+  @reading.truncate(first)
+  plan = Plan(self)
+  @swaps[last].start = plan.spots()[first]
+  @reading.pins = readings.pins_of(self, plan)[..first + 1].list()
+}
+
+pub fn Rug.remove_swap(edit self, id: Size) {
+  claim identical(self, Rug { ..old self, swaps: @swaps, reading: @reading })
+  claim @swaps == (old @swaps).filter(it => it.id != id)
+
+  @reading = readings.before_unswapping(self, id)
+  @swaps.retain(it => it.id != id)
 }
 
 pub fn Rug.accept(edit self, accepted: Accepted) {

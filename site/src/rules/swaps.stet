@@ -7,6 +7,12 @@ import ./wool { Row, Wool }
 pub data Spot { place: Place, line: Size }
 pub Spot is Ordered
 
+// The lowest spot that's above all of these.
+pub fn just_above(spots: [Spot]) -> Spot {
+  top = spots.last() else return Spot { place: Place { band: 0, repeat: 0, row: 0 }, line: 0 }
+  Spot { ..top, line: top.line + 1 }
+}
+
 // Swaps are numbered by `id` in the order that they were made. One has no `start` if its row has
 // gone and nothing followed. The first `woven` rows were woven without it, so it can't explain
 // them.

@@ -130,3 +130,56 @@ test "a swap stays with its row of the pattern when rows are unpicked" {
   follow(edit rug, 9)
   expect cards_of(rug).is_empty() and rug.woven == hem + recolored(diamond, :madder, :henna)
 }
+
+test "a swap at a woven row takes away the cards for the stand-in, until it's removed" {
+  var rug = azilal_rug(azilal[..41] + recolored(azilal[41..47], :teal, :olive))
+  expect cards_of(rug) == [(:varied, 41, 44), (:varied, 44, 47)]
+  swap_from(edit rug, 42, :teal, :olive)
+  expect cards_of(rug).is_empty() and knots_left(rug, [:olive, :teal]) == [450, 0]
+  rug.remove_swap(0)
+  expect cards_of(rug) == [(:varied, 41, 44), (:varied, 44, 47)]
+
+  decide(edit rug, :keep)
+  expect swap_from(edit rug, 44, :teal, :olive) fails Refusal.under_a_choice
+  swap_from(edit rug, 45, :teal, :olive)
+  expect cards_of(rug).is_empty()
+  follow(edit rug, 108)
+  expect cards_of(rug).is_empty() and rug.woven[41..] == recolored(azilal[41..], :teal, :olive)
+}
+
+test "a swap at a woven row reads afresh the rows that the stand-in had passed off as others" {
+  ivory = row("15I")
+  var rug = rug_of([(hem, 1, none), ([ground], 3, none), ([ivory], 3, none), (hem, 1, none)])
+
+  // A choice holds the rows below the start in their places, so then the whole band is swapped.
+  (in_rose, is_decided) = each((1, false), (0, true))
+  rug.weave([hem[0]] + hem + List.filled(in_rose, ground) + List.filled(3 - in_rose, ivory))
+  if is_decided { decide(edit rug, :keep) }
+  expect Plan(rug).remaining_rows().size < 6
+  swap_from(edit rug, 5 + in_rose, :rose, :ivory)
+  expect Plan(rug).remaining_rows() == [ivory, ivory, ivory] + hem
+  expect starts_of(rug) == [5 + in_rose]
+  expect not cards_of(rug).any(it => it.1 > 1)
+
+  // Without the swap they're still where she wove them.
+  rug.remove_swap(0)
+  expect cards_of(rug).ends_with([(:varied, 5, 6), (:varied, 6, 7)])
+}
+
+test "rows that were woven in the old wool get cards, if a swap starts below them" {
+  var rug = rug_with(hem + diamond + diamond[..2])
+  ahead = Plan(rug).remaining_rows()
+  swap_from(edit rug, 3, :madder, :henna)
+  expect cards_of(rug) == [(:varied, 2, 3), (:varied, 4, 9), (:varied, 11, 12)]
+  expect Plan(rug).remaining_rows() == recolored(ahead, :madder, :henna)
+}
+
+test "a variation under a swap takes in the stand-in's knots once the swap is removed" {
+  var rug = rug_with([hem[0]] + hem)
+  swap_from(edit rug, 5, :madder, :henna)
+  rug.weave([row("7I N 7I"), row("6I CHC 6I")])
+  decide(edit rug, :keep)
+  expect cards_of(rug) == [(:varied, 4, 5)]
+  rug.remove_swap(0)
+  expect cards_of(rug) == [(:varied, 4, 6)] and rug.accepted.size == 1
+}

@@ -13,6 +13,7 @@ pub type Work =
   | set_order(Order)
   | weigh(Wool, Grams?)
   | swap(Wool, stand_in: Wool, first: Int)
+  | remove_swap(id: Size)
   | keep(Accepted)
   | echo(Accepted, seen: Rug)
   | reconsider(Accepted)
@@ -32,6 +33,7 @@ pub fn Work.carry_out(self, edit rug: Rug) -> Step {
     :set_order(order) => rug.order = order
     :weigh(wool, grams) => rug.weigh(wool, grams)
     :swap(wool, stand_in, first) => rug.swap(wool, stand_in, first)
+    :remove_swap(id) => rug.remove_swap(id)
     :keep(accepted) => rug.accept(accepted)
     :echo(accepted, seen) => if rug == seen { rug.accept(accepted) } else { fail HasChanged {} }
     :reconsider(accepted) => rug.reconsider(accepted)
