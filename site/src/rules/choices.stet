@@ -7,6 +7,8 @@ import ./design { Design }
 import ./plan { Plan }
 import ./rug { Rug }
 import ./slides { Slide }
+import ./swaps
+import ./unswapping
 import ./wool { Row }
 
 // A departure can always be kept. An echo is offered only if it has somewhere to go, in rows that
@@ -32,12 +34,12 @@ pub fn offered(rug: Rug, plan: Plan, departure: Departure) -> List<Accepted> {
   own = Amendment {
     band: departure.band,
     reach: reach_of(plan, departure.band, departure.repeat),
-    changes: departure.changes,
+    changes: unswapping.changes_of(rug, plan, departure),
     is_echo: false,
   }
 
   carried = carried_shift(rug, plan, departure, reached)
-  closing = closing_rows(rug.design, departure, reached)
+  closing = closing_rows(rug.design, departure, own.changes, reached)
   kept = [own] + within(own, carried)
   closed = kept + within(own, closing)
   whole = own.changes + shifted_with_slips(rug, plan, departure) + carried + closing
@@ -68,7 +70,8 @@ spec fn stays_off_the_woven(
     if it.is_echo {
       is_ahead(it, plan, may_lengthen: choice == :mirror)
     } else {
-      is_in_own_repeat(it, departure, plan) and it.changes == departure.changes
+      is_in_own_repeat(it, departure, plan)
+        and unswapping.are_for(it.changes, departure, plan.swaps)
     }
   }
 }
@@ -144,7 +147,9 @@ fn is_still_shifted(rug: Rug, plan: Plan, shift: Departure, slide: Slide) -> Boo
     kept = rug.accepted.filter(it => it.departure.first <= index < it.departure.end)
     if kept.any(it => it.departure.kind is :shifted(_)) { return false }
 
-    gain = slide.gain(rug.woven[index], before_keeping(plan.lines[plan.steps[index]], kept))
+    line = plan.lines[plan.steps[index]]
+    charted = Line { ..line, row: swaps.row_at(plan.swaps, index, line.row) }
+    gain = slide.gain(rug.woven[index], before_keeping(charted, kept))
     if gain != 0 { return gain > 0 }
   }
 
@@ -167,12 +172,13 @@ fn shifted_with_slips(rug: Rug, plan: Plan, shift: Departure) -> List<Change> {
     if (band, repeat) != (shift.band, shift.repeat) { continue }
     if shift.changes.any(it => it.row == row) { continue }
     kept = worked.cell.layers.filter(it => it.source == :woven)
-    if kept.is_empty() and worked.rows == worked.cell.rows { continue }
+    if kept.is_empty() and worked.rows == worked.charted { continue }
     if kept.any(it => rug.accepted[it.accepted].choice is :mirror | :always) { continue }
 
     designed = rug.design.row_of(band, row)
+    swapped = swaps.row_at(plan.swaps, worked.start, designed)
     is_in_gap = worked.count == 0 and shift.first < worked.start < shift.end
-    if is_in_gap or worked.rows[..worked.count].any(it => slide.gain(it, designed) > 0) {
+    if is_in_gap or worked.rows[..worked.count].any(it => slide.gain(it, swapped) > 0) {
       changes.push(Change { row, rows: [slide.apply(designed)] })
     }
   }
@@ -189,14 +195,19 @@ spec fn differ_only_within(rows: [Row], charted: [Row], slide: Slide) -> Bool {
 }
 
 // Reflects a departure into the unwoven half of its own motif, if that motif is symmetrical.
-fn closing_rows(design: Design, departure: Departure, reached: Place) -> List<Change> {
+fn closing_rows(
+  design: Design,
+  departure: Departure,
+  made: [Change],
+  reached: Place,
+) -> List<Change> {
   claim result.is_empty() or is_on_loom(departure, reached)
   claim every change in result { change.row > reached.row }
 
   if not is_on_loom(departure, reached) or departure.kind is :shifted(_) { return [] }
   axis = axis_of(design, departure.band) else return []
   height = design.height_of(departure.band)
-  changes = departure.changes.filter(change => reached.row < axis - change.row < height)
+  changes = made.filter(change => reached.row < axis - change.row < height)
   reflected(changes, axis)
 }
 

@@ -86,7 +86,7 @@ pub spec fn is_newer_word(
 ) -> Bool {
   if layer.source != :echoed { return true }
   own = own_rows(later) else return false
-  is_woven_on(design, earlier, later) and every made in later.departure.changes {
+  is_woven_on(design, earlier, later) and every made in own.changes {
     (made.rows != layer.rows and made.rows.reversed() != layer.rows) or any change in own.changes {
       change.row == made.row and lies_on_echo(design, earlier, own, change)
     }

@@ -83,7 +83,7 @@ pub fn worked_cells(rug: Rug, plan: Plan) -> List<Worked> {
     if end_line > furthest { break }
     end_line += cell.rows.size
     count = plan.steps[taken..].find_where(step => step >= end_line) else plan.steps.size - taken
-    charted = charted_rows(plan, cell, taken)
+    charted = charted_rows(rug, plan, cell, taken)
     worked.push(Worked {
       cell,
       start: taken,
@@ -108,8 +108,21 @@ pub fn worked_cells(rug: Rug, plan: Plan) -> List<Worked> {
   worked
 }
 
-fn charted_rows(plan: Plan, cell: Cell, start: Int) -> List<Row> {
-  List.filled_by(cell.rows.size, line => swaps.row_at(plan.swaps, start + line, cell.rows[line]))
+// An accepted departure may have knots in a wool that was swapped out. Those stay as she tied them.
+fn charted_rows(rug: Rug, plan: Plan, cell: Cell, start: Int) -> List<Row> {
+  own = cell.layers.first_where(it => it.source == :woven)?.accepted
+  accepted_end = if own is some(index) { rug.accepted[index].departure.end } else { 0 }
+  List.filled_by(cell.rows.size, line => {
+    (position, row) = (start + line, cell.rows[line])
+    swapped = swaps.row_at(plan.swaps, position, row)
+    if position >= accepted_end { return swapped }
+    tied = rug.woven[position].knots
+    Row {
+      knots: List.filled_by(row.knots.size, column => {
+        if tied[column] == row.knots[column] { tied[column] } else { swapped.knots[column] }
+      }),
+    }
+  })
 }
 
 proof fn rows_of_lines(cells: [Cell]) {

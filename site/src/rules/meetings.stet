@@ -33,7 +33,8 @@ pub fn overrules(rug: Rug, layer: Layer, earlier: Accepted) -> Bool {
   if layer.source != :echoed { return true }
   later = rug.accepted[layer.accepted]
   over_echo = woven_on(rug.design, earlier, later)
-  not over_echo.is_empty() and not later.departure.changes.any(change => {
+  own = later.amendments.first_where(it => not it.is_echo) else return false
+  not over_echo.is_empty() and not own.changes.any(change => {
     not over_echo.has(change.row)
       and (change.rows == layer.rows or change.rows.reversed() == layer.rows)
   })

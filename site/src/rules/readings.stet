@@ -102,7 +102,13 @@ pub fn before_reconsidering(rug: Rug, accepted: Accepted) -> Reading {
   // Its card comes back as it was, unless she has since carried it further up its own motif.
   departure = accepted.departure
   own = Place { band: departure.band, repeat: departure.repeat, row: 0 }
-  if not echoed.any(cell => cell.place.is_with(own)) { reading.undecided.push(departure) }
+  if reading.undecided.any(it => has_same_row(it, departure)) {
+    // Its swap has been removed, so its rows have a card already. They're named afresh, as one.
+    reading.undecided.retain(it => not has_same_row(it, departure))
+  } else if not echoed.any(cell => cell.place.is_with(own)) {
+    reading.undecided.push(departure)
+  }
+
   for cell in echoed { reading.let_chart_finish(cell.place) }
   if departure.end < rug.woven.size { reading.let_chart_finish(own) }
 
@@ -118,6 +124,11 @@ pub fn before_reconsidering(rug: Rug, accepted: Accepted) -> Reading {
   }
 
   reading
+}
+
+fn has_same_row(first: Departure, second: Departure) -> Bool {
+  (first.band, first.repeat) == (second.band, second.repeat)
+    and first.changes.any(it => second.changes.has(it))
 }
 
 // Rows that were woven in the stand-in keep their places, though they'll no longer match them. A
