@@ -1,14 +1,18 @@
 // What becomes of the weaver's place, cards and choices when the design is changed under them.
 import ./amendments { Choice }
+import ./chart
 import ./choices { offered }
 import ./departures
 import ./design { Band, Motif }
 import ./editing { Edit }
 import ./helpers {
-  cards_of, decide, diamond, from_to, ground, hem, row, rug_of, rug_with, sampler, wave,
+  cards_of, decide, diamond, from_to, ground, hem, row, rug_of, rug_with, knots_left, sampler,
+  starts_of, swap_from, wave,
 }
 import ./plan { Plan }
 import ./rug { Rug, Step }
+import ./sample
+import ./work { Work }
 
 fn edit_design(edit rug: Rug, change: Edit) { rug.redesign(editing.apply(rug.design, change)) }
 
@@ -70,4 +74,77 @@ test "a kept omission stands when a change below it is undone" {
   decide(edit rug, :keep)
   rug.take_back(Step { before, left: [] })
   expect rug.accepted.size == 1 and cards_of(rug) == [(:added, 2, 3), (:omitted, 3, 4)]
+}
+
+fn step_of(edit rug: Rug, change: Edit) -> Step {
+  Work.redesign(editing.apply(rug.design, change)).carry_out(edit rug)
+}
+
+test "a swap whose band is removed starts with the next, until that's undone" {
+  var rug = sample.half_woven()
+  swap_from(edit rug, 122, :madder, :henna)
+  step = step_of(edit rug, :remove_band(10))
+  expect starts_of(rug) == [128]
+  expect Plan(rug).spots()[127].place == chart.Place { band: 10, repeat: 0, row: 0 }
+  if each(false, true) { rug.weave(Plan(rug).remaining_rows()[..1]) }
+  undone = Work.take_back(step).carry_out(edit rug)
+  expect starts_of(rug) == [122] and knots_left(rug, [:henna]) == [175]
+  rug.take_back(undone)
+  expect starts_of(rug) == [128]
+}
+
+test "a swap goes with its row when bands are moved, or a motif gains or loses a row" {
+  taller = Motif { name: "Diamond", rows: diamond + [ground] }
+  shorter = Motif { name: "Diamond", rows: diamond[..6] }
+  (before, change, after) = each<(Int, Edit, Int)>(
+    (31, :remove_band(0), 28),
+    (31, :order_bands([5]), 3),
+    (6, :set_motif(1, taller), 6),
+    (31, :set_motif(1, taller), 34),
+    (31, :set_motif(1, shorter), 28),
+
+    // These rows go, and the last has nothing after it.
+    (10, :set_motif(1, shorter), 10),
+    (29, :set_motif(1, shorter), 27),
+    (12, :set_band(Band { id: 1, motif: 1, repeats: 1 }), 11),
+    (44, :remove_band(6), 43),
+  )
+
+  var rug = rug_with([])
+  swap_from(edit rug, before, :madder, :henna)
+  edit_design(edit rug, change)
+  rug.order.length = 10 * rug.design.rows().size
+  expect starts_of(rug) == [after]
+}
+
+test "a new band doesn't bring back a swap whose band had its id" {
+  var rug = rug_with([])
+  swap_from(edit rug, 44, :rose, :henna)
+  for change in [Edit.remove_band(6), :add_band] { edit_design(edit rug, change) }
+  expect knots_left(rug, [:henna]) == [0] and rug.swaps.size == 1
+}
+
+test "Undo keeps a swap that was made since, and doesn't bring back one that was removed" {
+  var rug = rug_with([row("7C N 7C")] + hem[1..])
+  decide(edit rug, :mirror)
+  swap_from(edit rug, 12, :madder, :henna)
+  step = step_of(edit rug, :remove_band(6))
+  expect rug.accepted.is_empty()
+  rug.remove_swap(0)
+  swap_from(edit rug, 13, :madder, :henna)
+  rug.take_back(step)
+  expect rug.accepted.size == 1 and starts_of(rug) == [13]
+}
+
+test "Undo leaves the rows as they're read with the swaps that there are now" {
+  ivory = row("15I")
+  var rug = rug_of([(hem, 1, none), ([ground], 3, none), ([ivory], 3, none), (hem, 1, none)])
+  rug.weave([hem[0]] + hem + [ivory, ivory, ivory])
+  decide(edit rug, :keep)
+  is_removed = each(false, true)
+  if is_removed { swap_from(edit rug, 5, :rose, :ivory) }
+  step = step_of(edit rug, :add_band)
+  if is_removed { rug.remove_swap(0) } else { swap_from(edit rug, 5, :rose, :ivory) }
+  rug.take_back(step)
+  expect Plan(rug).remaining_rows() == [ivory, ivory, ivory] + hem
 }

@@ -45,6 +45,7 @@ pub type Rug {
   claim every it in @accepted { it.fits(@design) }
   // A departure is never carried forward once its rows have been unpicked.
   claim every it in @accepted { it.departure.end <= @woven.size }
+  claim every it in @swaps { it.id < @swaps_made }
   // Woven rows never change unless they're unpicked. This covers any method that's added later.
   claim every method except [unpick] { @woven.starts_with(old @woven) }
   // Nor is a choice ever dropped, but by one of the ways that she can take it back.
@@ -58,6 +59,12 @@ pub type Rug {
   }
   // Only the scales and the knots that she ties change a weighing, so unpicking gives none back.
   claim every method except [weigh, weave] { @weighings == old @weighings }
+  // A swap goes only if it's removed, and its wools never change.
+  claim every method except [swap, remove_swap] { swaps.are_same(@swaps, old @swaps) }
+  // Only a change to the design moves a swap from its row of the pattern.
+  claim every method except [swap, remove_swap, redesign, take_back] {
+    @swaps.map(it => it.start) == (old @swaps).map(it => it.start)
+  }
   // Nothing that's done to a rug brings two of its echoes into a clash. Undo has its own claim.
   claim every method except [take_back] {
     if clashes.are_compatible(old @design, old @accepted) {
@@ -238,13 +245,15 @@ pub fn Rug.reconsider(edit self, accepted: Accepted) {
 
 // A choice is taken back if it was made for bands that have since been moved, redrawn or cut too
 // short, if its echo has moved into a clash, or if its rows can no longer be read as they were.
-pub fn Rug.redesign(edit self, take design: Design) {
+// `earlier_swaps` are those that there were when the rug last had this design.
+pub fn Rug.redesign(edit self, take design: Design, earlier_swaps: [Swap] = []) {
   claim succeeds == (design.width == old @design.width)
-  claim if succeeds { @design == design }
+  claim if succeeds { @design == design and swaps.start_as(@swaps, earlier_swaps) }
 
   if design.width != @design.width { fail Refusal.wrong_width }
   intact = List.filled_by(@design.bands.size, band => is_intact(self, design, band))
   before = replace(edit @design, copy design)
+  @swaps = swaps.moved(@swaps, before, design, earlier_swaps)
   var kept = List<Accepted>()
   for index, it in @accepted {
     invariant every earlier in kept { @accepted[..index].has(earlier) }
@@ -275,9 +284,12 @@ pub fn Rug.redesign(edit self, take design: Design) {
 // it, unless the woven rows or the choices have changed since, when they might no longer fit.
 pub fn Rug.take_back(edit self, step: Step) {
   claim @woven == old @woven and @order == old @order
-  claim if succeeds { @design == step.before.design }
+  claim if succeeds {
+    @design == step.before.design and swaps.start_as(@swaps, step.before.swaps)
+  }
 
-  // The cards, the chart and the wool follow from the rug, so they're as they were too.
+  // The cards, the chart and the wool follow from the rug, so they're as they were too, unless a
+  // swap has been made or removed.
   claim if old @woven == step.before.woven and old @accepted == step.left {
     succeeds
       and self == Rug {
@@ -288,6 +300,11 @@ pub fn Rug.take_back(edit self, step: Step) {
         weighings: @weighings,
         swaps: @swaps,
         swaps_made: @swaps_made,
+        reading: if swaps.are_same(@swaps, step.before.swaps) {
+          step.before.reading
+        } else {
+          @reading
+        },
       }
   }
 
@@ -298,10 +315,28 @@ pub fn Rug.take_back(edit self, step: Step) {
   }
 
   if @woven != step.before.woven or @accepted != step.left {
-    return @redesign(copy step.before.design)
+    return @redesign(copy step.before.design, earlier_swaps: step.before.swaps)
   }
 
-  (@design, @accepted, @reading) = (step.before.design, step.before.accepted, step.before.reading)
+  @swaps = swaps.moved(@swaps, @design, step.before.design, step.before.swaps)
+  (@design, @accepted) = (step.before.design, step.before.accepted)
+  @reading = reading_with(step.before, @swaps)
+}
+
+// How an earlier rug's rows are read, once swaps have been made and removed to leave these.
+fn reading_with(take rug: Rug, now: [Swap]) -> Reading {
+  claim if swaps.are_same(now, old rug.swaps) { result == old rug.reading }
+
+  made = now.filter(swap => not rug.swaps.any(it => it.id == swap.id))
+  for gone in rug.swaps.filter(swap => not now.any(it => it.id == swap.id)) {
+    rug.remove_swap(gone.id)
+  }
+
+  if made.map(it => it.woven).min() is some(first) {
+    rug.reading.truncate(max(first, rug.accepted.map(it => it.departure.end).max() else 0))
+  }
+
+  rug.reading
 }
 
 // A band may lose repeats, as long as it keeps room for those that are in use.

@@ -1,6 +1,7 @@
 // A swap puts one wool for another, from a row of the pattern to the end of the rug. The chart and
 // its amendments stay in the design's wools, and each row is swapped as it's read from them.
 import ./chart { Place }
+import ./design { Design }
 import ./wool { Row, Wool }
 
 // A row of the finished rug, by its place in the pattern and how many rows come before it there.
@@ -17,6 +18,50 @@ pub fn just_above(spots: [Spot]) -> Spot {
 // gone and nothing followed. The first `woven` rows were woven without it, so it can't explain
 // them.
 pub data Swap { id: Size, wool: Wool, stand_in: Wool, start: Spot?, woven: Size }
+
+// Whether two lists have the same swaps, wherever those start.
+pub spec fn are_same(first: [Swap], second: [Swap]) -> Bool {
+  first.size == second.size and every at, it in first {
+    it.id == second[at].id and it.wool == second[at].wool and it.stand_in == second[at].stand_in
+  }
+}
+
+// Whether each swap that's among `earlier` starts where it did there.
+pub spec fn start_as(swaps: [Swap], earlier: [Swap]) -> Bool {
+  every now in swaps {
+    if earlier.first_where(it => it.id == now.id) is some(was) { now.start == was.start }
+  }
+}
+
+// The swaps as they are in another design. Any that are among `earlier` get their starts from
+// there.
+pub fn moved(swaps: [Swap], before: Design, after: Design, earlier: [Swap]) -> List<Swap> {
+  claim are_same(result, swaps) and start_as(result, earlier)
+
+  swaps.map(swap => match earlier.first_where(it => it.id == swap.id) {
+    some(was) => Swap { ..swap, start: was.start }
+    none => Swap { ..swap, start: swap.start?.moved(before, after) }
+  })
+}
+
+// The same row of the pattern in another design, or the band that followed if its own has gone.
+fn Spot.moved(self, before: Design, after: Design) -> Spot? {
+  was = try before.bands.get(@place.band)
+  band = after.bands.find_where(it => it.id == was.id) else {
+    followers = before.bands[@place.band + 1..]
+    next = try followers
+      .filter_map(old_band => after.bands.find_where(it => it.id == old_band.id))
+      .first()
+    return Spot { place: Place { band: next, repeat: 0, row: 0 }, line: 0 }
+  }
+
+  // A motif gains and loses rows at its top, which is where a flipped band begins it.
+  now = after.bands[band]
+  is_upside_down = was.is_flipped and now.is_flipped and was.motif == now.motif
+  gained = if is_upside_down { after.height_of(band) - before.height_of(@place.band) } else { 0 }
+  row = @place.row + gained
+  Spot { place: Place { ..@place, band, row: max(row, 0) }, line: if row < 0 { 0 } else { @line } }
+}
 
 // `first` is the position of its first row in the finished rug, or the number of rows if it has
 // none.
