@@ -148,7 +148,7 @@ data Version { number: Int, cost: Int }
 type Mismatches {
   distinct: List<Row>,
 
-  // For each line: its own row under the swaps, the rows that are near to that, and those that its
+  // For each line: its own row under the swaps, the row without the latest swap, and those that its
   // band has at the same place in some repeat.
   versions: List<List<Version>>,
   known: Map<Row, List<Int>> = Map(),
@@ -157,10 +157,12 @@ type Mismatches {
 // These are for the woven row at `position`, and for those above it until another swap was made.
 fn Mismatches.new(track: Track, position: Int) -> Mismatches {
   swaps = Known(track.swaps, position)
-  var numbers = Map<Row, Int>(), own = List<List<Int>>(), near = List<List<Int>>()
+  var numbers = Map<Row, Int>(), own = List<List<Int>>(), near = List<Int?>()
   for step, line in track.lines {
-    own.push(numbered(edit numbers, swaps.versions(line.row, track.lowest_place(step), line.place)))
-    near.push(numbered(edit numbers, swaps.near_versions(line.row, line.place)))
+    var charted = swaps.versions(line.row, track.lowest_place(step), line.place)
+    if track.as_tied[step] is some(tied) { charted.push(copy tied) }
+    own.push(charted.map(row => number_of(edit numbers, row)))
+    near.push(swaps.without_latest(line.row, line.place).map(row => number_of(edit numbers, row)))
   }
 
   var in_any_repeat = Map<(Size, Size), List<Int>>(), first = 0
@@ -175,7 +177,8 @@ fn Mismatches.new(track: Track, position: Int) -> Mismatches {
 
   versions = List.filled_by(track.lines.size, step => {
     place = track.lines[step].place
-    borrowed = near[step] + (in_any_repeat.get((place.band, place.row)) else [])
+    var borrowed = (in_any_repeat.get((place.band, place.row)) else []).list()
+    if near[step] is some(number) { borrowed.push(number) }
 
     // Of two readings that would tie, one mustn't put a swap under a row that was woven before it.
     cost = if swaps.is_too_far(track.lowest_place(step)) { borrowing } else { 0 }
@@ -188,11 +191,9 @@ fn Mismatches.new(track: Track, position: Int) -> Mismatches {
   Mismatches { distinct: numbers.keys(), versions }
 }
 
-fn numbered(edit numbers: Map<Row, Int>, rows: [Row]) -> List<Int> {
-  rows.map(row => {
-    next = numbers.size
-    numbers.get_or_insert(row, next)
-  })
+fn number_of(edit numbers: Map<Row, Int>, row: Row) -> Int {
+  next = numbers.size
+  numbers.get_or_insert(row, next)
 }
 
 // What it costs to take this row for each line of the track.

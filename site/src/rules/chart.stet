@@ -31,6 +31,11 @@ pub fn Cell.has_rows_of(self, accepted: Int) -> Bool {
   @layers.any(layer => layer.source == :woven and layer.accepted == accepted)
 }
 
+// The position of the latest accepted departure whose own rows were woven here.
+pub fn Cell.own_departure(self) -> Size? {
+  @layers.first_where(it => it.source == :woven)?.accepted
+}
+
 // One row to weave.
 pub data Line { place: Place, row: Row, is_amended: Bool }
 

@@ -110,8 +110,7 @@ pub fn worked_cells(rug: Rug, plan: Plan) -> List<Worked> {
 
 // An accepted departure may have knots in a wool that was swapped out. Those stay as she tied them.
 fn charted_rows(rug: Rug, plan: Plan, cell: Cell, start: Int) -> List<Row> {
-  own = cell.layers.first_where(it => it.source == :woven)?.accepted
-  accepted_end = if own is some(index) { rug.accepted[index].departure.end } else { 0 }
+  accepted_end = if cell.own_departure() is some(own) { rug.accepted[own].departure.end } else { 0 }
   List.filled_by(cell.rows.size, line => {
     (position, row) = (start + line, cell.rows[line])
     swapped = swaps.row_at(plan.swaps, position, row)

@@ -137,7 +137,7 @@ pub fn before_unswapping(rug: Rug, id: Size) -> Reading {
   plan = Plan(rug)
   first = plan.swaps.first_where(it => it.swap.id == id)?.first else return rug.reading
   if first >= rug.woven.size { return rug.reading }
-  var reading = Reading { ..reading_of(rug, plan), pins: pins_of(rug, plan) }
+  var reading = pinned_to(rug, plan, rug.woven.size)
   reading.undecided.retain(it => it.end <= first or it.kind is :repeated | :added | :omitted)
   reading
 }
@@ -165,8 +165,14 @@ fn reading_of(rug: Rug, plan: Plan) -> Reading {
   Reading { pins, undecided: departures.find(rug, plan), woven: rug.woven.size, finishing }
 }
 
+// The reading as it is now, with at least the first `rows` rows pinned.
+pub fn pinned_to(rug: Rug, plan: Plan, rows: Size) -> Reading {
+  reading = reading_of(rug, plan)
+  Reading { ..reading, pins: pins_of(rug, plan).first_items(max(rows, reading.pins.size)) }
+}
+
 // One for every woven row.
-pub fn pins_of(rug: Rug, plan: Plan) -> List<Pin> {
+fn pins_of(rug: Rug, plan: Plan) -> List<Pin> {
   departures.worked_cells(rug, plan).flat_map(it => List.filled(it.count, pin_of(it, plan)))
 }
 

@@ -61,8 +61,8 @@ pub type Rug {
   claim every method except [weigh, weave] { @weighings == old @weighings }
   // A swap goes only if it's removed, and its wools never change.
   claim every method except [swap, remove_swap] { swaps.are_same(@swaps, old @swaps) }
-  // Only a change to the design moves a swap from its row of the pattern.
-  claim every method except [swap, remove_swap, redesign, take_back] {
+  // Unpicking, measuring and choosing leave each swap with its row of the pattern.
+  claim every method except [swap, remove_swap, weave, redesign, take_back] {
     @swaps.map(it => it.start) == (old @swaps).map(it => it.start)
   }
   // Nothing that's done to a rug brings two of its echoes into a clash. Undo has its own claim.
@@ -109,6 +109,14 @@ pub fn Rug.weave(edit self, rows: [Row]) {
 
   if not wool.all_have_width(rows, @design.width) { fail Refusal.wrong_width }
   if @woven.size + rows.size > max_woven { fail Refusal.loom_is_full }
+  if swaps.are_out_of_order(@swaps) {
+    plan = Plan(self)
+    gathered = swaps.gathered(@swaps, plan.spots(), @woven.size + rows.size)
+    if gathered != @swaps {
+      (@reading, @swaps) = (readings.pinned_to(self, plan, @woven.size), gathered)
+    }
+  }
+
   if readings.may_reread_top_row(self, rows) { @reading.free_top_row() }
   last = @measurement()
   (@measured, @is_rewoven) = (last?.gauge, last?.is_unpicked else false)
@@ -200,8 +208,8 @@ pub fn Rug.swap(edit self, replaced: Wool, stand_in: Wool, first: Int) {
   @swaps[last].start = swaps.just_above(spots[..first])
   @reading.truncate(first)
   plan = Plan(self)
+  @reading = readings.pinned_to(self, plan, first + 1)
   @swaps[last].start = plan.spots()[first]
-  @reading.pins = readings.pins_of(self, plan)[..first + 1].list()
 }
 
 pub fn Rug.remove_swap(edit self, id: Size) {

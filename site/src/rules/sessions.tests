@@ -17,7 +17,7 @@ import ./wool { Row }
 import ./work { Work }
 
 // A drawn design takes all of its rows from a few, so its neighboring bands often share some.
-type Loom = sampler | azilal | beni_ourain | drawn
+pub type Loom = sampler | azilal | beni_ourain | drawn
 
 const shared_rows = helpers.rows("15I / 15R / 7I C 7I / 6I CMC 6I / 5N 5T 5N / 2I 3M 5I 3M 2I")
 
@@ -44,7 +44,7 @@ fn drawn_design(seed: Int) -> Design {
 }
 
 // A rug that's ordered as long as its design, with its first rows woven as they were designed.
-fn Loom.rug(self, seed: Int, woven: Int = 0) -> Rug {
+pub fn Loom.rug(self, seed: Int, woven: Int = 0) -> Rug {
   design = match self {
     :sampler => sampler()
     :azilal => Pattern.azilal.design(helpers.width)
@@ -57,9 +57,9 @@ fn Loom.rug(self, seed: Int, woven: Int = 0) -> Rug {
   rug
 }
 
-type Small = Int where 0 <= it <= 7
+pub type Small = Int where 0 <= it <= 7
 
-type Move =
+pub type Move =
   | follow(rows: Small)
   | repeat_rows(rows: Small)
   | skip_rows(rows: Small)
@@ -73,7 +73,7 @@ type Move =
   | go_back(rows: Small, again: Small)
   | add_row(Small)
 
-fn make_move(edit rug: Rug, move: Move) {
+pub fn make_move(edit rug: Rug, move: Move) {
   plan = Plan(rug)
   ahead = plan.remaining_rows()
   match move {
@@ -108,7 +108,7 @@ fn make_move(edit rug: Rug, move: Move) {
 }
 
 // Plays the moves, and then accepts whatever departures are left.
-fn settled_rug(take rug: Rug, moves: [Move], choice: Int) -> Rug {
+pub fn settled_rug(take rug: Rug, moves: [Move], choice: Int) -> Rug {
   for move in moves.first_items(20) { make_move(edit rug, move) }
   for _ in 0..=rug.woven.size + rug.design.rows().size {
     if departures.find(rug, Plan(rug)).is_empty() { return rug }
@@ -193,7 +193,7 @@ test "any choice for a departure takes away its card, and changes no other" (see
 }
 
 // In these the weaver often goes back over rows, and stops partway through weaving them again.
-fn backtracking_session(seed: Int) -> List<Move> {
+pub fn backtracking_session(seed: Int) -> List<Move> {
   var rng = random.new(seed)
   random_session(seed)
     .flat_map(move => match rng.below(8) {
@@ -473,7 +473,7 @@ fn random_edit(design: Design, seed: Int) -> Edit {
   :set_motif(band.motif, motif)
 }
 
-fn edit_at_random(edit rug: Rug, seed: Int) {
+pub fn edit_at_random(edit rug: Rug, seed: Int) {
   rug.redesign(editing.apply(rug.design, random_edit(rug.design, seed)) catch _ { return })
 }
 

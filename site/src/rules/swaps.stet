@@ -87,6 +87,22 @@ fn rows_below(swap: Swap, spots: [Spot]) -> Size {
   spots.count(spot => spot < start)
 }
 
+// Whether any swap was made after one that starts above it.
+pub fn are_out_of_order(swaps: [Swap]) -> Bool { not swaps.filter_map(it => it.start).is_sorted() }
+
+// Swaps whose rows have gone can come to share a row, where they apply as they were made. Rows are
+// aligned by the order of the spots, so once that row is among the first `woven`, it's their start.
+pub fn gathered(swaps: [Swap], spots: [Spot], woven: Int) -> List<Swap> {
+  claim are_same(result, swaps)
+
+  firsts = swaps.map(swap => rows_below(swap, spots))
+  List.filled_by(swaps.size, index => {
+    first = firsts[index]
+    is_shared = first < min(woven, spots.size) and firsts.count(it => it == first) > 1
+    if is_shared { Swap { ..swaps[index], start: spots[first] } } else { swaps[index] }
+  })
+}
+
 // What a wool becomes in the row at `position`, with each swap applied to what the earlier ones
 // left.
 pub spec fn charted_as(swaps: [Placed], position: Int, wool: Wool) -> Wool {
@@ -149,12 +165,11 @@ pub fn Known.versions(self, row: Row, lowest: Place, highest: Place) -> List<Row
   versions
 }
 
-// Two more that are worth knowing it by. She may not have changed to the latest stand-in yet, and
-// swaps whose rows have gone can come to share a start, when they apply as they were made.
-pub fn Known.near_versions(self, row: Row, place: Place) -> List<Row> {
+// The row as she'd weave it if she hadn't yet changed to the latest stand-in.
+pub fn Known.without_latest(self, row: Row, place: Place) -> Row? {
   swaps = @reaching(place)
-  latest = swaps.map(it => it.id).max() else return []
-  [applied(swaps.filter(it => it.id != latest), row), applied(swaps.sorted_by(it => it.id), row)]
+  latest = try swaps.map(it => it.id).max()
+  applied(swaps.filter(it => it.id != latest), row)
 }
 
 // Whether a place is under a swap that was made after the row was woven, to start above it.

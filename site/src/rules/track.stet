@@ -1,12 +1,13 @@
 // The track is what woven rows are aligned with. It's the chart with every band at its longest, and
 // with shortcuts past the repeats that a flexible band can do without.
-import ./chart { Line, Place }
+import ./chart { Cell, Line, Place }
 import ./heights
 import ./readings { Hold, Pin }
 import ./room
 import ./rug { Rug }
 import ./shortening
 import ./swaps { Swap }
+import ./wool { Row }
 
 part proofs/track
 
@@ -23,13 +24,15 @@ pub data Shortcut { to: Int, strain: Int }
 
 // For each line, `shortcuts` has the line that may be woven instead of it with nothing left out.
 // `is_added` says whether it's an extra row that the motif doesn't have.
-// For each woven row that's pinned, `windows` has the lines that it may stand for. The `owed` lines
-// come between the top row and the line after the one that it stands for.
+// `as_tied` has what she wove for it, if it's an accepted departure's, whichever wools were
+// swapped. For each woven row that's pinned, `windows` has the lines that it may stand for. The
+// `owed` lines come between the top row and the line after the one that it stands for.
 pub data Track {
   lines: List<Line>,
   stretches: List<Stretch>,
   shortcuts: List<Shortcut?>,
   is_added: List<Bool>,
+  as_tied: List<Row?>,
   windows: List<Window>,
   owed: List<Line>,
   swaps: List<Swap>,
@@ -107,10 +110,20 @@ pub fn Track.new(rug: Rug) -> Track {
     stretches,
     shortcuts,
     is_added,
+    as_tied: cells.flat_map(cell => tied_for(rug, cell)),
     windows,
     owed: hold?.owed else [],
     swaps: rug.swaps,
   }
+}
+
+fn tied_for(rug: Rug, cell: Cell) -> List<Row?> {
+  var tied = List<Row?>.filled(cell.rows.size, none)
+  own = cell.own_departure() else return tied
+  change =
+    rug.accepted[own].departure.changes.first_where(it => it.row == cell.place.row) else return tied
+  for line, row in change.rows.first_items(tied.size) { tied[line] = row }
+  tied
 }
 
 // The last of the held rows stands for the last line of their place.

@@ -89,3 +89,11 @@ test "a choice that's reconsidered after its swap has gone leaves one card for i
   rug.reconsider(copy rug.accepted[0])
   expect departures.find(rug, Plan(rug)).map(it => it.charted[0].rows) == [[diamond[1]]]
 }
+
+test "rows that are woven again in the wool that was swapped out are settled by one Keep" {
+  var rug = rug_with(hem + diamond[..4])
+  swap_from(edit rug, 8, :charcoal, :walnut)
+  rug.weave([row("5I WMSMW 5I"), diamond[3]])
+  decide(edit rug, :keep)
+  expect cards_of(rug).is_empty()
+}

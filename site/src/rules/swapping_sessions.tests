@@ -1,0 +1,170 @@
+// The random sessions again, with wools swapped as they go.
+import random
+import ./choices { offered }
+import ./departures
+import ./helpers { card_of, cards_of, recolored }
+import ./plan { Plan }
+import ./rug { Clash, Rug }
+import ./sessions { Loom, Move, backtracking_session, edit_at_random, make_move, settled_rug }
+import ./wool { Row, Wool }
+import ./work { Work }
+
+// Swaps a wool that the rug has for any other, near the row at `near` if it can. Returns its first
+// row.
+fn swap_at_random(edit rug: Rug, near: Int, seed: Int) -> Int? {
+  var rng = random.new(seed)
+  rows = rug.woven + Plan(rug).remaining_rows()
+  first = near + [0, 0, 1, 2, 3, rng.below(40)][rng.below(6)]
+  knots = (try rows.get(first)).knots
+  rug.swap(knots[rng.below(knots.size)], Wool.all[rng.below(10)], first) catch _ { return none }
+  first
+}
+
+// Makes a move, and now and then makes or removes a swap.
+fn play(edit rug: Rug, move: Move, seed: Int) {
+  make_move(edit rug, move)
+  var rng = random.new(seed)
+  match rng.below(16) {
+    0..=1 => _ = swap_at_random(edit rug, rug.woven.size, seed +% 1)
+    2 => _ = swap_at_random(edit rug, rug.woven.size - 1 - rng.below(6), seed +% 1)
+    3 => rug.remove_swap(rug.swaps.get(rng.below(3))?.id else return)
+    else => {}
+  }
+}
+
+fn moves_of(seed: Int) -> List<Move> { backtracking_session(seed)[..24].list() }
+
+// The ticket's rule, a swap at a time. Each is its first row, its wool and its stand-in, as made.
+fn slowly_swapped(take rows: List<Row>, woven: Int, made: [(Int, Wool, Wool)]) -> List<Row> {
+  for (first, was, now) in made.sorted_by(it => it.0) {
+    below = max(first - woven, 0)
+    rows = rows[..below] + recolored(rows[below..], was, now)
+  }
+
+  rows
+}
+
+test "a swap ahead changes only its own knots, and its rows can be woven as charted" (seed: Int) {
+  set_time_limit(6m)
+  expect_swaps_ahead_to_hold(each(Loom.all), seed)
+}
+
+fn expect_swaps_ahead_to_hold(loom: Loom, seed: Int) {
+  var rug = loom.rug(seed, woven: 3)
+  for index, move in moves_of(seed) {
+    play(edit rug, move, seed +% index)
+    if index % 4 != 3 { continue }
+    var swapped = copy rug
+    first = swap_at_random(edit swapped, rug.woven.size, seed -% index) else continue
+    (before, plan, cards) = (Plan(rug), Plan(swapped), cards_of(rug))
+    expect cards_of(swapped) == cards and swapped.accepted == rug.accepted
+    expect plan.steps == before.steps and plan.unswapped() == before.unswapped()
+
+    (latest, earlier) = (swapped.swaps[rug.swaps.size], before.swaps.sorted_by(it => it.swap.id))
+    made = earlier.map(it => (Int(it.first), it.swap.wool, it.swap.stand_in))
+      + [(first, latest.wool, latest.stand_in)]
+    ahead = plan.remaining_rows()
+    expect ahead == slowly_swapped(before.unswapped().map(it => it.row), rug.woven.size, made)
+
+    for count in [1, first - rug.woven.size + 3] {
+      var followed = copy swapped
+      followed.weave(ahead.first_items(count))
+      expect followed.woven + Plan(followed).remaining_rows() == rug.woven + ahead
+      expect cards_of(followed).size <= cards.size
+    }
+  }
+}
+
+test "whatever has been swapped, the cards can be settled and the chart then followed" (seed: Int) {
+  set_time_limit(6m)
+  expect_to_settle(each(Loom.all), seed)
+}
+
+fn expect_to_settle(loom: Loom, seed: Int) {
+  var rug = loom.rug(seed, woven: 3)
+  for index, move in moves_of(seed) { play(edit rug, move, seed +% index) }
+  rug = settled_rug(rug, [], choice: seed.floor_mod(4))
+  finished = rug.woven + Plan(rug).remaining_rows()
+  for rows in finished[rug.woven.size..].chunks(16) {
+    rug.weave(rows)
+    expect cards_of(rug).is_empty() and rug.woven + Plan(rug).remaining_rows() == finished
+  }
+}
+
+test "under swaps too, a choice takes away its card and changes no other" (seed: Int) {
+  set_time_limit(6m)
+  var rug = each(Loom.all).rug(seed, woven: 3)
+  for index, move in moves_of(seed) { play(edit rug, move, seed +% index) }
+  plan = Plan(rug)
+  found = departures.find(rug, plan)
+  for departure in found.last_items(3) {
+    for offer in offered(rug, plan, departure) {
+      var decided = copy rug
+      decided.accept(offer) catch Clash(_) { continue }
+      expect cards_of(decided) == found.filter(it => it != departure).map(card_of)
+      if offer.choice == :keep and departure.kind is not :shifted(_) {
+        expect Plan(decided).remaining_rows() == plan.remaining_rows()
+      }
+    }
+  }
+}
+
+test "a swap starts at the woven row that's chosen, and removing one leaves her place" (seed: Int) {
+  set_time_limit(6m)
+  var rug = each(Loom.all).rug(seed, woven: 3)
+  for index, move in moves_of(seed) {
+    play(edit rug, move, seed +% index)
+    if index % 6 != 5 { continue }
+    if swap_at_random(edit rug, rug.woven.size - 4, seed -% index) is some(first) {
+      expect Plan(rug).swaps.max_by(it => it.swap.id)?.first == first
+    }
+
+    plan = Plan(rug)
+    var removed = copy rug
+    removed.remove_swap(
+      plan.swaps.first_where(it => it.first < rug.woven.size)?.swap.id else continue
+    )
+    expect removed.accepted == rug.accepted and Plan(removed).reached() == plan.reached()
+  }
+}
+
+// No design here has henna, and no move brings any in.
+test "a session that's woven in a stand-in goes just as it would have without it" (seed: Int) {
+  set_time_limit(6m)
+  var plain = each(Loom.all).rug(seed)
+  var swapped = copy plain
+  was = plain.design.row_of(0, 0).knots[seed.floor_mod(3)]
+  swapped.swap(was, :henna, 0)
+  for move in moves_of(seed) {
+    woven = plain.woven.size
+    make_move(edit plain, move)
+    if plain.woven.size > woven {
+      swapped.weave(recolored(plain.woven[woven..], was, :henna))
+    } else {
+      make_move(edit swapped, move)
+    }
+  }
+
+  expect cards_of(swapped) == cards_of(plain)
+  expect Plan(swapped).remaining_rows() == recolored(Plan(plain).remaining_rows(), was, :henna)
+}
+
+test "Undo and Redo put back each swap's start, whatever the change" (seed: Int) {
+  set_time_limit(6m)
+  var rug = each(Loom.all).rug(seed, woven: 3)
+  for index, move in moves_of(seed)[..12] { play(edit rug, move, seed +% index) }
+  var edited = copy rug
+  edit_at_random(edit edited, seed)
+  step = Work.redesign(edited.design).carry_out(edit rug)
+  undone = Work.take_back(step).carry_out(edit rug)
+  expect rug == step.before
+  rug.take_back(undone)
+  expect rug == edited
+}
+
+// In the first, rows in a wool that was swapped out are woven again and kept. In the others, an
+// omission brings swaps that were made out of order to one row.
+test "sessions that once went wrong" {
+  expect_to_settle(Loom.beni_ourain, 88)
+  expect_swaps_ahead_to_hold(Loom.beni_ourain, each(265, 510))
+}
