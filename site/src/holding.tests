@@ -2,7 +2,7 @@
 import json
 import test_tabs { BrowserTab, css, open_tab }
 import ./controls { Drafting, busy_rug }
-import ./reading { choose, enter, figures, go_to, measure, open_with, outcomes }
+import ./reading { choose, enter, figures, go_to, measure, open_with, outcomes, swap, weigh }
 import ./rules/rug { Rug }
 
 with test_tabs
@@ -42,7 +42,18 @@ test "no field of the order changes anything else" {
   expect saved_rug(tab) == rug
 }
 
-type Control = tape | keep | echo | echo_anyway | reconsider | add_row | add_as_charted | type_rows
+type Control =
+  | tape
+  | keep
+  | echo
+  | echo_anyway
+  | reconsider
+  | add_row
+  | add_as_charted
+  | type_rows
+  | scales
+  | swap
+  | remove_swap
 
 // Returns how many rows it adds.
 fn Control.use(self, tab: BrowserTab) -> Int {
@@ -56,6 +67,12 @@ fn Control.use(self, tab: BrowserTab) -> Int {
       tab.click("Echo it")
     }
     :reconsider => choose(tab, 2, "Reconsider")
+    :scales => weigh(tab, "Rose", "20")
+    :swap => swap(tab, "Teal", "Henna", 23)
+    :remove_swap => {
+      swap(tab, "Teal", "Henna", 23)
+      tab.click(css(".swaps button"))
+    }
     :add_row => {
       for label in ["Shift left", "Add row 25"] { tab.click(label) }
       return 1

@@ -84,3 +84,15 @@ pub fn stocks(tab: BrowserTab) -> List<Text> {
   go_to(tab, "Wool")
   tab.texts(css(".stocks li"))
 }
+
+pub fn swap(tab: BrowserTab, label: Str, stand_in: Str, number: Int) {
+  go_to(tab, "Wool")
+  tab.type("Wool to swap", label)
+  tab.type("Its stand-in", stand_in)
+  enter(tab, "Starting row", "{number}")
+}
+
+pub fn listed_swaps(tab: BrowserTab) -> List<Text> {
+  go_to(tab, "Wool")
+  tab.texts(css(".swaps li > div"))
+}

@@ -80,6 +80,13 @@ pub fn set_order(order: Order) { _ = carry_out(:set_order(order)) }
 
 pub fn weigh(wool: Wool, grams: Grams?) { _ = carry_out(:weigh(wool, grams)) }
 
+// Returns false, having said why, if it's refused. `first` is a position in the finished rug.
+pub fn swap(wool: Wool, stand_in: Wool, first: Int) -> Bool {
+  carry_out(:swap(wool, stand_in, first)) is not none
+}
+
+pub fn remove_swap(id: Size) { _ = carry_out(:remove_swap(id)) }
+
 // Returns false, having said why, if the rows weren't added.
 pub fn weave(rows: List<Row>) -> Bool {
   _ = carry_out(:weave(rows)) else return false

@@ -6,6 +6,7 @@ import ./fit
 import ./plan { Plan }
 import ./rug { Rug }
 import ./weighings { Shortage, Weighing }
+import ./wool { Wool }
 
 // In millimeters. `unadjusted` is what the rug would come to if its flexible bands went on as
 // designed.
@@ -58,6 +59,27 @@ pub fn stocks(rug: Rug, plan: Plan) -> List<Stock> {
   rug.weighings
     .sorted_by(it => Int(it.wool))
     .map(weighing => Stock { weighing, shortage: weighing.shortage(remaining, rug.order.yarn) })
+}
+
+pub type Reason = start_of_repeat | runs_out | next_row
+
+// `first` is a position in the finished rug.
+pub data Suggestion { first: Int, reason: Reason }
+
+// Where a swap of this wool might start, unless the rug is finished. For a short wool, that's so
+// that no motif changes color halfway, if it can still be helped.
+pub fn suggestion(rug: Rug, plan: Plan, wool: Wool) -> Suggestion? {
+  (next, lines) = (rug.woven.size, plan.unswapped())
+  if lines.is_empty() { return none }
+  short = rug.weighing_of(wool)?.shortage(plan.remaining_rows(), rug.order.yarn)
+    else return Suggestion { first: next, reason: :next_row }
+  place = lines[short.ahead].place
+  if plan.reached()?.is_with(place) == true {
+    return Suggestion { first: next + short.ahead, reason: :runs_out }
+  }
+
+  before = lines[..short.ahead].count(line => not line.place.is_with(place))
+  Suggestion { first: next + before, reason: :start_of_repeat }
 }
 
 // The rows from `first` up to but not including `end`, counted from 0 at the bottom of a rug.

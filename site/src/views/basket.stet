@@ -5,6 +5,7 @@ import ../rules/rug { Order }
 import ../rules/yarn { Need, Yarn }
 import ../workshop
 import ./scales { Scales }
+import ./swapping { Swapping }
 import ./words
 
 pub data Skein { wool: Text, knots: Int, meters: Int, grams: Int }
@@ -56,6 +57,7 @@ pub view Basket() {
   </data_table.Table>
   <Settings/>
   <Scales/>
+  <Swapping/>
 }
 
 // A wool's name, and a length of it that's in proportion to how much is needed.

@@ -3,6 +3,7 @@ import ../rules/amendments { Change, Choice, Departure }
 import ../rules/chart { Place }
 import ../rules/design { Design }
 import ../rules/outlook { Finding }
+import ../rules/swaps { Placed }
 import ../rules/weighings { Shortage }
 import ../rules/wool { Wool }
 import ./words
@@ -78,4 +79,10 @@ pub fn outcome(choice: Choice, finding: Finding) -> Text {
 
 pub fn shortage(wool: Wool, short: Shortage, woven: Int) -> Text {
   "{wool.label} is {short.grams.with_commas()} g short, and runs out in row {woven + short.ahead + 1}."
+}
+
+pub fn swap(placed: Placed, total_rows: Int) -> Text {
+  change = "{placed.swap.wool.label} becomes {placed.swap.stand_in.noun()}"
+  if placed.first >= total_rows { return "{change}, but no rows are left for it." }
+  "{change} from row {placed.first + 1}."
 }

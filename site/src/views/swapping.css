@@ -1,0 +1,3 @@
+section { --gap: .5rem; }
+h2 { margin: .5rem 0 0; font-size: 1.125rem; }
+form { align-items: end; }
