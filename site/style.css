@@ -42,6 +42,9 @@ h2, h3 { font-family: var(--font-heading); }
 }
 
 .fields { display: grid; grid-template-columns: repeat(auto-fit, minmax(10rem, 1fr)); gap: .75rem; }
+.fields > button { align-self: end; }
+.part { --gap: .5rem; }
+.part h2 { margin: .5rem 0 0; font-size: 1.125rem; }
 .roomy { width: min(44rem, 100vw - 2rem); max-width: none; }
 .lead { margin: 0; color: var(--muted-foreground); }
 .lead strong { color: var(--foreground); }

@@ -10,6 +10,10 @@ li:nth-child(odd) { background: color-mix(in srgb, var(--wall) 40%, transparent)
 li > span:first-child { flex: 0 0 3.6rem; font-weight: 600; font-variant-numeric: tabular-nums; }
 code { flex: 1; padding: 0; background: none; font-size: .75rem; }
 .badge { padding-block: 0; background: none; color: var(--accepted); }
+.marks { display: block; padding: 0; break-after: avoid; }
+.swap { margin: 0; padding: .2rem .25rem; border-top: 2px dashed currentColor; font-size: .8125rem; font-weight: 600; }
+.swap-start { stroke: var(--foreground); stroke-width: .25; stroke-dasharray: .7 .35; }
+.swatch { overflow: visible; }
 
 @media print {
   .easel { overflow: visible; break-inside: avoid; }

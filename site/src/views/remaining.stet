@@ -6,6 +6,7 @@ import ../rules/chart { Line }
 import ../rules/notation
 import ../workshop
 import ./knots { Knots }
+import ./telling
 import ./words
 
 live design = workshop.rug.design
@@ -26,6 +27,7 @@ pub view Remaining() {
     </header>
     <Adjustments/>
     <small class="muted">"Rows are written from left to right. {words.wool_key()}"</small>
+    <SwapMarks first={0} end={workshop.rug.woven.size}/>
     for band in @bands key band.index { <BandChart band={band}/> }
   }
 }
@@ -107,6 +109,9 @@ view BandChart(band: BandAhead) {
           <Knots rows={band.lines.map(line => line.row)}/>
           for offset in 0..height {
             <text x="-.4" y="{height - 1 - offset}.78">"{band.first + offset + 1}"</text>
+            if starts_swap(band.first + offset) {
+              <path class="swap-start" d="M0 {height - offset}h{@design.width}.5"/>
+            }
           }
         </svg>
       </div>
@@ -115,14 +120,36 @@ view BandChart(band: BandAhead) {
   </section>
 }
 
-// Rows that are the same share an instruction.
+fn starts_swap(position: Int) -> Bool { workshop.plan.swaps.any(it => it.first == position) }
+
+// The swaps that start in the rows from `first` up to but not including `end`.
+view SwapMarks(first: Int, end: Int) {
+  for index, placed in workshop.plan.swaps key index {
+    if first <= placed.first < end {
+      <p class="swap">{telling.swap(placed, workshop.plan.total_rows())}</p>
+    }
+  }
+}
+
+// Rows that are the same share an instruction, up to the start of a swap.
+fn BandAhead.starts_instruction(self, offset: Int) -> Bool {
+  offset == 0 or @lines[offset - 1].row != @lines[offset].row or starts_swap(@first + offset)
+}
+
+fn BandAhead.rows_sharing(self, offset: Int) -> Int {
+  var end = offset + 1
+  while end < @lines.size and not @starts_instruction(end) { end += 1 }
+  end - offset
+}
+
 view Instructions(band: BandAhead) {
   <ol>
     for offset, line in band.lines key offset {
-      if offset > 0 and band.lines[offset - 1].row == line.row { continue }
-      same = band.lines[offset..].find_where(other => other.row != line.row)
-        else band.lines.size - offset
-      first = band.first + offset
+      if not band.starts_instruction(offset) { continue }
+      (first, same) = (band.first + offset, band.rows_sharing(offset))
+      if starts_swap(first) {
+        <li class="marks"><SwapMarks first={first} end={first + 1}/></li>
+      }
       <li>
         <span>{words.number_range(first, first + same)}</span>
         <code>{notation.write(line.row)}</code>

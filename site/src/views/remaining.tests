@@ -1,6 +1,6 @@
 import test_tabs { BrowserTab, css, open_tab }
 import ../reading { drawn_rows, go_to, open_with }
-import ../rules/helpers { diamond, ground, hem, row, rug_with, sampler, wave }
+import ../rules/helpers { diamond, ground, hem, row, rug_with, sampler, swap_from, wave }
 
 with test_tabs
 
@@ -79,4 +79,28 @@ test "a printout has the chart without the controls" {
   tab.set_printing(true)
   expect tab.is_visible(css("#band-7"))
   expect not tab.is_visible("Print") and not tab.is_visible(css(".wall"))
+}
+
+test "the chart marks where each swap starts, in print too" {
+  var rug = rug_with(sampler().rows()[..20])
+  swap_from(edit rug, 20, :olive, :walnut)
+  swap_from(edit rug, 23, :rose, :henna)
+  swap_from(edit rug, 24, :teal, :olive)
+  tab = open_with(rug)
+  go_to(tab, "Chart")
+  tab.set_printing(each(false, true))
+  expect tab.texts(css("#band-4 li")) == [
+    "22 15R",
+    "Rose becomes henna from row 23.",
+    "23 15H",
+    "Teal becomes olive from row 24.",
+    "24 15H",
+  ]
+  expect drawn_rows(tab, "#band-4") == [ground, row("15H"), row("15H")]
+  expect tab.count(css(".swap-start")) == 2
+  expect tab.attribute(css("#band-4 .swap-start:last-of-type"), "d") == "M0 1h15.5"
+
+  // One that began on the loom is named above the chart.
+  expect tab.is_visible("Olive becomes walnut from row 20.") and tab.count(css(".swap")) == 3
+  expect tab.is_visible("Rose becomes henna from row 23.")
 }

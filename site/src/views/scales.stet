@@ -18,7 +18,7 @@ pub view Scales() {
     workshop.weigh(@weighed, @grams)
   }
 
-  <section class="stack" aria-labelledby="in-hand">
+  <section class="stack part" aria-labelledby="in-hand">
     <h2 id="in-hand">"Wool in hand"</h2>
     <form class="fields" on.submit={record()}>
       <WoolField

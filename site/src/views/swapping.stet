@@ -7,7 +7,7 @@ import ./shelf { Dab, WoolField }
 import ./telling
 
 pub view Swapping() {
-  <section class="stack" aria-labelledby="swaps">
+  <section class="stack part" aria-labelledby="swaps">
     <h2 id="swaps">"Swap a wool"</h2>
     <NewSwap/>
     if not workshop.plan.swaps.is_empty() {
