@@ -246,9 +246,10 @@ fn Worked.changed_pairs(self) -> List<Pair> {
 fn Worked.kind(self, plan: Plan, repeat: [Worked], slide: slides.Slide?) -> Kind {
   if @rows.size < @cell.rows.size { return :omitted }
   if @rows.size > @cell.rows.size {
+    // She may weave a row again as it was, or in the wools that are swapped by now.
     for line, row in @rows {
       is_from_chart = repeat.any(other => {
-        other.charted.has(row)
+        (other.start <= @start and other.charted.has(row))
           or other.cell.rows.any(it => swaps.row_at(plan.swaps, @start + line, it) == row)
       })
 

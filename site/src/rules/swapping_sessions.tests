@@ -128,10 +128,14 @@ test "a swap starts at the woven row that's chosen, and removing one leaves her 
   }
 }
 
-// No design here has henna, and no move brings any in.
 test "a session that's woven in a stand-in goes just as it would have without it" (seed: Int) {
   set_time_limit(6m)
-  var plain = each(Loom.all).rug(seed)
+  expect_twin_session(each(Loom.all), seed)
+}
+
+// No design here has henna, and no move brings any in.
+fn expect_twin_session(loom: Loom, seed: Int) {
+  var plain = loom.rug(seed)
   var swapped = copy plain
   was = plain.design.row_of(0, 0).knots[seed.floor_mod(3)]
   swapped.swap(was, :henna, 0)
@@ -162,9 +166,18 @@ test "Undo and Redo put back each swap's start, whatever the change" (seed: Int)
   expect rug == edited
 }
 
-// In the first, rows in a wool that was swapped out are woven again and kept. In the others, an
-// omission brings swaps that were made out of order to one row.
-test "sessions that once went wrong" {
+test "rows in a wool that was swapped out are settled, though they were woven again" {
   expect_to_settle(Loom.beni_ourain, 88)
+}
+
+test "swaps that were made out of order can be followed once an omission brings them together" {
   expect_swaps_ahead_to_hold(Loom.beni_ourain, each(265, 510))
+}
+
+test "an added row isn't renamed because a swap makes a later row look like it" {
+  expect_swaps_ahead_to_hold(Loom.azilal, 655)
+}
+
+test "a stand-in stands for the design's wool, even in a repeat where an echo had replaced that" {
+  expect_twin_session(Loom.drawn, 1531)
 }

@@ -14,6 +14,7 @@ pub fn changes_of(rug: Rug, plan: Plan, departure: Departure) -> List<Change> {
   if plan.swaps.is_empty() { return departure.changes }
   own = Place { band: departure.band, repeat: departure.repeat, row: 0 }
   motif = plan.cells.filter(cell => cell.place.is_with(own)).flat_map(cell => cell.rows)
+    + rug.design.rows_of(own.band)
   worked = departures.worked_cells(rug, plan)
   departure.changes.map(change => {
     cell =
