@@ -4,7 +4,7 @@ import ./chart { Cell, Place }
 import ./plan { Plan }
 import ./rug { Rug }
 import ./slides { Pair }
-import ./swaps
+import ./swaps { Placed }
 import ./wool { Row }
 
 // A cell of the chart that the weaver has reached. `count` woven rows belong to it, from the one at
@@ -18,7 +18,7 @@ pub fn find(rug: Rug, plan: Plan) -> List<Departure> {
   // that repeat. This holds however the rows were aligned.
   claim every worked in worked_cells(rug, plan) { worked.is_told(result) }
   claim if result.is_empty() and plan.steps.size == rug.woven.size {
-    rug.woven + plan.remaining_rows() == chart.rows_in(plan.cells)
+    are_swapped(rug.woven + plan.remaining_rows(), chart.rows_in(plan.cells), rug, plan.swaps, 0)
   }
 
   // A shift stays in the rug's own columns, even if its card comes from a file.
@@ -36,12 +36,61 @@ pub fn find(rug: Rug, plan: Plan) -> List<Departure> {
   }
 
   prove if found.is_empty() {
-    worked.flat_map(it => it.rows) == chart.rows_in(plan.cells[..worked.size])
+    are_swapped(
+      worked.flat_map(it => it.rows),
+      chart.rows_in(plan.cells[..worked.size]),
+      rug,
+      plan.swaps,
+      0,
+    )
   } by {
-    flat_map_same(worked, it => it.rows, plan.cells[..worked.size], cell => cell.rows)
+    if found.is_empty() {
+      follow_the_chart(worked, plan.cells[..worked.size], rug, plan.swaps)
+    }
   }
 
+  prove chart.rows_in(plan.cells)
+    == chart.rows_in(plan.cells[..worked.size]) + chart.rows_in(plan.cells[worked.size..])
+
   found.sorted_by(it => it.position())
+}
+
+// Whether `rows` are these rows of the chart with their wools swapped, from position `first` up.
+// Only up to an accepted departure may a knot be left in the chart's own wool.
+spec fn are_swapped(rows: [Row], drawn: [Row], rug: Rug, placed: [Placed], first: Int) -> Bool {
+  rows.size == drawn.size
+    and every at, row in drawn { is_swapped(rows[at], row, rug, placed, first + at) }
+}
+
+spec fn is_swapped(row: Row, drawn: Row, rug: Rug, placed: [Placed], position: Int) -> Bool {
+  row.knots.size == drawn.knots.size and every column, wool in drawn.knots {
+    row.knots[column] == swaps.charted_as(placed, position, wool)
+      or (row.knots[column] == wool and any it in rug.accepted { position < it.departure.end })
+  }
+}
+
+// Whether each is for its cell, and starts where the one before it ends.
+spec fn are_for(worked: [Worked], cells: [Cell], rug: Rug, placed: [Placed]) -> Bool {
+  worked.size <= cells.size and every at, it in worked {
+    it.cell == cells[at]
+      and it.start == worked[..at].flat_map(below => below.rows).size
+      and are_swapped(it.charted, it.cell.rows, rug, placed, it.start)
+  }
+}
+
+proof fn follow_the_chart(worked: [Worked], cells: [Cell], rug: Rug, placed: [Placed]) {
+  require worked.size == cells.size and are_for(worked, cells, rug, placed)
+  require every it in worked { it.rows == it.charted }
+  claim are_swapped(worked.flat_map(it => it.rows), chart.rows_in(cells), rug, placed, 0)
+
+  if worked.size > 0 {
+    last = worked.size - 1
+    prove every at in 0..last { worked[..last][..at] == worked[..at] }
+    follow_the_chart(worked[..last], cells[..last], rug, placed)
+    prove worked.flat_map(it => it.rows)
+      == worked[..last].flat_map(it => it.rows) + worked[last].rows
+    prove chart.rows_in(cells) == chart.rows_in(cells[..last]) + cells[last].rows
+  }
 }
 
 // Whether it has the chart's rows, or else is on one of these cards.
@@ -61,19 +110,27 @@ spec fn is_within(kind: Kind, width: Int) -> Bool {
 
 // A row that goes back over earlier lines belongs to the furthest cell that had been reached.
 pub fn worked_cells(rug: Rug, plan: Plan) -> List<Worked> {
-  claim result.size <= plan.cells.size and every at, it in result { it.cell == plan.cells[at] }
+  claim are_for(result, plan.cells, rug, plan.swaps)
 
   // With the cells that she hasn't reached, these are the woven rows and then the remaining ones.
   claim if plan.steps.size == rug.woven.size {
-    result.flat_map(it => it.rows) + chart.rows_in(plan.cells[result.size..])
-      == rug.woven + plan.remaining_rows()
+    (reached, finished) = (result.flat_map(it => it.rows), rug.woven + plan.remaining_rows())
+    reached.size <= finished.size
+      and finished[..reached.size] == reached
+      and are_swapped(
+        finished[reached.size..],
+        chart.rows_in(plan.cells[result.size..]),
+        rug,
+        plan.swaps,
+        reached.size,
+      )
   }
 
   proof rows_of_lines(plan.cells)
   furthest = plan.steps.max() else return []
   var worked = List<Worked>(), taken = 0, end_line = 0
   for index, cell in plan.cells {
-    invariant worked.size == index and every at, it in worked { it.cell == plan.cells[at] }
+    invariant worked.size == index and are_for(worked, plan.cells, rug, plan.swaps)
     invariant end_line == chart.rows_in(plan.cells[..index]).size
     invariant 0 <= taken <= plan.steps.size
       and taken <= rug.woven.size
@@ -101,7 +158,6 @@ pub fn worked_cells(rug: Rug, plan: Plan) -> List<Worked> {
   prove chart.rows_in(plan.cells[worked.size..]) == plan.lines[end_line..].map(line => line.row)
   spec before = worked
   finishing = plan.remaining_rows()[..plan.owed.size + end_line - plan.next()]
-  prove plan.remaining_rows() == finishing + plan.lines[end_line..].map(line => line.row)
   worked[worked.size - 1].rows.extend(finishing)
   prove worked[..worked.size - 1] == before[..worked.size - 1]
   prove worked.flat_map(it => it.rows) == before.flat_map(it => it.rows) + finishing
@@ -110,6 +166,8 @@ pub fn worked_cells(rug: Rug, plan: Plan) -> List<Worked> {
 
 // An accepted departure may have knots in a wool that was swapped out. Those stay as she tied them.
 fn charted_rows(rug: Rug, plan: Plan, cell: Cell, start: Int) -> List<Row> {
+  claim are_swapped(result, cell.rows, rug, plan.swaps, start)
+
   accepted_end = if cell.own_departure() is some(own) { rug.accepted[own].departure.end } else { 0 }
   List.filled_by(cell.rows.size, line => {
     (position, row) = (start + line, cell.rows[line])

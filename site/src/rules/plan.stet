@@ -87,6 +87,9 @@ pub fn Plan.new(rug: Rug) -> Plan {
   claim every path in readings { is_nearest(result.total_rows(), rug, on_track, path) }
   claim result.steps.size == rug.woven.size or on_track.lines.is_empty()
 
+  // It has each of the rug's swaps, and no other.
+  claim is_permutation(result.swaps.map(it => it.swap), rug.swaps)
+
   track = Track(rug)
   options = List.filled_by(rug.design.bands.size, band => options_for(rug, band))
   paths = align.best_paths(track, rug.woven)

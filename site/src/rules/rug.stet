@@ -187,10 +187,23 @@ pub fn Rug.weighing_of(self, weighed: Wool) -> Weighing? {
 
 // Puts a stand-in for a wool, from the row at position `first` of the finished rug.
 pub fn Rug.swap(edit self, replaced: Wool, stand_in: Wool, first: Int) {
-  claim @accepted == old @accepted
+  claim identical(self, Rug {
+    ..old self,
+    swaps: @swaps,
+    swaps_made: @swaps_made,
+    reading: @reading,
+  })
+
   claim if fails { identical(self, old self) }
   claim if succeeds {
     replaced != stand_in and every it in @accepted { it.departure.end <= first }
+  }
+
+  claim if succeeds {
+    @swaps.last() is some(made)
+      and @swaps == old @swaps + [made]
+      and made.wool == replaced
+      and made.stand_in == stand_in
   }
 
   if replaced == stand_in { fail Refusal.same_wool }

@@ -69,7 +69,8 @@ pub data Placed { swap: Swap, first: Size }
 
 // Finds each start among the rows of a rug, and puts the swaps in the order that they apply.
 pub fn placed(swaps: [Swap], spots: [Spot]) -> List<Placed> {
-  claim is_permutation(result, swaps.map(swap => Placed { swap, first: rows_below(swap, spots) }))
+  claim is_permutation(result.map(it => it.swap), swaps)
+  claim every it in result { it.first == rows_below(it.swap, spots) }
   claim every later in 0..result.size {
     every earlier in 0..later {
       result[earlier].first < result[later].first
