@@ -4,7 +4,9 @@ import ./rules/design { Band, Design, Leeway, Motif }
 import ./rules/gauge { Gauge }
 import ./rules/rug { Order, Rug }
 import ./rules/wool { Row, Wool }
-import ./reading { drawn_rows, figures, go_to, measure, open_with }
+import ./reading {
+  drawn_rows, figures, go_to, listed_swaps, measure, open_with, stocks, swap, weigh,
+}
 import ./rules/helpers { diamond, ground, hem, rug_with, sampler, wave }
 
 with test_tabs
@@ -56,6 +58,8 @@ test "an empty loom can't be measured" {
 
 test "every tab fits a phone" {
   tab = open_tab("/")
+  weigh(tab, "Madder", "150")
+  swap(tab, "Nila blue", "Charcoal", 80)
   tab.resize(390, 800)
   for label in ["Departures", "Weave", "Compare", "Chart", "Wool", "Design"] {
     go_to(tab, label)
@@ -66,7 +70,7 @@ test "every tab fits a phone" {
 test "random use never breaks the page" {
   set_time_limit(3m)
   tab = open_tab("/")
-  go_to(tab, each("Departures", "Weave", "Design"))
+  go_to(tab, each("Departures", "Weave", "Wool", "Design"))
   tab.run_random_steps(40)
 }
 
@@ -98,4 +102,18 @@ test "the largest rug can be worked on" {
   tab.click("Add row 702")
   tab.click("Add row 703")
   expect figures(tab)[1] == "703 of 750 rows"
+}
+
+test "the largest rug can have its wool weighed and swapped" {
+  set_time_limit(3m)
+  tab = open_with(largest_rug())
+  weigh(tab, "Olive", "0")
+  swap(tab, "Ivory", "Olive", 702)
+  expect stocks(tab)[0].contains("runs out in row 702")
+  swap(tab, "Saffron", "Rose", 691)
+  go_to(tab, "Weave")
+  for label in ["Add row 701", "Add row 702"] { tab.click(label) }
+  expect figures(tab)[1] == "702 of 750 rows" and listed_swaps(tab).size == 2
+  go_to(tab, "Departures")
+  expect tab.count(css(".finding")) == 51
 }
