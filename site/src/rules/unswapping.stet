@@ -59,12 +59,14 @@ fn model_for(
     if departure.kind is :shifted(slide) { return slide.apply(charted) }
   }
 
+  // A card that was drawn before another tab changed the rug may have rows that are now past its
+  // end.
   position = worked.start + line
-  aligned = plan.steps.get(position).map(step => plan.lines[step])
-    else plan.unswapped()[position - plan.steps.size]
-  models = [aligned.row] + motif
-  models.min_by(it => swaps.row_at(plan.swaps, position, it).differences(woven).size)
-    else aligned.row
+  aligned = plan.steps.get(position).map(step => plan.lines[step].row)
+    else plan.unswapped().get(position - plan.steps.size)?.row
+    else motif[0]
+  models = [aligned] + motif
+  models.min_by(it => swaps.row_at(plan.swaps, position, it).differences(woven).size) else aligned
 }
 
 fn unswapped(woven: Row, model: Row, motif: [Row], placed: [Placed], position: Int) -> Row {
