@@ -74,10 +74,10 @@ that very row if you've begun the repeat. For any other, it suggests your next r
 - Removing a swap leaves your choices, and rows that were woven in the stand-in get cards.
 - Undo and Redo lose no weighing and no swap, and put back a start that the change moved.
 
-The rug is saved in the browser as you go, and so are rows that you've typed or painted and not yet
-added. The page holds one rug at a time, and **Save a copy** and **Open** move it to and from a file.
-A yes to unpicking, to replacing it or to an echo does nothing if another tab has changed it
-meanwhile.
+The rug is saved in the browser as you go, with its weighings and swaps, and so are rows that you've
+typed or painted and not yet added. The page holds one rug at a time, and **Save a copy** and
+**Open** move it to and from a file. A yes to unpicking, to replacing it or to an echo does nothing
+if another tab has changed it meanwhile.
 
 ## The rules that it keeps
 
@@ -94,9 +94,11 @@ These are proved, for every rug. A proof says nothing of a call that panics. The
 - **A choice goes only if it's reconsidered, its rows are unpicked or the design is changed.** The
   first two take no other choice with them. Which ones a new design reopens is only tested.
   (`rug.stet`)
-- **Undo and Redo put the rug back just as it was,** but for its order and its measurement, if the
-  woven rows and the choices are what the step left. Otherwise too, they change no woven row. That the
-  page hands them the right step is only tested. (`rug.stet`)
+- **Undo and Redo put the rug back just as it was,** but for its order, its measurement, its
+  weighings and its swaps, if the woven rows and the choices are what the step left. If a swap has
+  been made or removed since, how the rows are then read is only tested. In any case they change no
+  woven row, lose no weighing or swap, and give each swap that was there before the step the start
+  that it had. That the page hands them the right step is only tested. (`rug.stet`)
 - **A measurement stays until the next, or until the loom is empty,** when the planned height counts
   again. It's marked as unpicked from the moment that its row is, and weaving doesn't clear that.
   (`rug.stet`)
@@ -104,17 +106,18 @@ These are proved, for every rug. A proof says nothing of a call that panics. The
   (`design.stet`, `rug.stet`, `plan.stet`)
 - **Length is adjusted only in flexible bands,** within their limits. Every other band is charted as
   often as it was designed. (`plan.stet`)
-- **A motif is never cut partway through.** The chart goes through every row of every repeat. Each is
-  the design's own row, with no change but those of the accepted departures that reach it. So a
-  motif gains or loses rows only where the weaver has kept or echoed a departure that does.
-  (`chart.stet`, `plan.stet`)
+- **A motif is never cut partway through.** The chart goes through every row of every repeat. Each
+  is the design's own row, with no change but those of the accepted departures and the swaps that
+  reach it. So a motif gains or loses rows only where the weaver has kept or echoed a departure that
+  does. (`chart.stet`, `plan.stet`)
 - **Nor is it cut in the rows that she's told to weave.** They're all the rest of that chart, from
   just after the row where the alignment put her top one, however the bands have been shortened. If
   she made a choice while weaving some rows again, what's left of those comes first, and that
   they're the right ones is only tested. With no card open, the woven rows and the remaining ones
-  are exactly the whole chart. Otherwise, each row of the chart that they depart from is on a card.
-  Those two hold even if the alignment is wrong. They leave out a rug whose chart has no rows at
-  all, and that the page makes none is only tested. (`plan.stet`, `departures.stet`)
+  are exactly the whole chart with its wools swapped, except that up to an accepted departure a knot
+  may be in the wool that was swapped out. Otherwise, each row of the chart that they depart from is
+  on a card. Those two hold even if the alignment is wrong. They leave out a rug whose chart has no
+  rows at all, and that the page makes none is only tested. (`plan.stet`, `departures.stet`)
 - **No other choice of repeats brings the rug nearer to its ordered length.** That's said of the
   plan that the page shows, against every reading that the alignment gives and every choice that's
   still open. A choice is open if it keeps each band within its limits, with room for its echoes and
@@ -123,12 +126,12 @@ These are proved, for every rug. A proof says nothing of a call that panics. The
 - **An echo is refused for a clash just if the rule above says so, and nothing changes.** The claim
   states that rule afresh, and doesn't use the code's test. Keep is never refused for a clash, and
   changes only its own repeat. (`clashes.stet`, `meetings.stet`, `rug.stet`, `choices.stet`)
-- **No accepted echo is lost.** It's in each row that it reaches, knot for knot, unless a later
-  departure reaches that row too and was woven on that echo, or was itself woven or kept in that
-  repeat. Nothing that's done to a rug can spoil this. It leaves out a rug that's opened with two
-  echoes that already clash, or is taken back to those by Undo, where the later has the rows. It
-  also takes one change from each choice for a row, and that none has two is only tested.
-  (`echoes.stet`, `rug.stet`, `plan.stet`)
+- **No accepted echo is lost.** It's in each row that it reaches, knot for knot before any swap,
+  unless a later departure reaches that row too and was woven on that echo, or was itself woven or
+  kept in that repeat. Nothing that's done to a rug can spoil this. It leaves out a rug that's
+  opened with two echoes that already clash, or is taken back to those by Undo, where the later has
+  the rows. It also takes one change from each choice for a row, and that none has two is only
+  tested. (`echoes.stet`, `rug.stet`, `plan.stet`)
 - **An echo is offered only for rows above every woven one,** as those are read when it's offered,
   with its band as long as it's charted or longer. For an echo at the far end of the band that's on
   the loom, that's proved only with the band as long as it still can be. That the woven rows aren't
@@ -138,6 +141,19 @@ These are proved, for every rug. A proof says nothing of a call that panics. The
   columns. (`slides.stet`, `departures.stet`)
 - **The wool for a list of rows is counted exactly,** and rounding never leaves it short. That the
   page passes it the remaining rows is only tested. (`yarn.stet`)
+- **Every knot that's tied in a weighed wool counts against it,** and none is given back until it's
+  weighed again. Weighing changes nothing else in the rug. That the chart takes no notice of a
+  weighing is only tested. (`rug.stet`, `weighings.stet`)
+- **A wool is short just if the rule above says so,** by that many grams, and in the first remaining
+  row that takes it over. Weaving the next rows changes neither the grams nor that row, up to that
+  row. That the page passes it the remaining rows, and that those hold still, is only tested.
+  (`weighings.stet`)
+- **A swap changes no other wool, and no remaining row below its start.** Each remaining row is the
+  chart's with just the swaps that have started by then, in the order of their first rows and then as
+  they were made. Which row each starts at is only tested. (`swaps.stet`, `plan.stet`)
+- **Making or removing a swap changes no woven row, no choice and nothing in the design.** None is
+  made at or below an accepted departure, or with one wool twice, and none goes unless it's removed.
+  That a row which the rug lacks is refused, and nothing else is, is only tested. (`rug.stet`)
 
 A rug that's loaded or opened is checked at run time, and refused if its rows or its choices don't
 fit its design. It's proved that a choice which passes has a row of the chart for each of its changes
@@ -161,6 +177,11 @@ These are only tested:
   each choice while other cards are open.
 - That a change to the design leaves the weaver's place and cards alone where it doesn't reach them,
   and that neither it nor its Undo reopens a choice whose bands it leaves alone.
+- That a swap which starts ahead leaves her cards, her place and the length, and that its rows can be
+  woven as charted. This is tried in random sessions against a plain model of the swaps.
+- That a swap stays with its row of the pattern, and which start is suggested.
+- Which knots of a departure under a swap are put back in the design's wools. A random session that's
+  woven in a stand-in has to go just as it does without one.
 - Three one-line helpers that the claims share with the code: `Rug.gauge`, for a rug that hasn't just
   been measured or emptied, and `Band.least` and `Band.most`.
 - That among the choices which come equally near, the one that's most like the design is taken.
@@ -217,19 +238,33 @@ knots wide, and some change the design as they go.
   woven and unpicked again doesn't count. If it takes back the design alone and so reopens a later
   choice, Redo brings that one back. It goes back 100 steps, and is emptied by a reload or by a change
   in another tab.
+- If she weaves past the row where a wool was to run out, it's still as short, and runs out in the
+  next row that needs it. A weighing keeps its row's number even if that row is unpicked.
+- A swap's row of the pattern is counted from the start of its band, in the order of weaving, so
+  flipping a band or changing its motif leaves it as far in. If its repeat is given up and comes back,
+  so does the start. A removed band takes the start to the next for good, unless that's undone.
+- Swaps that were made out of order and have come to share a row stay there once it's woven.
+- A swap at a woven row has the rows from there up read afresh. Removing one leaves the rows in their
+  places, and an accepted departure's rows get a card too, for their knots in the stand-in.
+- A knot in the stand-in where the chart has another wool is taken for the wool that it stands for, if
+  the motif has that and none of the stand-in. Otherwise it's echoed as it was tied.
+- A knot in the wool that was swapped out is a departure. It can be kept, but its echo is swapped.
+- Compare goes by the design, so it marks the knots that were woven in a stand-in.
 - A row has 15 to 160 knots, from a shelf of ten wools. A design has up to 1,000 rows with its
   flexible bands at their longest, and a loom holds up to 1,500.
 
 ## The code
 
 `site/src/rules/` has the rules, with no page in them. A `Plan` is worked out afresh from the `Rug`
-after each change: `chart` lays out the design with its `amendments`, `align` finds the woven rows on
-that `track`, and `fit` chooses the repeats. Then `departures` names what differs, and `choices` turns
-a departure into amendments. Each choice saves the rows' `readings`, which `align` and `departures`
-then keep to, and which a new design loosens. `meetings` says whether two echoes clash, and `layers`
-blends those that don't. `clashes`, `echoes`, `room`, `heights`, `shortening` and `proofs/` are only
-for claims, and aren't built. `site/src/workshop.stet` holds the state, and `site/src/views/` draws
-it. A new way to change the rug is a new case of `Work`.
+after each change: `chart` lays out the design with its `amendments`, `align` finds the woven rows
+on that `track`, and `fit` chooses the repeats. Then `departures` names what differs, and `choices`
+turns a departure into amendments. Each choice saves the rows' `readings`, which `align` and
+`departures` then keep to, and which a new design loosens. `meetings` says whether two echoes clash,
+and `layers` blends those that don't. All of that is in the design's wools: `swaps` changes each row
+as it's read from the chart, and `unswapping` puts a departure's rows back before they're accepted.
+`weighings` says whether a wool will last. `clashes`, `echoes`, `room`, `heights`, `shortening` and
+`proofs/` are only for claims, and aren't built. `site/src/workshop.stet` holds the state, and
+`site/src/views/` draws it. A new way to change the rug is a new case of `Work`.
 
 The page uses Stet's look, tabs, dialogs, toasts, tooltips, icons, file button, data tables,
 sortable list and zoomable picture. It leaves out extra/undo, which wants what Redo will need before
