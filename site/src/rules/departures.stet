@@ -49,9 +49,6 @@ pub fn find(rug: Rug, plan: Plan) -> List<Departure> {
     }
   }
 
-  prove chart.rows_in(plan.cells)
-    == chart.rows_in(plan.cells[..worked.size]) + chart.rows_in(plan.cells[worked.size..])
-
   found.sorted_by(it => it.position())
 }
 
@@ -85,11 +82,7 @@ proof fn follow_the_chart(worked: [Worked], cells: [Cell], rug: Rug, placed: [Pl
 
   if worked.size > 0 {
     last = worked.size - 1
-    prove every at in 0..last { worked[..last][..at] == worked[..at] }
     follow_the_chart(worked[..last], cells[..last], rug, placed)
-    prove worked.flat_map(it => it.rows)
-      == worked[..last].flat_map(it => it.rows) + worked[last].rows
-    prove chart.rows_in(cells) == chart.rows_in(cells[..last]) + cells[last].rows
   }
 }
 

@@ -125,9 +125,7 @@ pub fn wool_at(swaps: [Placed], position: Int, wool: Wool) -> Wool {
   claim result == charted_as(swaps, position, wool)
 
   var left = wool
-  for index, it in swaps {
-    invariant left == charted_as(swaps[..index], position, wool)
-
+  for it in swaps {
     if it.first <= position and left == it.swap.wool { left = it.swap.stand_in }
   }
 
