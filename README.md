@@ -26,7 +26,8 @@ running long. The picture shows the design beside the rug as it will be finished
 - **Weave** takes the next row. It starts as charted, and you paint the knots that you tied
   differently. You can also add many rows as charted, type or paste them as `3M 2I`, or unpick.
 - **Compare** aligns each woven row with its row of the design.
-- **Chart** has the remaining rows, drawn and written out, to read or to print.
+- **Chart** has the remaining rows, drawn and written out, to read or to print. Match a band there to
+  its twin at the other end.
 - **Wool** totals what those rows will take, by color. Weigh a wool there to learn whether it will
   last, and swap it for another if it won't.
 - **Design** has the order, the bands and their motifs. Mark there which bands are flexible.
@@ -74,10 +75,25 @@ that very row if you've begun the repeat. For any other, it suggests your next r
 - Removing a swap leaves your choices, and rows that were woven in the stand-in get cards.
 - Undo and Redo lose no weighing and no swap, and put back a start that the change moved.
 
-The rug is saved in the browser as you go, with its weighings and swaps, and so are rows that you've
-typed or painted and not yet added. The page holds one rug at a time, and **Save a copy** and
-**Open** move it to and from a file. A yes to unpicking, to replacing it or to an echo does nothing
-if another tab has changed it meanwhile.
+**Matching a band.** A band's twin answers it from the other end, as for an echo at the far end. If
+the twin is lower in the rug, **Match** charts the band with as many repeats as you wove of the twin,
+and the other flexible bands bring the rug as near to its order as they can. It doesn't ask first.
+Chart marks the band and names its twin, in print too, and **Release** ends the match. Neither
+changes the design.
+
+- It's refused until you've woven a row above the twin. It's also refused if the band can't have that
+  many repeats: because it isn't flexible, or for its limits, its echoes or what's woven of it.
+- You can match several bands. A new measurement or ordered length leaves them matched.
+- A match ends if you unpick every row above the twin, or if a change to the design parts the two. It
+  also ends once the band can't have its twin's repeats, as when you weave it longer or shorter. The
+  page tells you each time.
+- Undo and Redo bring back a match that the change ended, when they would bring back a choice. They
+  keep one that you've made since, if it can still hold, and bring back none that you've released.
+
+The rug is saved in the browser as you go, with its weighings, swaps and matches, and so are rows
+that you've typed or painted and not yet added. The page holds one rug at a time, and **Save a copy**
+and **Open** move it to and from a file. A yes to unpicking, to replacing it or to an echo does
+nothing if another tab has changed it meanwhile.
 
 ## The rules that it keeps
 
