@@ -153,3 +153,12 @@ pub fn beni_ourain_rug(woven: Size) -> Rug {
   made.weave(made.design.rows()[..woven]) catch refusal { panic("{refusal.message}") }
   made
 }
+
+// Matches a band, which is counted from 1 as on the page.
+pub fn match_band(edit rug: Rug, number: Int) { rug.match_band(rug.design.bands[number - 1].id) }
+
+// The number of each matched band, with its twin's and their repeats.
+pub fn matches_of(rug: Rug) -> List<(Int, Int, Int)> {
+  plan = Plan(rug)
+  plan.matched.map(it => (it.band + 1, it.twin + 1, plan.counts[it.band]))
+}

@@ -6,6 +6,7 @@ import ./echoes
 import ./fit { Option }
 import ./gauge { Gauge }
 import ./heights
+import ./matches { Twins }
 import ./rug { Rug }
 import ./shortening
 import ./swaps { Placed, Spot }
@@ -34,6 +35,9 @@ pub type Plan {
 
   // The rug's swaps, in the order that they apply.
   pub readonly swaps: List<Placed>,
+
+  // Those of the rug's matches that hold. Only these are marked.
+  pub readonly matched: List<Twins>,
 }
   claim @lines == chart.lines_in(@cells) and chart.is_ascending(@lines)
   claim every step in @steps { 0 <= step < @lines.size }
@@ -93,7 +97,9 @@ pub fn Plan.new(rug: Rug) -> Plan {
   track = Track(rug)
   options = List.filled_by(rug.design.bands.size, band => options_for(rug, band))
   paths = align.best_paths(track, rug.woven)
-  openings = paths.map(path => opening_after(rug, track, options, path))
+  matched = matches.holding(matches.twins_in(rug.design, rug.matches), track, paths)
+  fitting = paths.filter(path => matches.can_hold(matched, track, path))
+  openings = fitting.map(path => opening_after(rug, track, options, matched, path))
   best = best_of(rug, openings)
   counts = best.picks.map(pick => pick.repeats)
   dropped = dropped_rows(options, best.picks)
@@ -107,7 +113,7 @@ pub fn Plan.new(rug: Rug) -> Plan {
 
   spec total = steps.size + track.owed.size + lines.size - ((steps.last() else -1) + 1)
   proof comes_to_its_picks(rug, track, best, counts, lines, steps)
-  prove every at, path in paths { is_nearest(total, rug, track, path) } by {
+  prove every at, path in fitting { is_nearest(total, rug, track, path) } by {
     all_were_tried(rug, track, openings[at], total)
   }
 
@@ -122,6 +128,7 @@ pub fn Plan.new(rug: Rug) -> Plan {
     steps,
     owed: track.owed,
     swaps: placed,
+    matched,
   }
 }
 
@@ -218,13 +225,16 @@ fn options_for(rug: Rug, index: Size) -> List<Option> {
   })
 }
 
-fn opening_after(rug: Rug, track: Track, options: [List<Option>], path: List<Int>) -> Opening {
+fn opening_after(rug: Rug, track: Track, options: [List<Option>], matched: [Twins], path: List<Int>) -> Opening {
   proved require track.is_for(rug) and are_all_options(options, rug)
   claim result.path == path and result.is_for(rug, track)
 
   spans = track.spans(path)
   open = List.filled_by(options.size, band => {
-    options[band].filter(option => spans[band].least <= option.repeats <= spans[band].most)
+    options[band].filter(option => {
+      spans[band].least <= option.repeats <= spans[band].most
+        and matches.allow(matched, band, option.repeats)
+    })
   })
 
   prove every band, choices in open {

@@ -5,10 +5,12 @@ import ./amendments { Accepted }
 import ./clashes
 import ./design { Design }
 import ./gauge { Gauge, Millimeters }
+import ./matches { Match, Twins }
 import ./meetings
 import ./plan { Plan }
 import ./readings { Reading }
 import ./swaps { Swap }
+import ./track { Track }
 import ./weighings { Grams, Weighing }
 import ./wool { Row, Wool }
 import ./yarn { Yarn }
@@ -38,6 +40,8 @@ pub type Rug {
 
   // No id is used twice, so that Undo can't take a new swap for one that has been removed.
   swaps_made: Size = 0,
+
+  pub readonly matches: List<Match> = [],
 }
   // Every woven row has the design's number of knots.
   claim wool.all_have_width(@woven, @design.width)
@@ -82,6 +86,13 @@ pub table Refusal | message: Str {
   same_wool       | "A wool can't stand in for itself."
   no_such_row     | "The rug doesn't have that row."
   under_a_choice  | "A swap has to start above every departure that you've accepted."
+  no_lower_twin   | "That band has no twin lower in the rug."
+  is_matched      | "That band is matched already."
+  twin_not_left   | "A band can't be matched until you've woven a row above its twin."
+  not_flexible    | "That band isn't flexible, so it can't be given its twin's repeats."
+  outside_limits  | "That band's limits, under Design, don't allow as many repeats as its twin has."
+  no_room         | "That band needs more repeats than its twin has, for its echoes or departures."
+  woven_otherwise | "With what you've woven of that band, it can't have the same repeats as its twin."
 }
 
 // An echo is refused because it would spoil that of a departure which has been accepted.
@@ -232,6 +243,29 @@ pub fn Rug.remove_swap(edit self, id: Size) {
   @reading = readings.before_unswapping(self, id)
   @swaps.retain(it => it.id != id)
 }
+
+// Gives the band with this id as many repeats as its twin has.
+pub fn Rug.match_band(edit self, id: Int) {
+  band = @design.bands.find_where(it => it.id == id) else fail Refusal.not_in_design
+  twin = matches.lower_twin(@design, band) else fail Refusal.no_lower_twin
+  if @matches.any(it => it.band == id) { fail Refusal.is_matched }
+  plan = Plan(self)
+  if (plan.reached()?.band else 0) <= twin { fail Refusal.twin_not_left }
+
+  (made, limits) = (Twins { band, twin, repeats: plan.counts[twin] }, @design.bands[band])
+  if not (limits.least() <= made.repeats <= limits.most()) {
+    fail if limits.leeway is none { Refusal.not_flexible } else { Refusal.outside_limits }
+  }
+
+  if made.repeats < Track(self).stretches[band].least { fail Refusal.no_room }
+
+  // Her top rows may fit the match in another reading than the one that's charted now.
+  tried = Rug { ..self, matches: @matches + [made.as_match(@design)] }
+  if Plan(tried).matched != plan.matched + [made] { fail Refusal.woven_otherwise }
+  @matches = tried.matches
+}
+
+pub fn Rug.release(edit self, id: Int) { @matches.retain(it => it.band != id) }
 
 pub fn Rug.accept(edit self, accepted: Accepted) {
   spec is_valid = accepted.fits(old @design) and accepted.departure.end <= old @woven.size

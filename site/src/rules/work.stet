@@ -14,6 +14,8 @@ pub type Work =
   | weigh(Wool, Grams?)
   | swap(Wool, stand_in: Wool, first: Int)
   | remove_swap(id: Size)
+  | match_band(id: Int)
+  | release(id: Int)
   | keep(Accepted)
   | echo(Accepted, seen: Rug)
   | reconsider(Accepted)
@@ -34,6 +36,8 @@ pub fn Work.carry_out(self, edit rug: Rug) -> Step {
     :weigh(wool, grams) => rug.weigh(wool, grams)
     :swap(wool, stand_in, first) => rug.swap(wool, stand_in, first)
     :remove_swap(id) => rug.remove_swap(id)
+    :match_band(id) => rug.match_band(id)
+    :release(id) => rug.release(id)
     :keep(accepted) => rug.accept(accepted)
     :echo(accepted, seen) => if rug == seen { rug.accept(accepted) } else { fail HasChanged {} }
     :reconsider(accepted) => rug.reconsider(accepted)

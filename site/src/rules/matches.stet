@@ -1,0 +1,61 @@
+// A match gives a band as many repeats as were woven of its twin, which is lower in the rug.
+import ./design { Design }
+import ./track { Span, Track }
+
+// The bands are given by their ids, so that a match stays with them when the design changes.
+// `repeats` is how many the twin was last read as having.
+pub data Match { band: Int, twin: Int, repeats: Int }
+
+// A match, with its bands given by their positions in a design.
+pub data Twins { band: Size, twin: Size, repeats: Int }
+
+// The matches whose bands are still twins in this design, and the same way round.
+pub fn twins_in(design: Design, matches: [Match]) -> List<Twins> {
+  matches.filter_map(it => {
+    band = try design.bands.find_where(other => other.id == it.band)
+    twin = try lower_twin(design, band)
+    if design.bands[twin].id == it.twin { Twins { band, twin, repeats: it.repeats } } else { none }
+  })
+}
+
+pub fn lower_twin(design: Design, band: Int) -> Size? {
+  twin = design.twin_of(band)
+  if twin < band { twin } else { none }
+}
+
+pub fn Twins.as_match(self, design: Design) -> Match {
+  Match { band: design.bands[@band].id, twin: design.bands[@twin].id, repeats: @repeats }
+}
+
+// Whether these leave a band free to have this many repeats.
+pub fn allow(matched: [Twins], band: Int, repeats: Int) -> Bool {
+  matched.all(it => (band != it.band and band != it.twin) or repeats == it.repeats)
+}
+
+// Whether they can all be kept if the woven rows take the lines in `path`.
+pub fn can_hold(matched: [Twins], track: Track, path: [Int]) -> Bool {
+  if matched.is_empty() { return true }
+  spans = track.spans(path)
+  matched.all(it => it.can_hold(track, path, spans))
+}
+
+fn Twins.can_hold(self, track: Track, path: [Int], spans: [Span]) -> Bool {
+  top = path.last() else return false
+  track.lines[top].place.band > @twin
+    and spans[@twin].least <= @repeats <= spans[@twin].most
+    and spans[@band].least <= @repeats <= spans[@band].most
+}
+
+// The most of these that any reading of the woven rows can keep. If the twin is now read as having
+// other repeats, its match follows. The order has no say, so a measurement can't end a match.
+pub fn holding(sought: [Twins], track: Track, paths: [List<Int>]) -> List<Twins> {
+  if paths.any(path => can_hold(sought, track, path)) { return sought }
+  ways = paths.map(path => {
+    spans = track.spans(path)
+    sought
+      .map(it => Twins { ..it, repeats: spans[it.twin].least })
+      .filter(it => it.can_hold(track, path, spans))
+  })
+
+  ways.min_by(way => (-way.size, way.count(it => not sought.has(it)))) else []
+}
