@@ -6,6 +6,11 @@ import ./track { Span, Track }
 // `repeats` is how many the twin was last read as having.
 pub data Match { band: Int, twin: Int, repeats: Int }
 
+// Whether one of these is for the same two bands.
+pub fn Match.is_among(self, matches: [Match]) -> Bool {
+  matches.any(it => it.band == @band and it.twin == @twin)
+}
+
 // A match, with its bands given by their positions in a design.
 pub data Twins { band: Size, twin: Size, repeats: Int }
 

@@ -98,10 +98,13 @@ pub table Refusal | message: Str {
 // An echo is refused because it would spoil that of a departure which has been accepted.
 pub data Clash { in_the_way: Accepted }
 
-// A change, such as one to the design or its Undo: the rug as it was, and the choices that it left.
-pub data Step { before: Rug, left: List<Accepted> }
+// A change, such as one to the design or its Undo: the rug as it was, and the choices and the
+// matches that it left.
+pub data Step { before: Rug, left: List<Accepted>, matches_left: List<Match> }
 
 pub fn Step.reopened(self) -> List<Accepted> { @before.accepted.filter(it => not @left.has(it)) }
+
+pub fn Step.ended(self) -> List<Match> { @before.matches.filter(it => not it.is_among(@matches_left)) }
 
 pub fn Rug.new(take order: Order, take design: Design) -> Rug {
   claim result.woven.is_empty() and result.accepted.is_empty()
@@ -148,10 +151,19 @@ pub fn Rug.unpick(edit self, kept: Size) {
     else => @measurement() is none and @gauge() == @order.planned
   }
 
+  // This goes by how the rows are read now. Afterward, a plain twin's last row might pass for the
+  // first of the next band.
+  if not @matches.is_empty() {
+    plan = Plan(self)
+    top = plan.steps.first_items(kept).last().map(step => plan.lines[step].place.band) else 0
+    @matches = plan.matched.filter(it => it.twin < top).map(it => it.as_match(@design))
+  }
+
   @woven.truncate(kept)
   @accepted.retain(it => it.departure.end <= kept)
   @reading.truncate(kept)
   @swaps = @swaps.map(it => Swap { ..it, woven: min(it.woven, kept) })
+  @review_matches()
 }
 
 // Records the length of all the rows that are woven now.
@@ -267,6 +279,11 @@ pub fn Rug.match_band(edit self, id: Int) {
 
 pub fn Rug.release(edit self, id: Int) { @matches.retain(it => it.band != id) }
 
+// Ends the matches that no longer hold, so that none comes back unasked.
+pub fn Rug.review_matches(edit self) {
+  if not @matches.is_empty() { @matches = Plan(self).matched.map(it => it.as_match(@design)) }
+}
+
 pub fn Rug.accept(edit self, accepted: Accepted) {
   spec is_valid = accepted.fits(old @design) and accepted.departure.end <= old @woven.size
   spec is_clear = every earlier in old @accepted {
@@ -376,6 +393,14 @@ pub fn Rug.take_back(edit self, step: Step) {
   @swaps = swaps.moved(@swaps, @design, step.before.design, step.before.swaps)
   (@design, @accepted) = (step.before.design, step.before.accepted)
   @reading = reading_with(step.before, @swaps)
+  @matches = step.matches_back(@matches)
+}
+
+// Those that it ended come back. Any that she has made or released since stay so.
+fn Step.matches_back(self, now: [Match]) -> List<Match> {
+  if now == @matches_left { return @before.matches }
+  @before.matches.filter(it => it.is_among(now) or not it.is_among(@matches_left))
+    + now.filter(it => not it.is_among(@before.matches))
 }
 
 // How an earlier rug's rows are read, once swaps have been made and removed to leave these.

@@ -45,5 +45,11 @@ pub fn Work.carry_out(self, edit rug: Rug) -> Step {
     :take_back(step) => rug.take_back(step)
   }
 
-  Step { before, left: rug.accepted }
+  if self.may_end_a_match() { rug.review_matches() }
+  Step { before, left: rug.accepted, matches_left: rug.matches }
+}
+
+// These others change neither the rows nor what they're aligned with.
+fn Work.may_end_a_match(self) -> Bool {
+  self is not :measure(_) | :set_order(_) | :weigh(_, _) | :match_band(_) | :release(_)
 }
