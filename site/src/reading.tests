@@ -96,3 +96,14 @@ pub fn listed_swaps(tab: BrowserTab) -> List<Text> {
   go_to(tab, "Wool")
   tab.texts(css(".swaps li > div"))
 }
+
+// Presses Match or Release for a band.
+pub fn press_for_band(tab: BrowserTab, verb: Str, number: Int) {
+  go_to(tab, "Chart")
+  tab.click("{verb} band {number}")
+}
+
+pub fn listed_matches(tab: BrowserTab) -> List<Text> {
+  go_to(tab, "Chart")
+  tab.texts(css(".twins div:has(.matched)"))
+}

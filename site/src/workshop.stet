@@ -8,6 +8,7 @@ import ./rules/amendments { Accepted }
 import ./rules/choices
 import ./rules/editing { Edit }
 import ./rules/gauge { Millimeters }
+import ./rules/matches
 import ./rules/outlook
 import ./rules/plan { Plan }
 import ./rules/rug { Clash, Order, Refusal, Rug, Step }
@@ -15,6 +16,7 @@ import ./rules/sample
 import ./rules/weighings { Grams }
 import ./rules/wool { Row, Wool }
 import ./rules/work { HasChanged, Work }
+import ./views/telling
 import ./views/words
 
 // Weeks of weaving mustn't be lost to a crash, which is what this area guards against.
@@ -61,9 +63,11 @@ pub fn refuse(reason: Str) { toasts.show(reason, kind: :error) }
 // app.stet trust it and `set_entry`, so nothing else belongs in either.
 fn save(work: Work) -> Step { @store.change(it => work.carry_out(edit it)) }
 
-// Returns none, having said why, if the work is refused.
-fn carry_out(work: Work) -> Step? {
-  save(work) catch problem {
+const no_longer_fits = "The band can no longer have its twin's repeats."
+
+// Returns none, having said why, if the work is refused. `if_ended` is said if it ends a match.
+fn carry_out(work: Work, if_ended: Str = no_longer_fits) -> Step? {
+  step = save(work) catch problem {
     match problem {
       Refusal(refusal) => refuse(refusal.message)
       Clash(clash) => refuse(clash_message(clash))
@@ -71,6 +75,15 @@ fn carry_out(work: Work) -> Step? {
     }
 
     return none
+  }
+
+  if work is not :release(_) { tell_of_ended(step, if_ended) }
+  step
+}
+
+fn tell_of_ended(step: Step, detail: Str) {
+  for it in matches.twins_in(step.before.design, step.ended()) {
+    toasts.show("{telling.match_name(it, step.before.design)} has ended. {detail}", kind: :warning)
   }
 }
 
@@ -86,6 +99,10 @@ pub fn swap(wool: Wool, stand_in: Wool, first: Int) -> Bool {
 }
 
 pub fn remove_swap(id: Size) { _ = carry_out(:remove_swap(id)) }
+
+pub fn match_band(id: Int) { _ = carry_out(:match_band(id)) }
+
+pub fn release(id: Int) { _ = carry_out(:release(id)) }
 
 // Returns false, having said why, if the rows weren't added.
 pub fn weave(rows: List<Row>) -> Bool {
@@ -144,6 +161,8 @@ fn take_out(seen: Rug, kept: Size) {
 
   if was_unpicked {
     set_painted(none)
+    step = Step { before: seen, left: @rug.accepted, matches_left: @rug.matches }
+    tell_of_ended(step, "No row is woven above its twin.")
   } else {
     toasts.show("The rug has changed, so nothing was unpicked.", kind: :warning)
   }
@@ -178,13 +197,19 @@ fn take_back(step: Step, way_back: Str) -> Step? {
     )
   }
 
+  lost = step.ended().filter(it => not it.is_among(made.matches_left))
+  for it in matches.twins_in(step.before.design, lost) {
+    name = telling.match_name(it, step.before.design)
+    toasts.show("{name} didn't come back, since the rug has changed.", kind: :warning)
+  }
+
   made
 }
 
 // Returns none, having said why, if the change is refused. `way_back` names the button that will
 // take it back.
 fn make_step(work: Work, way_back: Str) -> Step? {
-  step = try carry_out(work)
+  step = try carry_out(work, if_ended: "The design has changed. {way_back} brings it back.")
   count = step.reopened().size
   if count > 0 {
     reopened = count.with_noun("accepted departure", "accepted departures")

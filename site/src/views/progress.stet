@@ -34,6 +34,7 @@ pub view Progress() {
     if is_off_course() and not workshop.plan.remaining().is_empty() {
       <p class="alert warning">
         "The flexible bands can't bring the rug any nearer to its order. Under Design, you can give them more leeway or mark another band flexible."
+        if not workshop.plan.matched.is_empty() { " Under Chart, you can release a match." }
       </p>
     }
   </section>

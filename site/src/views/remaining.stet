@@ -6,6 +6,7 @@ import ../rules/chart { Line }
 import ../rules/notation
 import ../workshop
 import ./knots { Knots }
+import ./matching { MatchMark, Matching }
 import ./telling
 import ./words
 
@@ -16,6 +17,7 @@ pub view Remaining() {
 
   if @bands.is_empty() {
     <p class="empty">"No rows remain."</p>
+    if not workshop.plan.matched.is_empty() { <Matching/> }
   } else {
     <header class="row">
       <p class="lead">
@@ -26,6 +28,7 @@ pub view Remaining() {
       </button>
     </header>
     <Adjustments/>
+    <Matching/>
     <small class="muted">"Rows are written from left to right. {words.wool_key()}"</small>
     <SwapMarks first={0} end={workshop.rug.woven.size}/>
     for band in @bands key band.index { <BandChart band={band}/> }
@@ -103,6 +106,7 @@ view BandChart(band: BandAhead) {
       "{band.index + 1}. {@design.motif_of(band.index).name} "
       <small>{words.row_range(band.first, band.first + height)}</small>
     </h2>
+    <MatchMark band={band.index}/>
     <div class="easel">
       <div style.--knots="{@design.width}">
         <svg class="swatch" viewBox="-2.5 0 {@design.width + 3}.5 {height}" aria-hidden="true">

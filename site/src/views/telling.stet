@@ -2,6 +2,7 @@
 import ../rules/amendments { Change, Choice, Departure }
 import ../rules/chart { Place }
 import ../rules/design { Design }
+import ../rules/matches { Twins }
 import ../rules/outlook { Finding }
 import ../rules/swaps { Placed }
 import ../rules/weighings { Shortage }
@@ -79,6 +80,10 @@ pub fn outcome(choice: Choice, finding: Finding) -> Text {
 
 pub fn shortage(wool: Wool, short: Shortage, woven: Int) -> Text {
   "{wool.label} is {short.grams.with_commas()} g short, and runs out in row {woven + short.ahead + 1}."
+}
+
+pub fn match_name(matched: Twins, design: Design) -> Text {
+  "The match of band {matched.band + 1}, {design.motif_of(matched.band).name},"
 }
 
 pub fn swap(placed: Placed, total_rows: Int) -> Text {
