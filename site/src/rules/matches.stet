@@ -3,8 +3,9 @@ import ./design { Design }
 import ./track { Span, Track }
 
 // The bands are given by their ids, so that a match stays with them when the design changes.
-// `repeats` is how many the twin was last read as having.
-pub data Match { band: Int, twin: Int, repeats: Int }
+// `repeats` is how many the twin was last read as having, and `above` is the position of a woven
+// row that was above it. The rows go on being read that way for as long as no other is simpler.
+pub data Match { band: Int, twin: Int, repeats: Int, above: Int }
 
 // Whether one of these is for the same two bands.
 pub fn Match.is_among(self, matches: [Match]) -> Bool {
@@ -12,14 +13,15 @@ pub fn Match.is_among(self, matches: [Match]) -> Bool {
 }
 
 // A match, with its bands given by their positions in a design.
-pub data Twins { band: Size, twin: Size, repeats: Int }
+pub data Twins { band: Size, twin: Size, repeats: Int, above: Int }
 
 // The matches whose bands are still twins in this design, and the same way round.
 pub fn twins_in(design: Design, matches: [Match]) -> List<Twins> {
   matches.filter_map(it => {
     band = try design.bands.find_where(other => other.id == it.band)
     twin = try lower_twin(design, band)
-    if design.bands[twin].id == it.twin { Twins { band, twin, repeats: it.repeats } } else { none }
+    if design.bands[twin].id != it.twin { return none }
+    Twins { band, twin, repeats: it.repeats, above: it.above }
   })
 }
 
@@ -29,7 +31,12 @@ pub fn lower_twin(design: Design, band: Int) -> Size? {
 }
 
 pub fn Twins.as_match(self, design: Design) -> Match {
-  Match { band: design.bands[@band].id, twin: design.bands[@twin].id, repeats: @repeats }
+  Match {
+    band: design.bands[@band].id,
+    twin: design.bands[@twin].id,
+    repeats: @repeats,
+    above: @above,
+  }
 }
 
 // Whether these leave a band free to have this many repeats.
@@ -45,8 +52,8 @@ pub fn can_hold(matched: [Twins], track: Track, path: [Int]) -> Bool {
 }
 
 fn Twins.can_hold(self, track: Track, path: [Int], spans: [Span]) -> Bool {
-  top = path.last() else return false
-  track.lines[top].place.band > @twin
+  step = path.get(@above) else return false
+  track.lines[step].place.band > @twin
     and spans[@twin].least <= @repeats <= spans[@twin].most
     and spans[@band].least <= @repeats <= spans[@band].most
 }
@@ -57,10 +64,11 @@ pub fn holding(sought: [Twins], track: Track, paths: [List<Int>]) -> List<Twins>
   if paths.any(path => can_hold(sought, track, path)) { return sought }
   ways = paths.map(path => {
     spans = track.spans(path)
-    sought
-      .map(it => Twins { ..it, repeats: spans[it.twin].least })
-      .filter(it => it.can_hold(track, path, spans))
+    sought.filter_map(it => {
+      followed = Twins { ..it, repeats: spans[it.twin].least, above: path.size - 1 }
+      [it, followed].first_where(one => one.can_hold(track, path, spans))
+    })
   })
 
-  ways.min_by(way => (-way.size, way.count(it => not sought.has(it)))) else []
+  ways.min_by(way => (-way.size, way.count(it => not allow(sought, it.band, it.repeats)))) else []
 }

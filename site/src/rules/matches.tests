@@ -125,12 +125,13 @@ test "matches are saved, and one from a damaged file is marked only if it holds"
   saved = json.encode(rug)
   expect json.decode<Rug>(saved) == rug
   (written, shown) = each(
-    (`"band":7,"twin":5,"repeats":-3`, [(8, 6, 5)].list()),
-    (`"band":7,"twin":3,"repeats":5`, []),
-    (`"band":5,"twin":7,"repeats":5`, []),
-    (`"band":99,"twin":5,"repeats":5`, []),
+    (`"band":7,"twin":5,"repeats":-3,"above":72`, [(8, 6, 5)].list()),
+    (`"band":7,"twin":5,"repeats":5,"above":-1`, [(8, 6, 5)]),
+    (`"band":7,"twin":3,"repeats":5,"above":72`, []),
+    (`"band":5,"twin":7,"repeats":5,"above":72`, []),
+    (`"band":99,"twin":5,"repeats":5,"above":72`, []),
   )
 
-  damaged = saved.replace(`"band":7,"twin":5,"repeats":5`, written)
+  damaged = saved.replace(`"band":7,"twin":5,"repeats":5,"above":72`, written)
   expect damaged != saved and matches_of(json.decode<Rug>(damaged)) == shown
 }

@@ -264,7 +264,8 @@ pub fn Rug.match_band(edit self, id: Int) {
   plan = Plan(self)
   if (plan.reached()?.band else 0) <= twin { fail Refusal.twin_not_left }
 
-  (made, limits) = (Twins { band, twin, repeats: plan.counts[twin] }, @design.bands[band])
+  made = Twins { band, twin, repeats: plan.counts[twin], above: @woven.size - 1 }
+  limits = @design.bands[band]
   if not (limits.least() <= made.repeats <= limits.most()) {
     fail if limits.leeway is none { Refusal.not_flexible } else { Refusal.outside_limits }
   }

@@ -11,7 +11,7 @@ import ./work { Work }
 
 // Swaps a wool that the rug has for any other, near the row at `near` if it can. Returns its first
 // row.
-fn swap_at_random(edit rug: Rug, near: Int, seed: Int) -> Int? {
+pub fn swap_at_random(edit rug: Rug, near: Int, seed: Int) -> Int? {
   var rng = random.new(seed)
   rows = rug.woven + Plan(rug).remaining_rows()
   first = near + [0, 0, 1, 2, 3, rng.below(40)][rng.below(6)]

@@ -2,6 +2,7 @@
 // with shortcuts past the repeats that a flexible band can do without.
 import ./chart { Cell, Line, Place }
 import ./heights
+import ./matches { Twins }
 import ./readings { Hold, Pin }
 import ./room
 import ./rug { Rug }
@@ -85,10 +86,11 @@ pub fn Track.new(rug: Rug) -> Track {
   proof heights.are_in_order(lines, rug, longest)
   stretches = List.filled_by(rug.design.bands.size, band => stretch_of(rug, band, lines))
   var shortcuts = List<Shortcut?>.filled(lines.size, none)
+  sought = matches.twins_in(rug.design, rug.matches)
   for band, stretch in stretches {
     for repeats in stretch.least..stretch.most {
       from = start_of(lines, band, repeats - stretch.tail)
-      strain = rug.design.strain_of(band, repeats) - rug.design.strain_of(band, stretch.most)
+      strain = strain_of(rug, sought, band, repeats) - strain_of(rug, sought, band, stretch.most)
       if from < stretch.tail_start {
         shortcuts[from] = Shortcut { to: stretch.tail_start, strain }
       }
@@ -115,6 +117,14 @@ pub fn Track.new(rug: Rug) -> Track {
     owed: hold?.owed else [],
     swaps: rug.swaps,
   }
+}
+
+// This is more than all the bands of a design can be strained.
+const unmatching = 1_000_000_000
+
+// Where neighboring bands share rows, the woven ones are divided so as to keep a match if they can.
+fn strain_of(rug: Rug, sought: [Twins], band: Int, repeats: Int) -> Int {
+  rug.design.strain_of(band, repeats) + if matches.allow(sought, band, repeats) { 0 } else { unmatching }
 }
 
 fn tied_for(rug: Rug, cell: Cell) -> List<Row?> {
