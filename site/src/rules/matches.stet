@@ -1,5 +1,7 @@
 // A match gives a band as many repeats as were woven of its twin, which is lower in the rug.
 import ./design { Design }
+import ./rug { Rug }
+import ./shortening
 import ./track { Span, Track }
 
 // The bands are given by their ids, so that a match stays with them when the design changes.
@@ -15,8 +17,42 @@ pub fn Match.is_among(self, matches: [Match]) -> Bool {
 // A match, with its bands given by their positions in a design.
 pub data Twins { band: Size, twin: Size, repeats: Int, above: Int }
 
+// Whether these are a band and its lower twin, which the weaver has matched.
+pub spec fn Twins.is_for(self, design: Design, matches: [Match]) -> Bool {
+  @twin < @band < design.bands.size and @twin == design.twin_of(@band) and any it in matches {
+    it.band == design.bands[@band].id and it.twin == design.bands[@twin].id
+  }
+}
+
+// Whether a reading of the woven rows and these counts keep every one of the matches.
+pub spec fn are_kept(matched: [Twins], track: Track, path: [Int], counts: [Int]) -> Bool {
+  every it in matched {
+    it.is_left(track, path)
+      and counts.get(it.band) == it.repeats
+      and counts.get(it.twin) == it.repeats
+  }
+}
+
+// Whether these are all of the rug's matches, if this reading leaves any way to keep them all.
+pub spec fn loses_none(matched: [Twins], rug: Rug, track: Track, path: [Int]) -> Bool {
+  sought = twins_in(rug.design, rug.matches)
+  every counts: List<Int> {
+    if shortening.are_open(rug, track, path, counts) and are_kept(sought, track, path, counts) {
+      matched == sought
+    }
+  }
+}
+
+spec fn Twins.is_left(self, track: Track, path: [Int]) -> Bool {
+  step = path.get(@above) else return false
+  line = track.lines.get(step) else return false
+  line.place.band > @twin
+}
+
 // The matches whose bands are still twins in this design, and the same way round.
 pub fn twins_in(design: Design, matches: [Match]) -> List<Twins> {
+  claim every it in result { it.is_for(design, matches) }
+
   matches.filter_map(it => {
     band = try design.bands.find_where(other => other.id == it.band)
     twin = try lower_twin(design, band)
@@ -46,6 +82,20 @@ pub fn allow(matched: [Twins], band: Int, repeats: Int) -> Bool {
 
 // Whether they can all be kept if the woven rows take the lines in `path`.
 pub fn can_hold(matched: [Twins], track: Track, path: [Int]) -> Bool {
+  claim if result {
+    every it in matched { it.is_left(track, path) }
+  }
+
+  claim every rug: Rug {
+    every counts: List<Int> {
+      if track.is_for(rug)
+          and shortening.are_open(rug, track, path, counts)
+          and are_kept(matched, track, path, counts) {
+        result
+      }
+    }
+  }
+
   if matched.is_empty() { return true }
   spans = track.spans(path)
   matched.all(it => it.can_hold(track, path, spans))
@@ -58,9 +108,14 @@ fn Twins.can_hold(self, track: Track, path: [Int], spans: [Span]) -> Bool {
     and spans[@band].least <= @repeats <= spans[@band].most
 }
 
-// The most of these that any reading of the woven rows can keep. If the twin is now read as having
+// The most matches that any reading of the woven rows can keep. If the twin is now read as having
 // other repeats, its match follows. The order has no say, so a measurement can't end a match.
-pub fn holding(sought: [Twins], track: Track, paths: [List<Int>]) -> List<Twins> {
+pub fn holding(rug: Rug, track: Track, paths: [List<Int>]) -> List<Twins> {
+  proved require track.is_for(rug)
+  claim every it in result { it.is_for(rug.design, rug.matches) }
+  claim every path in paths { loses_none(result, rug, track, path) }
+
+  sought = twins_in(rug.design, rug.matches)
   if paths.any(path => can_hold(sought, track, path)) { return sought }
   ways = paths.map(path => {
     spans = track.spans(path)

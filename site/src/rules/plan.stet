@@ -86,24 +86,36 @@ pub fn Plan.new(rug: Rug) -> Plan {
   spec readings = align.best_paths(on_track, rug.woven)
   claim any path in readings { result.follows(rug, on_track, path) }
 
-  // However the woven rows are read, no repeats that are still open bring the rug nearer to its
-  // ordered length.
-  claim every path in readings { is_nearest(result.total_rows(), rug, on_track, path) }
+  // However the woven rows are read, no repeats that are still open and that keep the matches bring
+  // the rug nearer to its ordered length.
+  claim every path in readings {
+    is_nearest(result.total_rows(), rug, on_track, result.matched, path)
+  }
+
   claim result.steps.size == rug.woven.size or on_track.lines.is_empty()
 
   // It has each of the rug's swaps, and no other.
   claim is_permutation(result.swaps.map(it => it.swap), rug.swaps)
 
+  // A band is marked only if she has matched it and woven above its twin, and it has as many
+  // repeats.
+  claim every it in result.matched {
+    it.is_for(rug.design, rug.matches)
+      and result.counts[it.band] == result.counts[it.twin] == it.repeats
+      and any step in result.steps { result.lines[step].place.band > it.twin }
+  }
+
+  // None is left out if there's any way to keep them all.
+  claim every path in readings { matches.loses_none(result.matched, rug, on_track, path) }
+
   track = Track(rug)
   options = List.filled_by(rug.design.bands.size, band => options_for(rug, band))
   paths = align.best_paths(track, rug.woven)
-  matched = matches.holding(matches.twins_in(rug.design, rug.matches), track, paths)
-  fitting = paths.filter(path => matches.can_hold(matched, track, path))
-  openings = fitting.map(path => opening_after(rug, track, options, matched, path))
-  best = best_of(rug, openings)
+  matched = matches.holding(rug, track, paths)
+  best = best_keeping(rug, track, options, matched, paths)
   counts = best.picks.map(pick => pick.repeats)
   dropped = dropped_rows(options, best.picks)
-  proof picks_are_open(rug, track, options, best.opening, best.picks, dropped)
+  proof picks_are_open(rug, track, options, matched, best.opening, best.picks, dropped)
   cells = chart.lay_out(rug, counts)
   proof keeps_every_echo(rug, track, best.opening.path, counts, cells)
   proof heights.lines_are_placed(cells, rug, counts)
@@ -111,11 +123,7 @@ pub fn Plan.new(rug: Rug) -> Plan {
   proof heights.are_in_order(lines, rug, counts)
   steps = steps_in(rug, track, best.opening.path, counts, dropped, lines)
 
-  spec total = steps.size + track.owed.size + lines.size - ((steps.last() else -1) + 1)
-  proof comes_to_its_picks(rug, track, best, counts, lines, steps)
-  prove every at, path in fitting { is_nearest(total, rug, track, path) } by {
-    all_were_tried(rug, track, openings[at], total)
-  }
+  proof comes_to_its_picks(rug, track, matched, best, counts, lines, steps)
 
   tails = track.stretches.map(stretch => stretch.tail)
   placed = swaps.placed(rug.swaps, spots_of(lines, steps, track.owed.size))
@@ -158,10 +166,12 @@ pub spec fn Plan.follows(self, rug: Rug, track: Track, path: [Int]) -> Bool {
     and are_steps_for(@steps, @lines, rug, track, path, @counts)
 }
 
-// Whether no counts that this reading leaves open come nearer to the order than `rows` rows do.
-spec fn is_nearest(rows: Int, rug: Rug, track: Track, path: [Int]) -> Bool {
+// Whether no counts that this reading and the matches leave open come nearer to the order than
+// `rows` rows do.
+spec fn is_nearest(rows: Int, rug: Rug, track: Track, matched: [Twins], path: [Int]) -> Bool {
   every counts: List<Int> {
-    if shortening.are_open(rug, track, path, counts) {
+    if shortening.are_open(rug, track, path, counts)
+        and matches.are_kept(matched, track, path, counts) {
       fit.miss(rows, rug.gauge(), rug.order.length) <= fit.miss(
         shortening.finished_rows(rug, track, path, counts),
         rug.gauge(),
@@ -225,9 +235,15 @@ fn options_for(rug: Rug, index: Size) -> List<Option> {
   })
 }
 
-fn opening_after(rug: Rug, track: Track, options: [List<Option>], matched: [Twins], path: List<Int>) -> Opening {
+fn opening_after(
+  rug: Rug,
+  track: Track,
+  options: [List<Option>],
+  matched: [Twins],
+  path: List<Int>,
+) -> Opening {
   proved require track.is_for(rug) and are_all_options(options, rug)
-  claim result.path == path and result.is_for(rug, track)
+  claim result.path == path and result.is_for(rug, track, matched)
 
   spans = track.spans(path)
   open = List.filled_by(options.size, band => {
@@ -239,7 +255,8 @@ fn opening_after(rug: Rug, track: Track, options: [List<Option>], matched: [Twin
 
   prove every band, choices in open {
     every repeats: Int {
-      if shortening.is_open(rug, track, path, band, repeats) {
+      if shortening.is_open(rug, track, path, band, repeats)
+          and matches.allow(matched, band, repeats) {
         choices.has(options[band][repeats - rug.design.bands[band].least()])
       }
     }
@@ -251,7 +268,7 @@ fn opening_after(rug: Rug, track: Track, options: [List<Option>], matched: [Twin
   lines_done = if path.last() is some(step) { track.shorten(step, dropped) + 1 } else { 0 }
   opening = Opening { path, spans, open, extra_rows: path.size + track.owed.size - lines_done }
   spec shortest = picks.map(pick => pick.repeats)
-  proof picks_are_open(rug, track, options, opening, picks, dropped)
+  proof picks_are_open(rug, track, options, matched, opening, picks, dropped)
   prove lines_done == shortening.lines_done(rug, track, path, shortest) by {
     if path.last() is some(top) {
       shortening.keeps_its_line(rug, track, path, shortest, dropped, top)
@@ -267,6 +284,36 @@ fn opening_after(rug: Rug, track: Track, options: [List<Option>], matched: [Twin
   }
 
   opening
+}
+
+// The best that can be made of the readings that keep these matches.
+fn best_keeping(
+  rug: Rug,
+  track: Track,
+  options: [List<Option>],
+  matched: [Twins],
+  paths: [List<Int>],
+) -> Candidate {
+  proved require track.is_for(rug) and are_all_options(options, rug)
+  proved require every it in matched { it.twin < it.band < options.size }
+  spec counts = result.picks.map(pick => pick.repeats)
+  spec rows = result.opening.extra_rows + result.picks.sum(pick => pick.rows)
+  claim paths.has(result.opening.path)
+    and result.opening.is_for(rug, track, matched)
+    and result.is_sound(rug)
+  claim every band, span in result.opening.spans { span.least <= counts[band] <= span.most }
+  claim matches.are_kept(matched, track, result.opening.path, counts)
+  claim every path in paths { is_nearest(rows, rug, track, matched, path) }
+
+  fitting = paths.filter(path => matches.can_hold(matched, track, path))
+  openings = fitting.map(path => opening_after(rug, track, options, matched, path))
+  best = best_of(rug, openings)
+  spec total = best.opening.extra_rows + best.picks.sum(pick => pick.rows)
+  prove every at, path in fitting { is_nearest(total, rug, track, matched, path) } by {
+    all_were_tried(rug, track, matched, openings[at], total)
+  }
+
+  best
 }
 
 // A long stretch of identical rows can be read in hundreds of ways. So the likeliest are tried

@@ -69,6 +69,10 @@ pub type Rug {
   claim every method except [swap, remove_swap, weave, redesign, take_back] {
     @swaps.map(it => it.start) == (old @swaps).map(it => it.start)
   }
+  // A match comes only from Match or Undo, and goes only if it's released or no longer holds.
+  claim every method except [match_band, release, review_matches, unpick, take_back] {
+    @matches == old @matches
+  }
   // Nothing that's done to a rug brings two of its echoes into a clash. Undo has its own claim.
   claim every method except [take_back] {
     if clashes.are_compatible(old @design, old @accepted) {
@@ -104,7 +108,9 @@ pub data Step { before: Rug, left: List<Accepted>, matches_left: List<Match> }
 
 pub fn Step.reopened(self) -> List<Accepted> { @before.accepted.filter(it => not @left.has(it)) }
 
-pub fn Step.ended(self) -> List<Match> { @before.matches.filter(it => not it.is_among(@matches_left)) }
+pub fn Step.ended(self) -> List<Match> {
+  @before.matches.filter(it => not it.is_among(@matches_left))
+}
 
 pub fn Rug.new(take order: Order, take design: Design) -> Rug {
   claim result.woven.is_empty() and result.accepted.is_empty()
@@ -143,6 +149,8 @@ pub fn Rug.unpick(edit self, kept: Size) {
   claim @woven == (old @woven)[..min(kept, old @woven.size)]
   claim every it in old @accepted { @accepted.has(it) == (it.departure.end <= kept) }
 
+  claim every it in @matches { it.is_among((old self).matches_below(kept)) }
+
   // A measurement stays while any row does.
   claim match old @measurement() {
     some(was) if kept > 0 => {
@@ -151,19 +159,30 @@ pub fn Rug.unpick(edit self, kept: Size) {
     else => @measurement() is none and @gauge() == @order.planned
   }
 
-  // This goes by how the rows are read now. Afterward, a plain twin's last row might pass for the
-  // first of the next band.
-  if not @matches.is_empty() {
-    plan = Plan(self)
-    top = plan.steps.first_items(kept).last().map(step => plan.lines[step].place.band) else 0
-    @matches = plan.matched.filter(it => it.twin < top).map(it => it.as_match(@design))
-  }
-
+  @matches = @matches_below(kept)
   @woven.truncate(kept)
   @accepted.retain(it => it.departure.end <= kept)
   @reading.truncate(kept)
   @swaps = @swaps.map(it => Swap { ..it, woven: min(it.woven, kept) })
   @review_matches()
+}
+
+// The matches that have one of the first `kept` rows above their twin. It goes by how the rows are
+// read now, since afterward a plain twin's last row might pass for the first of the next band.
+fn Rug.matches_below(self, kept: Size) -> List<Match> {
+  claim every it in result {
+    charted = Plan(self)
+    any was in charted.matched {
+      it == was.as_match(@design) and any row, step in charted.steps {
+        row < kept and charted.lines[step].place.band > was.twin
+      }
+    }
+  }
+
+  if @matches.is_empty() { return [] }
+  plan = Plan(self)
+  top = plan.lines[plan.steps.first_items(kept).last() else return []].place.band
+  plan.matched.filter(it => it.twin < top).map(it => it.as_match(@design))
 }
 
 // Records the length of all the rows that are woven now.
@@ -258,6 +277,18 @@ pub fn Rug.remove_swap(edit self, id: Size) {
 
 // Gives the band with this id as many repeats as its twin has.
 pub fn Rug.match_band(edit self, id: Int) {
+  claim if succeeds { @releases_to(old self, id) } else { identical(self, old self) }
+
+  // The twin keeps the repeats that it had, and the other matches are still marked.
+  spec charted = Plan(old self)
+  claim if succeeds {
+    Plan(self).matched.last() is some(made)
+      and Plan(self).matched == charted.matched + [made]
+      and @design.bands[made.band].id == id
+      and made.repeats == charted.counts[made.twin]
+      and any step in charted.steps { charted.lines[step].place.band > made.twin }
+  }
+
   band = @design.bands.find_where(it => it.id == id) else fail Refusal.not_in_design
   twin = matches.lower_twin(@design, band) else fail Refusal.no_lower_twin
   if @matches.any(it => it.band == id) { fail Refusal.is_matched }
@@ -278,11 +309,28 @@ pub fn Rug.match_band(edit self, id: Int) {
   @matches = tried.matches
 }
 
-pub fn Rug.release(edit self, id: Int) { @matches.retain(it => it.band != id) }
+pub fn Rug.release(edit self, id: Int) {
+  claim (old self).releases_to(self, id)
+
+  @matches.retain(it => it.band != id)
+}
+
+// Whether another rug is just this one without the match of the band that has this id.
+pub spec fn Rug.releases_to(self, other: Rug, id: Int) -> Bool {
+  other == Rug { ..self, matches: other.matches }
+    and other.matches == @matches.filter(it => it.band != id)
+}
 
 // Ends the matches that no longer hold, so that none comes back unasked.
 pub fn Rug.review_matches(edit self) {
-  if not @matches.is_empty() { @matches = Plan(self).matched.map(it => it.as_match(@design)) }
+  claim identical(self, Rug { ..old self, matches: @matches })
+  claim every it in @matches { it.is_among(old @matches) }
+  claim (old @matches).is_empty()
+    or @matches == Plan(old self).matched.map(it => it.as_match(@design))
+
+  if not @matches.is_empty() {
+    @matches = Plan(self).matched.map(it => it.as_match(@design))
+  }
 }
 
 pub fn Rug.accept(edit self, accepted: Accepted) {
@@ -373,6 +421,7 @@ pub fn Rug.take_back(edit self, step: Step) {
         weighings: @weighings,
         swaps: @swaps,
         swaps_made: @swaps_made,
+        matches: if old @matches == step.matches_left { step.before.matches } else { @matches },
         reading: if swaps.are_same(@swaps, step.before.swaps) {
           step.before.reading
         } else {
@@ -380,6 +429,10 @@ pub fn Rug.take_back(edit self, step: Step) {
         },
       }
   }
+
+  // It loses no match that she has made since, and brings back none but those that the step ended.
+  claim every it in old @matches { it.is_among(step.matches_left) or it.is_among(@matches) }
+  claim every it in @matches { it.is_among(old @matches) or step.ended().has(it) }
 
   // It brings back no clash but one that was there, as in a rug from the first release.
   claim if clashes.are_compatible(old @design, old @accepted)

@@ -124,7 +124,8 @@ const unmatching = 1_000_000_000
 
 // Where neighboring bands share rows, the woven ones are divided so as to keep a match if they can.
 fn strain_of(rug: Rug, sought: [Twins], band: Int, repeats: Int) -> Int {
-  rug.design.strain_of(band, repeats) + if matches.allow(sought, band, repeats) { 0 } else { unmatching }
+  rug.design.strain_of(band, repeats)
+    + if matches.allow(sought, band, repeats) { 0 } else { unmatching }
 }
 
 fn tied_for(rug: Rug, cell: Cell) -> List<Row?> {

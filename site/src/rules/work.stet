@@ -27,6 +27,16 @@ pub data HasChanged {}
 
 pub fn Work.carry_out(self, edit rug: Rug) -> Step {
   claim rug.woven.starts_with(old rug.woven)
+  claim if self is :measure(_) | :set_order(_) { rug.matches == old rug.matches }
+
+  // So releasing a match straight after making it leaves the very same rug, with the same chart.
+  claim if self is :match_band(id) and succeeds { rug.releases_to(old rug, id) }
+  claim if self is :release(id) { succeeds and (old rug).releases_to(rug, id) }
+
+  // The page is given every match that goes, to tell her of it.
+  claim if succeeds {
+    every it in old rug.matches { it.is_among(rug.matches) or result.ended().has(it) }
+  }
 
   before = copy rug
   match self {
@@ -45,7 +55,7 @@ pub fn Work.carry_out(self, edit rug: Rug) -> Step {
     :take_back(step) => rug.take_back(step)
   }
 
-  if self.may_end_a_match() { rug.review_matches() }
+  if @may_end_a_match() { rug.review_matches() }
   Step { before, left: rug.accepted, matches_left: rug.matches }
 }
 

@@ -18,23 +18,32 @@ spec fn are_all_options(options: [List<Option>], rug: Rug) -> Bool {
     and every band, ways in options { are_options(ways, rug, band) }
 }
 
-// Whether each band has an option for just the numbers of repeats that are open.
-spec fn are_open_options(open: [List<Option>], rug: Rug, track: Track, path: [Int]) -> Bool {
+// Whether each band has an option for just the numbers of repeats that are open, and that the
+// matches allow.
+spec fn are_open_options(
+  open: [List<Option>],
+  rug: Rug,
+  track: Track,
+  matched: [Twins],
+  path: [Int],
+) -> Bool {
   open.size == rug.design.bands.size and every band, choices in open {
     (every option in choices {
       has_true_rows(option, rug, band)
         and shortening.is_open(rug, track, path, band, option.repeats)
+        and matches.allow(matched, band, option.repeats)
     })
       and every repeats: Int {
-        if shortening.is_open(rug, track, path, band, repeats) {
+        if shortening.is_open(rug, track, path, band, repeats)
+            and matches.allow(matched, band, repeats) {
           any option in choices { option.repeats == repeats }
         }
       }
   }
 }
 
-spec fn Opening.is_for(self, rug: Rug, track: Track) -> Bool {
-  are_open_options(@open, rug, track, @path)
+spec fn Opening.is_for(self, rug: Rug, track: Track, matched: [Twins]) -> Bool {
+  are_open_options(@open, rug, track, matched, @path)
     and @spans.size == @open.size
     and (every band, choices in @open {
       every option in choices { @spans[band].least <= option.repeats <= @spans[band].most }
@@ -71,11 +80,13 @@ proof fn picks_are_open(
   rug: Rug,
   track: Track,
   options: [List<Option>],
+  matched: [Twins],
   opening: Opening,
   picks: [Option],
   dropped: [Int],
 ) {
-  require are_all_options(options, rug) and are_open_options(opening.open, rug, track, opening.path)
+  require are_all_options(options, rug)
+    and are_open_options(opening.open, rug, track, matched, opening.path)
   require fit.is_choice(picks, opening.open) and dropped.size == picks.size
   require every band, lost in dropped {
     lost == options[band][options[band].size - 1].rows - picks[band].rows
@@ -101,12 +112,14 @@ proof fn picks_add_up(rug: Rug, picks: [Option], counts: [Int], bands: Int) {
 proof fn counts_were_tried(
   rug: Rug,
   track: Track,
+  matched: [Twins],
   opening: Opening,
   distance: Int,
   counts: List<Int>,
 ) {
-  require opening.is_for(rug, track) and opening.is_no_nearer(rug, distance)
+  require opening.is_for(rug, track, matched) and opening.is_no_nearer(rug, distance)
   require shortening.are_open(rug, track, opening.path, counts)
+  require matches.are_kept(matched, track, opening.path, counts)
   claim distance <= fit.miss(
     shortening.finished_rows(rug, track, opening.path, counts),
     rug.gauge(),
@@ -131,15 +144,16 @@ proof fn half_a_row_is_nearest(rug: Rug, known: Candidate, opening: Opening) {
   claim opening.is_no_nearer(rug, known.distance)
 }
 
-proof fn all_were_tried(rug: Rug, track: Track, opening: Opening, rows: Int) {
+proof fn all_were_tried(rug: Rug, track: Track, matched: [Twins], opening: Opening, rows: Int) {
   spec distance = fit.miss(rows, rug.gauge(), rug.order.length)
 
-  require opening.is_for(rug, track) and opening.is_no_nearer(rug, distance)
+  require opening.is_for(rug, track, matched) and opening.is_no_nearer(rug, distance)
 
-  claim is_nearest(rows, rug, track, opening.path)
+  claim is_nearest(rows, rug, track, matched, opening.path)
 
   prove every counts: List<Int> {
-    if shortening.are_open(rug, track, opening.path, counts) {
+    if shortening.are_open(rug, track, opening.path, counts)
+        and matches.are_kept(matched, track, opening.path, counts) {
       distance <= fit.miss(
         shortening.finished_rows(rug, track, opening.path, counts),
         rug.gauge(),
@@ -147,7 +161,7 @@ proof fn all_were_tried(rug: Rug, track: Track, opening: Opening, rows: Int) {
       )
     }
   } by {
-    counts_were_tried(rug, track, opening, distance, counts)
+    counts_were_tried(rug, track, matched, opening, distance, counts)
   }
 }
 
@@ -155,6 +169,7 @@ proof fn all_were_tried(rug: Rug, track: Track, opening: Opening, rows: Int) {
 proof fn comes_to_its_picks(
   rug: Rug,
   track: Track,
+  matched: [Twins],
   best: Candidate,
   counts: List<Int>,
   lines: [Line],
@@ -162,7 +177,7 @@ proof fn comes_to_its_picks(
 ) {
   spec path = best.opening.path
 
-  require best.opening.is_for(rug, track) and best.is_sound(rug)
+  require best.opening.is_for(rug, track, matched) and best.is_sound(rug)
   require counts == best.picks.map(pick => pick.repeats)
     and shortening.are_open(rug, track, path, counts)
   require lines.size == heights.of_bands(rug, counts, counts.size)
