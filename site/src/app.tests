@@ -5,7 +5,8 @@ import ./rules/gauge { Gauge }
 import ./rules/rug { Order, Rug }
 import ./rules/wool { Row, Wool }
 import ./reading {
-  drawn_rows, figures, go_to, listed_swaps, measure, open_with, stocks, swap, weigh,
+  drawn_rows, figures, go_to, listed_matches, listed_swaps, measure, open_with, press_for_band,
+  stocks, swap, weigh,
 }
 import ./rules/helpers { diamond, ground, hem, rug_with, sampler, wave }
 
@@ -60,6 +61,7 @@ test "every tab fits a phone" {
   tab = open_tab("/")
   weigh(tab, "Madder", "150")
   swap(tab, "Nila blue", "Charcoal", 80)
+  press_for_band(tab, "Match", 8)
   tab.resize(390, 800)
   for label in ["Departures", "Weave", "Compare", "Chart", "Wool", "Design"] {
     go_to(tab, label)
@@ -75,7 +77,7 @@ test "random use never breaks the page" {
 }
 
 // The widest and longest design, with 250 distinct rows, woven nearly to its end with many slips.
-fn largest_rug() -> Rug {
+fn largest_rug(has_twins: Bool = false) -> Rug {
   var rng = random.new(1)
   motifs = List.filled_by(25, index => Motif {
     name: "Motif {index}",
@@ -83,7 +85,13 @@ fn largest_rug() -> Rug {
   })
 
   leeway = Leeway { least: 1, most: 4 }
-  bands = List.filled_by(25, id => Band { id, motif: id, repeats: 3, leeway })
+  bands = List.filled_by(25, id => Band {
+    id,
+    motif: if has_twins { min(id, 24 - id) } else { id },
+    repeats: 3,
+    leeway,
+  })
+
   design = Design(160, motifs, bands) catch flaw { panic("{flaw.message}") }
   var rug =
     Rug(Order { name: "Large", length: 7500, planned: Gauge { rows: 1, length: 10 } }, design)
@@ -116,4 +124,15 @@ test "the largest rug can have its wool weighed and swapped" {
   expect figures(tab)[1] == "702 of 750 rows" and listed_swaps(tab).size == 2
   go_to(tab, "Departures")
   expect tab.count(css(".finding")) == 51
+}
+
+test "the largest rug can have every band matched that has a lower twin" {
+  set_time_limit(3m)
+  var rug = largest_rug(has_twins: true)
+  for id in 13..24 { rug.match_band(id) }
+  tab = open_with(rug)
+  press_for_band(tab, "Match", 25)
+  go_to(tab, "Weave")
+  for label in ["Add row 701", "Add row 702", "Unpick the last row", "Unpick"] { tab.click(label) }
+  expect figures(tab)[1] == "701 of 750 rows" and listed_matches(tab).size == 12
 }

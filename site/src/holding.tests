@@ -2,7 +2,9 @@
 import json
 import test_tabs { BrowserTab, css, open_tab }
 import ./controls { Drafting, busy_rug }
-import ./reading { choose, enter, figures, go_to, measure, open_with, outcomes, swap, weigh }
+import ./reading {
+  choose, enter, figures, go_to, measure, open_with, outcomes, press_for_band, swap, weigh,
+}
 import ./rules/rug { Rug }
 
 with test_tabs
@@ -54,6 +56,8 @@ type Control =
   | scales
   | swap
   | remove_swap
+  | match_band
+  | release
 
 // Returns how many rows it adds.
 fn Control.use(self, tab: BrowserTab) -> Int {
@@ -72,6 +76,11 @@ fn Control.use(self, tab: BrowserTab) -> Int {
     :remove_swap => {
       swap(tab, "Teal", "Henna", 23)
       tab.click(css(".swaps button"))
+    }
+    :match_band => press_for_band(tab, "Match", 7)
+    :release => {
+      for number in [6, 7] { press_for_band(tab, "Match", number) }
+      press_for_band(tab, "Release", 6)
     }
     :add_row => {
       for label in ["Shift left", "Add row 25"] { tab.click(label) }

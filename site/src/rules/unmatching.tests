@@ -35,7 +35,13 @@ test "a match ends with the last row above its twin, and weaving doesn't bring i
   expect rug.matches.is_empty()
 }
 
-test "it ends there even if the twin's last row could pass for the next band's first" {
+test "a match lasts while one row is above its twin, though that row is shifted" {
+  var rug = matched(sample.half_woven(), [8])
+  rug.unpick(65)
+  expect matches_of(rug) == [(8, 6, 5)]
+}
+
+test "a match ends even if the twin's last row could pass for the next band's first" {
   var rug = matched(azilal_rug(azilal[..20]), [12])
   rug.unpick(13)
   expect matches_of(rug) == [(12, 2, 6)]
