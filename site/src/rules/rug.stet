@@ -149,6 +149,7 @@ pub fn Rug.unpick(edit self, kept: Size) {
   claim @woven == (old @woven)[..min(kept, old @woven.size)]
   claim every it in old @accepted { @accepted.has(it) == (it.departure.end <= kept) }
 
+  // A match stays only if one of the rows that are kept was above its twin.
   claim every it in @matches { it.is_among((old self).matches_below(kept)) }
 
   // A measurement stays while any row does.

@@ -161,6 +161,16 @@ test "a match outlasts weaving and unpicking, until no row is left above its twi
   expect listed_matches(tab).is_empty()
 }
 
+test "the page names each of the matches that end at once" {
+  tab = open_tab("/")
+  for number in 8..=13 { press_for_band(tab, "Match", number) }
+  go_to(tab, "Departures")
+  choose(tab, 1, "Unpick to here")
+  tab.click("Unpick")
+  expect notices(tab).size == 6 and listed_matches(tab).is_empty()
+  expect tab.is_visible("{has_ended} No row is woven above its twin.")
+}
+
 fn press_in_design(tab: BrowserTab, label: Str) {
   go_to(tab, "Design")
   tab.click(label)
