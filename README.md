@@ -88,7 +88,7 @@ changes the design.
   also ends once the band can't have its twin's repeats, as when you weave it longer or shorter. The
   page tells you each time.
 - Undo and Redo bring back a match that the change ended, when they would bring back a choice. They
-  keep one that you've made since, if it can still hold, and bring back none that you've released.
+  bring back no other, and keep one that you've made since if it can still hold.
 
 The rug is saved in the browser as you go, with its weighings, swaps and matches, and so are rows
 that you've typed or painted and not yet added. The page holds one rug at a time, and **Save a copy**
@@ -111,10 +111,12 @@ These are proved, for every rug. A proof says nothing of a call that panics. The
   first two take no other choice with them. Which ones a new design reopens is only tested.
   (`rug.stet`)
 - **Undo and Redo put the rug back just as it was,** but for its order, its measurement, its
-  weighings and its swaps, if the woven rows and the choices are what the step left. If a swap has
-  been made or removed since, how the rows are then read is only tested. In any case they change no
-  woven row, lose no weighing or swap, and give each swap that was there before the step the start
-  that it had. That the page hands them the right step is only tested. (`rug.stet`)
+  weighings and its swaps, if the woven rows, the choices and the matches are what the step left. If
+  only the matches have changed, all the rest goes back. If a swap has been made or removed since, how
+  the rows are then read is only tested. In any case they change no woven row, lose no weighing or
+  swap, and give each swap that was there before the step the start that it had. They keep a match
+  that was made since, and bring back none but those that the step ended. Any match that doesn't hold
+  is then ended. That the page hands them the right step is only tested. (`rug.stet`)
 - **A measurement stays until the next, or until the loom is empty,** when the planned height counts
   again. It's marked as unpicked from the moment that its row is, and weaving doesn't clear that.
   (`rug.stet`)
@@ -138,7 +140,8 @@ These are proved, for every rug. A proof says nothing of a call that panics. The
   plan that the page shows, against every reading that the alignment gives and every choice that's
   still open. A choice is open if it keeps each band within its limits, with room for its echoes and
   the repeats that are begun, and doesn't lengthen a band that she has left or whose far-end echo she
-  has come to. (`plan.stet`, `shortening.stet`, `fit.stet`)
+  has come to. It also has to keep each marked band and its twin at their repeats, in a reading that
+  has left the twin by the row that the match records. (`plan.stet`, `shortening.stet`, `fit.stet`)
 - **An echo is refused for a clash just if the rule above says so, and nothing changes.** The claim
   states that rule afresh, and doesn't use the code's test. Keep is never refused for a clash, and
   changes only its own repeat. (`clashes.stet`, `meetings.stet`, `rug.stet`, `choices.stet`)
@@ -170,6 +173,19 @@ These are proved, for every rug. A proof says nothing of a call that panics. The
 - **Making or removing a swap changes no woven row, no choice and nothing in the design.** None is
   made at or below an accepted departure, or with one wool twice, and none goes unless it's removed.
   That a row which the rug lacks is refused, and nothing else is, is only tested. (`rug.stet`)
+- **A band that's marked as matched has as many repeats as its twin,** even in a rug from a damaged
+  file. The weaver has matched those two, and a woven row is above the twin. While both bands of a
+  match are still twins, it's left unmarked only if no reading and no open choice keeps all such
+  matches as they're recorded. Finding the twin, and a match's bands in the design, is only tested.
+  (`plan.stet`, `matches.stet`)
+- **Matching and releasing change nothing but the rug's matches,** so the design stays as drawn. A
+  refusal changes nothing, and Release straight after Match leaves the very same rug. Match is refused
+  until a row is above the twin. That it then marks the band with the repeats that the twin had, and
+  leaves the other marks, is checked on every call. That it isn't refused when the band could have
+  those repeats is only tested. (`rug.stet`, `work.stet`)
+- **Unpicking leaves no match without a row above its twin,** as the rows were read beforehand. A
+  measurement or a new order changes no saved match. That the band also stays marked is only tested.
+  (`rug.stet`, `work.stet`)
 
 A rug that's loaded or opened is checked at run time, and refused if its rows or its choices don't
 fit its design. It's proved that a choice which passes has a row of the chart for each of its changes
@@ -198,6 +214,9 @@ These are only tested:
 - That a swap stays with its row of the pattern, and which start is suggested.
 - Which knots of a departure under a swap are put back in the design's wools. A random session that's
   woven in a stand-in has to go just as it does without one.
+- That following the chart, Keep and a swap ahead end no match, that the chart holds still while it's
+  followed with bands matched, and that a match which loses its mark is ended and told of. The random
+  sessions are played again with matches for these.
 - Three one-line helpers that the claims share with the code: `Rug.gauge`, for a rug that hasn't just
   been measured or emptied, and `Band.least` and `Band.most`.
 - That among the choices which come equally near, the one that's most like the design is taken.
@@ -266,6 +285,18 @@ knots wide, and some change the design as they go.
   the motif has that and none of the stand-in. Otherwise it's echoed as it was tied.
 - A knot in the wool that was swapped out is a departure. It can be kept, but its echo is swapped.
 - Compare goes by the design, so it marks the knots that were woven in a stand-in.
+- A match never takes a band outside its limits or changes one that isn't flexible, and never costs
+  an echo or a woven row. It's refused, or it ends. So an echo that needs a matched band longer is
+  offered as before, and choosing it ends the match.
+- A matched band that's woven longer or shorter, within its limits, still isn't a departure. Its match
+  ends, and doesn't come back if those rows are unpicked.
+- A twin has the repeats that Chart gives it. Rows beyond its limits are a departure, which can be
+  echoed. If later rows or a new design show it to have other repeats, the matched band follows.
+- Where two readings are equally simple, one that keeps the matches comes before one that's nearer to
+  the order. Match itself goes by the reading that's charted, so a plain top row counts as above the
+  twin if Weave has moved on to the next band.
+- A match is between two bands, and doesn't pass to a new twin. A band that isn't flexible can be
+  matched while it has its twin's repeats anyway.
 - A row has 15 to 160 knots, from a shelf of ten wools. A design has up to 1,000 rows with its
   flexible bands at their longest, and a loom holds up to 1,500.
 
@@ -278,9 +309,10 @@ turns a departure into amendments. Each choice saves the rows' `readings`, which
 `departures` then keep to, and which a new design loosens. `meetings` says whether two echoes clash,
 and `layers` blends those that don't. All of that is in the design's wools: `swaps` changes each row
 as it's read from the chart, and `unswapping` puts a departure's rows back before they're accepted.
-`weighings` says whether a wool will last. `clashes`, `echoes`, `room`, `heights`, `shortening` and
-`proofs/` are only for claims, and aren't built. `site/src/workshop.stet` holds the state, and
-`site/src/views/` draws it. A new way to change the rug is a new case of `Work`.
+`weighings` says whether a wool will last. `matches` says which of the rug's matches hold, and `Work`
+ends the others. `clashes`, `echoes`, `room`, `heights`, `shortening` and `proofs/` are only for
+claims, and aren't built. `site/src/workshop.stet` holds the state, and `site/src/views/` draws it. A
+new way to change the rug is a new case of `Work`.
 
 The page uses Stet's look, tabs, dialogs, toasts, tooltips, icons, file button, data tables,
 sortable list and zoomable picture. It leaves out extra/undo, which wants what Redo will need before
