@@ -97,95 +97,115 @@ nothing if another tab has changed it meanwhile.
 
 ## The rules that it keeps
 
-These are proved, for every rug. A proof says nothing of a call that panics. The files are in
-`site/src/rules/`, except for `app.stet`.
+The rules below are proved for every rug, except where they say that a part is only tested. A proof
+says nothing of a call that panics. The files are in `site/src/rules/`, except for `app.stet`.
 
-- **Woven rows never change unless the weaver unpicks them or agrees to replace the rug.** Each of a
-  rug's other operations leaves them in place, and unpicking only takes rows off the top. The page
-  unpicks or replaces a rug only after a yes to that very question. Every other control, Undo and
-  Redo included, goes through `Work`, which keeps the rows, and the compiler refuses any other way
-  to save. That leaves four short functions in `workshop.stet` that may save, whose own lines are
+They share one gap. The page first *reads* the woven rows, by finding the row of the chart that each
+one stands for. Her place, her cards and the repeats of a woven band all come from that reading, and
+**that the reading is right is only tested.** [REVIEWS.md](REVIEWS.md) has cases where it's wrong.
+
+### Her work
+
+- **Woven rows never change unless the weaver unpicks them or agrees to replace the rug.** Unpicking
+  only takes rows off the top, and the page does either only after a yes to that very question. The
+  compiler lets just four short functions in `workshop.stet` save anything, and their own lines are
   only tested: `save`, `take_out`, `replace_rug` and `set_entry`. (`rug.stet`, `work.stet`,
   `app.stet`)
 - **A choice goes only if it's reconsidered, its rows are unpicked or the design is changed.** The
   first two take no other choice with them. Which ones a new design reopens is only tested.
   (`rug.stet`)
-- **Undo and Redo put the rug back just as it was,** but for its order, its measurement, its
-  weighings and its swaps, if the woven rows, the choices and the matches are what the step left. If
-  only the matches have changed, all the rest goes back. If a swap has been made or removed since, how
-  the rows are then read is only tested. In any case they change no woven row, lose no weighing or
-  swap, and give each swap that was there before the step the start that it had. They keep a match
-  that was made since, and bring back none but those that the step ended. Any match that doesn't hold
-  is then ended. That the page hands them the right step is only tested. (`rug.stet`)
+- **Undo and Redo change no woven row, and lose no weighing or swap.** Each swap that was there before
+  the change gets back the start that it had. (`rug.stet`)
+- **Undo and Redo put the design, the choices and the reading back just as they were,** if the woven
+  rows and the choices haven't changed since. If a swap has been made or removed since, the reading is
+  only tested. So is that the page picks the right change to take back. (`rug.stet`)
 - **A measurement stays until the next, or until the loom is empty,** when the planned height counts
   again. It's marked as unpicked from the moment that its row is, and weaving doesn't clear that.
   (`rug.stet`)
+
+### The chart
+
 - **Every row has the same number of knots,** whether it's designed, woven, echoed or redrawn.
   (`design.stet`, `rug.stet`, `plan.stet`)
 - **Length is adjusted only in flexible bands,** within their limits. Every other band is charted as
   often as it was designed. (`plan.stet`)
-- **A motif is never cut partway through.** The chart goes through every row of every repeat. Each
-  is the design's own row, with no change but those of the accepted departures and the swaps that
-  reach it. So a motif gains or loses rows only where the weaver has kept or echoed a departure that
-  does. (`chart.stet`, `plan.stet`)
-- **Nor is it cut in the rows that she's told to weave.** They're all the rest of that chart, from
-  just after the row where the alignment put her top one, however the bands have been shortened. If
-  she made a choice while weaving some rows again, what's left of those comes first, and that
-  they're the right ones is only tested. With no card open, the woven rows and the remaining ones
-  are exactly the whole chart with its wools swapped, except that up to an accepted departure a knot
-  may be in the wool that was swapped out. Otherwise, each row of the chart that they depart from is
-  on a card. Those two hold even if the alignment is wrong. They leave out a rug whose chart has no
-  rows at all, and that the page makes none is only tested. (`plan.stet`, `departures.stet`)
-- **No other choice of repeats brings the rug nearer to its ordered length.** That's said of the
-  plan that the page shows, against every reading that the alignment gives and every choice that's
-  still open. A choice is open if it keeps each band within its limits, with room for its echoes and
-  the repeats that are begun, and doesn't lengthen a band that she has left or whose far-end echo she
-  has come to. It also has to keep each marked band and its twin at their repeats, in a reading that
-  has left the twin by the row that the match records. (`plan.stet`, `shortening.stet`, `fit.stet`)
-- **An echo is refused for a clash just if the rule above says so, and nothing changes.** The claim
-  states that rule afresh, and doesn't use the code's test. Keep is never refused for a clash, and
-  changes only its own repeat. (`clashes.stet`, `meetings.stet`, `rug.stet`, `choices.stet`)
-- **No accepted echo is lost.** It's in each row that it reaches, knot for knot before any swap,
-  unless a later departure reaches that row too and was woven on that echo, or was itself woven or
-  kept in that repeat. Nothing that's done to a rug can spoil this. It leaves out a rug that's
-  opened with two echoes that already clash, or is taken back to those by Undo, where the later has
-  the rows. It also takes one change from each choice for a row, and that none has two is only
-  tested. (`echoes.stet`, `rug.stet`, `plan.stet`)
-- **An echo is offered only for rows above every woven one,** as those are read when it's offered,
-  with its band as long as it's charted or longer. For an echo at the far end of the band that's on
-  the loom, that's proved only with the band as long as it still can be. That the woven rows aren't
-  then read into the echo is only tested. (`choices.stet`)
+- **A motif is never cut partway through.** The chart has every row of every repeat, changed only by
+  the accepted departures and the swaps that reach it. So a motif gains or loses rows only where the
+  weaver has kept or echoed a departure that does. (`chart.stet`, `plan.stet`)
+- **She's told to weave all the rest of that chart,** from just after the place where her top row was
+  read. If she made a choice while weaving some rows again, what's left of those comes first, and that
+  they're the right ones is only tested. (`plan.stet`)
+- **Wherever the finished rug won't be the chart, there's a card,** even if the rows were misread.
+  With no card open, the woven and the remaining rows are exactly the chart, with its wools swapped.
+  Only up to an accepted departure may a knot be in a wool that was swapped out. This leaves out a
+  chart with no rows at all, and that the page makes none is only tested. (`departures.stet`)
+- **No other numbers of repeats would bring the rug nearer to its ordered length,** in any of the
+  readings that tie. That's among those that keep the matches, and keep each band within its limits,
+  with room for its echoes and the repeats that are begun. A band can't grow once she has left it, or
+  has come to its far-end echo. (`plan.stet`, `shortening.stet`, `fit.stet`)
+
+### Echoes
+
+- **An echo is refused for a clash just if the rule under "Using it" says so,** and then nothing
+  changes. Keep is never refused for a clash, and changes only its own repeat. (`clashes.stet`,
+  `meetings.stet`, `rug.stet`, `choices.stet`)
+- **No accepted echo is lost.** It's in each row that it reaches, knot for knot before any swap. Only
+  a later departure can take its place there: one that was woven on that echo, or was woven or kept in
+  that very repeat. This leaves out an old rug with two echoes that already clash, where the later has
+  the rows. It also assumes that no choice changes one row twice, which is only tested.
+  (`echoes.stet`, `rug.stet`, `plan.stet`)
+- **An echo is offered only for rows above every woven one.** For one at the far end of the band that
+  she's weaving, that's proved only with the band as long as it still can be. That the woven rows
+  aren't afterward read into the echo is only tested. (`choices.stet`)
 - **A shift stays in the rug's own columns.** The one on an undecided card is of at most four knots,
   within the rug's width, even if it comes from a file. Carrying it moves no knot into or out of its
   columns. (`slides.stet`, `departures.stet`)
-- **The wool for a list of rows is counted exactly,** and rounding never leaves it short. That the
-  page passes it the remaining rows is only tested. (`yarn.stet`)
+
+### Wool
+
+The totals and the shortages are proved for any list of rows. That the page works them out from the
+remaining rows, and that those hold still as she weaves, is only tested.
+
+- **The wool is counted exactly,** and rounding never leaves it short. (`yarn.stet`)
 - **Every knot that's tied in a weighed wool counts against it,** and none is given back until it's
   weighed again. Weighing changes nothing else in the rug. That the chart takes no notice of a
   weighing is only tested. (`rug.stet`, `weighings.stet`)
-- **A wool is short just if the rule above says so,** by that many grams, and in the first remaining
-  row that takes it over. Weaving the next rows changes neither the grams nor that row, up to that
-  row. That the page passes it the remaining rows, and that those hold still, is only tested.
-  (`weighings.stet`)
-- **A swap changes no other wool, and no remaining row below its start.** Each remaining row is the
-  chart's with just the swaps that have started by then, in the order of their first rows and then as
-  they were made. Which row each starts at is only tested. (`swaps.stet`, `plan.stet`)
-- **Making or removing a swap changes no woven row, no choice and nothing in the design.** None is
-  made at or below an accepted departure, or with one wool twice, and none goes unless it's removed.
-  That a row which the rug lacks is refused, and nothing else is, is only tested. (`rug.stet`)
-- **A band that's marked as matched has as many repeats as its twin,** even in a rug from a damaged
-  file. The weaver has matched those two, and a woven row is above the twin. While both bands of a
-  match are still twins, it's left unmarked only if no reading and no open choice keeps all such
-  matches as they're recorded. Finding the twin, and a match's bands in the design, is only tested.
-  (`plan.stet`, `matches.stet`)
+- **A wool is short just if the rule under "Using it" says so,** by that many grams, and in the first
+  remaining row that takes it over. Weaving as charted up to that row changes neither the grams nor
+  the row. (`weighings.stet`)
+- **A swap recolors only its own wool, and no remaining row below its start.** Swaps apply in the
+  order of their starts, and then as they were made. Which row each starts at is only tested.
+  (`swaps.stet`, `plan.stet`)
+- **Making or removing a swap changes no woven row, no choice and nothing in the design.** It can
+  change how the rows are read, and so her place. None is made at or below an accepted departure, or
+  with one wool twice, and none goes unless it's removed. That a row which the rug lacks is refused,
+  and nothing else is, is only tested. (`rug.stet`)
+
+### Matches
+
+Which band is a band's twin is only tested.
+
+- **A band that's marked as matched has as many repeats in Chart as its twin,** even in a rug from a
+  damaged file. Chart keeps the twin within its limits, so if she wove it longer or shorter than
+  those, the two ends still differ. A band is marked only if she matched it, and a woven row is read
+  as above its twin. (`plan.stet`, `matches.stet`)
 - **Matching and releasing change nothing but the rug's matches,** so the design stays as drawn. A
   refusal changes nothing, and Release straight after Match leaves the very same rug. Match is refused
-  until a row is above the twin. That it then marks the band with the repeats that the twin had, and
-  leaves the other marks, is checked on every call. That it isn't refused when the band could have
-  those repeats is only tested. (`rug.stet`, `work.stet`)
-- **Unpicking leaves no match without a row above its twin,** as the rows were read beforehand. A
-  measurement or a new order changes no saved match. That the band also stays marked is only tested.
-  (`rug.stet`, `work.stet`)
+  until a row is above the twin. That it then gives the band its twin's repeats, and leaves the other
+  matches, is checked on every call. That it's never refused needlessly is only tested. (`rug.stet`,
+  `work.stet`)
+- **Every match stays marked for as long as the rows, as they're read then, let all of them be kept.**
+  So one misread row can end a match. That the others stay when one ends is only tested.
+  (`plan.stet`, `matches.stet`)
+- **Unpicking every row above a twin ends its match.** That unpicking fewer leaves it is only tested.
+  (`rug.stet`)
+- **A measurement or a new order changes no saved match.** That the band also stays marked is only
+  tested. (`work.stet`)
+- **Undo and Redo bring back the matches that the change ended,** if the woven rows, the choices and
+  the matches haven't changed since. They never bring back another, and they keep one that was made
+  since. That the page then ends just those that can't hold is only tested. (`rug.stet`)
+
+### What's checked or only tested
 
 A rug that's loaded or opened is checked at run time, and refused if its rows or its choices don't
 fit its design. It's proved that a choice which passes has a row of the chart for each of its changes
