@@ -1,6 +1,7 @@
 // Helpers for the page tests, which read drawings back into rows.
 import json
 import test_tabs { BrowserTab, css, open_tab }
+import ./rules/notation
 import ./rules/rug { Rug }
 import ./rules/wool { Row, Wool }
 
@@ -48,6 +49,28 @@ pub fn choose(tab: BrowserTab, number: Int, label: Str) {
 pub fn enter(tab: BrowserTab, field: Str, text: Str) {
   tab.type(field, text)
   tab.press("enter")
+}
+
+pub fn add_as_charted(tab: BrowserTab, count: Int) {
+  go_to(tab, "Weave")
+  enter(tab, "Rows woven as charted", "{count}")
+}
+
+pub fn type_rows(tab: BrowserTab, rows: [Row]) {
+  go_to(tab, "Weave")
+  tab.click("Type rows…")
+  tab.paste(css("#typed-rows"), rows.map(row => notation.write(row)).join("\n"))
+  tab.click("Add {rows.size.with_noun("row", "rows")}")
+}
+
+// A row of the finished rug as it's drawn, counted from 1.
+pub fn written_row(tab: BrowserTab, number: Int) -> Text {
+  notation.write(drawn_rows(tab, "#loom-rug")[number - 1])
+}
+
+pub fn card_titles(tab: BrowserTab) -> List<Text> {
+  go_to(tab, "Departures")
+  tab.texts(css(".finding h2"))
 }
 
 pub fn measure(tab: BrowserTab, length: Str) {
