@@ -4,6 +4,7 @@ import ./chart { Line, Place }
 import ./clashes
 import ./departures
 import ./design { Design }
+import ./painting
 import ./plan { Plan }
 import ./rug { Rug }
 import ./slides { Slide }
@@ -129,6 +130,17 @@ fn carried_shift(rug: Rug, plan: Plan, departure: Departure, reached: Place) -> 
     }
   }
 
+  // A shift that left the border alone is never carried into it.
+  spec border = painting.border_of(rug.design)
+  claim if leaves_border(departure, border) {
+    every change in result {
+      any cell in plan.cells {
+        cell.place == Place { ..reached, row: change.row }
+          and share_a_border(change.rows, cell.rows, border)
+      }
+    }
+  }
+
   :shifted(slide) = departure.kind else return []
   if not is_on_loom(departure, reached) or not is_still_shifted(rug, plan, departure, slide) {
     return []
@@ -190,6 +202,20 @@ spec fn differ_only_within(rows: [Row], charted: [Row], slide: Slide) -> Bool {
   rows.size == charted.size and every at, row in charted {
     rows[at].knots.size == row.knots.size and every column, wool in row.knots {
       slide.from <= column < slide.to or rows[at].knots[column] == wool
+    }
+  }
+}
+
+spec fn leaves_border(departure: Departure, border: Int) -> Bool {
+  departure.changes.size == departure.charted.size and every at, change in departure.changes {
+    share_a_border(change.rows, departure.charted[at].rows, border)
+  }
+}
+
+spec fn share_a_border(rows: [Row], charted: [Row], border: Int) -> Bool {
+  rows.size == charted.size and every at, row in charted {
+    rows[at].knots.size == row.knots.size and every column, wool in row.knots {
+      border <= column < row.knots.size - border or rows[at].knots[column] == wool
     }
   }
 }
