@@ -55,6 +55,17 @@ Where echoes meet in a row that's still to be woven:
 rows ahead that its echo reaches, even if another reaches them too, and reconsidering one echo leaves
 the other whole.
 
+**Carrying a shift.** The *border* is what "Shift left" and "Shift right" leave alone, and it stays
+unless you moved it yourself. A *figure* is a patch of touching knots that aren't the ground. One that
+you've begun to shift moves whole, and one that you left in place stays put, in echoes too.
+
+- A figure that you haven't begun goes with the one beneath it. If there's none, it moves only if it
+  lies among those that you've shifted.
+- Where a figure has no room, it slides on as with "Shift right": it comes in at the other side of the
+  rug, inside the border, and behind any figure that stays.
+- A shift that's accepted keeps the rows that it was given, even in an older rug, until you reconsider
+  it.
+
 **Wool in hand.** Enter what you have of a wool, from 0 to 99,999 g, or leave it blank to forget it.
 Every knot that you tie in it afterward counts, even if it's unpicked, until you weigh it again. If
 those knots and the ones still to tie come to more than you weighed, Wool and Weave say how much is
@@ -158,8 +169,10 @@ one stands for. Her place, her cards and the repeats of a woven band all come fr
   she's weaving, that's proved only with the band as long as it still can be. That the woven rows
   aren't afterward read into the echo is only tested. (`choices.stet`)
 - **A shift stays in the rug's own columns.** The one on an undecided card is of at most four knots,
-  within the rug's width, even if it comes from a file. Carrying it moves no knot into or out of its
-  columns. (`slides.stet`, `departures.stet`)
+  within the rug's width, even if it comes from a file. (`departures.stet`)
+- **A shift that left the border alone is never carried into it,** in the rest of its motif. That its
+  echoes leave the border too, which columns are the border, and which figures move, are only tested.
+  (`choices.stet`)
 
 ### Wool
 
@@ -277,9 +290,12 @@ knots wide, and some change the design as they go.
   though not those up to another accepted departure.
 - If rows that follow the design could be read as a new echo, as in a plain band, they keep their
   places and the echo comes after them.
-- A shift is still going on if the highest row that shows its figure is nearer to it than to the
-  chart. Its echo takes in shifted rows that had another slip too, without that slip. To echo both,
-  choose the slip's echo first, since chosen second it may clash.
+- A figure is still shifted if the highest row that shows it is nearer to the shift than to the
+  chart. Once they're all back, nothing is carried. A shift's echo takes in shifted rows that had
+  another slip too, without that slip. To echo both, choose the slip's echo first, since chosen second
+  it may clash.
+- A motif's ground is its commonest wool, leaving out lines that go right across. If she moves the
+  border, or part of a figure between columns that never change, all of those columns are carried.
 - A shift that's carried to the top of its motif takes along any echo that was in those rows. It
   keeps that until the shift itself is reconsidered.
 - A rug from the first release may have two echoes that clash. Neither is reopened. The later one has
@@ -327,7 +343,8 @@ after each change: `chart` lays out the design with its `amendments`, `align` fi
 on that `track`, and `fit` chooses the repeats. Then `departures` names what differs, and `choices`
 turns a departure into amendments. Each choice saves the rows' `readings`, which `align` and
 `departures` then keep to, and which a new design loosens. `meetings` says whether two echoes clash,
-and `layers` blends those that don't. All of that is in the design's wools: `swaps` changes each row
+and `layers` blends those that don't. `shifts` reads from her rows which of a repeat's `figures` she
+has moved. All of that is in the design's wools: `swaps` changes each row
 as it's read from the chart, and `unswapping` puts a departure's rows back before they're accepted.
 `weighings` says whether a wool will last. `matches` says which of the rug's matches hold, and `Work`
 ends the others. `clashes`, `echoes`, `room`, `heights`, `shortening` and `proofs/` are only for

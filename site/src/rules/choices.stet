@@ -1,14 +1,13 @@
 // What the weaver may do with a departure, and how each choice carries it into the remaining rows.
 import ./amendments { Accepted, Amendment, Change, Choice, Departure, Reach }
-import ./chart { Line, Place }
+import ./chart { Place }
 import ./clashes
 import ./departures
 import ./design { Design }
 import ./painting
 import ./plan { Plan }
 import ./rug { Rug }
-import ./slides { Slide }
-import ./swaps
+import ./shifts { Shift }
 import ./unswapping
 import ./wool { Row }
 
@@ -120,104 +119,47 @@ fn carried_shift(rug: Rug, plan: Plan, departure: Departure, reached: Place) -> 
   claim result.is_empty() or (is_on_loom(departure, reached) and departure.kind is :shifted(_))
   claim every change in result { change.row > reached.row }
 
-  // Outside the shift's own columns, each row stays as it was charted.
-  claim if departure.kind is :shifted(moved) {
-    every change in result {
-      any cell in plan.cells {
-        cell.place == Place { ..reached, row: change.row }
-          and differ_only_within(change.rows, cell.rows, moved)
-      }
-    }
-  }
-
   // A shift that left the border alone is never carried into it.
   spec border = painting.border_of(rug.design)
-  claim if leaves_border(departure, border) {
+  claim if shifts.leaves_border(departure, border, rug.design.width) {
     every change in result {
       any cell in plan.cells {
         cell.place == Place { ..reached, row: change.row }
-          and share_a_border(change.rows, cell.rows, border)
+          and shifts.share_a_border(change.rows, cell.rows, border, rug.design.width)
       }
     }
   }
 
-  :shifted(slide) = departure.kind else return []
-  if not is_on_loom(departure, reached) or not is_still_shifted(rug, plan, departure, slide) {
-    return []
-  }
+  if not is_on_loom(departure, reached) { return [] }
+  shift = Shift.of(rug, plan, departure) else return []
 
-  ahead = plan.cells.filter(cell => cell.place.is_with(reached) and cell.place.row > reached.row)
-  ahead.map(cell => Change { row: cell.place.row, rows: cell.rows.map(row => slide.apply(row)) })
-}
-
-// A row may be bare where the shift is, or have a slip of its own. So the highest row that's nearer
-// to one position than to the other decides, unless it's a later shift that has been kept.
-fn is_still_shifted(rug: Rug, plan: Plan, shift: Departure, slide: Slide) -> Bool {
   // While lines are owed, the top row stands in for the last of them.
   end = if plan.owed.is_empty() { rug.woven.size } else { rug.woven.size - 1 }
-  for index in reverse shift.end..end {
-    kept = rug.accepted.filter(it => it.departure.first <= index < it.departure.end)
-    if kept.any(it => it.departure.kind is :shifted(_)) { return false }
-
-    line = plan.lines[plan.steps[index]]
-    charted = Line { ..line, row: swaps.row_at(plan.swaps, index, line.row) }
-    gain = slide.gain(rug.woven[index], before_keeping(charted, kept))
-    if gain != 0 { return gain > 0 }
-  }
-
-  true
-}
-
-// What the chart had for a woven line, before the departures in that row were written into it.
-fn before_keeping(line: Line, kept: [Accepted]) -> Row {
-  charted = kept.flat_map(it => it.departure.charted).filter(it => it.row == line.place.row)
-  charted.flat_map(it => it.rows).first() else line.row
+  moves = shift.going_on(departure.first, max(end, departure.end)) else return []
+  ahead = plan.cells.filter(cell => cell.place.is_with(reached) and cell.place.row > reached.row)
+  ahead.map(cell => Change { row: cell.place.row, rows: shift.apply(cell, moves) })
 }
 
 // A shifted row that has another slip too is on that one's card. The shift's echo needs it, or it
 // would stand out of line, unless that slip has been echoed and brings the row along.
-fn shifted_with_slips(rug: Rug, plan: Plan, shift: Departure) -> List<Change> {
-  :shifted(slide) = shift.kind else return []
+fn shifted_with_slips(rug: Rug, plan: Plan, card: Departure) -> List<Change> {
+  shift = Shift.of(rug, plan, card) else return []
   var changes = List<Change>()
   for worked in departures.worked_cells(rug, plan) {
     Place { band, repeat, row } = worked.cell.place
-    if (band, repeat) != (shift.band, shift.repeat) { continue }
-    if shift.changes.any(it => it.row == row) { continue }
+    if (band, repeat) != (card.band, card.repeat) { continue }
+    if card.changes.any(it => it.row == row) { continue }
     kept = worked.cell.layers.filter(it => it.source == :woven)
     if kept.is_empty() and worked.rows == worked.charted { continue }
     if kept.any(it => rug.accepted[it.accepted].choice is :mirror | :always) { continue }
 
-    designed = rug.design.row_of(band, row)
-    swapped = swaps.row_at(plan.swaps, worked.start, designed)
-    is_in_gap = worked.count == 0 and shift.first < worked.start < shift.end
-    if is_in_gap or worked.rows[..worked.count].any(it => slide.gain(it, swapped) > 0) {
-      changes.push(Change { row, rows: [slide.apply(designed)] })
+    is_in_gap = worked.count == 0 and card.first < worked.start < card.end
+    if is_in_gap or shift.shows_in(worked.start, worked.start + worked.count) {
+      changes.push(Change { row, rows: [shift.without_slip(row, shift.moves_at(worked.start))] })
     }
   }
 
   changes
-}
-
-spec fn differ_only_within(rows: [Row], charted: [Row], slide: Slide) -> Bool {
-  rows.size == charted.size and every at, row in charted {
-    rows[at].knots.size == row.knots.size and every column, wool in row.knots {
-      slide.from <= column < slide.to or rows[at].knots[column] == wool
-    }
-  }
-}
-
-spec fn leaves_border(departure: Departure, border: Int) -> Bool {
-  departure.changes.size == departure.charted.size and every at, change in departure.changes {
-    share_a_border(change.rows, departure.charted[at].rows, border)
-  }
-}
-
-spec fn share_a_border(rows: [Row], charted: [Row], border: Int) -> Bool {
-  rows.size == charted.size and every at, row in charted {
-    rows[at].knots.size == row.knots.size and every column, wool in row.knots {
-      border <= column < row.knots.size - border or rows[at].knots[column] == wool
-    }
-  }
 }
 
 // Reflects a departure into the unwoven half of its own motif, if that motif is symmetrical.

@@ -4,6 +4,7 @@ import ./helpers {
   cards_of, diamond, from_to, ground, hem, row, rows, rug_of, rug_with, sampler, wave,
 }
 import ./outlook
+import ./slides { Slide }
 
 const blue_tip = [row("7I N 7I")] + diamond[1..]
 const blue_top = blue_tip.reversed()

@@ -3,6 +3,7 @@ import ./amendments { Change, Departure, Kind }
 import ./chart { Cell, Place }
 import ./plan { Plan }
 import ./rug { Rug }
+import ./shifts { Found, Sighting }
 import ./slides { Pair }
 import ./swaps { Placed }
 import ./wool { Row }
@@ -255,8 +256,8 @@ fn named(rug: Rug, plan: Plan, repeat: [Worked], changed: [Worked]) -> List<Depa
 
   claim every departure in result { is_within(departure.kind, rug.design.width) }
 
-  motif = rug.design.rows_of(repeat[0].cell.place.band)
-  slide = slides.find(motif, changed.flat_map(it => it.changed_pairs()))
+  (place, sightings) = (repeat[0].cell.place, changed.flat_map(it => it.sightings()))
+  shift = shifts.find(rug, plan, place, sightings)
   var found = List<Departure>()
   for index, worked in changed {
     invariant every card in found {
@@ -269,7 +270,7 @@ fn named(rug: Rug, plan: Plan, repeat: [Worked], changed: [Worked]) -> List<Depa
       any card in found { is_on(card, done.cell.place) }
     }
 
-    departure = worked.departure(worked.kind(plan, repeat, slide), rug.woven.size)
+    departure = worked.departure(worked.kind(plan, repeat, shift), rug.woven.size)
     if edit found.last_where(earlier => goes_on(earlier, departure)) is some(earlier) {
       earlier.end = departure.end
       earlier.charted.extend(departure.charted)
@@ -288,13 +289,20 @@ fn goes_on(earlier: Departure, later: Departure) -> Bool {
   earlier.kind == later.kind and (is_adjacent or later.kind is :varied | :shifted(_))
 }
 
-fn Worked.changed_pairs(self) -> List<Pair> {
+fn Worked.sightings(self) -> List<Sighting> {
   if @rows.size != @cell.rows.size { return [] }
-  pairs = List.filled_by(@rows.size, at => Pair { charted: @charted[at], woven: @rows[at] })
-  pairs.filter(pair => pair.charted != pair.woven)
+  all = List.filled_by(@rows.size, line => {
+    Sighting {
+      row: @cell.place.row,
+      line,
+      pair: Pair { charted: @charted[line], woven: @rows[line] },
+    }
+  })
+
+  all.filter(it => it.pair.charted != it.pair.woven)
 }
 
-fn Worked.kind(self, plan: Plan, repeat: [Worked], slide: slides.Slide?) -> Kind {
+fn Worked.kind(self, plan: Plan, repeat: [Worked], shift: Found?) -> Kind {
   if @rows.size < @cell.rows.size { return :omitted }
   if @rows.size > @cell.rows.size {
     // She may weave a row again as it was, or in the wools that are swapped by now.
@@ -310,8 +318,8 @@ fn Worked.kind(self, plan: Plan, repeat: [Worked], slide: slides.Slide?) -> Kind
     return :repeated
   }
 
-  found = slide else return :varied
-  if @changed_pairs().all(pair => found.explains(pair)) { :shifted(found) } else { :varied }
+  found = shift else return :varied
+  if found.other_rows.has(@cell.place.row) { :varied } else { :shifted(found.slide) }
 }
 
 fn Worked.departure(self, kind: Kind, woven_rows: Int) -> Departure {

@@ -1,12 +1,16 @@
 // A shift moves whole figures, and leaves the border.
+import json
 import random
 import ./amendments { Choice }
+import ./choices
+import ./departures
 import ./design { Band, Design, Motif, Width }
-import ./helpers { cards_of, decide, rug_with }
+import ./helpers { azilal, azilal_rug, cards_of, decide, row, rows, rug_of, rug_with }
 import ./painting
 import ./patterns { Pattern }
 import ./plan { Plan }
 import ./rug { Order, Rug }
+import ./slides { Slide }
 import ./wool { Row, Wool }
 
 fn rug_for(design: Design) -> Rug {
@@ -26,10 +30,69 @@ test "rows that were shifted inside the border are carried and echoed inside it,
     designed[..first] + designed[first..][..count].map(it => painting.nudge(it, by, border))
   )
   if not (cards_of(rug) is [(:shifted(_), _, _)]) { return }
-  decide(edit rug, each(Choice.keep, :always))
+  plan = Plan(rug)
+  card = departures.find(rug, plan)[0]
+  rug.accept(each(choices.offered(rug, plan, card)))
   for row in finished_rows(rug) {
     expect row.knots[..border] == pattern.border and row.knots.ends_with(pattern.border.reversed())
   }
+
+  // At this width, only the eye has figures that she may not have begun.
+  if knots != 51 { return }
+  for line in Plan(rug)
+      .remaining()
+      .filter(it => (it.place.band, it.place.repeat) == (card.band, card.repeat)) {
+    if design.motif_of(line.place.band).name == "The eye" { break }
+    expect line.row == painting.nudge(design.row_of(line.place.band, line.place.row), by, border)
+  }
+}
+
+fn remaining_after_keep(take rug: Rug) -> List<Row> {
+  expect cards_of(rug) is [(:shifted(_), _, _)]
+  decide(edit rug, :keep)
+  Plan(rug).remaining_rows()
+}
+
+test "a figure with no room comes in at the other side, and passes behind one that stays" {
+  motif = rows("M 5I N 5I C I M / M 4I 3N 3I 3C M / M 5I N 5I C I M")
+  (tips, middle) =
+    each(("M 5I N 6I C M", "M C 3I 3N 4I 2C M"), ("M 5I N I C 5I M", "M 4I 3N 2C 4I M"))
+
+  var rug = rug_of([(motif, 1, none)])
+  rug.weave([row(tips)])
+  expect remaining_after_keep(rug) == [row(middle), row(tips)]
+}
+
+test "a border that she has moved herself goes on being moved" {
+  shifted = azilal[12..25].map(it => Slide { from: 0, to: 51, by: 1 }.apply(it))
+  expect remaining_after_keep(azilal_rug(azilal[..12] + shifted[..4]))
+    == shifted[4..] + azilal[25..]
+}
+
+test "the flowers can be shifted on both sides of an eye that stays" {
+  var shifted = azilal
+  for number in [67, 68, 69, 87, 88, 89] {
+    for from in [5, 41] {
+      shifted[number - 1] = Slide { from, to: from + 5, by: 1 }.apply(shifted[number - 1])
+    }
+  }
+
+  expect remaining_after_keep(azilal_rug(shifted[..67])) == shifted[67..]
+}
+
+test "a shift that was saved with its border torn stays so, until it's reconsidered" {
+  torn = Slide { from: 4, to: 49, by: 1 }
+  var rug = azilal_rug(azilal[..52] + azilal[52..55].map(it => torn.apply(it)))
+  var offer = copy choices.offered(rug, Plan(rug), departures.find(rug, Plan(rug))[0])[0]
+  offer.departure.kind = :shifted(torn)
+  offer.amendments[1].changes[3].rows = [torn.apply(azilal[58])]
+  rug.accept(offer)
+
+  var opened = json.decode<Rug>(json.encode(rug))
+  expect finished_rows(opened)[58] == torn.apply(azilal[58])
+    and torn.apply(azilal[58]) != azilal[58]
+  opened.reconsider(offer)
+  expect remaining_after_keep(opened)[3] == azilal[58]
 }
 
 const width = 40
@@ -83,7 +146,7 @@ fn drawing(diamonds: [Diamond], border: Int) -> List<Row> {
 
 test "a figure that she has begun to shift moves whole, and one that she left stays put" {
   set_time_limit(6m)
-  var rng = random.new(each(0..600))
+  var rng = random.new(each(0..2000))
   (border, by) = (rng.below(3), [-4, -3, -2, -1, 1, 2, 3, 4][rng.below(8)])
   diamonds = scattered(rng.below(1_000_000), border, by)
   motif = Motif {
@@ -100,7 +163,12 @@ test "a figure that she has begun to shift moves whole, and one that she left st
   // She stops partway through a diamond that she has shifted.
   last = diamonds.first_where(it => it.by != 0) else return
   rug.weave(drawing(diamonds, border)[..=last.row - last.size + rng.below(2 * last.size)])
-  if not (cards_of(rug).all(it => it.0 is :shifted(_) | :varied)) { return }
+
+  // A shifted row that's exactly another of the chart's is more simply read as that one.
+  for at, row in rug.woven {
+    if row != motif.rows[at] and motif.rows.has(row) { return }
+  }
+
   expect cards_of(rug) is [(:shifted(slide), _, _)] and slide.by == by
   choice = [Choice.keep, :mirror, :always][rng.below(3)]
   decide(edit rug, choice)

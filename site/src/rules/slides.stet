@@ -47,7 +47,7 @@ pub fn Slide.apply(self, row: Row) -> Row {
   Row { knots: List.filled_by(row.knots.size, column => row.knots[@source_of(column)]) }
 }
 
-fn Slide.source_of(self, column: Int) -> Int {
+pub fn Slide.source_of(self, column: Int) -> Int {
   claim if @from <= column < @to { @from <= result < @to } else { result == column }
 
   if not (@from <= column < @to) { return column }
@@ -63,11 +63,6 @@ pub fn Slide.explains(self, pair: Pair) -> Bool {
   }
 
   true
-}
-
-// How many more knots of a woven row match the chart's once that has slid.
-pub fn Slide.gain(self, woven: Row, charted: Row) -> Int {
-  woven.differences(charted).size - woven.differences(@apply(charted)).size
 }
 
 // Finds a slide that explains most of the pairs, if there is one. The weaver may have woven only

@@ -5,6 +5,7 @@ import ./chart { Place }
 import ./departures { Worked }
 import ./plan { Plan }
 import ./rug { Rug }
+import ./shifts { Shift }
 import ./swaps { Placed }
 import ./wool { Row, Wool }
 
@@ -15,12 +16,12 @@ pub fn changes_of(rug: Rug, plan: Plan, departure: Departure) -> List<Change> {
   own = Place { band: departure.band, repeat: departure.repeat, row: 0 }
   motif = plan.cells.filter(cell => cell.place.is_with(own)).flat_map(cell => cell.rows)
     + rug.design.rows_of(own.band)
-  worked = departures.worked_cells(rug, plan)
+  (worked, shift) = (departures.worked_cells(rug, plan), Shift.of(rug, plan, departure))
   departure.changes.map(change => {
     cell =
       worked.first_where(it => it.cell.place == Place { ..own, row: change.row }) else return change
     rows = List.filled_by(change.rows.size, line => {
-      model = model_for(change.rows[line], cell, line, departure, plan, motif)
+      model = model_for(change.rows[line], cell, line, departure, shift, plan, motif)
       unswapped(change.rows[line], model, motif, plan.swaps, cell.start + line)
     })
 
@@ -51,12 +52,15 @@ fn model_for(
   worked: Worked,
   line: Int,
   departure: Departure,
+  shift: Shift?,
   plan: Plan,
   motif: [Row],
 ) -> Row {
   if worked.cell.rows.get(line) is some(charted) {
     if departure.kind == :varied { return charted }
-    if departure.kind is :shifted(slide) { return slide.apply(charted) }
+    if shift is some(it) {
+      return it.apply(worked.cell, it.moves_at(worked.start + line))[line]
+    }
   }
 
   // A card that was drawn before another tab changed the rug may have rows that are now past its

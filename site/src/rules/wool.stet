@@ -48,6 +48,10 @@ pub fn Row.changes_wool_at(self, column: Int) -> Bool { @knots[column] != @knots
 
 // The columns in which two rows of one width have different wools.
 pub fn Row.differences(self, other: Row) -> List<Int> {
+  claim every column in result {
+    0 <= column < @knots.size and other.knots.get(column) != @knots[column]
+  }
+
   var columns = List<Int>()
   for column, wool in @knots {
     if other.knots[column] != wool { columns.push(column) }
