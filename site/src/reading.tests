@@ -68,6 +68,12 @@ pub fn written_row(tab: BrowserTab, number: Int) -> Text {
   notation.write(drawn_rows(tab, "#loom-rug")[number - 1])
 }
 
+// Which row of the pattern Weave asks for next.
+pub fn next_place(tab: BrowserTab) -> Text {
+  go_to(tab, "Weave")
+  tab.texts(css("[role=tabpanel] hgroup p")).join(" ")
+}
+
 pub fn card_titles(tab: BrowserTab) -> List<Text> {
   go_to(tab, "Departures")
   tab.texts(css(".finding h2"))

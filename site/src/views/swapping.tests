@@ -1,10 +1,11 @@
 import test_tabs { BrowserTab, css, open_tab }
 import ../reading {
-  choose, drawn_rows, enter, figures, go_to, knots_of, listed_swaps, measure, open_file, open_with,
-  outcomes, stocks, swap, weigh,
+  add_as_charted, choose, drawn_rows, enter, next_place, type_rows, figures, go_to, knots_of,
+  listed_swaps, measure, open_file, open_with, outcomes, stocks, swap, weigh,
 }
 import ../rules/helpers { azilal, azilal_rug, beni_ourain_rug, recolored, rug_with, sampler }
 import ../rules/notation
+import ../rules/wool { Wool }
 
 with test_tabs
 
@@ -26,11 +27,6 @@ fn suggestion_for(tab: BrowserTab, label: Str) -> List<Text> {
 fn remove_swap(tab: BrowserTab) {
   go_to(tab, "Wool")
   tab.click(css(".swaps button"))
-}
-
-fn weave_as_charted(tab: BrowserTab, count: Int) {
-  go_to(tab, "Weave")
-  enter(tab, "Rows woven as charted", "{count}")
 }
 
 test "a short wool is swapped from the start of the repeat where it runs out" {
@@ -122,7 +118,7 @@ test "a swap can start at a woven row, above the accepted departures" {
   expect listed_swaps(tab).is_empty()
   swap(tab, "Teal", "Olive", 45)
   expect cards(tab) == both[..1]
-  weave_as_charted(tab, 108)
+  add_as_charted(tab, 108)
   expect cards(tab) == both[..1] and figures(tab)[1] == "155 of 155 rows"
 }
 
@@ -185,4 +181,17 @@ test "a swap that has no rows is still listed" {
   go_to(tab, "Design")
   tab.click("Remove band 7")
   expect listed_swaps(tab) == ["Madder becomes henna, but no rows are left for it."]
+}
+
+test "a swap that's recorded after its rows are woven keeps her place" {
+  (stand_in, end, place) = each<(Wool, Int, Text)>(
+    (:madder, 12, "Lozenges, row 1 of 13 in repeat 1 of 2"),
+    (:saffron, 18, "Lozenges, row 7 of 13 in repeat 1 of 2"),
+  )
+
+  tab = open_with(azilal_rug(azilal[..9]))
+  type_rows(tab, recolored(azilal[9..end], :ivory, stand_in))
+  swap(tab, "Ivory", stand_in.label, 10)
+  expect cards(tab).is_empty() and next_place(tab) == place
+  expect drawn_rows(tab, "#loom-rug") == azilal[..9] + recolored(azilal[9..], :ivory, stand_in)
 }
