@@ -1,11 +1,13 @@
 // The random sessions again, with wools swapped as they go.
 import random
+import ./amendments { Kind }
 import ./choices { offered }
 import ./departures
-import ./helpers { card_of, cards_of, recolored }
+import ./helpers { azilal, azilal_rug, card_of, cards_of, decide, recolored, starts_of }
 import ./plan { Plan }
 import ./rug { Clash, Rug }
 import ./sessions { Loom, Move, backtracking_session, edit_at_random, make_move, settled_rug }
+import ./swaps { Spot }
 import ./wool { Row, Wool }
 import ./work { Work }
 
@@ -126,6 +128,49 @@ test "a swap starts at the woven row that's chosen, and removing one leaves her 
     )
     expect removed.accepted == rug.accepted and Plan(removed).reached() == plan.reached()
   }
+}
+
+// Her cards, the place of each row, the rows ahead, and where the swaps start.
+fn sight(rug: Rug) -> (List<(Kind, Int, Int)>, List<Spot>, List<Row>, List<Int>) {
+  plan = Plan(rug)
+  (cards_of(rug), plan.spots(), plan.remaining_rows(), starts_of(rug))
+}
+
+// She weaves the swapped chart's next rows, and records the swap either before or after them.
+fn expect_either_order(take rug: Rug, was: Wool, now: Wool, count: Size, keeps: Bool = false) {
+  first = rug.woven.size
+  var early = copy rug
+  early.swap(was, now, first) catch _ { return }
+  rows = Plan(early).remaining_rows().first_items(count)
+  early.weave(rows)
+  rug.weave(rows)
+  if keeps {
+    decide(edit early, :keep)
+    decide(edit rug, :keep)
+  }
+
+  rug.swap(was, now, first)
+  expect sight(rug) == sight(early)
+}
+
+test "a swap that's recorded afterward is as if it were made first, anywhere in the Azilal" {
+  set_time_limit(6m)
+  (first, now, count) = (each(1..155), each(Wool.ivory, :madder, :saffron), each(3, 9))
+  was = azilal[first].knots[3]
+  expect_either_order(azilal_rug(azilal[..first]), was, now, count)
+
+  // A choice that she makes meanwhile mustn't hold the rows to a misreading.
+  if first < 6 { return }
+  expect_either_order(azilal_rug([azilal[0]] + azilal[..first]), was, now, count, keeps: true)
+}
+
+test "a swap that's recorded afterward is as if it were made first, in any session" (seed: Int) {
+  set_time_limit(6m)
+  var rug = each(Loom.all).rug(seed, woven: seed.floor_mod(40)), rng = random.new(seed)
+  for index, move in moves_of(seed)[..rng.below(8)] { play(edit rug, move, seed +% index) }
+  wools = rug.design.rows().flat_map(it => it.knots)
+  was = Plan(rug).remaining_rows().first()?.knots[rng.below(rug.design.width)] else return
+  expect_either_order(rug, was, wools[rng.below(wools.size)], 1 + rng.below(20))
 }
 
 test "a session that's woven in a stand-in goes just as it would have without it" (seed: Int) {
