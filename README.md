@@ -76,7 +76,8 @@ its stand-in, in borders, echoes and carried shifts too. The design stays as dra
 the start. For a short wool, the page suggests the first row of the repeat where it runs out, or
 that very row if you've begun the repeat. For any other, it suggests your next row.
 
-- A swap can start at a woven row, but only above every accepted departure.
+- A swap can start at a woven row, but only above every accepted departure. If your rows from there up
+  are just the swapped chart's, you get the same cards, place and chart as if you'd made it first.
 - It stays with its row of the pattern. If that row goes, it starts with what followed, and if
   nothing did, it has no rows.
 - Swaps apply in the order of their starts, each to what the earlier ones left. At the same row, the
@@ -244,6 +245,8 @@ These are only tested:
   and that neither it nor its Undo reopens a choice whose bands it leaves alone.
 - That a swap which starts ahead leaves her cards, her place and the length, and that its rows can be
   woven as charted. This is tried in random sessions against a plain model of the swaps.
+- That a swap which is recorded afterward is as if it were made first. This is tried at each row of
+  the Azilal, and in random sessions.
 - That a swap stays with its row of the pattern, and which start is suggested.
 - Which knots of a departure under a swap are put back in the design's wools. A random session that's
   woven in a stand-in has to go just as it does without one.
@@ -315,7 +318,8 @@ knots wide, and some change the design as they go.
   flipping a band or changing its motif leaves it as far in. If its repeat is given up and comes back,
   so does the start. A removed band takes the start to the next for good, unless that's undone.
 - Swaps that were made out of order and have come to share a row stay there once it's woven.
-- A swap at a woven row has the rows from there up read afresh. Removing one leaves the rows in their
+- A swap at a woven row has the rows from there up read afresh. If they're just the swapped chart's,
+  so are those below, down to an accepted departure, where that leaves fewer cards. Removing one leaves the rows in their
   places, and an accepted departure's rows get a card too, for their knots in the stand-in.
 - A knot in the stand-in where the chart has another wool is taken for the wool that it stands for, if
   the motif has that and none of the stand-in. Otherwise it's echoed as it was tied.

@@ -9,7 +9,7 @@ import ./heights
 import ./matches { Twins }
 import ./rug { Rug }
 import ./shortening
-import ./swaps { Placed, Spot }
+import ./swaps { Placed, Spot, Swap }
 import ./track { Span, Track }
 import ./wool { Row }
 
@@ -158,6 +158,11 @@ fn spots_of(lines: [Line], steps: [Int], owed: Size) -> List<Spot> {
 
 // Where each row of the finished rug is in the pattern.
 pub fn Plan.spots(self) -> List<Spot> { spots_of(@lines, @steps, @owed.size) }
+
+// The same chart under one more swap.
+pub fn Plan.with_swap(self, swap: Swap) -> Plan {
+  Plan { ..self, swaps: swaps.placed(@swaps.map(it => it.swap) + [swap], @spots()) }
+}
 
 // Whether its counts are among those that this reading of the woven rows leaves open, and each of
 // those rows stands for the line that it did on the track.

@@ -194,14 +194,23 @@ pub fn gap_of(accepted: Accepted) -> (Int, Pin)? {
 // else, unless a departure that has been accepted rests on that row too, or she has finished it.
 pub fn may_reread_top_row(rug: Rug, next_rows: [Row]) -> Bool {
   Reading { pins, undecided, woven, .. } = rug.reading
-  pins.size >= woven
+  pins.get(woven - 1)?.is_loose == false
     and not (hold_of(rug) is some(hold) and hold.end > woven and hold.owed.is_empty())
     and undecided.any(it => it.end == woven)
     and not rug.accepted.any(it => it.departure.end == woven)
     and not Plan(rug).remaining_rows().starts_with(next_rows)
 }
 
-pub fn Reading.free_top_row(edit self) { @pins.truncate(max(@woven - 1, 0)) }
+pub fn Reading.free_top_row(edit self) {
+  @pins.truncate(@woven)
+  @pins[@woven - 1].is_loose = true
+}
+
+// For when the rows that freed it turn out to follow the chart. A pin that a new design has
+// loosened has no `finishing`, and stays loose.
+pub fn Reading.hold_top_row(edit self) {
+  if @finishing is not none and edit @pins.get(@woven - 1) is some(pin) { pin.is_loose = false }
+}
 
 // A new design may have been drawn to suit the woven rows. So they're read afresh from the band
 // before the first that has changed, apart from those of the choices that stand. Even those are if

@@ -3,13 +3,14 @@
 import json { Json }
 import ./amendments { Accepted }
 import ./clashes
+import ./departures
 import ./design { Design }
 import ./gauge { Gauge, Millimeters }
 import ./matches { Match, Twins }
 import ./meetings
 import ./plan { Plan }
 import ./readings { Reading }
-import ./swaps { Swap }
+import ./swaps { Spot, Swap }
 import ./track { Track }
 import ./weighings { Grams, Weighing }
 import ./wool { Row, Wool }
@@ -254,18 +255,62 @@ pub fn Rug.swap(edit self, replaced: Wool, stand_in: Wool, first: Int) {
   start = spots.get(first) else fail Refusal.no_such_row
   if @accepted.any(it => first < it.departure.end) { fail Refusal.under_a_choice }
   woven = min(first, @woven.size)
-  @swaps.push(Swap { id: @swaps_made, wool: replaced, stand_in, start, woven })
+  made = Swap { id: @swaps_made, wool: replaced, stand_in, start, woven }
+  (reading, placed) = if first < @woven.size { placed_afterward(self, made, spots) } else { (@reading, start) }
   @swaps_made += 1
-  if first >= @woven.size { return }
+  @swaps.push(Swap { ..made, start: placed })
+  @reading = reading
+}
 
-  // The rows from there up may have been misread for being in the stand-in. So they're read afresh
-  // with the swap just above the row below, and that says which row of the pattern it starts at.
-  last = @swaps.size - 1
-  @swaps[last].start = swaps.just_above(spots[..first])
-  @reading.truncate(first)
-  plan = Plan(self)
-  @reading = readings.pinned_to(self, plan, first + 1)
-  @swaps[last].start = plan.spots()[first]
+// The rug before the row at position `first` was woven, and before any from there up could free a
+// top row's pin.
+fn Rug.before_row(self, first: Size) -> Rug {
+  require first <= @woven.size and @accepted.all(it => it.departure.end <= first)
+
+  var early = Rug { ..self, woven: @woven[..first] }
+  early.reading.truncate(first)
+  chosen = early.reading.woven
+  if @accepted.any(it => it.departure.end > chosen) { return early }
+  var held = Rug { ..early, woven: @woven[..chosen] }
+  held.reading.hold_top_row()
+  if not readings.may_reread_top_row(held, @woven[chosen..first]) { early.reading = held.reading }
+  early
+}
+
+// The reading and the start for a swap at a woven row. Rows in the stand-in may have been misread,
+// and have drawn those below them out of place, so it goes by the rug as it was before them.
+fn placed_afterward(take rug: Rug, made: Swap, as_read: [Spot]) -> (Reading, Spot) {
+  require made.id == rug.swaps_made
+
+  first = made.woven
+  var earlier: List<Rug> = [rug.before_row(first)]
+
+  // If she has made a choice since, that may have pinned the rows to the misreading.
+  if rug.reading.woven > first {
+    earlier.push(copy earlier[0])
+    earlier[1].reading.pins.truncate(rug.accepted.map(it => it.departure.end).max() else 0)
+  }
+
+  var lowest = swaps.just_above(as_read[..first]), found = List<(Reading, Spot, Int)>()
+  for early in earlier {
+    plan = Plan(early)
+    spots = plan.spots()
+    lowest = min(lowest, swaps.just_above(spots[..first]))
+    start = spots.get(first) else continue
+    if plan.with_swap(Swap { ..made, start }).remaining_rows().starts_with(rug.woven[first..]) {
+      found.push((early.reading, start, departures.find(early, plan).size))
+    }
+  }
+
+  if found.min_by(((_, _, cards)) => cards) is some((reading, start, _)) { return (reading, start) }
+
+  // She didn't just follow the swapped chart. So the rows are read afresh with the swap just above
+  // the row below, and that says which row of the pattern it starts at.
+  rug.swaps_made += 1
+  rug.swaps.push(Swap { ..made, start: lowest })
+  rug.reading.truncate(first)
+  plan = Plan(rug)
+  (readings.pinned_to(rug, plan, first + 1), plan.spots()[first])
 }
 
 pub fn Rug.remove_swap(edit self, id: Size) {

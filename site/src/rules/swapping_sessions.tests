@@ -166,7 +166,11 @@ test "a swap that's recorded afterward is as if it were made first, anywhere in 
 
 test "a swap that's recorded afterward is as if it were made first, in any session" (seed: Int) {
   set_time_limit(6m)
-  var rug = each(Loom.all).rug(seed, woven: seed.floor_mod(40)), rng = random.new(seed)
+  expect_either_order_in_session(each(Loom.all), seed)
+}
+
+fn expect_either_order_in_session(loom: Loom, seed: Int) {
+  var rug = loom.rug(seed, woven: seed.floor_mod(40)), rng = random.new(seed)
   for index, move in moves_of(seed)[..rng.below(8)] { play(edit rug, move, seed +% index) }
   wools = rug.design.rows().flat_map(it => it.knots)
   was = Plan(rug).remaining_rows().first()?.knots[rng.below(rug.design.width)] else return
@@ -225,4 +229,9 @@ test "an added row isn't renamed because a swap makes a later row look like it" 
 
 test "a stand-in stands for the design's wool, even in a repeat where an echo had replaced that" {
   expect_twin_session(Loom.drawn, 1531)
+}
+
+test "a slip that a choice has pinned stays so, though the stand-in's rows came before their swap" {
+  (loom, seed) = each((Loom.sampler, 156), (:azilal, 1845), (:beni_ourain, 4264), (:drawn, 6262))
+  expect_either_order_in_session(loom, seed)
 }
