@@ -1,9 +1,11 @@
 import test_tabs { BrowserTab, css, open_tab }
 import ../reading {
-  choose, drawn_rows, enter, figures, go_to, knots_of, listed_matches, listed_swaps, measure,
-  open_file, open_with, press_for_band, stocks, swap, weigh,
+  add_as_charted, type_rows, choose, drawn_rows, enter, figures, go_to, knots_of, listed_matches,
+  listed_swaps, measure, open_file, open_with, press_for_band, stocks, swap, weigh,
 }
-import ../rules/helpers { azilal, azilal_rug, beni_ourain_rug, hem, row, rug_of, rug_with, sampler }
+import ../rules/helpers {
+  azilal, azilal_rug, beni_ourain_rug, hem, recolored, row, rug_of, rug_with, sampler,
+}
 
 with test_tabs
 
@@ -224,6 +226,55 @@ test "the page says when a row or an echo ends a match" {
   expect notices(tab)
     == ["The match of band 5, Wave, has ended. The band can no longer have its twin's repeats."]
   expect listed_matches(tab).is_empty()
+}
+
+const ivory_match: List<Text> = ["12. Ivory ground Matched to band 2, with 6 repeats"]
+
+test "a match outlasts a change of wool that's recorded afterward" {
+  tab = open_with(azilal_rug(azilal[..128]))
+  press_for_band(tab, "Match", 12)
+  type_rows(tab, recolored(azilal[128..131], :ivory, :saffron))
+  swap(tab, "Ivory", "Saffron", 129)
+  measure(tab, "161")
+  expect listed_matches(tab) == ivory_match and length(tab) == "131 of 155 rows, 190.5 cm"
+}
+
+test "a match outlasts a stripe, whether or not the next row is entered with it" {
+  tab = open_tab("/")
+  press_for_band(tab, "Match", 12)
+  add_as_charted(tab, 64)
+  rows = recolored(azilal[6..7], :ivory, :saffron) + [azilal[6]]
+  for typed in rows.chunks(each(1, 2)) { type_rows(tab, typed) }
+  expect listed_matches(tab) == ivory_match and repeats(tab).ends_with(" 6")
+}
+
+const does_not_hold =
+  "The match of band 8, Madder ground, doesn't hold with these rows. It's waiting until it can."
+
+fn waiting(tab: BrowserTab) -> List<Text> {
+  go_to(tab, "Chart")
+  tab.texts(css(".twins li:has(.waiting)"))
+}
+
+test "a match waits while a row too many is woven, unless it's released" {
+  tab = open_tab("/")
+  press_for_band(tab, "Match", 8)
+  add_as_charted(tab, 23)
+  for label in ["Repeat the last row", "Add row 97"] { tab.click(label) }
+  expect notices(tab) == [does_not_hold] and listed_matches(tab).is_empty()
+  tab.reload()
+  expect waiting(tab) == ["8. Madder ground Waiting to match band 6 Release"]
+
+  is_released = each(false, true)
+  if is_released { press_for_band(tab, "Release", 8) }
+  unpick_a_row(tab)
+  expect waiting(tab).is_empty()
+  if is_released {
+    expect notices(tab).is_empty() and listed_matches(tab).is_empty()
+  } else {
+    expect notices(tab) == ["The match of band 8, Madder ground, is back."]
+    expect listed_matches(tab) == madder_match
+  }
 }
 
 test "two tabs share their matches" {
