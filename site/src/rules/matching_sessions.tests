@@ -158,6 +158,29 @@ test "a choice changes no other card, and neither Keep nor a swap ahead ends a m
   expect_choices_to_hold(each(Loom.all), seed)
 }
 
+fn expect_to_outlast_slips(loom: Loom, seed: Int) {
+  var rug = settled(loom, seed)
+  match_all(edit rug)
+  (kept, matched) = (rug.woven.size, matches_of(rug).map(it => it.0))
+  var slipped = copy rug
+  for move in backtracking_session(seed +% 1)[..8] {
+    if move is not :choose(_, _) | :reconsider(_) | :unpick(_) { make_move(edit slipped, move) }
+  }
+
+  // The rows are marked alike whether they're entered one at a time or all together.
+  var together = copy rug
+  _ = Work.weave(slipped.woven[kept..]).carry_out(edit together)
+  for row in slipped.woven[kept..] { _ = Work.weave([row]).carry_out(edit rug) }
+  expect matches_of(rug).map(it => it.0) == matches_of(together).map(it => it.0)
+  rug.unpick(kept)
+  expect matches_of(rug).map(it => it.0) == matched
+}
+
+test "whatever rows are woven, unpicking them leaves the same bands matched" (seed: Int) {
+  set_time_limit(6m)
+  expect_to_outlast_slips(each(Loom.all), seed)
+}
+
 fn expect_undo_to_hold(loom: Loom, seed: Int) {
   var rug = played_rug(loom, seed)
   match_all(edit rug)

@@ -33,6 +33,10 @@ pub fn Work.carry_out(self, edit rug: Rug) -> Step {
   claim if self is :match_band(id) and succeeds { rug.releases_to(old rug, id) }
   claim if self is :release(id) { succeeds and (old rug).releases_to(rug, id) }
 
+  // However her rows are read, only Release, an echo or a change to the design ends a match.
+  claim self is :release(_) | :echo(_, _) | :redesign(_) | :take_back(_)
+    or every it in old rug.matches { it.is_among(rug.matches) }
+
   // The page is given every match that goes, to tell her of it.
   claim if succeeds {
     every it in old rug.matches { it.is_among(rug.matches) or result.ended().has(it) }
