@@ -96,13 +96,16 @@ changes the design.
 - It's refused until you've woven a row above the twin. It's also refused if the band can't have that
   many repeats: because it isn't flexible, or for its limits, its echoes or what's woven of it.
 - You can match several bands. A new measurement or ordered length leaves them matched.
-- A match ends if you unpick every row above the twin, or if a change to the design parts the two. It
-  also ends once the band can't have its twin's repeats, as when you weave it longer or shorter. The
-  page tells you each time.
+- If your woven rows stop a match from holding, as when you weave the band longer or a row is misread,
+  it loses its mark and *waits*. Chart shows that, and you can release it. It comes back as soon as
+  more rows, a swap or unpicking let it hold.
+- A match ends for good if you unpick every row above the twin, or if an echo or a change to the
+  design parts the two or stops it from holding. The page tells you whenever one waits, comes back or
+  ends.
 - Undo and Redo bring back a match that the change ended, when they would bring back a choice. They
   bring back no other, and keep one that you've made since if it can still hold.
 
-The rug is saved in the browser as you go, with its weighings, swaps and matches, and so are rows
+The rug is saved in the browser as you go, with its weighings, swaps and matches, waiting or not, and so are rows
 that you've typed or painted and not yet added. The page holds one rug at a time, and **Save a copy**
 and **Open** move it to and from a file. A yes to unpicking, to replacing it or to an echo does
 nothing if another tab has changed it meanwhile.
@@ -209,9 +212,12 @@ Which band is a band's twin is only tested.
   matches, is checked on every call. That it's never refused needlessly is only tested. (`rug.stet`,
   `work.stet`)
 - **Every match stays marked for as long as the rows, as they're read then, let all of them be kept.**
-  So one misread row can end a match. That the others stay when one ends is only tested.
-  (`plan.stet`, `matches.stet`)
-- **Unpicking every row above a twin ends its match.** That unpicking fewer leaves it is only tested.
+  So one that waits is marked again then. That the others are marked while one can't be is only
+  tested. (`plan.stet`, `matches.stet`)
+- **No weaving, swap, Keep or Reconsider ends a match,** however the rows are read. Which ones an echo
+  or a new design ends is only tested. (`work.stet`)
+- **Unpicking every row above a twin ends its match,** unless one that's left was above it when she
+  matched it. It's proved that such a row keeps the match, and only tested that any other does.
   (`rug.stet`)
 - **A measurement or a new order changes no saved match.** That the band also stays marked is only
   tested. (`work.stet`)
@@ -251,8 +257,9 @@ These are only tested:
 - Which knots of a departure under a swap are put back in the design's wools. A random session that's
   woven in a stand-in has to go just as it does without one.
 - That following the chart, Keep and a swap ahead end no match, that the chart holds still while it's
-  followed with bands matched, and that a match which loses its mark is ended and told of. The random
+  followed with bands matched, and that unpicking slips leaves the same bands matched. The random
   sessions are played again with matches for these.
+- That she's told when a match waits or comes back.
 - Three one-line helpers that the claims share with the code: `Rug.gauge`, for a rug that hasn't just
   been measured or emptied, and `Band.least` and `Band.most`.
 - That among the choices which come equally near, the one that's most like the design is taken.
@@ -326,10 +333,12 @@ knots wide, and some change the design as they go.
 - A knot in the wool that was swapped out is a departure. It can be kept, but its echo is swapped.
 - Compare goes by the design, so it marks the knots that were woven in a stand-in.
 - A match never takes a band outside its limits or changes one that isn't flexible, and never costs
-  an echo or a woven row. It's refused, or it ends. So an echo that needs a matched band longer is
+  an echo or a woven row. It's refused, it waits, or it ends. So an echo that needs a matched band longer is
   offered as before, and choosing it ends the match.
 - A matched band that's woven longer or shorter, within its limits, still isn't a departure. Its match
-  ends, and doesn't come back if those rows are unpicked.
+  waits, and the band is charted as if it had none. A printout doesn't show it.
+- An echo or a change to the design ends a waiting match only by parting its bands, or by leaving the
+  band no way to have its repeats. If a change brings one back, Undo leaves it waiting again.
 - A twin has the repeats that Chart gives it. Rows beyond its limits are a departure, which can be
   echoed. If later rows or a new design show it to have other repeats, the matched band follows.
 - Where two readings are equally simple, one that keeps the matches comes before one that's nearer to
@@ -350,8 +359,8 @@ turns a departure into amendments. Each choice saves the rows' `readings`, which
 and `layers` blends those that don't. `shifts` reads from her rows which of a repeat's `figures` she
 has moved. All of that is in the design's wools: `swaps` changes each row
 as it's read from the chart, and `unswapping` puts a departure's rows back before they're accepted.
-`weighings` says whether a wool will last. `matches` says which of the rug's matches hold, and `Work`
-ends the others. `clashes`, `echoes`, `room`, `heights`, `shortening` and `proofs/` are only for
+`weighings` says whether a wool will last. `matches` says which of the rug's matches hold, and the
+others wait. `clashes`, `echoes`, `room`, `heights`, `shortening` and `proofs/` are only for
 claims, and aren't built. `site/src/workshop.stet` holds the state, and `site/src/views/` draws it. A
 new way to change the rug is a new case of `Work`.
 

@@ -8,7 +8,7 @@ import ./rules/amendments { Accepted }
 import ./rules/choices
 import ./rules/editing { Edit }
 import ./rules/gauge { Millimeters }
-import ./rules/matches
+import ./rules/matches { Match }
 import ./rules/outlook
 import ./rules/plan { Plan }
 import ./rules/rug { Clash, Order, Refusal, Rug, Step }
@@ -67,6 +67,7 @@ const no_longer_fits = "The band can no longer have its twin's repeats."
 
 // Returns none, having said why, if the work is refused. `if_ended` is said if it ends a match.
 fn carry_out(work: Work, if_ended: Str = no_longer_fits) -> Step? {
+  were_marked = marked()
   step = save(work) catch problem {
     match problem {
       Refusal(refusal) => refuse(refusal.message)
@@ -78,12 +79,33 @@ fn carry_out(work: Work, if_ended: Str = no_longer_fits) -> Step? {
   }
 
   if work is not :release(_) { tell_of_ended(step, if_ended) }
+  tell_of_waiting(step, were_marked)
   step
 }
 
 fn tell_of_ended(step: Step, detail: Str) {
   for it in matches.twins_in(step.before.design, step.ended()) {
     toasts.show("{telling.match_name(it, step.before.design)} has ended. {detail}", kind: :warning)
+  }
+}
+
+fn marked() -> List<Match> { @plan.matched.map(it => it.as_match(@rug.design)) }
+
+// Tells her of each match that the step has left waiting, or has let hold again.
+fn tell_of_waiting(step: Step, were_marked: [Match]) {
+  are_marked = marked()
+  for twins in matches.twins_in(@rug.design, step.before.matches) {
+    (it, name) = (twins.as_match(@rug.design), telling.match_name(twins, @rug.design))
+    match (it.is_among(were_marked), it.is_among(are_marked)) {
+      (false, true) => toasts.show("{name} is back.")
+      (true, false) if it.is_among(step.matches_left) => {
+        toasts.show(
+          "{name} doesn't hold with these rows. It's waiting until it can.",
+          kind: :warning,
+        )
+      }
+      else => {}
+    }
   }
 }
 
@@ -153,6 +175,7 @@ pub action unpick(kept: Size) {
 
 // Another tab may have changed the rug since it was `seen`, while the question was open.
 fn take_out(seen: Rug, kept: Size) {
+  were_marked = marked()
   was_unpicked = @store.change(it => {
     if it != seen { return false }
     it.unpick(kept)
@@ -163,6 +186,7 @@ fn take_out(seen: Rug, kept: Size) {
     set_painted(none)
     step = Step { before: seen, left: @rug.accepted, matches_left: @rug.matches }
     tell_of_ended(step, "No row is woven above its twin.")
+    tell_of_waiting(step, were_marked)
   } else {
     toasts.show("The rug has changed, so nothing was unpicked.", kind: :warning)
   }

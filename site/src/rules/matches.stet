@@ -1,5 +1,7 @@
-// A match gives a band as many repeats as were woven of its twin, which is lower in the rug.
+// A match gives a band as many repeats as were woven of its twin, which is lower in the rug. It's
+// marked while it holds, and otherwise waits.
 import ./design { Design }
+import ./plan { Plan }
 import ./rug { Rug }
 import ./shortening
 import ./track { Span, Track }
@@ -7,11 +9,19 @@ import ./track { Span, Track }
 // The bands are given by their ids, so that a match stays with them when the design changes.
 // `repeats` is how many the twin was last read as having, and `above` is the position of a woven
 // row that was above it. The rows go on being read that way for as long as no other is simpler.
-pub data Match { band: Int, twin: Int, repeats: Int, above: Int }
+// `first_above` is the lowest row that was above the twin when she matched it, which no later
+// misreading moves. An older rug's matches don't have one.
+pub data Match { band: Int, twin: Int, repeats: Int, above: Int, first_above: Int? = none }
 
 // Whether one of these is for the same two bands.
 pub fn Match.is_among(self, matches: [Match]) -> Bool {
   matches.any(it => it.band == @band and it.twin == @twin)
+}
+
+// Whether two lists have the same matches, however their rows were read.
+pub spec fn are_same(first: [Match], second: [Match]) -> Bool {
+  first.size == second.size
+    and every at, it in first { it.band == second[at].band and it.twin == second[at].twin }
 }
 
 // A match, with its bands given by their positions in a design.
@@ -125,5 +135,42 @@ pub fn holding(rug: Rug, track: Track, paths: [List<Int>]) -> List<Twins> {
     })
   })
 
-  ways.min_by(way => (-way.size, way.count(it => not allow(sought, it.band, it.repeats)))) else []
+  ways.min_by(way => {
+    changed = way.filter(it => not sought.has(it))
+    (-way.size, changed.count(it => not allow(sought, it.band, it.repeats)), changed.size)
+  }) else []
+}
+
+// The match's mark in a plan, if it holds there.
+pub fn Match.mark_in(self, plan: Plan, design: Design) -> Twins? {
+  plan.matched.first_where(it => it.as_match(design).is_among([self]))
+}
+
+// The match with the reading that it has in this plan, if it's marked there.
+pub fn Match.up_to_date(self, plan: Plan, design: Design) -> Match {
+  mark = @mark_in(plan, design) else return self
+  Match { ..self, repeats: mark.repeats, above: mark.above }
+}
+
+// Whether one of the first `kept` rows is above its twin, or was when she matched it. A match that
+// waits may do so because the rows are misread, so then it goes by the second if it can.
+pub fn Match.outlasts(self, kept: Size, plan: Plan, design: Design) -> Bool {
+  if @first_above is some(row) {
+    if 0 <= row < kept { return true }
+    if @mark_in(plan, design) is none { return false }
+  }
+
+  top = plan.steps.first_items(kept).last() else return false
+  twins_in(design, [self]).any(it => it.twin < plan.lines[top].place.band)
+}
+
+// These go from worst to best. A match is `parted` if it isn't for a band and its twin, and
+// `ruled_out` if its band's limits or echoes wouldn't let it hold, whatever was woven.
+pub type Standing = parted | ruled_out | waiting | marked
+
+pub fn Match.standing(self, rug: Rug, plan: Plan) -> Standing {
+  if @mark_in(plan, rug.design) is not none { return :marked }
+  [twins] = twins_in(rug.design, [self]) else return :parted
+  stretch = Track(rug).stretches[twins.band]
+  if stretch.least <= @repeats <= stretch.most { :waiting } else { :ruled_out }
 }

@@ -135,3 +135,14 @@ test "matches are saved, and one from a damaged file is marked only if it holds"
   damaged = saved.replace(`"band":7,"twin":5,"repeats":5,"above":72`, written)
   expect damaged != saved and matches_of(json.decode<Rug>(damaged)) == shown
 }
+
+test "a match from an older rug waits and comes back too" {
+  var rug = azilal_rug(azilal[..96])
+  match_band(edit rug, 8)
+  saved = json.encode(rug)
+  var opened = json.decode<Rug>(saved.replace(`,"first_above":64`, ""))
+  opened.weave([azilal[95]])
+  expect opened.matches[0].first_above is none and matches_of(opened).is_empty()
+  opened.unpick(65)
+  expect matches_of(opened) == [(8, 6, 5)]
+}

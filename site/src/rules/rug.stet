@@ -70,8 +70,8 @@ pub type Rug {
   claim every method except [swap, remove_swap, weave, redesign, take_back] {
     @swaps.map(it => it.start) == (old @swaps).map(it => it.start)
   }
-  // A match comes only from Match or Undo, and goes only if it's released or no longer holds.
-  claim every method except [match_band, release, review_matches, unpick, take_back] {
+  // A match comes only from Match or Undo, and goes only if it's released or ended.
+  claim every method except [match_band, release, review_matches, end_matches, unpick, take_back] {
     @matches == old @matches
   }
   // Nothing that's done to a rug brings two of its echoes into a clash. Undo has its own claim.
@@ -150,8 +150,8 @@ pub fn Rug.unpick(edit self, kept: Size) {
   claim @woven == (old @woven)[..min(kept, old @woven.size)]
   claim every it in old @accepted { @accepted.has(it) == (it.departure.end <= kept) }
 
-  // A match stays only if one of the rows that are kept was above its twin.
-  claim every it in @matches { it.is_among((old self).matches_below(kept)) }
+  // A match stays just if one of the rows that are kept was above its twin.
+  claim matches.are_same(@matches, (old self).matches_below(kept))
 
   // A measurement stays while any row does.
   claim match old @measurement() {
@@ -170,21 +170,28 @@ pub fn Rug.unpick(edit self, kept: Size) {
 }
 
 // The matches that have one of the first `kept` rows above their twin. It goes by how the rows are
-// read now, since afterward a plain twin's last row might pass for the first of the next band.
+// read now, since afterward a plain twin's last row might pass for the first of the next band. But
+// rows that were enough to make a match are enough to keep it, however later ones had them read.
 fn Rug.matches_below(self, kept: Size) -> List<Match> {
+  spec charted = Plan(self)
+  claim every it in @matches {
+    if it.first_above is some(row) and 0 <= row < kept { it.is_among(result) }
+  }
+
   claim every it in result {
-    charted = Plan(self)
-    any was in charted.matched {
-      it == was.as_match(@design) and any row, step in charted.steps {
-        row < kept and charted.lines[step].place.band > was.twin
-      }
+    any was in @matches {
+      was.is_among([it]) and ((was.first_above is some(first) and 0 <= first < kept)
+        or any twins in matches.twins_in(@design, [was]) {
+          any row, step in charted.steps { row < kept and charted.lines[step].place.band > twins.twin }
+        })
     }
   }
 
   if @matches.is_empty() { return [] }
   plan = Plan(self)
-  top = plan.lines[plan.steps.first_items(kept).last() else return []].place.band
-  plan.matched.filter(it => it.twin < top).map(it => it.as_match(@design))
+  @matches
+    .filter(it => it.outlasts(kept, plan, @design))
+    .map(it => Match { ..it, first_above: it.first_above.map(row => min(row, kept - 1)) })
 }
 
 // Records the length of all the rows that are woven now.
@@ -256,7 +263,12 @@ pub fn Rug.swap(edit self, replaced: Wool, stand_in: Wool, first: Int) {
   if @accepted.any(it => first < it.departure.end) { fail Refusal.under_a_choice }
   woven = min(first, @woven.size)
   made = Swap { id: @swaps_made, wool: replaced, stand_in, start, woven }
-  (reading, placed) = if first < @woven.size { placed_afterward(self, made, spots) } else { (@reading, start) }
+  (reading, placed) = if first < @woven.size {
+    placed_afterward(self, made, spots)
+  } else {
+    (@reading, start)
+  }
+
   @swaps_made += 1
   @swaps.push(Swap { ..made, start: placed })
   @reading = reading
@@ -350,7 +362,8 @@ pub fn Rug.match_band(edit self, id: Int) {
   if made.repeats < Track(self).stretches[band].least { fail Refusal.no_room }
 
   // Her top rows may fit the match in another reading than the one that's charted now.
-  tried = Rug { ..self, matches: @matches + [made.as_match(@design)] }
+  first_above = plan.steps.find_where(step => plan.lines[step].place.band > twin)
+  tried = Rug { ..self, matches: @matches + [Match { ..made.as_match(@design), first_above }] }
   if Plan(tried).matched != plan.matched + [made] { fail Refusal.woven_otherwise }
   @matches = tried.matches
 }
@@ -367,16 +380,36 @@ pub spec fn Rug.releases_to(self, other: Rug, id: Int) -> Bool {
     and other.matches == @matches.filter(it => it.band != id)
 }
 
-// Ends the matches that no longer hold, so that none comes back unasked.
+// Brings each match up to date with how the rows are read. One that doesn't hold is left to wait.
 pub fn Rug.review_matches(edit self) {
   claim identical(self, Rug { ..old self, matches: @matches })
-  claim every it in @matches { it.is_among(old @matches) }
-  claim (old @matches).is_empty()
-    or @matches == Plan(old self).matched.map(it => it.as_match(@design))
+  claim matches.are_same(@matches, old @matches)
 
-  if not @matches.is_empty() {
-    @matches = Plan(self).matched.map(it => it.as_match(@design))
-  }
+  if @matches.is_empty() { return }
+  plan = Plan(self)
+  @matches = @matches.map(it => it.up_to_date(plan, @design))
+}
+
+// After an echo or a change to the design, ends each match that's parted from its twin, or that
+// stands worse than it did in each of the `earlier` rugs that had it.
+pub fn Rug.end_matches(edit self, earlier: [Rug]) {
+  claim identical(self, Rug { ..old self, matches: @matches })
+  claim every it in @matches { it.is_among(old @matches) }
+
+  if @matches.is_empty() { return }
+  plan = Plan(self)
+  plans = if plan.matched.size < @matches.size { earlier.map(it => Plan(it)) } else { [] }
+  @matches = @matches.filter_map(it => {
+    now = it.standing(self, plan)
+    if now == :marked { return it.up_to_date(plan, @design) }
+    if now == :parted { return none }
+    for index, was in plans {
+      rug = earlier[index]
+      if it.is_among(rug.matches) and Int(it.standing(rug, was)) <= Int(now) { return it }
+    }
+
+    none
+  })
 }
 
 pub fn Rug.accept(edit self, accepted: Accepted) {

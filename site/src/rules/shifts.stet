@@ -88,7 +88,8 @@ pub spec fn leaves_border(departure: Departure, border: Int, width: Int) -> Bool
 }
 
 pub spec fn share_a_border(rows: [Row], charted: [Row], border: Int, width: Int) -> Bool {
-  rows.size == charted.size and every at, row in charted { has_border_of(rows[at], row, border, width) }
+  rows.size == charted.size
+    and every at, row in charted { has_border_of(rows[at], row, border, width) }
 }
 
 spec fn has_border_of(row: Row, charted: Row, border: Int, width: Int) -> Bool {

@@ -1,4 +1,4 @@
-// How a match ends without being released, and what Undo does with it.
+// How a match waits or ends without being released, and what Undo does with it.
 import ./choices
 import ./departures
 import ./design { Band, Leeway }
@@ -49,13 +49,66 @@ test "a match ends even if the twin's last row could pass for the next band's fi
   expect rug.matches.is_empty()
 }
 
-test "a matched band that's woven longer or shorter ends its match, and is no departure" {
+test "a matched band that's woven longer or shorter waits, and is no departure" {
   var rug = matched(azilal_rug(azilal[..95]), [8, 10])
   (madder, barley) = (azilal[95], azilal[96])
   step = Work.weave(each([madder, madder].list(), [barley])).carry_out(edit rug)
-  expect step.ended().map(it => it.band) == [7] and cards_of(rug).is_empty()
+  expect step.ended().is_empty() and matches_of(rug) == [(10, 4, 4)] and cards_of(rug).is_empty()
   rug.unpick(95)
-  expect matches_of(rug) == [(10, 4, 4)]
+  expect matches_of(rug) == [(8, 6, 5), (10, 4, 4)]
+}
+
+// Band 8 is matched, and has been woven one row longer than its twin.
+fn waiting_rug() -> Rug {
+  var rug = matched(azilal_rug(azilal[..96]), [8])
+  _ = Work.weave([azilal[95]]).carry_out(edit rug) catch _ { panic("it fits") }
+  rug
+}
+
+test "a waiting match comes back while one row is above its twin, and ends with that row" {
+  var rug = waiting_rug()
+  (kept, left) = each((65, [(8, 6, 5)].list()), (64, []))
+  rug.unpick(kept)
+  rug.weave(azilal[kept..70])
+  expect matches_of(rug) == left
+}
+
+test "a waiting match ends only with a change that rules it out, and Undo leaves it waiting" {
+  var rug = waiting_rug()
+  band = rug.design.bands[7]
+  (made, does_end) = each<(Edit, Bool)>(
+    (:remove_band(10), false),
+    (:set_band(editing.with_repeats(band, 6)), false),
+    (:remove_band(5), true),
+    (:set_band(Band { ..band, repeats: 6, leeway: none }), true),
+  )
+
+  step = change(edit rug, made)
+  expect rug.matches.is_empty() == does_end and matches_of(rug).is_empty()
+  _ = undo(edit rug, step)
+  expect rug == waiting_rug()
+}
+
+test "a match that a change brings back waits again after Undo" {
+  var rug = waiting_rug()
+  step = change(edit rug, :set_band(Band {
+    ..rug.design.bands[7],
+    leeway: Leeway { least: 1, most: 5 },
+  }))
+
+  expect matches_of(rug) == [(8, 6, 5)]
+  _ = undo(edit rug, step)
+  expect rug == waiting_rug()
+}
+
+test "a waiting match outlasts an echo that leaves it room" {
+  var rug = waiting_rug(), row = azilal[96]
+  row.knots[20] = :olive
+  rug.weave([row])
+  offers = choices.offered(rug, Plan(rug), departures.find(rug, Plan(rug))[0])
+  _ = Work.echo(offers[1], copy rug).carry_out(edit rug)
+  rug.unpick(96)
+  expect matches_of(rug) == [(8, 6, 5)]
 }
 
 test "an echo that needs a matched band longer is accepted, and ends the match" {

@@ -59,11 +59,14 @@ pub fn Work.carry_out(self, edit rug: Rug) -> Step {
     :take_back(step) => rug.take_back(step)
   }
 
-  if @may_end_a_match() { rug.review_matches() }
-  Step { before, left: rug.accepted, matches_left: rug.matches }
-}
+  match self {
+    :echo(_, _) | :redesign(_) => rug.end_matches([before])
+    :take_back(step) => rug.end_matches([before, step.before])
 
-// These others change neither the rows nor what they're aligned with.
-fn Work.may_end_a_match(self) -> Bool {
-  self is not :measure(_) | :set_order(_) | :weigh(_, _) | :match_band(_) | :release(_)
+    // These change neither the rows nor what they're aligned with.
+    :measure(_) | :set_order(_) | :weigh(_, _) | :match_band(_) | :release(_) => {}
+    else => rug.review_matches()
+  }
+
+  Step { before, left: rug.accepted, matches_left: rug.matches }
 }

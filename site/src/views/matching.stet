@@ -1,4 +1,4 @@
-// The bands whose twins are lower in the rug, to match or release. A printout has only the matches.
+// The bands whose twins are lower in the rug, to match or release. A printout has only the marks.
 import ../rules/matches
 import ../workshop
 
@@ -25,13 +25,16 @@ pub view Matching() {
 view Twin(band: Int, twin: Int) {
   live id = @design.bands[band].id
   live is_matched = workshop.plan.matched.any(it => it.band == band)
-  live verb = if @is_matched { "Release" } else { "Match" }
+  live is_asked_for = workshop.rug.matches.any(it => it.band == @id)
+  live verb = if @is_asked_for { "Release" } else { "Match" }
 
   <li class.screen-only={not @is_matched}>
     <div>
       "{band + 1}. {@design.motif_of(band).name} "
       if @is_matched {
         <MatchMark band={band}/>
+      } else if @is_asked_for {
+        <small class="waiting">"Waiting to match band {twin + 1}"</small>
       } else {
         <small>"Its twin is band {twin + 1}"</small>
       }
@@ -39,7 +42,7 @@ view Twin(band: Int, twin: Int) {
     <button
       class="small screen-only"
       aria-label="{@verb} band {band + 1}"
-      on.click={if @is_matched { workshop.release(@id) } else { workshop.match_band(@id) }}
+      on.click={if @is_asked_for { workshop.release(@id) } else { workshop.match_band(@id) }}
     >
       {@verb}
     </button>

@@ -208,12 +208,13 @@ test "the page says when a change to the design ends a match, and whether Undo b
   )
 }
 
-test "the page says when a row or an echo ends a match" {
+test "the page says when an echo ends a match, and when rows leave it waiting" {
   rows = sampler().rows()
   var rug = rug_with(rows[..19] + [row("O 4N 5T 5N")] + rows[20..28])
   rug.match_band(4)
   tab = open_with(rug)
-  if each(true, false) {
+  is_woven = each(true, false)
+  if is_woven {
     go_to(tab, "Weave")
     tab.click("Type rows…")
     tab.paste(css("#typed-rows"), "5T 5N 5T\n5N 5T 5N")
@@ -223,9 +224,14 @@ test "the page says when a row or an echo ends a match" {
     tab.click("Echo it")
   }
 
-  expect notices(tab)
-    == ["The match of band 5, Wave, has ended. The band can no longer have its twin's repeats."]
-  expect listed_matches(tab).is_empty()
+  news = if is_woven {
+    "doesn't hold with these rows. It's waiting until it can."
+  } else {
+    "has ended. The band can no longer have its twin's repeats."
+  }
+
+  expect notices(tab) == ["The match of band 5, Wave, {news}"]
+  expect listed_matches(tab).is_empty() and waiting(tab).size == if is_woven { 1 } else { 0 }
 }
 
 const ivory_match: List<Text> = ["12. Ivory ground Matched to band 2, with 6 repeats"]

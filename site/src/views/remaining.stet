@@ -17,7 +17,7 @@ pub view Remaining() {
 
   if @bands.is_empty() {
     <p class="empty">"No rows remain."</p>
-    if not workshop.plan.matched.is_empty() { <Matching/> }
+    if not workshop.rug.matches.is_empty() { <Matching/> }
   } else {
     <header class="row">
       <p class="lead">
