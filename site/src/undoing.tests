@@ -141,3 +141,26 @@ test "choices that Redo reopens come back, though a row was woven before it" {
   press(tab, ["Undo"])
   expect sight(tab) == before and not tab.is_visible(not_back)
 }
+
+fn with_two_echoes() -> BrowserTab {
+  tab = open_tab("/")
+  for number in [1, 2] { choose(tab, number, "Echo at the far end") }
+  tab
+}
+
+test "echoes stay with their bands when a band between is removed" {
+  tab = with_two_echoes()
+  press(tab, ["Remove band 10"])
+  expect tab.count(css("[data-kind]")) == 0 and outcomes(tab).size == 2
+  expect figures(tab)[1] == "73 of 144 rows" and knots_of(tab, "Nila blue") == "76"
+}
+
+test "removing the band of one echo reopens that alone" {
+  tab = with_two_echoes()
+  press(tab, ["Remove band 11"])
+  expect tab.is_visible(
+    "The design has changed under 1 accepted departure, so decide again. Undo brings it back."
+  )
+  expect outcomes(tab) is [only] and only.starts_with("Echoed at the far end")
+  expect tab.count(css("#finding-1.open")) == 0 and tab.count(css("#finding-2.open")) == 1
+}
