@@ -1,6 +1,6 @@
 // Random sessions at the loom: weaving, slipping, choosing, measuring and unpicking.
 import random
-import ./amendments { Accepted, Departure }
+import ./amendments { Accepted, Amendment, Departure }
 import ./chart { Place }
 import ./choices { offered }
 import ./departures
@@ -554,14 +554,47 @@ test "a band ahead that's lengthened and put back keeps its echoes" (seed: Int) 
 }
 
 // Whether a choice's bands are just as they were, and so is that of its last row, which for an
-// omission is the one after the gap.
+// omission is the one after the gap. Other bands may have come or gone.
 fn is_untouched(accepted: Accepted, before: Rug, after: Design) -> Bool {
   plan = Plan(before)
   last = plan.lines[plan.steps[accepted.departure.end - 1]].place.band
+  were = before.design.bands.map(it => it.id).filter(id => after.bands.any(it => it.id == id))
+  are = after.bands.map(it => it.id).filter(id => were.has(id))
   (accepted.amendments.map(it => it.band) + [last]).all(band => {
-    after.bands.get(band) == before.design.bands[band]
-      and after.rows_of(band) == before.design.rows_of(band)
+    was = before.design.bands[band]
+    now = after.bands.find(was) else return false
+    were.find(was.id) == are.find(was.id) and after.rows_of(now) == before.design.rows_of(band)
   })
+}
+
+// For each choice, its woven rows and what it changes, in bands that are given by their ids.
+fn choices_of(accepted: [Accepted], design: Design) -> List<(Int, Int, List<Amendment>)> {
+  accepted.map(it => {
+    amendments = it.amendments.map(one => Amendment { ..one, band: design.bands[one.band].id })
+    (Int(it.departure.first), design.bands[it.departure.band].id, amendments)
+  })
+}
+
+fn expect_choices_to_outlast_a_band(loom: Loom, seed: Int) {
+  var rug = loom.rug(seed, woven: seed.floor_mod(30))
+  for move in echoing_session(seed)[..20] { make_move(edit rug, move) }
+  for band in rug.design.bands {
+    design = editing.apply(rug.design, :remove_band(band.id)) catch _ { continue }
+    var edited = copy rug
+    edited.redesign(copy design)
+    (untouched, left) = (rug.accepted.filter(it => is_untouched(it, rug, design)), edited.accepted)
+    expect choices_of(untouched, rug.design).all(it => choices_of(left, design).has(it))
+
+    // So too when the band is put back.
+    var restored = copy edited
+    restored.redesign(copy rug.design)
+    expect choices_of(restored.accepted, rug.design) == choices_of(left, design)
+  }
+}
+
+test "removing any band leaves each choice in other bands with those bands" (seed: Int) {
+  set_time_limit(6m)
+  expect_choices_to_outlast_a_band(each(Loom.all), seed)
 }
 
 test "whatever is done before Undo, it keeps the rows and each choice that it doesn't touch" (
