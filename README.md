@@ -248,7 +248,8 @@ These are only tested:
   random sessions of weaving, slipping, choosing, measuring and unpicking, and for two rows after
   each choice while other cards are open.
 - That a change to the design leaves the weaver's place and cards alone where it doesn't reach them,
-  and that neither it nor its Undo reopens a choice whose bands it leaves alone.
+  and that neither it nor its Undo reopens a choice whose bands it leaves alone. Each band is removed
+  in turn, and put back, after random sessions.
 - That a swap which starts ahead leaves her cards, her place and the length, and that its rows can be
   woven as charted. This is tried in random sessions against a plain model of the swaps.
 - That a swap which is recorded afterward is as if it were made first. This is tried at each row of
@@ -312,8 +313,12 @@ knots wide, and some change the design as they go.
   those rows, and the earlier one's card still lists them. The rug's other echoes are blended, so
   rows that were woven without one of them show as a departure.
 - A shift is of up to four knots. A larger one is reported as a variation.
-- Redrawing or moving a band reopens the choices that touch it, and so does taking away repeats that
-  are woven or that its echoes need. Changing its length can move an echo at its far end into a
+- A choice stays with its own bands when others are removed, put back or moved past them. Its own are
+  those of its rows and its echoes. If rows were left out, and nothing is left of the chart after
+  them, that choice is reopened too. Rows that were woven for a removed band are read afresh.
+- Removing, redrawing or moving a band reopens the choices that touch it, and so does taking away
+  repeats that are woven or that its echoes need. If two neighbors change places, both have moved.
+  Changing a band's length can move an echo at its far end into a
   clash, and the later of the two is then reopened.
 - Undo asks whether the woven rows and the choices are now what the change left, so a row that was
   woven and unpicked again doesn't count. If it takes back the design alone and so reopens a later

@@ -38,19 +38,23 @@ test "Undo brings back an echo that's half woven" {
 
 const both: List<Text> = [
   "Echoed at the far end. Carried into the chart: rows 124–132.",
-  "Kept. Carried into the chart: rows 74–91.",
+  "Kept. Nothing ahead changes.",
 ]
 
 const not_back =
   "The woven rows or the choices have changed since, so the reopened choices didn't come back."
 
-// The sample with two choices, both of which are reopened by removing its first band.
-fn without_first_band() -> BrowserTab {
-  tab = open_tab("/")
+// The sample with another slip in its Lozenges. Removing those reopens the choices for both.
+fn without_lozenges() -> BrowserTab {
+  var rows = sample.half_woven().woven
+  rows[30].knots[4] = :olive
+  var rug = azilal_rug(rows)
+  rug.measure(942)
+  tab = open_with(rug)
   choose(tab, 2, "Echo at the far end")
-  choose(tab, 4, "Keep")
+  choose(tab, 3, "Keep")
   expect outcomes(tab) == both
-  press(tab, ["Remove band 1"])
+  press(tab, ["Remove band 3"])
   expect tab.is_visible(
     "The design has changed under 2 accepted departures, so decide again. Undo brings them back."
   )
@@ -59,7 +63,7 @@ fn without_first_band() -> BrowserTab {
 }
 
 test "Undo brings choices back through several steps, and Redo reopens them" {
-  tab = without_first_band()
+  tab = without_lozenges()
   press(tab, ["Add a band", "Undo", "Undo"])
   expect outcomes(tab) == both
   press(tab, ["Redo"])
@@ -69,7 +73,7 @@ test "Undo brings choices back through several steps, and Redo reopens them" {
 }
 
 test "once another row is woven, Undo takes back the design alone, and says so" {
-  tab = without_first_band()
+  tab = without_lozenges()
   go_to(tab, "Weave")
   tab.click("Add row 74")
   woven = drawn_rows(tab, "#loom-rug")[..74]
@@ -80,7 +84,7 @@ test "once another row is woven, Undo takes back the design alone, and says so" 
 }
 
 test "a measurement and a new order stay, and don't stop the choices from coming back" {
-  tab = without_first_band()
+  tab = without_lozenges()
   measure(tab, "95")
   go_to(tab, "Design")
   enter(tab, "Ordered length (cm)", "187")
@@ -131,7 +135,7 @@ test "a choice that's made since stays if Undo doesn't touch it, and Redo brings
 }
 
 test "choices that Redo reopens come back, though a row was woven before it" {
-  tab = without_first_band()
+  tab = without_lozenges()
   press(tab, ["Undo"])
   go_to(tab, "Weave")
   tab.click("Add row 74")

@@ -81,6 +81,16 @@ pub spec fn Accepted.at(
   (amendment, try amendment.changes.first_where(change => change.row == row))
 }
 
+// The same choice in a design where the bands have these positions, if all of its own have one.
+pub fn Accepted.renumbered(self, positions: [Size?]) -> Accepted? {
+  claim if result is some(it) { it.choice == @choice }
+
+  var moved = copy self
+  moved.departure.band = try try positions.get(@departure.band)
+  for edit it in moved.amendments { it.band = try try positions.get(it.band) }
+  moved
+}
+
 // Whether its rows have the design's width, and are for places that the design has. A file could
 // hold anything.
 pub fn Accepted.fits(self, design: Design) -> Bool {

@@ -128,6 +128,21 @@ pub fn Design.first_change_from(self, before: Design) -> Size? {
   if @bands.size < before.bands.size { @bands.size } else { none }
 }
 
+// The position that each band has in another design, unless it has been removed or moved. Of two
+// bands that have changed places, the one that passed more was moved, and both were if neither did.
+pub fn Design.positions_in(self, after: Design) -> List<Size?> {
+  positions = @bands.map(band => after.bands.find_where(it => it.id == band.id))
+  passed = List.filled_by(positions.size, band => {
+    List.filled_by(positions.size, other => other).filter(other => {
+      positions[band] is some(ours) and positions[other] is some(theirs) and (band < other) != (ours < theirs)
+    })
+  })
+
+  List.filled_by(positions.size, band => {
+    if passed[band].any(other => passed[other].size <= passed[band].size) { none } else { positions[band] }
+  })
+}
+
 pub data SavedDesign { width: Width, motifs: List<Motif>, bands: List<Band> }
 
 pub Design is StandIn {

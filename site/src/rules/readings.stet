@@ -212,16 +212,23 @@ pub fn Reading.hold_top_row(edit self) {
   if @finishing is not none and edit @pins.get(@woven - 1) is some(pin) { pin.is_loose = false }
 }
 
+// Keeps each pin with its band, which is given one of these positions or else has gone.
+pub fn Reading.renumber(edit self, positions: [Size?]) {
+  for edit pin in @pins {
+    if positions.get(pin.place.band) is some(some(band)) { pin.place.band = band } else { pin.is_loose = true }
+  }
+}
+
 // A new design may have been drawn to suit the woven rows. So they're read afresh from the band
 // before the first that has changed, apart from those of the choices that stand. Even those are if
-// they're counted from the end of that band, which may have moved.
-pub fn Reading.loosen(edit self, first_changed: Size, accepted: [Accepted]) {
+// they're counted from the end of that band, and it may have been resized.
+pub fn Reading.loosen(edit self, first_changed: Size, accepted: [Accepted], is_resized: Bool) {
   @undecided.retain(it => it.band + 1 < first_changed)
   if @pins.any(pin => pin.place.band + 1 >= first_changed) { @finishing = none }
   held = accepted.map(it => (it.departure.start(), it.departure.end))
   for row, edit pin in @pins {
     if pin.place.band + 1 < first_changed { continue }
-    has_moved = pin.place.band == first_changed and pin.from_end is not none
+    has_moved = is_resized and pin.place.band == first_changed and pin.from_end is not none
     if has_moved or not held.any(((start, end)) => start <= row < end) { pin.is_loose = true }
   }
 }
@@ -237,11 +244,11 @@ pub fn misplaced(rug: Rug) -> List<Accepted> {
     highest = plan.cells.find_last_where(cell => cell.has_rows_of(index)) else lowest
     Departure { kind, first, end, .. } = accepted.departure
 
-    // An omission ends with the row after its gap.
-    own_end = if kind == :omitted { end - 1 } else { end }
-    is_in_place = highest < worked.size
-      and accepted.departure.start() <= worked[lowest].start <= first
-      and own_end <= worked[highest].start + worked[highest].count
+    // Rows that were woven for a band that has gone may have nowhere to be but among a choice's own,
+    // or after its gap. The track keeps any others below that.
+    is_in_place = worked.get(highest) is some(top)
+      and worked[lowest].start <= first
+      and (kind == :omitted or end <= top.start + top.count)
     if not is_in_place { found.push(accepted) }
   }
 

@@ -72,7 +72,7 @@ test "a kept omission stands when a change below it is undone" {
   edit_design(edit rug, :set_motif(0, Motif { name: "Wave", rows: wave + [spotted] }))
   rug.weave(wave + [spotted] + hem)
   decide(edit rug, :keep)
-  rug.take_back(Step { before, left: [], matches_left: [] })
+  rug.take_back(Step { before, design_left: rug.design, left: [], matches_left: [] })
   expect rug.accepted.size == 1 and cards_of(rug) == [(:added, 2, 3), (:omitted, 3, 4)]
 }
 
@@ -147,4 +147,17 @@ test "Undo leaves the rows as they're read with the swaps that there are now" {
   if is_removed { rug.remove_swap(0) } else { swap_from(edit rug, 5, :rose, :ivory) }
   rug.take_back(step)
   expect Plan(rug).remaining_rows() == [ivory, ivory, ivory] + hem
+}
+
+test "moving a band reopens its own choices, and leaves those of the bands that it passes" {
+  var rug = sample.half_woven()
+  for _ in 0..2 { decide(edit rug, :mirror) }
+  (ids, reopened) = each<(List<Int>, Int)>(
+    ([0, 1, 2, 3, 4, 5, 6, 7, 8, 10, 11, 12, 9], 0),
+    ([0, 1, 2, 3, 4, 5, 6, 10, 7, 8, 9, 11, 12], 1),
+    ([0, 1, 2, 3, 4, 5, 6, 7, 8, 10, 9, 11, 12], 1),
+  )
+
+  expect step_of(edit rug, :order_bands(ids)).reopened().size == reopened
+  expect knots_left(rug, [:nila]) == [if reopened == 0 { 76 } else { 48 }]
 }

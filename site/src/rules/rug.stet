@@ -103,11 +103,14 @@ pub table Refusal | message: Str {
 // An echo is refused because it would spoil that of a departure which has been accepted.
 pub data Clash { in_the_way: Accepted }
 
-// A change, such as one to the design or its Undo: the rug as it was, and the choices and the
-// matches that it left.
-pub data Step { before: Rug, left: List<Accepted>, matches_left: List<Match> }
+// A change, such as one to the design or its Undo: the rug as it was, and the design, the choices
+// and the matches that it left.
+pub data Step { before: Rug, design_left: Design, left: List<Accepted>, matches_left: List<Match> }
 
-pub fn Step.reopened(self) -> List<Accepted> { @before.accepted.filter(it => not @left.has(it)) }
+pub fn Step.reopened(self) -> List<Accepted> {
+  positions = @before.design.positions_in(@design_left)
+  @before.accepted.filter(it => not (it.renumbered(positions) is some(same) and @left.has(same)))
+}
 
 pub fn Step.ended(self) -> List<Match> {
   @before.matches.filter(it => not it.is_among(@matches_left))
@@ -443,7 +446,7 @@ pub fn Rug.reconsider(edit self, accepted: Accepted) {
   @accepted.retain(it => it != accepted)
 }
 
-// A choice is taken back if it was made for bands that have since been moved, redrawn or cut too
+// A choice stays with its bands. It's taken back if those have been removed, moved, redrawn or cut too
 // short, if its echo has moved into a clash, or if its rows can no longer be read as they were.
 // `earlier_swaps` are those that there were when the rug last had this design.
 pub fn Rug.redesign(edit self, take design: Design, earlier_swaps: [Swap] = []) {
@@ -451,30 +454,44 @@ pub fn Rug.redesign(edit self, take design: Design, earlier_swaps: [Swap] = []) 
   claim if succeeds { @design == design and swaps.start_as(@swaps, earlier_swaps) }
 
   if design.width != @design.width { fail Refusal.wrong_width }
-  intact = List.filled_by(@design.bands.size, band => is_intact(self, design, band))
+  positions = @design.positions_in(design)
+  intact = List.filled_by(positions.size, band => is_intact(self, band, design, positions[band]))
+  earlier = copy self
   before = replace(edit @design, copy design)
   @swaps = swaps.moved(@swaps, before, design, earlier_swaps)
-  var kept = List<Accepted>()
-  for index, it in @accepted {
-    invariant every earlier in kept { @accepted[..index].has(earlier) }
+
+  // Each choice that's kept, and what it was before its bands were renumbered.
+  var kept = List<Accepted>(), sources = List<Accepted>()
+  for index, was in @accepted {
+    invariant sources.size == kept.size
+    invariant every source in sources { @accepted[..index].has(source) }
 
     // Those that are kept clash under the new design only if they did under the old.
     invariant if clashes.are_compatible(before, @accepted) { clashes.are_compatible(design, kept) }
 
+    it = was.renumbered(positions) else continue
     if not it.fits(design) { continue }
-    if not it.amendments.all(one => intact[one.band]) { continue }
-    has_new_clash = kept.any(earlier => {
-      meetings.clash(design, earlier, it) and not meetings.clash(before, earlier, it)
+    if not was.amendments.all(one => intact[one.band]) { continue }
+    has_new_clash = List.filled_by(kept.size, at => at).any(at => {
+      meetings.clash(design, kept[at], it) and not meetings.clash(before, sources[at], was)
     })
 
-    if not has_new_clash { kept.push(it) }
+    if not has_new_clash {
+      kept.push(it)
+      sources.push(was)
+    }
   }
 
   @accepted = kept
   changed = design.first_change_from(before) else return
+  @reading.renumber(positions)
   loop {
-    @reading.loosen(changed, @accepted)
-    misplaced = readings.misplaced(self)
+    @reading.loosen(changed, @accepted, is_resized: positions.get(changed) == some(changed))
+    var misplaced = readings.misplaced(self)
+    if misplaced.is_empty() { return }
+
+    // A choice that didn't quite line up with its rows before isn't this change's doing.
+    for was in readings.misplaced(earlier) { misplaced.retain(it => it != was.renumbered(positions)) }
     if misplaced.is_empty() { return }
     @accepted.retain(it => not misplaced.has(it))
   }
@@ -553,10 +570,9 @@ fn reading_with(take rug: Rug, now: [Swap]) -> Reading {
 }
 
 // A band may lose repeats, as long as it keeps room for those that are in use.
-fn is_intact(rug: Rug, after: Design, band: Size) -> Bool {
-  was = rug.design.bands[band]
-  now = after.bands.get(band) else return false
-  was.id == now.id
-    and rug.design.rows_of(band) == after.rows_of(band)
+fn is_intact(rug: Rug, band: Size, after: Design, position: Size?) -> Bool {
+  at = position else return false
+  (was, now) = (rug.design.bands[band], after.bands[at])
+  rug.design.rows_of(band) == after.rows_of(at)
     and (was.most() <= now.most() or Plan(rug).repeats_in_use(rug, band) <= now.most())
 }

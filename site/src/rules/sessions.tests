@@ -509,19 +509,27 @@ test "a change beyond the next band leaves the cards as the last choice did" (se
 
 test "however the design is changed, a choice that stands is for the rows it was" (seed: Int) {
   set_time_limit(6m)
-  var rug = each(Loom.all).rug(seed, woven: 3)
+  expect_choices_to_keep_their_rows(each(Loom.all), seed)
+}
+
+fn expect_choices_to_keep_their_rows(loom: Loom, seed: Int) {
+  var rug = loom.rug(seed, woven: 3), has_lost_a_band = false
   for index, move in echoing_session(seed) {
     make_move(edit rug, move)
+    ids = rug.design.bands.map(it => it.id)
     if index % 4 == 3 { edit_at_random(edit rug, seed +% index) }
+    if not rug.design.bands.map(it => it.id).starts_with(ids) { has_lost_a_band = true }
     plan = Plan(rug)
     expect plan.steps.size == rug.woven.size
 
-    // Compare sets its first row, or the gap before it, beside one of the rows that it changes.
+    // Compare sets its first row, or the gap before it, beside one of the rows that it changes. The
+    // gap may be lower if a band has left its place, whose rows have to go somewhere.
     pairs = pairing.pairings(rug, plan)
     for accepted in rug.accepted {
       Departure { kind, band, first, changes, .. } = accepted.departure
       expect pairs.any(pair => {
-        (pair.index == first or (kind == :omitted and pair.index + 1 == first))
+        is_gap_lower = pair.index + 1 == first or (has_lost_a_band and pair.index < first)
+        (pair.index == first or (kind == :omitted and is_gap_lower))
           and (pair.place.band, pair.place.row) == (band, changes[0].row)
       })
     }
@@ -595,6 +603,11 @@ fn expect_choices_to_outlast_a_band(loom: Loom, seed: Int) {
 test "removing any band leaves each choice in other bands with those bands" (seed: Int) {
   set_time_limit(6m)
   expect_choices_to_outlast_a_band(each(Loom.all), seed)
+}
+
+test "a choice outlasts a band whose rows have no other place, or its own rows being out of line" {
+  (loom, seed) = each((Loom.drawn, 177), (:drawn, 307), (:azilal, 1115), (:sampler, 1006))
+  expect_choices_to_outlast_a_band(loom, seed)
 }
 
 test "whatever is done before Undo, it keeps the rows and each choice that it doesn't touch" (

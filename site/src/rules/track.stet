@@ -145,19 +145,27 @@ fn keep_to(hold: Hold, edit windows: List<Window>, pin: Pin, lines: [Line], stre
   last.first = max(last.first, last.end - 1)
 }
 
-// A row whose pin is loose only has to stay below the next that's held, and below the next gap
-// that the weaver has accepted.
+// A row whose pin is loose only has to stay below the next that's held, and on its own side of each
+// gap that the weaver has accepted. If its band has gone, there may be no line between
+// those, and then it shares the next.
 fn windows_of(rug: Rug, lines: [Line], stretches: [Stretch]) -> List<Window> {
-  (pins, gaps) = (rug.reading.pins, rug.accepted.filter_map(it => readings.gap_of(it)))
+  pins = rug.reading.pins
+  gaps = rug.accepted.filter_map(it => {
+    (next_row, gap) = try readings.gap_of(it)
+    (next_row, window_of(gap, lines, stretches, may_go_back: false).first)
+  })
+
   var windows = List<Window>(), ceiling = lines.size
   for row, pin in reverse pins {
-    for (next_row, gap) in gaps {
-      if next_row != row + 1 { continue }
-      ceiling = min(ceiling, window_of(gap, lines, stretches, may_go_back: false).first)
+    var first = 0, floor = 0
+    for (next_row, next_line) in gaps {
+      if next_row == row + 1 { ceiling = min(ceiling, next_line) }
+      if next_row == row { first = max(first, next_line) }
+      if next_row <= row { floor = max(floor, next_line) }
     }
 
     if pin.is_loose {
-      windows.push(Window { first: 0, end: ceiling })
+      windows.push(Window { first, end: max(ceiling, floor + 1) })
       continue
     }
 

@@ -68,5 +68,5 @@ pub fn Work.carry_out(self, edit rug: Rug) -> Step {
     else => rug.review_matches()
   }
 
-  Step { before, left: rug.accepted, matches_left: rug.matches }
+  Step { before, design_left: rug.design, left: rug.accepted, matches_left: rug.matches }
 }

@@ -75,7 +75,7 @@ test "the weaver is told when a change to the design reopens her choices" {
   tab = open_tab("/")
   tab.click(css("#finding-4 button", text: "Keep"))
   go_to(tab, "Design")
-  tab.click("Remove band 1")
+  tab.click("Remove band 7")
   expect tab.is_visible(
     "The design has changed under 1 accepted departure, so decide again. Undo brings it back."
   )
