@@ -55,6 +55,17 @@ Where echoes meet in a row that's still to be woven:
 rows ahead that its echo reaches, even if another reaches them too, and reconsidering one echo leaves
 the other whole.
 
+**A motif in another wool.** A whole repeat that's as charted, but for one wool put for another, is
+that repeat varied, and you keep your place. The wool may be changed right across or only inside the
+border. These can still be misread:
+
+- A repeat that's only begun. Its rows may be taken for another band's until you finish it. Hold off
+  choosing on any card until then, since a choice fixes the rows in their places.
+- A repeat with two wools changed, with the wool changed in only part of it, or with another slip.
+- Rows that are also exactly the chart's after one run left out or repeated, such as madder for a
+  plain row of ivory. A run of a few rows is taken as that, and a long one as a variation.
+- Rows that are exactly the chart's with a flexible band longer or shorter. Those get no card.
+
 **Carrying a shift.** The *border* is what "Shift left" and "Shift right" leave alone, and it stays
 unless you moved it yourself. A *figure* is a patch of touching knots that aren't the ground. One that
 you've begun to shift moves whole, and one that you left in place stays put, in echoes too.
@@ -235,6 +246,8 @@ leaves still has its woven rows.
 These are only tested:
 
 - That the alignment is the simplest reading of the rows, and finds all the readings that tie.
+- That a whole repeat in another wool keeps her place. It's tried on each repeat of both patterns, and
+  on drawn designs.
 - Naming each departure, which rows its card shows, and what its echoes are and where they go. That
   includes whether a shift is carried, which is tried with each kind of slip among its rows.
 - That deciding one departure changes no other. Every choice for every card is tried during random
@@ -358,7 +371,7 @@ knots wide, and some change the design as they go.
 
 `site/src/rules/` has the rules, with no page in them. A `Plan` is worked out afresh from the `Rug`
 after each change: `chart` lays out the design with its `amendments`, `align` finds the woven rows
-on that `track`, and `fit` chooses the repeats. Then `departures` names what differs, and `choices`
+on that `track`, allowing for `recolorings`, and `fit` chooses the repeats. Then `departures` names what differs, and `choices`
 turns a departure into amendments. Each choice saves the rows' `readings`, which `align` and
 `departures` then keep to, and which a new design loosens. `meetings` says whether two echoes clash,
 and `layers` blends those that don't. `shifts` reads from her rows which of a repeat's `figures` she

@@ -184,7 +184,13 @@ fn take_out(seen: Rug, kept: Size) {
 
   if was_unpicked {
     set_painted(none)
-    step = Step { before: seen, design_left: seen.design, left: @rug.accepted, matches_left: @rug.matches }
+    step = Step {
+      before: seen,
+      design_left: seen.design,
+      left: @rug.accepted,
+      matches_left: @rug.matches,
+    }
+
     tell_of_ended(step, "No row is woven above its twin.")
     tell_of_waiting(step, were_marked)
   } else {

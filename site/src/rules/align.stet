@@ -1,5 +1,6 @@
 // Finds which line of the chart each woven row stands for. Of all the paths along the track, it
 // takes those that explain the rows with the fewest and the smallest departures.
+import ./recolorings { Recoloring }
 import ./slides { widest_shift }
 import ./swaps { Known }
 import ./track { Shortcut, Track, Window }
@@ -22,6 +23,12 @@ const impossible = 1_000_000_000
 // repeats differ.
 const borrowing = 1
 
+// A whole repeat with one wool put for another is one departure, and costs less than any two. With
+// another slip it still costs more than an added row, so a stripe doesn't draw her to a plain band.
+// Doing the same in the band's next repeat costs little more.
+const recoloring = 91
+const recoloring_again = 2
+
 // The cheapest way to come to a line, and the line that the row before stood for. Where neighboring
 // bands share rows, several ways cost the same. The one that strains the bands least is kept, as in
 // `fit`, or else the chart could move while the weaver follows it.
@@ -35,6 +42,14 @@ fn cheaper(first: Lead, second: Lead) -> Lead {
   if second.cost < first.cost or is_gentler { second } else { first }
 }
 
+// How a row came to its line. It may be the last of `recolored` rows that went straight on, and
+// then it's the row before all of those that stood for the line `from`.
+data Source { from: Int, recolored: Int = 0 }
+
+// Rows that have gone straight on from the start of a repeat, each as charted or with one `change`.
+// `lead` is what they come to if the repeat is finished that way.
+data Run { lead: Lead, rows: Int = 0, change: Recoloring? = none }
+
 // Each path has a line of the track for each woven row. There are several if the rows fit equally
 // well in several ways, as when a plain band is followed by a motif that starts with a plain row.
 pub fn best_paths(track: Track, woven: [Row]) -> List<List<Int>> {
@@ -47,29 +62,96 @@ pub fn best_paths(track: Track, woven: [Row]) -> List<List<Int>> {
   var mismatches = Mismatches(track, 0)
   barred = barred_restarts(track)
   var onward = List.filled_by(track.lines.size, line => Lead { from: line })
-  var sources = List<List<Int>>()
+  var sources = List<List<Source>>()
+  offsets = offsets_of(track)
+  var runs = List<Run?>.filled(track.lines.size, none)
   for index, row in woven {
     if index > 0 and track.swaps.any(it => it.woven == index) {
       mismatches = Mismatches(track, index)
     }
 
     var leads = leads_forward(track, onward, is_first: index == 0)
+    carry_runs(track, offsets, leads, mismatches.likenesses_of(row), edit runs)
     add_leads_back(track, onward, barred, edit leads)
     for line, mismatch in mismatches.of(row) {
       leads[line] = cheaper(leads[line].plus(mismatch), onward[line].plus(adding))
     }
 
+    var found = leads.map(lead => Source { from: lead.from })
     window = track.windows.get(index) else Window { first: 0, end: leads.size }
-    for line, lead in leads {
-      cost = if window.first <= line < window.end { lead.cost } else { lead.cost + unpinning }
-      onward[line] = Lead { cost, strain: lead.strain, from: line }
+    for line, plain in leads {
+      penalty = if window.first <= line < window.end { 0 } else { unpinning }
+      var lead = plain.plus(penalty)
+      if edit runs[line] is some(run) {
+        run.lead.cost += penalty
+        if cheaper(lead, run.lead) != lead
+            and run.counts(woven[..=index], offsets, line, track.border) {
+          (lead, found[line]) = (run.lead, Source { from: run.lead.from, recolored: run.rows })
+        }
+      }
+
+      onward[line] = Lead { ..lead, from: line }
     }
 
-    sources.push(leads.map(lead => lead.from))
+    sources.push(found)
   }
 
   least = onward.map(lead => lead.cost).min()
   onward.filter(lead => lead.cost == least).map(end => trace_back(sources, end.from))
+}
+
+// For each line, how many come before it in its repeat.
+fn offsets_of(track: Track) -> List<Int> {
+  repeats = track.lines.chunks_by(line => (line.place.band, line.place.repeat))
+  repeats.flat_map(repeat => List.filled_by(repeat.size, offset => offset))
+}
+
+// Takes each run on by a row, and begins one at each repeat with the lead that comes `forward` to
+// it.
+fn carry_runs(
+  track: Track,
+  offsets: [Int],
+  forward: [Lead],
+  likenesses: [Likeness],
+  edit runs: List<Run?>,
+) {
+  for line, likeness in reverse likenesses {
+    before = if line == 0 { none } else { runs[line - 1] }
+    if offsets[line] > 0 {
+      runs[line] = before?.with(likeness)
+      continue
+    }
+
+    var run = Run { lead: forward[line].plus(recoloring) }
+    if before is some(last)
+        and likeness is :recolored(change, _)
+        and last.change == change
+        and track.lines[line - 1].place.band == track.lines[line].place.band
+        and last.lead.cost + recoloring_again < run.lead.cost {
+      run = Run { ..last, lead: last.lead.plus(recoloring_again) }
+    }
+
+    runs[line] = run.with(likeness)
+  }
+}
+
+fn Run.with(self, likeness: Likeness) -> Run? {
+  match likeness {
+    :same(cost) => Run { ..self, lead: @lead.plus(cost), rows: @rows + 1 }
+    :recolored(change, cost) if @change is none or @change == change => {
+      Run { lead: @lead.plus(cost), rows: @rows + 1, change }
+    }
+    else => none
+  }
+}
+
+// Whether it's a whole repeat recolored, now that the last of these rows has taken it to this line.
+// A repeat's first row counts too, or it would be taken for more of a plain band below.
+fn Run.counts(self, woven: [Row], offsets: [Int], line: Int, border: Int) -> Bool {
+  change = @change else return false
+  if offsets[line] == 0 { return true }
+  is_last = (offsets.get(line + 1) else 0) == 0
+  is_last and not change.is_partial(woven.last_items(offsets[line] + 1), border)
 }
 
 // Comes to each line from an earlier one: straight on, by a shortcut, or by leaving lines out.
@@ -133,25 +215,45 @@ fn barred_restarts(track: Track) -> List<Int?> {
   barred
 }
 
-fn trace_back(sources: [List<Int>], end: Int) -> List<Int> {
+fn trace_back(sources: [List<Source>], end: Int) -> List<Int> {
   claim result.size == max(sources.size, 1)
 
-  var path: List<Int> = [end]
-  for row in reverse 1..sources.size { path.push(sources[row][path[path.size - 1]]) }
+  var path: List<Int> = [end], source = Source { from: end }
+  for row in reverse 1..sources.size {
+    line = path[path.size - 1]
+    source = if source.recolored > 1 {
+      Source { ..source, recolored: source.recolored - 1 }
+    } else {
+      sources[row][line]
+    }
+
+    path.push(if source.recolored > 1 { line - 1 } else { source.from })
+  }
+
   path.reversed()
 }
 
 // A row that a line could be taken for, by its number among the distinct ones, and what that costs.
-data Version { number: Int, cost: Int }
+data Version { number: Int, cost: Int, is_own: Bool }
+
+// How a woven row compares with a line's own, and what that version costs.
+type Likeness = same(cost: Int) | recolored(Recoloring, cost: Int) | unlike
+
+// How a woven row differs from each of the distinct ones, and which of those it is.
+data Comparison { costs: List<Int>, changes: List<Recoloring?>, same: Int? }
 
 // A rug has few distinct rows, so each pair of them is only compared once.
 type Mismatches {
   distinct: List<Row>,
 
+  // The numbers of those that some line has for its own.
+  own: Set<Int>,
+
   // For each line: its own row under the swaps, the row without the latest swap, and those that its
   // band has at the same place in some repeat.
   versions: List<List<Version>>,
-  known: Map<Row, List<Int>> = Map(),
+  border: Int,
+  known: Map<Row, Comparison> = Map(),
 }
 
 // These are for the woven row at `position`, and for those above it until another swap was made.
@@ -182,13 +284,13 @@ fn Mismatches.new(track: Track, position: Int) -> Mismatches {
 
     // Of two readings that would tie, one mustn't put a swap under a row that was woven before it.
     cost = if swaps.is_too_far(track.lowest_place(step)) { borrowing } else { 0 }
-    own[step].map(number => Version { number, cost })
+    own[step].map(number => Version { number, cost, is_own: true })
       + borrowed
         .filter(it => not own[step].has(it))
-        .map(number => Version { number, cost: cost + borrowing })
+        .map(number => Version { number, cost: cost + borrowing, is_own: false })
   })
 
-  Mismatches { distinct: numbers.keys(), versions }
+  Mismatches { distinct: numbers.keys(), own: Set.of(own.flatten()), versions, border: track.border }
 }
 
 fn number_of(edit numbers: Map<Row, Int>, row: Row) -> Int {
@@ -196,17 +298,42 @@ fn number_of(edit numbers: Map<Row, Int>, row: Row) -> Int {
   numbers.get_or_insert(row, next)
 }
 
+// A row that's one of the chart's recolored is no nearer to any other. Otherwise a motif that's
+// nearly alike could take the place of a whole repeat.
+fn Mismatches.compare(edit self, row: Row) {
+  if @known.has(row) { return }
+  changes = @distinct.map(charted => recolorings.between(charted, row, @border))
+  least = if @own.any(number => changes[number] is not none) { recoloring } else { 0 }
+  costs =
+    @distinct.map(charted => if charted == row { 0 } else { max(mismatch(row, charted), least) })
+  @known[row] = Comparison { costs, changes, same: costs.find(0) }
+}
+
 // What it costs to take this row for each line of the track.
 fn Mismatches.of(edit self, row: Row) -> List<Int> {
-  if not @known.has(row) {
-    @known[row] = @distinct.map(charted => mismatch(row, charted))
-  }
-
-  costs = @known[row]
+  @compare(row)
+  costs = @known[row].costs
   @versions.map(versions => {
     var least = impossible
     for it in versions { least = min(least, costs[it.number] + it.cost) }
     least
+  })
+}
+
+fn Mismatches.likenesses_of(edit self, row: Row) -> List<Likeness> {
+  @compare(row)
+  Comparison { changes, same, .. } = @known[row]
+  @versions.map(versions => {
+    var found = Likeness.unlike
+    for it in versions {
+      if not it.is_own { break }
+      if it.number == same { return :same(it.cost) }
+      if found == :unlike and changes[it.number] is some(change) {
+        found = :recolored(change, it.cost)
+      }
+    }
+
+    found
   })
 }
 

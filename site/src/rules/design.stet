@@ -134,12 +134,18 @@ pub fn Design.positions_in(self, after: Design) -> List<Size?> {
   positions = @bands.map(band => after.bands.find_where(it => it.id == band.id))
   passed = List.filled_by(positions.size, band => {
     List.filled_by(positions.size, other => other).filter(other => {
-      positions[band] is some(ours) and positions[other] is some(theirs) and (band < other) != (ours < theirs)
+      positions[band] is some(ours)
+        and positions[other] is some(theirs)
+        and (band < other) != (ours < theirs)
     })
   })
 
   List.filled_by(positions.size, band => {
-    if passed[band].any(other => passed[other].size <= passed[band].size) { none } else { positions[band] }
+    if passed[band].any(other => passed[other].size <= passed[band].size) {
+      none
+    } else {
+      positions[band]
+    }
   })
 }
 

@@ -215,7 +215,11 @@ pub fn Reading.hold_top_row(edit self) {
 // Keeps each pin with its band, which is given one of these positions or else has gone.
 pub fn Reading.renumber(edit self, positions: [Size?]) {
   for edit pin in @pins {
-    if positions.get(pin.place.band) is some(some(band)) { pin.place.band = band } else { pin.is_loose = true }
+    if positions.get(pin.place.band) is some(some(band)) {
+      pin.place.band = band
+    } else {
+      pin.is_loose = true
+    }
   }
 }
 
@@ -244,8 +248,8 @@ pub fn misplaced(rug: Rug) -> List<Accepted> {
     highest = plan.cells.find_last_where(cell => cell.has_rows_of(index)) else lowest
     Departure { kind, first, end, .. } = accepted.departure
 
-    // Rows that were woven for a band that has gone may have nowhere to be but among a choice's own,
-    // or after its gap. The track keeps any others below that.
+    // Rows that were woven for a band that has gone may have nowhere to be but among a choice's
+    // own, or after its gap. The track keeps any others below that.
     is_in_place = worked.get(highest) is some(top)
       and worked[lowest].start <= first
       and (kind == :omitted or end <= top.start + top.count)

@@ -1,6 +1,7 @@
 // A whole repeat with one wool put for another is that repeat varied, and she keeps her place.
 import random
-import ./helpers { azilal_rug, beni_ourain_rug, cards_of, recolored }
+import ./design { Design }
+import ./helpers { azilal, azilal_rug, beni_ourain_rug, cards_of, recolored }
 import ./painting
 import ./plan { Plan }
 import ./rug { Rug }
@@ -59,4 +60,35 @@ test "any repeat of a drawn design keeps her place, with any wool for any other"
   knots = rug.design.rows().flat_map(it => it.knots)
   (was, now) = (knots[rng.below(knots.size)], knots[rng.below(knots.size)])
   expect_place_to_be_kept(rug, rng.below(rug.design.bands.sum(it => it.repeats)), was, now, false)
+}
+
+test "each of a band's repeats can be recolored, in one wool or in several" {
+  lozenges = azilal[12..25]
+  var rug = azilal_rug(azilal[..12] + recolored(lozenges, :ivory, :madder))
+  rug.weave(recolored(lozenges, :ivory, each(Wool.madder, :saffron)) + azilal[38..41])
+  expect cards_of(rug) == [(:varied, 12, 25), (:varied, 25, 38)]
+
+  // These five rows of ivory and the next two could be the far end, with two runs left out.
+  rug = azilal_rug(azilal[..91] + recolored(azilal[91..96], :madder, :ivory, from: 3, to: 48))
+  rug.weave(azilal[96..98])
+  expect cards_of(rug).size == 5 and Plan(rug).remaining_rows() == azilal[98..]
+}
+
+test "a stripe of the next motif's ground isn't taken for the start of that motif" {
+  var rug = azilal_rug([])
+  rug.redesign(Design(51, rug.design.motifs, [rug.design.bands[1], rug.design.bands[6]]))
+  rug.order.length = 12 * 33
+  rug.weave(azilal[6..9] + [azilal[59]])
+  expect Plan(rug).remaining_rows() == azilal[10..12] + azilal[64..91]
+}
+
+test "a motif that's begun in another wool isn't taken for more of the ground" {
+  var rug = beni_ourain_rug(4)
+  rug.weave(recolored(Plan(rug).remaining_rows()[..1], :walnut, :charcoal))
+  expect Plan(rug).remaining_rows() == rug.design.rows()[5..]
+}
+
+test "a stripe that's added just before a plain band doesn't cut the motif short" {
+  stripe = recolored([azilal[6]], :ivory, :olive)
+  expect cards_of(azilal_rug(azilal[..5] + stripe)) == [(:added, 5, 6)]
 }

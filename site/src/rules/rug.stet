@@ -183,10 +183,13 @@ fn Rug.matches_below(self, kept: Size) -> List<Match> {
 
   claim every it in result {
     any was in @matches {
-      was.is_among([it]) and ((was.first_above is some(first) and 0 <= first < kept)
-        or any twins in matches.twins_in(@design, [was]) {
-          any row, step in charted.steps { row < kept and charted.lines[step].place.band > twins.twin }
-        })
+      was.is_among([it])
+        and ((was.first_above is some(first) and 0 <= first < kept)
+          or any twins in matches.twins_in(@design, [was]) {
+            any row, step in charted.steps {
+              row < kept and charted.lines[step].place.band > twins.twin
+            }
+          })
     }
   }
 
@@ -446,8 +449,8 @@ pub fn Rug.reconsider(edit self, accepted: Accepted) {
   @accepted.retain(it => it != accepted)
 }
 
-// A choice stays with its bands. It's taken back if those have been removed, moved, redrawn or cut too
-// short, if its echo has moved into a clash, or if its rows can no longer be read as they were.
+// A choice stays with its bands. It's taken back if those have been removed, moved, redrawn or cut
+// too short, if its echo has moved into a clash, or if its rows can no longer be read as they were.
 // `earlier_swaps` are those that there were when the rug last had this design.
 pub fn Rug.redesign(edit self, take design: Design, earlier_swaps: [Swap] = []) {
   claim succeeds == (design.width == old @design.width)
@@ -491,7 +494,10 @@ pub fn Rug.redesign(edit self, take design: Design, earlier_swaps: [Swap] = []) 
     if misplaced.is_empty() { return }
 
     // A choice that didn't quite line up with its rows before isn't this change's doing.
-    for was in readings.misplaced(earlier) { misplaced.retain(it => it != was.renumbered(positions)) }
+    for was in readings.misplaced(earlier) {
+      misplaced.retain(it => it != was.renumbered(positions))
+    }
+
     if misplaced.is_empty() { return }
     @accepted.retain(it => not misplaced.has(it))
   }

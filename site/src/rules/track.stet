@@ -3,6 +3,7 @@
 import ./chart { Cell, Line, Place }
 import ./heights
 import ./matches { Twins }
+import ./painting
 import ./readings { Hold, Pin }
 import ./room
 import ./rug { Rug }
@@ -37,6 +38,7 @@ pub data Track {
   windows: List<Window>,
   owed: List<Line>,
   swaps: List<Swap>,
+  border: Int,
 }
 
 // The numbers of repeats that a band may still end up with.
@@ -116,6 +118,7 @@ pub fn Track.new(rug: Rug) -> Track {
     windows,
     owed: hold?.owed else [],
     swaps: rug.swaps,
+    border: painting.border_of(rug.design),
   }
 }
 

@@ -250,7 +250,9 @@ test "a match outlasts a stripe, whether or not the next row is entered with it"
   press_for_band(tab, "Match", 12)
   add_as_charted(tab, 64)
   rows = recolored(azilal[6..7], :ivory, :saffron) + [azilal[6]]
-  for typed in rows.chunks(each(1, 2)) { type_rows(tab, typed) }
+  at_once = each(1, 2)
+  for typed in rows.chunks(at_once) { type_rows(tab, typed) }
+  expect notices(tab).has("The match of band 12, Ivory ground, is back.") == (at_once == 1)
   expect listed_matches(tab) == ivory_match and repeats(tab).ends_with(" 6")
 }
 
