@@ -83,7 +83,7 @@ pub spec fn Accepted.at(
 
 // The same choice in a design where the bands have these positions, if all of its own have one.
 pub fn Accepted.renumbered(self, positions: [Size?]) -> Accepted? {
-  claim if result is some(it) { it.choice == @choice }
+  claim if result is some(it) { it.choice == @choice and it.departure.end == @departure.end }
 
   var moved = copy self
   moved.departure.band = try try positions.get(@departure.band)
