@@ -42,13 +42,9 @@ fn cheaper(first: Lead, second: Lead) -> Lead {
   if second.cost < first.cost or is_gentler { second } else { first }
 }
 
-// How a row came to its line. It may be the last of `recolored` rows that went straight on, and
-// then it's the row before all of those that stood for the line `from`.
-data Source { from: Int, recolored: Int = 0 }
-
-// Rows that have gone straight on from the start of a repeat, each as charted or with one `change`.
-// `lead` is what they come to if the repeat is finished that way.
-data Run { lead: Lead, rows: Int = 0, change: Recoloring? = none }
+// Rows that have gone straight on from the start of a repeat to `line`, each as charted or with one
+// `change`. `lead` is what they come to if the repeat is finished that way.
+data Run { line: Int, lead: Lead, rows: Int = 0, change: Recoloring? = none }
 
 // Each path has a line of the track for each woven row. There are several if the rows fit equally
 // well in several ways, as when a plain band is followed by a motif that starts with a plain row.
@@ -62,42 +58,46 @@ pub fn best_paths(track: Track, woven: [Row]) -> List<List<Int>> {
   var mismatches = Mismatches(track, 0)
   barred = barred_restarts(track)
   var onward = List.filled_by(track.lines.size, line => Lead { from: line })
-  var sources = List<List<Source>>()
+  var sources = List<List<Int>>(), least = 0
+
+  // Where a row is best read as the end of a run, this has that run's rows, by the row and its
+  // line.
+  var runs = List<Run>(), run_lengths = Map<(Int, Int), Int>()
   offsets = offsets_of(track)
-  var runs = List<Run?>.filled(track.lines.size, none)
   for index, row in woven {
     if index > 0 and track.swaps.any(it => it.woven == index) {
       mismatches = Mismatches(track, index)
     }
 
     var leads = leads_forward(track, onward, is_first: index == 0)
-    carry_runs(track, offsets, leads, mismatches.likenesses_of(row), edit runs)
+    runs =
+      next_runs(track, offsets, runs, leads, least).filter_map(run => mismatches.extend(run, row))
     add_leads_back(track, onward, barred, edit leads)
     for line, mismatch in mismatches.of(row) {
       leads[line] = cheaper(leads[line].plus(mismatch), onward[line].plus(adding))
     }
 
-    var found = leads.map(lead => Source { from: lead.from })
     window = track.windows.get(index) else Window { first: 0, end: leads.size }
-    for line, plain in leads {
-      penalty = if window.first <= line < window.end { 0 } else { unpinning }
-      var lead = plain.plus(penalty)
-      if edit runs[line] is some(run) {
-        run.lead.cost += penalty
-        if cheaper(lead, run.lead) != lead
-            and run.counts(woven[..=index], offsets, line, track.border) {
-          (lead, found[line]) = (run.lead, Source { from: run.lead.from, recolored: run.rows })
-        }
+    for run in runs {
+      if cheaper(leads[run.line], run.lead) == leads[run.line] { continue }
+      if run.counts(woven[..=index], offsets, track.border) {
+        leads[run.line] = run.lead
+        run_lengths[(index, run.line)] = run.rows
       }
-
-      onward[line] = Lead { ..lead, from: line }
     }
 
-    sources.push(found)
+    runs.retain(run => window.first <= run.line < window.end)
+    least = Int.max_value()
+    for line, lead in leads {
+      cost = if window.first <= line < window.end { lead.cost } else { lead.cost + unpinning }
+      onward[line] = Lead { cost, strain: lead.strain, from: line }
+      least = min(least, cost)
+    }
+
+    sources.push(leads.map(lead => lead.from))
   }
 
-  least = onward.map(lead => lead.cost).min()
-  onward.filter(lead => lead.cost == least).map(end => trace_back(sources, end.from))
+  onward.filter(lead => lead.cost == least).map(end => trace_back(sources, run_lengths, end.from))
 }
 
 // For each line, how many come before it in its repeat.
@@ -106,52 +106,34 @@ fn offsets_of(track: Track) -> List<Int> {
   repeats.flat_map(repeat => List.filled_by(repeat.size, offset => offset))
 }
 
-// Takes each run on by a row, and begins one at each repeat with the lead that comes `forward` to
-// it.
-fn carry_runs(
-  track: Track,
-  offsets: [Int],
-  forward: [Lead],
-  likenesses: [Likeness],
-  edit runs: List<Run?>,
-) {
-  for line, likeness in reverse likenesses {
-    before = if line == 0 { none } else { runs[line - 1] }
-    if offsets[line] > 0 {
-      runs[line] = before?.with(likeness)
-      continue
-    }
+// Takes each run to its next line in the same band. A new one begins only at a repeat that's
+// charted next, whose lead comes `forward` at the `least` cost so far. If one could begin anywhere,
+// finishing it could move the chart while she follows that.
+fn next_runs(track: Track, offsets: [Int], runs: [Run], forward: [Lead], least: Int) -> List<Run> {
+  var next = runs.filter_map(run => {
+    line = run.line + 1
+    if try offsets.get(line) > 0 { return Run { ..run, line } }
+    is_same_band = track.lines[line].place.band == track.lines[run.line].place.band
+    if run.change is none or not is_same_band { return none }
+    Run { ..run, line, lead: run.lead.plus(recoloring_again) }
+  })
 
-    var run = Run { lead: forward[line].plus(recoloring) }
-    if before is some(last)
-        and likeness is :recolored(change, _)
-        and last.change == change
-        and track.lines[line - 1].place.band == track.lines[line].place.band
-        and last.lead.cost + recoloring_again < run.lead.cost {
-      run = Run { ..last, lead: last.lead.plus(recoloring_again) }
+  for line, lead in forward {
+    if lead.cost == least and offsets[line] == 0 {
+      next.push(Run { line, lead: lead.plus(recoloring) })
     }
-
-    runs[line] = run.with(likeness)
   }
+
+  next
 }
 
-fn Run.with(self, likeness: Likeness) -> Run? {
-  match likeness {
-    :same(cost) => Run { ..self, lead: @lead.plus(cost), rows: @rows + 1 }
-    :recolored(change, cost) if @change is none or @change == change => {
-      Run { lead: @lead.plus(cost), rows: @rows + 1, change }
-    }
-    else => none
-  }
-}
-
-// Whether it's a whole repeat recolored, now that the last of these rows has taken it to this line.
-// A repeat's first row counts too, or it would be taken for more of a plain band below.
-fn Run.counts(self, woven: [Row], offsets: [Int], line: Int, border: Int) -> Bool {
+// Whether it's a whole repeat recolored, up to the last of these rows. A repeat's first row counts
+// too, or it would be taken for more of a plain band below.
+fn Run.counts(self, woven: [Row], offsets: [Int], border: Int) -> Bool {
   change = @change else return false
-  if offsets[line] == 0 { return true }
-  is_last = (offsets.get(line + 1) else 0) == 0
-  is_last and not change.is_partial(woven.last_items(offsets[line] + 1), border)
+  if offsets[@line] == 0 { return true }
+  is_last = (offsets.get(@line + 1) else 0) == 0
+  is_last and not change.is_partial(woven.last_items(offsets[@line] + 1), border)
 }
 
 // Comes to each line from an earlier one: straight on, by a shortcut, or by leaving lines out.
@@ -215,19 +197,19 @@ fn barred_restarts(track: Track) -> List<Int?> {
   barred
 }
 
-fn trace_back(sources: [List<Source>], end: Int) -> List<Int> {
+// For the last row of a run, `sources` has the line of the row before its first.
+fn trace_back(sources: [List<Int>], run_lengths: Map<(Int, Int), Int>, end: Int) -> List<Int> {
   claim result.size == max(sources.size, 1)
 
-  var path: List<Int> = [end], source = Source { from: end }
+  var path: List<Int> = [end], left = 0, from = 0
   for row in reverse 1..sources.size {
     line = path[path.size - 1]
-    source = if source.recolored > 1 {
-      Source { ..source, recolored: source.recolored - 1 }
-    } else {
-      sources[row][line]
+    if left == 0 {
+      (left, from) = (run_lengths.get((row, line)) else 1, sources[row][line])
     }
 
-    path.push(if source.recolored > 1 { line - 1 } else { source.from })
+    left -= 1
+    path.push(if left > 0 { line - 1 } else { from })
   }
 
   path.reversed()
@@ -236,11 +218,8 @@ fn trace_back(sources: [List<Source>], end: Int) -> List<Int> {
 // A row that a line could be taken for, by its number among the distinct ones, and what that costs.
 data Version { number: Int, cost: Int, is_own: Bool }
 
-// How a woven row compares with a line's own, and what that version costs.
-type Likeness = same(cost: Int) | recolored(Recoloring, cost: Int) | unlike
-
-// How a woven row differs from each of the distinct ones, and which of those it is.
-data Comparison { costs: List<Int>, changes: List<Recoloring?>, same: Int? }
+// How a woven row differs from each of the distinct ones.
+data Comparison { costs: List<Int>, changes: List<Recoloring?> }
 
 // A rug has few distinct rows, so each pair of them is only compared once.
 type Mismatches {
@@ -290,7 +269,12 @@ fn Mismatches.new(track: Track, position: Int) -> Mismatches {
         .map(number => Version { number, cost: cost + borrowing, is_own: false })
   })
 
-  Mismatches { distinct: numbers.keys(), own: Set.of(own.flatten()), versions, border: track.border }
+  Mismatches {
+    distinct: numbers.keys(),
+    own: Set.of(own.flatten()),
+    versions,
+    border: track.border,
+  }
 }
 
 fn number_of(edit numbers: Map<Row, Int>, row: Row) -> Int {
@@ -306,7 +290,7 @@ fn Mismatches.compare(edit self, row: Row) {
   least = if @own.any(number => changes[number] is not none) { recoloring } else { 0 }
   costs =
     @distinct.map(charted => if charted == row { 0 } else { max(mismatch(row, charted), least) })
-  @known[row] = Comparison { costs, changes, same: costs.find(0) }
+  @known[row] = Comparison { costs, changes }
 }
 
 // What it costs to take this row for each line of the track.
@@ -320,21 +304,17 @@ fn Mismatches.of(edit self, row: Row) -> List<Int> {
   })
 }
 
-fn Mismatches.likenesses_of(edit self, row: Row) -> List<Likeness> {
+// The run with one more row, if that's its line's own or has the run's change.
+fn Mismatches.extend(edit self, run: Run, row: Row) -> Run? {
   @compare(row)
-  Comparison { changes, same, .. } = @known[row]
-  @versions.map(versions => {
-    var found = Likeness.unlike
-    for it in versions {
-      if not it.is_own { break }
-      if it.number == same { return :same(it.cost) }
-      if found == :unlike and changes[it.number] is some(change) {
-        found = :recolored(change, it.cost)
-      }
-    }
+  Comparison { costs, changes } = @known[row]
+  own = @versions[run.line].filter(it => it.is_own)
+  version = try (own.first_where(it => costs[it.number] == 0) else own.first_where(it => {
+    changes[it.number] is some(change) and change == (run.change else change)
+  }))
 
-    found
-  })
+  change = changes[version.number] else run.change
+  Run { ..run, lead: run.lead.plus(version.cost), rows: run.rows + 1, change }
 }
 
 // Both wools and outlines count, so a motif in new colors is still nearer to its own rows than to

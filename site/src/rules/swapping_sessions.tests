@@ -223,6 +223,11 @@ test "swaps that were made out of order can be followed once an omission brings 
   expect_swaps_ahead_to_hold(Loom.beni_ourain, each(265, 510))
 }
 
+test "following the chart doesn't finish a recolored repeat somewhere that it never sent her" {
+  (loom, seed) = each((Loom.azilal, 80), (:drawn, 85))
+  expect_swaps_ahead_to_hold(loom, seed)
+}
+
 test "an added row isn't renamed because a swap makes a later row look like it" {
   expect_swaps_ahead_to_hold(Loom.azilal, 655)
 }
