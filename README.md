@@ -61,9 +61,10 @@ border. These can still be misread:
 
 - A repeat that's only begun. Its rows may be taken for another band's until you finish it. Hold off
   choosing on any card until then, since a choice fixes the rows in their places.
-- A repeat with two wools changed, with the wool changed in only part of it, or with another slip.
-- Rows that are also exactly the chart's after one run left out or repeated, such as madder for a
-  plain row of ivory. A run of a few rows is taken as that, and a long one as a variation.
+- A repeat with two wools changed, with the wool changed in only part of it, or with another slip in
+  it or just before it.
+- Rows that are also exactly the chart's after one run left out or repeated, as a saffron stripe just
+  below the Saw teeth is. A run of a few rows is taken as that, and a long one as a variation.
 - Rows that are exactly the chart's with a flexible band longer or shorter. Those get no card.
 
 **Carrying a shift.** The *border* is what "Shift left" and "Shift right" leave alone, and it stays
@@ -116,10 +117,10 @@ changes the design.
 - Undo and Redo bring back a match that the change ended, when they would bring back a choice. They
   bring back no other, and keep one that you've made since if it can still hold.
 
-The rug is saved in the browser as you go, with its weighings, swaps and matches, waiting or not, and so are rows
-that you've typed or painted and not yet added. The page holds one rug at a time, and **Save a copy**
-and **Open** move it to and from a file. A yes to unpicking, to replacing it or to an echo does
-nothing if another tab has changed it meanwhile.
+The rug is saved in the browser as you go, with its weighings, swaps and matches, waiting or not, and
+so are rows that you've typed or painted and not yet added. The page holds one rug at a time, and
+**Save a copy** and **Open** move it to and from a file. A yes to unpicking, to replacing it or to an
+echo does nothing if another tab has changed it meanwhile.
 
 ## The rules that it keeps
 
@@ -128,7 +129,7 @@ says nothing of a call that panics. The files are in `site/src/rules/`, except f
 
 They share one gap. The page first *reads* the woven rows, by finding the row of the chart that each
 one stands for. Her place, her cards and the repeats of a woven band all come from that reading, and
-**that the reading is right is only tested.** [REVIEWS.md](REVIEWS.md) has cases where it's wrong.
+**that the reading is right is only tested.** "A motif in another wool" has cases where it's wrong.
 
 ### Her work
 
@@ -314,10 +315,10 @@ knots wide, and some change the design as they go.
   though not those up to another accepted departure.
 - If rows that follow the design could be read as a new echo, as in a plain band, they keep their
   places and the echo comes after them.
-- A figure is still shifted if the highest row that shows it is nearer to the shift than to the
-  chart. Once they're all back, nothing is carried. A shift's echo takes in shifted rows that had
-  another slip too, without that slip. To echo both, choose the slip's echo first, since chosen second
-  it may clash.
+- A figure is still shifted if the highest row that shows it is nearer to the shift than to the chart.
+  Once they're all back, nothing is carried. A shift's echo takes in shifted rows that had another
+  slip too, without that slip. To echo both, choose the slip's echo first, since chosen second it may
+  clash.
 - A motif's ground is its commonest wool, leaving out lines that go right across. If she moves the
   border, or part of a figure between columns that never change, all of those columns are carried.
 - A shift that's carried to the top of its motif takes along any echo that was in those rows. It
@@ -331,8 +332,8 @@ knots wide, and some change the design as they go.
   them, that choice is reopened too. Rows that were woven for a removed band are read afresh.
 - Removing, redrawing or moving a band reopens the choices that touch it, and so does taking away
   repeats that are woven or that its echoes need. If two neighbors change places, both have moved.
-  Changing a band's length can move an echo at its far end into a
-  clash, and the later of the two is then reopened.
+  Changing a band's length can move an echo at its far end into a clash, and the later of the two is
+  then reopened.
 - Undo asks whether the woven rows and the choices are now what the change left, so a row that was
   woven and unpicked again doesn't count. If it takes back the design alone and so reopens a later
   choice, Redo brings that one back. It goes back 100 steps, and is emptied by a reload or by a change
@@ -344,15 +345,16 @@ knots wide, and some change the design as they go.
   so does the start. A removed band takes the start to the next for good, unless that's undone.
 - Swaps that were made out of order and have come to share a row stay there once it's woven.
 - A swap at a woven row has the rows from there up read afresh. If they're just the swapped chart's,
-  so are those below, down to an accepted departure, where that leaves fewer cards. Removing one leaves the rows in their
-  places, and an accepted departure's rows get a card too, for their knots in the stand-in.
+  so are those below, down to an accepted departure, where that leaves fewer cards. Removing one
+  leaves the rows in their places, and an accepted departure's rows get a card too, for their knots in
+  the stand-in.
 - A knot in the stand-in where the chart has another wool is taken for the wool that it stands for, if
   the motif has that and none of the stand-in. Otherwise it's echoed as it was tied.
 - A knot in the wool that was swapped out is a departure. It can be kept, but its echo is swapped.
 - Compare goes by the design, so it marks the knots that were woven in a stand-in.
-- A match never takes a band outside its limits or changes one that isn't flexible, and never costs
-  an echo or a woven row. It's refused, it waits, or it ends. So an echo that needs a matched band longer is
-  offered as before, and choosing it ends the match.
+- A match never takes a band outside its limits or changes one that isn't flexible, and never costs an
+  echo or a woven row. It's refused, it waits, or it ends. So an echo that needs a matched band longer
+  is offered as before, and choosing it ends the match.
 - A matched band that's woven longer or shorter, within its limits, still isn't a departure. Its match
   waits, and the band is charted as if it had none. A printout doesn't show it.
 - An echo or a change to the design ends a waiting match only by parting its bands, or by leaving the
@@ -370,17 +372,17 @@ knots wide, and some change the design as they go.
 ## The code
 
 `site/src/rules/` has the rules, with no page in them. A `Plan` is worked out afresh from the `Rug`
-after each change: `chart` lays out the design with its `amendments`, `align` finds the woven rows
-on that `track`, allowing for `recolorings`, and `fit` chooses the repeats. Then `departures` names what differs, and `choices`
-turns a departure into amendments. Each choice saves the rows' `readings`, which `align` and
-`departures` then keep to, and which a new design loosens. `meetings` says whether two echoes clash,
-and `layers` blends those that don't. `shifts` reads from her rows which of a repeat's `figures` she
-has moved. All of that is in the design's wools: `swaps` changes each row
-as it's read from the chart, and `unswapping` puts a departure's rows back before they're accepted.
+after each change: `chart` lays out the design with its `amendments`, `align` finds the woven rows on
+that `track`, allowing for `recolorings`, and `fit` chooses the repeats. Then `departures` names what
+differs, and `choices` turns a departure into amendments. Each choice saves the rows' `readings`,
+which `align` and `departures` then keep to, and which a new design loosens. `meetings` says whether
+two echoes clash, and `layers` blends those that don't. `shifts` reads from her rows which of a
+repeat's `figures` she has moved. All of that is in the design's wools: `swaps` changes each row as
+it's read from the chart, and `unswapping` puts a departure's rows back before they're accepted.
 `weighings` says whether a wool will last. `matches` says which of the rug's matches hold, and the
-others wait. `clashes`, `echoes`, `room`, `heights`, `shortening` and `proofs/` are only for
-claims, and aren't built. `site/src/workshop.stet` holds the state, and `site/src/views/` draws it. A
-new way to change the rug is a new case of `Work`.
+others wait. `clashes`, `echoes`, `room`, `heights`, `shortening` and `proofs/` are only for claims,
+and aren't built. `site/src/workshop.stet` holds the state, and `site/src/views/` draws it. A new way
+to change the rug is a new case of `Work`.
 
 The page uses Stet's look, tabs, dialogs, toasts, tooltips, icons, file button, data tables,
 sortable list and zoomable picture. It leaves out extra/undo, which wants what Redo will need before
