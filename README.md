@@ -293,6 +293,8 @@ knots wide, and some change the design as they go.
   can give, the change is shared out. The two ends of a rug may then differ in length.
 - The alignment is the simplest reading of the rows. A slip in the very last row can have two
   readings, and the next row or two usually settle it.
+- Finishing a repeat in another wool settles its reading, even if she finished it by following a chart
+  that had misread its first rows. That's the one way that following the chart can move it.
 - Where two readings are equally simple, the weaver isn't asked. The one that comes nearer to the
   order is taken, so a new measurement can change a card that's undecided.
 - A row that's added just after a motif's plain first row, where the flexible ground below has that

@@ -78,15 +78,17 @@ pub fn best_paths(track: Track, woven: [Row]) -> List<List<Int>> {
     }
 
     window = track.windows.get(index) else Window { first: 0, end: leads.size }
-    for run in runs {
-      if cheaper(leads[run.line], run.lead) == leads[run.line] { continue }
-      if run.counts(woven[..=index], offsets, track.border) {
+    for run in replace(edit runs, []) {
+      counts = run.counts(woven[..=index], offsets, track.border)
+      if counts and cheaper(leads[run.line], run.lead) != leads[run.line] {
         leads[run.line] = run.lead
         run_lengths[(index, run.line)] = run.rows
       }
+
+      may_go_on = counts or not ends_repeat(offsets, run.line)
+      if may_go_on and window.first <= run.line < window.end { runs.push(run) }
     }
 
-    runs.retain(run => window.first <= run.line < window.end)
     least = Int.max_value()
     for line, lead in leads {
       cost = if window.first <= line < window.end { lead.cost } else { lead.cost + unpinning }
@@ -106,6 +108,8 @@ fn offsets_of(track: Track) -> List<Int> {
   repeats.flat_map(repeat => List.filled_by(repeat.size, offset => offset))
 }
 
+fn ends_repeat(offsets: [Int], line: Int) -> Bool { (offsets.get(line + 1) else 0) == 0 }
+
 // Takes each run to its next line in the same band. A new one begins only at a repeat that's
 // charted next, whose lead comes `forward` at the `least` cost so far. If one could begin anywhere,
 // finishing it could move the chart while she follows that.
@@ -113,8 +117,7 @@ fn next_runs(track: Track, offsets: [Int], runs: [Run], forward: [Lead], least: 
   var next = runs.filter_map(run => {
     line = run.line + 1
     if try offsets.get(line) > 0 { return Run { ..run, line } }
-    is_same_band = track.lines[line].place.band == track.lines[run.line].place.band
-    if run.change is none or not is_same_band { return none }
+    if track.lines[line].place.band != track.lines[run.line].place.band { return none }
     Run { ..run, line, lead: run.lead.plus(recoloring_again) }
   })
 
@@ -131,9 +134,8 @@ fn next_runs(track: Track, offsets: [Int], runs: [Run], forward: [Lead], least: 
 // too, or it would be taken for more of a plain band below.
 fn Run.counts(self, woven: [Row], offsets: [Int], border: Int) -> Bool {
   change = @change else return false
-  if offsets[@line] == 0 { return true }
-  is_last = (offsets.get(@line + 1) else 0) == 0
-  is_last and not change.is_partial(woven.last_items(offsets[@line] + 1), border)
+  (offsets[@line] == 0 or ends_repeat(offsets, @line))
+    and not change.is_partial(woven.last_items(offsets[@line] + 1), border)
 }
 
 // Comes to each line from an earlier one: straight on, by a shortcut, or by leaving lines out.

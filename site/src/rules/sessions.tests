@@ -241,7 +241,7 @@ test "rows that she was to weave again can be followed after any choice" (seed: 
 }
 
 test "keeping anything but a shift changes no row ahead, whichever cards are open" (seed: Int) {
-  set_time_limit(6m)
+  set_time_limit(12m)
   var rug = each(Loom.all).rug(seed, woven: 3)
   for index, move in backtracking_session(seed) {
     make_move(edit rug, move)

@@ -224,7 +224,7 @@ test "swaps that were made out of order can be followed once an omission brings 
 }
 
 test "following the chart doesn't finish a recolored repeat somewhere that it never sent her" {
-  (loom, seed) = each((Loom.azilal, 80), (:drawn, 85))
+  (loom, seed) = each((Loom.azilal, 80), (:drawn, 85), (:drawn, 859))
   expect_swaps_ahead_to_hold(loom, seed)
 }
 
