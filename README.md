@@ -235,7 +235,7 @@ Which band is a band's twin is only tested.
   tested. (`work.stet`)
 - **Undo and Redo bring back the matches that the change ended,** if the woven rows, the choices and
   the matches haven't changed since. They never bring back another, and they keep one that was made
-  since. That the page then ends just those that can't hold is only tested. (`rug.stet`)
+  since. Which of them then end, or are left waiting, is only tested. (`rug.stet`)
 
 ### What's checked or only tested
 
