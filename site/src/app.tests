@@ -4,7 +4,7 @@ import ./rules/design { Band, Design, Leeway, Motif }
 import ./rules/gauge { Gauge }
 import ./rules/rug { Order, Rug }
 import ./rules/wool { Row, Wool }
-import ./reading {
+import ./page_helpers {
   drawn_rows, figures, go_to, listed_matches, listed_swaps, measure, open_with, press_for_band,
   stocks, swap, weigh,
 }

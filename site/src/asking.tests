@@ -2,7 +2,7 @@
 // it was, so it mustn't cost her what she has done since.
 import json
 import test_tabs { BrowserTab, css, open_tab }
-import ./reading { go_to, open_file, open_with }
+import ./page_helpers { go_to, open_file, open_with }
 import ./rules/helpers { diamond, hem, row, rug_with, slipped_beni_ourain }
 
 with test_tabs

@@ -1,6 +1,6 @@
 // The page's controls, for tests that try each of them in turn.
-import test_tabs { BrowserTab, css }
-import ./reading { enter, go_to }
+import test_tabs { BrowserTab }
+import ./page_helpers { enter, go_to, move_band }
 import ./rules/amendments { Choice }
 import ./rules/helpers { decide, diamond, hem, row, rug_with, wave }
 import ./rules/rug { Rug }
@@ -40,10 +40,7 @@ pub fn Drafting.carry_out(self, tab: BrowserTab) {
   match self {
     :add_band => tab.click("Add a band")
     :remove_band => tab.click("Remove band 7")
-    :move_band => {
-      tab.focus(css("li:first-child > button"))
-      for key in ["space", "down", "space"] { tab.press(key) }
-    }
+    :move_band => move_band(tab, 1, 1)
     :change_motif => tab.type("Motif of band 6", "Wave")
     :change_repeats => enter(tab, "Repeats of band 2", "3")
     :flip_band => tab.click("Weave band 1 upside down")

@@ -1,6 +1,8 @@
 // Several departures on one Azilal rug, decided through the page.
 import test_tabs { BrowserTab, css }
-import ./reading { choose, drawn_rows, go_to, knots_of, open_with, outcomes, wool_for }
+import ./page_helpers {
+  choose, drawn_rows, go_to, knots_of, open_with, outcomes, type_rows, wool_for,
+}
 import ./rules/helpers { azilal, azilal_rug, recolored }
 import ./rules/notation
 import ./rules/slides { Slide }
@@ -8,15 +10,8 @@ import ./rules/wool { Row, Wool }
 
 with test_tabs
 
-fn weave(tab: BrowserTab, rows: [Row]) {
-  go_to(tab, "Weave")
-  tab.click("Type rows…")
-  tab.paste(css("#typed-rows"), rows.map(row => notation.write(row)).join("\n"))
-  tab.click("Add {rows.size.with_noun("row", "rows")}")
-  go_to(tab, "Departures")
-}
-
 fn undecided(tab: BrowserTab) -> List<Text> {
+  go_to(tab, "Departures")
   (titles, places) = (tab.texts(css(".finding.open h2")), tab.texts(css(".finding.open small")))
   List.filled_by(titles.size, card => "{titles[card]}: {places[card]}")
 }
@@ -56,7 +51,7 @@ test "echoing each repeat of the olive River makes the far River olive" {
 test "a variation that's kept and then woven again is a variation of the next repeats" {
   tab = open_with(azilal_rug(past_olive_river[..41]))
   choose(tab, 1, "Keep")
-  weave(tab, past_olive_river[41..])
+  type_rows(tab, past_olive_river[41..])
   expect undecided(tab) == later_rivers
 }
 
@@ -161,7 +156,8 @@ test "a departure that was woven on an echo has the last word" {
 
   // She puts olive for the blue, except in the tip, which she puts back to madder.
   newer = azilal[12..15] + middle_in(:olive)[3..]
-  weave(tab, newer + azilal[38..44])
+  type_rows(tab, newer + azilal[38..44])
+  go_to(tab, "Departures")
   choose(tab, 2, always)
   expect far_lozenges(tab) == newer.reversed().repeat(2)
   choose(tab, 2, "Reconsider")

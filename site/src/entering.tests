@@ -1,6 +1,6 @@
 // What the weaver has begun to enter lasts until she adds it, and a painted row is for one place.
 import test_tabs { BrowserTab, css, open_tab }
-import ./reading { drawn_rows, go_to, open_with }
+import ./page_helpers { drawn_rows, go_to, open_with, unpick_rows }
 import ./rules/helpers { hem, rug_with }
 
 with test_tabs
@@ -33,7 +33,7 @@ fn Event.happen(self, tab: BrowserTab) -> BrowserTab {
       go_to(other, "Weave")
       other.click(css("button.primary"))
     }
-    :unpick => for label in ["Unpick the last row", "Unpick"] { tab.click(label) }
+    :unpick => unpick_rows(tab, 1)
     :new_rug => {
       tab.click("New rug")
       tab.type("Knots in a row", "15")

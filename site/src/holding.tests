@@ -2,7 +2,7 @@
 import json
 import test_tabs { BrowserTab, css, open_tab }
 import ./controls { Drafting, busy_rug }
-import ./reading {
+import ./page_helpers {
   choose, enter, figures, go_to, measure, open_with, outcomes, press_for_band, swap, weigh,
 }
 import ./rules/rug { Rug }

@@ -1,7 +1,7 @@
 // Keep changes no row ahead, though the weaver has gone back over some rows at the top of the loom.
 import json
 import test_tabs { BrowserTab, css, open_tab }
-import ./reading { choose, drawn_rows, go_to, open_with }
+import ./page_helpers { choose, drawn_rows, go_to, open_with }
 import ./rules/helpers { azilal, azilal_rug, decide }
 import ./rules/rug { Rug }
 import ./rules/wool { Row }

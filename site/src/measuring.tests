@@ -1,19 +1,12 @@
 // What becomes of a measurement when its rows are unpicked.
 import json
 import test_tabs { BrowserTab, css, open_tab }
-import ./reading { choose, figures, go_to, measure, open_with }
+import ./page_helpers { choose, figures, go_to, measure, open_with, unpick_rows }
 import ./rules/helpers { diamond, hem, rug_with }
 
 with test_tabs
 
 fn tape(tab: BrowserTab) -> Text { tab.texts(css(".progress form small"))[0] }
-
-fn unpick_rows(tab: BrowserTab, count: Int) {
-  go_to(tab, "Weave")
-  for _ in 0..count {
-    for label in ["Unpick the last row", "Unpick"] { tab.click(label) }
-  }
-}
 
 test "a measurement stays while any row does, and goes with the last" {
   tab = open_tab("/")

@@ -1,6 +1,6 @@
 // A motif that's woven on another of the rug's grounds is still that motif.
 import test_tabs
-import ./reading { card_titles, figures, next_place, open_with, type_rows }
+import ./page_helpers { card_titles, figures, next_place, open_with, type_rows }
 import ./rules/helpers { azilal, azilal_rug, recolored }
 
 with test_tabs

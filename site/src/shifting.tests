@@ -1,6 +1,6 @@
 // What a shift does to the rows ahead, once it's kept or echoed.
 import test_tabs { BrowserTab }
-import ./reading { card_titles, choose, drawn_rows, go_to, open_with, type_rows, written_row }
+import ./page_helpers { card_titles, choose, drawn_rows, go_to, open_with, type_rows, written_row }
 import ./rules/helpers { azilal, azilal_rug, beni_ourain_rug }
 import ./rules/rug { Rug }
 import ./rules/slides { Slide }

@@ -1,7 +1,10 @@
 // Undo and Redo, and the choices that a change to the design reopens.
 import test_tabs { BrowserTab, css, open_tab }
 import ./controls { Drafting, busy_rug }
-import ./reading { choose, drawn_rows, enter, figures, go_to, knots_of, measure, open_with }
+import ./page_helpers {
+  choose, drawn_rows, enter, figures, go_to, knots_of, measure, open_with, outcomes,
+  press_in_design,
+}
 import ./rules/helpers { azilal, azilal_rug, decide, recolored }
 import ./rules/plan { Plan }
 import ./rules/sample
@@ -9,28 +12,18 @@ import ./rules/wool { Row }
 
 with test_tabs
 
-fn press(tab: BrowserTab, labels: [Str]) {
-  go_to(tab, "Design")
-  for label in labels { tab.click(label) }
-}
-
-fn outcomes(tab: BrowserTab) -> List<Text> {
-  go_to(tab, "Departures")
-  reading.outcomes(tab)
-}
-
 test "Undo brings back an echo that's half woven" {
   blue = recolored(azilal[12..25], :madder, :nila, from: 18, to: 33)
   var rug = azilal_rug(azilal[..12] + blue + azilal[25..44])
   decide(edit rug, :mirror)
   rug.weave(Plan(rug).remaining_rows()[..136 - 44])
   tab = open_with(rug)
-  press(tab, ["Motifs"])
+  press_in_design(tab, ["Motifs"])
   tab.type("Motif", "Lozenges")
   tab.press_in("The motif's knots", "r")
   expect outcomes(tab).is_empty() and knots_of(tab, "Nila blue") is none
 
-  press(tab, ["Undo"])
+  press_in_design(tab, ["Undo"])
   expect outcomes(tab) == ["Echoed at the far end. Carried into the chart: rows 137–141."]
   expect tab.count(css(".finding")) == 1
   expect knots_of(tab, "Nila blue") == "16" and knots_of(tab, "Madder") == "115"
@@ -54,7 +47,7 @@ fn without_lozenges() -> BrowserTab {
   choose(tab, 2, "Echo at the far end")
   choose(tab, 3, "Keep")
   expect outcomes(tab) == both
-  press(tab, ["Remove band 3"])
+  press_in_design(tab, ["Remove band 3"])
   expect tab.is_visible(
     "The design has changed under 2 accepted departures, so decide again. Undo brings them back."
   )
@@ -64,11 +57,11 @@ fn without_lozenges() -> BrowserTab {
 
 test "Undo brings choices back through several steps, and Redo reopens them" {
   tab = without_lozenges()
-  press(tab, ["Add a band", "Undo", "Undo"])
+  press_in_design(tab, ["Add a band", "Undo", "Undo"])
   expect outcomes(tab) == both
-  press(tab, ["Redo"])
+  press_in_design(tab, ["Redo"])
   expect outcomes(tab).is_empty()
-  press(tab, ["Undo"])
+  press_in_design(tab, ["Undo"])
   expect outcomes(tab) == both and not tab.is_visible(not_back)
 }
 
@@ -77,7 +70,7 @@ test "once another row is woven, Undo takes back the design alone, and says so" 
   go_to(tab, "Weave")
   tab.click("Add row 74")
   woven = drawn_rows(tab, "#loom-rug")[..74]
-  press(tab, ["Undo"])
+  press_in_design(tab, ["Undo"])
   expect tab.is_visible(not_back) and outcomes(tab).is_empty()
   expect drawn_rows(tab, "#design-rug") == sample.half_woven().design.rows()
   expect drawn_rows(tab, "#loom-rug").starts_with(woven) and figures(tab)[1].starts_with("74 of")
@@ -112,7 +105,7 @@ test "whatever the changes, Undo and Redo each show just what she saw at that st
   }
 
   for (label, step) in [("Undo", 1), ("Undo", 0), ("Redo", 1), ("Redo", 2), ("Undo", 1)] {
-    press(tab, [label])
+    press_in_design(tab, [label])
     expect sight(tab) == seen[step]
   }
 }
@@ -124,25 +117,25 @@ test "a choice that's made since stays if Undo doesn't touch it, and Redo brings
   choose(tab, 2, "Keep")
   choose(tab, 4, "Echo in every repeat")
   before = outcomes(tab)
-  press(tab, ["Undo"])
+  press_in_design(tab, ["Undo"])
   expect tab.is_visible(not_back)
   expect outcomes(tab) == before[..2] + ["Echoed at the far end. Carried into the chart: row 27."]
   expect tab.is_visible(
     "The design has changed under 1 accepted departure, so decide again. Redo brings it back."
   )
-  press(tab, ["Redo"])
+  press_in_design(tab, ["Redo"])
   expect outcomes(tab) == before
 }
 
 test "choices that Redo reopens come back, though a row was woven before it" {
   tab = without_lozenges()
-  press(tab, ["Undo"])
+  press_in_design(tab, ["Undo"])
   go_to(tab, "Weave")
   tab.click("Add row 74")
   before = sight(tab)
-  press(tab, ["Redo"])
+  press_in_design(tab, ["Redo"])
   expect outcomes(tab).is_empty()
-  press(tab, ["Undo"])
+  press_in_design(tab, ["Undo"])
   expect sight(tab) == before and not tab.is_visible(not_back)
 }
 
@@ -154,14 +147,14 @@ fn with_two_echoes() -> BrowserTab {
 
 test "echoes stay with their bands when a band between is removed" {
   tab = with_two_echoes()
-  press(tab, ["Remove band 10"])
+  press_in_design(tab, ["Remove band 10"])
   expect tab.count(css("[data-kind]")) == 0 and outcomes(tab).size == 2
   expect figures(tab)[1] == "73 of 144 rows" and knots_of(tab, "Nila blue") == "76"
 }
 
 test "removing the band of one echo reopens that alone" {
   tab = with_two_echoes()
-  press(tab, ["Remove band 11"])
+  press_in_design(tab, ["Remove band 11"])
   expect tab.is_visible(
     "The design has changed under 1 accepted departure, so decide again. Undo brings it back."
   )

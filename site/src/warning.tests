@@ -1,7 +1,7 @@
 // An echo that would spoil the rug's length is still offered, but the page asks first.
 import test_tabs { BrowserTab, css, open_tab }
-import ./reading { choose, figures, open_with, outcomes }
-import ./rules/helpers { decide, from_to, ground, hem, row, rug_of, slipped_beni_ourain }
+import ./page_helpers { choose, finished_length, open_with, outcomes }
+import ./rules/helpers { hem, row, rug_of, slipped_beni_ourain }
 
 with test_tabs
 
@@ -9,12 +9,10 @@ const far_end = "Echo at the far end"
 
 fn question(tab: BrowserTab) -> List<Text> { tab.texts(css("dialog[open] :is(h2, p)")) }
 
-fn finish(tab: BrowserTab) -> Text { figures(tab)[4] }
-
 test "an echo that needs another repeat asks first, and a no changes nothing" {
   tab = open_with(slipped_beni_ourain())
   saved = tab.stored(:unsent, "rug")
-  expect finish(tab) == "166.8 cm"
+  expect finished_length(tab) == "166.8 cm"
   choose(tab, 1, far_end)
   expect question(tab) == [
     "Echo it, and finish at 182.4 cm?",
@@ -22,19 +20,19 @@ test "an echo that needs another repeat asks first, and a no changes nothing" {
   ]
 
   tab.click("Cancel")
-  expect tab.count(css(".finding.open")) == 1 and finish(tab) == "166.8 cm"
+  expect tab.count(css(".finding.open")) == 1 and finished_length(tab) == "166.8 cm"
   expect tab.stored(:unsent, "rug") == saved
 
   choose(tab, 1, far_end)
   tab.click("Echo it")
   expect outcomes(tab) == ["Echoed at the far end. Carried into the chart: row 87."]
-  expect finish(tab) == "182.4 cm"
+  expect finished_length(tab) == "182.4 cm"
 }
 
 test "on that rug, Keep and an echo in every repeat don't ask" {
   tab = open_with(slipped_beni_ourain())
   choose(tab, 1, each("Keep", "Echo in every repeat"))
-  expect question(tab).is_empty() and outcomes(tab).size == 1 and finish(tab) == "166.8 cm"
+  expect question(tab).is_empty() and outcomes(tab).size == 1 and finished_length(tab) == "166.8 cm"
 }
 
 test "no one echo on the sample asks" {
@@ -43,7 +41,9 @@ test "no one echo on the sample asks" {
   offers = tab.texts(css("#finding-{number} footer button"))
   for label in offers {
     choose(tab, number, label)
-    expect question(tab).is_empty() and outcomes(tab).size == 1 and finish(tab) == "185.8 cm"
+    expect question(tab).is_empty()
+      and outcomes(tab).size == 1
+      and finished_length(tab) == "185.8 cm"
     choose(tab, number, "Reconsider")
   }
 }

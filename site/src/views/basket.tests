@@ -1,5 +1,5 @@
 import test_tabs { css }
-import ../reading { go_to, open_with }
+import ../page_helpers { go_to, open_with }
 import ../rules/helpers { rug_with, sampler }
 
 with test_tabs

@@ -1,5 +1,5 @@
 import test_tabs { css }
-import ../reading { drawn_rows, go_to, open_with }
+import ../page_helpers { drawn_rows, go_to, open_with }
 import ../rules/helpers { diamond, hem, row, rug_with }
 
 with test_tabs

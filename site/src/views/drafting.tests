@@ -1,5 +1,5 @@
 import test_tabs { BrowserTab, css, open_tab }
-import ../reading { drawn_rows, enter, go_to, open_with }
+import ../page_helpers { drawn_rows, enter, finished_length, go_to, move_band, open_with }
 import ../rules/helpers { diamond, ground, hem, rug_with, sampler, wave }
 import ../rules/wool { Row }
 
@@ -11,22 +11,20 @@ fn drafting(woven: [Row]) -> BrowserTab {
   tab
 }
 
-fn finish_of(tab: BrowserTab) -> Text { tab.texts(css(".progress dd"))[4] }
-
 test "the rug follows the order, as far as its flexible bands let it" {
   tab = drafting([])
   enter(tab, "Ordered length (cm)", "30")
-  expect finish_of(tab) == "39 cm"
+  expect finished_length(tab) == "39 cm"
   tab.click("Band 4 is flexible")
-  expect finish_of(tab) == "41 cm"
+  expect finished_length(tab) == "41 cm"
   enter(tab, "Fewest repeats of band 3", "2")
-  expect finish_of(tab) == "43 cm"
+  expect finished_length(tab) == "43 cm"
   tab.click("Band 2 is flexible")
-  expect finish_of(tab) == "36 cm"
+  expect finished_length(tab) == "36 cm"
 
   // With another diamond and four more waves, the rug has 60 rows at its longest.
   enter(tab, "Ten rows as planned (cm)", "4")
-  expect finish_of(tab) == "24 cm"
+  expect finished_length(tab) == "24 cm"
 }
 
 test "a number that makes no sense is refused, and its field is put back" {
@@ -35,7 +33,7 @@ test "a number that makes no sense is refused, and its field is put back" {
   expect tab.is_visible("A band's repeats have to lie between its fewest and its most.")
   expect tab.value("Fewest repeats of band 3") == "1" and tab.is_disabled("Undo")
   enter(tab, "Ordered length (cm)", "0")
-  expect tab.is_visible("Give a length from 0.1 to 2,000 cm.") and finish_of(tab) == "45 cm"
+  expect tab.is_visible("Give a length from 0.1 to 2,000 cm.") and finished_length(tab) == "45 cm"
 }
 
 test "bands are added, changed and removed, and each change can be undone" {
@@ -55,8 +53,7 @@ test "bands are added, changed and removed, and each change can be undone" {
 
 test "bands are put in order with the keys" {
   tab = drafting([])
-  tab.focus(css("li:first-child > button"))
-  for key in ["space", "down", "space"] { tab.press(key) }
+  move_band(tab, 1, 1)
   expect drawn_rows(tab, "#design-rug").starts_with(diamond + diamond + hem)
 }
 

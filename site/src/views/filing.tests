@@ -1,6 +1,6 @@
 import json
 import test_tabs { BrowserTab, css, open_tab }
-import ../reading { drawn_rows, figures, go_to, open_file, open_with }
+import ../page_helpers { drawn_rows, figures, go_to, open_file, open_with }
 import ../rules/helpers { diamond, hem, row, rug_with }
 import ../rules/patterns { Pattern }
 

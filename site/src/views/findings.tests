@@ -1,5 +1,5 @@
 import test_tabs { BrowserTab, css, open_tab, role }
-import ../reading { choose, drawn_rows, open_with }
+import ../page_helpers { choose, drawn_rows, open_with }
 import ../rules/helpers { diamond, hem, row, rug_with, sampler }
 import ../rules/wool { Row }
 

@@ -1,7 +1,8 @@
 import test_tabs { BrowserTab, css, open_tab }
-import ../reading {
-  add_as_charted, type_rows, choose, drawn_rows, enter, figures, go_to, knots_of, listed_matches,
-  listed_swaps, measure, open_file, open_with, press_for_band, stocks, swap, weigh,
+import ../page_helpers {
+  add_as_charted, choose, copy_to_phone, drawn_rows, enter, figures, finished_length,
+  flexible_repeats, go_to, knots_of, listed_matches, listed_swaps, measure, notices, open_with,
+  press_for_band, press_in_design, stocks, swap, type_rows, unpick_rows, waiting_matches, weigh,
 }
 import ../rules/helpers {
   azilal, azilal_rug, beni_ourain_rug, hem, recolored, row, rug_of, rug_with, sampler,
@@ -9,21 +10,11 @@ import ../rules/helpers {
 
 with test_tabs
 
-// What the table of flexible bands has under Now.
-fn repeats(tab: BrowserTab) -> Text {
-  go_to(tab, "Chart")
-  tab.texts(css("tbody tr > :nth-child(3)")).join(" ")
-}
-
-fn length(tab: BrowserTab) -> Text { "{figures(tab)[1]}, {figures(tab)[4]}" }
+fn length(tab: BrowserTab) -> Text { "{figures(tab)[1]}, {finished_length(tab)}" }
 
 fn cards(tab: BrowserTab) -> List<Text> {
   go_to(tab, "Departures")
   tab.texts(css(".finding"))
-}
-
-fn notices(tab: BrowserTab) -> List<Text> {
-  tab.texts(css("[data-kind]")).map(it => it.replace(" ×", ""))
 }
 
 const madder_match: List<Text> = ["8. Madder ground Matched to band 6, with 5 repeats"]
@@ -34,23 +25,17 @@ test "a match centers the eye, is saved with the rug and in its copies, and can 
   press_for_band(tab, "Match", 8)
   match each("as it is", "reloaded", "copied") {
     "reloaded" => tab.reload()
-    "copied" => {
-      tab.click("Save a copy")
-      saved = tab.downloads()[0].text()
-      tab = open_tab("/", browser: "phone")
-      open_file(tab, saved)
-      tab.click("Replace it")
-    }
+    "copied" => tab = copy_to_phone(tab)
     else => {}
   }
 
-  expect listed_matches(tab) == madder_match and repeats(tab) == "6 4 5 5 2 2"
+  expect listed_matches(tab) == madder_match and flexible_repeats(tab) == "6 4 5 5 2 2"
   expect length(tab) == "73 of 145 rows, 187.1 cm" and knots_of(tab, "Madder") == "1,186"
   expect drawn_rows(tab, "#loom-rug")[..97] == loom[..91] + loom[59..64] + [loom[93]]
   expect drawn_rows(tab, "#design-rug") == drawn and cards(tab) == found and found.size == 4
 
   press_for_band(tab, "Release", 8)
-  expect listed_matches(tab).is_empty() and repeats(tab) == "6 4 5 2 2 4"
+  expect listed_matches(tab).is_empty() and flexible_repeats(tab) == "6 4 5 2 2 4"
   expect length(tab) == "73 of 144 rows, 185.8 cm" and drawn_rows(tab, "#loom-rug") == loom
   expect drawn_rows(tab, "#design-rug") == drawn and notices(tab).is_empty()
 }
@@ -58,10 +43,10 @@ test "a match centers the eye, is saved with the rug and in its copies, and can 
 test "several bands can be matched, however far that leaves the rug from its order" {
   tab = open_tab("/")
   for number in [8, 10, 12] { press_for_band(tab, "Match", number) }
-  expect repeats(tab) == "6 4 5 5 4 6" and length(tab) == "73 of 155 rows, 200 cm"
+  expect flexible_repeats(tab) == "6 4 5 5 4 6" and length(tab) == "73 of 155 rows, 200 cm"
   expect tab.has_text(css(".progress .alert"), "you can release a match")
   for number in [8, 12] { press_for_band(tab, "Release", number) }
-  expect repeats(tab) == "6 4 5 1 4 2" and length(tab) == "73 of 147 rows, 189.7 cm"
+  expect flexible_repeats(tab) == "6 4 5 1 4 2" and length(tab) == "73 of 147 rows, 189.7 cm"
   expect listed_matches(tab) == ["10. River Matched to band 4, with 4 repeats"]
 }
 
@@ -69,10 +54,10 @@ test "a new measurement and a new order leave a band matched" {
   tab = open_tab("/")
   press_for_band(tab, "Match", 8)
   measure(tab, "82")
-  expect repeats(tab) == "6 4 5 5 6 10" and length(tab) == "73 of 165 rows, 185.3 cm"
+  expect flexible_repeats(tab) == "6 4 5 5 6 10" and length(tab) == "73 of 165 rows, 185.3 cm"
   go_to(tab, "Design")
   enter(tab, "Ordered length (cm)", "100")
-  expect repeats(tab) == "6 4 5 5 2 2" and listed_matches(tab) == madder_match
+  expect flexible_repeats(tab) == "6 4 5 5 2 2" and listed_matches(tab) == madder_match
 }
 
 test "a swap keeps its row of the pattern, and the wool follows a match" {
@@ -98,7 +83,7 @@ test "a match is refused until a row is woven above the twin" {
   rug.weave(rug.design.rows_of(1)[..2])
   later = open_with(rug)
   press_for_band(later, "Match", 7)
-  expect repeats(later) == "7 1 7 1 7" and length(later) == "9 of 141 rows, 169.2 cm"
+  expect flexible_repeats(later) == "7 1 7 1 7" and length(later) == "9 of 141 rows, 169.2 cm"
   expect not later.is_visible(too_soon)
   press_for_band(later, "Match", 5)
   expect later.is_visible(too_soon)
@@ -137,28 +122,23 @@ test "a band stays marked once it's woven, and on a finished rug" {
   expect listed_matches(tab).is_empty()
 }
 
-fn unpick_a_row(tab: BrowserTab) {
-  go_to(tab, "Weave")
-  for label in ["Unpick the last row", "Unpick"] { tab.click(label) }
-}
-
 const has_ended = "The match of band 8, Madder ground, has ended."
 
 test "a match outlasts weaving and unpicking, until no row is left above its twin" {
   set_time_limit(3m)
   tab = open_with(azilal_rug(azilal[..59] + [azilal[59]].repeat(8) + azilal[64..72]))
-  expect repeats(tab).starts_with("6 4 8 5")
+  expect flexible_repeats(tab).starts_with("6 4 8 5")
   press_for_band(tab, "Match", 8)
-  expect repeats(tab).starts_with("6 4 8 8") and figures(tab)[1] == "75 of 155 rows"
+  expect flexible_repeats(tab).starts_with("6 4 8 8") and figures(tab)[1] == "75 of 155 rows"
   expect knots_of(tab, "Madder") == "1,365"
   go_to(tab, "Weave")
   enter(tab, "Rows woven as charted", "80")
   expect figures(tab)[1] == "155 of 155 rows" and cards(tab).is_empty()
 
-  for _ in 68..155 { unpick_a_row(tab) }
+  unpick_rows(tab, 155 - 68)
   expect listed_matches(tab) == ["8. Madder ground Matched to band 6, with 8 repeats"]
   expect figures(tab)[1] == "68 of 155 rows" and notices(tab).is_empty()
-  for _ in 0..2 { unpick_a_row(tab) }
+  unpick_rows(tab, 2)
   expect notices(tab) == ["{has_ended} No row is woven above its twin."]
   expect listed_matches(tab).is_empty()
 }
@@ -173,17 +153,12 @@ test "the page names each of the matches that end at once" {
   expect tab.is_visible("{has_ended} No row is woven above its twin.")
 }
 
-fn press_in_design(tab: BrowserTab, label: Str) {
-  go_to(tab, "Design")
-  tab.click(label)
-}
-
 test "a match outlasts a change to other bands, and its Undo" {
   tab = open_tab("/")
   press_for_band(tab, "Match", 8)
-  press_in_design(tab, "Remove band 11")
+  press_in_design(tab, ["Remove band 11"])
   expect listed_matches(tab) == madder_match and length(tab) == "73 of 139 rows, 179.4 cm"
-  press_in_design(tab, "Undo")
+  press_in_design(tab, ["Undo"])
   expect listed_matches(tab) == madder_match and length(tab) == "73 of 145 rows, 187.1 cm"
   expect notices(tab).is_empty()
 }
@@ -191,17 +166,17 @@ test "a match outlasts a change to other bands, and its Undo" {
 test "the page says when a change to the design ends a match, and whether Undo brings it back" {
   tab = open_tab("/")
   press_for_band(tab, "Match", 8)
-  press_in_design(tab, each("Remove band 8", "Remove band 6"))
+  press_in_design(tab, [each("Remove band 8", "Remove band 6")])
   expect notices(tab) == ["{has_ended} The design has changed. Undo brings it back."]
   expect listed_matches(tab).is_empty()
-  press_in_design(tab, "Undo")
+  press_in_design(tab, ["Undo"])
   expect listed_matches(tab) == madder_match and notices(tab).size == 1
 
-  press_in_design(tab, "Redo")
+  press_in_design(tab, ["Redo"])
   expect listed_matches(tab).is_empty() and notices(tab).size == 2
   go_to(tab, "Weave")
   tab.click("Add row 74")
-  press_in_design(tab, "Undo")
+  press_in_design(tab, ["Undo"])
   expect listed_matches(tab).is_empty()
   expect tab.is_visible(
     "The match of band 8, Madder ground, didn't come back, since the rug has changed."
@@ -215,10 +190,7 @@ test "the page says when an echo ends a match, and when rows leave it waiting" {
   tab = open_with(rug)
   is_woven = each(true, false)
   if is_woven {
-    go_to(tab, "Weave")
-    tab.click("Type rows…")
-    tab.paste(css("#typed-rows"), "5T 5N 5T\n5N 5T 5N")
-    tab.click("Add 2 rows")
+    type_rows(tab, [row("5T 5N 5T"), row("5N 5T 5N")])
   } else {
     choose(tab, 1, "Echo at the far end")
     tab.click("Echo it")
@@ -231,7 +203,8 @@ test "the page says when an echo ends a match, and when rows leave it waiting" {
   }
 
   expect notices(tab) == ["The match of band 5, Wave, {news}"]
-  expect listed_matches(tab).is_empty() and waiting(tab).size == if is_woven { 1 } else { 0 }
+  expect listed_matches(tab).is_empty()
+    and waiting_matches(tab).size == if is_woven { 1 } else { 0 }
 }
 
 const ivory_match: List<Text> = ["12. Ivory ground Matched to band 2, with 6 repeats"]
@@ -253,16 +226,11 @@ test "a match outlasts a stripe, whether or not the next row is entered with it"
   at_once = each(1, 2)
   for typed in rows.chunks(at_once) { type_rows(tab, typed) }
   expect notices(tab).has("The match of band 12, Ivory ground, is back.") == (at_once == 1)
-  expect listed_matches(tab) == ivory_match and repeats(tab).ends_with(" 6")
+  expect listed_matches(tab) == ivory_match and flexible_repeats(tab).ends_with(" 6")
 }
 
 const does_not_hold =
   "The match of band 8, Madder ground, doesn't hold with these rows. It's waiting until it can."
-
-fn waiting(tab: BrowserTab) -> List<Text> {
-  go_to(tab, "Chart")
-  tab.texts(css(".twins li:has(.waiting)"))
-}
 
 test "a match waits while a row too many is woven, unless it's released" {
   tab = open_tab("/")
@@ -271,12 +239,12 @@ test "a match waits while a row too many is woven, unless it's released" {
   for label in ["Repeat the last row", "Add row 97"] { tab.click(label) }
   expect notices(tab) == [does_not_hold] and listed_matches(tab).is_empty()
   tab.reload()
-  expect waiting(tab) == ["8. Madder ground Waiting to match band 6 Release"]
+  expect waiting_matches(tab) == ["8. Madder ground Waiting to match band 6 Release"]
 
   is_released = each(false, true)
   if is_released { press_for_band(tab, "Release", 8) }
-  unpick_a_row(tab)
-  expect waiting(tab).is_empty()
+  unpick_rows(tab, 1)
+  expect waiting_matches(tab).is_empty()
   if is_released {
     expect notices(tab).is_empty() and listed_matches(tab).is_empty()
   } else {

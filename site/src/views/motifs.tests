@@ -1,5 +1,5 @@
 import test_tabs { BrowserTab, css }
-import ../reading { drawn_rows, go_to, open_with }
+import ../page_helpers { drawn_rows, go_to, open_with }
 import ../rules/helpers { hem, row, rug_with, sampler }
 
 with test_tabs

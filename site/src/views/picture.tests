@@ -1,5 +1,5 @@
 import test_tabs { BrowserTab, css }
-import ../reading { open_with }
+import ../page_helpers { open_with }
 import ../rules/helpers { diamond, hem, row, rug_with }
 
 with test_tabs

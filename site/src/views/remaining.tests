@@ -1,5 +1,5 @@
 import test_tabs { BrowserTab, css, open_tab }
-import ../reading { drawn_rows, go_to, open_with }
+import ../page_helpers { drawn_rows, go_to, open_with }
 import ../rules/helpers { diamond, ground, hem, row, rug_with, sampler, swap_from, wave }
 
 with test_tabs

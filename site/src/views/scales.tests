@@ -1,5 +1,5 @@
 import test_tabs { BrowserTab, css, open_tab }
-import ../reading { choose, drawn_rows, enter, go_to, open_with, stocks, weigh }
+import ../page_helpers { choose, drawn_rows, enter, go_to, open_with, stocks, unpick_rows, weigh }
 import ../rules/helpers { rug_with }
 
 with test_tabs
@@ -58,11 +58,7 @@ test "unpicked knots are lost, and the same weight can be recorded again" {
   go_to(tab, "Weave")
   enter(tab, "Rows woven as charted", "10")
   expect warnings(tab) == ["Madder is 17 g short, and runs out in row 129."]
-  for _ in 0..10 {
-    tab.click("Unpick the last row")
-    tab.click("Unpick")
-  }
-
+  unpick_rows(tab, 10)
   expect warnings(tab) == ["Madder is 62 g short, and runs out in row 93."]
   go_to(tab, "Wool")
   tab.type("Wool to weigh", "Madder")

@@ -1,21 +1,15 @@
 import test_tabs { BrowserTab, css, open_tab }
-import ../reading {
-  add_as_charted, choose, drawn_rows, enter, next_place, type_rows, figures, go_to, knots_of,
-  listed_swaps, measure, open_file, open_with, outcomes, stocks, swap, weigh,
+import ../page_helpers {
+  add_as_charted, card_headings, choose, copy_to_phone, drawn_rows, figures, go_to, knots_of,
+  listed_swaps, measure, next_place, open_with, outcomes, stocks, swap, type_rows, weigh,
 }
 import ../rules/helpers { azilal, azilal_rug, beni_ourain_rug, recolored, rug_with, sampler }
-import ../rules/notation
 import ../rules/wool { Wool }
 
 with test_tabs
 
 fn knots(tab: BrowserTab, labels: [Str]) -> List<Text> {
   labels.map(label => knots_of(tab, label) else "none")
-}
-
-fn cards(tab: BrowserTab) -> List<Text> {
-  go_to(tab, "Departures")
-  tab.texts(css(".finding hgroup"))
 }
 
 fn suggestion_for(tab: BrowserTab, label: Str) -> List<Text> {
@@ -31,7 +25,8 @@ fn remove_swap(tab: BrowserTab) {
 
 test "a short wool is swapped from the start of the repeat where it runs out" {
   tab = open_tab("/")
-  (loom, design, found) = (drawn_rows(tab, "#loom-rug"), drawn_rows(tab, "#design-rug"), cards(tab))
+  (loom, design, found) =
+    (drawn_rows(tab, "#loom-rug"), drawn_rows(tab, "#design-rug"), card_headings(tab))
   weigh(tab, "Madder", "150")
   expect tab.value("Wool to swap") == "madder" and tab.is_disabled("Swap from row 122")
   tab.type("Its stand-in", "Henna")
@@ -40,7 +35,9 @@ test "a short wool is swapped from the start of the repeat where it runs out" {
   expect stocks(tab) == ["There's enough madder. 150 g, weighed at row 73"]
   expect knots(tab, ["Madder", "Henna"]) == ["874", "175"]
   expect drawn_rows(tab, "#loom-rug") == loom[..121] + recolored(loom[121..], :madder, :henna)
-  expect drawn_rows(tab, "#design-rug") == design and cards(tab) == found and found.size == 4
+  expect drawn_rows(tab, "#design-rug") == design
+    and card_headings(tab) == found
+    and found.size == 4
   expect figures(tab)[4] == "185.8 cm"
 
   measure(tab, "87.6")
@@ -67,7 +64,7 @@ test "a finished rug has no suggestion, and can still be given a swap" {
   tab = open_with(rug_with(sampler().rows()))
   expect suggestion_for(tab, "Madder").is_empty() and tab.is_disabled("Swap")
   swap(tab, "Madder", "Henna", 43)
-  expect cards(tab) == ["Motif varied in 15 knots Hem, row 43"]
+  expect card_headings(tab) == ["Motif varied in 15 knots Hem, row 43"]
 }
 
 test "swaps reach echoes and each other, and are saved with the rug and in its copies" {
@@ -84,13 +81,7 @@ test "swaps reach echoes and each other, and are saved with the rug and in its c
   weigh(tab, "Rose", "5")
   match each("as it is", "reloaded", "copied") {
     "reloaded" => tab.reload()
-    "copied" => {
-      tab.click("Save a copy")
-      saved = tab.downloads()[0].text()
-      tab = open_tab("/", browser: "phone")
-      open_file(tab, saved)
-      tab.click("Replace it")
-    }
+    "copied" => tab = copy_to_phone(tab)
     else => {}
   }
 
@@ -105,21 +96,21 @@ test "swaps reach echoes and each other, and are saved with the rug and in its c
 
 test "a swap can start at a woven row, above the accepted departures" {
   tab = open_with(azilal_rug(azilal[..41] + recolored(azilal[41..47], :teal, :olive)))
-  both = cards(tab)
+  both = card_headings(tab)
   expect tab.texts(css(".finding hgroup small")) == ["River, rows 42–44", "River, rows 45–47"]
   swap(tab, "Teal", "Olive", 42)
-  expect cards(tab).is_empty() and knots(tab, ["Olive", "Teal"]) == ["450", "none"]
+  expect card_headings(tab).is_empty() and knots(tab, ["Olive", "Teal"]) == ["450", "none"]
   remove_swap(tab)
-  expect cards(tab) == both
+  expect card_headings(tab) == both
 
   choose(tab, 1, "Keep")
   swap(tab, "Teal", "Olive", 44)
   expect tab.is_visible("A swap has to start above every departure that you've accepted.")
   expect listed_swaps(tab).is_empty()
   swap(tab, "Teal", "Olive", 45)
-  expect cards(tab) == both[..1]
+  expect card_headings(tab) == both[..1]
   add_as_charted(tab, 108)
-  expect cards(tab) == both[..1] and figures(tab)[1] == "155 of 155 rows"
+  expect card_headings(tab) == both[..1] and figures(tab)[1] == "155 of 155 rows"
 }
 
 test "an echo that's chosen under a swap outlasts it, without the stand-in" {
@@ -129,10 +120,8 @@ test "an echo that's chosen under a swap outlasts it, without the stand-in" {
   rows = recolored(in_henna[..13], :henna, :nila, from: 18, to: 33) + in_henna[13..]
   go_to(tab, "Weave")
   expect tab.texts(css(".reading code")) == ["1C 1H 1S 45I 1S 1H 1C"]
-  tab.click("Type rows…")
-  tab.paste(css("#typed-rows"), rows.map(row => notation.write(row)).join("\n"))
-  tab.click("Add 32 rows")
-  expect cards(tab) == ["Motif varied in 28 knots Lozenges, rows 15–23"]
+  type_rows(tab, rows)
+  expect card_headings(tab) == ["Motif varied in 28 knots Lozenges, rows 15–23"]
   choose(tab, 1, "Echo at the far end")
   echoed: List<Text> = ["Echoed at the far end. Carried into the chart: rows 133–141."]
   expect outcomes(tab) == echoed
@@ -192,6 +181,6 @@ test "a swap that's recorded after its rows are woven keeps her place" {
   tab = open_with(azilal_rug(azilal[..9]))
   type_rows(tab, recolored(azilal[9..end], :ivory, stand_in))
   swap(tab, "Ivory", stand_in.label, 10)
-  expect cards(tab).is_empty() and next_place(tab) == place
+  expect card_headings(tab).is_empty() and next_place(tab) == place
   expect drawn_rows(tab, "#loom-rug") == azilal[..9] + recolored(azilal[9..], :ivory, stand_in)
 }

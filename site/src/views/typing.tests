@@ -1,5 +1,5 @@
 import test_tabs { BrowserTab, css, role }
-import ../reading { drawn_rows, go_to, open_with }
+import ../page_helpers { drawn_rows, go_to, open_with }
 import ../rules/helpers { diamond, hem, rug_with }
 
 with test_tabs

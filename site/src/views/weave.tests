@@ -1,5 +1,5 @@
-import test_tabs { BrowserTab, css, open_tab }
-import ../reading { drawn_rows, go_to, open_with }
+import test_tabs { BrowserTab, css }
+import ../page_helpers { card_titles, drawn_rows, go_to, open_with }
 import ../rules/helpers { diamond, hem, row, rug_with, sampler }
 import ../rules/patterns { Pattern }
 import ../rules/rug { Rug }
@@ -14,11 +14,6 @@ fn at_loom(woven: [Row]) -> BrowserTab {
 
 fn reading_of(tab: BrowserTab) -> List<Text> { tab.texts(css(".reading > *")) }
 
-fn departures_of(tab: BrowserTab) -> List<Text> {
-  go_to(tab, "Departures")
-  tab.texts(css(".finding h2"))
-}
-
 test "the next row lies between the chart and what's woven" {
   tab = at_loom(hem + diamond[..1])
   expect tab.texts(css("[role=tabpanel] hgroup")) == ["Row 5 Diamond, row 2 of 7 in repeat 1 of 2"]
@@ -27,7 +22,7 @@ test "the next row lies between the chart and what's woven" {
   expect reading_of(tab) == ["As charted", "6I 1C 1M 1C 6I"]
   tab.click("Add row 5")
   expect drawn_rows(tab, "#woven-below") == hem + diamond[..2]
-  expect departures_of(tab).is_empty()
+  expect card_titles(tab).is_empty()
 }
 
 test "knots are painted by dragging, and the next row starts afresh" {
@@ -41,7 +36,7 @@ test "knots are painted by dragging, and the next row starts afresh" {
   expect tab.is_disabled("Add 7 rows as charted")
   tab.click("Add row 4")
   expect reading_of(tab) == ["As charted", "6I 1C 1M 1C 6I"]
-  expect departures_of(tab) == ["Motif varied in 3 knots"]
+  expect card_titles(tab) == ["Motif varied in 3 knots"]
 }
 
 test "a touch that's interrupted paints nothing" {
@@ -81,7 +76,7 @@ test "each usual slip is entered at one press, and then found" {
   tab = at_loom(hem + diamond[..1])
   tab.click(button)
   tab.click("Add row 5")
-  expect departures_of(tab) == [found]
+  expect card_titles(tab) == [found]
 }
 
 test "rows are added as charted to the end of the motif, or as many as are asked for" {

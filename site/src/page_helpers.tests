@@ -1,4 +1,4 @@
-// Helpers for the page tests, which read drawings back into rows.
+// Helpers for the page tests, which work its controls and read back what it shows.
 import json
 import test_tabs { BrowserTab, css, open_tab }
 import ./rules/notation
@@ -16,6 +16,15 @@ pub fn open_with(rug: Rug) -> BrowserTab {
 pub fn open_file(tab: BrowserTab, text: Str) {
   tab.add_file("rug.json", "application/json", text.bytes)
   tab.type(css("input[type=file]"), "rug.json")
+}
+
+// Saves a copy of the rug, and opens that in another browser.
+pub fn copy_to_phone(tab: BrowserTab) -> BrowserTab {
+  tab.click("Save a copy")
+  phone = open_tab("/", browser: "phone")
+  open_file(phone, tab.downloads()[0].text())
+  phone.click("Replace it")
+  phone
 }
 
 // The rows that are drawn inside the element that `selector` matches, from the bottom up.
@@ -63,6 +72,27 @@ pub fn type_rows(tab: BrowserTab, rows: [Row]) {
   tab.click("Add {rows.size.with_noun("row", "rows")}")
 }
 
+pub fn unpick_rows(tab: BrowserTab, count: Int) {
+  go_to(tab, "Weave")
+  for _ in 0..count {
+    for label in ["Unpick the last row", "Unpick"] { tab.click(label) }
+  }
+}
+
+pub fn press_in_design(tab: BrowserTab, labels: [Str]) {
+  go_to(tab, "Design")
+  for label in labels { tab.click(label) }
+}
+
+// Moves a band later in the rug, with the keys.
+pub fn move_band(tab: BrowserTab, number: Int, places: Int) {
+  go_to(tab, "Design")
+  tab.focus(css("li:nth-child({number}) > button"))
+  tab.press("space")
+  for _ in 0..places { tab.press("down") }
+  tab.press("space")
+}
+
 // A row of the finished rug as it's drawn, counted from 1.
 pub fn written_row(tab: BrowserTab, number: Int) -> Text {
   notation.write(drawn_rows(tab, "#loom-rug")[number - 1])
@@ -79,6 +109,12 @@ pub fn card_titles(tab: BrowserTab) -> List<Text> {
   tab.texts(css(".finding h2"))
 }
 
+// Each card's title, with its motif and its rows.
+pub fn card_headings(tab: BrowserTab) -> List<Text> {
+  go_to(tab, "Departures")
+  tab.texts(css(".finding hgroup"))
+}
+
 pub fn measure(tab: BrowserTab, length: Str) {
   tab.type("Measured length", length)
   tab.click("Record the length")
@@ -87,8 +123,13 @@ pub fn measure(tab: BrowserTab, length: Str) {
 // What's woven, how high a row is and where the rug finishes, each with the line under it.
 pub fn figures(tab: BrowserTab) -> List<Text> { tab.texts(css(".progress dd")) }
 
+pub fn finished_length(tab: BrowserTab) -> Text { figures(tab)[4] }
+
 // What each decided card says of its choice.
-pub fn outcomes(tab: BrowserTab) -> List<Text> { tab.texts(css(".finding footer p")) }
+pub fn outcomes(tab: BrowserTab) -> List<Text> {
+  go_to(tab, "Departures")
+  tab.texts(css(".finding footer p"))
+}
 
 // The Wool tab's line for one wool, without its name.
 pub fn wool_for(tab: BrowserTab, label: Str) -> Text? {
@@ -135,4 +176,19 @@ pub fn press_for_band(tab: BrowserTab, verb: Str, number: Int) {
 pub fn listed_matches(tab: BrowserTab) -> List<Text> {
   go_to(tab, "Chart")
   tab.texts(css(".twins div:has(.matched)"))
+}
+
+pub fn waiting_matches(tab: BrowserTab) -> List<Text> {
+  go_to(tab, "Chart")
+  tab.texts(css(".twins li:has(.waiting)"))
+}
+
+// What the table of flexible bands has under Now.
+pub fn flexible_repeats(tab: BrowserTab) -> Text {
+  go_to(tab, "Chart")
+  tab.texts(css("tbody tr > :nth-child(3)")).join(" ")
+}
+
+pub fn notices(tab: BrowserTab) -> List<Text> {
+  tab.texts(css("[data-kind]")).map(it => it.replace(" ×", ""))
 }
