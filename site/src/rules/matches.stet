@@ -1,5 +1,6 @@
 // A match gives a band as many repeats as were woven of its twin, which is lower in the rug. It's
-// marked while it holds, and otherwise waits.
+// marked while it holds, and otherwise waits. rug/matching.stet has how one is made and how it
+// ends.
 import ./design { Design }
 import ./plan { Plan }
 import ./rug { Rug }
@@ -150,27 +151,4 @@ pub fn Match.mark_in(self, plan: Plan, design: Design) -> Twins? {
 pub fn Match.up_to_date(self, plan: Plan, design: Design) -> Match {
   mark = @mark_in(plan, design) else return self
   Match { ..self, repeats: mark.repeats, above: mark.above }
-}
-
-// Whether one of the first `kept` rows is above its twin, or was when she matched it. A match that
-// waits may do so because the rows are misread, so then it goes by the second if it can.
-pub fn Match.outlasts(self, kept: Size, plan: Plan, design: Design) -> Bool {
-  if @first_above is some(row) {
-    if 0 <= row < kept { return true }
-    if @mark_in(plan, design) is none { return false }
-  }
-
-  top = plan.steps.first_items(kept).last() else return false
-  twins_in(design, [self]).any(it => it.twin < plan.lines[top].place.band)
-}
-
-// These go from worst to best. A match is `parted` if it isn't for a band and its twin, and
-// `ruled_out` if its band's limits or echoes wouldn't let it hold, whatever was woven.
-pub type Standing = parted | ruled_out | waiting | marked
-
-pub fn Match.standing(self, rug: Rug, plan: Plan) -> Standing {
-  if @mark_in(plan, rug.design) is not none { return :marked }
-  [twins] = twins_in(rug.design, [self]) else return :parted
-  stretch = Track(rug).stretches[twins.band]
-  if stretch.least <= @repeats <= stretch.most { :waiting } else { :ruled_out }
 }

@@ -5,7 +5,9 @@ import ./departures
 import ./helpers { card_of, cards_of, follow, matches_of }
 import ./plan { Plan }
 import ./rug { Clash, Refusal, Rug }
-import ./sessions { Loom, Move, backtracking_session, edit_at_random, make_move, settled_rug }
+import ./sessions {
+  Loom, Move, accept, backtracking_session, edit_at_random, make_move, settled_rug,
+}
 import ./swapping_sessions { swap_at_random }
 import ./work { Work }
 
@@ -21,11 +23,11 @@ fn begun_rug(loom: Loom, seed: Int) -> Rug {
 
 fn match_all(edit rug: Rug) {
   for id in rug.design.bands.map(it => it.id) {
-    rug.match_band(id) catch Refusal(_) { continue }
+    _ = Work.match_band(id).carry_out(edit rug) catch Refusal(_) { continue }
   }
 }
 
-// Makes a move as the page would, and now and then swaps a wool or matches every band that it can.
+// Makes a move, and now and then swaps a wool or matches every band that it can.
 fn play(edit rug: Rug, move: Move, seed: Int) {
   var rng = random.new(seed)
   match rng.below(12) {
@@ -34,9 +36,7 @@ fn play(edit rug: Rug, move: Move, seed: Int) {
     else => {}
   }
 
-  before = copy rug
   make_move(edit rug, move)
-  if move is :choose(_, _) { rug.end_matches([before]) } else { rug.review_matches() }
 }
 
 fn played_rug(loom: Loom, seed: Int) -> Rug {
@@ -115,9 +115,14 @@ fn expect_to_be_followed(take rug: Rug, rows_at_once: Size) {
   expect cards_of(rug).size <= cards
 }
 
+// A match that waits is released, since following the chart may bring it back.
 fn settled(loom: Loom, seed: Int) -> Rug {
   var rug = settled_rug(played_rug(loom, seed), [], choice: seed.floor_mod(4))
-  rug.end_matches([])
+  plan = Plan(rug)
+  for waiting in rug.matches.filter(it => it.mark_in(plan, rug.design) is none) {
+    _ = Work.release(waiting.band).carry_out(edit rug)
+  }
+
   rug
 }
 
@@ -143,7 +148,7 @@ fn expect_choices_to_hold(loom: Loom, seed: Int) {
   for departure in found.last_items(3) {
     for offer in offered(rug, plan, departure) {
       var decided = copy rug
-      _ = Work.echo(offer, rug).carry_out(edit decided) catch Clash(_) { continue }
+      accept(edit decided, offer) catch Clash(_) { continue }
       expect cards_of(decided) == found.filter(it => it != departure).map(card_of)
       if offer.choice == :keep { expect matches_of(decided) == matches_of(rug) }
     }

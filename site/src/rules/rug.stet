@@ -14,7 +14,10 @@ import ./swaps { Spot, Swap }
 import ./track { Track }
 import ./weighings { Grams, Weighing }
 import ./wool { Row, Wool }
+import ./work { Work }
 import ./yarn { Yarn }
+
+part rug/matching
 
 // This leaves room for a rug that overruns the longest design by half.
 pub const max_woven = 1500
@@ -71,7 +74,7 @@ pub type Rug {
     @swaps.map(it => it.start) == (old @swaps).map(it => it.start)
   }
   // A match comes only from Match or Undo, and goes only if it's released or ended.
-  claim every method except [match_band, release, review_matches, end_matches, unpick, take_back] {
+  claim every method except [match_band, release, settle_matches, unpick, take_back] {
     @matches == old @matches
   }
   // Nothing that's done to a rug brings two of its echoes into a clash. Undo has its own claim.
@@ -169,35 +172,7 @@ pub fn Rug.unpick(edit self, kept: Size) {
   @accepted.retain(it => it.departure.end <= kept)
   @reading.truncate(kept)
   @swaps = @swaps.map(it => Swap { ..it, woven: min(it.woven, kept) })
-  @review_matches()
-}
-
-// The matches that have one of the first `kept` rows above their twin. It goes by how the rows are
-// read now, since afterward a plain twin's last row might pass for the first of the next band. But
-// rows that were enough to make a match are enough to keep it, however later ones had them read.
-fn Rug.matches_below(self, kept: Size) -> List<Match> {
-  spec charted = Plan(self)
-  claim every it in @matches {
-    if it.first_above is some(row) and 0 <= row < kept { it.is_among(result) }
-  }
-
-  claim every it in result {
-    any was in @matches {
-      was.is_among([it])
-        and ((was.first_above is some(first) and 0 <= first < kept)
-          or any twins in matches.twins_in(@design, [was]) {
-            any row, step in charted.steps {
-              row < kept and charted.lines[step].place.band > twins.twin
-            }
-          })
-    }
-  }
-
-  if @matches.is_empty() { return [] }
-  plan = Plan(self)
-  @matches
-    .filter(it => it.outlasts(kept, plan, @design))
-    .map(it => Match { ..it, first_above: it.first_above.map(row => min(row, kept - 1)) })
+  @matches = @matches_up_to_date()
 }
 
 // Records the length of all the rows that are woven now.
@@ -337,85 +312,6 @@ pub fn Rug.remove_swap(edit self, id: Size) {
 
   @reading = readings.before_unswapping(self, id)
   @swaps.retain(it => it.id != id)
-}
-
-// Gives the band with this id as many repeats as its twin has.
-pub fn Rug.match_band(edit self, id: Int) {
-  claim if succeeds { @releases_to(old self, id) } else { identical(self, old self) }
-
-  // The twin keeps the repeats that it had, and the other matches are still marked.
-  spec charted = Plan(old self)
-  claim if succeeds {
-    Plan(self).matched.last() is some(made)
-      and Plan(self).matched == charted.matched + [made]
-      and @design.bands[made.band].id == id
-      and made.repeats == charted.counts[made.twin]
-      and any step in charted.steps { charted.lines[step].place.band > made.twin }
-  }
-
-  band = @design.bands.find_where(it => it.id == id) else fail Refusal.not_in_design
-  twin = matches.lower_twin(@design, band) else fail Refusal.no_lower_twin
-  if @matches.any(it => it.band == id) { fail Refusal.is_matched }
-  plan = Plan(self)
-  if (plan.reached()?.band else 0) <= twin { fail Refusal.twin_not_left }
-
-  made = Twins { band, twin, repeats: plan.counts[twin], above: @woven.size - 1 }
-  limits = @design.bands[band]
-  if not (limits.least() <= made.repeats <= limits.most()) {
-    fail if limits.leeway is none { Refusal.not_flexible } else { Refusal.outside_limits }
-  }
-
-  if made.repeats < Track(self).stretches[band].least { fail Refusal.no_room }
-
-  // Her top rows may fit the match in another reading than the one that's charted now.
-  first_above = plan.steps.find_where(step => plan.lines[step].place.band > twin)
-  tried = Rug { ..self, matches: @matches + [Match { ..made.as_match(@design), first_above }] }
-  if Plan(tried).matched != plan.matched + [made] { fail Refusal.woven_otherwise }
-  @matches = tried.matches
-}
-
-pub fn Rug.release(edit self, id: Int) {
-  claim (old self).releases_to(self, id)
-
-  @matches.retain(it => it.band != id)
-}
-
-// Whether another rug is just this one without the match of the band that has this id.
-pub spec fn Rug.releases_to(self, other: Rug, id: Int) -> Bool {
-  other == Rug { ..self, matches: other.matches }
-    and other.matches == @matches.filter(it => it.band != id)
-}
-
-// Brings each match up to date with how the rows are read. One that doesn't hold is left to wait.
-pub fn Rug.review_matches(edit self) {
-  claim identical(self, Rug { ..old self, matches: @matches })
-  claim matches.are_same(@matches, old @matches)
-
-  if @matches.is_empty() { return }
-  plan = Plan(self)
-  @matches = @matches.map(it => it.up_to_date(plan, @design))
-}
-
-// After an echo or a change to the design, ends each match that's parted from its twin, or that
-// stands worse than it did in each of the `earlier` rugs that had it.
-pub fn Rug.end_matches(edit self, earlier: [Rug]) {
-  claim identical(self, Rug { ..old self, matches: @matches })
-  claim every it in @matches { it.is_among(old @matches) }
-
-  if @matches.is_empty() { return }
-  plan = Plan(self)
-  plans = if plan.matched.size < @matches.size { earlier.map(it => Plan(it)) } else { [] }
-  @matches = @matches.filter_map(it => {
-    now = it.standing(self, plan)
-    if now == :marked { return it.up_to_date(plan, @design) }
-    if now == :parted { return none }
-    for index, was in plans {
-      rug = earlier[index]
-      if it.is_among(rug.matches) and Int(it.standing(rug, was)) <= Int(now) { return it }
-    }
-
-    none
-  })
 }
 
 pub fn Rug.accept(edit self, accepted: Accepted) {

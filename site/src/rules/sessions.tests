@@ -73,38 +73,48 @@ pub type Move =
   | go_back(rows: Small, again: Small)
   | add_row(Small)
 
+// Makes a move by the way that the page would.
 pub fn make_move(edit rug: Rug, move: Move) {
   plan = Plan(rug)
   ahead = plan.remaining_rows()
-  match move {
-    :follow(count) => rug.weave(ahead.first_items(count))
-    :repeat_rows(count) => rug.weave(rug.woven.last_items(count / 2).list())
-    :go_back(count, again) =>
-      rug.weave(rug.woven.last_items(count).first_items(1 + again / 3).list())
-    :add_row(which) => rug.weave([shared_rows[which % shared_rows.size]])
-    :skip_rows(count) => rug.weave(ahead.first_items(count).last_items(1))
+  work: Work = match move {
+    :follow(count) => :weave(ahead.first_items(count))
+    :repeat_rows(count) => :weave(rug.woven.last_items(count / 2))
+    :go_back(count, again) => :weave(rug.woven.last_items(count).first_items(1 + again / 3))
+    :add_row(which) => :weave([shared_rows[which % shared_rows.size]])
+    :skip_rows(count) => :weave(ahead.first_items(count).last_items(1))
     :vary(column, new_wool) => {
       var varied = ahead.first() else return
       varied.knots[column] = new_wool
-      rug.weave([varied])
+      :weave([varied])
     }
     :recolor(count, new_wool) => {
       was = ahead.first()?.knots[0] else return
-      rug.weave(helpers.recolored(ahead.first_items(count), was, new_wool))
+      :weave(helpers.recolored(ahead.first_items(count), was, new_wool))
     }
     :shift(count) => {
       slide = slides.Slide { from: 0, to: helpers.width, by: 1 }
-      rug.weave(ahead.first_items(count).map(it => slide.apply(it)))
+      :weave(ahead.first_items(count).map(it => slide.apply(it)))
     }
     :choose(which, choice) => {
       departure = departures.find(rug, plan).first_items(which + 1).last() else return
-      choices = offered(rug, plan, departure)
-      rug.accept(choices[choice % choices.size]) catch Clash(_) { rug.accept(choices[0]) }
+      offers = offered(rug, plan, departure)
+      return accept(edit rug, offers[choice % offers.size]) catch Clash(_) {
+        accept(edit rug, offers[0])
+      }
     }
-    :reconsider(which) => rug.reconsider(copy (rug.accepted.get(which) else return))
-    :unpick(count) => rug.unpick(max(rug.woven.size - count, 0))
-    :measure(height) => rug.measure(max(rug.woven.size, 1) * (7 + height))
+    :reconsider(which) => :reconsider(rug.accepted.get(which) else return)
+    :unpick(count) => return rug.unpick(max(rug.woven.size - count, 0))
+    :measure(height) => :measure(max(rug.woven.size, 1) * (7 + height))
   }
+
+  _ = work.carry_out(edit rug)
+}
+
+// Only an echo can end a match, so the page has other work for Keep.
+pub fn accept(edit rug: Rug, offer: Accepted) {
+  work: Work = if offer.choice == :keep { :keep(offer) } else { :echo(offer, rug) }
+  _ = work.carry_out(edit rug)
 }
 
 // Plays the moves, and then accepts whatever departures are left.
@@ -474,7 +484,8 @@ fn random_edit(design: Design, seed: Int) -> Edit {
 }
 
 pub fn edit_at_random(edit rug: Rug, seed: Int) {
-  rug.redesign(editing.apply(rug.design, random_edit(rug.design, seed)) catch _ { return })
+  design = editing.apply(rug.design, random_edit(rug.design, seed)) catch _ { return }
+  _ = Work.redesign(design).carry_out(edit rug)
 }
 
 test "renaming a motif changes no card and no row ahead" (seed: Int) {

@@ -18,7 +18,8 @@ pub fn swap_at_random(edit rug: Rug, near: Int, seed: Int) -> Int? {
   rows = rug.woven + Plan(rug).remaining_rows()
   first = near + [0, 0, 1, 2, 3, rng.below(40)][rng.below(6)]
   knots = (try rows.get(first)).knots
-  rug.swap(knots[rng.below(knots.size)], Wool.all[rng.below(10)], first) catch _ { return none }
+  work = Work.swap(knots[rng.below(knots.size)], Wool.all[rng.below(10)], first)
+  _ = work.carry_out(edit rug) catch _ { return none }
   first
 }
 

@@ -59,14 +59,6 @@ pub fn Work.carry_out(self, edit rug: Rug) -> Step {
     :take_back(step) => rug.take_back(step)
   }
 
-  match self {
-    :echo(_, _) | :redesign(_) => rug.end_matches([before])
-    :take_back(step) => rug.end_matches([before, step.before])
-
-    // These change neither the rows nor what they're aligned with.
-    :measure(_) | :set_order(_) | :weigh(_, _) | :match_band(_) | :release(_) => {}
-    else => rug.review_matches()
-  }
-
+  rug.settle_matches(self, before)
   Step { before, design_left: rug.design, left: rug.accepted, matches_left: rug.matches }
 }
