@@ -66,6 +66,13 @@ pub type Choice = keep | close | mirror | always
 
 pub data Accepted { departure: Departure, choice: Choice, amendments: List<Amendment> }
 
+// The position of the woven row just above the highest of these, or 0 if there are none.
+pub fn end_of(accepted: [Accepted]) -> Size {
+  claim every it in accepted { it.departure.end <= result }
+
+  accepted.map(it => it.departure.end).max() else 0
+}
+
 // The amendment that it has for a row of the chart, and the change that this makes there.
 pub spec fn Accepted.at(
   self,

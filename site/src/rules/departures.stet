@@ -151,10 +151,10 @@ pub fn worked_cells(rug: Rug, plan: Plan) -> List<Worked> {
   prove end_line > furthest and taken == plan.steps.size
   prove chart.rows_in(plan.cells[worked.size..]) == plan.lines[end_line..].map(line => line.row)
   spec before = worked
-  finishing = plan.remaining_rows()[..plan.owed.size + end_line - plan.next()]
-  worked[worked.size - 1].rows.extend(finishing)
+  unwoven = plan.remaining_rows()[..plan.owed.size + end_line - plan.next()]
+  worked[worked.size - 1].rows.extend(unwoven)
   prove worked[..worked.size - 1] == before[..worked.size - 1]
-  prove worked.flat_map(it => it.rows) == before.flat_map(it => it.rows) + finishing
+  prove worked.flat_map(it => it.rows) == before.flat_map(it => it.rows) + unwoven
   worked
 }
 

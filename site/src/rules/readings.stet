@@ -10,72 +10,165 @@ import ./swaps { Known }
 import ./track { Track }
 import ./wool { Row }
 
-// The place that a woven row belongs to. `from_end` is there if its repeat was one of those that
-// are counted from the end of their band. A loose pin holds nothing, so its row is read afresh.
-pub data Pin { place: Place, from_end: Size?, is_loose: Bool = false }
+// Only a firm pin keeps its row in place. The row of any other is read afresh.
+pub type Grip =
+  | firm
 
-pub data Reading {
+  // This is only for the top row, once later rows have left the chart. It's made firm again if they
+  // turn out to have followed it.
+  | doubted
+
+  // This lasts until the next choice, as when the design has changed.
+  | loose
+
+// The place that a woven row belongs to. `from_end` is there if its repeat was one of those that
+// are counted from the end of their band.
+pub data Pin { place: Place, from_end: Size?, grip: Grip = :firm }
+
+pub type Reading {
   // One for each row, up to the last that departs from the design. Those above it may yet turn out
   // to be the end of one band or the start of the next.
-  pins: List<Pin> = [],
+  pub readonly pins: List<Pin> = [],
 
-  // The cards that were open, and how many rows there were.
-  undecided: List<Departure> = [],
-  woven: Size = 0,
+  // The cards that were open, and how many rows there were. The last of those is the top row.
+  pub readonly undecided: List<Departure> = [],
+  pub readonly woven: Size = 0,
 
   // The lines that were left to weave before she got past the top row's place. There are some if
-  // she had gone back over rows, and was partway through weaving them again.
-  finishing: List<Line>? = none,
+  // she had gone back over rows, and was partway through weaving them again. It's none once the
+  // chart may have changed there.
+  owed: List<Line>? = none,
 }
 
-// While the top row's card is open, the chart goes on from the end of its place. The woven rows
-// from `first` up to but not including `end` belong there, and the `owed` lines are still to come.
-pub data Hold { first: Int, end: Int, owed: List<Line> }
+pub fn Reading.new() -> Reading { Reading {} }
 
-// It lasts for as long as she weaves the lines that were left. Those could come from a file.
-pub fn hold_of(rug: Rug) -> Hold? {
-  claim if result is some(hold) {
-    not rug.woven.is_empty() and every line in hold.owed { line.row.knots.size == rug.design.width }
+// Forgets all but the first `kept` rows.
+pub fn Reading.truncate(edit self, kept: Size) {
+  @pins.truncate(kept)
+  @undecided.retain(it => it.end <= kept)
+  if kept < @woven { (@woven, @owed) = (kept, none) }
+}
+
+// Lets the rows from `first` up be read afresh, but none up to an accepted departure.
+pub fn Reading.unpin_from(edit self, first: Size, accepted: [Accepted]) {
+  @pins.truncate(max(first, amendments.end_of(accepted)))
+}
+
+// Without the owed lines, there's no telling later whether she followed the chart after all.
+pub fn Reading.doubt_top_row(edit self) {
+  @pins.truncate(@woven)
+  @pins[@woven - 1].grip = if @owed is none { :loose } else { :doubted }
+}
+
+pub fn Reading.trust_top_row(edit self) { @end_doubt(:firm) }
+
+fn Reading.end_doubt(edit self, grip: Grip) {
+  if edit @pins.get(@woven - 1) is some(pin) and pin.grip == :doubted { pin.grip = grip }
+}
+
+fn Reading.forget_owed(edit self) {
+  @owed = none
+  @end_doubt(:loose)
+}
+
+// The owed lines are out of date once their repeat is meant to be woven differently.
+fn Reading.forget_owed_in(edit self, changed: Place) {
+  if @owed?.any(line => line.place.is_with(changed)) == true { @forget_owed() }
+}
+
+// Keeps each pin with its band, which is given one of these positions or else has gone.
+pub fn Reading.renumber(edit self, positions: [Size?]) {
+  for edit pin in @pins {
+    if positions.get(pin.place.band) is some(some(band)) {
+      pin.place.band = band
+    } else {
+      pin.grip = :loose
+    }
+  }
+}
+
+// A new design may have been drawn to suit the woven rows. So they're read afresh from the band
+// before the first that has changed, apart from those of the choices that stand. Even those are if
+// they're counted from the end of that band, and it may have been resized.
+pub fn Reading.loosen(edit self, first_changed: Size, accepted: [Accepted], is_resized: Bool) {
+  @undecided.retain(it => it.band + 1 < first_changed)
+  if @pins.any(pin => pin.place.band + 1 >= first_changed) { @forget_owed() }
+  chosen = accepted.map(it => (it.departure.start(), it.departure.end))
+  for row, edit pin in @pins {
+    if pin.place.band + 1 < first_changed { continue }
+    has_moved = is_resized and pin.place.band == first_changed and pin.from_end is not none
+    if has_moved or not chosen.any(((start, end)) => start <= row < end) { pin.grip = :loose }
+  }
+}
+
+// The top row's pin, if that's firm and the row's card was open.
+fn Reading.undecided_top(self) -> Pin? {
+  top = try @pins.get(@woven - 1)
+  if top.grip == :firm and @undecided.any(it => it.end == @woven) { top } else { none }
+}
+
+// While the top row's card is open, the chart goes on from the end of its place, which `pin` has.
+// The woven rows from `first` up to but not including `end` belong there, and the `owed` lines are
+// still to come.
+pub data Debt { pin: Pin, first: Int, end: Int, owed: List<Line> }
+
+// It lasts for as long as she weaves the lines that were owed. Those could come from a file.
+pub fn debt_of(rug: Rug) -> Debt? {
+  claim if result is some(debt) {
+    not rug.woven.is_empty() and every line in debt.owed { line.row.knots.size == rug.design.width }
   }
 
-  Reading { pins, undecided, woven, .. } = rug.reading
-  finishing = try rug.reading.finishing
-  top = try pins.get(woven - 1)
-  if top.is_loose or woven > rug.woven.size or not undecided.any(it => it.end == woven) {
-    return none
-  }
-
-  do_fit = finishing.all(line => {
+  (owed, woven) = (try rug.reading.owed, rug.reading.woven)
+  top = try rug.reading.undecided_top()
+  do_fit = owed.all(line => {
     line.row.knots.size == rug.design.width
       and line.place.band < rug.design.bands.size
       and line.place.is_with(top.place)
       and line.place <= top.place
   })
 
-  since = rug.woven[woven..].first_items(finishing.size)
-  if not do_fit { return none }
+  if woven > rug.woven.size or not do_fit { return none }
+  since = rug.woven[woven..].first_items(owed.size)
   for offset, row in since {
-    charted = Known(rug.swaps, woven + offset).versions(finishing[offset].row, top.place, top.place)
+    charted = Known(rug.swaps, woven + offset).versions(owed[offset].row, top.place, top.place)
     if not charted.has(row) { return none }
   }
 
-  Hold { first: woven - 1, end: woven + since.size, owed: finishing[since.size..] }
+  Debt { pin: top, first: woven - 1, end: woven + since.size, owed: owed[since.size..] }
 }
 
-// The reading to keep, and one that pins every row, in case that lets the echo take in woven ones.
-pub fn before_accepting(rug: Rug, accepted: Accepted) -> (Reading, Reading) {
-  plan = Plan(rug)
+// Rows that leave the chart may show that an undecided slip in what was the top row was something
+// else, unless a departure that has been accepted rests on that row too, or she has finished it.
+pub fn casts_doubt(rug: Rug, next_rows: [Row]) -> Bool {
+  woven = rug.reading.woven
+  rug.reading.undecided_top() is not none
+    and not (debt_of(rug) is some(debt) and debt.end > woven and debt.owed.is_empty())
+    and not rug.accepted.any(it => it.departure.end == woven)
+    and not Plan(rug).remaining_rows().starts_with(next_rows)
+}
+
+pub fn before_accepting(rug: Rug, plan: Plan, accepted: Accepted) -> Reading {
   var reading = reading_of(rug, plan)
   reading.undecided.retain(it => it != accepted.departure)
   Departure { kind, band, repeat, .. } = accepted.departure
-  if kind is :shifted(_) { reading.let_chart_finish(Place { band, repeat, row: 0 }) }
-  (reading, Reading { ..reading, pins: pins_of(rug, plan) })
+  if kind is :shifted(_) { reading.forget_owed_in(Place { band, repeat, row: 0 }) }
+  reading
+}
+
+// The reading of a rug that has just had a choice made. If that would let its echo take in woven
+// rows, every row is pinned to its place in the plan from `before` the choice.
+pub fn clear_of_echo(rug: Rug, before: Plan) -> Reading {
+  if has_woven_echo(rug) {
+    Reading { ..rug.reading, pins: pins_of(rug, before) }
+  } else {
+    rug.reading
+  }
 }
 
 // Whether rows that were woven before the latest choice could be read as its echo. That can happen
 // where the echo looks like the rows that follow the design, as a doubled row does in a plain band.
 // Every reading counts, since the next measurement may favor another.
-pub fn has_woven_echo(rug: Rug) -> Bool {
+fn has_woven_echo(rug: Rug) -> Bool {
   latest = rug.accepted.last() else return false
   unpinned = rug.woven[rug.reading.pins.size..]
   echoed = latest.amendments.filter(it => it.is_echo).flat_map(it => it.changes)
@@ -109,8 +202,8 @@ pub fn before_reconsidering(rug: Rug, accepted: Accepted) -> Reading {
     reading.undecided.push(departure)
   }
 
-  for cell in echoed { reading.let_chart_finish(cell.place) }
-  if departure.end < rug.woven.size { reading.let_chart_finish(own) }
+  for cell in echoed { reading.forget_owed_in(cell.place) }
+  if departure.end < rug.woven.size { reading.forget_owed_in(own) }
 
   // Rows that its echo left out come back too, and she may have woven them after all. So the rows
   // are aligned afresh from the repeat before those. But the rows up to another accepted departure
@@ -119,8 +212,7 @@ pub fn before_reconsidering(rug: Rug, accepted: Accepted) -> Reading {
   if gaps.first() is some(gap) {
     before = reading.pins.last_where(pin => pin.place < gap.place)?.place else gap.place
     below = reading.pins.count(pin => pin.place < Place { ..before, row: 0 })
-    decided = rug.accepted.filter(it => it != accepted).map(it => Int(it.departure.end)).max()
-    reading.pins.truncate(max(below, decided else 0))
+    reading.unpin_from(below, rug.accepted.filter(it => it != accepted))
   }
 
   reading
@@ -142,11 +234,7 @@ pub fn before_unswapping(rug: Rug, id: Size) -> Reading {
   reading
 }
 
-// The lines that were left are out of date once their repeat is meant to be woven differently.
-fn Reading.let_chart_finish(edit self, changed: Place) {
-  if @finishing?.any(line => line.place.is_with(changed)) == true { @finishing = none }
-}
-
+// How the rows are read in this plan.
 fn reading_of(rug: Rug, plan: Plan) -> Reading {
   var pins = List<Pin>(), end = 0, left = 0
   for worked in departures.worked_cells(rug, plan) {
@@ -161,8 +249,8 @@ fn reading_of(rug: Rug, plan: Plan) -> Reading {
 
   // Any that were pinned to keep them out of an echo stay so.
   pins.truncate(max(end, rug.reading.pins.size))
-  finishing = plan.unswapped()[..left].list()
-  Reading { pins, undecided: departures.find(rug, plan), woven: rug.woven.size, finishing }
+  owed = plan.unswapped()[..left].list()
+  Reading { pins, undecided: departures.find(rug, plan), woven: rug.woven.size, owed }
 }
 
 // The reading as it is now, with at least the first `rows` rows pinned.
@@ -190,53 +278,6 @@ pub fn gap_of(accepted: Accepted) -> (Int, Pin)? {
   (accepted.departure.start(), Pin { place: Place { band, repeat, row: changes[0].row }, from_end })
 }
 
-// Rows that leave the chart may show that an undecided slip in what was the top row was something
-// else, unless a departure that has been accepted rests on that row too, or she has finished it.
-pub fn may_reread_top_row(rug: Rug, next_rows: [Row]) -> Bool {
-  Reading { pins, undecided, woven, .. } = rug.reading
-  pins.get(woven - 1)?.is_loose == false
-    and not (hold_of(rug) is some(hold) and hold.end > woven and hold.owed.is_empty())
-    and undecided.any(it => it.end == woven)
-    and not rug.accepted.any(it => it.departure.end == woven)
-    and not Plan(rug).remaining_rows().starts_with(next_rows)
-}
-
-pub fn Reading.free_top_row(edit self) {
-  @pins.truncate(@woven)
-  @pins[@woven - 1].is_loose = true
-}
-
-// For when the rows that freed it turn out to follow the chart. A pin that a new design has
-// loosened has no `finishing`, and stays loose.
-pub fn Reading.hold_top_row(edit self) {
-  if @finishing is not none and edit @pins.get(@woven - 1) is some(pin) { pin.is_loose = false }
-}
-
-// Keeps each pin with its band, which is given one of these positions or else has gone.
-pub fn Reading.renumber(edit self, positions: [Size?]) {
-  for edit pin in @pins {
-    if positions.get(pin.place.band) is some(some(band)) {
-      pin.place.band = band
-    } else {
-      pin.is_loose = true
-    }
-  }
-}
-
-// A new design may have been drawn to suit the woven rows. So they're read afresh from the band
-// before the first that has changed, apart from those of the choices that stand. Even those are if
-// they're counted from the end of that band, and it may have been resized.
-pub fn Reading.loosen(edit self, first_changed: Size, accepted: [Accepted], is_resized: Bool) {
-  @undecided.retain(it => it.band + 1 < first_changed)
-  if @pins.any(pin => pin.place.band + 1 >= first_changed) { @finishing = none }
-  held = accepted.map(it => (it.departure.start(), it.departure.end))
-  for row, edit pin in @pins {
-    if pin.place.band + 1 < first_changed { continue }
-    has_moved = is_resized and pin.place.band == first_changed and pin.from_end is not none
-    if has_moved or not held.any(((start, end)) => start <= row < end) { pin.is_loose = true }
-  }
-}
-
 // The choices whose own rows of the chart aren't the ones that their woven rows are read as.
 pub fn misplaced(rug: Rug) -> List<Accepted> {
   if rug.accepted.is_empty() { return [] }
@@ -259,9 +300,36 @@ pub fn misplaced(rug: Rug) -> List<Accepted> {
   found
 }
 
-// Forgets all but the first `kept` rows.
-pub fn Reading.truncate(edit self, kept: Size) {
-  @pins.truncate(kept)
-  @undecided.retain(it => it.end <= kept)
-  if kept < @woven { (@woven, @finishing) = (kept, none) }
+// These are as rugs have always been saved, with one mark for every pin that isn't firm.
+pub data SavedPin { place: Place, from_end: Size?, is_loose: Bool = false }
+
+pub data SavedReading {
+  pins: List<SavedPin> = [],
+  undecided: List<Departure> = [],
+  woven: Size = 0,
+  finishing: List<Line>? = none,
+}
+
+pub Reading is StandIn {
+  fn stand_in(self) -> SavedReading {
+    pins = @pins.map(it => SavedPin {
+      place: it.place,
+      from_end: it.from_end,
+      is_loose: it.grip != :firm,
+    })
+
+    SavedReading { pins, undecided: @undecided, woven: @woven, finishing: @owed }
+  }
+
+  fn from_stand_in(take saved: SavedReading) -> Reading? {
+    SavedReading { pins, undecided, woven, finishing: owed } = take saved
+    var reading = Reading { undecided, woven, owed }
+    for row, it in pins {
+      unfirm: Grip = if row == woven - 1 and reading.owed is not none { :doubted } else { :loose }
+      grip: Grip = if it.is_loose { unfirm } else { :firm }
+      reading.pins.push(Pin { place: it.place, from_end: it.from_end, grip })
+    }
+
+    reading
+  }
 }

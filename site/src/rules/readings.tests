@@ -19,12 +19,24 @@ test "a reading is saved with its rug" {
   expect json.try_decode<Rug>(json.encode(rug)) == rug
 }
 
+test "a doubted top row is saved as it always was, and is doubted until a new design loosens it" {
+  var rug = rug_with([hem[0]] + hem + [row("O 6I C 7I")])
+  helpers.decide(edit rug, :keep)
+  rug.weave([row("15O")])
+  expect json.encode(rug).contains(`"is_loose":true}],"undecided"`)
+  expect json.encode(rug).contains(`"woven":5,"finishing":[]`)
+  for grip in [Grip.doubted, :loose] {
+    expect rug.reading.pins[4].grip == grip and json.try_decode<Rug>(json.encode(rug)) == rug
+    rug.redesign(Design(15, sampler().motifs, sampler().bands[..2].list()))
+  }
+}
+
 test "a reading forgets the rows that are unpicked, and holds none for a design that's all new" {
   var rug = half_decided()
   rug.unpick(6)
   expect rug.reading.pins.size == 6 and rug.reading.undecided.is_empty() and rug.reading.woven == 6
   rug.redesign(Design(15, sampler().motifs, sampler().bands[1..].list()))
-  expect rug.reading.pins.all(pin => pin.is_loose) and rug.reading.undecided.is_empty()
+  expect rug.reading.pins.all(pin => pin.grip == :loose) and rug.reading.undecided.is_empty()
 }
 
 test "a damaged reading does no harm to the cards" {

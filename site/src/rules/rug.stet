@@ -38,7 +38,7 @@ pub type Rug {
   is_rewoven: Bool = false,
 
   pub readonly accepted: List<Accepted> = [],
-  pub readonly reading: Reading = Reading {},
+  pub readonly reading: Reading = Reading(),
   pub readonly weighings: List<Weighing> = [],
   pub readonly swaps: List<Swap> = [],
 
@@ -144,7 +144,7 @@ pub fn Rug.weave(edit self, rows: [Row]) {
     }
   }
 
-  if readings.may_reread_top_row(self, rows) { @reading.free_top_row() }
+  if readings.casts_doubt(self, rows) { @reading.doubt_top_row() }
   last = @measurement()
   (@measured, @is_rewoven) = (last?.gauge, last?.is_unpicked else false)
   @woven.extend(rows)
@@ -241,7 +241,7 @@ pub fn Rug.swap(edit self, replaced: Wool, stand_in: Wool, first: Int) {
   if replaced == stand_in { fail Refusal.same_wool }
   spots = Plan(self).spots()
   start = spots.get(first) else fail Refusal.no_such_row
-  if @accepted.any(it => first < it.departure.end) { fail Refusal.under_a_choice }
+  if first < amendments.end_of(@accepted) { fail Refusal.under_a_choice }
   woven = min(first, @woven.size)
   made = Swap { id: @swaps_made, wool: replaced, stand_in, start, woven }
   (reading, placed) = if first < @woven.size {
@@ -255,18 +255,18 @@ pub fn Rug.swap(edit self, replaced: Wool, stand_in: Wool, first: Int) {
   @reading = reading
 }
 
-// The rug before the row at position `first` was woven, and before any from there up could free a
-// top row's pin.
+// The rug before the row at position `first` was woven, and before any from there up could cast
+// doubt on the top row.
 fn Rug.before_row(self, first: Size) -> Rug {
   require first <= @woven.size and @accepted.all(it => it.departure.end <= first)
 
   var early = Rug { ..self, woven: @woven[..first] }
   early.reading.truncate(first)
   chosen = early.reading.woven
-  if @accepted.any(it => it.departure.end > chosen) { return early }
-  var held = Rug { ..early, woven: @woven[..chosen] }
-  held.reading.hold_top_row()
-  if not readings.may_reread_top_row(held, @woven[chosen..first]) { early.reading = held.reading }
+  if amendments.end_of(@accepted) > chosen { return early }
+  var trusted = Rug { ..early, woven: @woven[..chosen] }
+  trusted.reading.trust_top_row()
+  if not readings.casts_doubt(trusted, @woven[chosen..first]) { early.reading = trusted.reading }
   early
 }
 
@@ -281,7 +281,7 @@ fn placed_afterward(take rug: Rug, made: Swap, as_read: [Spot]) -> (Reading, Spo
   // If she has made a choice since, that may have pinned the rows to the misreading.
   if rug.reading.woven > first {
     earlier.push(copy earlier[0])
-    earlier[1].reading.pins.truncate(rug.accepted.map(it => it.departure.end).max() else 0)
+    earlier[1].reading.unpin_from(0, rug.accepted)
   }
 
   var lowest = swaps.just_above(as_read[..first]), found = List<(Reading, Spot, Int)>()
@@ -331,10 +331,10 @@ pub fn Rug.accept(edit self, accepted: Accepted) {
     fail Clash { in_the_way: earlier }
   }
 
-  (reading, fully_pinned) = readings.before_accepting(self, accepted)
-  @reading = reading
+  plan = Plan(self)
+  @reading = readings.before_accepting(self, plan, accepted)
   @accepted.push(accepted)
-  if readings.has_woven_echo(self) { @reading = fully_pinned }
+  @reading = readings.clear_of_echo(self, plan)
 }
 
 // Takes back a choice, so that its departure is found again.
@@ -465,7 +465,7 @@ fn reading_with(take rug: Rug, now: [Swap]) -> Reading {
   }
 
   if made.map(it => it.woven).min() is some(first) {
-    rug.reading.truncate(max(first, rug.accepted.map(it => it.departure.end).max() else 0))
+    rug.reading.truncate(max(first, amendments.end_of(rug.accepted)))
   }
 
   rug.reading

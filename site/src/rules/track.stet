@@ -4,7 +4,7 @@ import ./chart { Cell, Line, Place }
 import ./heights
 import ./matches { Twins }
 import ./painting
-import ./readings { Hold, Pin }
+import ./readings { Debt, Pin }
 import ./room
 import ./rug { Rug }
 import ./shortening
@@ -104,10 +104,8 @@ pub fn Track.new(rug: Rug) -> Track {
   }))
 
   var windows = windows_of(rug, lines, stretches)
-  hold = if lines.is_empty() { none } else { readings.hold_of(rug) }
-  if hold is some(it) {
-    keep_to(it, edit windows, rug.reading.pins[it.first], lines, stretches)
-  }
+  debt = if lines.is_empty() { none } else { readings.debt_of(rug) }
+  if debt is some(it) { keep_to(it, edit windows, lines, stretches) }
 
   Track {
     lines,
@@ -116,7 +114,7 @@ pub fn Track.new(rug: Rug) -> Track {
     is_added,
     as_tied: cells.flat_map(cell => tied_for(rug, cell)),
     windows,
-    owed: hold?.owed else [],
+    owed: debt?.owed else [],
     swaps: rug.swaps,
     border: painting.border_of(rug.design),
   }
@@ -140,17 +138,18 @@ fn tied_for(rug: Rug, cell: Cell) -> List<Row?> {
   tied
 }
 
-// The last of the held rows stands for the last line of their place.
-fn keep_to(hold: Hold, edit windows: List<Window>, pin: Pin, lines: [Line], stretches: [Stretch]) {
-  windows.truncate(hold.first + 1)
-  windows.grow_by(hold.end - windows.size, window_of(pin, lines, stretches, may_go_back: true))
-  edit last = windows[hold.end - 1]
+// The last of a debt's woven rows stands for the last line of their place.
+fn keep_to(debt: Debt, edit windows: List<Window>, lines: [Line], stretches: [Stretch]) {
+  windows.truncate(debt.first + 1)
+  window = window_of(debt.pin, lines, stretches, may_go_back: true)
+  windows.grow_by(debt.end - windows.size, window)
+  edit last = windows[debt.end - 1]
   last.first = max(last.first, last.end - 1)
 }
 
-// A row whose pin is loose only has to stay below the next that's held, and on its own side of each
-// gap that the weaver has accepted. If its band has gone, there may be no line between
-// those, and then it shares the next.
+// A row whose pin isn't firm only has to stay below the next whose is, and on its own side of each
+// gap that the weaver has accepted. If its band has gone, there may be no line between those, and
+// then it shares the next.
 fn windows_of(rug: Rug, lines: [Line], stretches: [Stretch]) -> List<Window> {
   pins = rug.reading.pins
   gaps = rug.accepted.filter_map(it => {
@@ -167,7 +166,7 @@ fn windows_of(rug: Rug, lines: [Line], stretches: [Stretch]) -> List<Window> {
       if next_row <= row { floor = max(floor, next_line) }
     }
 
-    if pin.is_loose {
+    if pin.grip != :firm {
       windows.push(Window { first, end: max(ceiling, floor + 1) })
       continue
     }
