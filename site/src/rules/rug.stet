@@ -17,7 +17,7 @@ import ./wool { Row, Wool }
 import ./work { Work }
 import ./yarn { Yarn }
 
-part rug/matching
+part rug/matching, rug/swapping
 
 // This leaves room for a rug that overruns the longest design by half.
 pub const max_woven = 1500
@@ -215,103 +215,6 @@ pub fn Rug.weigh(edit self, weighed: Wool, grams: Grams?) {
 
 pub fn Rug.weighing_of(self, weighed: Wool) -> Weighing? {
   @weighings.first_where(it => it.wool == weighed)
-}
-
-// Puts a stand-in for a wool, from the row at position `first` of the finished rug.
-pub fn Rug.swap(edit self, replaced: Wool, stand_in: Wool, first: Int) {
-  claim identical(self, Rug {
-    ..old self,
-    swaps: @swaps,
-    swaps_made: @swaps_made,
-    reading: @reading,
-  })
-
-  claim if fails { identical(self, old self) }
-  claim if succeeds {
-    replaced != stand_in and every it in @accepted { it.departure.end <= first }
-  }
-
-  claim if succeeds {
-    @swaps.last() is some(made)
-      and @swaps == old @swaps + [made]
-      and made.wool == replaced
-      and made.stand_in == stand_in
-  }
-
-  if replaced == stand_in { fail Refusal.same_wool }
-  spots = Plan(self).spots()
-  start = spots.get(first) else fail Refusal.no_such_row
-  if first < amendments.end_of(@accepted) { fail Refusal.under_a_choice }
-  woven = min(first, @woven.size)
-  made = Swap { id: @swaps_made, wool: replaced, stand_in, start, woven }
-  (reading, placed) = if first < @woven.size {
-    placed_afterward(self, made, spots)
-  } else {
-    (@reading, start)
-  }
-
-  @swaps_made += 1
-  @swaps.push(Swap { ..made, start: placed })
-  @reading = reading
-}
-
-// The rug before the row at position `first` was woven, and before any from there up could cast
-// doubt on the top row.
-fn Rug.before_row(self, first: Size) -> Rug {
-  require first <= @woven.size and @accepted.all(it => it.departure.end <= first)
-
-  var early = Rug { ..self, woven: @woven[..first] }
-  early.reading.truncate(first)
-  chosen = early.reading.woven
-  if amendments.end_of(@accepted) > chosen { return early }
-  var trusted = Rug { ..early, woven: @woven[..chosen] }
-  trusted.reading.trust_top_row()
-  if not readings.casts_doubt(trusted, @woven[chosen..first]) { early.reading = trusted.reading }
-  early
-}
-
-// The reading and the start for a swap at a woven row. Rows in the stand-in may have been misread,
-// and have drawn those below them out of place, so it goes by the rug as it was before them.
-fn placed_afterward(take rug: Rug, made: Swap, as_read: [Spot]) -> (Reading, Spot) {
-  require made.id == rug.swaps_made
-
-  first = made.woven
-  var earlier: List<Rug> = [rug.before_row(first)]
-
-  // If she has made a choice since, that may have pinned the rows to the misreading.
-  if rug.reading.woven > first {
-    earlier.push(copy earlier[0])
-    earlier[1].reading.unpin_from(0, rug.accepted)
-  }
-
-  var lowest = swaps.just_above(as_read[..first]), found = List<(Reading, Spot, Int)>()
-  for early in earlier {
-    plan = Plan(early)
-    spots = plan.spots()
-    lowest = min(lowest, swaps.just_above(spots[..first]))
-    start = spots.get(first) else continue
-    if plan.with_swap(Swap { ..made, start }).remaining_rows().starts_with(rug.woven[first..]) {
-      found.push((early.reading, start, departures.find(early, plan).size))
-    }
-  }
-
-  if found.min_by(((_, _, cards)) => cards) is some((reading, start, _)) { return (reading, start) }
-
-  // She didn't just follow the swapped chart. So the rows are read afresh with the swap just above
-  // the row below, and that says which row of the pattern it starts at.
-  rug.swaps_made += 1
-  rug.swaps.push(Swap { ..made, start: lowest })
-  rug.reading.truncate(first)
-  plan = Plan(rug)
-  (readings.pinned_to(rug, plan, first + 1), plan.spots()[first])
-}
-
-pub fn Rug.remove_swap(edit self, id: Size) {
-  claim identical(self, Rug { ..old self, swaps: @swaps, reading: @reading })
-  claim @swaps == (old @swaps).filter(it => it.id != id)
-
-  @reading = readings.before_unswapping(self, id)
-  @swaps.retain(it => it.id != id)
 }
 
 pub fn Rug.accept(edit self, accepted: Accepted) {
