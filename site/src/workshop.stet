@@ -187,7 +187,7 @@ fn take_out(seen: Rug, kept: Size) {
     step = Step {
       before: seen,
       design_left: seen.design,
-      left: @rug.accepted,
+      choices_left: @rug.accepted,
       matches_left: @rug.matches,
     }
 
@@ -220,7 +220,7 @@ fn forget_steps() { (@to_undo, @to_redo) = ([], []) }
 
 fn take_back(step: Step, way_back: Str) -> Step? {
   made = try make_step(:take_back(step), way_back)
-  if step.reopened().any(it => not made.left.has(it)) {
+  if step.reopened().any(it => not made.choices_left.has(it)) {
     toasts.show(
       "The woven rows or the choices have changed since, so the reopened choices didn't come back.",
       kind: :warning,

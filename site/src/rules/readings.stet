@@ -278,28 +278,6 @@ pub fn gap_of(accepted: Accepted) -> (Int, Pin)? {
   (accepted.departure.start(), Pin { place: Place { band, repeat, row: changes[0].row }, from_end })
 }
 
-// The choices whose own rows of the chart aren't the ones that their woven rows are read as.
-pub fn misplaced(rug: Rug) -> List<Accepted> {
-  if rug.accepted.is_empty() { return [] }
-  plan = Plan(rug)
-  worked = departures.worked_cells(rug, plan)
-  var found = List<Accepted>()
-  for index, accepted in rug.accepted {
-    lowest = plan.cells.find_where(cell => cell.has_rows_of(index)) else continue
-    highest = plan.cells.find_last_where(cell => cell.has_rows_of(index)) else lowest
-    Departure { kind, first, end, .. } = accepted.departure
-
-    // Rows that were woven for a band that has gone may have nowhere to be but among a choice's
-    // own, or after its gap. The track keeps any others below that.
-    is_in_place = worked.get(highest) is some(top)
-      and worked[lowest].start <= first
-      and (kind == :omitted or end <= top.start + top.count)
-    if not is_in_place { found.push(accepted) }
-  }
-
-  found
-}
-
 // These are as rugs have always been saved, with one mark for every pin that isn't firm.
 pub data SavedPin { place: Place, from_end: Size?, is_loose: Bool = false }
 

@@ -72,7 +72,7 @@ test "a kept omission stands when a change below it is undone" {
   edit_design(edit rug, :set_motif(0, Motif { name: "Wave", rows: wave + [spotted] }))
   rug.weave(wave + [spotted] + hem)
   decide(edit rug, :keep)
-  rug.take_back(Step { before, design_left: rug.design, left: [], matches_left: [] })
+  rug.take_back(Step { before, design_left: rug.design, choices_left: [], matches_left: [] })
   expect rug.accepted.size == 1 and cards_of(rug) == [(:added, 2, 3), (:omitted, 3, 4)]
 }
 

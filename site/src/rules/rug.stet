@@ -1,7 +1,8 @@
 // A rug on the loom: what was ordered, its design, the rows that have been woven, and the
-// departures among them that the weaver has accepted.
+// departures among them that the weaver has accepted. Matching, swapping, a new design and Undo
+// each have a part in rug/, and the claims on the type cover those too.
 import json { Json }
-import ./amendments { Accepted }
+import ./amendments { Accepted, Departure }
 import ./clashes
 import ./departures
 import ./design { Design }
@@ -17,7 +18,7 @@ import ./wool { Row, Wool }
 import ./work { Work }
 import ./yarn { Yarn }
 
-part rug/matching, rug/swapping
+part rug/matching, rug/redesigning, rug/swapping, rug/undoing
 
 // This leaves room for a rug that overruns the longest design by half.
 pub const max_woven = 1500
@@ -105,19 +106,6 @@ pub table Refusal | message: Str {
 
 // An echo is refused because it would spoil that of a departure which has been accepted.
 pub data Clash { in_the_way: Accepted }
-
-// A change, such as one to the design or its Undo: the rug as it was, and the design, the choices
-// and the matches that it left.
-pub data Step { before: Rug, design_left: Design, left: List<Accepted>, matches_left: List<Match> }
-
-pub fn Step.reopened(self) -> List<Accepted> {
-  positions = @before.design.positions_in(@design_left)
-  @before.accepted.filter(it => not (it.renumbered(positions) is some(same) and @left.has(same)))
-}
-
-pub fn Step.ended(self) -> List<Match> {
-  @before.matches.filter(it => not it.is_among(@matches_left))
-}
 
 pub fn Rug.new(take order: Order, take design: Design) -> Rug {
   claim result.woven.is_empty() and result.accepted.is_empty()
@@ -246,138 +234,4 @@ pub fn Rug.reconsider(edit self, accepted: Accepted) {
 
   @reading = readings.before_reconsidering(self, accepted)
   @accepted.retain(it => it != accepted)
-}
-
-// A choice stays with its bands. It's taken back if those have been removed, moved, redrawn or cut
-// too short, if its echo has moved into a clash, or if its rows can no longer be read as they were.
-// `earlier_swaps` are those that there were when the rug last had this design.
-pub fn Rug.redesign(edit self, take design: Design, earlier_swaps: [Swap] = []) {
-  claim succeeds == (design.width == old @design.width)
-  claim if succeeds { @design == design and swaps.start_as(@swaps, earlier_swaps) }
-
-  if design.width != @design.width { fail Refusal.wrong_width }
-  positions = @design.positions_in(design)
-  intact = List.filled_by(positions.size, band => is_intact(self, band, design, positions[band]))
-  earlier = copy self
-  before = replace(edit @design, copy design)
-  @swaps = swaps.moved(@swaps, before, design, earlier_swaps)
-
-  // Each choice that's kept, and what it was before its bands were renumbered.
-  var kept = List<Accepted>(), sources = List<Accepted>()
-  for index, was in @accepted {
-    invariant sources.size == kept.size
-    invariant every source in sources { @accepted[..index].has(source) }
-
-    // Those that are kept clash under the new design only if they did under the old.
-    invariant if clashes.are_compatible(before, @accepted) { clashes.are_compatible(design, kept) }
-
-    it = was.renumbered(positions) else continue
-    if not it.fits(design) { continue }
-    if not was.amendments.all(one => intact[one.band]) { continue }
-    has_new_clash = List.filled_by(kept.size, at => at).any(at => {
-      meetings.clash(design, kept[at], it) and not meetings.clash(before, sources[at], was)
-    })
-
-    if not has_new_clash {
-      kept.push(it)
-      sources.push(was)
-    }
-  }
-
-  @accepted = kept
-  changed = design.first_change_from(before) else return
-  @reading.renumber(positions)
-  loop {
-    @reading.loosen(changed, @accepted, is_resized: positions.get(changed) == some(changed))
-    var misplaced = readings.misplaced(self)
-    if misplaced.is_empty() { return }
-
-    // A choice that didn't quite line up with its rows before isn't this change's doing.
-    for was in readings.misplaced(earlier) {
-      misplaced.retain(it => it != was.renumbered(positions))
-    }
-
-    if misplaced.is_empty() { return }
-    @accepted.retain(it => not misplaced.has(it))
-  }
-}
-
-// Goes back to the design that there was before a step. The choices and the reading go back with
-// it, unless the woven rows or the choices have changed since, when they might no longer fit.
-pub fn Rug.take_back(edit self, step: Step) {
-  claim @woven == old @woven and @order == old @order
-  claim if succeeds {
-    @design == step.before.design and swaps.start_as(@swaps, step.before.swaps)
-  }
-
-  // The cards, the chart and the wool follow from the rug, so they're as they were too, unless a
-  // swap has been made or removed.
-  claim if old @woven == step.before.woven and old @accepted == step.left {
-    succeeds
-      and self == Rug {
-        ..step.before,
-        order: @order,
-        measured: @measured,
-        is_rewoven: @is_rewoven,
-        weighings: @weighings,
-        swaps: @swaps,
-        swaps_made: @swaps_made,
-        matches: if old @matches == step.matches_left { step.before.matches } else { @matches },
-        reading: if swaps.are_same(@swaps, step.before.swaps) {
-          step.before.reading
-        } else {
-          @reading
-        },
-      }
-  }
-
-  // It loses no match that she has made since, and brings back none but those that the step ended.
-  claim every it in old @matches { it.is_among(step.matches_left) or it.is_among(@matches) }
-  claim every it in @matches { it.is_among(old @matches) or step.ended().has(it) }
-
-  // It brings back no clash but one that was there, as in a rug from the first release.
-  claim if clashes.are_compatible(old @design, old @accepted)
-      and clashes.are_compatible(step.before.design, step.before.accepted) {
-    clashes.are_compatible(@design, @accepted)
-  }
-
-  if @woven != step.before.woven or @accepted != step.left {
-    return @redesign(copy step.before.design, earlier_swaps: step.before.swaps)
-  }
-
-  @swaps = swaps.moved(@swaps, @design, step.before.design, step.before.swaps)
-  (@design, @accepted) = (step.before.design, step.before.accepted)
-  @reading = reading_with(step.before, @swaps)
-  @matches = step.matches_back(@matches)
-}
-
-// Those that it ended come back. Any that she has made or released since stay so.
-fn Step.matches_back(self, now: [Match]) -> List<Match> {
-  if now == @matches_left { return @before.matches }
-  @before.matches.filter(it => it.is_among(now) or not it.is_among(@matches_left))
-    + now.filter(it => not it.is_among(@before.matches))
-}
-
-// How an earlier rug's rows are read, once swaps have been made and removed to leave these.
-fn reading_with(take rug: Rug, now: [Swap]) -> Reading {
-  claim if swaps.are_same(now, old rug.swaps) { result == old rug.reading }
-
-  made = now.filter(swap => not rug.swaps.any(it => it.id == swap.id))
-  for gone in rug.swaps.filter(swap => not now.any(it => it.id == swap.id)) {
-    rug.remove_swap(gone.id)
-  }
-
-  if made.map(it => it.woven).min() is some(first) {
-    rug.reading.truncate(max(first, amendments.end_of(rug.accepted)))
-  }
-
-  rug.reading
-}
-
-// A band may lose repeats, as long as it keeps room for those that are in use.
-fn is_intact(rug: Rug, band: Size, after: Design, position: Size?) -> Bool {
-  at = position else return false
-  (was, now) = (rug.design.bands[band], after.bands[at])
-  rug.design.rows_of(band) == after.rows_of(at)
-    and (was.most() <= now.most() or Plan(rug).repeats_in_use(rug, band) <= now.most())
 }

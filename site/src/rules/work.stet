@@ -60,5 +60,5 @@ pub fn Work.carry_out(self, edit rug: Rug) -> Step {
   }
 
   rug.settle_matches(self, before)
-  Step { before, design_left: rug.design, left: rug.accepted, matches_left: rug.matches }
+  Step(before, rug)
 }
