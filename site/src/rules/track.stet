@@ -20,6 +20,8 @@ pub data Stretch { least: Int, most: Int, tail: Int, tail_start: Int }
 // The lines from `first` up to but not including `end`.
 pub data Window { first: Int, end: Int }
 
+pub fn Window.has(self, line: Int) -> Bool { @first <= line < @end }
+
 // A way to end a band early. `strain` is how much further that leaves it from the design than it
 // would be at its longest.
 pub data Shortcut { to: Int, strain: Int }
@@ -288,6 +290,11 @@ pub spec fn Span.is_open(self, rug: Rug, track: Track, path: [Int], band: Int) -
   every repeats: Int {
     (@least <= repeats <= @most) == shortening.is_open(rug, track, path, band, repeats)
   }
+}
+
+// The lines that the woven row at this position may stand for.
+pub fn Track.window_for(self, position: Int) -> Window {
+  @windows.get(position) else Window { first: 0, end: @lines.size }
 }
 
 // The place that a line has if its band is as short as it can be.
