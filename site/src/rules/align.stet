@@ -98,7 +98,7 @@ fn add_leads_back(track: Track, onward: [Lead], barred: [Int?], edit leads: List
 // weaves the same again is in the next one, even if a choice has given that one other rows.
 fn barred_restarts(track: Track) -> List<Int?> {
   var barred = List<Int?>.filled(track.lines.size, none), first = 0
-  repeats = track.lines.chunks_by(line => (line.place.band, line.place.repeat))
+  repeats = track.lines.chunks_by(line => line.place.its_repeat())
   for index, repeat in repeats {
     if repeats.get(index + 1) is some(next)
         and next[0].place.band == repeat[0].place.band

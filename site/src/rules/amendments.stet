@@ -1,5 +1,6 @@
 // Departures from the chart, and what becomes of those that the weaver accepts. Accepting one
 // amends the chart, so that the woven rows agree with it again.
+import ./chart { Repeat }
 import ./design { Design }
 import ./slides { Slide }
 import ./wool { Row }
@@ -23,6 +24,8 @@ pub data Departure {
   charted: List<Change>,
   changes: List<Change>,
 }
+
+pub fn Departure.its_repeat(self) -> Repeat { Repeat { band: @band, index: @repeat } }
 
 // Orders departures from the bottom of the rug up. An omission may share its row with another.
 pub fn Departure.position(self) -> (Size, Size, Size, Size) {

@@ -1,5 +1,6 @@
 // A shift is carried to the top of its motif, and echoed whole, whatever else happened in its rows.
 import ./amendments { Choice }
+import ./chart { Repeat }
 import ./choices { offered }
 import ./departures
 import ./helpers { azilal, azilal_rug }
@@ -88,6 +89,6 @@ test "an echoed shift is the whole figure shifted, with another slip only if tha
   decide(edit rug, echo, is_shift: true)
   decide(edit rug, :keep, is_shift: false)
 
-  far = Plan(rug).remaining().filter(it => (it.place.band, it.place.repeat) == (10, 1))
+  far = Plan(rug).remaining().filter(it => Repeat { band: 10, index: 1 }.has(it.place))
   expect far.map(it => it.row).reversed() == if is_slip_echoed { woven } else { shifted }
 }

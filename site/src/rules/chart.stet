@@ -1,5 +1,4 @@
 // Lays out the working chart, which is the design with its accepted departures written in.
-import ./amendments { Accepted }
 import ./clashes
 import ./design { Design }
 import ./heights
@@ -13,6 +12,14 @@ pub data Place { band: Size, repeat: Size, row: Size }
 pub Place is Ordered
 
 pub spec fn Place.parts(self) -> (Int, Int, Int) { (@band, @repeat, @row) }
+
+// One repeat of a band. Both are counted from 0.
+pub data Repeat { band: Size, index: Size }
+pub Repeat is Ordered
+
+pub fn Repeat.has(self, place: Place) -> Bool { place.band == @band and place.repeat == @index }
+
+pub fn Place.its_repeat(self) -> Repeat { Repeat { band: @band, index: @repeat } }
 
 // Whether two places are in the same repeat.
 pub fn Place.is_with(self, other: Place) -> Bool { @band == other.band and @repeat == other.repeat }

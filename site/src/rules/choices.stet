@@ -1,6 +1,6 @@
 // What the weaver may do with a departure, and how each choice carries it into the remaining rows.
 import ./amendments { Accepted, Amendment, Change, Choice, Departure, Reach }
-import ./chart { Place }
+import ./chart { Place, Repeat }
 import ./clashes
 import ./departures
 import ./design { Design }
@@ -9,7 +9,6 @@ import ./plan { Plan }
 import ./rug { Rug }
 import ./shifts { Shift }
 import ./unswapping
-import ./wool { Row }
 
 // A departure can always be kept. An echo is offered only if it has somewhere to go, in rows that
 // haven't been woven.
@@ -33,7 +32,7 @@ pub fn offered(rug: Rug, plan: Plan, departure: Departure) -> List<Accepted> {
   reached = plan.reached() else return []
   own = Amendment {
     band: departure.band,
-    reach: reach_of(plan, departure.band, departure.repeat),
+    reach: reach_of(plan, departure.its_repeat()),
     changes: unswapping.changes_of(rug, plan, departure),
     is_echo: false,
   }
@@ -46,8 +45,12 @@ pub fn offered(rug: Rug, plan: Plan, departure: Departure) -> List<Accepted> {
   motif = Amendment { ..own, changes: whole, is_echo: true }
   echoes = [
     (Choice.close, within(own, closing), kept),
-    (Choice.mirror, at_far_end(rug.design, plan, motif, departure.repeat, reached), closed),
-    (Choice.always, in_every_repeat(rug.design, plan, motif, departure.repeat, reached), closed),
+    (Choice.mirror, at_far_end(rug.design, plan, motif, departure.its_repeat(), reached), closed),
+    (
+      Choice.always,
+      in_every_repeat(rug.design, plan, motif, departure.its_repeat(), reached),
+      closed,
+    ),
   ]
 
   var choices: List<Accepted> = [Accepted { departure, choice: :keep, amendments: kept }]
@@ -106,13 +109,11 @@ fn within(own: Amendment, changes: [Change]) -> List<Amendment> {
   if changes.is_empty() { [] } else { [Amendment { ..own, changes, is_echo: true }] }
 }
 
-fn reach_of(plan: Plan, band: Int, repeat: Int) -> Reach {
-  if plan.from_end(band, repeat) is some(after) { :from_end(after) } else { :from_start(repeat) }
+fn reach_of(plan: Plan, repeat: Repeat) -> Reach {
+  if plan.from_end(repeat) is some(after) { :from_end(after) } else { :from_start(repeat.index) }
 }
 
-fn is_on_loom(departure: Departure, reached: Place) -> Bool {
-  departure.band == reached.band and departure.repeat == reached.repeat
-}
+fn is_on_loom(departure: Departure, reached: Place) -> Bool { departure.its_repeat().has(reached) }
 
 // A motif that's still shifted at the top row has to stay shifted, or its halves wouldn't meet.
 fn carried_shift(rug: Rug, plan: Plan, departure: Departure, reached: Place) -> List<Change> {
@@ -146,8 +147,8 @@ fn shifted_with_slips(rug: Rug, plan: Plan, card: Departure) -> List<Change> {
   shift = Shift.of(rug, plan, card) else return []
   var changes = List<Change>()
   for worked in departures.worked_cells(rug, plan) {
-    Place { band, repeat, row } = worked.cell.place
-    if (band, repeat) != (card.band, card.repeat) { continue }
+    if not card.its_repeat().has(worked.cell.place) { continue }
+    row = worked.cell.place.row
     if card.changes.any(it => it.row == row) { continue }
     kept = worked.cell.layers.filter(it => it.source == :woven)
     if kept.is_empty() and worked.rows == worked.charted { continue }
@@ -207,7 +208,7 @@ fn at_far_end(
   design: Design,
   plan: Plan,
   motif: Amendment,
-  repeat: Int,
+  own: Repeat,
   reached: Place,
 ) -> List<Amendment> {
   proved require every step in plan.steps { plan.lines[step].place <= reached }
@@ -217,14 +218,13 @@ fn at_far_end(
 
   twin = design.twin_of(motif.band)
   is_upside_down = design.rows_of(twin) == design.rows_of(motif.band).reversed()
-  echo = Amendment { ..moved(design, motif, twin, is_upside_down), reach: :from_end(repeat) }
+  echo = Amendment { ..moved(design, motif, twin, is_upside_down), reach: :from_end(own.index) }
   span = plan.spans[twin]
-  latest = span.most - 1 - repeat
-  is_ahead = latest >= 0 and (twin, latest) > (reached.band, reached.repeat)
-  is_just_ahead = (twin, latest) == (reached.band, reached.repeat)
-    and (twin, latest) != (motif.band, repeat)
-    and span.least == span.most
-    and is_above(echo, reached)
+  if own.index >= span.most { return [] }
+  latest = Repeat { band: twin, index: span.most - 1 - own.index }
+  is_ahead = latest > reached.its_repeat()
+  is_just_ahead =
+    latest.has(reached) and latest != own and span.least == span.most and is_above(echo, reached)
 
   if is_ahead or is_just_ahead { [echo] } else { [] }
 }
@@ -233,7 +233,7 @@ fn in_every_repeat(
   design: Design,
   plan: Plan,
   motif: Amendment,
-  repeat: Int,
+  own: Repeat,
   reached: Place,
 ) -> List<Amendment> {
   proved require every step in plan.steps { plan.lines[step].place <= reached }
@@ -248,7 +248,7 @@ fn in_every_repeat(
     echo = moved(design, motif, index, band.is_flipped != source.is_flipped)
     var first = 0
     if index == reached.band {
-      can_join = (index, reached.repeat) != (motif.band, repeat) and is_above(echo, reached)
+      can_join = not own.has(reached) and is_above(echo, reached)
       first = if can_join { reached.repeat } else { reached.repeat + 1 }
     }
 
@@ -264,7 +264,7 @@ fn in_every_repeat(
 // too.
 fn reaches_from(plan: Plan, band: Int, first: Int, reached: Place) -> List<Reach> {
   if first >= plan.spans[band].most { return [] }
-  if band != reached.band or plan.from_end(band, reached.repeat) is none { return [:onward(first)] }
+  if band != reached.band or plan.from_end(reached.its_repeat()) is none { return [:onward(first)] }
   List.filled_by(plan.counts[band] - first, index => Reach.from_end(index))
 }
 

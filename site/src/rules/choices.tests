@@ -5,6 +5,7 @@ import ./helpers {
 }
 import ./outlook
 import ./slides { Slide }
+import ./wool { Row, Wool }
 
 const blue_tip = [row("7I N 7I")] + diamond[1..]
 const blue_top = blue_tip.reversed()
@@ -251,7 +252,7 @@ fn expect_same_slip_again(start: Int, height: Int, slipped: [Row], kind: Kind) {
   }
 }
 
-const foreign_rows = [wool.Wool.walnut, :olive, :rose, :walnut].map(it => Row.plain(it, 51))
+const foreign_rows = [Wool.walnut, :olive, :rose, :walnut].map(it => Row.plain(it, 51))
 
 test "several rows that are repeated, left out or added again in the next repeat are the same slip" {
   set_time_limit(2m)

@@ -26,7 +26,7 @@ pub fn find(rug: Rug, plan: Plan) -> List<Departure> {
   claim every departure in result { is_within(departure.kind, rug.design.width) }
 
   worked = worked_cells(rug, plan)
-  repeats = worked.chunks_by(it => (it.cell.place.band, it.cell.place.repeat))
+  repeats = worked.chunks_by(it => it.cell.place.its_repeat())
   found = repeats.flat_map(repeat => departures_in(rug, plan, repeat))
   prove every repeat in repeats {
     every it in repeat { it.is_told(found) }
@@ -238,9 +238,9 @@ fn still_stands(departure: Departure, rug: Rug, changed: [Worked]) -> Bool {
 // Whether the departure has these woven rows here, in place of as many rows as the chart now has.
 // At the top of the loom, the rows that would finish the cell don't count.
 fn Worked.is_in(self, departure: Departure, woven_rows: Int) -> Bool {
-  Place { band, repeat, row } = @cell.place
+  row = @cell.place.row
   is_at_top = @start + @count == woven_rows
-  (departure.band, departure.repeat) == (band, repeat)
+  departure.its_repeat().has(@cell.place)
     and departure.changes.any(it => {
       it.row == row
         and if is_at_top { it.rows.starts_with(@rows[..@count]) } else { it.rows == @rows }
@@ -256,8 +256,8 @@ fn named(rug: Rug, plan: Plan, repeat: [Worked], changed: [Worked]) -> List<Depa
 
   claim every departure in result { is_within(departure.kind, rug.design.width) }
 
-  (place, sightings) = (repeat[0].cell.place, changed.flat_map(it => it.sightings()))
-  shift = shifts.find(rug, plan, place, sightings)
+  sightings = changed.flat_map(it => it.sightings())
+  shift = shifts.find(rug, plan, repeat[0].cell.place.its_repeat(), sightings)
   var found = List<Departure>()
   for index, worked in changed {
     invariant every card in found {

@@ -39,9 +39,7 @@ test "rows that were shifted inside the border are carried and echoed inside it,
 
   // At this width, only the eye has figures that she may not have begun.
   if knots != 51 { return }
-  for line in Plan(rug)
-      .remaining()
-      .filter(it => (it.place.band, it.place.repeat) == (card.band, card.repeat)) {
+  for line in Plan(rug).remaining().filter(it => card.its_repeat().has(it.place)) {
     if design.motif_of(line.place.band).name == "The eye" { break }
     expect line.row == painting.nudge(design.row_of(line.place.band, line.place.row), by, border)
   }

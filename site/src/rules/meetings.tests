@@ -1,3 +1,4 @@
+import ./chart { Repeat }
 import ./helpers { decide, diamond, ground, hem, recolored, row, rug_with, sampler, wave }
 import ./plan { Plan }
 import ./rug { Clash }
@@ -17,7 +18,7 @@ fn last_diamond(first: [Row], second: [Row]) -> List<Row>? {
     return none
   }
 
-  lines = Plan(rug).remaining().filter(line => (line.place.band, line.place.repeat) == (5, 1))
+  lines = Plan(rug).remaining().filter(line => Repeat { band: 5, index: 1 }.has(line.place))
   lines.map(line => line.row).reversed()
 }
 

@@ -1,6 +1,6 @@
 // Works out where the weaver has got to, and redraws the rest of the chart from there.
 import ./align
-import ./chart { Cell, Line, Place }
+import ./chart { Cell, Line, Place, Repeat }
 import ./clashes
 import ./echoes
 import ./fit { Option }
@@ -401,16 +401,16 @@ fn Candidate.rank(self) -> (Int, Int, List<Int>, Int) {
 
 // How many repeats follow this one, if it's among those that are counted from the end of their
 // band.
-pub fn Plan.from_end(self, band: Int, repeat: Int) -> Size? {
-  after = @counts[band] - 1 - repeat
-  if after < @tails[band] { after } else { none }
+pub fn Plan.from_end(self, repeat: Repeat) -> Size? {
+  after = @counts[repeat.band] - 1 - repeat.index
+  if after < @tails[repeat.band] { after } else { none }
 }
 
 // The repeats of a band that are begun or amended from its start, and those counted from its end.
 pub fn Plan.repeats_in_use(self, rug: Rug, band: Int) -> Int {
   var head = 0
   for place in @steps.map(step => @lines[step].place) {
-    if place.band == band and @from_end(band, place.repeat) is none {
+    if place.band == band and @from_end(place.its_repeat()) is none {
       head = max(head, place.repeat + 1)
     }
   }

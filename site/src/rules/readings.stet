@@ -2,7 +2,7 @@
 // the chart that they're aligned with, so without this it could change what they're taken to be.
 import ./align
 import ./amendments { Accepted, Departure }
-import ./chart { Line, Place }
+import ./chart { Line, Place, Repeat }
 import ./departures { Worked }
 import ./plan { Plan }
 import ./rug { Rug }
@@ -72,8 +72,8 @@ fn Reading.forget_owed(edit self) {
 }
 
 // The owed lines are out of date once their repeat is meant to be woven differently.
-fn Reading.forget_owed_in(edit self, changed: Place) {
-  if @owed?.any(line => line.place.is_with(changed)) == true { @forget_owed() }
+fn Reading.forget_owed_in(edit self, changed: Repeat) {
+  if @owed?.any(line => changed.has(line.place)) == true { @forget_owed() }
 }
 
 // Keeps each pin with its band, which is given one of these positions or else has gone.
@@ -150,8 +150,10 @@ pub fn casts_doubt(rug: Rug, next_rows: [Row]) -> Bool {
 pub fn before_accepting(rug: Rug, plan: Plan, accepted: Accepted) -> Reading {
   var reading = reading_of(rug, plan)
   reading.undecided.retain(it => it != accepted.departure)
-  Departure { kind, band, repeat, .. } = accepted.departure
-  if kind is :shifted(_) { reading.forget_owed_in(Place { band, repeat, row: 0 }) }
+  if accepted.departure.kind is :shifted(_) {
+    reading.forget_owed_in(accepted.departure.its_repeat())
+  }
+
   reading
 }
 
@@ -194,15 +196,15 @@ pub fn before_reconsidering(rug: Rug, accepted: Accepted) -> Reading {
 
   // Its card comes back as it was, unless she has since carried it further up its own motif.
   departure = accepted.departure
-  own = Place { band: departure.band, repeat: departure.repeat, row: 0 }
+  own = departure.its_repeat()
   if reading.undecided.any(it => has_same_row(it, departure)) {
     // Its swap has been removed, so its rows have a card already. They're named afresh, as one.
     reading.undecided.retain(it => not has_same_row(it, departure))
-  } else if not echoed.any(cell => cell.place.is_with(own)) {
+  } else if not echoed.any(cell => own.has(cell.place)) {
     reading.undecided.push(departure)
   }
 
-  for cell in echoed { reading.forget_owed_in(cell.place) }
+  for cell in echoed { reading.forget_owed_in(cell.place.its_repeat()) }
   if departure.end < rug.woven.size { reading.forget_owed_in(own) }
 
   // Rows that its echo left out come back too, and she may have woven them after all. So the rows
@@ -211,7 +213,7 @@ pub fn before_reconsidering(rug: Rug, accepted: Accepted) -> Reading {
   gaps = echoed.filter(cell => cell.layers.all(layer => layer.rows.is_empty()))
   if gaps.first() is some(gap) {
     before = reading.pins.last_where(pin => pin.place < gap.place)?.place else gap.place
-    below = reading.pins.count(pin => pin.place < Place { ..before, row: 0 })
+    below = reading.pins.count(pin => pin.place.its_repeat() < before.its_repeat())
     reading.unpin_from(below, rug.accepted.filter(it => it != accepted))
   }
 
@@ -219,8 +221,7 @@ pub fn before_reconsidering(rug: Rug, accepted: Accepted) -> Reading {
 }
 
 fn has_same_row(first: Departure, second: Departure) -> Bool {
-  (first.band, first.repeat) == (second.band, second.repeat)
-    and first.changes.any(it => second.changes.has(it))
+  first.its_repeat() == second.its_repeat() and first.changes.any(it => second.changes.has(it))
 }
 
 // Rows that were woven in the stand-in keep their places, though they'll no longer match them. A
@@ -266,7 +267,7 @@ fn pins_of(rug: Rug, plan: Plan) -> List<Pin> {
 
 fn pin_of(worked: Worked, plan: Plan) -> Pin {
   place = worked.cell.place
-  Pin { place, from_end: plan.from_end(place.band, place.repeat) }
+  Pin { place, from_end: plan.from_end(place.its_repeat()) }
 }
 
 // For an omission, the woven row at which it begins and the first place that it leaves out.

@@ -64,7 +64,7 @@ pub type Streaks {
 }
 
 pub fn Streaks.new(track: Track) -> Streaks {
-  repeats = track.lines.chunks_by(line => (line.place.band, line.place.repeat))
+  repeats = track.lines.chunks_by(line => line.place.its_repeat())
   Streaks {
     bands: track.lines.map(line => line.place.band),
     offsets: repeats.flat_map(repeat => List.filled_by(repeat.size, offset => offset)),

@@ -17,7 +17,7 @@ fn is_one_run_away(rug: Rug) -> Bool {
 // She weaves as charted up to one of the chart's repeats, puts one wool for another in that, and
 // goes on as charted.
 fn expect_place_to_be_kept(take rug: Rug, repeat: Int, was: Wool, now: Wool, is_inside: Bool) {
-  repeats = Plan(rug).remaining().chunks_by(it => (it.place.band, it.place.repeat))
+  repeats = Plan(rug).remaining().chunks_by(it => it.place.its_repeat())
   charted = Plan(rug).remaining_rows()
   first = repeats.first_items(repeat).sum(it => it.size)
   end = first + (repeats.get(repeat)?.size else return)

@@ -269,8 +269,8 @@ fn may_depart_from(departure: Departure, accepted: Accepted, plan: Plan) -> Bool
     })
 
     covered.any(place => {
-      is_in_row = (place.band, place.repeat) == (departure.band, departure.repeat)
-        and departure.changes.any(it => it.row == place.row)
+      is_in_row =
+        departure.its_repeat().has(place) and departure.changes.any(it => it.row == place.row)
       is_in_row or (amendment.is_echo and change.rows.is_empty() and is_behind(place, plan))
     })
   }))
@@ -347,7 +347,7 @@ fn new_knots(changed: Row, designed: Row) -> List<(Int, wool.Wool)> {
 // Whether a departure was woven over an earlier echo, or is a shift that takes it along.
 fn varies_further(later: Accepted, earlier: Accepted, place: Place, plan: Plan) -> Bool {
   Departure { kind, band, repeat, changes, .. } = later.departure
-  if kind is :shifted(_) and (band, repeat) == (place.band, place.repeat) { return true }
+  if kind is :shifted(_) and later.departure.its_repeat().has(place) { return true }
   changes.any(change => {
     lowest = max(change.row - max(change.rows.size - 2, 0), 0)
     any_row = List.filled_by(change.row + 1 - lowest, above => lowest + above)

@@ -1,7 +1,7 @@
 // Which figures of a repeat the weaver has shifted. That's read from her rows each time that it's
 // needed, so a card only has to say how far they went.
 import ./amendments { Departure }
-import ./chart { Cell, Place }
+import ./chart { Cell, Repeat }
 import ./figures { Moves, Outline }
 import ./painting
 import ./plan { Plan }
@@ -14,13 +14,13 @@ import ./wool { Row }
 // entry in `starts`, which has one more for their end. `inside` has the columns inside the border.
 type Drawing { inside: Slide, rows: List<Row>, outlines: List<Outline>, starts: List<Int> }
 
-fn Drawing.new(rug: Rug, plan: Plan, repeat: Place) -> Drawing {
+fn Drawing.new(rug: Rug, plan: Plan, repeat: Repeat) -> Drawing {
   claim result.inside.from == painting.border_of(rug.design)
   claim result.inside.to == rug.design.width - result.inside.from
 
   var rows = List<Row>(), starts: List<Int> = [0]
   for cell in plan.cells {
-    if not cell.place.is_with(repeat) { continue }
+    if not repeat.has(cell.place) { continue }
     rows.append(before_keeping(rug, cell))
     starts.push(rows.size)
   }
@@ -62,7 +62,7 @@ fn Drawing.shifted_by(self, by: Int, changed: [Sighting]) -> Found {
 
 // A shift that explains most of a repeat's changed rows. It's one of whole figures, unless a window
 // of columns explains more, as when she has moved the border too.
-pub fn find(rug: Rug, plan: Plan, repeat: Place, changed: [Sighting]) -> Found? {
+pub fn find(rug: Rug, plan: Plan, repeat: Repeat, changed: [Sighting]) -> Found? {
   claim if result is some(found) { found.slide.is_within(rug.design.width) }
 
   if changed.is_empty() { return none }
@@ -109,8 +109,8 @@ pub fn Shift.of(rug: Rug, plan: Plan, departure: Departure) -> Shift? {
   }
 
   :shifted(named) = departure.kind else return none
-  own = Place { band: departure.band, repeat: departure.repeat, row: 0 }
-  if not plan.cells.any(cell => cell.place == own) { return none }
+  own = departure.its_repeat()
+  if not plan.cells.any(cell => own.has(cell.place)) { return none }
   var drawing = Drawing(rug, plan, own)
   changed = sightings_of(departure)
   of_figures = drawing.shifted_by(named.by, changed)
@@ -124,7 +124,7 @@ pub fn Shift.of(rug: Rug, plan: Plan, departure: Departure) -> Shift? {
   seen = List.filled_by(plan.steps.size, index => {
     step = plan.steps[index]
     place = plan.lines[step].place
-    if not place.is_with(own) { return Moves() }
+    if not own.has(place) { return Moves() }
     at = drawing.at(place.row, step - plan.lines.partition_point(it => it.place < place))
     charted = swaps.row_at(plan.swaps, index, drawing.rows[at])
     drawing.outlines[at].moves_in(Pair { charted, woven: rug.woven[index] }, slide)

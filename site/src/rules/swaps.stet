@@ -179,9 +179,7 @@ pub fn Known.is_too_far(self, place: Place) -> Bool {
 // Those that start in this repeat or before it.
 fn Known.reaching(self, place: Place) -> [Swap] {
   @made[
-    ..@made.count(
-      it => it.start is some(start) and (start.place < place or start.place.is_with(place))
-    )
+    ..@made.count(it => it.start is some(start) and start.place.its_repeat() <= place.its_repeat())
   ]
 }
 

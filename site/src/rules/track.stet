@@ -1,6 +1,6 @@
 // The track is what woven rows are aligned with. It's the chart with every band at its longest, and
 // with shortcuts past the repeats that a flexible band can do without.
-import ./chart { Cell, Line, Place }
+import ./chart { Cell, Line, Place, Repeat }
 import ./heights
 import ./matches { Twins }
 import ./painting
@@ -93,7 +93,7 @@ pub fn Track.new(rug: Rug) -> Track {
   sought = matches.twins_in(rug.design, rug.matches)
   for band, stretch in stretches {
     for repeats in stretch.least..stretch.most {
-      from = start_of(lines, band, repeats - stretch.tail)
+      from = start_of(lines, Repeat { band, index: repeats - stretch.tail })
       strain = strain_of(rug, sought, band, repeats) - strain_of(rug, sought, band, stretch.most)
       if from < stretch.tail_start {
         shortcuts[from] = Shortcut { to: stretch.tail_start, strain }
@@ -189,8 +189,8 @@ fn window_of(pin: Pin, lines: [Line], stretches: [Stretch], may_go_back: Bool) -
     else => repeat
   }
 
-  start = start_of(lines, band, on_track)
-  within = lines[start..start_of(lines, band, on_track + 1)]
+  start = start_of(lines, Repeat { band, index: on_track })
+  within = lines[start..start_of(lines, Repeat { band, index: on_track + 1 })]
   Window {
     first: if may_go_back { start } else { start + within.count(line => line.place.row < row) },
     end: start + within.count(line => line.place.row <= row),
@@ -230,7 +230,7 @@ fn stretch_of(rug: Rug, band: Int, lines: [Line]) -> Stretch {
   }
 
   least = (head + tail).clamp(rug.design.bands[band].least(), most)
-  Stretch { least, most, tail, tail_start: start_of(lines, band, most - tail) }
+  Stretch { least, most, tail, tail_start: start_of(lines, Repeat { band, index: most - tail }) }
 }
 
 spec fn is_start(start: Int, lines: [Line], band: Int, repeat: Int) -> Bool {
@@ -240,10 +240,10 @@ spec fn is_start(start: Int, lines: [Line], band: Int, repeat: Int) -> Bool {
   }
 }
 
-fn start_of(lines: [Line], band: Int, repeat: Int) -> Int {
-  claim if chart.is_ascending(lines) { is_start(result, lines, band, repeat) }
+fn start_of(lines: [Line], repeat: Repeat) -> Int {
+  claim if chart.is_ascending(lines) { is_start(result, lines, repeat.band, repeat.index) }
 
-  lines.partition_point(line => (line.place.band, line.place.repeat) < (band, repeat))
+  lines.partition_point(line => line.place.its_repeat() < repeat)
 }
 
 // What's left open for each band, once the woven rows have taken the lines in `path`.

@@ -1,7 +1,6 @@
 // Puts a departure that was woven under a swap back into the design's wools. That's how the chart
 // takes it, so that its echoes follow the swap, and don't keep the stand-in if the swap goes.
 import ./amendments { Change, Departure }
-import ./chart { Place }
 import ./departures { Worked }
 import ./plan { Plan }
 import ./rug { Rug }
@@ -13,13 +12,13 @@ pub fn changes_of(rug: Rug, plan: Plan, departure: Departure) -> List<Change> {
   claim are_for(result, departure, plan.swaps)
 
   if plan.swaps.is_empty() { return departure.changes }
-  own = Place { band: departure.band, repeat: departure.repeat, row: 0 }
-  motif = plan.cells.filter(cell => cell.place.is_with(own)).flat_map(cell => cell.rows)
+  own = departure.its_repeat()
+  motif = plan.cells.filter(cell => own.has(cell.place)).flat_map(cell => cell.rows)
     + rug.design.rows_of(own.band)
   (worked, shift) = (departures.worked_cells(rug, plan), Shift.of(rug, plan, departure))
   departure.changes.map(change => {
-    cell =
-      worked.first_where(it => it.cell.place == Place { ..own, row: change.row }) else return change
+    cell = worked.first_where(it => own.has(it.cell.place) and it.cell.place.row == change.row)
+      else return change
     rows = List.filled_by(change.rows.size, line => {
       model = model_for(change.rows[line], cell, line, departure, shift, plan, motif)
       unswapped(change.rows[line], model, motif, plan.swaps, cell.start + line)

@@ -1,7 +1,7 @@
 // A card for each departure, on which the weaver keeps it, echoes it or unpicks it.
 import icons { Icon }
 import ../rules/amendments { Departure }
-import ../rules/chart { Place }
+import ../rules/chart
 import ../rules/choices
 import ../rules/departures
 import ../rules/outlook { Finding }
@@ -101,9 +101,8 @@ view CloseUp(side: Side, departure: Departure) {
 fn excerpt(side: Side, departure: Departure) -> (List<Row>, List<Row>, List<Row>) {
   var motif = List.filled(workshop.rug.design.height_of(departure.band), List<Row>())
   for it in @worked {
-    Place { band, repeat, row } = it.cell.place
-    if (band, repeat) != (departure.band, departure.repeat) { continue }
-    motif[row] = if side == :woven { it.rows[..it.count].list() } else { it.charted }
+    if not departure.its_repeat().has(it.cell.place) { continue }
+    motif[it.cell.place.row] = if side == :woven { it.rows[..it.count].list() } else { it.charted }
   }
 
   changes = if side == :woven { departure.changes } else { departure.charted }
