@@ -4,7 +4,6 @@ import ./chart { Place, Repeat }
 import ./clashes
 import ./departures
 import ./design { Design }
-import ./painting
 import ./plan { Plan }
 import ./rug { Rug }
 import ./shifts { Shift }
@@ -121,7 +120,7 @@ fn carried_shift(rug: Rug, plan: Plan, departure: Departure, reached: Place) -> 
   claim every change in result { change.row > reached.row }
 
   // A shift that left the border alone is never carried into it.
-  spec border = painting.border_of(rug.design)
+  spec border = rug.design.border()
   claim if shifts.leaves_border(departure, border, rug.design.width) {
     every change in result {
       any cell in plan.cells {

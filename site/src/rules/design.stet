@@ -1,5 +1,6 @@
 // A rug's design is a list of bands, each of which repeats one motif. Bands and rows are both
 // listed in the order that they're woven, which on the loom is from the bottom up.
+import ./slides { widest_shift }
 import ./wool { Row }
 
 pub const min_width = 15
@@ -105,6 +106,16 @@ pub fn Design.rows(self) -> List<Row> {
   var rows = List<Row>()
   for index, band in @bands { rows.append(@rows_of(index).repeat(band.repeats)) }
   rows
+}
+
+// The number of knots at each side that are the same all the way up the rug. A stripe on the inside
+// of those is ground, and not border, if it's wider than any shift.
+pub fn Design.border(self) -> Int {
+  rows = @motifs.flat_map(motif => motif.rows)
+  still = wool.still_columns(rows)
+  edge = min(still.find(false) else 0, still.reversed().find(false) else 0)
+  innermost = Row { knots: rows[0].knots[..edge] }.runs().last() else return 0
+  if innermost.count > widest_shift { innermost.start } else { edge }
 }
 
 // The band that answers this one from the other end of the rug. Among the bands that share a motif,

@@ -1,4 +1,5 @@
 import ./helpers { diamond, ground, hem, sampler, wave }
+import ./patterns { Pattern }
 
 test "a design's rows are its bands in order, with the flipped ones upside down" {
   half = hem + diamond.repeat(2) + wave.repeat(2)
@@ -21,4 +22,8 @@ test "a design that breaks the rules is refused" {
   expect Design(15, motifs, [narrow]) fails Flaw.outside_leeway
   expect Design(15, motifs, [band, band]) fails Flaw.shared_id
   expect Design(15, motifs, [long]) fails Flaw.too_long
+}
+
+test "the border is the columns at each side that never change" {
+  expect Pattern.azilal.design(51).border() == 3 and sampler().border() == 0
 }

@@ -1,6 +1,5 @@
 // Changes to a design. Each one either gives a sound design or fails with its flaw.
 import ./design { Band, Design, Flaw, Leeway, Motif, Repeats, max_repeats }
-import ./painting
 import ./wool { Row }
 
 const new_motif_height = 7
@@ -47,7 +46,7 @@ pub fn apply(design: Design, change: Edit) -> Design {
 
 // Ivory ground, inside the design's border.
 fn bare_row(design: Design) -> Row {
-  border = painting.border_of(design)
+  border = design.border()
   var row = design.motifs[0].rows[0]
   row.knots[border..design.width - border].fill(:ivory)
   row

@@ -1,5 +1,4 @@
 // Painting knots by hand, in a row that's being entered or in a motif.
-import ./design { Design }
 import ./slides { Slide }
 import ./wool { Row, Wool }
 
@@ -37,16 +36,6 @@ pub fn line(from: Spot, to: Spot) -> List<Spot> {
     column: from.column + (2 * across * (index + 1) + steps).floor_div(2 * steps),
     row: from.row + (2 * up * (index + 1) + steps).floor_div(2 * steps),
   })
-}
-
-// The number of knots at each side that are the same all the way up the rug. A wide stripe on the
-// inside of those is ground, and not border.
-pub fn border_of(design: Design) -> Int {
-  rows = design.motifs.flat_map(motif => motif.rows)
-  still = slides.still_columns(rows)
-  edge = min(still.find(false) else 0, still.reversed().find(false) else 0)
-  innermost = Row { knots: rows[0].knots[..edge] }.runs().last() else return 0
-  if innermost.count > slides.widest_shift { innermost.start } else { edge }
 }
 
 // Slides everything between the borders one knot.

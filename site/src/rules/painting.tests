@@ -1,5 +1,4 @@
-import ./helpers { row, rows, sampler }
-import ./patterns { Pattern }
+import ./helpers { row, rows }
 
 fn dabbed(spread: Spread) -> List<Row> {
   paint(rows("15I / 15I"), [Spot { column: 2, row: 1 }], :nila, spread)
@@ -16,7 +15,4 @@ test "a line has no gaps" {
   expect spots.map(spot => (spot.column, spot.row)) == [(3, 0), (2, 1), (1, 1)]
 }
 
-test "a nudge leaves the border alone" {
-  expect border_of(Pattern.azilal.design(51)) == 3 and border_of(sampler()) == 0
-  expect nudge(row("C N 12I C"), -1, 1) == row("C 12I N C")
-}
+test "a nudge leaves the border alone" { expect nudge(row("C N 12I C"), -1, 1) == row("C 12I N C") }

@@ -2,7 +2,6 @@
 import random
 import ./design { Design }
 import ./helpers { azilal, azilal_rug, beni_ourain_rug, cards_of, recolored }
-import ./painting
 import ./plan { Plan }
 import ./rug { Rug }
 import ./sessions { Loom }
@@ -21,7 +20,7 @@ fn expect_place_to_be_kept(take rug: Rug, repeat: Int, was: Wool, now: Wool, is_
   charted = Plan(rug).remaining_rows()
   first = repeats.first_items(repeat).sum(it => it.size)
   end = first + (repeats.get(repeat)?.size else return)
-  border = if is_inside { painting.border_of(rug.design) } else { 0 }
+  border = if is_inside { rug.design.border() } else { 0 }
   rows = recolored(charted[first..end], was, now, from: border, to: rug.design.width - border)
   if rows == charted[first..end] { return }
   rug.weave(charted[..first] + rows)

@@ -3,7 +3,6 @@
 import ./amendments { Departure }
 import ./chart { Cell, Repeat }
 import ./figures { Moves, Outline }
-import ./painting
 import ./plan { Plan }
 import ./rug { Rug }
 import ./slides { Pair, Slide, widest_shift }
@@ -15,7 +14,7 @@ import ./wool { Row }
 type Drawing { inside: Slide, rows: List<Row>, outlines: List<Outline>, starts: List<Int> }
 
 fn Drawing.new(rug: Rug, plan: Plan, repeat: Repeat) -> Drawing {
-  claim result.inside.from == painting.border_of(rug.design)
+  claim result.inside.from == rug.design.border()
   claim result.inside.to == rug.design.width - result.inside.from
 
   var rows = List<Row>(), starts: List<Int> = [0]
@@ -25,7 +24,7 @@ fn Drawing.new(rug: Rug, plan: Plan, repeat: Repeat) -> Drawing {
     starts.push(rows.size)
   }
 
-  border = painting.border_of(rug.design)
+  border = rug.design.border()
   inside = Slide { from: border, to: rug.design.width - border, by: 0 }
   Drawing { inside, outlines: figures.outlines_of(rows, border), rows, starts }
 }
@@ -103,7 +102,7 @@ spec fn has_border_of(row: Row, charted: Row, border: Int, width: Int) -> Bool {
 pub type Shift { pub readonly slide: Slide, drawing: Drawing, seen: List<Moves>, made: Moves }
 
 pub fn Shift.of(rug: Rug, plan: Plan, departure: Departure) -> Shift? {
-  spec border = painting.border_of(rug.design)
+  spec border = rug.design.border()
   claim if result is some(it) and leaves_border(departure, border, rug.design.width) {
     border <= it.slide.from and it.slide.to <= rug.design.width - border
   }

@@ -70,7 +70,7 @@ pub fn Slide.explains(self, pair: Pair) -> Bool {
 pub fn find(motif: [Row], pairs: [Pair]) -> Slide? {
   claim if result is some(slide) { slide.is_within(motif[0].knots.size) }
 
-  still = still_columns(motif)
+  still = wool.still_columns(motif)
   var found = List<Slide>()
   for pair in pairs {
     if found.any(slide => slide.explains(pair)) { continue }
@@ -84,13 +84,6 @@ pub fn find(motif: [Row], pairs: [Pair]) -> Slide? {
   })
 
   if 2 * pairs.count(pair => best.explains(pair)) > pairs.size { best } else { none }
-}
-
-// A still column has one wool all the way up these rows, as a border has, or the ground between two
-// lozenges.
-pub fn still_columns(rows: [Row]) -> List<Bool> {
-  first = rows[0].knots
-  List.filled_by(first.size, column => rows.all(row => row.knots[column] == first[column]))
 }
 
 // A bare column has nothing in it but the ground, which is the motif's commonest wool.

@@ -3,7 +3,6 @@
 import ./chart { Cell, Line, Place, Repeat }
 import ./heights
 import ./matches { Twins }
-import ./painting
 import ./readings { Debt, Pin }
 import ./room
 import ./rug { Rug }
@@ -118,7 +117,7 @@ pub fn Track.new(rug: Rug) -> Track {
     windows,
     owed: debt?.owed else [],
     swaps: rug.swaps,
-    border: painting.border_of(rug.design),
+    border: rug.design.border(),
   }
 }
 

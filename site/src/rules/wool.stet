@@ -60,6 +60,13 @@ pub fn Row.differences(self, other: Row) -> List<Int> {
   columns
 }
 
+// A still column has one wool all the way up these rows, as a border has, or the ground between two
+// lozenges.
+pub fn still_columns(rows: [Row]) -> List<Bool> {
+  first = rows[0].knots
+  List.filled_by(first.size, column => rows.all(row => row.knots[column] == first[column]))
+}
+
 pub fn all_have_width(rows: [Row], width: Int) -> Bool { rows.all(row => row.knots.size == width) }
 
 // A row is saved as one letter for each knot.

@@ -29,11 +29,7 @@ fn add_motif() {
 }
 
 pub view Motifs() {
-  live spread = Spread {
-    is_mirrored: @is_mirrored,
-    period: @period,
-    border: painting.border_of(@design),
-  }
+  live spread = Spread { is_mirrored: @is_mirrored, period: @period, border: @design.border() }
 
   <div class="fields">
     <label>

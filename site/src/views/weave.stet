@@ -96,7 +96,7 @@ view NextRow(line: Line) {
 
 // The usual slips, each at one press.
 view Shortcuts(draft: Row, is_changed: Bool) {
-  live border = painting.border_of(@rug.design)
+  live border = @rug.design.border()
 
   <div class="row tools">
     <button class="small" on.click={workshop.set_painted(painting.nudge(draft, -1, @border))}>
