@@ -1,24 +1,17 @@
 // A figure is a patch of knots that touch, if only at their corners, and that aren't the ground.
 // Figures can share columns, so which of them a shift moves has to be told knot by knot.
+import ./grounds
 import ./slides { Pair, Slide }
-import ./wool { Row, Wool }
+import ./wool { Row }
 
 // For each knot of a row, the number of its figure.
 pub data Outline { figures: List<Int?> }
 
-// The ground is the commonest wool inside the border. A line right across is no figure, since it
-// looks the same wherever it's shifted to, and it would join all those that touch it.
+// A line right across is no figure, since it looks the same wherever it's shifted to, and it would
+// join all those that touch it.
 pub fn outlines_of(rows: [Row], border: Int) -> List<Outline> {
-  width = rows[0].knots.size
-  insides = rows.map(row => row.knots[border..width - border].list())
-  is_line = insides.map(knots => knots.all(knot => knot == knots[0]))
-  var tally = List.filled(Wool.all.size, 0)
-  for row, knots in insides {
-    if is_line[row] { continue }
-    for knot in knots { tally[Int(knot)] += 1 }
-  }
-
-  ground = Wool.all.max_by(wool => tally[Int(wool)])
+  (width, ground) = (rows[0].knots.size, grounds.ground_of(rows, border))
+  is_line = rows.map(row => grounds.is_line(row, border))
   var is_waiting = List.filled_by(rows.size, row => List.filled_by(width, column => {
     border <= column < width - border and not is_line[row] and rows[row].knots[column] != ground
   }))
@@ -52,17 +45,6 @@ fn take_touching(edit is_waiting: List<List<Bool>>, row: Int, column: Int) -> Li
   }
 
   found
-}
-
-// Takes all that's in a slide's window for one figure.
-pub fn window_of(slide: Slide, width: Size) -> Outline {
-  Outline {
-    figures: List.filled_by(width, column => if slide.from <= column < slide.to {
-      0
-    } else {
-      none
-    }),
-  }
 }
 
 // Whether each figure has moved. One that's left out hasn't been seen in either place.

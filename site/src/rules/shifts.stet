@@ -1,11 +1,12 @@
-// Which figures of a repeat the weaver has shifted. That's read from her rows each time that it's
-// needed, so a card only has to say how far they went.
+// What the weaver has shifted in a repeat: some of its `figures`, or else one of the `strips` of
+// its columns. That's read from her rows each time that it's needed, and isn't on the card.
 import ./amendments { Departure }
 import ./chart { Cell, Repeat }
 import ./figures { Moves, Outline }
 import ./plan { Plan }
 import ./rug { Rug }
 import ./slides { Pair, Slide, widest_shift }
+import ./strips
 import ./swaps
 import ./wool { Row }
 
@@ -59,8 +60,8 @@ fn Drawing.shifted_by(self, by: Int, changed: [Sighting]) -> Found {
   Found { slide, other_rows: others.map(it => it.row) }
 }
 
-// A shift that explains most of a repeat's changed rows. It's one of whole figures, unless a window
-// of columns explains more, as when she has moved the border too.
+// A shift that explains most of a repeat's changed rows. It's one of whole figures, unless a strip
+// explains more.
 pub fn find(rug: Rug, plan: Plan, repeat: Repeat, changed: [Sighting]) -> Found? {
   claim if result is some(found) { found.slide.is_within(rug.design.width) }
 
@@ -71,7 +72,7 @@ pub fn find(rug: Rug, plan: Plan, repeat: Repeat, changed: [Sighting]) -> Found?
     ways.extend([drawing.shifted_by(by, changed), drawing.shifted_by(-by, changed)])
   }
 
-  if slides.find(rug.design.rows_of(repeat.band), changed.map(it => it.pair)) is some(slide) {
+  if strips.find(rug.design.rows_of(repeat.band), changed.map(it => it.pair)) is some(slide) {
     others = changed.filter(it => not slide.explains(it.pair))
     ways.push(Found { slide, other_rows: others.map(it => it.row) })
   }
@@ -97,9 +98,21 @@ spec fn has_border_of(row: Row, charted: Row, border: Int, width: Int) -> Bool {
   }
 }
 
-// A card's shift. `seen` has what each woven row shows of it, and `made` has the figures that any
-// of the card's own rows has shifted.
-pub type Shift { pub readonly slide: Slide, drawing: Drawing, seen: List<Moves>, made: Moves }
+// What a shift moves. Each figure goes its own way, while a strip goes as one or not at all.
+type Shape = figures | strip
+
+// `Moves` has an entry for each figure, or just this one for a strip.
+const whole_strip = 0
+
+// A card's shift. `seen` has what each woven row shows of it, and `made` has what any of the card's
+// own rows has shifted.
+pub type Shift {
+  pub readonly slide: Slide,
+  shape: Shape,
+  drawing: Drawing,
+  seen: List<Moves> = [],
+  made: Moves = Moves(),
+}
 
 pub fn Shift.of(rug: Rug, plan: Plan, departure: Departure) -> Shift? {
   spec border = rug.design.border()
@@ -110,31 +123,59 @@ pub fn Shift.of(rug: Rug, plan: Plan, departure: Departure) -> Shift? {
   :shifted(named) = departure.kind else return none
   own = departure.its_repeat()
   if not plan.cells.any(cell => own.has(cell.place)) { return none }
-  var drawing = Drawing(rug, plan, own)
-  changed = sightings_of(departure)
-  of_figures = drawing.shifted_by(named.by, changed)
-  var slide = of_figures.slide
-  window = kept_from_border(named, drawing.inside, changed)
-  if window.from < slide.from or window.to > slide.to or not of_figures.explains_most(changed) {
-    slide = window
-    drawing.outlines.fill(figures.window_of(slide, rug.design.width))
-  }
-
-  seen = List.filled_by(plan.steps.size, index => {
+  drawing = Drawing(rug, plan, own)
+  (shape, slide) = drawing.shape_for(named, sightings_of(departure))
+  var shift = Shift { slide, shape, drawing }
+  shift.seen = List.filled_by(plan.steps.size, index => {
     step = plan.steps[index]
     place = plan.lines[step].place
     if not own.has(place) { return Moves() }
-    at = drawing.at(place.row, step - plan.lines.partition_point(it => it.place < place))
-    charted = swaps.row_at(plan.swaps, index, drawing.rows[at])
-    drawing.outlines[at].moves_in(Pair { charted, woven: rug.woven[index] }, slide)
+    at = shift.drawing.at(place.row, step - plan.lines.partition_point(it => it.place < place))
+    charted = swaps.row_at(plan.swaps, index, shift.drawing.rows[at])
+    shift.moves_in(at, Pair { charted, woven: rug.woven[index] })
   })
 
   var made = Moves()
-  for shown in rows_of(seen, departure.first, departure.end) {
+  for shown in rows_of(shift.seen, departure.first, departure.end) {
     for figure, has_moved in shown { made[figure] = has_moved or made.get(figure) == true }
   }
 
-  Shift { slide, made: figures.with_unseen(drawing.outlines, made), drawing, seen }
+  shift.made = shift.with_unseen(made)
+  shift
+}
+
+// Figures are the better shape, since none is torn when the shift is carried. But they can't take
+// the border along, or be moved in part. So if she did either, it's the strip that the card
+// `named`.
+fn Drawing.shape_for(self, named: Slide, changed: [Sighting]) -> (Shape, Slide) {
+  of_figures = @shifted_by(named.by, changed)
+  strip = strips.kept_from_border(named, @inside, changed.map(it => it.pair))
+  is_inside = @inside.from <= strip.from and strip.to <= @inside.to
+  if is_inside and of_figures.explains_most(changed) {
+    (:figures, of_figures.slide)
+  } else {
+    (:strip, strip)
+  }
+}
+
+// What a woven row shows of the shift. `at` is the position of its row in the drawing.
+fn Shift.moves_in(self, at: Int, pair: Pair) -> Moves {
+  if @shape == :figures { return @drawing.outlines[at].moves_in(pair, @slide) }
+  var moves = Moves()
+  if strips.has_moved(@slide, pair) is some(has_moved) { moves[whole_strip] = has_moved }
+  moves
+}
+
+// Only figures have neighbors to go by. A strip that hasn't been seen to move stays.
+fn Shift.with_unseen(self, seen: Moves) -> Moves {
+  if @shape == :figures { figures.with_unseen(@drawing.outlines, seen) } else { seen }
+}
+
+fn Shift.shifted(self, at: Int, row: Row, moves: Moves) -> Row {
+  match @shape {
+    :figures => @drawing.outlines[at].shifted(row, @slide, moves)
+    :strip => if moves.get(whole_strip) == true { @slide.apply(row) } else { row }
+  }
 }
 
 // A card that was drawn before another tab changed the rug may have rows that are now past its end.
@@ -162,26 +203,6 @@ fn sightings_of(departure: Departure) -> List<Sighting> {
   found
 }
 
-// A window reaches into the border only on a side where she has changed that.
-fn kept_from_border(window: Slide, inside: Slide, changed: [Sighting]) -> Slide {
-  claim (inside.from <= result.from and result.to <= inside.to) or any it in changed {
-    any column, wool in it.pair.woven.knots {
-      not (inside.from <= column < inside.to) and it.pair.charted.knots.get(column) != wool
-    }
-  }
-
-  columns = changed.flat_map(it => it.pair.woven.differences(it.pair.charted))
-  Slide {
-    from: if columns.any(it => it < inside.from) {
-      window.from
-    } else {
-      max(window.from, inside.from)
-    },
-    to: if columns.any(it => it >= inside.to) { window.to } else { min(window.to, inside.to) },
-    by: window.by,
-  }
-}
-
 // Each figure goes by the highest of these woven rows that shows it. A row may be bare where the
 // shift is, so there's none just if the highest that shows any shifted figure has them all back.
 pub fn Shift.going_on(self, first: Size, end: Size) -> Moves? {
@@ -195,7 +216,7 @@ pub fn Shift.going_on(self, first: Size, end: Size) -> Moves? {
     if shown.any((figure, _) => shifted.has(figure)) { is_going_on = shown.any((_, it) => it) }
   }
 
-  if is_going_on { figures.with_unseen(@drawing.outlines, moves) } else { none }
+  if is_going_on { @with_unseen(moves) } else { none }
 }
 
 // Whether any of these woven rows has a figure shifted.
@@ -219,13 +240,12 @@ pub fn Shift.apply(self, cell: Cell, moves: Moves) -> List<Row> {
   }
 
   List.filled_by(cell.rows.size, line => {
-    outline = @drawing.outlines[@drawing.at(cell.place.row, line)]
-    outline.shifted(cell.rows[line], @slide, moves)
+    @shifted(@drawing.at(cell.place.row, line), cell.rows[line], moves)
   })
 }
 
 // A row of the motif as she meant to weave it, where she made another slip too.
 pub fn Shift.without_slip(self, row: Int, moves: Moves) -> Row {
   at = @drawing.at(row, 0)
-  @drawing.outlines[at].shifted(@drawing.rows[at], @slide, moves)
+  @shifted(at, @drawing.rows[at], moves)
 }

@@ -1,5 +1,6 @@
-// A shifted motif is one whose knots have slid sideways within some of the rug's columns.
-import ./wool { Row, Wool }
+// Slides knots sideways, within some of the rug's columns. Both shapes of a shift are made from
+// this.
+import ./wool { Row }
 
 pub const widest_shift = 4
 
@@ -63,61 +64,4 @@ pub fn Slide.explains(self, pair: Pair) -> Bool {
   }
 
   true
-}
-
-// Finds a slide that explains most of the pairs, if there is one. The weaver may have woven only
-// the tip of a motif, so the window is made wide enough to carry the whole of it.
-pub fn find(motif: [Row], pairs: [Pair]) -> Slide? {
-  claim if result is some(slide) { slide.is_within(motif[0].knots.size) }
-
-  still = wool.still_columns(motif)
-  var found = List<Slide>()
-  for pair in pairs {
-    if found.any(slide => slide.explains(pair)) { continue }
-    found.append(slides_around(pair, still).filter(slide => slide.explains(pair)))
-  }
-
-  bare = bare_columns(motif, still)
-  best = try found.min_by(slide => {
-    explained = pairs.count(pair => slide.explains(pair))
-    (-explained, slide.tears(bare), slide.to - slide.from, slide.by.abs())
-  })
-
-  if 2 * pairs.count(pair => best.explains(pair)) > pairs.size { best } else { none }
-}
-
-// A bare column has nothing in it but the ground, which is the motif's commonest wool.
-fn bare_columns(motif: [Row], still: [Bool]) -> List<Bool> {
-  ground = Wool.all.max_by(wool => motif.sum(row => row.knots.count(knot => knot == wool)))
-  List.filled_by(still.size, column => still[column] and motif[0].knots[column] == ground)
-}
-
-// The slides whose windows take in all of a pair's differences, and end beside still columns.
-fn slides_around(pair: Pair, still: [Bool]) -> List<Slide> {
-  claim every slide in result { slide.is_within(still.size) }
-
-  changed = pair.woven.differences(pair.charted)
-  edges = List.filled_by(still.size + 1, edge => edge).filter(edge => {
-    edge == 0 or edge == still.size or still[edge - 1] or still[edge]
-  })
-
-  var slides = List<Slide>()
-  for from in edges.filter(edge => edge <= changed[0]).last_items(widest_shift + 1) {
-    for to in edges.filter(edge => edge > changed[changed.size - 1]).first_items(widest_shift + 1) {
-      for by in 1..=widest_shift {
-        slides.extend([Slide { from, to, by }, Slide { from, to, by: -by }])
-      }
-    }
-  }
-
-  slides
-}
-
-// Counts the ways in which a slide would tear a figure: by an edge of its window that passes
-// through one, or by wrapping part of one round to the other side.
-fn Slide.tears(self, bare: [Bool]) -> Int {
-  window = bare[@from..@to]
-  wrapped = if @by > 0 { window.last_items(@by) } else { window.first_items(-@by) }
-  cuts = [@from, @to].count(edge => 0 < edge < bare.size and not (bare[edge - 1] or bare[edge]))
-  cuts + wrapped.count(is_bare => not is_bare)
 }
