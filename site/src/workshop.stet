@@ -6,6 +6,7 @@ import widgets/dialog
 import widgets/toasts
 import ./rules/amendments { Accepted }
 import ./rules/choices
+import ./rules/design { Design }
 import ./rules/editing { Edit }
 import ./rules/gauge { Millimeters }
 import ./rules/matches { Match }
@@ -16,8 +17,7 @@ import ./rules/sample
 import ./rules/weighings { Grams }
 import ./rules/wool { Row, Wool }
 import ./rules/work { HasChanged, Work }
-import ./views/telling
-import ./views/words
+import ./views/telling { Fate, Question, WayBack }
 
 // Weeks of weaving mustn't be lost to a crash, which is what this area guards against.
 live store =
@@ -59,54 +59,48 @@ fn set_entry(change: pure fn(edit Entry)) { @entry.change(change) }
 
 pub fn refuse(reason: Str) { toasts.show(reason, kind: :error) }
 
+fn warn(notice: Str) { toasts.show(notice, kind: :warning) }
+
 // This is the only way to save the rug without a yes to unpicking or replacing it. The claims in
 // app.stet trust it and `set_entry`, so nothing else belongs in either.
 fn save(work: Work) -> Step { @store.change(it => work.carry_out(edit it)) }
 
-const no_longer_fits = "The band can no longer have its twin's repeats."
-
-// Returns none, having said why, if the work is refused. `if_ended` is said if it ends a match.
-fn carry_out(work: Work, if_ended: Str = no_longer_fits) -> Step? {
+// Returns none, having said why, if the work is refused. `if_ended` is for any match that it ends.
+fn carry_out(work: Work, if_ended: Fate = :ruled_out) -> Step? {
   were_marked = marked()
   step = save(work) catch problem {
     match problem {
       Refusal(refusal) => refuse(refusal.message)
-      Clash(clash) => refuse(clash_message(clash))
-      HasChanged(_) => toasts.show("The rug has changed, so nothing was echoed.", kind: :warning)
+      Clash(clash) => refuse(telling.clash(clash.in_the_way, @findings))
+      HasChanged(_) => warn(telling.not_echoed)
     }
 
     return none
   }
 
-  if work is not :release(_) { tell_of_ended(step, if_ended) }
-  tell_of_waiting(step, were_marked)
+  tell_of_matches(step, were_marked, if work is :release(_) { none } else { if_ended })
   step
-}
-
-fn tell_of_ended(step: Step, detail: Str) {
-  for it in matches.twins_in(step.before.design, step.ended()) {
-    toasts.show("{telling.match_name(it, step.before.design)} has ended. {detail}", kind: :warning)
-  }
 }
 
 fn marked() -> List<Match> { @plan.matched.map(it => it.as_match(@rug.design)) }
 
-// Tells her of each match that the step has left waiting, or has let hold again.
-fn tell_of_waiting(step: Step, were_marked: [Match]) {
+// Tells her of each match that the step has ended, has left waiting, or has let hold again.
+fn tell_of_matches(step: Step, were_marked: [Match], if_ended: Fate?) {
+  if if_ended is some(fate) { warn_of(step.ended(), step.before.design, fate) }
   are_marked = marked()
   for twins in matches.twins_in(@rug.design, step.before.matches) {
-    (it, name) = (twins.as_match(@rug.design), telling.match_name(twins, @rug.design))
+    it = twins.as_match(@rug.design)
     match (it.is_among(were_marked), it.is_among(are_marked)) {
-      (false, true) => toasts.show("{name} is back.")
-      (true, false) if it.is_among(step.matches_left) => {
-        toasts.show(
-          "{name} doesn't hold with these rows. It's waiting until it can.",
-          kind: :warning,
-        )
-      }
+      (false, true) => toasts.show(telling.fate(twins, @rug.design, :back))
+      (true, false) if it.is_among(step.matches_left) =>
+        warn(telling.fate(twins, @rug.design, :waiting))
       else => {}
     }
   }
+}
+
+fn warn_of(lost: [Match], design: Design, fate: Fate) {
+  for it in matches.twins_in(design, lost) { warn(telling.fate(it, design, fate)) }
 }
 
 pub fn measure(length: Millimeters) { _ = carry_out(:measure(length)) }
@@ -140,23 +134,12 @@ pub action accept(offer: Accepted) {
   seen = copy @rug
   keep = choices.offered(seen, @plan, offer.departure)[0]
   if (outlook.spoiled_length(seen, offer, keep) catch _ { none }) is some(finished) {
-    overshoot = words.against_order(finished - seen.order.length)
-    is_agreed = await dialog.confirm(
-      "Echo it, and finish at {words.cm(finished)}?",
-      detail: "That's {overshoot}. With Keep, the rug would come nearer to it.",
-      accept: "Echo it",
-    )
-
+    Question { title, detail } = telling.ask_to_echo(finished, seen.order.length)
+    is_agreed = await dialog.confirm(title, detail: detail, accept: "Echo it")
     if not is_agreed { return }
   }
 
   _ = carry_out(if offer == keep { :keep(offer) } else { :echo(offer, seen) })
-}
-
-fn clash_message(clash: Clash) -> Text {
-  number = @findings.first_where(it => it.accepted == clash.in_the_way)?.number
-  name = number.map(it => "departure {it}") else "another departure"
-  "That echo clashes with {name}, so nothing was changed. Keep this one, or reconsider that one."
 }
 
 pub fn reconsider(accepted: Accepted) { _ = carry_out(:reconsider(accepted)) }
@@ -166,103 +149,62 @@ pub action unpick(kept: Size) {
   skip if running
 
   seen = copy @rug
-  count = (seen.woven.size - kept).with_noun("row", "rows")
-  detail = if kept == 0 { "The loom will be empty." } else { "The rug goes back to row {kept}." }
-  is_agreed =
-    await dialog.confirm("Unpick {count}?", detail: detail, accept: "Unpick", is_destructive: true)
-  if is_agreed { take_out(seen, kept) }
+  Question { title, detail } = telling.ask_to_unpick(seen.woven.size, kept)
+  is_agreed = await dialog.confirm(title, detail: detail, accept: "Unpick", is_destructive: true)
+  if not is_agreed { return }
+  were_marked = marked()
+  step = take_out(seen, kept) else return warn(telling.not_unpicked)
+  set_painted(none)
+  tell_of_matches(step, were_marked, :unpicked)
 }
 
 // Another tab may have changed the rug since it was `seen`, while the question was open.
-fn take_out(seen: Rug, kept: Size) {
-  were_marked = marked()
-  was_unpicked = @store.change(it => {
-    if it != seen { return false }
-    it.unpick(kept)
-    true
-  })
-
-  if was_unpicked {
-    set_painted(none)
-    step = Step {
-      before: seen,
-      design_left: seen.design,
-      choices_left: @rug.accepted,
-      matches_left: @rug.matches,
-    }
-
-    tell_of_ended(step, "No row is woven above its twin.")
-    tell_of_waiting(step, were_marked)
-  } else {
-    toasts.show("The rug has changed, so nothing was unpicked.", kind: :warning)
-  }
+fn take_out(seen: Rug, kept: Size) -> Step? {
+  @store.change(it => if it == seen { work.unpick(edit it, kept) } else { none })
 }
 
 pub fn edit_design(change: Edit) {
   design = editing.apply(@rug.design, change) catch flaw { return refuse(flaw.message) }
   if design == @rug.design { return }
-  @to_undo.push(make_step(:redesign(design), way_back: "Undo") else return)
+  @to_undo.push(make_step(:redesign(design), way_back: :undo) else return)
   if @to_undo.size > max_steps { @to_undo.remove(0) }
   @to_redo.clear()
 }
 
 pub fn undo_edit() {
   step = @to_undo.pop() else return
-  @to_redo.push(take_back(step, way_back: "Redo") else return)
+  @to_redo.push(take_back(step, way_back: :redo) else return)
 }
 
 pub fn redo_edit() {
   step = @to_redo.pop() else return
-  @to_undo.push(take_back(step, way_back: "Undo") else return)
+  @to_undo.push(take_back(step, way_back: :undo) else return)
 }
 
 fn forget_steps() { (@to_undo, @to_redo) = ([], []) }
 
-fn take_back(step: Step, way_back: Str) -> Step? {
+fn take_back(step: Step, way_back: WayBack) -> Step? {
   made = try make_step(:take_back(step), way_back)
-  if step.reopened().any(it => not made.choices_left.has(it)) {
-    toasts.show(
-      "The woven rows or the choices have changed since, so the reopened choices didn't come back.",
-      kind: :warning,
-    )
-  }
-
+  if step.reopened().any(it => not made.choices_left.has(it)) { warn(telling.choices_not_back) }
   lost = step.ended().filter(it => not it.is_among(made.matches_left))
-  for it in matches.twins_in(step.before.design, lost) {
-    name = telling.match_name(it, step.before.design)
-    toasts.show("{name} didn't come back, since the rug has changed.", kind: :warning)
-  }
-
+  warn_of(lost, step.before.design, :not_back)
   made
 }
 
-// Returns none, having said why, if the change is refused. `way_back` names the button that will
-// take it back.
-fn make_step(work: Work, way_back: Str) -> Step? {
-  step = try carry_out(work, if_ended: "The design has changed. {way_back} brings it back.")
+// Returns none, having said why, if the change is refused.
+fn make_step(work: Work, way_back: WayBack) -> Step? {
+  step = try carry_out(work, if_ended: :redesigned(way_back))
   count = step.reopened().size
-  if count > 0 {
-    reopened = count.with_noun("accepted departure", "accepted departures")
-    remedy = "{way_back} brings {if count == 1 { "it" } else { "them" }} back."
-    toasts.show(
-      "The design has changed under {reopened}, so decide again. {remedy}",
-      kind: :warning,
-    )
-  }
-
+  if count > 0 { warn(telling.reopened(count, way_back)) }
   step
 }
 
 // Asks first, and returns whether the rug was replaced.
 pub fn put_on_loom(other: Rug) -> Bool {
   seen = copy @rug
-  is_agreed = await dialog.confirm(
-    "Take “{seen.order.name}” off the loom?",
-    detail: "The page holds one rug at a time. To come back to this one, cancel and save a copy first.",
-    accept: "Replace it",
-    is_destructive: true,
-  )
-
+  Question { title, detail } = telling.ask_to_replace(seen.order.name)
+  is_agreed =
+    await dialog.confirm(title, detail: detail, accept: "Replace it", is_destructive: true)
   is_agreed and replace_rug(seen, other)
 }
 
@@ -277,7 +219,7 @@ fn replace_rug(seen: Rug, other: Rug) -> Bool {
     set_painted(none)
     forget_steps()
   } else {
-    toasts.show("The rug has changed, so it wasn't replaced.", kind: :warning)
+    warn(telling.not_replaced)
   }
 
   was_replaced

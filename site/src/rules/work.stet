@@ -1,5 +1,5 @@
-// All that the weaver can do to a rug, but for unpicking it or putting another in its place. The
-// page changes the rug only through these, so that none of its controls can lose a woven row.
+// `Work` is all that the weaver can do to a rug, but for unpicking it or putting another in its
+// place. The page's other controls go only through that, so none of them can lose a woven row.
 import ./amendments { Accepted }
 import ./design { Design }
 import ./gauge { Millimeters }
@@ -60,5 +60,14 @@ pub fn Work.carry_out(self, edit rug: Rug) -> Step {
   }
 
   rug.settle_matches(self, before)
+  Step(before, rug)
+}
+
+// This is no `Work`, since it takes rows off, but the page is given its step in the same way.
+pub fn unpick(edit rug: Rug, kept: Size) -> Step {
+  claim every it in old rug.matches { it.is_among(rug.matches) or result.ended().has(it) }
+
+  before = copy rug
+  rug.unpick(kept)
   Step(before, rug)
 }

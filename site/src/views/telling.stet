@@ -1,5 +1,6 @@
-// Puts places, departures, what has been chosen for them and the state of the wool into sentences.
-import ../rules/amendments { Change, Choice, Departure }
+// Puts places, departures, choices, the state of the wool, and the page's questions and notices
+// into sentences.
+import ../rules/amendments { Accepted, Change, Choice, Departure }
 import ../rules/chart { Place }
 import ../rules/design { Design }
 import ../rules/matches { Twins }
@@ -82,12 +83,73 @@ pub fn shortage(wool: Wool, short: Shortage, woven: Int) -> Text {
   "{wool.label} is {short.grams.with_commas()} g short, and runs out in row {woven + short.ahead + 1}."
 }
 
-pub fn match_name(matched: Twins, design: Design) -> Text {
-  "The match of band {matched.band + 1}, {design.motif_of(matched.band).name},"
-}
-
 pub fn swap(placed: Placed, total_rows: Int) -> Text {
   change = "{placed.swap.wool.label} becomes {placed.swap.stand_in.noun()}"
   if placed.first >= total_rows { return "{change}, but no rows are left for it." }
   "{change} from row {placed.first + 1}."
+}
+
+pub data Question { title: Text, detail: Text }
+
+pub fn ask_to_echo(finished: Int, ordered: Int) -> Question {
+  Question {
+    title: "Echo it, and finish at {words.cm(finished)}?",
+    detail: "That's {words.against_order(finished - ordered)}. With Keep, the rug would come nearer to it.",
+  }
+}
+
+pub fn ask_to_unpick(woven: Size, kept: Size) -> Question {
+  Question {
+    title: "Unpick {words.rows(woven - kept)}?",
+    detail: if kept == 0 { "The loom will be empty." } else { "The rug goes back to row {kept}." },
+  }
+}
+
+pub fn ask_to_replace(name: Str) -> Question {
+  Question {
+    title: "Take “{name}” off the loom?",
+    detail: "The page holds one rug at a time. To come back to this one, cancel and save a copy first.",
+  }
+}
+
+// Another tab may change the rug while a question is open.
+pub const not_echoed = "The rug has changed, so nothing was echoed."
+pub const not_unpicked = "The rug has changed, so nothing was unpicked."
+pub const not_replaced = "The rug has changed, so it wasn't replaced."
+
+pub fn clash(in_the_way: Accepted, findings: [Finding]) -> Text {
+  number = findings.first_where(it => it.accepted == in_the_way)?.number
+  name = number.map(it => "departure {it}") else "another departure"
+  "That echo clashes with {name}, so nothing was changed. Keep this one, or reconsider that one."
+}
+
+// The button that will take back a change to the design.
+pub table WayBack | label: Str {
+  undo            | "Undo"
+  redo            | "Redo"
+}
+
+pub fn reopened(count: Int, way_back: WayBack) -> Text {
+  choices = count.with_noun("accepted departure", "accepted departures")
+  remedy = "{way_back.label} brings {if count == 1 { "it" } else { "them" }} back."
+  "The design has changed under {choices}, so decide again. {remedy}"
+}
+
+pub const choices_not_back =
+  "The woven rows or the choices have changed since, so the reopened choices didn't come back."
+
+// What has become of a match. The first three end it.
+pub type Fate = unpicked | ruled_out | redesigned(WayBack) | waiting | back | not_back
+
+pub fn fate(matched: Twins, design: Design, what: Fate) -> Text {
+  subject = "The match of band {matched.band + 1}, {design.motif_of(matched.band).name}"
+  match what {
+    :unpicked => "{subject}, has ended. No row is woven above its twin."
+    :ruled_out => "{subject}, has ended. The band can no longer have its twin's repeats."
+    :redesigned(way_back) =>
+      "{subject}, has ended. The design has changed. {way_back.label} brings it back."
+    :waiting => "{subject}, doesn't hold with these rows. It's waiting until it can."
+    :back => "{subject}, is back."
+    :not_back => "{subject}, didn't come back, since the rug has changed."
+  }
 }
