@@ -2,13 +2,12 @@
 import test_tabs { BrowserTab }
 import ./page_helpers { enter, go_to, move_band }
 import ./rules/amendments { Choice }
-import ./rules/helpers { decide, diamond, hem, row, rug_with, wave }
+import ./rules/helpers { blue_tip, decide, diamond, hem, row, rug_with, wave }
 import ./rules/rug { Rug }
 
 // The sampler, with a choice in each of its first three bands and one card still open. A change to
 // the design reopens some of the choices or none, depending on what it is.
 pub fn busy_rug() -> Rug {
-  blue_tip = [row("7I N 7I")] + diamond[1..]
   waves = wave + [row("5N 5S 5N"), wave[1], wave[0], row("O 4T 5N 5T")]
   var rug = rug_with([hem[0]] + hem + blue_tip + diamond + waves)
   for choice in [Choice.keep, :always, :mirror] { decide(edit rug, choice) }

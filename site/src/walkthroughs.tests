@@ -5,9 +5,8 @@ import ./page_helpers {
   go_to, knots_of, listed_swaps, move_band, next_place, notices, open_file, outcomes,
   press_for_band, press_in_design, stocks, swap, type_rows, unpick_rows, waiting_matches, weigh,
 }
-import ./rules/helpers { azilal, recolored }
+import ./rules/helpers { azilal, plain_row, recolored }
 import ./rules/patterns { Pattern }
-import ./rules/wool { Row }
 
 with test_tabs
 
@@ -63,7 +62,7 @@ test "both repeats of the lozenges are woven on madder, and the first is echoed"
 test "a flexible ground that's woven longer gets no card, and the others give way" {
   tab = open_new_rug(:beni_ourain)
   add_as_charted(tab, 4)
-  type_rows(tab, List.filled(3, Row { knots: List.filled(51, :ivory) }))
+  type_rows(tab, List.filled(3, plain_row(:ivory, 51)))
   expect card_titles(tab).is_empty() and next_place(tab) == "Comb, row 1 of 3"
   expect flexible_repeats(tab) == "7 2 7 2 3" and figures(tab)[1] == "7 of 139 rows"
 }

@@ -3,7 +3,7 @@ import ./amendments { Choice }
 import ./chart { Repeat }
 import ./choices { offered }
 import ./departures
-import ./helpers { azilal, azilal_rug }
+import ./helpers { azilal, azilal_rug, cards_of, decide, plain_row }
 import ./plan { Plan }
 import ./rug { Rug }
 import ./slides { Slide }
@@ -29,7 +29,7 @@ fn with_slip(take row: Row, slip: Slip) -> List<Row> {
       [row]
     }
     :other_wool => helpers.recolored([row], :ivory, :rose)
-    :added => [row, Row.plain(:walnut, 51)]
+    :added => [row, plain_row(:walnut, 51)]
   }
 }
 
@@ -62,13 +62,10 @@ test "a figure is finished where its last woven part lies, in whatever order its
   }
 }
 
-// Makes a choice for the shift, or for whatever other departure there is.
-fn decide(edit rug: Rug, choice: Choice, is_shift: Bool) {
-  plan = Plan(rug)
-  for departure in departures.find(rug, plan) {
-    if (departure.kind is :shifted(_)) != is_shift { continue }
-    offers = offered(rug, plan, departure)
-    rug.accept(offers.first_where(it => it.choice == choice) else panic("not offered"))
+// Makes a choice for the shift, or for whatever other departures there are.
+fn decide_each(edit rug: Rug, choice: Choice, is_shift: Bool) {
+  for card in cards_of(rug).filter(it => (it.0 is :shifted(_)) == is_shift) {
+    decide(edit rug, choice, card: cards_of(rug).find(card) else panic("its card has changed"))
   }
 }
 
@@ -83,11 +80,11 @@ test "an echoed shift is the whole figure shifted, with another slip only if tha
   (echo, is_slip_echoed) = (each(Choice.mirror, :always), each(false, true))
   is_slip_first = is_slip_echoed or each(false, true)
   if is_slip_first {
-    decide(edit rug, if is_slip_echoed { echo } else { :keep }, is_shift: false)
+    decide_each(edit rug, if is_slip_echoed { echo } else { :keep }, is_shift: false)
   }
 
-  decide(edit rug, echo, is_shift: true)
-  decide(edit rug, :keep, is_shift: false)
+  decide_each(edit rug, echo, is_shift: true)
+  decide_each(edit rug, :keep, is_shift: false)
 
   far = Plan(rug).remaining().filter(it => Repeat { band: 10, index: 1 }.has(it.place))
   expect far.map(it => it.row).reversed() == if is_slip_echoed { woven } else { shifted }

@@ -1,13 +1,13 @@
 import ./amendments { Kind }
 import ./departures
 import ./helpers {
-  cards_of, diamond, from_to, ground, hem, row, rows, rug_of, rug_with, sampler, wave,
+  blue_tip, cards_of, decide, diamond, from_to, ground, hem, plain_row, row, rows, rug_of, rug_with,
+  sampler, wave,
 }
 import ./outlook
 import ./slides { Slide }
 import ./wool { Row, Wool }
 
-const blue_tip = [row("7I N 7I")] + diamond[1..]
 const blue_top = blue_tip.reversed()
 const middle = wave + wave + [ground, ground, ground] + wave.reversed() + wave.reversed()
 
@@ -20,7 +20,7 @@ fn choices_for(woven: [Row]) -> List<Choice> { offered_for(rug_with(woven)).map(
 
 // Makes a choice for the only departure, and gives the rows that are then left to weave.
 fn remaining_after(choice: Choice, take rug: Rug) -> List<Row> {
-  rug.accept(offered_for(rug).first_where(it => it.choice == choice) else panic("not offered"))
+  decide(edit rug, choice)
   plan = Plan(rug)
   expect departures.find(rug, plan).is_empty()
   plan.remaining_rows()
@@ -217,7 +217,7 @@ fn with_slip(motif: [Row], slip: Slip) -> List<Row> {
     :shifted => motif.map(it => slides.Slide { from: 3, to: 48, by: 1 }.apply(it))
     :doubled => motif[..=at] + motif[at..]
     :left_out => motif[..at] + motif[at + 1..]
-    :added => motif[..=at] + [Row.plain(:walnut, 51)] + motif[at + 1..]
+    :added => motif[..=at] + [plain_row(:walnut, 51)] + motif[at + 1..]
   }
 }
 
@@ -252,7 +252,7 @@ fn expect_same_slip_again(start: Int, height: Int, slipped: [Row], kind: Kind) {
   }
 }
 
-const foreign_rows = [Wool.walnut, :olive, :rose, :walnut].map(it => Row.plain(it, 51))
+const foreign_rows = [Wool.walnut, :olive, :rose, :walnut].map(it => plain_row(it, 51))
 
 test "several rows that are repeated, left out or added again in the next repeat are the same slip" {
   set_time_limit(2m)

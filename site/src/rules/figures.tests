@@ -5,17 +5,13 @@ import ./amendments { Choice }
 import ./choices
 import ./departures
 import ./design { Band, Design, Motif, Width }
-import ./helpers { azilal, azilal_rug, cards_of, decide, row, rows, rug_of, rug_with }
+import ./helpers { azilal, azilal_rug, cards_of, decide, row, rows, rug_for, rug_of }
 import ./painting
 import ./patterns { Pattern }
 import ./plan { Plan }
-import ./rug { Order, Rug }
+import ./rug { Rug }
 import ./slides { Slide }
 import ./wool { Row, Wool }
-
-fn rug_for(design: Design) -> Rug {
-  Rug(Order { ..rug_with([]).order, length: 10 * design.rows().size }, design)
-}
 
 fn finished_rows(rug: Rug) -> List<Row> { rug.woven + Plan(rug).remaining_rows() }
 

@@ -1,14 +1,16 @@
-// Small designs, whose answers can be worked out by hand.
+// Helpers for the tests of the rules, with small designs whose answers can be worked out by hand.
 import ./amendments { Choice, Departure, Kind }
 import ./choices
 import ./departures
 import ./design { Band, Design, Leeway, Motif, Repeats }
+import ./editing { Edit }
 import ./gauge { Gauge, Millimeters }
 import ./notation
 import ./patterns { Pattern }
 import ./plan { Plan }
-import ./rug { Order, Rug }
+import ./rug { Order, Rug, Step }
 import ./wool { Row, Wool }
+import ./work { Work }
 
 pub const width = 15
 
@@ -19,12 +21,16 @@ pub fn rows(text: Str) -> List<Row> {
   notation.read_rows(text.replace("/", "\n"), width) catch bad { panic("bad line {bad.line}") }
 }
 
+pub fn plain_row(wool: Wool, knots: Size) -> Row { Row { knots: List.filled(knots, wool) } }
+
 pub const hem = rows("15C / 15S / 15M")
 pub const ground = row("15R")
 pub const wave = rows("5N 5T 5N / 5T 5N 5T")
 
 pub const diamond =
   rows("7I C 7I / 6I CMC 6I / 5I CMSMC 5I / 4I CMSSSMC 4I / 5I CMSMC 5I / 6I CMC 6I / 7I C 7I")
+
+pub const blue_tip = [row("7I N 7I")] + diamond[1..]
 
 // A hem, two diamonds, two waves (1 to 4), three rows of ground (1 to 6), and then the same back
 // again without the ground. That's 45 rows.
@@ -84,17 +90,19 @@ pub fn card_of(departure: Departure) -> (Kind, Int, Int) {
 
 pub fn cards_of(rug: Rug) -> List<(Kind, Int, Int)> { departures.find(rug, Plan(rug)).map(card_of) }
 
-// Makes a choice for the lowest undecided departure.
-pub fn decide(edit rug: Rug, choice: Choice) { decide_card(edit rug, 0, choice) }
-
-// `index` counts the undecided cards from 0.
-pub fn decide_card(edit rug: Rug, index: Int, choice: Choice) {
+// `card` counts the undecided ones from 0, at the bottom of the rug.
+pub fn decide(edit rug: Rug, choice: Choice, card: Int = 0) {
   plan = Plan(rug)
-  offers = choices.offered(rug, plan, departures.find(rug, plan)[index])
+  offers = choices.offered(rug, plan, departures.find(rug, plan)[card])
   rug.accept(offers.first_where(it => it.choice == choice) else panic("not offered"))
 }
 
-// A rug with one band for each of these, on a loom of 1 cm rows. It's ordered as long as designed.
+// An empty loom of 1 cm rows, for a rug that's ordered as long as it's designed.
+pub fn rug_for(design: Design) -> Rug {
+  Rug(Order { ..rug_with([]).order, length: 10 * design.rows().size }, design)
+}
+
+// That rug, with one band for each of these.
 pub fn rug_of(bands: [(List<Row>, Repeats, Leeway?)]) -> Rug {
   var motifs = List<Motif>(), drawn = List<Band>()
   for id, (motif, repeats, leeway) in bands {
@@ -103,8 +111,7 @@ pub fn rug_of(bands: [(List<Row>, Repeats, Leeway?)]) -> Rug {
     drawn.push(Band { id, motif: index, repeats, leeway })
   }
 
-  design = Design(width, motifs, drawn) catch flaw { panic("{flaw.message}") }
-  Rug(Order { ..rug_with([]).order, length: 10 * design.rows().size }, design)
+  rug_for(Design(width, motifs, drawn) catch flaw { panic("{flaw.message}") })
 }
 
 pub fn from_to(least: Repeats, most: Repeats) -> Leeway? { Leeway { least, most } }
@@ -152,6 +159,10 @@ pub fn beni_ourain_rug(woven: Size) -> Rug {
   var made = Rug(order, Pattern.beni_ourain.design(51))
   made.weave(made.design.rows()[..woven]) catch refusal { panic("{refusal.message}") }
   made
+}
+
+pub fn edit_design(edit rug: Rug, change: Edit) -> Step {
+  Work.redesign(editing.apply(rug.design, change)).carry_out(edit rug)
 }
 
 // Matches a band, which is counted from 1 as on the page.

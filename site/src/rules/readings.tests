@@ -1,15 +1,14 @@
 import json
-import ./choices
+import ./amendments { Choice }
 import ./design { Design }
-import ./helpers { diamond, from_to, ground, hem, row, rug_of, rug_with, sampler }
+import ./helpers { decide, diamond, from_to, ground, hem, row, rug_of, rug_with, sampler }
 import ./slides { Slide }
 
 // The hem's first row is doubled and kept, and the diamond is shifted and undecided.
 fn half_decided() -> Rug {
   shifted = diamond.map(it => Slide { from: 0, to: 15, by: 1 }.apply(it))
   var rug = rug_with([hem[0]] + hem + shifted + diamond[..2])
-  plan = Plan(rug)
-  rug.accept(choices.offered(rug, plan, departures.find(rug, plan)[0])[0])
+  decide(edit rug, :keep)
   rug
 }
 
@@ -21,7 +20,7 @@ test "a reading is saved with its rug" {
 
 test "a doubted top row is saved as it always was, and is doubted until a new design loosens it" {
   var rug = rug_with([hem[0]] + hem + [row("O 6I C 7I")])
-  helpers.decide(edit rug, :keep)
+  decide(edit rug, :keep)
   rug.weave([row("15O")])
   expect json.encode(rug).contains(`"is_loose":true}],"undecided"`)
   expect json.encode(rug).contains(`"woven":5,"finishing":[]`)
@@ -56,26 +55,19 @@ test "a damaged reading does no harm to the cards" {
   expect (departure.first, departure.end) == (4, 11)
 }
 
-// Makes the choice at this position for the lowest undecided departure, or else the last on offer.
-fn decide(edit rug: Rug, choice: Int) {
-  plan = Plan(rug)
-  offers = choices.offered(rug, plan, departures.find(rug, plan)[0])
-  rug.accept(offers[min(choice, offers.size - 1)])
-}
-
 type Step = decide | reconsider | measure_short | measure_long
 
 // In a plain band, an echo that repeats or leaves out a row looks just like the design's own rows.
 test "rows that were woven before an echo are never read as it, whatever is done next" {
   set_time_limit(2m)
-  (near, far, choice) = (each(1, 3, 4), each(1..=4), each(1, 2))
+  (near, far, choice) = (each(1, 3, 4), each(1..=4), each(Choice.mirror, :always))
   var rug = rug_of([([ground], 2, none), (hem, 1, none), ([ground], 5, from_to(1, 7))])
   varied_hem = [hem[0], row("7S N 7S"), hem[2]]
   rug.weave(List.filled(near, ground) + varied_hem + List.filled(far, ground))
   decide(edit rug, choice)
   for step in [each(Step.all), each(Step.all), each(Step.all)] {
     match step {
-      :decide => if rug.accepted.size == 1 { decide(edit rug, 0) }
+      :decide => if rug.accepted.size == 1 { decide(edit rug, :keep) }
       :reconsider => if rug.accepted.size == 2 { rug.reconsider(copy rug.accepted[1]) }
       :measure_short => rug.measure(6 * rug.woven.size)
       :measure_long => rug.measure(16 * rug.woven.size)

@@ -1,26 +1,21 @@
 // What becomes of the weaver's place, cards and choices when the design is changed under them.
-import ./amendments { Choice }
 import ./chart
-import ./choices { offered }
-import ./departures
 import ./design { Band, Motif }
 import ./editing { Edit }
 import ./helpers {
-  cards_of, decide, diamond, from_to, ground, hem, row, rug_of, rug_with, knots_left, sampler,
-  starts_of, swap_from, wave,
+  blue_tip, cards_of, decide, diamond, edit_design, from_to, ground, hem, knots_left, row, rug_of,
+  rug_with, sampler, starts_of, swap_from, wave,
 }
 import ./plan { Plan }
-import ./rug { Rug, Step }
+import ./rug { Step }
 import ./sample
 import ./work { Work }
-
-fn edit_design(edit rug: Rug, change: Edit) { rug.redesign(editing.apply(rug.design, change)) }
 
 test "renaming a motif loses no echo" {
   var rug = rug_of([([ground], 1, none), (hem, 1, none), ([ground], 3, from_to(1, 4))])
   rug.weave([ground, ground] + hem + [ground, ground])
   decide(edit rug, :mirror)
-  edit_design(edit rug, :set_motif(1, Motif { name: "Selvedge", rows: hem }))
+  _ = edit_design(edit rug, :set_motif(1, Motif { name: "Selvedge", rows: hem }))
   expect Plan(rug).remaining_rows() == [ground, ground]
 }
 
@@ -32,7 +27,7 @@ test "a kept variation isn't charted again when the last band is made flexible" 
   rug.weave(List.filled(5, ground) + [olive])
   decide(edit rug, :keep)
   rug.reconsider(copy rug.accepted[0])
-  edit_design(edit rug, :set_band(editing.with_flexibility(rug.design.bands[2], true)))
+  _ = edit_design(edit rug, :set_band(editing.with_flexibility(rug.design.bands[2], true)))
   expect not Plan(rug).remaining_rows().has(olive) and rug.accepted.size == 1
 }
 
@@ -40,27 +35,25 @@ test "a band that was left out comes back if it's the only one that's left" {
   var rug = rug_of([(hem, 1, none), (diamond, 1, none)])
   rug.weave(diamond)
   decide(edit rug, :keep)
-  edit_design(edit rug, :remove_band(1))
+  _ = edit_design(edit rug, :remove_band(1))
   expect rug.accepted.is_empty() and Plan(rug).total_rows() >= diamond.size
 }
 
 test "a design that's changed to suit the rows takes their card away, and leaves the choices" {
   var rug = rug_with([hem[0]] + hem + diamond.repeat(3) + [row("5N 5S 5N"), wave[1]])
   decide(edit rug, :mirror)
-  plan = Plan(rug)
-  rug.accept(offered(rug, plan, departures.find(rug, plan)[1])[0])
+  decide(edit rug, :keep, card: 1)
   expect cards_of(rug) == [(:repeated, 11, 18)]
-  edit_design(edit rug, :set_band(editing.with_repeats(rug.design.bands[1], 3)))
+  _ = edit_design(edit rug, :set_band(editing.with_repeats(rug.design.bands[1], 3)))
   expect cards_of(rug).is_empty() and rug.accepted.size == 2
 }
 
 test "a choice in the last repeat of a band is reopened if another repeat is put after it" {
-  blue_tip = [row("7I N 7I")] + diamond[1..]
   var rug = rug_with(hem + blue_tip + sampler().rows()[10..35])
   decide(edit rug, :mirror)
   rug.weave([diamond[0], row("O 5I CMC 6I")])
   decide(edit rug, :keep)
-  edit_design(edit rug, :set_band(editing.with_repeats(rug.design.bands[5], 3)))
+  _ = edit_design(edit rug, :set_band(editing.with_repeats(rug.design.bands[5], 3)))
   expect cards_of(rug) == [(:varied, 36, 37)]
   expect Plan(rug).remaining_rows() == diamond[2..] + blue_tip.reversed() + hem.reversed()
 }
@@ -69,21 +62,17 @@ test "a kept omission stands when a change below it is undone" {
   spotted = row("7R N 7R")
   var rug = rug_of([(wave, 1, none), ([row("15I")], 1, none), ([ground], 1, none), (hem, 1, none)])
   before = copy rug
-  edit_design(edit rug, :set_motif(0, Motif { name: "Wave", rows: wave + [spotted] }))
+  _ = edit_design(edit rug, :set_motif(0, Motif { name: "Wave", rows: wave + [spotted] }))
   rug.weave(wave + [spotted] + hem)
   decide(edit rug, :keep)
   rug.take_back(Step { before, design_left: rug.design, choices_left: [], matches_left: [] })
   expect rug.accepted.size == 1 and cards_of(rug) == [(:added, 2, 3), (:omitted, 3, 4)]
 }
 
-fn step_of(edit rug: Rug, change: Edit) -> Step {
-  Work.redesign(editing.apply(rug.design, change)).carry_out(edit rug)
-}
-
 test "a swap whose band is removed starts with the next, until that's undone" {
   var rug = sample.half_woven()
   swap_from(edit rug, 122, :madder, :henna)
-  step = step_of(edit rug, :remove_band(10))
+  step = edit_design(edit rug, :remove_band(10))
   expect starts_of(rug) == [128]
   expect Plan(rug).spots()[127].place == chart.Place { band: 10, repeat: 0, row: 0 }
   if each(false, true) { rug.weave(Plan(rug).remaining_rows()[..1]) }
@@ -112,7 +101,7 @@ test "a swap goes with its row when bands are moved, or a motif gains or loses a
 
   var rug = rug_with([])
   swap_from(edit rug, before, :madder, :henna)
-  edit_design(edit rug, change)
+  _ = edit_design(edit rug, change)
   rug.order.length = 10 * rug.design.rows().size
   expect starts_of(rug) == [after]
 }
@@ -120,7 +109,7 @@ test "a swap goes with its row when bands are moved, or a motif gains or loses a
 test "a new band doesn't bring back a swap whose band had its id" {
   var rug = rug_with([])
   swap_from(edit rug, 44, :rose, :henna)
-  for change in [Edit.remove_band(6), :add_band] { edit_design(edit rug, change) }
+  for change in [Edit.remove_band(6), :add_band] { _ = edit_design(edit rug, change) }
   expect knots_left(rug, [:henna]) == [0] and rug.swaps.size == 1
 }
 
@@ -128,7 +117,7 @@ test "Undo keeps a swap that was made since, and doesn't bring back one that was
   var rug = rug_with([row("7C N 7C")] + hem[1..])
   decide(edit rug, :mirror)
   swap_from(edit rug, 12, :madder, :henna)
-  step = step_of(edit rug, :remove_band(6))
+  step = edit_design(edit rug, :remove_band(6))
   expect rug.accepted.is_empty()
   rug.remove_swap(0)
   swap_from(edit rug, 13, :madder, :henna)
@@ -143,7 +132,7 @@ test "Undo leaves the rows as they're read with the swaps that there are now" {
   decide(edit rug, :keep)
   is_removed = each(false, true)
   if is_removed { swap_from(edit rug, 5, :rose, :ivory) }
-  step = step_of(edit rug, :add_band)
+  step = edit_design(edit rug, :add_band)
   if is_removed { rug.remove_swap(0) } else { swap_from(edit rug, 5, :rose, :ivory) }
   rug.take_back(step)
   expect Plan(rug).remaining_rows() == [ivory, ivory, ivory] + hem
@@ -158,6 +147,6 @@ test "moving a band reopens its own choices, and leaves those of the bands that 
     ([0, 1, 2, 3, 4, 5, 6, 7, 8, 10, 9, 11, 12], 1),
   )
 
-  expect step_of(edit rug, :order_bands(ids)).reopened().size == reopened
+  expect edit_design(edit rug, :order_bands(ids)).reopened().size == reopened
   expect knots_left(rug, [:nila]) == [if reopened == 0 { 76 } else { 48 }]
 }

@@ -1,9 +1,9 @@
-import ./helpers { diamond, ground, hem, rug_with }
+import ./helpers { diamond, ground, hem, plain_row, rug_with }
 import ./patterns { Pattern }
 
 test "rows are woven all together or not at all" {
   var rug = rug_with(hem)
-  expect rug.weave([ground, Row.plain(:rose, 16)]) fails Refusal.wrong_width
+  expect rug.weave([ground, plain_row(:rose, 16)]) fails Refusal.wrong_width
   expect rug.weave(List.filled(1498, ground)) fails Refusal.loom_is_full
   expect rug.woven == hem
   rug.weave(List.filled(1497, ground))

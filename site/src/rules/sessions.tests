@@ -6,12 +6,12 @@ import ./choices { offered }
 import ./departures
 import ./design { Band, Design, Leeway, Motif }
 import ./editing { Edit }
-import ./helpers { card_of, cards_of, expect_to_hold_still, hem, rug_with, sampler }
+import ./helpers { card_of, cards_of, expect_to_hold_still, hem, rug_for, rug_with, sampler }
 import ./outlook
 import ./pairing
 import ./patterns { Pattern }
 import ./plan { Plan }
-import ./rug { Clash, Order, Refusal, Rug, Step }
+import ./rug { Clash, Rug }
 import ./slides
 import ./wool { Row }
 import ./work { Work }
@@ -52,7 +52,7 @@ pub fn Loom.rug(self, seed: Int, woven: Int = 0) -> Rug {
     :drawn => drawn_design(seed)
   }
 
-  var rug = Rug(Order { ..rug_with([]).order, length: 10 * design.rows().size }, design)
+  var rug = rug_for(design)
   rug.weave(design.rows().first_items(woven)) catch refusal { panic("{refusal.message}") }
   rug
 }

@@ -37,7 +37,8 @@ fn play(edit rug: Rug, move: Move, seed: Int) {
 
 fn moves_of(seed: Int) -> List<Move> { backtracking_session(seed)[..24].list() }
 
-// The ticket's rule, a swap at a time. Each is its first row, its wool and its stand-in, as made.
+// A slow model, which applies one swap at a time in the order of their starts. Each is its first
+// row, its wool and its stand-in, and they're listed as they were made.
 fn slowly_swapped(take rows: List<Row>, woven: Int, made: [(Int, Wool, Wool)]) -> List<Row> {
   for (first, was, now) in made.sorted_by(it => it.0) {
     below = max(first - woven, 0)
@@ -180,11 +181,11 @@ fn expect_either_order_in_session(loom: Loom, seed: Int) {
 
 test "a session that's woven in a stand-in goes just as it would have without it" (seed: Int) {
   set_time_limit(6m)
-  expect_twin_session(each(Loom.all), seed)
+  expect_stand_in_to_change_nothing(each(Loom.all), seed)
 }
 
 // No design here has henna, and no move brings any in.
-fn expect_twin_session(loom: Loom, seed: Int) {
+fn expect_stand_in_to_change_nothing(loom: Loom, seed: Int) {
   var plain = loom.rug(seed)
   var swapped = copy plain
   was = plain.design.row_of(0, 0).knots[seed.floor_mod(3)]
@@ -234,7 +235,7 @@ test "an added row isn't renamed because a swap makes a later row look like it" 
 }
 
 test "a stand-in stands for the design's wool, even in a repeat where an echo had replaced that" {
-  expect_twin_session(Loom.drawn, 1531)
+  expect_stand_in_to_change_nothing(Loom.drawn, 1531)
 }
 
 test "a slip that a choice has pinned stays so, though the stand-in's rows came before their swap" {

@@ -1,5 +1,5 @@
 import ./helpers {
-  azilal, azilal_rug, beni_ourain_rug, cards_of, decide, decide_card, diamond, expect_to_hold_still,
+  azilal, azilal_rug, beni_ourain_rug, blue_tip, cards_of, decide, diamond, expect_to_hold_still,
   follow, from_to, ground, hem, knots_left, recolored, row, rug_of, rug_with, starts_of, swap_from,
 }
 import ./plan { Plan }
@@ -24,7 +24,7 @@ test "a swap reaches echoes and stand-ins, whichever came first" {
     if is_swap {
       swap_from(edit rug, 122, :madder, :henna)
     } else {
-      decide_card(edit rug, 1, :mirror)
+      decide(edit rug, :mirror, card: 1)
     }
   }
 
@@ -71,7 +71,7 @@ test "a swap has no rows if its own have gone and nothing followed" {
 }
 
 test "a swap needs two wools, a row of the rug, and no accepted departure in or above that" {
-  var rug = rug_with(hem + [row("7I N 7I")] + diamond[1..3])
+  var rug = rug_with(hem + blue_tip[..3])
   decide(edit rug, :keep)
   expect swap_from(edit rug, 10, :rose, :rose) fails Refusal.same_wool
   expect swap_from(edit rug, each(0, -1, 46), :rose, :henna) fails Refusal.no_such_row
@@ -100,7 +100,7 @@ test "no measurement reads a row that was woven as charted into a swap" {
 
 test "a swap can start among rows that she's weaving again, and doesn't reach those below" {
   var rug = azilal_rug([azilal[0]] + azilal[..29] + [azilal[26]])
-  if each(false, true) { decide_card(edit rug, each(0, 1), :keep) }
+  if each(false, true) { decide(edit rug, :keep, card: each(0, 1)) }
   (before, cards) = (Plan(rug).remaining_rows(), cards_of(rug))
   swap_from(edit rug, 33, :madder, :henna)
   expect Plan(rug).remaining_rows() == before[..1] + recolored(before[1..], :madder, :henna)

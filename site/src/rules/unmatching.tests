@@ -4,8 +4,8 @@ import ./departures
 import ./design { Band, Leeway }
 import ./editing { Edit }
 import ./helpers {
-  azilal, azilal_rug, beni_ourain_rug, cards_of, match_band, matches_of, row, rug_with, sampler,
-  wave,
+  azilal, azilal_rug, beni_ourain_rug, cards_of, edit_design, match_band, matches_of, row, rug_with,
+  sampler,
 }
 import ./plan { Plan }
 import ./rug { Rug, Step }
@@ -15,10 +15,6 @@ import ./work { Work }
 fn matched(take rug: Rug, numbers: [Int]) -> Rug {
   for number in numbers { match_band(edit rug, number) }
   rug
-}
-
-fn change(edit rug: Rug, made: Edit) -> Step {
-  Work.redesign(editing.apply(rug.design, made)).carry_out(edit rug)
 }
 
 fn undo(edit rug: Rug, step: Step) -> Step { Work.take_back(step).carry_out(edit rug) }
@@ -83,7 +79,7 @@ test "a waiting match ends only with a change that rules it out, and Undo leaves
     (:set_band(Band { ..band, repeats: 6, leeway: none }), true),
   )
 
-  step = change(edit rug, made)
+  step = edit_design(edit rug, made)
   expect rug.matches.is_empty() == does_end and matches_of(rug).is_empty()
   _ = undo(edit rug, step)
   expect rug == waiting_rug()
@@ -91,7 +87,7 @@ test "a waiting match ends only with a change that rules it out, and Undo leaves
 
 test "a match that a change brings back waits again after Undo" {
   var rug = waiting_rug()
-  step = change(edit rug, :set_band(Band {
+  step = edit_design(edit rug, :set_band(Band {
     ..rug.design.bands[7],
     leeway: Leeway { least: 1, most: 5 },
   }))
@@ -128,7 +124,7 @@ const upper_madder = sample.half_woven().design.bands[7]
 test "a change that parts the two ends the match, as does one that rules out its repeats" {
   var rug = matched(sample.half_woven(), [8, 10])
   before = copy rug
-  step = change(
+  step = edit_design(
     edit rug,
     each(
       Edit.remove_band(5),
@@ -150,13 +146,13 @@ test "a change that parts the two ends the match, as does one that rules out its
 
 test "a match stays with its bands when others are removed" {
   var rug = matched(sample.half_woven(), [8])
-  _ = change(edit rug, :remove_band(0))
+  _ = edit_design(edit rug, :remove_band(0))
   expect matches_of(rug) == [(7, 5, 5)]
 }
 
 test "a match doesn't pass to a band's new twin, and Undo ends one that was made with that" {
   var rug = matched(beni_ourain_rug(20), [5])
-  step = change(edit rug, :remove_band(6))
+  step = edit_design(edit rug, :remove_band(6))
   expect rug.matches.is_empty()
   match_band(edit rug, 5)
   expect matches_of(rug) == [(5, 1, 4)]
@@ -166,7 +162,7 @@ test "a match doesn't pass to a band's new twin, and Undo ends one that was made
 
 test "Undo keeps a match that was made since, and doesn't bring back one that was released" {
   var rug = matched(sample.half_woven(), [8, 10])
-  step = change(edit rug, :remove_band(7))
+  step = edit_design(edit rug, :remove_band(7))
   rug.release(9)
   match_band(edit rug, 11)
   undone = undo(edit rug, step)
@@ -177,7 +173,7 @@ test "Undo keeps a match that was made since, and doesn't bring back one that wa
 
 test "once another row is woven, Undo takes back the design alone" {
   var rug = matched(sample.half_woven(), [8, 10])
-  step = change(edit rug, :remove_band(7))
+  step = edit_design(edit rug, :remove_band(7))
   rug.weave(Plan(rug).remaining_rows()[..1])
   _ = undo(edit rug, step)
   expect matches_of(rug) == [(10, 4, 4)]

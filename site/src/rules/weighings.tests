@@ -1,5 +1,5 @@
 import ./editing
-import ./helpers { decide_card, diamond, hem, row, rug_with }
+import ./helpers { decide, diamond, hem, row, rug_with }
 import ./plan { Plan }
 import ./rug { Rug }
 import ./sample
@@ -29,7 +29,7 @@ test "a wool is short if the knots still to tie take more than was weighed" {
 
 test "knots that are unpicked aren't given back, until the wool is weighed again" {
   var rug = sample.half_woven()
-  decide_card(edit rug, 3, :keep)
+  decide(edit rug, :keep, card: 3)
   rug.weigh(:madder, 150)
   rug.weave(Plan(rug).remaining_rows()[..10])
   expect rug.weighings == [Weighing { wool: :madder, grams: 150, woven: 73, tied: 278 }]

@@ -29,8 +29,6 @@ pub data Row { knots: List<Wool> }
 // Knots of one wool that lie side by side.
 pub data Run { wool: Wool, start: Int, count: Int }
 
-pub fn Row.plain(wool: Wool, width: Size) -> Row { Row { knots: List.filled(width, wool) } }
-
 pub fn Row.runs(self) -> List<Run> {
   var runs = List<Run>()
   for column, wool in @knots {

@@ -1,7 +1,7 @@
 import json
-import test_tabs { BrowserTab, css, open_tab }
+import test_tabs { css, open_tab }
 import ../page_helpers { drawn_rows, figures, go_to, open_file, open_with }
-import ../rules/helpers { diamond, hem, row, rug_with }
+import ../rules/helpers { blue_tip, diamond, hem, row, rug_with }
 import ../rules/patterns { Pattern }
 
 with test_tabs
@@ -97,7 +97,7 @@ test "a rug from the first release opens with its woven rows, and with both of i
   tab = open_tab("/")
   tab.store(:unsent, "rug", rug_without_reading.utf8_lossy())
   rows = drawn_rows(tab, "#loom-rug")
-  expect rows[..17] == hem + [row("7I N 7I")] + diamond[1..] + [row("2I O 4I C 7I")] + diamond[1..]
+  expect rows[..17] == hem + blue_tip + [row("2I O 4I C 7I")] + diamond[1..]
   expect rows[34] == row("2I O 4I N 7I") and rows[41] == rows[34]
   expect tab.count(css(".finding")) == 2 and tab.count(css(".finding.open")) == 0
 }

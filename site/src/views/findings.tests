@@ -1,11 +1,9 @@
-import test_tabs { BrowserTab, css, open_tab, role }
+import test_tabs { css, open_tab }
 import ../page_helpers { choose, drawn_rows, open_with }
-import ../rules/helpers { diamond, hem, row, rug_with, sampler }
+import ../rules/helpers { blue_tip, diamond, hem, row, rug_with, sampler }
 import ../rules/wool { Row }
 
 with test_tabs
-
-const blue_tip = [row("7I N 7I")] + diamond[1..]
 
 test "the sample's departures are named, placed and offered what suits them" {
   tab = open_tab("/")

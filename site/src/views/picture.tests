@@ -1,6 +1,6 @@
 import test_tabs { BrowserTab, css }
 import ../page_helpers { open_with }
-import ../rules/helpers { diamond, hem, row, rug_with }
+import ../rules/helpers { blue_tip, hem, rug_with }
 
 with test_tabs
 
@@ -21,7 +21,7 @@ fn number(tab: BrowserTab, selector: Str, attribute: Str) -> F64 {
 
 // At 12 mm a row, 45 rows would be 540 mm. The order of 480 takes 40.
 test "everything in the picture is at its true length" {
-  var measured = rug_with(hem + [row("7I N 7I")] + diamond[1..], ordered: 480)
+  var measured = rug_with(hem + blue_tip, ordered: 480)
   measured.measure(120)
   tab = open_with(measured)
   tab.click("Echo at the far end")
