@@ -1,4 +1,4 @@
-// The random sessions again, with bands matched as they go.
+// Random sessions, with bands matched as they go.
 import random
 import ./choices { offered }
 import ./departures
@@ -6,9 +6,8 @@ import ./helpers { card_of, cards_of, follow, matches_of }
 import ./plan { Plan }
 import ./rug { Clash, Refusal, Rug }
 import ./sessions {
-  Loom, Move, accept, backtracking_session, edit_at_random, make_move, settled_rug,
+  Loom, Move, accept, backtracking_session, edit_at_random, make_move, settled_rug, swap_at_random,
 }
-import ./swapping_sessions { swap_at_random }
 import ./work { Work }
 
 // The order is off, so that the bands wouldn't have their twins' repeats anyway.

@@ -1,19 +1,17 @@
-// Random sessions at the loom: weaving, slipping, choosing, measuring and unpicking.
+// Makes random sessions at the loom: weaving, slipping, choosing, measuring and unpicking. The
+// tests that play them are in the files whose names end in _sessions.
 import random
-import ./amendments { Accepted, Amendment, Departure }
-import ./chart { Place }
+import ./amendments { Accepted }
 import ./choices { offered }
 import ./departures
 import ./design { Band, Design, Leeway, Motif }
 import ./editing { Edit }
-import ./helpers { card_of, cards_of, expect_to_hold_still, hem, rug_for, rug_with, sampler }
-import ./outlook
-import ./pairing
+import ./helpers { rug_for, sampler }
 import ./patterns { Pattern }
 import ./plan { Plan }
 import ./rug { Clash, Rug }
 import ./slides
-import ./wool { Row }
+import ./wool { Wool }
 import ./work { Work }
 
 // A drawn design takes all of its rows from a few, so its neighboring bands often share some.
@@ -63,8 +61,8 @@ pub type Move =
   | follow(rows: Small)
   | repeat_rows(rows: Small)
   | skip_rows(rows: Small)
-  | vary(column: Small, wool: wool.Wool)
-  | recolor(rows: Small, wool: wool.Wool)
+  | vary(column: Small, wool: Wool)
+  | recolor(rows: Small, wool: Wool)
   | shift(rows: Small)
   | choose(departure: Small, choice: Small)
   | reconsider(Small)
@@ -128,47 +126,12 @@ pub fn settled_rug(take rug: Rug, moves: [Move], choice: Int) -> Rug {
   panic("accepting the departures never settles them")
 }
 
-test "whatever has been done, following the chart finishes the rug as it says" (
-  seed: Int,
-  start: Small,
-  moves: List<Move>,
-  choice: Small,
-) {
-  set_time_limit(6m)
-  var rug = settled_rug(each(Loom.all).rug(seed, woven: start * 4), moves, choice)
-  remaining = Plan(rug).remaining_rows()
-  for index, next in remaining {
-    rug.weave([next])
-    plan = Plan(rug)
-    expect departures.find(rug, plan).is_empty()
-    expect plan.remaining_rows() == remaining[index + 1..]
-  }
-}
-
-test "once its departures are accepted, the chart begins with just the woven rows" (
-  seed: Int,
-  start: Small,
-  moves: List<Move>,
-  choice: Small,
-) {
-  set_time_limit(3m)
-  rug = settled_rug(each(Loom.all).rug(seed, woven: start * 4), moves, choice)
-  plan = Plan(rug)
-  expect plan.lines.map(line => line.row) == rug.woven + plan.remaining_rows()
-}
-
-// Each of these is quick, and it takes hundreds to come upon neighbors that are hard to tell apart.
-test "the chart of a drawn design holds still while it's followed" {
-  set_time_limit(3m)
-  expect_to_hold_still(Loom.drawn.rug(each(0..1300)))
-}
-
 // Generated lists of moves are mostly short, so these are drawn to keep many departures open.
-fn random_session(seed: Int) -> List<Move> {
+pub fn random_session(seed: Int) -> List<Move> {
   var rng = random.new(seed)
   List.filled_by(40, _ => {
     (first, second) = (rng.below(8), rng.below(8))
-    new_wool = [wool.Wool.olive, :walnut][rng.below(2)]
+    new_wool = [Wool.olive, :walnut][rng.below(2)]
     match rng.below(20) {
       0..=3 => :follow(first)
       4 => :repeat_rows(first)
@@ -182,24 +145,6 @@ fn random_session(seed: Int) -> List<Move> {
       else => :measure(first)
     }
   })
-}
-
-test "any choice for a departure takes away its card, and changes no other" (seed: Int) {
-  set_time_limit(6m)
-  var rug = each(Loom.all).rug(seed)
-  for index, move in random_session(seed) {
-    make_move(edit rug, move)
-    if index % 8 != 7 { continue }
-    plan = Plan(rug)
-    found = departures.find(rug, plan)
-    for departure in found {
-      for offer in offered(rug, plan, departure) {
-        var decided = copy rug
-        decided.accept(offer) catch Clash(_) { continue }
-        expect cards_of(decided) == found.filter(it => it != departure).map(card_of)
-      }
-    }
-  }
 }
 
 // In these the weaver often goes back over rows, and stops partway through weaving them again.
@@ -216,201 +161,8 @@ pub fn backtracking_session(seed: Int) -> List<Move> {
     .list()
 }
 
-// Keeps a card at a time, in an order that the seed gives, and tries each card at each turn.
-fn expect_keep_to_change_nothing_ahead(take rug: Rug, seed: Int) {
-  var rng = random.new(seed)
-  ahead = Plan(rug).remaining_rows()
-  loop {
-    plan = Plan(rug)
-    cards = departures.find(rug, plan).filter(it => it.kind is not :shifted(_))
-    var kept = List<Rug>()
-    for departure in cards.last_items(3) {
-      var decided = copy rug
-      decided.accept(offered(rug, plan, departure)[0])
-      expect Plan(decided).remaining_rows() == ahead
-      kept.push(decided)
-    }
-
-    if kept.is_empty() { return }
-    rug = kept[rng.below(kept.size)]
-  }
-}
-
-test "rows that she was to weave again can be followed after any choice" (seed: Int) {
-  set_time_limit(6m)
-  var rug = each(Loom.all).rug(seed, woven: 3)
-  for move in backtracking_session(seed) {
-    make_move(edit rug, move)
-    plan = Plan(rug)
-    if plan.owed.is_empty() { continue }
-    var followed = copy rug
-    followed.weave(plan.remaining_rows().first_items(plan.owed.size + 1))
-    expect followed.woven + Plan(followed).remaining_rows() == rug.woven + plan.remaining_rows()
-    expect cards_of(followed).map(it => it.0) == cards_of(rug).map(it => it.0)
-  }
-}
-
-test "keeping anything but a shift changes no row ahead, whichever cards are open" (seed: Int) {
-  set_time_limit(12m)
-  var rug = each(Loom.all).rug(seed, woven: 3)
-  for index, move in backtracking_session(seed) {
-    make_move(edit rug, move)
-    if index % 5 == 4 { expect_keep_to_change_nothing_ahead(copy rug, seed +% index) }
-  }
-}
-
-// Whether a departure was woven in a row that this choice had changed, or after one that it had
-// left out. It departs from that choice, so it may go when the choice does.
-fn may_depart_from(departure: Departure, accepted: Accepted, plan: Plan) -> Bool {
-  accepted.amendments.any(amendment => amendment.changes.any(change => {
-    covered = plan.cells.map(cell => cell.place).filter(place => {
-      (place.band, place.row) == (amendment.band, change.row)
-        and amendment.reach.covers(place.repeat, plan.counts[place.band])
-    })
-
-    covered.any(place => {
-      is_in_row =
-        departure.its_repeat().has(place) and departure.changes.any(it => it.row == place.row)
-      is_in_row or (amendment.is_echo and change.rows.is_empty() and is_behind(place, plan))
-    })
-  }))
-}
-
-fn is_behind(place: Place, plan: Plan) -> Bool {
-  reached = plan.reached() else return false
-  (place.band, place.repeat, place.row) < (reached.band, reached.repeat, reached.row)
-}
-
-test "reconsidering a choice leaves every undecided card as it was" (seed: Int) {
-  set_time_limit(3m)
-  var rug = each(Loom.all).rug(seed)
-  for index, move in random_session(seed) {
-    make_move(edit rug, move)
-    if index % 4 != 3 { continue }
-    plan = Plan(rug)
-    found = departures.find(rug, plan)
-    for accepted in rug.accepted {
-      var reopened = copy rug
-      reopened.reconsider(accepted)
-      cards = cards_of(reopened)
-      others = found.filter(it => not may_depart_from(it, accepted, plan))
-      expect others.all(it => cards.has(card_of(it)))
-    }
-  }
-}
-
-test "a choice that's taken back at once leaves just the cards that there were" (seed: Int) {
-  set_time_limit(3m)
-  var rug = each(Loom.all).rug(seed)
-  for move in random_session(seed) {
-    before = cards_of(rug)
-    accepted = rug.accepted.size
-    make_move(edit rug, move)
-    if rug.accepted.size <= accepted { continue }
-    var reopened = copy rug
-    reopened.reconsider(rug.accepted[accepted])
-    expect cards_of(reopened) == before
-  }
-}
-
-test "the chart holds still while it's followed with cards open, and no card is added" (seed: Int) {
-  set_time_limit(6m)
-  var rug = each(Loom.all).rug(seed, woven: 3)
-  for move in echoing_session(seed) {
-    make_move(edit rug, move)
-    if not (move is :choose(_, _) | :reconsider(_)) { continue }
-    (remaining, cards) = (Plan(rug).remaining_rows(), cards_of(rug).size)
-    var followed = copy rug
-    for index, next in remaining.first_items(2) {
-      followed.weave([next])
-      plan = Plan(followed)
-      expect plan.remaining_rows() == remaining[index + 1..]
-      expect departures.find(followed, plan).size <= cards
-    }
-  }
-}
-
-// What a choice echoes at a place, if anything.
-fn echoed_at(accepted: Accepted, place: Place, repeats: Int) -> List<Row>? {
-  echoes = accepted.amendments.filter(it => {
-    it.is_echo and it.band == place.band and it.reach.covers(place.repeat, repeats)
-  })
-
-  echoes.flat_map(it => it.changes).first_where(it => it.row == place.row)?.rows
-}
-
-// The knots in which a row differs from the design's, with their wools.
-fn new_knots(changed: Row, designed: Row) -> List<(Int, wool.Wool)> {
-  changed.differences(designed).map(column => (column, changed.knots[column]))
-}
-
-// Whether a departure was woven over an earlier echo, or is a shift that takes it along.
-fn varies_further(later: Accepted, earlier: Accepted, place: Place, plan: Plan) -> Bool {
-  Departure { kind, band, repeat, changes, .. } = later.departure
-  if kind is :shifted(_) and later.departure.its_repeat().has(place) { return true }
-  changes.any(change => {
-    lowest = max(change.row - max(change.rows.size - 2, 0), 0)
-    any_row = List.filled_by(change.row + 1 - lowest, above => lowest + above)
-    any_row.any(
-      at => echoed_at(earlier, Place { band, repeat, row: at }, plan.counts[band]) is not none
-    )
-  })
-}
-
-fn expect_accepted_to_stay_behind(take rug: Rug, moves: [Move]) {
-  for move in moves {
-    make_move(edit rug, move)
-    plan = Plan(rug)
-    reached = plan.reached() else continue
-    expect rug.accepted.all(it => {
-      Departure { band, repeat, changes, .. } = it.departure
-      changes.all(change => Place { band, repeat, row: change.row } <= reached)
-    })
-  }
-}
-
-// In this session an omission is kept, beside others that are undecided, just below the top row.
-test "the top row isn't read again once a kept omission leads up to it" {
-  expect_accepted_to_stay_behind(rug_with(hem), echoing_session(16711697))
-}
-
-test "an accepted departure's own place is never ahead of the weaver" (seed: Int) {
-  set_time_limit(3m)
-  expect_accepted_to_stay_behind(each(Loom.all).rug(seed, woven: 3), echoing_session(seed))
-}
-
-test "a new echo is in none of the woven rows, however they're then read" (seed: Int) {
-  set_time_limit(3m)
-  var rug = each(Loom.all).rug(seed, woven: 3)
-  for move in echoing_session(seed) {
-    position = rug.accepted.size
-    make_move(edit rug, move)
-    if rug.accepted.size <= position { continue }
-    expect not departures.worked_cells(rug, Plan(rug)).any(it => it.cell.echoes(position))
-  }
-}
-
-// The chart takes one change from each choice for a row, so a second would be lost.
-test "no choice has two changes for one row of the chart" (seed: Int) {
-  set_time_limit(3m)
-  var rug = each(Loom.all).rug(seed, woven: 3)
-  for move in echoing_session(seed) {
-    make_move(edit rug, move)
-    plan = Plan(rug)
-    for accepted in rug.accepted {
-      places = accepted.amendments.flat_map(it => {
-        repeats = plan.counts[it.band]
-        covered = List.filled_by(repeats, at => at).filter(at => it.reach.covers(at, repeats))
-        covered.flat_map(repeat => it.changes.map(change => (it.band, repeat, change.row)))
-      })
-
-      expect Set.of(places).size == places.size
-    }
-  }
-}
-
 // Echoes are likeliest to meet if they come from the first bands, and if few are only kept.
-fn echoing_session(seed: Int) -> List<Move> {
+pub fn echoing_session(seed: Int) -> List<Move> {
   random_session(seed).map(move => match move {
     :follow(count) => Move.follow(count / 2)
     :choose(which, choice) => :choose(which, max(choice, 1))
@@ -418,52 +170,8 @@ fn echoing_session(seed: Int) -> List<Move> {
   })
 }
 
-test "every echo ahead is in the chart knot for knot, and nothing else is" (seed: Int) {
-  set_time_limit(3m)
-  var rug = each(Loom.all).rug(seed, woven: 3)
-  for move in echoing_session(seed) {
-    make_move(edit rug, move)
-    plan = Plan(rug)
-    for cell in plan.cells.filter(cell => cell.place > (plan.reached() else cell.place)) {
-      designed = rug.design.row_of(cell.place.band, cell.place.row)
-      var asked = List<List<Row>>()
-      for index, accepted in rug.accepted {
-        echo = echoed_at(accepted, cell.place, plan.counts[cell.place.band]) else continue
-        asked.push(echo)
-        is_varied = rug.accepted[index + 1..].any(later => {
-          echoed_at(later, cell.place, plan.counts[cell.place.band]) is not none
-            and varies_further(later, accepted, cell.place, plan)
-        })
-
-        if is_varied or echo == [designed] or echo == cell.rows { continue }
-        expect echo.size == 1 and cell.rows.size == 1
-        expect new_knots(echo[0], designed).all(it => new_knots(cell.rows[0], designed).has(it))
-      }
-
-      if asked.has(cell.rows) { continue }
-      wanted = asked.filter(it => it.size == 1).flat_map(it => new_knots(it[0], designed))
-      expect cell.rows.size == 1 and new_knots(cell.rows[0], designed).all(it => wanted.has(it))
-    }
-  }
-}
-
-test "each card lists every row ahead that its echo reaches, and no place twice" (seed: Int) {
-  set_time_limit(3m)
-  var rug = each(Loom.all).rug(seed, woven: 3)
-  for move in echoing_session(seed) { make_move(edit rug, move) }
-  plan = Plan(rug)
-  for finding in outlook.findings(rug, plan) {
-    accepted = finding.accepted else continue
-    expect Set.of(finding.echoes).size == finding.echoes.size
-    for ahead, line in plan.remaining() {
-      if echoed_at(accepted, line.place, plan.counts[line.place.band]) is none { continue }
-      expect finding.echoes.any(it => it.first <= rug.woven.size + ahead < it.end)
-    }
-  }
-}
-
 // One of the changes that the Design tab can make.
-fn random_edit(design: Design, seed: Int) -> Edit {
+pub fn random_edit(design: Design, seed: Int) -> Edit {
   var rng = random.new(seed)
   band = design.bands[rng.below(design.bands.size)]
   var motif = design.motifs[band.motif]
@@ -488,155 +196,14 @@ pub fn edit_at_random(edit rug: Rug, seed: Int) {
   _ = Work.redesign(design).carry_out(edit rug)
 }
 
-test "renaming a motif changes no card and no row ahead" (seed: Int) {
-  set_time_limit(3m)
-  var rug = each(Loom.all).rug(seed, woven: 3)
-  for index, move in echoing_session(seed) {
-    make_move(edit rug, move)
-    if index % 4 != 3 { continue }
-    var renamed = copy rug
-    motif = Motif { ..rug.design.motifs[0], name: "Renamed" }
-    renamed.redesign(editing.apply(rug.design, :set_motif(0, motif)))
-    expect Plan(renamed).remaining_rows() == Plan(rug).remaining_rows()
-    expect outlook.findings(renamed, Plan(renamed)) == outlook.findings(rug, Plan(rug))
-  }
-}
-
-test "a change beyond the next band leaves the cards as the last choice did" (seed: Int) {
-  set_time_limit(3m)
-  var rug = each(Loom.all).rug(seed, woven: 3)
-  for index, move in echoing_session(seed) {
-    accepted = rug.accepted.size
-    make_move(edit rug, move)
-    if rug.accepted.size <= accepted { continue }
-    var edited = copy rug
-    edit_at_random(edit edited, seed +% index)
-    near = rug.design.bands.slice(0, (Plan(rug).reached()?.band else 0) + 2) else continue
-    is_beyond = edited.design.bands.starts_with(near)
-      and near.all(band => edited.design.motifs[band.motif] == rug.design.motifs[band.motif])
-    if is_beyond and edited.accepted == rug.accepted { expect cards_of(edited) == cards_of(rug) }
-  }
-}
-
-test "however the design is changed, a choice that stands is for the rows it was" (seed: Int) {
-  set_time_limit(6m)
-  expect_choices_to_keep_their_rows(each(Loom.all), seed)
-}
-
-fn expect_choices_to_keep_their_rows(loom: Loom, seed: Int) {
-  var rug = loom.rug(seed, woven: 3), has_lost_a_band = false
-  for index, move in echoing_session(seed) {
-    make_move(edit rug, move)
-    ids = rug.design.bands.map(it => it.id)
-    if index % 4 == 3 { edit_at_random(edit rug, seed +% index) }
-    if not rug.design.bands.map(it => it.id).starts_with(ids) { has_lost_a_band = true }
-    plan = Plan(rug)
-    expect plan.steps.size == rug.woven.size
-
-    // Compare sets its first row, or the gap before it, beside one of the rows that it changes. The
-    // gap may be lower if a band has left its place, whose rows have to go somewhere.
-    pairs = pairing.pairings(rug, plan)
-    for accepted in rug.accepted {
-      Departure { kind, band, first, changes, .. } = accepted.departure
-      expect pairs.any(pair => {
-        is_gap_lower = pair.index + 1 == first or (has_lost_a_band and pair.index < first)
-        (pair.index == first or (kind == :omitted and is_gap_lower))
-          and (pair.place.band, pair.place.row) == (band, changes[0].row)
-      })
-    }
-  }
-}
-
-test "a band ahead that's lengthened and put back keeps its echoes" (seed: Int) {
-  set_time_limit(3m)
-  var rug = each(Loom.all).rug(seed, woven: 3)
-  for move in echoing_session(seed)[..20] { make_move(edit rug, move) }
-  plan = Plan(rug)
-  for band in rug.design.bands.slice((plan.reached()?.band else 0) + 2, rug.design.bands.size)
-      else [] {
-    longer = [
-      editing.with_repeats(band, band.most() + 1),
-      Band { ..band, leeway: Leeway { least: 1, most: band.most() + 2 } },
-    ]
-
-    for changed in longer {
-      var tried = copy rug
-      tried.redesign(editing.apply(rug.design, :set_band(changed)))
-
-      // The longer band may itself have brought two echoes into a clash.
-      if tried.accepted != rug.accepted { continue }
-      tried.redesign(copy rug.design)
-      expect Plan(tried).remaining_rows() == plan.remaining_rows()
-      expect tried.accepted == rug.accepted
-    }
-  }
-}
-
-// Whether a choice's bands are just as they were, and so is that of its last row, which for an
-// omission is the one after the gap. Other bands may have come or gone.
-fn is_untouched(accepted: Accepted, before: Rug, after: Design) -> Bool {
-  plan = Plan(before)
-  last = plan.lines[plan.steps[accepted.departure.end - 1]].place.band
-  were = before.design.bands.map(it => it.id).filter(id => after.bands.any(it => it.id == id))
-  are = after.bands.map(it => it.id).filter(id => were.has(id))
-  (accepted.amendments.map(it => it.band) + [last]).all(band => {
-    was = before.design.bands[band]
-    now = after.bands.find(was) else return false
-    were.find(was.id) == are.find(was.id) and after.rows_of(now) == before.design.rows_of(band)
-  })
-}
-
-// For each choice, its woven rows and what it changes, in bands that are given by their ids.
-fn choices_of(accepted: [Accepted], design: Design) -> List<(Int, Int, List<Amendment>)> {
-  accepted.map(it => {
-    amendments = it.amendments.map(one => Amendment { ..one, band: design.bands[one.band].id })
-    (Int(it.departure.first), design.bands[it.departure.band].id, amendments)
-  })
-}
-
-fn expect_choices_to_outlast_a_band(loom: Loom, seed: Int) {
-  var rug = loom.rug(seed, woven: seed.floor_mod(30))
-  for move in echoing_session(seed)[..20] { make_move(edit rug, move) }
-  for band in rug.design.bands {
-    design = editing.apply(rug.design, :remove_band(band.id)) catch _ { continue }
-    var edited = copy rug
-    edited.redesign(copy design)
-    (untouched, left) = (rug.accepted.filter(it => is_untouched(it, rug, design)), edited.accepted)
-    expect choices_of(untouched, rug.design).all(it => choices_of(left, design).has(it))
-
-    // So too when the band is put back.
-    var restored = copy edited
-    restored.redesign(copy rug.design)
-    expect choices_of(restored.accepted, rug.design) == choices_of(left, design)
-  }
-}
-
-test "removing any band leaves each choice in other bands with those bands" (seed: Int) {
-  set_time_limit(6m)
-  expect_choices_to_outlast_a_band(each(Loom.all), seed)
-}
-
-test "a choice outlasts a band whose rows have no other place, or its own rows being out of line" {
-  (loom, seed) = each((Loom.drawn, 177), (:drawn, 307), (:azilal, 1115), (:sampler, 1006))
-  expect_choices_to_outlast_a_band(loom, seed)
-}
-
-test "whatever is done before Undo, it keeps the rows and each choice that it doesn't touch" (
-  seed: Int,
-) {
-  set_time_limit(6m)
-  var rug = each(Loom.all).rug(seed, woven: 3)
-  for index, moves in echoing_session(seed).chunks(5) {
-    design = editing.apply(rug.design, random_edit(rug.design, seed +% index)) catch _ { continue }
-    step = Work.redesign(design).carry_out(edit rug)
-    for move in moves { make_move(edit rug, move) }
-    undone = Work.take_back(step).carry_out(edit rug)
-    expect rug.woven == undone.before.woven
-    expect not step.reopened().any(it => is_untouched(it, step.before, design))
-    expect not undone.reopened().any(it => is_untouched(it, undone.before, rug.design))
-
-    var redone = copy rug
-    redone.take_back(undone)
-    expect redone == undone.before
-  }
+// Swaps a wool that the rug has for any other, near the row at `near` if it can. Returns its first
+// row.
+pub fn swap_at_random(edit rug: Rug, near: Int, seed: Int) -> Int? {
+  var rng = random.new(seed)
+  rows = rug.woven + Plan(rug).remaining_rows()
+  first = near + [0, 0, 1, 2, 3, rng.below(40)][rng.below(6)]
+  knots = (try rows.get(first)).knots
+  work = Work.swap(knots[rng.below(knots.size)], Wool.all[rng.below(10)], first)
+  _ = work.carry_out(edit rug) catch _ { return none }
+  first
 }

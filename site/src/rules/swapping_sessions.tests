@@ -1,4 +1,4 @@
-// The random sessions again, with wools swapped as they go.
+// Random sessions, with wools swapped as they go.
 import random
 import ./amendments { Kind }
 import ./choices { offered }
@@ -6,22 +6,12 @@ import ./departures
 import ./helpers { azilal, azilal_rug, card_of, cards_of, decide, recolored, starts_of }
 import ./plan { Plan }
 import ./rug { Clash, Rug }
-import ./sessions { Loom, Move, backtracking_session, edit_at_random, make_move, settled_rug }
+import ./sessions {
+  Loom, Move, backtracking_session, edit_at_random, make_move, settled_rug, swap_at_random,
+}
 import ./swaps { Spot }
 import ./wool { Row, Wool }
 import ./work { Work }
-
-// Swaps a wool that the rug has for any other, near the row at `near` if it can. Returns its first
-// row.
-pub fn swap_at_random(edit rug: Rug, near: Int, seed: Int) -> Int? {
-  var rng = random.new(seed)
-  rows = rug.woven + Plan(rug).remaining_rows()
-  first = near + [0, 0, 1, 2, 3, rng.below(40)][rng.below(6)]
-  knots = (try rows.get(first)).knots
-  work = Work.swap(knots[rng.below(knots.size)], Wool.all[rng.below(10)], first)
-  _ = work.carry_out(edit rug) catch _ { return none }
-  first
-}
 
 // Makes a move, and now and then makes or removes a swap.
 fn play(edit rug: Rug, move: Move, seed: Int) {
