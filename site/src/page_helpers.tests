@@ -115,6 +115,13 @@ pub fn card_headings(tab: BrowserTab) -> List<Text> {
   tab.texts(css(".finding hgroup"))
 }
 
+// The title and the rows of each card that's open.
+pub fn undecided(tab: BrowserTab) -> List<Text> {
+  go_to(tab, "Departures")
+  (titles, places) = (tab.texts(css(".finding.open h2")), tab.texts(css(".finding.open small")))
+  List.filled_by(titles.size, card => "{titles[card]}: {places[card]}")
+}
+
 pub fn measure(tab: BrowserTab, length: Str) {
   tab.type("Measured length", length)
   tab.click("Record the length")
