@@ -1,5 +1,6 @@
 // What the weaver has shifted in a repeat: some of its `figures`, or else one of the `strips` of
-// its columns. That's read from her rows each time that it's needed, and isn't on the card.
+// its columns. Which parts have moved is read from her rows each time that it's needed, so a card
+// only has a slide.
 import ./amendments { Departure }
 import ./chart { Cell, Repeat }
 import ./figures { Moves, Outline }
@@ -120,11 +121,11 @@ pub fn Shift.of(rug: Rug, plan: Plan, departure: Departure) -> Shift? {
     border <= it.slide.from and it.slide.to <= rug.design.width - border
   }
 
-  :shifted(named) = departure.kind else return none
+  :shifted(on_card) = departure.kind else return none
   own = departure.its_repeat()
   if not plan.cells.any(cell => own.has(cell.place)) { return none }
   drawing = Drawing(rug, plan, own)
-  (shape, slide) = drawing.shape_for(named, sightings_of(departure))
+  (shape, slide) = drawing.shape_for(on_card, sightings_of(departure))
   var shift = Shift { slide, shape, drawing }
   shift.seen = List.filled_by(plan.steps.size, index => {
     step = plan.steps[index]
@@ -145,11 +146,10 @@ pub fn Shift.of(rug: Rug, plan: Plan, departure: Departure) -> Shift? {
 }
 
 // Figures are the better shape, since none is torn when the shift is carried. But they can't take
-// the border along, or be moved in part. So if she did either, it's the strip that the card
-// `named`.
-fn Drawing.shape_for(self, named: Slide, changed: [Sighting]) -> (Shape, Slide) {
-  of_figures = @shifted_by(named.by, changed)
-  strip = strips.kept_from_border(named, @inside, changed.map(it => it.pair))
+// the border along, or be moved in part. So if she did either, it's the card's own strip.
+fn Drawing.shape_for(self, on_card: Slide, changed: [Sighting]) -> (Shape, Slide) {
+  of_figures = @shifted_by(on_card.by, changed)
+  strip = strips.kept_from_border(on_card, @inside, changed.map(it => it.pair))
   is_inside = @inside.from <= strip.from and strip.to <= @inside.to
   if is_inside and of_figures.explains_most(changed) {
     (:figures, of_figures.slide)
