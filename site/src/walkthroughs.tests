@@ -39,7 +39,9 @@ test "the sample is decided, totaled and woven to its end" {
   expect tab.has_text(css(".total"), "The last 71 rows will take 581 g of wool.")
   expect knots_of(tab, "Madder") == "1,021" and knots_of(tab, "Nila blue") == "76"
 
-  add_as_charted(tab, 71)
+  go_to(tab, "Weave")
+  tab.type("Rows woven as charted", "71")
+  tab.click("Add 71 rows as charted")
   expect tab.is_visible("The last row is woven. The rug is ready to cut from the loom.")
   expect card_titles(tab).size == 4 and tab.count(css(".finding.open")) == 0
 }
