@@ -20,7 +20,7 @@ A first visit finds a sample on the loom. It's an Azilal runner that was ordered
    into the chart: rows 124–132." The rug has 144 rows, and finishes at 185.8 cm.
 3. Open **Wool**. It says "The last 71 rows will take 581 g of wool." They have 1,021 knots of
    madder and 76 of nila.
-4. Open **Weave**, type 71 in the small field under the row, and press **Add 71 rows as charted**.
+4. Open **Weave**, type 71 in the small field at the bottom, and press **Add 71 rows as charted**.
    There's no new card, and the page says "The rug is ready to cut from the loom."
 
 For a rug of your own, press **New rug**. Enter its rows under Weave, and type the **measured
